@@ -1,0 +1,14 @@
+// Why a request was refused. A refused request changes nothing.
+
+// The client gets the case's name as `error`.
+pub type Reason =
+  | invalid  // The request is malformed, or a value is out of range.
+  | denied   // The client hasn't signed in.
+  | missing  // There's nothing of that name.
+  | exists   // That name is taken.
+  | full     // A quota, the memory or the disk is used up.
+  | busy     // The server can't do it now, but may later.
+
+pub data Refusal { reason: Reason, message: Text }
+
+pub fn Refusal.new(reason: Reason, take message: Text) -> Refusal { Refusal { reason, message } }
