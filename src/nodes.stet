@@ -1,0 +1,58 @@
+// An object or a prop, and what one layer can say about it.
+import json { Json }
+import ./names { Name }
+import ./poses { Pose }
+import ./properties { Changes, Properties }
+
+// A pose only means something under its parent, so a layer always sets the two together.
+pub data Placement is Json { parent: Name?, pose: Pose }
+
+// A node is an object if it has a placement, and otherwise a prop.
+pub data Node is Json {
+  placement: Placement?,
+  prop: Name?,  // The prop that this object is an instance of.
+  properties: Properties,
+}
+
+pub data Patch is Json { placement: Placement? = none, properties: Changes = Map() }
+
+pub type Override =
+  | added(Node)     // Hides any node of this name beneath it.
+  | changed(Patch)  // Lets through whatever it doesn't set.
+  | removed
+
+pub fn Node.is_object(self) -> Bool { @placement is not none }
+
+pub fn Node.parent(self) -> Name? { @placement?.parent }
+
+// Returns the node as it's seen through a layer, which may have an override for it.
+pub fn seen_through(override: Override?, take beneath: Node?) -> Node? {
+  match override {
+    none => beneath
+    some(:added(node)) => node
+    some(:changed(patch)) => patched(try beneath, patch)
+    some(:removed) => none
+  }
+}
+
+fn patched(node: Node, patch: Patch) -> Node {
+  Node {
+    placement: patch.placement else node.placement,
+    prop: node.prop,
+    properties: properties.apply(patch.properties, node.properties),
+  }
+}
+
+// Returns one override that has the effect of `earlier` and then `patch`.
+pub fn amend(earlier: Override?, patch: Patch) -> Override {
+  match earlier {
+    none => :changed(patch)
+    some(:added(node)) => :added(patched(node, patch))
+    some(:changed(first)) => {
+      var both = copy first.properties
+      for key, change in patch.properties { both[key] = change }
+      :changed(Patch { placement: patch.placement else first.placement, properties: both })
+    }
+    some(:removed) => :removed
+  }
+}

@@ -1,0 +1,47 @@
+// The named values on an object or a prop, and how a stronger set of them covers a weaker one.
+import json { Json }
+import ./names { Name }
+import ./refusal { Refusal }
+
+// These are for one object or prop, and keep a full layer small enough to commit in one change.
+const max_count = 64
+const max_bytes = 4_096  // As JSON.
+
+// A number keeps the digits that it was sent with, so it's never rounded.
+pub type Value = flag(Bool) | number(json.Number) | text(Text) | numbers(List<json.Number>)
+pub Value is Json { tag = :untagged }
+
+pub type Properties = Map<Name, Value>
+
+// A layer's changes to some properties. A none clears one.
+pub type Changes = Map<Name, Value?>
+
+pub fn apply(changes: Changes, beneath: Properties) -> Properties {
+  claim every key: Name {
+    identical(result.get(key), if changes.has(key) { changes[key] } else { beneath.get(key) })
+  }
+
+  var merged = copy beneath
+  for key, change in changes {
+    if change is some(value) { merged[key] = value } else { _ = merged.swap_remove(key) }
+  }
+
+  merged
+}
+
+// Returns an instance's own properties, along with those of its prop that it doesn't set.
+pub fn inherit(own: Properties, from_prop: Properties) -> Properties {
+  claim every key: Name {
+    identical(result.get(key), own.get(key) else from_prop.get(key))
+  }
+
+  var merged = copy from_prop
+  for key, value in own { merged[key] = value }
+  merged
+}
+
+pub fn check_quota(owner: Name, properties: Properties) {
+  if properties.size > max_count or json.encode(properties).size > max_bytes {
+    fail Refusal(:full, "{owner} would have over {max_count} properties or {max_bytes} bytes")
+  }
+}
