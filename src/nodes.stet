@@ -25,6 +25,14 @@ pub fn Node.is_object(self) -> Bool { @placement is not none }
 
 pub fn Node.parent(self) -> Name? { @placement?.parent }
 
+pub fn Override.placement(self) -> Placement? {
+  match self {
+    :added(node) => node.placement
+    :changed(patch) => patch.placement
+    :removed => none
+  }
+}
+
 // Returns the node as it's seen through a layer, which may have an override for it.
 pub fn seen_through(override: Override?, take beneath: Node?) -> Node? {
   match override {

@@ -1,0 +1,47 @@
+// A table of layers. Each layer has at most one override for each name.
+import server/store
+import ./names { Name }
+import ./nodes { Override }
+
+// An id is never used for a second layer.
+pub type LayerId = distinct Int
+
+data Links { parent: store.Index<(LayerId, Name)>, prop: store.Index<(LayerId, Name)> }
+
+Links is store.Indexes<(LayerId, Name), Override> {
+  fn add_keys(edit self, key: (LayerId, Name), override: Override) {
+    if override.placement()?.parent is some(parent) { @parent.add((key.0, parent)) }
+    if override is :added(node) and node.prop is some(prop) { @prop.add((key.0, prop)) }
+  }
+}
+
+pub type Layers {
+  overrides: store.Table<(LayerId, Name), Override, store.InMemory, Links> = store.Table(),
+}
+
+pub Layers is store.Tables
+
+pub fn Layers.new() -> Layers { Layers {} }
+
+pub fn Layers.get(self, layer: LayerId, name: Name) -> Override? { @overrides.get((layer, name)) }
+
+// A none takes the override away.
+pub fn Layers.put(edit self, layer: LayerId, name: Name, take override: Override?) {
+  if override is some(given) {
+    @overrides.put((layer, name), given)
+  } else {
+    @overrides.remove((layer, name))
+  }
+}
+
+pub fn Layers.size(self, layer: LayerId) -> Int { @overrides.count_under(layer) }
+
+// Returns the names that this layer places under a parent.
+pub fn Layers.children(self, layer: LayerId, parent: Name) -> List<Name> {
+  @overrides.all_with_key(it => it.parent, (layer, parent)).keys().map(((_, name)) => name)
+}
+
+// Returns the names that this layer adds as instances of a prop.
+pub fn Layers.instances(self, layer: LayerId, prop: Name) -> List<Name> {
+  @overrides.all_with_key(it => it.prop, (layer, prop)).keys().map(((_, name)) => name)
+}

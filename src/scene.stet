@@ -1,0 +1,94 @@
+// A scene is one revision of the stage, seen through at most one layer.
+import json { Json }
+import ./layers { LayerId, Layers }
+import ./names { Name }
+import ./nodes { Node, Override }
+import ./poses { Pose }
+import ./properties { Properties }
+import ./refusal { Refusal }
+import ./stage { Revision, Stage }
+
+pub data Scene { stage: read Stage, revision: Revision, layers: read Layers, layer: LayerId? }
+
+pub fn Scene.override(self, name: Name) -> Override? { @layers.get(try @layer, name) }
+
+// Returns the node as it is on the stage, without the layer.
+pub fn Scene.beneath(self, name: Name) -> Node? { @stage.node(name, @revision) }
+
+pub fn Scene.node(self, name: Name) -> Node? { nodes.seen_through(@override(name), @beneath(name)) }
+
+pub fn Scene.find(self, name: Name) -> Node {
+  @node(name) else fail Refusal(:missing, "there's no object or prop {name}")
+}
+
+pub fn Scene.children(self, parent: Name) -> List<Name> {
+  var possible = Set.of(@stage.possible_children(parent))
+  if @layer is some(layer) { possible.extend(@layers.children(layer, parent)) }
+  possible.keys().filter(name => @node(name)?.parent() == parent)
+}
+
+pub fn Scene.instances(self, prop: Name) -> List<Name> {
+  var possible = Set.of(@stage.possible_instances(prop))
+  if @layer is some(layer) { possible.extend(@layers.instances(layer, prop)) }
+  possible.keys().filter(name => @node(name)?.prop == prop)
+}
+
+// Returns a node's own properties, and those that it gets from its prop.
+pub fn Scene.properties(self, node: Node) -> Properties {
+  prop_name = node.prop else return node.properties
+  prop = @node(prop_name) else panic("an instance's prop is in its scene")
+  properties.inherit(node.properties, prop.properties)
+}
+
+// The world poses that have been worked out so far, in one scene.
+pub type Worlds { scene: Scene, known: Map<Name, Pose> = Map() }
+
+pub fn Worlds.new(scene: Scene) -> Worlds { Worlds { scene } }
+
+// Returns an object's pose in the world. With none, that's the world's own pose.
+pub fn Worlds.pose(edit self, object: Name?) -> Pose {
+  var world = poses.identity, chain = List<(Name, Pose)>(), next = copy object
+  while next is some(name) {
+    if @known.get(name) is some(known) {
+      world = known
+      break
+    }
+
+    placement = @scene.node(name)?.placement else panic("a parent is an object in the same scene")
+    chain.push((name, placement.pose))
+    next = placement.parent
+  }
+
+  for (name, local) in reverse chain {
+    world = world.carry(local)
+    @known[name] = world
+  }
+
+  world
+}
+
+// A node as a client sees it. A prop has just a name, a kind and properties.
+pub data Resolved is Json {
+  name: Name,
+  kind: Kind,
+  parent: Name?,
+  prop: Name?,
+  local: Pose?,
+  world: Pose?,
+  properties: Properties,  // In order of their names.
+}
+
+pub type Kind = object | prop
+
+pub fn Worlds.resolve(edit self, name: Name, node: Node) -> Resolved {
+  all = @scene.properties(node)
+  Resolved {
+    name,
+    kind: if node.is_object() { :object } else { :prop },
+    parent: node.parent(),
+    prop: node.prop,
+    local: node.placement?.pose,
+    world: node.placement.map(placement => @pose(placement.parent).carry(placement.pose)),
+    properties: Map.of(all.keys().sorted(), key => (key, all[key])),
+  }
+}
