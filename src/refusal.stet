@@ -6,6 +6,8 @@ pub type Reason =
   | denied   // The client hasn't signed in.
   | missing  // There's nothing of that name.
   | exists   // That name is taken.
+  | cycle    // An object would be its own ancestor.
+  | in_use   // An object would lose its parent or its prop.
   | full     // A quota, the memory or the disk is used up.
   | busy     // The server can't do it now, but may later.
 

@@ -21,10 +21,12 @@ pub fn Scene.find(self, name: Name) -> Node {
   @node(name) else fail Refusal(:missing, "there's no object or prop {name}")
 }
 
+pub fn Scene.parent(self, name: Name) -> Name? { @node(name)?.parent() }
+
 pub fn Scene.children(self, parent: Name) -> List<Name> {
   var possible = Set.of(@stage.possible_children(parent))
   if @layer is some(layer) { possible.extend(@layers.children(layer, parent)) }
-  possible.keys().filter(name => @node(name)?.parent() == parent)
+  possible.keys().filter(name => @parent(name) == parent)
 }
 
 pub fn Scene.instances(self, prop: Name) -> List<Name> {

@@ -1,0 +1,54 @@
+// Checks that a scene is still a sound tree after some of its nodes have changed.
+import ./names { Name }
+import ./nodes { Node }
+import ./properties
+import ./refusal { Refusal }
+import ./scene { Scene }
+
+// `changed` has to include every node that differs from a scene that was sound.
+pub fn check(scene: Scene, changed: [Name]) {
+  var rooted = Set<Name>()
+  for name in changed {
+    node = scene.node(name)
+    if node is some(found) { check_node(scene, name, found) }
+    check_dependents(scene, name, node)
+    check_ancestors(scene, name, edit rooted)
+  }
+}
+
+fn check_node(scene: Scene, name: Name, node: Node) {
+  if node.parent() is some(parent) and not is_object(scene.node(parent)) {
+    fail Refusal(:missing, "there's no object {parent} to be the parent of {name}")
+  }
+
+  if node.prop is some(prop) and not is_prop(scene.node(prop)) {
+    fail Refusal(:missing, "there's no prop {prop} for {name} to be an instance of")
+  }
+
+  properties.check_quota(name, node.properties)
+}
+
+fn check_dependents(scene: Scene, name: Name, node: Node?) {
+  if not is_object(node) and scene.children(name).first() is some(child) {
+    fail Refusal(:in_use, "{name} is the parent of {child}")
+  }
+
+  if not is_prop(node) and scene.instances(name).first() is some(instance) {
+    fail Refusal(:in_use, "{instance} is an instance of {name}")
+  }
+}
+
+fn is_object(node: Node?) -> Bool { node is some(found) and found.is_object() }
+fn is_prop(node: Node?) -> Bool { node is some(found) and not found.is_object() }
+
+// Follows the parents from `start`. `rooted` has the names whose parents are known to come to an
+// end, so that no chain is followed twice.
+fn check_ancestors(scene: Scene, start: Name, edit rooted: Set<Name>) {
+  var chain = Set<Name>(), next: Name? = start
+  while next is some(name) and not rooted.has(name) {
+    if not chain.add(name) { fail Refusal(:cycle, "{name} would be its own ancestor") }
+    next = scene.parent(name)
+  }
+
+  rooted.add_all(chain)
+}
