@@ -1,13 +1,33 @@
 // The requests that write. Each edits a draft of the State, which is discarded if it's refused.
-import ./protocol { accepted, Request }
-import ./state { State }
+import ./edits { Edit }
+import ./protocol { accepted, Command }
+import ./refusal { Refusal }
+import ./scene { Scene }
+import ./state { SessionKey, State }
 
 // Returns the reply.
-pub fn run(edit state: State, artist: Str, command: Request, now: Moment) -> Text {
+pub fn run(edit state: State, artist: Str, command: Command) -> Text {
   match command {
-    :open(request) => {
-      state.open_session((artist, request.session), now)
-      accepted().finish()
+    :open(it) => {
+      state.open_session((artist, it.session))
+      accepted().put("revision", state.stage.latest).finish()
     }
+    :add(it) => edit_layer(edit state, (artist, it.session), scene => edits.add(scene, it.objects))
+    :define(it) => edit_layer(edit state, (artist, it.session), scene => [
+      edits.define(scene, it.name, it.properties),
+    ])
+    :set(it) => edit_layer(edit state, (artist, it.session), scene => [
+      edits.set(scene, it.name, it.properties),
+    ])
   }
+}
+
+fn edit_layer(
+  edit state: State,
+  key: SessionKey,
+  plan: fn(Scene) -> List<Edit> fails Refusal,
+) -> Text {
+  changes = plan(state.session_scene(state.session(key)))
+  state.write(key, changes)
+  accepted().finish()
 }

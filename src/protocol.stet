@@ -1,14 +1,36 @@
 // The requests, each of which is one line of JSON, and the two forms of a reply.
 import json { Json }
+import ./edits { NewObject }
 import ./names { Name }
+import ./properties { Changes, Properties }
 import ./refusal { Refusal }
 
-pub data Hello is Json { token: Text }
-pub data InSession is Json { session: Name }
+pub type Request = query(Query) | command(Command)
 
-pub type Request = open(InSession)
-pub Request is Json { tag = :member("op") }
+// ## Requests that read
 
+pub type Query = get(Get)
+pub Query is Json { tag = :member("op") }
+
+fn is_query(op: Str) -> Bool { op is "get" }
+
+pub data Get { session: Name, name: Name }
+
+// ## Requests that write
+
+pub type Command = open(InSession) | add(Add) | define(Define) | set(SetProperties)
+
+pub Command is Json { tag = :member("op") }
+
+pub data InSession { session: Name }
+pub data Add { session: Name, objects: List<NewObject> }
+pub data Define { session: Name, name: Name, properties: Properties = Map() }
+pub data SetProperties { session: Name, name: Name, properties: Changes }
+
+// ## Parsing
+
+data Header is Json { op: Text }
+data Hello { token: Text }
 type Greeting = hello(Hello)
 Greeting is Json { tag = :member("op") }
 
@@ -19,10 +41,18 @@ pub fn parse_greeting(line: [u8]) -> Text? {
 }
 
 pub fn parse(line: [u8]) -> Request {
-  json.decode_strict<Request>(line, accepts_non_finite: false) catch e {
-    fail Refusal(:invalid, e.public_message())
+  parse_json(line) catch e { fail Refusal(:invalid, e.public_message()) }
+}
+
+fn parse_json(line: [u8]) -> Request {
+  if is_query(json.decode<Header>(line).op) {
+    :query(json.decode_strict<Query>(line, accepts_non_finite: false))
+  } else {
+    :command(json.decode_strict<Command>(line, accepts_non_finite: false))
   }
 }
+
+// ## Replies
 
 // Begins the reply to a request that was carried out.
 pub fn accepted() -> json.Writer { json.object().put("ok", true) }

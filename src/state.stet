@@ -1,36 +1,79 @@
 // The stored data, and the rules that every change to it has to follow.
 import server/saved_state
 import server/store
+import ./edits { Edit }
+import ./layers { LayerId, Layers }
 import ./names { Name }
 import ./refusal { Refusal }
+import ./scene { Scene }
+import ./stage { Revision, Stage }
+import ./tree
 
 const max_sessions_per_artist = 32
+const max_overrides_per_layer = 10_000  // Other writers wait while a layer is committed.
 
 // An artist and the name of one of their sessions. The artist comes from the connection's token,
 // and never from a request, so nobody can even name another artist's session.
 pub type SessionKey = (Text, Name)
 
-pub data Session { opened_at: Moment }
+pub data Session { revision: Revision, layer: LayerId }
 
-pub type State { sessions: store.Table<SessionKey, Session> = store.Table() }
+pub type State {
+  pub readonly stage: Stage = Stage(),
+  sessions: store.Table<SessionKey, Session> = store.Table(),
+  session_layers: Layers = Layers(),
+  layers_made: Int = 0,
+}
+
 pub State is store.Tables
 
 pub const database = saved_state.Database<State>.new()
 
 pub State is saved_state.Stored {
-  fn rules(_before: State, _after: State, edit _tx: saved_state.Tx) {}
+  // This runs after every change, and nothing is saved if a rule is broken.
+  fn rules(before: State, after: State, edit tx: saved_state.Tx) {
+    tx.guard_rule("a revision never changes", after.stage.keeps_history_of(before.stage))
+  }
 }
 
 pub fn State.new() -> State { State {} }
 
+fn State.new_layer_id(edit self) -> LayerId {
+  @layers_made += 1
+  LayerId(@layers_made)
+}
+
 // ## Sessions
 
-pub fn State.open_session(edit self, key: SessionKey, now: Moment) {
+pub fn State.open_session(edit self, key: SessionKey) {
   (artist, name) = key
   if @sessions.has(key) { fail Refusal(:exists, "you already have a session {name}") }
   if @sessions.count_under(artist) >= max_sessions_per_artist {
     fail Refusal(:full, "you already have {max_sessions_per_artist} sessions")
   }
 
-  @sessions.insert(key, Session { opened_at: now })
+  layer = @new_layer_id()
+  @sessions.insert(key, Session { revision: @stage.latest, layer })
+}
+
+pub fn State.session(self, key: SessionKey) -> Session {
+  @sessions.get(key) else fail Refusal(:missing, "you have no session {key.1}")
+}
+
+pub fn State.session_scene(self, session: Session) -> Scene {
+  Scene { stage: @stage, revision: session.revision, layers: @session_layers, layer: session.layer }
+}
+
+// Every edit of a layer goes through here. If it fails, the State has to be discarded.
+pub fn State.write(edit self, key: SessionKey, changes: [Edit]) {
+  session = @session(key)
+  for change in changes {
+    @session_layers.put(session.layer, change.name, change.override)
+  }
+
+  if @session_layers.size(session.layer) > max_overrides_per_layer {
+    fail Refusal(:full, "a layer has room for {max_overrides_per_layer} objects and props")
+  }
+
+  tree.check(@session_scene(session), changes.map(change => change.name))
 }

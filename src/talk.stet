@@ -1,12 +1,15 @@
-// Handles one connection. A write gets its reply only once it's on disk.
+// Handles one connection. A write gets its reply only once it's on disk, and a read sees only
+// what's on disk.
 import error
 import net
 import server/auth_throttle
 import server/config
 import server/listener
 import server/rules
+import server/store
 import ./commands
 import ./protocol
+import ./queries
 import ./refusal { Refusal }
 import ./state { database }
 
@@ -52,11 +55,11 @@ fn sign_in(edit connection: listener.Connection, crew: config.Tokens) -> Text {
 }
 
 fn respond(artist: Str, line: [u8]) -> Text {
-  command = protocol.parse(line)
-  database.change(
-    rules.no_caller(),
-    (state, tx) => commands.run(edit state, artist, command, tx.now),
-  )
+  match protocol.parse(line) {
+    :query(query) => store.read_state(database.state(), state => queries.run(state, artist, query))
+    :command(command) =>
+      database.change(rules.no_caller(), (state, _) => commands.run(edit state, artist, command))
+  }
 }
 
 // Says why the store failed. Returns none if the change may have been saved after all, since a

@@ -1,0 +1,51 @@
+// Works out the overrides that an artist's request puts in their layer. Whether those leave a
+// sound tree is decided when they're written.
+import json { Json }
+import ./names { Name }
+import ./nodes { Node, Override, Patch, Placement }
+import ./poses { Pose, Position, Rotation }
+import ./properties { Changes, Properties }
+import ./refusal { Refusal }
+import ./scene { Scene }
+
+// A layer's new override for a name, or none to have no override.
+pub data Edit { name: Name, override: Override? }
+
+pub data NewObject is Json {
+  name: Name,
+  parent: Name? = none,
+  position: Position = poses.origin,
+  rotation: Rotation = poses.unturned,
+  prop: Name? = none,
+  properties: Properties = Map(),
+}
+
+pub fn add(scene: Scene, objects: [NewObject]) -> List<Edit> {
+  var seen = Set<Name>(), edits = List<Edit>()
+  for object in objects {
+    if not seen.add(object.name) { fail Refusal(:exists, "{object.name} is listed twice") }
+    placement = Placement { parent: object.parent, pose: Pose(object.position, object.rotation) }
+    node = Node { placement, prop: object.prop, properties: object.properties }
+    edits.push(add_node(scene, object.name, node))
+  }
+
+  edits
+}
+
+pub fn define(scene: Scene, name: Name, values: Properties) -> Edit {
+  add_node(scene, name, Node { placement: none, prop: none, properties: values })
+}
+
+fn add_node(scene: Scene, name: Name, take node: Node) -> Edit {
+  if scene.node(name) is not none { fail Refusal(:exists, "there's already a {name}") }
+  Edit { name, override: :added(node) }
+}
+
+pub fn set(scene: Scene, name: Name, changes: Changes) -> Edit {
+  _ = scene.find(name)
+  amend(scene, name, Patch { properties: changes })
+}
+
+fn amend(scene: Scene, name: Name, patch: Patch) -> Edit {
+  Edit { name, override: nodes.amend(scene.override(name), patch) }
+}
