@@ -19,6 +19,12 @@ pub fn run(edit state: State, artist: Str, command: Command) -> Text {
     :set(it) => edit_layer(edit state, (artist, it.session), scene => [
       edits.set(scene, it.name, it.properties),
     ])
+    :place(it) => edit_layer(edit state, (artist, it.session), scene => [
+      edits.place(scene, it.name, it.position, it.rotation),
+    ])
+    :move(it) => edit_layer(edit state, (artist, it.session), scene => [
+      edits.move(scene, it.name, it.parent else panic("a Move has a parent")),
+    ])
   }
 }
 

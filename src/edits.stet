@@ -6,7 +6,7 @@ import ./nodes { Node, Override, Patch, Placement }
 import ./poses { Pose, Position, Rotation }
 import ./properties { Changes, Properties }
 import ./refusal { Refusal }
-import ./scene { Scene }
+import ./scene { Scene, Worlds }
 
 // A layer's new override for a name, or none to have no override.
 pub data Edit { name: Name, override: Override? }
@@ -44,6 +44,36 @@ fn add_node(scene: Scene, name: Name, take node: Node) -> Edit {
 pub fn set(scene: Scene, name: Name, changes: Changes) -> Edit {
   _ = scene.find(name)
   amend(scene, name, Patch { properties: changes })
+}
+
+// Changes an object's pose under the parent that it has. Its children go with it.
+pub fn place(scene: Scene, name: Name, position: Position?, rotation: Rotation?) -> Edit {
+  Placement { parent, pose: was } = find_placement(scene, name)
+  pose = Pose {
+    position: if position is some(given) { given } else { was.position },
+    rotation: if rotation is some(given) {
+      Pose(poses.origin, given).rotation
+    } else {
+      was.rotation
+    },
+  }
+
+  amend(scene, name, Patch { placement: Placement { parent, pose } })
+}
+
+// Gives an object a new parent, or none, and the pose there that leaves it where it is.
+pub fn move(scene: Scene, name: Name, parent: Name?) -> Edit {
+  _ = find_placement(scene, name)
+  if parent is some(given) { _ = find_placement(scene, given) }
+
+  var worlds = Worlds(scene)
+  pose = poses.keep_in_place(worlds.pose(name), worlds.pose(parent))
+    else fail Refusal(:too_far, "{name} is too far out to be kept in place under that parent")
+  amend(scene, name, Patch { placement: Placement { parent, pose } })
+}
+
+fn find_placement(scene: Scene, name: Name) -> Placement {
+  scene.node(name)?.placement else fail Refusal(:missing, "there's no object {name}")
 }
 
 fn amend(scene: Scene, name: Name, patch: Patch) -> Edit {

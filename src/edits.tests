@@ -1,3 +1,4 @@
+import json
 import ./helpers { Server }
 
 // Ann has a mug on a table, in her own layer.
@@ -55,4 +56,49 @@ test "objects are added all together or not at all" {
 
   server.must("ann", "add", `"objects":[{"name":"lid","parent":"jug"},{"name":"jug"}]`)
   expect server.see("ann", "lid/parent") == `"jug"`
+}
+
+fn Server.world(edit self, name: Str) -> Pose { json.decode<Pose>(@see("ann", "{name}/world")) }
+
+test "placing an object carries its children, and leaves what wasn't given" {
+  var server = furnished()
+  server.must("ann", "place", `"name":"table","rotation":[0,0,2,0]`)
+  expect server.world("cup") == Pose([10.0, -1.0, 0.0], [0.0, 0.0, 1.0, 0.0])
+  server.must("ann", "place", `"name":"table","position":[0,5,0]`)
+  expect server.world("cup") == Pose([0.0, 4.0, 0.0], [0.0, 0.0, 1.0, 0.0])
+  expect server.outcome("ann", "place", `"name":"mug","position":[0,0,0]`) == "missing"
+}
+
+test "a moved object and its children stay where they were, and then follow the new parent" {
+  var server = furnished()
+  server.must("ann", "add", `"objects":[{"name":"crane","position":[3,4,5],"rotation":[1,2,3,4]}]`)
+  table = server.world("table")
+  cup = server.world("cup")
+
+  for parent in [`"crane"`, "null", `"crane"`] {
+    server.must("ann", "move", `"name":"table","parent":` + parent)
+    expect server.world("table").is_within_tolerance(table)
+    expect server.world("cup").is_within_tolerance(cup)
+  }
+
+  server.must("ann", "place", `"name":"crane","position":[3,6,5]`)
+  expect server.world("cup").is_within_tolerance(Pose([10.0, 3.0, 0.0], poses.unturned))
+}
+
+test "a move that can't be made changes nothing" {
+  var server = furnished()
+  server.must("ann", "add", `"objects":[{"name":"moon","position":[-1000000,0,0]}]`)
+  before = server.see("ann", "table")
+  for (fields, error) in [
+    (`"name":"table","parent":"table"`, "cycle"),
+    (`"name":"table","parent":"cup"`, "cycle"),
+    (`"name":"table","parent":"mug"`, "missing"),
+    (`"name":"table","parent":"nowhere"`, "missing"),
+    (`"name":"mug","parent":"table"`, "missing"),
+    (`"name":"table","parent":"moon"`, "too_far"),
+    (`"name":"table"`, "invalid"),
+  ] {
+    expect server.outcome("ann", "move", fields) == error
+    expect server.see("ann", "table") == before
+  }
 }

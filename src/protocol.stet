@@ -2,6 +2,7 @@
 import json { Json }
 import ./edits { NewObject }
 import ./names { Name }
+import ./poses { Position, Rotation }
 import ./properties { Changes, Properties }
 import ./refusal { Refusal }
 
@@ -18,7 +19,13 @@ pub data Get { session: Name, name: Name }
 
 // ## Requests that write
 
-pub type Command = open(InSession) | add(Add) | define(Define) | set(SetProperties)
+pub type Command =
+  | open(InSession)
+  | add(Add)
+  | define(Define)
+  | set(SetProperties)
+  | place(Place)
+  | move(Move)
 
 pub Command is Json { tag = :member("op") }
 
@@ -26,6 +33,11 @@ pub data InSession { session: Name }
 pub data Add { session: Name, objects: List<NewObject> }
 pub data Define { session: Name, name: Name, properties: Properties = Map() }
 pub data SetProperties { session: Name, name: Name, properties: Changes }
+pub data Place { session: Name, name: Name, position: Position?, rotation: Rotation? }
+
+// A null parent is the top of the tree. Leaving it out is more likely a mistake.
+pub data Move { session: Name, name: Name, parent: Name?? }
+  where parent is not none, "needs a parent, or null"
 
 // ## Parsing
 

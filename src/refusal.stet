@@ -8,6 +8,7 @@ pub type Reason =
   | exists   // That name is taken.
   | cycle    // An object would be its own ancestor.
   | in_use   // An object would lose its parent or its prop.
+  | too_far  // A move can't keep the object in place.
   | full     // A quota, the memory or the disk is used up.
   | busy     // The server can't do it now, but may later.
 
