@@ -10,7 +10,7 @@ pub fn run(edit state: State, artist: Str, command: Command) -> Text {
   match command {
     :open(it) => {
       state.open_session((artist, it.session))
-      accepted().put("revision", state.stage.latest).finish()
+      latest_revision(state)
     }
     :add(it) => edit_layer(edit state, (artist, it.session), scene => edits.add(scene, it.objects))
     :define(it) => edit_layer(edit state, (artist, it.session), scene => [
@@ -25,8 +25,18 @@ pub fn run(edit state: State, artist: Str, command: Command) -> Text {
     :move(it) => edit_layer(edit state, (artist, it.session), scene => [
       edits.move(scene, it.name, it.parent else panic("a Move has a parent")),
     ])
+    :sync(it) => {
+      state.sync((artist, it.session), it.force)
+      latest_revision(state)
+    }
+    :commit(it) => {
+      state.commit((artist, it.session), it.force)
+      latest_revision(state)
+    }
   }
 }
+
+fn latest_revision(state: State) -> Text { accepted().put("revision", state.stage.latest).finish() }
 
 fn edit_layer(
   edit state: State,

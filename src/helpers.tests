@@ -14,6 +14,24 @@ pub fn Server.new() -> Server {
   server
 }
 
+// Both sessions begin on a stage that has a room, with a shelf and a table, and a mug on that.
+pub fn Server.furnished() -> Server {
+  var server = Server()
+  server.must("ann", "define", `"name":"mug","properties":{"mesh":"mug.usd","color":"white"}`)
+  for object in [
+    `{"name":"room"}`,
+    `{"name":"shelf","parent":"room","position":[-5,2,0]}`,
+    `{"name":"table","parent":"room","position":[10,0,0]}`,
+    `{"name":"cup","parent":"table","position":[0,1,0],"prop":"mug"}`,
+  ] {
+    server.must("ann", "add", "\"objects\":[{object}]")
+  }
+
+  server.must("ann", "commit")
+  server.must("bo", "sync")
+  server
+}
+
 // Handles a line as talk.stet does. A refused request's draft is discarded.
 pub fn Server.send(edit self, artist: Str, line: Str) -> Text {
   var draft = copy @state

@@ -34,6 +34,12 @@ pub fn Layers.put(edit self, layer: LayerId, name: Name, take override: Override
   }
 }
 
+pub fn Layers.clear(edit self, layer: LayerId) { _ = @overrides.remove_range(:under(layer)) }
+
+pub fn Layers.names(self, layer: LayerId) -> List<Name> {
+  @overrides.all().under(layer).keys().map(((_, name)) => name)
+}
+
 pub fn Layers.size(self, layer: LayerId) -> Int { @overrides.count_under(layer) }
 
 // Returns the names that this layer places under a parent.

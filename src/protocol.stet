@@ -26,6 +26,8 @@ pub type Command =
   | set(SetProperties)
   | place(Place)
   | move(Move)
+  | sync(Merge)
+  | commit(Merge)
 
 pub Command is Json { tag = :member("op") }
 
@@ -38,6 +40,8 @@ pub data Place { session: Name, name: Name, position: Position?, rotation: Rotat
 // A null parent is the top of the tree. Leaving it out is more likely a mistake.
 pub data Move { session: Name, name: Name, parent: Name?? }
   where parent is not none, "needs a parent, or null"
+
+pub data Merge { session: Name, force: Bool = false }
 
 // ## Parsing
 

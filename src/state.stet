@@ -1,9 +1,11 @@
 // The stored data, and the rules that every change to it has to follow.
 import server/saved_state
 import server/store
+import ./conflicts
 import ./edits { Edit }
 import ./layers { LayerId, Layers }
 import ./names { Name }
+import ./nodes { Node }
 import ./refusal { Refusal }
 import ./scene { Scene }
 import ./stage { Revision, Stage }
@@ -76,4 +78,48 @@ pub fn State.write(edit self, key: SessionKey, changes: [Edit]) {
   }
 
   tree.check(@session_scene(session), changes.map(change => change.name))
+}
+
+// Puts a session's layer on the latest revision. With `force`, the layer wins each conflict, except
+// that its changes to nodes that have since been removed are dropped.
+pub fn State.sync(edit self, key: SessionKey, force: Bool) {
+  session = @session(key)
+  if session.revision == @stage.latest { return }
+
+  synced = Session { ..session, revision: @stage.latest }
+  names = @session_layers.names(session.layer)
+  if not force {
+    conflicts.check_overrides(@session_scene(session), @session_scene(synced), names)
+  }
+
+  for name in names {
+    is_patch = @session_layers.get(session.layer, name) is some(:changed(_))
+    if is_patch and @stage.node(name, synced.revision) is none {
+      @session_layers.put(session.layer, name, none)
+    }
+  }
+
+  tree.check(@session_scene(synced), names)
+  if not force {
+    conflicts.check_moves(@session_scene(session), @session_scene(synced), names)
+  }
+
+  @sessions.put(key, synced)
+}
+
+// Makes the scene that a session sees, once it's synced, the latest revision. The session carries
+// on from there with an empty layer.
+pub fn State.commit(edit self, key: SessionKey, force: Bool) {
+  @sync(key, force)
+  session = @session(key)
+  scene = @session_scene(session)
+  var changed = List<(Name, Node?)>()
+  for name in @session_layers.names(session.layer) {
+    node = scene.node(name)
+    if node != scene.beneath(name) { changed.push((name, node)) }
+  }
+
+  if not changed.is_empty() { @stage.add_revision(changed) }
+  @session_layers.clear(session.layer)
+  @sessions.put(key, Session { ..session, revision: @stage.latest })
 }

@@ -1,0 +1,85 @@
+import ./helpers { Server }
+
+type Step = (Str, Str)
+
+const paint_red: Step = ("set", `"name":"cup","properties":{"color":"red"}`)
+const paint_blue: Step = ("set", `"name":"cup","properties":{"color":"blue"}`)
+const fill: Step = ("set", `"name":"cup","properties":{"full":true}`)
+const slide_cup: Step = ("place", `"name":"cup","position":[1,1,0]`)
+const shelve_cup: Step = ("move", `"name":"cup","parent":"shelf"`)
+
+// Ann commits her step while Bo has his in his layer.
+fn after_both(ann: Step, bo: Step) -> Server {
+  var server = Server.furnished()
+  server.must("bo", bo.0, bo.1)
+  server.must("ann", ann.0, ann.1)
+  server.must("ann", "commit")
+  server
+}
+
+fn merge(ann: Step, bo: Step) -> Text {
+  var server = after_both(ann, bo)
+  server.outcome("bo", each("sync", "commit"))
+}
+
+test "a session sees a commit only once it syncs, and keeps its own layer on top" {
+  var server = after_both(paint_red, fill)
+  expect server.see("bo", "cup/properties") == `{"color":"white","full":true,"mesh":"mug.usd"}`
+  expect server.ask("bo", "sync").at("revision").int() == 2
+  expect server.see("bo", "cup/properties") == `{"color":"red","full":true,"mesh":"mug.usd"}`
+
+  server.must("ann", "sync")
+  expect server.see("ann", "cup/properties") == `{"color":"red","mesh":"mug.usd"}`
+  expect server.ask("bo", "commit").at("revision").int() == 3
+  server.must("ann", "sync")
+  expect server.see("ann", "cup") == server.see("bo", "cup")
+}
+
+test "a commit that changes nothing adds no revision, so it's safe to repeat" {
+  var server = after_both(paint_red, paint_red)
+  for artist in ["ann", "bo"] {
+    expect server.ask(artist, "commit").at("revision").int() == 2
+  }
+}
+
+expect merge(paint_red, paint_blue) == "conflict"
+expect merge(slide_cup, shelve_cup) == "conflict"
+expect merge(shelve_cup, slide_cup) == "conflict"
+expect merge(("add", `"objects":[{"name":"x"}]`), ("define", `"name":"x"`)) == "conflict"
+expect merge(paint_red, slide_cup) == "ok"
+expect merge(shelve_cup, shelve_cup) == "ok"
+
+test "a conflict changes nothing, until it's forced" {
+  var server = after_both(paint_red, paint_blue)
+  reply = server.ask("bo", "commit")
+  expect reply.at("message").text() == "cup: someone has changed its color since revision 1"
+  expect server.state.stage.latest == 2
+
+  server.must("bo", "commit", `"force":true`)
+  server.must("ann", "sync")
+  expect server.see("ann", "cup/properties/color") == `"blue"`
+}
+
+test "a committed move doesn't make its object jump because a parent has shifted meanwhile" {
+  expect merge(("place", `"name":"shelf","position":[0,0,0]`), shelve_cup) == "conflict"
+  expect merge(("place", `"name":"table","rotation":[0,1,0,1]`), shelve_cup) == "conflict"
+
+  // Both parents are in the room, so the cup is still in the same place under either.
+  expect merge(("place", `"name":"room","position":[1,2,3],"rotation":[0,1,0,1]`), shelve_cup)
+    == "ok"
+}
+
+test "two moves that would make a cycle together can't be merged, even by force" {
+  var server = after_both(
+    ("move", `"name":"shelf","parent":"cup"`),
+    ("move", `"name":"table","parent":"shelf"`),
+  )
+  expect server.outcome("bo", each("sync", "commit"), each("", `"force":true`)) == "cycle"
+  expect server.see("bo", "cup/world/position") == "[10,1,0]"
+}
+
+test "two layers can't together take a node over its quota" {
+  long = "x".repeat(3_000)
+  fields = ["a", "b"].map(key => "\"name\":\"cup\",\"properties\":\{\"{key}\":\"{long}\"}")
+  expect merge(("set", fields[0]), ("set", fields[1])) == "full"
+}
