@@ -12,6 +12,10 @@ pub fn run(edit state: State, artist: Str, command: Command) -> Text {
       state.open_session((artist, it.session))
       latest_revision(state)
     }
+    :close(it) => {
+      state.close_session((artist, it.session))
+      accepted().finish()
+    }
     :add(it) => edit_layer(edit state, (artist, it.session), scene => edits.add(scene, it.objects))
     :define(it) => edit_layer(edit state, (artist, it.session), scene => [
       edits.define(scene, it.name, it.properties),
@@ -25,6 +29,11 @@ pub fn run(edit state: State, artist: Str, command: Command) -> Text {
     :move(it) => edit_layer(edit state, (artist, it.session), scene => [
       edits.move(scene, it.name, it.parent else panic("a Move has a parent")),
     ])
+    :remove(it) =>
+      edit_layer(edit state, (artist, it.session), scene => edits.remove(scene, it.name))
+    :revert(it) => edit_layer(edit state, (artist, it.session), scene => {
+      Set.of(it.names).keys().map(name => edits.revert(scene, name, it.only))
+    })
     :sync(it) => {
       state.sync((artist, it.session), it.force)
       latest_revision(state)

@@ -7,6 +7,7 @@ const paint_blue: Step = ("set", `"name":"cup","properties":{"color":"blue"}`)
 const fill: Step = ("set", `"name":"cup","properties":{"full":true}`)
 const slide_cup: Step = ("place", `"name":"cup","position":[1,1,0]`)
 const shelve_cup: Step = ("move", `"name":"cup","parent":"shelf"`)
+const clear_table: Step = ("remove", `"name":"table"`)
 
 // Ann commits her step while Bo has his in his layer.
 fn after_both(ann: Step, bo: Step) -> Server {
@@ -46,6 +47,9 @@ expect merge(paint_red, paint_blue) == "conflict"
 expect merge(slide_cup, shelve_cup) == "conflict"
 expect merge(shelve_cup, slide_cup) == "conflict"
 expect merge(("add", `"objects":[{"name":"x"}]`), ("define", `"name":"x"`)) == "conflict"
+expect merge(clear_table, paint_red) == "conflict"
+expect merge(paint_red, clear_table) == "conflict"
+expect merge(clear_table, clear_table) == "ok"
 expect merge(paint_red, slide_cup) == "ok"
 expect merge(shelve_cup, shelve_cup) == "ok"
 
@@ -82,4 +86,24 @@ test "two layers can't together take a node over its quota" {
   long = "x".repeat(3_000)
   fields = ["a", "b"].map(key => "\"name\":\"cup\",\"properties\":\{\"{key}\":\"{long}\"}")
   expect merge(("set", fields[0]), ("set", fields[1])) == "full"
+}
+
+test "a conflict can be settled by reverting just that part" {
+  var server = after_both(paint_red, paint_blue)
+  server.must("bo", fill.0, fill.1)
+  server.must("bo", "revert", `"names":["cup"],"only":{"properties":["color"]}`)
+  server.must("bo", "commit")
+  expect server.see("bo", "cup/properties") == `{"color":"red","full":true,"mesh":"mug.usd"}`
+}
+
+test "force doesn't bring back a removed object, or leave one without its parent" {
+  var server = after_both(clear_table, paint_red)
+  server.must("bo", "commit", `"force":true`)
+  expect server.see("bo", "cup") == "missing"
+
+  add_jug: Step = ("add", `"objects":[{"name":"jug","parent":"table"}]`)
+  server = after_both(clear_table, add_jug)
+  expect server.outcome("bo", "commit", `"force":true`) == "missing"
+  server = after_both(add_jug, clear_table)
+  expect server.outcome("bo", "commit", `"force":true`) == "in_use"
 }

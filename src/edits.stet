@@ -72,6 +72,39 @@ pub fn move(scene: Scene, name: Name, parent: Name?) -> Edit {
   amend(scene, name, Patch { placement: Placement { parent, pose } })
 }
 
+// Removes a prop, or an object along with everything under it.
+pub fn remove(scene: Scene, name: Name) -> List<Edit> {
+  _ = scene.find(name)
+  var edits = List<Edit>(), waiting: List<Name> = [name]
+  while waiting.pop() is some(next) {
+    waiting.append(scene.children(next))
+    override: Override? = if scene.beneath(next) is none { none } else { :removed }
+    edits.push(Edit { name: next, override })
+  }
+
+  edits
+}
+
+// The parts of an override to take back.
+pub data Parts is Json { placement: Bool = false, properties: Set<Name> = Set() }
+
+// Takes back the layer's override of a node, or only some parts of it, so that the stage shows.
+pub fn revert(scene: Scene, name: Name, only: Parts?) -> Edit {
+  parts = only else return Edit { name, override: none }
+  override = scene.override(name) else return Edit { name, override: none }
+  :changed(patch) = override else fail Refusal(
+    :invalid,
+    "the layer adds or removes {name}, so it can only be reverted whole",
+  )
+
+  kept = Patch {
+    placement: if parts.placement { none } else { patch.placement },
+    properties: patch.properties.filter((key, _) => not parts.properties.has(key)),
+  }
+
+  Edit { name, override: if kept == Patch {} { none } else { :changed(kept) } }
+}
+
 fn find_placement(scene: Scene, name: Name) -> Placement {
   scene.node(name)?.placement else fail Refusal(:missing, "there's no object {name}")
 }

@@ -102,3 +102,36 @@ test "a move that can't be made changes nothing" {
     expect server.see("ann", "table") == before
   }
 }
+
+test "an object is removed with everything under it, and a prop only once it has no instances" {
+  var server = Server.furnished()
+  server.must("ann", "add", `"objects":[{"name":"spoon","parent":"cup"}]`)
+  expect server.outcome("ann", "remove", `"name":"mug"`) == "in_use"
+  server.must("ann", "remove", `"name":"table"`)
+  server.must("ann", "remove", `"name":"mug"`)
+  for name in ["table", "cup", "spoon", "mug"] { expect server.see("ann", name) == "missing" }
+  expect server.see("ann", "shelf/parent") == `"room"`
+  expect server.see("bo", "cup/parent") == `"table"`
+
+  expect server.outcome("ann", "revert", `"names":["cup"]`) == "missing"
+  server.must("ann", "revert", `"names":["cup","table","mug"]`)
+  expect server.see("ann", "cup") == server.see("bo", "cup")
+}
+
+test "reverting one of two moves can't make a cycle" {
+  var server = Server.furnished()
+  server.must("ann", "move", `"name":"cup","parent":"room"`)
+  server.must("ann", "move", `"name":"table","parent":"cup"`)
+  expect server.outcome("ann", "revert", `"names":["cup"]`) == "cycle"
+  server.must("ann", "revert", `"names":["cup","table"],"only":{"placement":true}`)
+  expect server.see("ann", "cup") == server.see("bo", "cup")
+}
+
+test "closing a session discards its layer" {
+  var server = furnished()
+  expect server.outcome("ann", "revert", `"names":["cup"],"only":{"placement":true}`) == "invalid"
+  server.must("ann", "close")
+  expect server.outcome("ann", "commit") == "missing"
+  server.must("ann", "open")
+  expect server.see("ann", "cup") == "missing"
+}

@@ -1,6 +1,6 @@
 // The requests, each of which is one line of JSON, and the two forms of a reply.
 import json { Json }
-import ./edits { NewObject }
+import ./edits { NewObject, Parts }
 import ./names { Name }
 import ./poses { Position, Rotation }
 import ./properties { Changes, Properties }
@@ -21,11 +21,14 @@ pub data Get { session: Name, name: Name }
 
 pub type Command =
   | open(InSession)
+  | close(InSession)
   | add(Add)
   | define(Define)
   | set(SetProperties)
   | place(Place)
   | move(Move)
+  | remove(Remove)
+  | revert(Revert)
   | sync(Merge)
   | commit(Merge)
 
@@ -41,6 +44,8 @@ pub data Place { session: Name, name: Name, position: Position?, rotation: Rotat
 pub data Move { session: Name, name: Name, parent: Name?? }
   where parent is not none, "needs a parent, or null"
 
+pub data Remove { session: Name, name: Name }
+pub data Revert { session: Name, names: List<Name>, only: Parts? }
 pub data Merge { session: Name, force: Bool = false }
 
 // ## Parsing

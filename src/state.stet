@@ -58,6 +58,12 @@ pub fn State.open_session(edit self, key: SessionKey) {
   @sessions.insert(key, Session { revision: @stage.latest, layer })
 }
 
+// Discards whatever the session hasn't committed.
+pub fn State.close_session(edit self, key: SessionKey) {
+  @session_layers.clear(@session(key).layer)
+  @sessions.remove(key)
+}
+
 pub fn State.session(self, key: SessionKey) -> Session {
   @sessions.get(key) else fail Refusal(:missing, "you have no session {key.1}")
 }
