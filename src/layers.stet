@@ -40,6 +40,13 @@ pub fn Layers.names(self, layer: LayerId) -> List<Name> {
   @overrides.all().under(layer).keys().map(((_, name)) => name)
 }
 
+// Steps through a layer's names. With none, it returns the first.
+pub fn Layers.name_after(self, layer: LayerId, last: Name?) -> Name? {
+  var later = @overrides.all().under(layer)
+  if last is some(name) { later = later.after((layer, name)) }
+  (try later.next()).key().1
+}
+
 pub fn Layers.size(self, layer: LayerId) -> Int { @overrides.count_under(layer) }
 
 // Returns the names that this layer places under a parent.

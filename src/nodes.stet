@@ -21,6 +21,8 @@ pub type Override =
   | changed(Patch)  // Lets through whatever it doesn't set.
   | removed
 
+pub Override is Json
+
 pub fn Node.is_object(self) -> Bool { @placement is not none }
 
 pub fn Node.parent(self) -> Name? { @placement?.parent }

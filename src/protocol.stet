@@ -1,21 +1,30 @@
 // The requests, each of which is one line of JSON, and the two forms of a reply.
+import format { Flat }
 import json { Json }
 import ./edits { NewObject, Parts }
 import ./names { Name }
+import ./pages { Paging }
 import ./poses { Position, Rotation }
 import ./properties { Changes, Properties }
 import ./refusal { Refusal }
+import ./stage { Revision }
 
 pub type Request = query(Query) | command(Command)
 
 // ## Requests that read
 
-pub type Query = get(Get)
+pub type Query = get(Get) | list(ListAll) | layer(ListLayer) | sessions
 pub Query is Json { tag = :member("op") }
 
-fn is_query(op: Str) -> Bool { op is "get" }
+fn is_query(op: Str) -> Bool { op is "get" | "list" | "layer" | "sessions" }
 
-pub data Get { session: Name, name: Name }
+// The scene to read. If it names none, that's the latest revision of the stage.
+pub data Source { session: Name?, revision: Revision? }
+  where session is none or revision is none, "can't have both a session and a revision"
+
+pub data Get { source: Flat<Source>, name: Name }
+pub data ListAll { source: Flat<Source>, paging: Flat<Paging> }
+pub data ListLayer { session: Name, paging: Flat<Paging> }
 
 // ## Requests that write
 

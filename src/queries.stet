@@ -1,15 +1,91 @@
 // The requests that only read.
-import ./protocol { accepted, Query }
-import ./scene { Worlds }
+import json { Json }
+import ./names { Name }
+import ./nodes { Override }
+import ./pages { Page, Paging }
+import ./protocol { accepted, Query, Source }
+import ./refusal { Refusal }
+import ./scene { Scene, Worlds }
+import ./stage { Revision }
 import ./state { State }
 
 // Returns the reply.
 pub fn run(state: State, artist: Str, query: Query) -> Text {
   match query {
-    :get(get) => {
-      scene = state.session_scene(state.session((artist, get.session)))
-      var worlds = Worlds(scene)
-      accepted().put("item", worlds.resolve(get.name, scene.find(get.name))).finish()
-    }
+    :get(it) => get(choose(state, artist, it.source.value, none).scene, it.name)
+    :list(it) =>
+      list(choose(state, artist, it.source.value, it.paging.value.stamp()), it.paging.value)
+    :layer(it) => layer(session_view(state, artist, it.session), it.paging.value)
+    :sessions => sessions(state, artist)
   }
+}
+
+// ## Choosing a scene
+
+// Two views with the same stamp have the same scene.
+data View { scene: Scene, stamp: Text }
+
+// `stamp` is that of an earlier page, so that the stage's pages all come from one revision.
+fn choose(state: State, artist: Str, source: Source, stamp: Str?) -> View {
+  if source.session is some(name) { return session_view(state, artist, name) }
+
+  pinned = stamp.map(text => text.parse_digits(10)) else none
+  revision = source.revision else pinned else state.stage.latest
+  if revision > state.stage.latest { fail Refusal(:missing, "there's no revision {revision}") }
+  View { scene: state.stage_scene(revision), stamp: "{revision}" }
+}
+
+fn session_view(state: State, artist: Str, name: Name) -> View {
+  session = state.session((artist, name))
+  View {
+    scene: state.session_scene(session),
+    stamp: "{session.revision}.{Int(session.layer)}.{session.writes}",
+  }
+}
+
+// ## Replies
+
+fn get(scene: Scene, name: Name) -> Text {
+  var worlds = Worlds(scene)
+  item = worlds.resolve(name, scene.find(name))
+  accepted().put("revision", scene.revision).put("item", item).finish()
+}
+
+fn list(view: View, paging: Paging) -> Text {
+  scene = view.scene
+  var worlds = Worlds(scene)
+  page = pages.collect(
+    paging,
+    view.stamp,
+    last => scene.name_after(last),
+    name => { json.encode(worlds.resolve(name, try scene.node(name))) },
+  )
+  page_reply(scene.revision, page)
+}
+
+data LayerItem is Json { name: Name, override: Override }
+
+fn layer(view: View, paging: Paging) -> Text {
+  scene = view.scene
+  page = pages.collect(
+    paging,
+    view.stamp,
+    last => scene.overridden_after(last),
+    name => {
+      json.encode(LayerItem { name, override: try scene.override(name) })
+    },
+  )
+  page_reply(scene.revision, page)
+}
+
+fn page_reply(revision: Revision, page: Page) -> Text {
+  accepted().put("revision", revision).raw_list("items", page.items).put("next", page.next).finish()
+}
+
+data SessionItem is Json { name: Name, revision: Revision }
+
+fn sessions(state: State, artist: Str) -> Text {
+  items = state.sessions_of(artist)
+    .map(((name, session)) => SessionItem { name, revision: session.revision })
+  accepted().put("revision", state.stage.latest).put("items", items).finish()
 }

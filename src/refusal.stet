@@ -10,6 +10,7 @@ pub type Reason =
   | in_use    // An object would lose its parent or its prop.
   | too_far   // A move can't keep the object in place.
   | conflict  // Someone has committed a change that the layer would undo.
+  | stale     // The scene has changed since the first page.
   | full      // A quota, the memory or the disk is used up.
   | busy      // The server can't do it now, but may later.
 

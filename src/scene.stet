@@ -21,6 +21,16 @@ pub fn Scene.find(self, name: Name) -> Node {
   @node(name) else fail Refusal(:missing, "there's no object or prop {name}")
 }
 
+pub fn Scene.overridden_after(self, last: Name?) -> Name? { @layers.name_after(try @layer, last) }
+
+// Steps through the scene's names in order, along with some that it doesn't have.
+pub fn Scene.name_after(self, last: Name?) -> Name? {
+  match (@stage.name_after(last), @overridden_after(last)) {
+    (some(on_stage), some(in_layer)) => if on_stage < in_layer { on_stage } else { in_layer }
+    (on_stage, in_layer) => on_stage else in_layer
+  }
+}
+
 pub fn Scene.parent(self, name: Name) -> Name? { @node(name)?.parent() }
 
 pub fn Scene.children(self, parent: Name) -> List<Name> {

@@ -34,6 +34,13 @@ pub fn Stage.node(self, name: Name, revision: Revision) -> Node? {
   (try earlier.next()).value().node
 }
 
+// Steps through every name that any revision has had. With none, it returns the first.
+pub fn Stage.name_after(self, last: Name?) -> Name? {
+  var later = @versions.all()
+  if last is some(name) { later = later.after(name) }
+  (try later.next()).key().0
+}
+
 // Adds a revision, in which each of these nodes is replaced or removed.
 pub fn Stage.add_revision(edit self, nodes: [(Name, Node?)]) {
   @latest += 1

@@ -18,7 +18,8 @@ const max_overrides_per_layer = 10_000  // Other writers wait while a layer is c
 // and never from a request, so nobody can even name another artist's session.
 pub type SessionKey = (Text, Name)
 
-pub data Session { revision: Revision, layer: LayerId }
+// `writes` counts the edits of the layer, so that a reader of pages can tell when it has changed.
+pub data Session { revision: Revision, layer: LayerId, writes: Int = 0 }
 
 pub type State {
   pub readonly stage: Stage = Stage(),
@@ -45,6 +46,12 @@ fn State.new_layer_id(edit self) -> LayerId {
   LayerId(@layers_made)
 }
 
+pub fn State.stage_scene(self, revision: Revision) -> Scene {
+  require revision <= @stage.latest
+
+  Scene { stage: @stage, revision, layers: @session_layers, layer: none }
+}
+
 // ## Sessions
 
 pub fn State.open_session(edit self, key: SessionKey) {
@@ -68,6 +75,10 @@ pub fn State.session(self, key: SessionKey) -> Session {
   @sessions.get(key) else fail Refusal(:missing, "you have no session {key.1}")
 }
 
+pub fn State.sessions_of(self, artist: Str) -> List<(Name, Session)> {
+  @sessions.all().under(artist).map(row => (row.key().1, row.value()))
+}
+
 pub fn State.session_scene(self, session: Session) -> Scene {
   Scene { stage: @stage, revision: session.revision, layers: @session_layers, layer: session.layer }
 }
@@ -84,6 +95,7 @@ pub fn State.write(edit self, key: SessionKey, changes: [Edit]) {
   }
 
   tree.check(@session_scene(session), changes.map(change => change.name))
+  @sessions.put(key, Session { ..session, writes: session.writes + 1 })
 }
 
 // Puts a session's layer on the latest revision. With `force`, the layer wins each conflict, except

@@ -1,0 +1,79 @@
+import ./helpers { Server }
+
+fn names(reply: json.Doc) -> Text {
+  reply.at("items").items().map(item => item.at("name").json()).join(" ").replace("\"", "")
+}
+
+fn next_page(reply: json.Doc) -> Text { "\"cursor\":{reply.at("next").json()}" }
+
+fn Server.read(edit self, fields: Str) -> json.Doc { json.parse(@send("bo", "\{{fields}}")) }
+
+test "a session lists the stage's names and its own together, in order" {
+  var server = Server.furnished()
+  server.must("ann", "add", `"objects":[{"name":"arch"},{"name":"sofa"},{"name":"wall"}]`)
+  server.must("ann", "remove", `"name":"shelf"`)
+  server.must("ann", "place", `"name":"room","position":[0,0,1]`)
+
+  first = server.ask("ann", "list", `"limit":4`)
+  expect names(first) == "arch cup mug room"
+  expect first.at("items").item(1).json() == server.see("ann", "cup")
+  second = server.ask("ann", "list", next_page(first))
+  expect names(second) == "sofa table wall" and second.at("next").json() == "null"
+}
+
+test "the stage's pages all come from one revision, whatever is committed between them" {
+  var server = Server.furnished()
+  first = server.read(`"op":"list","limit":2`)
+  server.must("ann", "remove", `"name":"shelf"`)
+  server.must("ann", "commit")
+
+  expect names(first) == "cup mug"
+  expect names(server.read(`"op":"list",` + next_page(first))) == "room shelf table"
+  expect names(server.read(`"op":"list"`)) == "cup mug room table"
+  expect names(server.read(`"op":"list","revision":1`)) == "cup mug room shelf table"
+  expect names(server.read(`"op":"list","revision":0`)) == ""
+}
+
+test "a session's cursor goes stale when its scene changes, and not before" {
+  var server = Server.furnished()
+  first = server.ask("bo", "list", `"limit":2`)
+  server.must("ann", "remove", `"name":"shelf"`)
+  server.must("ann", "commit")
+  expect names(server.ask("bo", "list", next_page(first))) == "room shelf table"
+
+  match each("edit", "sync", "reopen") {
+    "edit" => server.must("bo", "remove", `"name":"cup"`)
+    "sync" => server.must("bo", "sync")
+    else => for op in ["close", "open"] { server.must("bo", op) }
+  }
+
+  expect server.outcome("bo", "list", next_page(first)) == "stale"
+}
+
+test "a read that names no real scene or page is refused" {
+  var server = Server.furnished()
+  for (fields, error) in [
+    (`"revision":2`, "missing"),
+    (`"cursor":"2/cup"`, "missing"),
+    (`"revision":0,"cursor":"1/cup"`, "stale"),
+    (`"revision":-1`, "invalid"),
+    (`"revision":1,"session":"s"`, "invalid"),
+    (`"cursor":"cup"`, "invalid"),
+    (`"limit":0`, "invalid"),
+    (`"limit":1001`, "invalid"),
+    (`"sesion":"s"`, "invalid"),
+  ] {
+    expect server.read(`"op":"list",` + fields).at("error").text() == error
+  }
+}
+
+test "an artist can list their own sessions, and what's in a layer" {
+  var server = Server.furnished()
+  server.must("bo", "set", `"name":"mug","properties":{"color":null}`)
+  server.must("bo", "remove", `"name":"shelf"`)
+  expect server.ask("bo", "layer").at("items").json()
+    == `[{"name":"mug","override":{"changed":{"properties":{"color":null}}}},`
+      + `{"name":"shelf","override":"removed"}]`
+  expect names(server.ask("ann", "layer")) == ""
+  expect server.read(`"op":"sessions"`).at("items").json() == `[{"name":"s","revision":1}]`
+}
