@@ -49,6 +49,8 @@ fn from_space(pose: space.Pose<F64>) -> Pose {
   Pose { position: [pose.at.x, pose.at.y, pose.at.z], rotation: turn.parts }
 }
 
+pub fn Pose.turn(self, direction: Vector) -> Vector { @to_space().turn.rotate(direction) }
+
 // Returns the world pose of a child, given this world pose of its parent.
 pub fn Pose.carry(self, child: Pose) -> Pose { from_space(@to_space().times(child.to_space())) }
 
