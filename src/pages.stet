@@ -36,7 +36,7 @@ pub fn collect(
   paging: Paging,
   stamp: Str,
   name_after: fn(Name?) -> Name?,
-  item_for: fn(Name) -> Text?,
+  item_for: fn(Name) -> Text? fails Refusal,
 ) -> Page {
   var items = List<Text>(), bytes = 0, examined = 0
   var next = name_after(paging.last_name(stamp))

@@ -1,6 +1,7 @@
 // The requests, each of which is one line of JSON, and the two forms of a reply.
 import format { Flat }
 import json { Json }
+import ./cameras { Lens }
 import ./edits { NewObject, Parts }
 import ./names { Name }
 import ./pages { Paging }
@@ -13,10 +14,10 @@ pub type Request = query(Query) | command(Command)
 
 // ## Requests that read
 
-pub type Query = get(Get) | list(ListAll) | layer(ListLayer) | sessions
+pub type Query = get(Get) | list(ListAll) | visible(ListVisible) | layer(ListLayer) | sessions
 pub Query is Json { tag = :member("op") }
 
-fn is_query(op: Str) -> Bool { op is "get" | "list" | "layer" | "sessions" }
+fn is_query(op: Str) -> Bool { op is "get" | "list" | "visible" | "layer" | "sessions" }
 
 // The scene to read. If it names none, that's the latest revision of the stage.
 pub data Source { session: Name?, revision: Revision? }
@@ -24,7 +25,14 @@ pub data Source { session: Name?, revision: Revision? }
 
 pub data Get { source: Flat<Source>, name: Name }
 pub data ListAll { source: Flat<Source>, paging: Flat<Paging> }
+pub data ListVisible { source: Flat<Source>, paging: Flat<Paging>, camera: Viewpoint }
 pub data ListLayer { session: Name, paging: Flat<Paging> }
+
+// An object that has a lens, or a camera that isn't in the scene.
+pub type Viewpoint = object(Name) | free(FreeCamera)
+pub Viewpoint is Json { tag = :untagged }
+
+pub data FreeCamera { position: Position, rotation: Rotation = poses.unturned, lens: Lens }
 
 // ## Requests that write
 

@@ -1,11 +1,14 @@
 // The requests that only read.
 import json { Json }
+import ./builtins
+import ./cameras { Camera }
 import ./names { Name }
 import ./nodes { Override }
 import ./pages { Page, Paging }
-import ./protocol { accepted, Query, Source }
+import ./poses { Pose }
+import ./protocol { accepted, Query, Source, Viewpoint }
 import ./refusal { Refusal }
-import ./scene { Scene, Worlds }
+import ./scene { Resolved, Scene, Worlds }
 import ./stage { Revision }
 import ./state { State }
 
@@ -13,8 +16,14 @@ import ./state { State }
 pub fn run(state: State, artist: Str, query: Query) -> Text {
   match query {
     :get(it) => get(choose(state, artist, it.source.value, none).scene, it.name)
-    :list(it) =>
-      list(choose(state, artist, it.source.value, it.paging.value.stamp()), it.paging.value)
+    :list(it) => {
+      view = choose(state, artist, it.source.value, it.paging.value.stamp())
+      list(view, it.paging.value)
+    }
+    :visible(it) => {
+      view = choose(state, artist, it.source.value, it.paging.value.stamp())
+      visible(view, find_camera(view.scene, it.camera), it.paging.value)
+    }
     :layer(it) => layer(session_view(state, artist, it.session), it.paging.value)
     :sessions => sessions(state, artist)
   }
@@ -61,6 +70,42 @@ fn list(view: View, paging: Paging) -> Text {
     name => { json.encode(worlds.resolve(name, try scene.node(name))) },
   )
   page_reply(scene.revision, page)
+}
+
+fn visible(view: View, camera: Camera, paging: Paging) -> Text {
+  scene = view.scene
+  var worlds = Worlds(scene)
+  page = pages.collect(
+    paging,
+    view.stamp,
+    last => scene.name_after(last),
+    name => {
+      item = worlds.resolve(name, try scene.node(name))
+      if is_in_view(item, camera) { json.encode(item) } else { none }
+    },
+  )
+  page_reply(scene.revision, page)
+}
+
+fn is_in_view(item: Resolved, camera: Camera) -> Bool {
+  world = item.world else return false
+  bounds = builtins.bounds(item.properties) else return false
+  camera.sees(world, bounds, builtins.scale(item.properties))
+}
+
+fn find_camera(scene: Scene, viewpoint: Viewpoint) -> Camera {
+  match viewpoint {
+    :free(camera) => Camera(Pose(camera.position, camera.rotation), camera.lens)
+    :object(name) => {
+      var worlds = Worlds(scene)
+      item = worlds.resolve(name, scene.find(name))
+      if item.world is some(pose) and builtins.lens(item.properties) is some(lens) {
+        return Camera(pose, lens)
+      }
+
+      fail Refusal(:invalid, "{name} isn't an object with a lens")
+    }
+  }
 }
 
 data LayerItem is Json { name: Name, override: Override }

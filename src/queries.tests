@@ -77,3 +77,72 @@ test "an artist can list their own sessions, and what's in a layer" {
   expect names(server.ask("ann", "layer")) == ""
   expect server.read(`"op":"sessions"`).at("items").json() == `[{"name":"s","revision":1}]`
 }
+
+// A camera on a dolly faces a row of five crates that are 10 m away. It sees from x = -10 to 10.
+fn crates() -> Server {
+  var server = Server()
+  server.must("ann", "define", `"name":"crate","properties":{"bounds":[-1,-1,0,1,1,0]}`)
+  server.must("ann", "add", `"objects":[{"name":"row","position":[0,0,-10]},{"name":"dolly"}]`)
+  server.must(
+    "ann",
+    "add",
+    `"objects":[{"name":"cam","parent":"dolly","properties":{"lens":[90,1,0.1,50]}}]`,
+  )
+  for i, x in [-20, -10, 0, 10, 20] {
+    server.must(
+      "ann",
+      "add",
+      "\"objects\":[\{\"name\":\"c{i}\",\"parent\":\"row\",\"prop\":\"crate\",\"position\":[{x},0,0]}]",
+    )
+  }
+
+  server.must("ann", "commit")
+  server
+}
+
+fn Server.in_view(edit self) -> Text { names(@ask("ann", "visible", `"camera":"cam"`)) }
+
+test "what a camera sees follows its parent, and each object's bounds and scale" {
+  var server = crates()
+  expect server.in_view() == "c1 c2 c3"
+  server.must("ann", "place", `"name":"dolly","position":[12,0,0]`)
+  expect server.in_view() == "c3 c4"
+  server.must("ann", "set", `"name":"c0","properties":{"scale":[23,1,1]}`)
+  expect server.in_view() == "c0 c3 c4"
+  server.must("ann", "set", `"name":"crate","properties":{"bounds":[0,0,0,3,1,0]}`)
+  expect server.in_view() == "c0 c2 c3 c4"
+  server.must("ann", "place", `"name":"dolly","rotation":[0,1,0,0]`)
+  expect server.in_view() == ""
+  expect names(server.read(`"op":"visible","camera":"cam"`)) == "c1 c2 c3"
+}
+
+test "a free camera's view comes in pages" {
+  var server = crates()
+  request = `"op":"visible","limit":2,"camera":{"position":[-10,0,0],"lens":[90,1,0.1,50]}`
+  first = server.read(request)
+  second = server.read("{request},{next_page(first)}")
+  expect names(first) == "c0 c1" and names(second) == "c2"
+  expect second.at("next").json() == "null"
+}
+
+test "a camera, bounds or a scale that can't be used is refused" {
+  var server = crates()
+  expect server.outcome("ann", "visible", `"camera":"nothing"`) == "missing"
+  for camera in [`"dolly"`, `{"position":[0,0,0],"lens":[180,1,1,2]}`, `{"lens":[90,1,1,2]}`] {
+    expect server.outcome("ann", "visible", `"camera":` + camera) == "invalid"
+  }
+
+  for property in [
+    `"bounds":[1,0,0,0,0,0]`,
+    `"bounds":[0,0,0,1,1]`,
+    `"bounds":[0,0,0,1,1,1e999]`,
+    `"bounds":"large"`,
+    `"scale":2`,
+    `"scale":[1,1,1e7]`,
+    `"lens":[90,1,2,2]`,
+    `"lens":[90,0,1,2]`,
+  ] {
+    expect server.outcome("ann", "set", "\"name\":\"crate\",\"properties\":\{{property}}")
+      == "invalid"
+  }
+}

@@ -1,4 +1,5 @@
 // Checks that a scene is still a sound tree after some of its nodes have changed.
+import ./builtins
 import ./names { Name }
 import ./nodes { Node }
 import ./properties
@@ -26,6 +27,7 @@ fn check_node(scene: Scene, name: Name, node: Node) {
   }
 
   properties.check_quota(name, node.properties)
+  builtins.check(node.properties)
 }
 
 fn check_dependents(scene: Scene, name: Name, node: Node?) {
