@@ -3,14 +3,16 @@ import ./edits { Edit }
 import ./protocol { accepted, Command }
 import ./refusal { Refusal }
 import ./scene { Scene }
+import ./stage { Revision }
 import ./state { SessionKey, State }
+import ./views
 
 // Returns the reply.
-pub fn run(edit state: State, artist: Str, command: Command) -> Text {
+pub fn run(edit state: State, artist: Str, command: Command, now: Moment) -> Text {
   match command {
     :open(it) => {
-      state.open_session((artist, it.session))
-      latest_revision(state)
+      state.open_session((artist, it.session), it.recorded)
+      at_revision(state.session((artist, it.session)).revision)
     }
     :close(it) => {
       state.close_session((artist, it.session))
@@ -36,16 +38,22 @@ pub fn run(edit state: State, artist: Str, command: Command) -> Text {
     })
     :sync(it) => {
       state.sync((artist, it.session), it.force)
-      latest_revision(state)
+      at_revision(state.stage.latest)
     }
     :commit(it) => {
       state.commit((artist, it.session), it.force)
-      latest_revision(state)
+      at_revision(state.stage.latest)
+    }
+    :record(it) => {
+      scene = views.choose(state, artist, it.source.value).scene
+      (revision, overrides) = (scene.revision, scene.overrides())
+      state.takes.record(it.name, revision, overrides, artist, now)
+      at_revision(revision)
     }
   }
 }
 
-fn latest_revision(state: State) -> Text { accepted().put("revision", state.stage.latest).finish() }
+fn at_revision(revision: Revision) -> Text { accepted().put("revision", revision).finish() }
 
 fn edit_layer(
   edit state: State,

@@ -43,7 +43,7 @@ pub fn Server.send(edit self, artist: Str, line: Str) -> Text {
 fn respond(edit state: State, artist: Str, line: Str) -> Text {
   match protocol.parse(line) {
     :query(query) => queries.run(state, artist, query)
-    :command(command) => commands.run(edit state, artist, command)
+    :command(command) => commands.run(edit state, artist, command, Moment.epoch())
   }
 }
 

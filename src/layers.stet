@@ -3,7 +3,7 @@ import server/store
 import ./names { Name }
 import ./nodes { Override }
 
-// An id is never used for a second layer.
+// In one table, an id is never used for a second layer.
 pub type LayerId = distinct Int
 
 data Links { parent: store.Index<(LayerId, Name)>, prop: store.Index<(LayerId, Name)> }
@@ -34,10 +34,18 @@ pub fn Layers.put(edit self, layer: LayerId, name: Name, take override: Override
   }
 }
 
+pub fn Layers.put_all(edit self, layer: LayerId, overrides: [(Name, Override)]) {
+  for (name, override) in overrides { @overrides.put((layer, name), override) }
+}
+
 pub fn Layers.clear(edit self, layer: LayerId) { _ = @overrides.remove_range(:under(layer)) }
 
 pub fn Layers.names(self, layer: LayerId) -> List<Name> {
   @overrides.all().under(layer).keys().map(((_, name)) => name)
+}
+
+pub fn Layers.overrides_of(self, layer: LayerId) -> List<(Name, Override)> {
+  @overrides.all().under(layer).map(row => (row.key().1, row.value()))
 }
 
 // Steps through a layer's names. With none, it returns the first.
@@ -57,4 +65,9 @@ pub fn Layers.children(self, layer: LayerId, parent: Name) -> List<Name> {
 // Returns the names that this layer adds as instances of a prop.
 pub fn Layers.instances(self, layer: LayerId, prop: Name) -> List<Name> {
   @overrides.all_with_key(it => it.prop, (layer, prop)).keys().map(((_, name)) => name)
+}
+
+// Returns whether the layers with ids below `first` are all as they were in `before`.
+pub fn Layers.differs_only_from(self, before: Layers, first: LayerId) -> Bool {
+  @overrides.all_changes(before.overrides, ((layer, _), _, _) => layer >= first)
 }

@@ -8,20 +8,25 @@ import ./pages { Paging }
 import ./poses { Position, Rotation }
 import ./properties { Changes, Properties }
 import ./refusal { Refusal }
-import ./stage { Revision }
+import ./views { Source }
 
 pub type Request = query(Query) | command(Command)
 
 // ## Requests that read
 
-pub type Query = get(Get) | list(ListAll) | visible(ListVisible) | layer(ListLayer) | sessions
+pub type Query =
+  | get(Get)
+  | list(ListAll)
+  | visible(ListVisible)
+  | layer(ListLayer)
+  | sessions
+  | takes(Paging)
+
 pub Query is Json { tag = :member("op") }
 
-fn is_query(op: Str) -> Bool { op is "get" | "list" | "visible" | "layer" | "sessions" }
-
-// The scene to read. If it names none, that's the latest revision of the stage.
-pub data Source { session: Name?, revision: Revision? }
-  where session is none or revision is none, "can't have both a session and a revision"
+fn is_query(op: Str) -> Bool {
+  op is "get" | "list" | "visible" | "layer" | "sessions" | "takes"
+}
 
 pub data Get { source: Flat<Source>, name: Name }
 pub data ListAll { source: Flat<Source>, paging: Flat<Paging> }
@@ -37,8 +42,8 @@ pub data FreeCamera { position: Position, rotation: Rotation = poses.unturned, l
 // ## Requests that write
 
 pub type Command =
-  | open(InSession)
-  | close(InSession)
+  | open(Open)
+  | close(Close)
   | add(Add)
   | define(Define)
   | set(SetProperties)
@@ -48,10 +53,14 @@ pub type Command =
   | revert(Revert)
   | sync(Merge)
   | commit(Merge)
+  | record(Record)
 
 pub Command is Json { tag = :member("op") }
 
-pub data InSession { session: Name }
+pub data Open { session: Name, recorded: Name? }
+pub Open is Json { recorded as "take" }
+
+pub data Close { session: Name }
 pub data Add { session: Name, objects: List<NewObject> }
 pub data Define { session: Name, name: Name, properties: Properties = Map() }
 pub data SetProperties { session: Name, name: Name, properties: Changes }
@@ -64,6 +73,7 @@ pub data Move { session: Name, name: Name, parent: Name?? }
 pub data Remove { session: Name, name: Name }
 pub data Revert { session: Name, names: List<Name>, only: Parts? }
 pub data Merge { session: Name, force: Bool = false }
+pub data Record { source: Flat<Source>, name: Name }
 
 // ## Parsing
 

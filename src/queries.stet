@@ -6,53 +6,31 @@ import ./names { Name }
 import ./nodes { Override }
 import ./pages { Page, Paging }
 import ./poses { Pose }
-import ./protocol { accepted, Query, Source, Viewpoint }
+import ./protocol { accepted, Query, Viewpoint }
 import ./refusal { Refusal }
 import ./scene { Resolved, Scene, Worlds }
 import ./stage { Revision }
 import ./state { State }
+import ./takes { Take }
+import ./views { View }
 
 // Returns the reply.
 pub fn run(state: State, artist: Str, query: Query) -> Text {
   match query {
-    :get(it) => get(choose(state, artist, it.source.value, none).scene, it.name)
+    :get(it) => get(views.choose(state, artist, it.source.value).scene, it.name)
     :list(it) => {
-      view = choose(state, artist, it.source.value, it.paging.value.stamp())
+      view = views.choose(state, artist, it.source.value, it.paging.value.stamp())
       list(view, it.paging.value)
     }
     :visible(it) => {
-      view = choose(state, artist, it.source.value, it.paging.value.stamp())
+      view = views.choose(state, artist, it.source.value, it.paging.value.stamp())
       visible(view, find_camera(view.scene, it.camera), it.paging.value)
     }
-    :layer(it) => layer(session_view(state, artist, it.session), it.paging.value)
+    :layer(it) => layer(views.of_session(state, artist, it.session), it.paging.value)
     :sessions => sessions(state, artist)
+    :takes(paging) => list_takes(state, paging)
   }
 }
-
-// ## Choosing a scene
-
-// Two views with the same stamp have the same scene.
-data View { scene: Scene, stamp: Text }
-
-// `stamp` is that of an earlier page, so that the stage's pages all come from one revision.
-fn choose(state: State, artist: Str, source: Source, stamp: Str?) -> View {
-  if source.session is some(name) { return session_view(state, artist, name) }
-
-  pinned = stamp.map(text => text.parse_digits(10)) else none
-  revision = source.revision else pinned else state.stage.latest
-  if revision > state.stage.latest { fail Refusal(:missing, "there's no revision {revision}") }
-  View { scene: state.stage_scene(revision), stamp: "{revision}" }
-}
-
-fn session_view(state: State, artist: Str, name: Name) -> View {
-  session = state.session((artist, name))
-  View {
-    scene: state.session_scene(session),
-    stamp: "{session.revision}.{Int(session.layer)}.{session.writes}",
-  }
-}
-
-// ## Replies
 
 fn get(scene: Scene, name: Name) -> Text {
   var worlds = Worlds(scene)
@@ -133,4 +111,19 @@ fn sessions(state: State, artist: Str) -> Text {
   items = state.sessions_of(artist)
     .map(((name, session)) => SessionItem { name, revision: session.revision })
   accepted().put("revision", state.stage.latest).put("items", items).finish()
+}
+
+data TakeItem is Json { name: Name, revision: Revision, artist: Text, recorded_at: Moment }
+
+fn list_takes(state: State, paging: Paging) -> Text {
+  page = pages.collect(
+    paging,
+    "takes",
+    last => state.takes.name_after(last),
+    name => {
+      Take { revision, artist, recorded_at, .. } = state.takes.find(name)
+      json.encode(TakeItem { name, revision, artist, recorded_at })
+    },
+  )
+  page_reply(state.stage.latest, page)
 }

@@ -12,6 +12,10 @@ pub data Scene { stage: read Stage, revision: Revision, layers: read Layers, lay
 
 pub fn Scene.override(self, name: Name) -> Override? { @layers.get(try @layer, name) }
 
+pub fn Scene.overrides(self) -> List<(Name, Override)> {
+  @layers.overrides_of(@layer else return [])
+}
+
 // Returns the node as it is on the stage, without the layer.
 pub fn Scene.beneath(self, name: Name) -> Node? { @stage.node(name, @revision) }
 

@@ -9,6 +9,7 @@ import ./nodes { Node }
 import ./refusal { Refusal }
 import ./scene { Scene }
 import ./stage { Revision, Stage }
+import ./takes { Takes }
 import ./tree
 
 const max_sessions_per_artist = 32
@@ -23,6 +24,7 @@ pub data Session { revision: Revision, layer: LayerId, writes: Int = 0 }
 
 pub type State {
   pub readonly stage: Stage = Stage(),
+  pub takes: Takes = Takes(),
   sessions: store.Table<SessionKey, Session> = store.Table(),
   session_layers: Layers = Layers(),
   layers_made: Int = 0,
@@ -36,6 +38,7 @@ pub State is saved_state.Stored {
   // This runs after every change, and nothing is saved if a rule is broken.
   fn rules(before: State, after: State, edit tx: saved_state.Tx) {
     tx.guard_rule("a revision never changes", after.stage.keeps_history_of(before.stage))
+    tx.guard_rule("a take never changes", after.takes.keeps_all_of(before.takes))
   }
 }
 
@@ -52,17 +55,23 @@ pub fn State.stage_scene(self, revision: Revision) -> Scene {
   Scene { stage: @stage, revision, layers: @session_layers, layer: none }
 }
 
+pub fn State.take_scene(self, name: Name) -> Scene { @takes.scene(name, @stage) }
+
 // ## Sessions
 
-pub fn State.open_session(edit self, key: SessionKey) {
+// A session begins with the scene of a take, if it's given one, and otherwise the latest revision.
+pub fn State.open_session(edit self, key: SessionKey, from_take: Name?) {
   (artist, name) = key
   if @sessions.has(key) { fail Refusal(:exists, "you already have a session {name}") }
   if @sessions.count_under(artist) >= max_sessions_per_artist {
     fail Refusal(:full, "you already have {max_sessions_per_artist} sessions")
   }
 
+  scene = if from_take is some(found) { @take_scene(found) } else { @stage_scene(@stage.latest) }
+  (revision, overrides) = (scene.revision, scene.overrides())
   layer = @new_layer_id()
-  @sessions.insert(key, Session { revision: @stage.latest, layer })
+  @session_layers.put_all(layer, overrides)
+  @sessions.insert(key, Session { revision, layer })
 }
 
 // Discards whatever the session hasn't committed.

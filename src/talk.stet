@@ -57,8 +57,10 @@ fn sign_in(edit connection: listener.Connection, crew: config.Tokens) -> Text {
 fn respond(artist: Str, line: [u8]) -> Text {
   match protocol.parse(line) {
     :query(query) => store.read_state(database.state(), state => queries.run(state, artist, query))
-    :command(command) =>
-      database.change(rules.no_caller(), (state, _) => commands.run(edit state, artist, command))
+    :command(command) => database.change(
+      rules.no_caller(),
+      (state, tx) => commands.run(edit state, artist, command, tx.now),
+    )
   }
 }
 
