@@ -1,7 +1,7 @@
 // These tests run the real main on a simulated network, disk and clock.
 import json
 import tasks
-import server/scenarios { checkpoint, power_loss, send_sigterm, start, write_bytes }
+import server/scenarios { checkpoint, power_loss, send_sigterm, set_disk_fault, start, write_bytes }
 
 with scenarios
 
@@ -88,5 +88,130 @@ test "a shutdown doesn't wait for an idle client" {
     expect since.exit_codes() == [0]
     elapsed_ms = checkpoint().at - since.at
     expect elapsed_ms < 1000
+  })
+}
+
+// ## Commits and takes
+
+const commit = `{"op":"commit","session":"s"}`
+const record = `{"op":"record","session":"s","name":"1A"}`
+const list_stage = `{"op":"list"}`
+const list_session = `{"op":"list","session":"s"}`
+const list_take = `{"op":"list","take":"1A"}`
+
+const add_two = `{"op":"add","session":"s","objects":[{"name":"x","position":[0.1,2,3],`
+  + `"rotation":[1,2,3,4],"properties":{"k":1.50,"note":"é\n"}},{"name":"y","position":[4,5,6]}]}`
+
+fn must(connection: Str, requests: [Str]) {
+  for request in requests { expect outcome(connection, request) == "ok" }
+}
+
+fn items(connection: Str, request: Str) -> Text {
+  json.parse(send(connection, request)).at("items").json()
+}
+
+// Ann and Bo each have a connection of their own name, and a session on a stage that has x and y.
+fn with_two_artists(scenario: fn()) {
+  with_server(() => {
+    for artist in ["ann", "bo"] { sign_in(artist, artist) }
+    must("ann", [open, add_two, commit])
+    must("bo", [open])
+    scenario()
+  })
+}
+
+test "a take, a layer and the stage are exactly the same after a power failure" {
+  with_two_artists(() => {
+    must("ann", [`{"op":"move","session":"s","name":"y","parent":"x"}`, record])
+    must("ann", [`{"op":"set","session":"s","name":"x","properties":{"k":null}}`])
+    before = [list_take, list_session, list_stage].map(request => items("ann", request))
+    expect Set.of(before).size == 3
+
+    power_loss()
+    start([])
+    sign_in("after", "ann")
+    expect [list_take, list_session, list_stage].map(request => items("after", request)) == before
+  })
+}
+
+test "when two artists commit opposite moves at once, only one is accepted" {
+  with_two_artists(() => {
+    must("ann", [`{"op":"move","session":"s","name":"x","parent":"y"}`])
+    must("bo", [`{"op":"move","session":"s","name":"y","parent":"x"}`])
+    outcomes = simulate(only: [], () => tasks.map(["ann", "bo"], artist => outcome(artist, commit)))
+    expect outcomes.sorted() == ["cycle", "ok"]
+  })
+}
+
+test "when two artists commit the same property at once, the one who is told ok has their way" {
+  with_two_artists(() => {
+    must("ann", [`{"op":"set","session":"s","name":"x","properties":{"k":"ann"}}`])
+    must("bo", [`{"op":"set","session":"s","name":"x","properties":{"k":"bo"}}`])
+    outcomes = simulate(only: [], () => tasks.map(["ann", "bo"], artist => outcome(artist, commit)))
+    expect outcomes.sorted() == ["conflict", "ok"]
+    winner = if outcomes[0] == "ok" { "ann" } else { "bo" }
+    expect items("ann", list_stage) == items(winner, list_session)
+  })
+}
+
+test "a take that's recorded during a commit has all of it or none" {
+  with_two_artists(() => {
+    before = items("bo", list_stage)
+    must("ann", [
+      `{"op":"remove","session":"s","name":"x"}`,
+      `{"op":"remove","session":"s","name":"y"}`,
+    ])
+    _ = simulate(
+      only: [],
+      () => tasks.all(
+        () => must("ann", [commit]),
+        () => must("bo", [`{"op":"record","name":"1A"}`]),
+      ),
+    )
+    expect [before, "[]"].has(items("bo", list_take))
+  })
+}
+
+// This runs many times, each with a crash, a power loss or a disk fault at a different step.
+test "whatever fails, a take or a commit is whole or absent, and its reply is true" {
+  with_server(() => {
+    sign_in("writer", "ann")
+    must("writer", [open, add_two])
+    scene = items("writer", list_session)
+    (recorded, committed) = simulate(() => (outcome("writer", record), outcome("writer", commit)))
+
+    sign_in("reader", "ann")
+    expect items("reader", list_session) == scene
+
+    has_take = outcome("reader", list_take) != "missing"
+    if has_take { expect items("reader", list_take) == scene }
+    if recorded != "" { expect has_take == (recorded == "ok") }
+
+    has_commit = items("reader", list_stage) != "[]"
+    if has_commit { expect items("reader", list_stage) == scene }
+    if committed != "" { expect has_commit == (committed == "ok") }
+    expect (items("reader", `{"op":"layer","session":"s"}`) == "[]") == has_commit
+  })
+}
+
+test "a full disk refuses a commit, and leaves the layer to be committed later" {
+  with_server(() => {
+    sign_in("a", "ann")
+    must("a", [open, add_two])
+    set_disk_fault(:full)
+    expect outcome("a", commit) == "full"
+    expect items("a", list_stage) == "[]"
+
+    set_disk_fault(:ok)
+    must("a", [commit])
+    expect items("a", list_stage) == items("a", list_session)
+  })
+}
+
+test "an edit that's refused partway is rolled back" {
+  with_two_artists(() => {
+    before = items("ann", list_session)
+    expect outcome("ann", `{"op":"move","session":"s","name":"x","parent":"x"}`) == "cycle"
+    expect items("ann", list_session) == before
   })
 }
