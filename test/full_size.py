@@ -1,0 +1,181 @@
+#!/usr/bin/env python3
+"""Runs the built server with a large set, the largest requests and many clients, and times it."""
+import contextlib
+import hashlib
+import json
+import os
+import socket
+import subprocess
+import time
+from concurrent.futures import ThreadPoolExecutor
+
+PORT = int(os.environ["PORT"])
+ARTISTS = [f"artist{i}" for i in range(40)]
+LAYER_SIZE = 10_000
+
+
+def token_of(artist):
+    return f"the-secret-token-of-{artist}"
+
+
+@contextlib.contextmanager
+def running_server():
+    tokens = ",".join(f"{artist}:{token_of(artist)}" for artist in ARTISTS)
+    server = subprocess.Popen(
+        [os.environ["PROGRAM"], "--listen", f"127.0.0.1:{PORT}"],
+        env={**os.environ, "TOKENS": tokens},
+        stdout=subprocess.PIPE,
+    )
+    try:
+        with timed("start"):
+            assert server.stdout.readline().startswith(b"listening")
+        yield server
+    finally:
+        server.kill()
+        server.wait()
+
+
+@contextlib.contextmanager
+def timed(what):
+    began = time.monotonic()
+    yield
+    print(f"{time.monotonic() - began:7.3f} s  {what}", flush=True)
+
+
+class Client:
+    def __init__(self, artist):
+        self.stream = socket.create_connection(("127.0.0.1", PORT), timeout=120).makefile("rwb")
+        self.must("hello", token=token_of(artist))
+
+    def ask(self, op, **fields):
+        self.stream.write(json.dumps({"op": op, **fields}, separators=(",", ":")).encode() + b"\n")
+        self.stream.flush()
+        return json.loads(self.stream.readline())
+
+    def must(self, op, **fields):
+        reply = self.ask(op, **fields)
+        assert reply["ok"], reply
+        return reply
+
+    def items(self, op, **fields):
+        cursor = None
+        while True:
+            page = self.must(op, limit=1000, cursor=cursor, **fields)
+            yield from page["items"]
+            if (cursor := page["next"]) is None:
+                return
+
+    def add_all(self, objects, per_request=5000):
+        for at in range(0, len(objects), per_request):
+            self.must("add", session="s", objects=objects[at : at + per_request])
+
+    def digest(self, **source):
+        return hashlib.sha256(json.dumps(list(self.items("list", **source))).encode()).hexdigest()
+
+
+def build_forest(ann):
+    """Plants 100 rows of 999 trees, a meter apart, in front of a camera that sees 90 degrees."""
+    ann.must("define", session="s", name="tree", properties={"bounds": [0, 0, 0, 0.25, 1, 0], "mesh": "oak.usd"})
+    ann.add_all([{"name": "cam", "properties": {"lens": [90, 1, 0.1, 50.5]}}])
+    ann.must("commit", session="s")
+    for row in range(1, 101):
+        trees = [
+            {"name": f"tree{row}.{x}", "parent": f"row{row}", "prop": "tree", "position": [x + 0.5, 0, 0]}
+            for x in range(-499, 500)
+        ]
+        ann.add_all([{"name": f"row{row}", "position": [0, 0, -row]}] + trees)
+        if row % 10 == 0:
+            ann.must("commit", session="s")
+
+
+def film_the_forest(ann):
+    with timed("add and commit 100,000 objects"):
+        build_forest(ann)
+    with timed("page out a camera's view"):
+        seen = [item["name"] for item in ann.items("visible", session="s", camera="cam")]
+    assert seen == sorted(f"tree{row}.{x}" for row in range(1, 51) for x in range(-row, row))
+
+    ann.must("move", session="s", name="row1", parent="row100")
+    with timed("record a take"):
+        ann.must("record", session="s", name="1A")
+    with timed("list the whole take"):
+        return ann.digest(take="1A")
+
+
+def work_all_at_once():
+    def work(artist):
+        client = Client(artist)
+        client.must("open", session="crowd")
+        for step in range(20):
+            client.must("set", session="crowd", name="tree", properties={artist: step})
+            client.must("commit", session="crowd")
+
+    with timed("40 artists make 20 commits each"), ThreadPoolExecutor(len(ARTISTS)) as pool:
+        list(pool.map(work, ARTISTS))
+    properties = Client(ARTISTS[0]).must("get", name="tree")["item"]["properties"]
+    assert all(properties[artist] == 19 for artist in ARTISTS)
+
+
+def fill_a_layer(ann):
+    """Every object has as many properties, and nearly as many bytes, as it may."""
+    properties = {f"p{i:02}": "x" * 54 for i in range(64)}
+    ann.must("sync", session="s")
+    ann.must("commit", session="s")
+    objects = [{"name": f"full{i}", "parent": "full0", "properties": properties} for i in range(LAYER_SIZE)]
+    objects[0]["parent"] = None
+    with timed("fill a layer with the largest objects"):
+        ann.add_all(objects, per_request=250)
+    assert ann.ask("add", session="s", objects=[{"name": "one-more"}])["error"] == "full"
+    with timed("list it"):
+        assert sum(1 for _ in ann.items("layer", session="s")) == LAYER_SIZE
+    with timed("record it"):
+        ann.must("record", session="s", name="full")
+    with timed("reopen it"):
+        ann.must("open", session="again", take="full")
+    with timed("commit it"):
+        ann.must("commit", session="s")
+    with timed("remove it all"):
+        ann.must("remove", session="s", name="full0")
+        ann.must("commit", session="s")
+
+
+def nest_deeply(ann):
+    chain = [
+        {"name": f"link{i}", "parent": f"link{i - 1}", "position": [1, 0, 0], "rotation": [1, 2, 3, 400]}
+        for i in range(LAYER_SIZE)
+    ]
+    chain[0]["parent"] = None
+    ann.add_all(chain)
+    ann.must("commit", session="s")
+    last = chain[-1]["name"]
+    before = ann.must("get", session="s", name="cam")["item"]["world"]["position"]
+    with timed("move an object under 10,000 ancestors"):
+        ann.must("move", session="s", name="cam", parent=last)
+    after = ann.must("get", session="s", name="cam")["item"]["world"]["position"]
+    assert all(abs(a - b) < 1e-6 for a, b in zip(before, after))
+    assert ann.ask("move", session="s", name="link0", parent="cam")["error"] == "cycle"
+
+
+def send_the_longest_lines(ann):
+    with timed("refuse the most objects that fit in a request"):
+        crowd = [{"name": f"{i}"} for i in range(60_000)]
+        assert ann.ask("add", session="s", objects=crowd)["error"] == "full"
+    with timed("refuse the most numbers that fit in a request"):
+        assert ann.ask("set", session="s", name="cam", properties={"a": [0] * 520_000})["error"] == "full"
+    assert ann.ask("get", name="x" * (1 << 20)) == {"ok": False, "error": "invalid", "message": "the line is too long"}
+
+
+with running_server():
+    ann = Client(ARTISTS[0])
+    ann.must("open", session="s")
+    recorded = film_the_forest(ann)
+    work_all_at_once()
+    fill_a_layer(ann)
+    nest_deeply(ann)
+    send_the_longest_lines(ann)
+
+# That server was killed.
+with running_server() as server:
+    assert Client(ARTISTS[1]).digest(take="1A") == recorded
+    server.terminate()
+    assert server.wait(30) == 0
