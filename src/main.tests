@@ -54,6 +54,7 @@ test "a malformed request is refused, and the connection carries on" {
       expect outcome("a", request) == "invalid"
     }
 
+    expect send("a", `{"op":"gte"}`).contains("must be the name of a request")
     expect outcome("a", open) == "ok"
   })
 }

@@ -89,7 +89,14 @@ pub fn parse_greeting(line: [u8]) -> Text? {
 }
 
 pub fn parse(line: [u8]) -> Request {
-  parse_json(line) catch e { fail Refusal(:invalid, e.public_message()) }
+  parse_json(line) catch e {
+    // The decoder's own message would list only the commands, and not the queries.
+    if e.path == "op" {
+      fail Refusal(:invalid, "\"op\": must be the name of a request")
+    }
+
+    fail Refusal(:invalid, e.public_message())
+  }
 }
 
 fn parse_json(line: [u8]) -> Request {
