@@ -35,7 +35,13 @@ pub fn Layers.put(edit self, layer: LayerId, name: Name, take override: Override
 }
 
 pub fn Layers.put_all(edit self, layer: LayerId, overrides: [(Name, Override)]) {
-  for (name, override) in overrides { @overrides.put((layer, name), override) }
+  claim @differs_only_in(old self, layer)
+
+  for (name, override) in overrides {
+    invariant @differs_only_in(old self, layer)
+
+    @overrides.put((layer, name), override)
+  }
 }
 
 pub fn Layers.clear(edit self, layer: LayerId) { _ = @overrides.remove_range(:under(layer)) }
@@ -70,4 +76,10 @@ pub fn Layers.instances(self, layer: LayerId, prop: Name) -> List<Name> {
 // Returns whether the layers with ids below `first` are all as they were in `before`.
 pub fn Layers.differs_only_from(self, before: Layers, first: LayerId) -> Bool {
   @overrides.all_changes(before.overrides, ((layer, _), _, _) => layer >= first)
+}
+
+pub spec fn Layers.differs_only_in(self, before: Layers, layer: LayerId) -> Bool {
+  every key: (LayerId, Name) {
+    key.0 == layer or identical(@overrides.row(key), before.overrides.row(key))
+  }
 }

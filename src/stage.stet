@@ -29,9 +29,44 @@ pub Stage is store.Tables
 
 pub fn Stage.new() -> Stage { Stage {} }
 
+// What a node was at some revision: its last version up to then.
+pub spec fn Stage.as_of(self, name: Name, revision: Int) -> Node? {
+  if revision < 0 { return none }
+  if @versions.row((name, revision)) is some(version) {
+    version.node
+  } else {
+    @as_of(name, revision - 1)
+  }
+}
+
 pub fn Stage.node(self, name: Name, revision: Revision) -> Node? {
-  var earlier = @versions.all().under(name).through((name, revision)).reversed()
-  (try earlier.next()).value().node
+  claim identical(result, @as_of(name, revision))
+
+  for row in @versions.all().under(name).through((name, revision)).reversed() {
+    invariant every at: Revision {
+      if at <= revision and @versions.row((name, at)) is not none {
+        _rest.rows_left().get((name, at)) is not none
+      }
+    }
+
+    prove row.key().0 == name and row.key().1 <= revision
+    prove every at in row.key().1 + 1..revision + 1 { @versions.row((name, at)) is none }
+    proof same_across_gap(self, name, row.key().1, revision)
+    return row.value().node
+  }
+
+  prove every at in 0..revision + 1 { @versions.row((name, at)) is none }
+  proof same_across_gap(self, name, -1, revision)
+  none
+}
+
+proof fn same_across_gap(stage: Stage, name: Name, first: Int, last: Int) {
+  require -1 <= first <= last <= Int.max_value()
+  require every at in first + 1..last + 1 { stage.versions.row((name, at)) is none }
+
+  claim identical(stage.as_of(name, last), stage.as_of(name, first))
+
+  if first < last { same_across_gap(stage, name, first, last - 1) }
 }
 
 // Steps through every name that any revision has had. With none, it returns the first.
@@ -43,8 +78,14 @@ pub fn Stage.name_after(self, last: Name?) -> Name? {
 
 // Adds a revision, in which each of these nodes is replaced or removed.
 pub fn Stage.add_revision(edit self, nodes: [(Name, Node?)]) {
+  claim @has_history_of(old self)
+
   @latest += 1
-  for (name, node) in nodes { @versions.insert((name, @latest), Version { node }) }
+  for (name, node) in nodes {
+    invariant @has_history_of(old self)
+
+    @versions.insert((name, @latest), Version { node })
+  }
 }
 
 // Returns the names that have been children of this one in any revision, some more than once.
@@ -57,8 +98,31 @@ pub fn Stage.possible_instances(self, prop: Name) -> List<Name> {
   @versions.all_with_key(it => it.prop, prop).keys().map(((name, _)) => name)
 }
 
+pub spec fn Stage.has_history_of(self, before: Stage) -> Bool {
+  @latest >= before.latest and every key: (Name, Revision) {
+    key.1 > before.latest or identical(@versions.row(key), before.versions.row(key))
+  }
+}
+
 // Returns whether every revision that `before` had is as it was.
 pub fn Stage.keeps_history_of(self, before: Stage) -> Bool {
   @latest >= before.latest
     and @versions.all_changes(before.versions, ((_, revision), _, _) => revision > before.latest)
+}
+
+pub proof fn old_revisions_read_the_same(
+  before: Stage,
+  after: Stage,
+  name: Name,
+  revision: Revision,
+) {
+  require after.has_history_of(before), revision <= before.latest
+
+  claim identical(after.as_of(name, revision), before.as_of(name, revision))
+
+  prove identical(after.versions.row((name, revision)), before.versions.row((name, revision)))
+
+  if revision > 0 {
+    old_revisions_read_the_same(before, after, name, revision - 1)
+  }
 }

@@ -37,8 +37,12 @@ pub const database = saved_state.Database<State>.new()
 pub State is saved_state.Stored {
   // This runs after every change, and nothing is saved if a rule is broken.
   fn rules(before: State, after: State, edit tx: saved_state.Tx) {
-    tx.guard_rule("a revision never changes", after.stage.keeps_history_of(before.stage))
-    tx.guard_rule("a take never changes", after.takes.keeps_all_of(before.takes))
+    kept_history =
+      tx.keeps_rule("a revision never changes", after.stage.keeps_history_of(before.stage))
+    proved require kept_history
+
+    kept_takes = tx.keeps_rule("a take never changes", after.takes.keeps_all_of(before.takes))
+    proved require kept_takes
   }
 }
 

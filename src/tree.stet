@@ -6,10 +6,43 @@ import ./properties
 import ./refusal { Refusal }
 import ./scene { Scene }
 
+// Whether following the parents from any of these names only ever leads to another of them. A cycle
+// is such a set, and a tree has none but the empty one.
+spec fn is_trap(scene: Scene, names: Set<Name>) -> Bool {
+  every name in names { scene.parent(name) is some(parent) and names.has(parent) }
+}
+
+// Whether the parents of this name come to an end.
+pub spec fn is_rooted(scene: Scene, name: Name) -> Bool {
+  every names: Set<Name> {
+    if is_trap(scene, names) { not names.has(name) }
+  }
+}
+
+pub spec fn has_no_cycle(scene: Scene) -> Bool {
+  every name: Name { is_rooted(scene, name) }
+}
+
+// A new cycle would have to pass through a node whose parent has changed.
+pub proof fn stays_without_cycle(before: Scene, after: Scene) {
+  require every name: Name {
+    after.parent(name) == before.parent(name) or is_rooted(after, name)
+  }
+
+  claim if has_no_cycle(before) { has_no_cycle(after) }
+}
+
 // `changed` has to include every node that differs from a scene that was sound.
 pub fn check(scene: Scene, changed: [Name]) {
+  claim if succeeds {
+    every name in changed { is_rooted(scene, name) }
+  }
+
   var rooted = Set<Name>()
-  for name in changed {
+  for at, name in changed {
+    invariant every known in rooted { is_rooted(scene, known) }
+    invariant every done in changed[..at] { is_rooted(scene, done) }
+
     node = scene.node(name)
     if node is some(found) { check_node(scene, name, found) }
     check_dependents(scene, name, node)
@@ -46,8 +79,21 @@ fn is_prop(node: Node?) -> Bool { node is some(found) and not found.is_object() 
 // Follows the parents from `start`. `rooted` has the names whose parents are known to come to an
 // end, so that no chain is followed twice.
 fn check_ancestors(scene: Scene, start: Name, edit rooted: Set<Name>) {
+  proved require every known in rooted { is_rooted(scene, known) }
+  claim every known in rooted { is_rooted(scene, known) }
+  claim if succeeds { is_rooted(scene, start) }
+
   var chain = Set<Name>(), next: Name? = start
   while next is some(name) and not rooted.has(name) {
+    invariant next == start or chain.has(start)
+    invariant every names: Set<Name> {
+      if is_trap(scene, names) {
+        every link in chain {
+          if names.has(link) { next is some(later) and names.has(later) }
+        }
+      }
+    }
+
     if not chain.add(name) { fail Refusal(:cycle, "{name} would be its own ancestor") }
     next = scene.parent(name)
   }
