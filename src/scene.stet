@@ -4,7 +4,7 @@ import ./layers { LayerId, Layers }
 import ./names { Name }
 import ./nodes { Node, Override }
 import ./poses { Pose }
-import ./properties { Properties }
+import ./properties { Properties, Value }
 import ./refusal { Refusal }
 import ./stage { Revision, Stage }
 
@@ -47,6 +47,21 @@ pub fn Scene.instances(self, prop: Name) -> List<Name> {
   var possible = Set.of(@stage.possible_instances(prop))
   if @layer is some(layer) { possible.extend(@layers.instances(layer, prop)) }
   possible.keys().filter(name => @node(name)?.prop == prop)
+}
+
+// The value that a node has of its own. The layer is stronger than the stage.
+spec fn Scene.own_value(self, name: Name, key: Name) -> Value? {
+  on_stage = @stage.as_of(name, @revision)?.properties.get(key)
+  match @override(name) {
+    none => on_stage
+    some(:added(node)) => node.properties.get(key)
+    some(:changed(patch)) => if patch.properties.has(key) {
+      patch.properties[key]
+    } else {
+      on_stage
+    }
+    some(:removed) => none
+  }
 }
 
 // Returns a node's own properties, and those that it gets from its prop.
@@ -97,6 +112,14 @@ pub data Resolved is Json {
 pub type Kind = object | prop
 
 pub fn Worlds.resolve(edit self, name: Name, node: Node) -> Resolved {
+  // **Layers.** Each value comes from the strongest place that sets it.
+  claim if identical(@scene.node(name), some(node)) {
+    every key: Name {
+      from_prop = if node.prop is some(prop) { @scene.own_value(prop, key) } else { none }
+      identical(result.properties.get(key), @scene.own_value(name, key) else from_prop)
+    }
+  }
+
   all = @scene.properties(node)
   Resolved {
     name,
