@@ -4,14 +4,19 @@ import ./protocol { accepted, Command }
 import ./refusal { Refusal }
 import ./scene { Scene }
 import ./stage { Revision }
-import ./state { SessionKey, State }
-import ./views
+import ./state { SceneId, SessionKey, State }
 
 // Returns the reply.
 pub fn run(edit state: State, artist: Str, command: Command, now: Moment) -> Text {
   match command {
     :open(it) => {
-      state.open_session((artist, it.session), it.recorded)
+      source: SceneId = if it.recorded is some(name) {
+        :recorded(name)
+      } else {
+        :revision(state.stage.latest)
+      }
+
+      state.open_session((artist, it.session), source)
       at_revision(state.session((artist, it.session)).revision)
     }
     :close(it) => {
@@ -45,10 +50,8 @@ pub fn run(edit state: State, artist: Str, command: Command, now: Moment) -> Tex
       at_revision(state.stage.latest)
     }
     :record(it) => {
-      scene = views.choose(state, artist, it.source.value).scene
-      (revision, overrides) = (scene.revision, scene.overrides())
-      state.takes.record(it.name, revision, overrides, artist, now)
-      at_revision(revision)
+      state.record(it.name, it.source.value.id(state, artist), artist, now)
+      at_revision(state.takes.find(it.name).revision)
     }
   }
 }
@@ -60,7 +63,7 @@ fn edit_layer(
   key: SessionKey,
   plan: fn(Scene) -> List<Edit> fails Refusal,
 ) -> Text {
-  changes = plan(state.session_scene(state.session(key)))
+  changes = plan(state.scene(:session(key)))
   state.write(key, changes)
   accepted().finish()
 }

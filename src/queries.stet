@@ -17,16 +17,16 @@ import ./views { View }
 // Returns the reply.
 pub fn run(state: State, artist: Str, query: Query) -> Text {
   match query {
-    :get(it) => get(views.choose(state, artist, it.source.value).scene, it.name)
+    :get(it) => get(state.scene(it.source.value.id(state, artist)), it.name)
     :list(it) => {
-      view = views.choose(state, artist, it.source.value, it.paging.value.stamp())
+      view = View(state, it.source.value.id(state, artist, it.paging.value.stamp()))
       list(view, it.paging.value)
     }
     :visible(it) => {
-      view = views.choose(state, artist, it.source.value, it.paging.value.stamp())
+      view = View(state, it.source.value.id(state, artist, it.paging.value.stamp()))
       visible(view, find_camera(view.scene, it.camera), it.paging.value)
     }
-    :layer(it) => layer(views.of_session(state, artist, it.session), it.paging.value)
+    :layer(it) => layer(View(state, :session((artist, it.session))), it.paging.value)
     :sessions => sessions(state, artist)
     :takes(paging) => list_takes(state, paging)
   }

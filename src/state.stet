@@ -24,7 +24,7 @@ pub data Session { revision: Revision, layer: LayerId, writes: Int = 0 }
 
 pub type State {
   pub readonly stage: Stage = Stage(),
-  pub takes: Takes = Takes(),
+  pub readonly takes: Takes = Takes(),
   sessions: store.Table<SessionKey, Session> = store.Table(),
   session_layers: Layers = Layers(),
   layers_made: Int = 0,
@@ -53,25 +53,46 @@ fn State.new_layer_id(edit self) -> LayerId {
   LayerId(@layers_made)
 }
 
-pub fn State.stage_scene(self, revision: Revision) -> Scene {
-  require revision <= @stage.latest
+// ## Scenes
 
-  Scene { stage: @stage, revision, layers: @session_layers, layer: none }
+pub type SceneId = revision(Revision) | session(SessionKey) | recorded(Name)
+
+pub fn State.scene(self, id: SceneId) -> Scene {
+  from self
+
+  match id {
+    :revision(revision) => {
+      if revision > @stage.latest { fail Refusal(:missing, "there's no revision {revision}") }
+      Scene { stage: @stage, revision, layers: @session_layers, layer: none }
+    }
+    :session(key) => @session_scene(@session(key))
+    :recorded(name) => @takes.scene(name, @stage)
+  }
 }
 
-pub fn State.take_scene(self, name: Name) -> Scene { @takes.scene(name, @stage) }
+fn State.session_scene(self, session: Session) -> Scene {
+  from self
+
+  Scene { stage: @stage, revision: session.revision, layers: @session_layers, layer: session.layer }
+}
+
+pub fn State.record(edit self, name: Name, source: SceneId, artist: Str, now: Moment) {
+  scene = @scene(source)
+  (revision, overrides) = (scene.revision, scene.overrides())
+  @takes.record(name, revision, overrides, artist, now)
+}
 
 // ## Sessions
 
-// A session begins with the scene of a take, if it's given one, and otherwise the latest revision.
-pub fn State.open_session(edit self, key: SessionKey, from_take: Name?) {
+// The session begins with the same scene as `source`.
+pub fn State.open_session(edit self, key: SessionKey, source: SceneId) {
   (artist, name) = key
   if @sessions.has(key) { fail Refusal(:exists, "you already have a session {name}") }
   if @sessions.count_under(artist) >= max_sessions_per_artist {
     fail Refusal(:full, "you already have {max_sessions_per_artist} sessions")
   }
 
-  scene = if from_take is some(found) { @take_scene(found) } else { @stage_scene(@stage.latest) }
+  scene = @scene(source)
   (revision, overrides) = (scene.revision, scene.overrides())
   layer = @new_layer_id()
   @session_layers.put_all(layer, overrides)
@@ -90,10 +111,6 @@ pub fn State.session(self, key: SessionKey) -> Session {
 
 pub fn State.sessions_of(self, artist: Str) -> List<(Name, Session)> {
   @sessions.all().under(artist).map(row => (row.key().1, row.value()))
-}
-
-pub fn State.session_scene(self, session: Session) -> Scene {
-  Scene { stage: @stage, revision: session.revision, layers: @session_layers, layer: session.layer }
 }
 
 // Every edit of a layer goes through here. If it fails, the State has to be discarded.
