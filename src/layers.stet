@@ -25,6 +25,10 @@ pub fn Layers.new() -> Layers { Layers {} }
 
 pub fn Layers.get(self, layer: LayerId, name: Name) -> Override? { @overrides.get((layer, name)) }
 
+pub spec fn Layers.row(self, layer: LayerId, name: Name) -> Override? {
+  @overrides.row((layer, name))
+}
+
 // A none takes the override away.
 pub fn Layers.put(edit self, layer: LayerId, name: Name, take override: Override?) {
   if override is some(given) {
@@ -36,22 +40,51 @@ pub fn Layers.put(edit self, layer: LayerId, name: Name, take override: Override
 
 pub fn Layers.put_all(edit self, layer: LayerId, overrides: [(Name, Override)]) {
   claim @differs_only_in(old self, layer)
+  claim if (old self).is_empty(layer) {
+    every name: Name {
+      if @row(layer, name) is some(found) {
+        any item in overrides { item.0 == name and identical(item.1, found) }
+      } else {
+        every item in overrides { item.0 != name }
+      }
+    }
+  }
 
-  for (name, override) in overrides {
+  for at, (name, override) in overrides {
     invariant @differs_only_in(old self, layer)
+    invariant if (old self).is_empty(layer) {
+      every other: Name {
+        if @row(layer, other) is some(found) {
+          any item in overrides[..at] { item.0 == other and identical(item.1, found) }
+        } else {
+          every item in overrides[..at] { item.0 != other }
+        }
+      }
+    }
 
     @overrides.put((layer, name), override)
   }
 }
 
-pub fn Layers.clear(edit self, layer: LayerId) { _ = @overrides.remove_range(:under(layer)) }
+pub fn Layers.clear(edit self, layer: LayerId) {
+  claim @differs_only_in(old self, layer) and @is_empty(layer)
+
+  _ = @overrides.remove_range(:under(layer))
+}
 
 pub fn Layers.names(self, layer: LayerId) -> List<Name> {
+  claim every name: Name { @row(layer, name) is none or result.has(name) }
+
   @overrides.all().under(layer).keys().map(((_, name)) => name)
 }
 
 pub fn Layers.overrides_of(self, layer: LayerId) -> List<(Name, Override)> {
-  @overrides.all().under(layer).map(row => (row.key().1, row.value()))
+  claim every item in result { identical(@row(layer, item.0), some(item.1)) }
+  claim every name: Name {
+    @row(layer, name) is none or any item in result { item.0 == name }
+  }
+
+  @overrides.all().under(layer).to_list().map(((key, override)) => (key.1, override))
 }
 
 // Steps through a layer's names. With none, it returns the first.
@@ -82,4 +115,8 @@ pub spec fn Layers.differs_only_in(self, before: Layers, layer: LayerId) -> Bool
   every key: (LayerId, Name) {
     key.0 == layer or identical(@overrides.row(key), before.overrides.row(key))
   }
+}
+
+pub spec fn Layers.is_empty(self, layer: LayerId) -> Bool {
+  every name: Name { @row(layer, name) is none }
 }

@@ -35,7 +35,11 @@ pub fn Scene.name_after(self, last: Name?) -> Name? {
   }
 }
 
-pub fn Scene.parent(self, name: Name) -> Name? { @node(name)?.parent() }
+pub fn Scene.parent(self, name: Name) -> Name? {
+  claim result == @parent_of(name)
+
+  @node(name)?.parent()
+}
 
 pub fn Scene.children(self, parent: Name) -> List<Name> {
   var possible = Set.of(@stage.possible_children(parent))
@@ -130,4 +134,28 @@ pub fn Worlds.resolve(edit self, name: Name, node: Node) -> Resolved {
     world: node.placement.map(placement => @pose(placement.parent).carry(placement.pose)),
     properties: Map.of(all.keys().sorted(), key => (key, all[key])),
   }
+}
+
+// ## Terms for claims
+
+pub spec fn Scene.override_of(self, name: Name) -> Override? {
+  if @layer is some(layer) { @layers.row(layer, name) } else { none }
+}
+
+pub spec fn Scene.parent_of(self, name: Name) -> Name? {
+  nodes.parent_through(@override_of(name), @stage.as_of(name, @revision))
+}
+
+pub spec fn Scene.is_same_as(self, other: Scene) -> Bool {
+  every name: Name {
+    identical(@override_of(name), other.override_of(name))
+      and identical(@stage.as_of(name, @revision), other.stage.as_of(name, other.revision))
+  }
+}
+
+// Everything that a reply says about a scene is worked out from its nodes.
+pub proof fn same_scenes_have_the_same_nodes(a: Scene, b: Scene, name: Name) {
+  require a.is_same_as(b)
+
+  claim identical(a.node(name), b.node(name))
 }

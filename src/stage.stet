@@ -78,13 +78,35 @@ pub fn Stage.name_after(self, last: Name?) -> Name? {
 
 // Adds a revision, in which each of these nodes is replaced or removed.
 pub fn Stage.add_revision(edit self, nodes: [(Name, Node?)]) {
-  claim @has_history_of(old self)
+  claim @latest == old @latest + 1 and @has_history_of(old self)
+  claim every key: (Name, Revision) {
+    if key.1 < @latest {
+      identical(@as_of(key.0, key.1), (old self).as_of(key.0, key.1))
+    }
+  } by {
+    old_revisions_read_the_same(old self, self, key.0, key.1)
+  }
+
+  claim if (old self).ends_at_latest() { @ends_at_latest() and @last_revision_holds(nodes) }
 
   @latest += 1
-  for (name, node) in nodes {
+  for at, (name, node) in nodes {
     invariant @has_history_of(old self)
+    invariant if (old self).ends_at_latest() {
+      @ends_at_latest() and @last_revision_holds(nodes[..at])
+    }
 
     @versions.insert((name, @latest), Version { node })
+  }
+}
+
+spec fn Stage.last_revision_holds(self, nodes: [(Name, Node?)]) -> Bool {
+  every name: Name {
+    if @versions.row((name, @latest)) is some(version) {
+      any item in nodes { item.0 == name and identical(item.1, version.node) }
+    } else {
+      every item in nodes { item.0 != name }
+    }
   }
 }
 
@@ -110,17 +132,14 @@ pub fn Stage.keeps_history_of(self, before: Stage) -> Bool {
     and @versions.all_changes(before.versions, ((_, revision), _, _) => revision > before.latest)
 }
 
-pub proof fn old_revisions_read_the_same(
-  before: Stage,
-  after: Stage,
-  name: Name,
-  revision: Revision,
-) {
+pub spec fn Stage.ends_at_latest(self) -> Bool {
+  every key: (Name, Revision) { key.1 <= @latest or @versions.row(key) is none }
+}
+
+proof fn old_revisions_read_the_same(before: Stage, after: Stage, name: Name, revision: Revision) {
   require after.has_history_of(before), revision <= before.latest
 
   claim identical(after.as_of(name, revision), before.as_of(name, revision))
-
-  prove identical(after.versions.row((name, revision)), before.versions.row((name, revision)))
 
   if revision > 0 {
     old_revisions_read_the_same(before, after, name, revision - 1)

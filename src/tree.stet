@@ -9,7 +9,7 @@ import ./scene { Scene }
 // Whether following the parents from any of these names only ever leads to another of them. A cycle
 // is such a set, and a tree has none but the empty one.
 spec fn is_trap(scene: Scene, names: Set<Name>) -> Bool {
-  every name in names { scene.parent(name) is some(parent) and names.has(parent) }
+  every name in names { scene.parent_of(name) is some(parent) and names.has(parent) }
 }
 
 // Whether the parents of this name come to an end.
@@ -26,7 +26,7 @@ pub spec fn has_no_cycle(scene: Scene) -> Bool {
 // A new cycle would have to pass through a node whose parent has changed.
 pub proof fn stays_without_cycle(before: Scene, after: Scene) {
   require every name: Name {
-    after.parent(name) == before.parent(name) or is_rooted(after, name)
+    after.parent_of(name) == before.parent_of(name) or is_rooted(after, name)
   }
 
   claim if has_no_cycle(before) { has_no_cycle(after) }
