@@ -8,6 +8,10 @@ import ./state { SceneId, SessionKey, State }
 
 // Returns the reply.
 pub fn run(edit state: State, artist: Str, command: Command, now: Moment) -> Text {
+  claim if succeeds and (old state).is_sound() {
+    state.is_sound() and state.keeps_others_work(old state, artist)
+  }
+
   match command {
     :open(it) => {
       source: SceneId = if it.recorded is some(name) {

@@ -21,6 +21,28 @@ pub fn Scene.beneath(self, name: Name) -> Node? { @stage.node(name, @revision) }
 
 pub fn Scene.node(self, name: Name) -> Node? { nodes.seen_through(@override(name), @beneath(name)) }
 
+// Returns the nodes that the layer makes different from the stage's.
+pub fn Scene.differences(self) -> List<(Name, Node?)> {
+  claim every item in result { item.1?.placement?.parent == @parent_of(item.0) }
+  claim every name: Name {
+    @keeps_parent(name) or any item in result { item.0 == name }
+  }
+
+  var different = List<(Name, Node?)>()
+  names = @layers.names(@layer else return [])
+  for at, name in names {
+    invariant every item in different { item.1?.placement?.parent == @parent_of(item.0) }
+    invariant every done in names[..at] {
+      @keeps_parent(done) or any item in different { item.0 == done }
+    }
+
+    node = @node(name)
+    if node != @beneath(name) { different.push((name, node)) }
+  }
+
+  different
+}
+
 pub fn Scene.find(self, name: Name) -> Node {
   @node(name) else fail Refusal(:missing, "there's no object or prop {name}")
 }
@@ -144,6 +166,10 @@ pub spec fn Scene.override_of(self, name: Name) -> Override? {
 
 pub spec fn Scene.parent_of(self, name: Name) -> Name? {
   nodes.parent_through(@override_of(name), @stage.as_of(name, @revision))
+}
+
+spec fn Scene.keeps_parent(self, name: Name) -> Bool {
+  @parent_of(name) == @stage.as_of(name, @revision)?.placement?.parent
 }
 
 pub spec fn Scene.is_same_as(self, other: Scene) -> Bool {

@@ -1,11 +1,12 @@
 // The stored data, and the rules that every change to it has to follow.
+part soundness
+
 import server/saved_state
 import server/store
 import ./conflicts
 import ./edits { Edit }
 import ./layers { LayerId, Layers }
 import ./names { Name }
-import ./nodes { Node }
 import ./refusal { Refusal }
 import ./scene { Scene }
 import ./stage { Revision, Stage }
@@ -43,6 +44,10 @@ pub State is saved_state.Stored {
 
     kept_takes = tx.keeps_rule("a take never changes", after.takes.keeps_all_of(before.takes))
     proved require kept_takes
+
+    // These two never run. They're proved of every change, whoever makes it.
+    proved require if before.is_sound() { after.is_sound() }
+    proved require if before.is_sound() { after.keeps_takes_of(before) }
   }
 }
 
@@ -59,6 +64,7 @@ pub type SceneId = revision(Revision) | session(SessionKey) | recorded(Name)
 
 pub fn State.scene(self, id: SceneId) -> Scene {
   from self
+  claim if succeeds { identical(@scene_of(id), some(result)) } else { @scene_of(id) is none }
 
   match id {
     :revision(revision) => {
@@ -77,15 +83,20 @@ fn State.session_scene(self, session: Session) -> Scene {
 }
 
 pub fn State.record(edit self, name: Name, source: SceneId, artist: Str, now: Moment) {
+  claim if succeeds { @has_copied(old self, source, :recorded(name)) }
+
   scene = @scene(source)
   (revision, overrides) = (scene.revision, scene.overrides())
   @takes.record(name, revision, overrides, artist, now)
+  proof copied_scene_is_sound(old self, self, source, :recorded(name))
 }
 
 // ## Sessions
 
 // The session begins with the same scene as `source`.
 pub fn State.open_session(edit self, key: SessionKey, source: SceneId) {
+  claim if succeeds { @has_copied(old self, source, :session(key)) }
+
   (artist, name) = key
   if @sessions.has(key) { fail Refusal(:exists, "you already have a session {name}") }
   if @sessions.count_under(artist) >= max_sessions_per_artist {
@@ -97,12 +108,16 @@ pub fn State.open_session(edit self, key: SessionKey, source: SceneId) {
   layer = @new_layer_id()
   @session_layers.put_all(layer, overrides)
   @sessions.insert(key, Session { revision, layer })
+  proof copied_scene_is_sound(old self, self, source, :session(key))
 }
 
 // Discards whatever the session hasn't committed.
 pub fn State.close_session(edit self, key: SessionKey) {
+  claim if succeeds { @follows_from(old self, :session(key)) }
+
   @session_layers.clear(@session(key).layer)
   @sessions.remove(key)
+  proof if (old self).is_sound() { stays_sound(old self, self, :session(key)) }
 }
 
 pub fn State.session(self, key: SessionKey) -> Session {
@@ -115,8 +130,19 @@ pub fn State.sessions_of(self, artist: Str) -> List<(Name, Session)> {
 
 // Every edit of a layer goes through here. If it fails, the State has to be discarded.
 pub fn State.write(edit self, key: SessionKey, changes: [Edit]) {
+  claim if succeeds { @follows_from(old self, :session(key)) }
+
   session = @session(key)
   for change in changes {
+    invariant @session_layers.differs_only_in((old self).session_layers, session.layer)
+    invariant every name: Name {
+      (any other in changes { other.name == name })
+        or identical(
+          @session_layers.row(session.layer, name),
+          (old self).session_layers.row(session.layer, name),
+        )
+    }
+
     @session_layers.put(session.layer, change.name, change.override)
   }
 
@@ -126,11 +152,19 @@ pub fn State.write(edit self, key: SessionKey, changes: [Edit]) {
 
   tree.check(@session_scene(session), changes.map(change => change.name))
   @sessions.put(key, Session { ..session, writes: session.writes + 1 })
+  proof if (old self).is_sound() {
+    prove (old self).scene_of(:session(key)) is some(was) and tree.has_no_cycle(was)
+    tree.stays_without_cycle((old self).session_scene(session), @session_scene(session))
+    stays_sound(old self, self, :session(key))
+  }
 }
 
 // Puts a session's layer on the latest revision. With `force`, the layer wins each conflict, except
 // that its changes to nodes that have since been removed are dropped.
 pub fn State.sync(edit self, key: SessionKey, force: Bool) {
+  claim if succeeds { @follows_from(old self, :session(key)) }
+  claim if succeeds { @sessions.row(key)?.revision == @stage.latest }
+
   session = @session(key)
   if session.revision == @stage.latest { return }
 
@@ -141,6 +175,11 @@ pub fn State.sync(edit self, key: SessionKey, force: Bool) {
   }
 
   for name in names {
+    invariant @session_layers.differs_only_in((old self).session_layers, session.layer)
+    invariant every other: Name {
+      @session_layers.row(session.layer, other) is none or names.has(other)
+    }
+
     is_patch = @session_layers.get(session.layer, name) is some(:changed(_))
     if is_patch and @stage.node(name, synced.revision) is none {
       @session_layers.put(session.layer, name, none)
@@ -153,21 +192,41 @@ pub fn State.sync(edit self, key: SessionKey, force: Bool) {
   }
 
   @sessions.put(key, synced)
+  proof if (old self).is_sound() {
+    spec latest = Scene { ..(old self).session_scene(synced), layer: none }
+    prove identical((old self).scene_of(:revision(synced.revision)), some(latest))
+    tree.stays_without_cycle(latest, @session_scene(synced))
+    stays_sound(old self, self, :session(key))
+  }
 }
 
 // Makes the scene that a session sees, once it's synced, the latest revision. The session carries
 // on from there with an empty layer.
 pub fn State.commit(edit self, key: SessionKey, force: Bool) {
-  @sync(key, force)
-  session = @session(key)
-  scene = @session_scene(session)
-  var changed = List<(Name, Node?)>()
-  for name in @session_layers.names(session.layer) {
-    node = scene.node(name)
-    if node != scene.beneath(name) { changed.push((name, node)) }
-  }
+  claim if succeeds { @follows_from(old self, :session(key)) }
 
+  @sync(key, force)
+  @publish(key)
+}
+
+fn State.publish(edit self, key: SessionKey) {
+  proved require @sessions.row(key)?.revision == @stage.latest
+  claim if succeeds { @follows_from(old self, :session(key)) }
+
+  session = @session(key)
+  changed = @session_scene(session).differences()
   if not changed.is_empty() { @stage.add_revision(changed) }
   @session_layers.clear(session.layer)
-  @sessions.put(key, Session { ..session, revision: @stage.latest })
+  emptied = Session { ..session, revision: @stage.latest }
+  @sessions.put(key, emptied)
+
+  proof if (old self).is_sound() {
+    spec was = (old self).session_scene(session)
+    spec latest = Scene { ..@session_scene(emptied), layer: none }
+    prove (old self).scene_of(:session(key)) is some(scene) and tree.has_no_cycle(scene)
+    prove every name: Name { latest.parent_of(name) == was.parent_of(name) }
+    tree.stays_without_cycle(was, latest)
+    tree.stays_without_cycle(was, @session_scene(emptied))
+    stays_sound(old self, self, :session(key))
+  }
 }

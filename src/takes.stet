@@ -10,7 +10,11 @@ import ./stage { Revision, Stage }
 pub data Take { revision: Revision, layer: LayerId, artist: Text, recorded_at: Moment }
 
 // A take's layer is numbered by how many takes came before it.
-pub type Takes { by_name: store.Table<Name, Take> = store.Table(), layers: Layers = Layers() }
+pub type Takes {
+  by_name: store.Table<Name, Take> = store.Table(),
+  pub readonly layers: Layers = Layers(),
+}
+
 pub Takes is store.Tables
 
 pub fn Takes.new() -> Takes { Takes {} }
@@ -51,4 +55,17 @@ pub fn Takes.name_after(self, last: Name?) -> Name? {
 pub fn Takes.keeps_all_of(self, before: Takes) -> Bool {
   @by_name.all_old_rows(before.by_name, _ => false)
     and @layers.differs_only_from(before.layers, LayerId(before.by_name.size()))
+}
+
+// ## Terms for claims
+
+pub spec fn Takes.row(self, name: Name) -> Take? { @by_name.row(name) }
+
+pub spec fn Takes.is_tidy(self, latest: Revision) -> Bool {
+  (every layer: LayerId { Int(layer) < @by_name.size() or @layers.is_empty(layer) })
+    and every name: Name {
+      if @row(name) is some(found) {
+        found.revision <= latest and Int(found.layer) < @by_name.size()
+      }
+    }
 }

@@ -1,0 +1,132 @@
+// What's true of every State that the server can reach, and what each change leaves alone. Nothing
+// here runs.
+part of state
+
+// What `State.scene` returns, or none where that fails.
+pub spec fn State.scene_of(self, id: SceneId) -> Scene? {
+  match id {
+    :revision(revision) => if revision <= @stage.latest {
+      Scene { stage: @stage, revision, layers: @session_layers, layer: none }
+    } else {
+      none
+    }
+    :session(key) => if @sessions.row(key) is some(session) {
+      @session_scene(session)
+    } else {
+      none
+    }
+    :recorded(name) => if @takes.row(name) is some(found) {
+      Scene { stage: @stage, revision: found.revision, layers: @takes.layers, layer: found.layer }
+    } else {
+      none
+    }
+  }
+}
+
+// **Cycles.** No revision, session or take has one.
+pub spec fn State.is_sound(self) -> Bool {
+  @is_tidy() and every id: SceneId {
+    if @scene_of(id) is some(scene) { tree.has_no_cycle(scene) }
+  }
+}
+
+// Each session and take has a revision that exists, and a layer that's its alone.
+spec fn State.is_tidy(self) -> Bool {
+  @stage.ends_at_latest()
+    and @takes.is_tidy(@stage.latest)
+    and (every layer: LayerId {
+      Int(layer) <= @layers_made or @session_layers.is_empty(layer)
+    })
+    and every key: SessionKey {
+      if @sessions.row(key) is some(session) {
+        session.revision <= @stage.latest
+          and Int(session.layer) <= @layers_made
+          and every other: SessionKey {
+            other == key or @sessions.row(other)?.layer != session.layer
+          }
+      }
+    }
+}
+
+// Every scene that `before` had is still the same, apart from `edited`.
+pub spec fn State.keeps_scenes_of(self, before: State, edited: SceneId) -> Bool {
+  every id: SceneId {
+    if id != edited and before.scene_of(id) is some(was) {
+      @scene_of(id) is some(now) and now.is_same_as(was)
+    }
+  }
+}
+
+// **Takes.** Each has the same scene as before.
+spec fn State.keeps_takes_of(self, before: State) -> Bool {
+  every name: Name {
+    if before.scene_of(:recorded(name)) is some(was) {
+      @scene_of(:recorded(name)) is some(now) and now.is_same_as(was)
+    }
+  }
+}
+
+// **Privacy.** A request changes no revision, no take, and no session of another artist.
+pub spec fn State.keeps_others_work(self, before: State, artist: Str) -> Bool {
+  every id: SceneId {
+    if before.scene_of(id) is some(was) and not (id is :session(key) and key.0 == artist) {
+      @scene_of(id) is some(now) and now.is_same_as(was)
+    }
+  }
+}
+
+// What each change claims of itself.
+pub spec fn State.follows_from(self, before: State, edited: SceneId) -> Bool {
+  if before.is_sound() { @is_sound() and @keeps_scenes_of(before, edited) }
+}
+
+pub proof fn new_state_is_sound() { claim State {}.is_sound() }
+
+// So a change only has to answer for the scenes that it edits or adds.
+proof fn stays_sound(before: State, after: State, edited: SceneId) {
+  require before.is_sound(), after.is_tidy(), after.keeps_scenes_of(before, edited)
+  require every id: SceneId {
+    if (id == edited or before.scene_of(id) is none) and after.scene_of(id) is some(scene) {
+      tree.has_no_cycle(scene)
+    }
+  }
+
+  claim after.is_sound()
+
+  prove every id: SceneId {
+    if after.scene_of(id) is some(scene) { tree.has_no_cycle(scene) }
+  } by {
+    if id != edited and before.scene_of(id) is some(was) and after.scene_of(id) is some(now) {
+      tree.stays_without_cycle(was, now)
+    }
+  }
+}
+
+// What recording a take or opening a session claims of itself.
+pub spec fn State.has_copied(self, before: State, source: SceneId, added: SceneId) -> Bool {
+  before.scene_of(added) is none
+    and @follows_from(before, added)
+    and if before.is_sound() { @has_scene_like(added, before, source) }
+}
+
+spec fn State.has_scene_like(self, id: SceneId, before: State, source: SceneId) -> Bool {
+  @scene_of(id) is some(now) and before.scene_of(source) is some(was) and now.is_same_as(was)
+}
+
+proof fn copied_scene_is_sound(before: State, after: State, source: SceneId, added: SceneId) {
+  require if before.is_sound() { after.is_tidy() }
+  require if before.is_sound() { after.keeps_scenes_of(before, added) }
+  require if before.is_sound() { after.has_scene_like(added, before, source) }
+  require every id: SceneId {
+    id == added or before.scene_of(id) is not none or after.scene_of(id) is none
+  }
+
+  claim after.follows_from(before, added)
+
+  if before.is_sound()
+      and before.scene_of(source) is some(was)
+      and after.scene_of(added) is some(now) {
+    tree.stays_without_cycle(was, now)
+    stays_sound(before, after, added)
+  }
+}
