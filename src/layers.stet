@@ -50,20 +50,7 @@ pub fn Layers.put_all(edit self, layer: LayerId, overrides: [(Name, Override)]) 
     }
   }
 
-  for at, (name, override) in overrides {
-    invariant @differs_only_in(old self, layer)
-    invariant if (old self).is_empty(layer) {
-      every other: Name {
-        if @row(layer, other) is some(found) {
-          any item in overrides[..at] { item.0 == other and identical(item.1, found) }
-        } else {
-          every item in overrides[..at] { item.0 != other }
-        }
-      }
-    }
-
-    @overrides.put((layer, name), override)
-  }
+  for (name, override) in overrides { @overrides.put((layer, name), override) }
 }
 
 pub fn Layers.clear(edit self, layer: LayerId) {

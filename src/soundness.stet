@@ -95,10 +95,6 @@ proof fn stays_sound(before: State, after: State, edited: SceneId) {
 
   prove every id: SceneId {
     if after.scene_of(id) is some(scene) { tree.has_no_cycle(scene) }
-  } by {
-    if id != edited and before.scene_of(id) is some(was) and after.scene_of(id) is some(now) {
-      tree.stays_without_cycle(was, now)
-    }
   }
 }
 

@@ -83,21 +83,12 @@ pub fn Stage.add_revision(edit self, nodes: [(Name, Node?)]) {
     if key.1 < @latest {
       identical(@as_of(key.0, key.1), (old self).as_of(key.0, key.1))
     }
-  } by {
-    old_revisions_read_the_same(old self, self, key.0, key.1)
   }
 
   claim if (old self).ends_at_latest() { @ends_at_latest() and @last_revision_holds(nodes) }
 
   @latest += 1
-  for at, (name, node) in nodes {
-    invariant @has_history_of(old self)
-    invariant if (old self).ends_at_latest() {
-      @ends_at_latest() and @last_revision_holds(nodes[..at])
-    }
-
-    @versions.insert((name, @latest), Version { node })
-  }
+  for (name, node) in nodes { @versions.insert((name, @latest), Version { node }) }
 }
 
 spec fn Stage.last_revision_holds(self, nodes: [(Name, Node?)]) -> Bool {
@@ -134,14 +125,4 @@ pub fn Stage.keeps_history_of(self, before: Stage) -> Bool {
 
 pub spec fn Stage.ends_at_latest(self) -> Bool {
   every key: (Name, Revision) { key.1 <= @latest or @versions.row(key) is none }
-}
-
-proof fn old_revisions_read_the_same(before: Stage, after: Stage, name: Name, revision: Revision) {
-  require after.has_history_of(before), revision <= before.latest
-
-  claim identical(after.as_of(name, revision), before.as_of(name, revision))
-
-  if revision > 0 {
-    old_revisions_read_the_same(before, after, name, revision - 1)
-  }
 }

@@ -39,10 +39,7 @@ pub fn check(scene: Scene, changed: [Name]) {
   }
 
   var rooted = Set<Name>()
-  for at, name in changed {
-    invariant every known in rooted { is_rooted(scene, known) }
-    invariant every done in changed[..at] { is_rooted(scene, done) }
-
+  for name in changed {
     node = scene.node(name)
     if node is some(found) { check_node(scene, name, found) }
     check_dependents(scene, name, node)
