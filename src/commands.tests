@@ -85,10 +85,19 @@ type Artist {
   base: Listing = Map(),               // The stage, when they last synced.
   base_tints: Map<Text, Int> = Map(),  // The tint that each node had of its own there.
   tints: Map<Text, Int?> = Map(),      // The tints that their layer sets or clears.
+  added: Set<Text> = Set(),
 }
 
 fn Artist.own_tint(self, name: Str) -> Int? {
   if @tints.has(name) { @tints[name] } else { @base_tints.get(name) }
+}
+
+fn Artist.drop_tints_of_replaced(edit self, stage: Listing) {
+  for name, was in @base {
+    now = stage.get(name) else continue
+    is_replaced = was.prop != now.prop or (was.world is none) != (now.world is none)
+    if is_replaced and not @added.has(name) { @tints.swap_remove(name) }
+  }
 }
 
 fn Artist.expect_strongest_tints(self) {
@@ -168,9 +177,15 @@ fn move_outcome(sees: Listing, step: Step) -> Str {
 fn Model.accept(edit self, step: Step, sees: Listing) {
   var artist = @artists[step.who]
   match step.op {
-    :add | :define => artist.tints[step.name] = none
+    :add | :define => {
+      artist.tints[step.name] = none
+      artist.added.add(step.name)
+    }
     :set => artist.tints[step.name] = step.tint
-    :revert => _ = artist.tints.swap_remove(step.name)
+    :revert => {
+      artist.tints.swap_remove(step.name)
+      artist.added.swap_remove(step.name)
+    }
     :move => {
       expect sees[step.name].parent == step.other
       expect_unshifted(artist.sees, sees)
@@ -184,18 +199,21 @@ fn Model.accept(edit self, step: Step, sees: Listing) {
   artist.sees = sees
   if step.op is :sync | :commit {
     if not step.force { @expect_no_lost_work(artist, sees) }
+    artist.drop_tints_of_replaced(@stage)
     artist.base_tints = @stage_tints
     if step.op is :commit {
       @stage = sees
       @stage_tints = Map.of_pairs(sees.keys().filter_map(name => (name, try artist.own_tint(name))))
       artist.base_tints = @stage_tints
       artist.tints.clear()
+      artist.added.clear()
     }
 
     artist.base = @stage
   }
 
   artist.tints.retain((name, _) => sees.has(name))
+  artist.added.retain(name => sees.has(name))
   @artists[step.who] = artist
 }
 

@@ -15,6 +15,16 @@ pub fn check_overrides(from: Scene, to: Scene, names: [Name]) {
   }
 }
 
+// Whether the layer changes a node that's gone, even if a different one now has its name.
+pub fn is_orphaned(from: Scene, to: Scene, name: Name) -> Bool {
+  if from.override(name) is not some(:changed(_)) { return false }
+  not is_same_node(from.beneath(name), to.beneath(name))
+}
+
+fn is_same_node(was: Node?, now: Node?) -> Bool {
+  was?.is_object() == now?.is_object() and was?.prop == now?.prop
+}
+
 // Says what others have done that the override would undo. Making the same change is no clash.
 fn clash(override: Override, was: Node?, now: Node?) -> Text? {
   if was == now { return none }
@@ -29,7 +39,7 @@ fn clash(override: Override, was: Node?, now: Node?) -> Text? {
 }
 
 fn patch_clash(patch: Patch, was: Node, now: Node) -> Text? {
-  if now.is_object() != was.is_object() or now.prop != was.prop { return "someone has replaced it" }
+  if not is_same_node(was, now) { return "someone has replaced it" }
   if patch.placement is not none and disagree(was.placement, now.placement, patch.placement) {
     return "someone has placed or moved it"
   }

@@ -107,3 +107,16 @@ test "force doesn't bring back a removed object, or leave one without its parent
   server = after_both(add_jug, clear_table)
   expect server.outcome("bo", "commit", `"force":true`) == "in_use"
 }
+
+test "force drops a move of an object that has been replaced by a prop" {
+  var server = after_both(("remove", `"name":"cup"`), shelve_cup)
+  server.must("ann", "define", `"name":"cup"`)
+  server.must("ann", "commit")
+  expect server.outcome("bo", "sync") == "conflict"
+  server.must("bo", "sync", `"force":true`)
+
+  server.must("ann", "remove", `"name":"table"`)
+  server.must("ann", "commit")
+  server.must("bo", "commit")
+  expect server.see("bo", "cup/kind") == `"prop"`
+}

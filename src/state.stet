@@ -160,7 +160,7 @@ pub fn State.write(edit self, key: SessionKey, changes: [Edit]) {
 }
 
 // Puts a session's layer on the latest revision. With `force`, the layer wins each conflict, except
-// that its changes to nodes that have since been removed are dropped.
+// that its changes to nodes that have since been removed or replaced are dropped.
 pub fn State.sync(edit self, key: SessionKey, force: Bool) {
   claim if succeeds { @follows_from(old self, :session(key)) }
   claim if succeeds { @sessions.row(key)?.revision == @stage.latest }
@@ -180,8 +180,7 @@ pub fn State.sync(edit self, key: SessionKey, force: Bool) {
       @session_layers.row(session.layer, other) is none or names.has(other)
     }
 
-    is_patch = @session_layers.get(session.layer, name) is some(:changed(_))
-    if is_patch and @stage.node(name, synced.revision) is none {
+    if conflicts.is_orphaned(@session_scene(session), @session_scene(synced), name) {
       @session_layers.put(session.layer, name, none)
     }
   }
