@@ -135,3 +135,11 @@ test "closing a session discards its layer" {
   server.must("ann", "open")
   expect server.see("ann", "cup") == "missing"
 }
+
+test "the properties that a layer clears count toward a quota too" {
+  var server = Server.furnished()
+  for i in 0..=64 {
+    outcome = server.outcome("ann", "set", "\"name\":\"cup\",\"properties\":\{\"p{i}\":null}")
+    expect outcome == if i < 64 { "ok" } else { "full" }
+  }
+}

@@ -40,7 +40,8 @@ pub fn inherit(own: Properties, from_prop: Properties) -> Properties {
   merged
 }
 
-pub fn check_quota(owner: Name, properties: Properties) {
+// This is for Changes too, which could otherwise clear any number of properties that aren't there.
+pub fn check_quota<T: Json + Owned>(owner: Name, properties: Map<Name, T>) {
   if properties.size > max_count or json.encode(properties).size > max_bytes {
     fail Refusal(:full, "{owner} would have over {max_count} properties or {max_bytes} bytes")
   }

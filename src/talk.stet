@@ -69,7 +69,7 @@ fn respond(artist: Str, line: [u8]) -> Text {
 fn explain(failure: error.Error) -> Refusal? {
   Log.line("the store failed: {failure}")
   if not failure.had_no_effect() { return none }
-  if failure.status == 507 { return Refusal(:full, "the server has no room to save that") }
+  if failure.status is 413 | 507 { return Refusal(:full, "the server has no room to save that") }
   Refusal(:busy, "the server can't do that now")
 }
 

@@ -57,6 +57,10 @@ fn check_node(scene: Scene, name: Name, node: Node) {
   }
 
   properties.check_quota(name, node.properties)
+  if scene.override(name) is some(:changed(patch)) {
+    properties.check_quota(name, patch.properties)
+  }
+
   builtins.check(node.properties)
 }
 
