@@ -21,7 +21,7 @@ test "an instance has its prop's properties, until it sets its own" {
 
   server.must("ann", "set", `"name":"cup","properties":{"color":[1,0.50,0],"full":true}`)
   server.must("ann", "set", `"name":"mug","properties":{"color":"blue","mesh":"mug2.usd"}`)
-  expect server.see("ann", "cup/properties") == `{"color":[1,0.50,0],"full":true,"mesh":"mug2.usd"}`
+  expect server.see("ann", "cup/properties") == `{"color":[1,0.5,0],"full":true,"mesh":"mug2.usd"}`
 
   server.must("ann", "set", `"name":"cup","properties":{"color":null,"full":null}`)
   expect server.see("ann", "cup/properties") == `{"color":"blue","mesh":"mug2.usd"}`
@@ -49,6 +49,8 @@ test "objects are added all together or not at all" {
     (`{"name":"x","rotation":[0,0,0,0]}`, "invalid"),
     (`{"name":"x","properties":{"a b":1}}`, "invalid"),
     (`{"name":"x","properties":{"a":{}}}`, "invalid"),
+    (`{"name":"x","properties":{"a":[1e999]}}`, "invalid"),
+    (`{"name":"x","properties":{"a":["NaN"]}}`, "invalid"),
   ] {
     expect server.outcome("ann", "add", `"objects":[{"name":"jug"},` + second + "]") == error
     expect server.see("ann", "jug") == "missing"

@@ -16,6 +16,9 @@ data Options is cli.Cli {
   data: cli.File?,      // the folder that holds the set (data by default)
 }
 
+// A full layer of the largest objects takes about 170 MB to save.
+const store_options = saved_state.Options { max_change_bytes: 256 << 20 }
+
 fn serve(address: net.Address, crew: config.Tokens) {
   has_listened = listener.serve(
     address.host,
@@ -33,7 +36,7 @@ fn main() {
   options = cli.read<Options>("virtual-set")
   crew = config.tokens_from_env("TOKENS")
   folder: Path = options.data?.path() else "data"
-  with saved_state.Store = database.open_in(folder, saved_state.Options {}) {
+  with saved_state.Store = database.open_in(folder, store_options) {
     database.upkeep().run(() => serve(options.listen, crew))
   }
 }

@@ -7,8 +7,8 @@ import ./refusal { Refusal }
 const max_count = 64
 const max_bytes = 4_096  // As JSON.
 
-// A number keeps the digits that it was sent with, so it's never rounded.
-pub type Value = flag(Bool) | number(json.Number) | text(Text) | numbers(List<json.Number>)
+// A number by itself keeps the digits that it was sent with, so an id or a timecode isn't rounded.
+pub type Value = flag(Bool) | number(json.Number) | text(Text) | numbers(List<F64>)
 pub Value is Json { tag = :untagged }
 
 pub type Properties = Map<Name, Value>

@@ -117,14 +117,14 @@ def work_all_at_once():
 
 
 def fill_a_layer(ann):
-    """Every object has as many properties, and nearly as many bytes, as it may."""
-    properties = {f"p{i:02}": "x" * 54 for i in range(64)}
+    """Every object has as many properties, and nearly as many numbers, as it may."""
+    properties = {f"p{i:02}": [0] * 27 for i in range(64)}
     ann.must("sync", session="s")
     ann.must("commit", session="s")
     objects = [{"name": f"full{i}", "parent": "full0", "properties": properties} for i in range(LAYER_SIZE)]
     objects[0]["parent"] = None
     with timed("fill a layer with the largest objects"):
-        ann.add_all(objects, per_request=250)
+        ann.add_all(objects, per_request=200)
     assert ann.ask("add", session="s", objects=[{"name": "one-more"}])["error"] == "full"
     with timed("list it"):
         assert sum(1 for _ in ann.items("layer", session="s")) == LAYER_SIZE
