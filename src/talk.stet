@@ -15,6 +15,7 @@ import ./state { database }
 
 const max_greeting_size = 1 << 10
 const max_request_size = 1 << 20
+const query_memory = 4 << 20  // About what it takes to build the largest page.
 
 pub const options: listener.Options = listener.Options {
   idle_timeout: 1h,  // Artists wait for as long as a take lasts.
@@ -32,10 +33,11 @@ pub fn handle_connection(edit connection: listener.Connection, crew: config.Toke
   loop {
     connection.mark_idle()  // A shutdown doesn't wait for a connection that is between requests.
     line = connection.read_line(max_request_size)
-    reply = respond(artist, line) catch e {
+    reply = respond(edit connection, artist, line) catch e {
       match e {
         Refusal(refusal) => protocol.refused(refusal)
         error.Error(failure) => protocol.refused(explain(failure) else return)
+        listener.EndReason(reason) => fail reason
       }
     }
 
@@ -54,9 +56,12 @@ fn sign_in(edit connection: listener.Connection, crew: config.Tokens) -> Text {
   }
 }
 
-fn respond(artist: Str, line: [u8]) -> Text {
+fn respond(edit connection: listener.Connection, artist: Str, line: [u8]) -> Text {
   match protocol.parse(line) {
-    :query(query) => store.read_state(database.state(), state => queries.run(state, artist, query))
+    :query(query) => {
+      connection.reserve_memory(query_memory)
+      store.read_state(database.state(), state => queries.run(state, artist, query))
+    }
     :command(command) => database.change(
       rules.no_caller(),
       (state, tx) => commands.run(edit state, artist, command, tx.now),
