@@ -23,3 +23,27 @@ SPEC.md is a short brief. Each of these has been decided for now, as it says her
 6. A commit is saved whole or not at all, is kept once it's confirmed, and never overwrites someone
    else's work unless I force it.
 7. The pages of a camera's view have every object that's in view, once, and no others.
+
+## Other rules
+- Everyone who has a token may commit, record takes and read any revision or take.
+- A take or a revision can't be renamed or deleted. A take's name can be used only once.
+- An object's parent, position and rotation are one value to a layer, and conflict as one.
+- Two layers that make the same change don't conflict. Adding or removing a node conflicts with any
+  other change to it.
+- A move conflicts if others have since shifted its old or new parent, so that the object would
+  jump. If it's forced, the object goes with its new parent.
+- Force drops a layer's changes to a node that has been removed, or replaced by one of another kind
+  or of another prop.
+- A commit that changes nothing adds no revision.
+- A session that's opened from a take is on the take's revision. Committing it publishes the take's
+  overrides, and doesn't roll the stage back.
+- A session's cursor is `stale` once that session is edited, or goes to a newer revision.
+  The stage's pages all come from the revision of the first, so they never are.
+- A node that a layer adds or removes can only be reverted whole. Reverting a name that the layer
+  doesn't override does nothing.
+- The properties that one override sets or clears have the same quota as a node's.
+- An object can't be made an instance of another prop, except by removing it and adding it again.
+- A number by itself is returned with the digits that it was sent with. Those in a list are 64-bit
+  floats.
+- A box that just touches a camera's view is in it. Objects don't hide one another.
+- A connection is closed after a failed `hello`, a line that's too long, or an hour of silence.

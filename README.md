@@ -1,2 +1,117 @@
 # Virtual set
-A scene database for a virtual film set, which speaks lines of JSON over TCP.
+A scene database for a virtual film set. Each artist works in a private layer of overrides over a
+shared tree of objects, and commits it when it's ready. The server resolves properties and world
+positions, pages out what a camera can see, and freezes the scene of each take.
+
+    stet build
+    TOKENS=ann:change-this-token-1,bo:change-this-token-2 tmp/main --listen 127.0.0.1:9000 --data data
+
+TOKENS lists the crew. Give each a random token. The connection isn't encrypted, so keep it on a
+network that you trust.
+
+## A first take
+The protocol is TCP, with one line of JSON for each request and each reply. Paste these into
+`nc 127.0.0.1 9000`:
+
+    {"op":"hello","token":"change-this-token-1"}
+    {"op":"open","session":"layout"}
+    {"op":"define","session":"layout","name":"mug","properties":{"color":"white","bounds":[-0.1,0,-0.1,0.1,0.2,0.1]}}
+    {"op":"add","session":"layout","objects":[{"name":"table","position":[0,0,-3]},{"name":"shelf","position":[2,1,-4]}]}
+    {"op":"add","session":"layout","objects":[{"name":"cup","parent":"table","position":[0,1,0],"prop":"mug"}]}
+    {"op":"add","session":"layout","objects":[{"name":"cam","position":[0,1,0],"properties":{"lens":[40,1.78,0.1,100]}}]}
+    {"op":"commit","session":"layout"}
+    {"op":"set","session":"layout","name":"cup","properties":{"color":"red"}}
+    {"op":"move","session":"layout","name":"cup","parent":"shelf"}
+    {"op":"record","session":"layout","name":"12A-1"}
+    {"op":"close","session":"layout"}
+    {"op":"visible","take":"12A-1","camera":"cam"}
+
+The last reply has the red cup, which is now the shelf's child but hasn't budged:
+
+    {"ok":true,"revision":1,"items":[{"name":"cup","kind":"object","parent":"shelf","prop":"mug","local":{"position":[-2,0,1],"rotation":[0,0,0,1]},"world":{"position":[0,1,-3],"rotation":[0,0,0,1]},"properties":{"bounds":[-0.1,0,-0.1,0.1,0.2,0.1],"color":"red"}}],"next":null}
+
+## Scenes
+- The **stage** is the shared scene. Each commit adds a numbered **revision**, and all are kept.
+- A **session** is one artist's layer over one revision. It's saved, and lasts until it's closed.
+- A **take** is a frozen copy of a scene, which the whole crew can read.
+- An **object** has a parent, or none, and a position and rotation relative to that. Lengths are in
+  meters, and a rotation is a quaternion, `[x, y, z, w]`, which the server normalizes.
+- A **prop** is a set of properties that its instances share. Objects and props share one set of
+  names, each of 1 to 64 letters, digits or `_ - . :`.
+- A **property** is a Boolean, a number, a string or a list of numbers. From strongest to weakest,
+  it comes from the layer's object, the stage's object, the layer's prop or the stage's prop.
+
+The server itself reads three properties. Children inherit none.
+
+| Property | Value |
+|-|-|
+| `bounds` | The lowest x, y and z and then the highest, in the object's own space. An object without it is never in view |
+| `scale` | `[x, y, z]`, which multiplies the bounds |
+| `lens` | `[fov, aspect, near, far]`, which makes the object a camera. It looks down its -z with y up, and `fov` is vertical, in degrees |
+
+## Requests
+A connection begins with `hello`. Fields in brackets are optional. SCENE is one of `session`, `take`
+and `revision`, or nothing for the latest revision.
+
+| `op` | Fields | What it does |
+|-|-|-|
+| `hello` | `token` | Signs in |
+| `open` | `session` [`take`] | Opens a session on the latest revision, or with the scene of a take |
+| `close` | `session` | Discards a session and its layer |
+| `define` | `session` `name` [`properties`] | Adds a prop |
+| `add` | `session` `objects` | Adds all of the objects or none. Each has `name` [`parent` `position` `rotation` `prop` `properties`] |
+| `set` | `session` `name` `properties` | Sets properties. A null clears one, so that an instance has its prop's again |
+| `place` | `session` `name` [`position` `rotation`] | Changes an object's pose under its parent. Its children go with it |
+| `move` | `session` `name` `parent` | Gives an object a new parent, or null, and keeps it within **a micrometer and a billionth of a radian** of where it was |
+| `remove` | `session` `name` | Removes an object with everything under it, or a prop that has no instances |
+| `revert` | `session` `names` [`only`] | Takes back the layer's overrides. `only` is like `{"placement":true,"properties":["color"]}` |
+| `sync` | `session` [`force`] | Puts the layer on the latest revision |
+| `commit` | `session` [`force`] | Syncs, and makes the result the latest revision. The session goes on with an empty layer |
+| `record` | SCENE `name` | Records a take |
+| `get` | SCENE `name` | Returns one resolved object or prop, as `item` |
+| `list` | SCENE | Pages out every object and prop |
+| `visible` | SCENE `camera` | Pages out the objects whose boxes are at least partly in view. `camera` is an object's name, or has `position` [`rotation`] `lens` |
+| `layer` | `session` | Pages out the layer's overrides |
+| `takes` | | Pages out the takes |
+| `sessions` | | Lists your sessions |
+
+**Pages** are in order of name, and take `limit` (1 to 1,000, and 100 by default) and `cursor`. Send
+the same request with `next` as its cursor, until `next` is null. A page can be short or empty
+before then.
+
+**A refusal** is `{"ok":false,"error":…,"message":…}`, and changes nothing. The error is `invalid`,
+`denied`, `missing`, `exists`, `cycle`, `in_use`, `too_far`, `conflict`, `stale`, `full` or `busy`
+(src/refusal.stet explains each). If the connection ends with no reply, a write may or may not have
+been saved. It's safe to repeat a `commit` or a `record`.
+
+**A conflict** means that someone has committed a change that your layer would undo. Revert that
+part, or pass `"force":true` to have your layer win. Nothing can force a cycle or a missing parent.
+
+**Limits.** A request can be 1 MiB. An artist can have 32 sessions, and a layer can override 10,000
+objects and props, each with 64 properties in 4,096 bytes of JSON. Positions, bounds and scales are
+within 1,000,000 of zero. The rest is limited by memory, where all history is kept. A set of 100,000
+objects takes about 60 MB, and paging out a camera's view of it takes about half a second.
+
+## How sure each rule is
+**Proved,** for every request, given that the store's tables work as they say:
+- No revision, session or take ever has a cycle.
+- No request changes the objects, local poses or properties of a revision, a take, or another
+  artist's session. A take, or a session that's opened from one, begins as an exact copy of its
+  source.
+- When an object or a prop is resolved, each property comes from the strongest place that sets it.
+  That a reply resolves the right one, and writes it correctly as JSON, is only tested.
+
+**Checked on every call:**
+- A move works out where the object will be, and is refused with `too_far` if that's outside the
+  tolerance. That the check is right, that ordinary moves pass it, and that children stay in place
+  too, is only tested.
+- An edit, a sync or a commit is refused if it would leave a parent or a prop missing.
+
+**Only tested:**
+- World poses, and that a take's are the same to the last digit each time that it's read.
+- What's in view, against a version that clips faces as a renderer does, and paging.
+- That nobody can read another artist's session.
+- That an edit does what was asked, that a commit publishes what its session saw, and that conflicts
+  are found.
+- That a write is whole or absent after a crash, a power failure or a full disk, and is kept once
+  it's confirmed.
