@@ -1,5 +1,3 @@
-import arrays
-
 fn at(x: F64, y: F64, z: F64) -> Pose { Pose { position: [x, y, z], rotation: unturned } }
 
 // A quarter turn about y, which takes x to -z.
@@ -30,9 +28,9 @@ test "any object within 250 km of the origin can be kept in place under any othe
 ) {
   var both = List<Pose>()
   for i in 0..2 {
-    position = arrays.map(positions[i], n => F64(n) / F64(i32.min_value()) * 250e3)
-    rotation = Rotation.of(arrays.map(rotations[i], n => F64(n))) else unturned
-    both.push(Pose(position, rotation))
+    p = positions[i].map(n => F64(n) / F64(i32.min_value()) * 250e3)
+    r = rotations[i].map(n => F64(n))
+    both.push(Pose([p[0], p[1], p[2]], Rotation.of([r[0], r[1], r[2], r[3]]) else unturned))
   }
 
   local = keep_in_place(both[0], both[1]) else panic("the move was refused")
