@@ -50,6 +50,25 @@ test "a session's cursor goes stale when its scene changes, and not before" {
   expect server.outcome("bo", "list", next_page(first)) == "stale"
 }
 
+test "a cursor from a closed session is stale in a new one of the same name" {
+  var server = Server.furnished()
+  first = server.ask("bo", "list", `"limit":2`)
+  for op in ["close", "open"] { server.must("bo", op) }
+  expect server.outcome("bo", "list", next_page(first)) == "stale"
+}
+
+test "a cursor doesn't tell how many sessions others have opened" {
+  var quiet = Server.furnished(), busy = Server.furnished()
+  for op in ["close", "open"] { busy.must("ann", op) }
+  for op in ["close", "open"] {
+    quiet.must("bo", op)
+    busy.must("bo", op)
+  }
+
+  expect next_page(busy.ask("bo", "list", `"limit":2`))
+    == next_page(quiet.ask("bo", "list", `"limit":2`))
+}
+
 test "a read that names no real scene or page is refused" {
   var server = Server.furnished()
   for (fields, error) in [

@@ -20,8 +20,13 @@ const max_overrides_per_layer = 10_000  // Other writers wait while a layer is c
 // and never from a request, so nobody can even name another artist's session.
 pub type SessionKey = (Text, Name)
 
-// `writes` counts the edits of the layer, so that a reader of pages can tell when it has changed.
-pub data Session { revision: Revision, layer: LayerId, writes: Int = 0 }
+// `number` and `writes` let a reader of pages tell when a session has been reopened or edited.
+pub data Session {
+  revision: Revision,
+  layer: LayerId,   // This counts everyone's sessions, so it has to stay out of replies.
+  number: Int = 0,  // How many sessions its artist had opened, with this one.
+  writes: Int = 0,
+}
 
 pub type State {
   pub readonly stage: Stage = Stage(),
@@ -29,6 +34,7 @@ pub type State {
   sessions: store.Table<SessionKey, Session> = store.Table(),
   session_layers: Layers = Layers(),
   layers_made: Int = 0,
+  sessions_opened: store.Table<Text, Int> = store.Table(),  // By artist.
 }
 
 pub State is store.Tables
@@ -107,7 +113,9 @@ pub fn State.open_session(edit self, key: SessionKey, source: SceneId) {
   (revision, overrides) = (scene.revision, scene.overrides())
   layer = @new_layer_id()
   @session_layers.put_all(layer, overrides)
-  @sessions.insert(key, Session { revision, layer })
+  number = (@sessions_opened.get(artist) else 0) + 1
+  @sessions_opened.put(artist, number)
+  @sessions.insert(key, Session { revision, layer, number })
   proof copied_scene_is_sound(old self, self, source, :session(key))
 }
 

@@ -32,7 +32,7 @@ pub fn View.new(state: State, id: SceneId) -> View {
     :recorded(name) => "take:{name}"
     :session(key) => {
       session = state.session(key)
-      "{session.revision}.{Int(session.layer)}.{session.writes}"
+      "session:{session.number}.{session.revision}.{session.writes}"
     }
   }
 
