@@ -35,6 +35,8 @@ SPEC.md is a short brief. Each of these has been decided for now, as it says her
 - Force drops a layer's changes to a node that has been removed, or replaced by one of another kind
   or of another prop.
 - A commit that changes nothing adds no revision.
+- In a pose or a list, a commit publishes a change from 0 to -0, but a conflict takes them for the
+  same number.
 - A session that's opened from a take is on the take's revision. Committing it publishes the take's
   overrides, and doesn't roll the stage back.
 - A session's cursor is `stale` once that session is edited, or goes to a newer revision.

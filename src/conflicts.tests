@@ -43,6 +43,22 @@ test "a commit that changes nothing adds no revision, so it's safe to repeat" {
   }
 }
 
+test "a commit publishes exactly what its session saw, down to the sign of a zero" {
+  var server = Server.furnished()
+  server.must("ann", "set", `"name":"room","properties":{"tint":[0,1]}`)
+  server.must("ann", "commit")
+  match each("property", "position", "rotation") {
+    "property" => server.must("ann", "set", `"name":"room","properties":{"tint":[-0.0,1]}`)
+    "position" => server.must("ann", "place", `"name":"room","position":[-0.0,0,0]`)
+    else => server.must("ann", "place", `"name":"room","rotation":[-0.0,0,0,1]`)
+  }
+
+  saw = server.see("ann", "room")
+  server.must("ann", "commit")
+  server.must("bo", "sync")
+  expect saw.contains("-0.0") and server.see("bo", "room") == saw
+}
+
 expect merge(paint_red, paint_blue) == "conflict"
 expect merge(slide_cup, shelve_cup) == "conflict"
 expect merge(shelve_cup, slide_cup) == "conflict"

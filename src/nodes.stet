@@ -1,5 +1,6 @@
 // An object or a prop, and what one layer can say about it.
 import json { Json }
+import ./floats
 import ./names { Name }
 import ./poses { Pose }
 import ./properties { Changes, Properties }
@@ -33,6 +34,21 @@ pub fn Override.placement(self) -> Placement? {
     :changed(patch) => patch.placement
     :removed => none
   }
+}
+
+// Returns whether a client couldn't tell them apart.
+pub fn are_identical(a: Node?, b: Node?) -> Bool {
+  (some(first), some(second)) = (a, b) else return a is none and b is none
+  first.prop == second.prop
+    and is_same_placement(first.placement, second.placement)
+    and properties.are_identical(first.properties, second.properties)
+}
+
+fn is_same_placement(a: Placement?, b: Placement?) -> Bool {
+  (some(first), some(second)) = (a, b) else return a is none and b is none
+  first.parent == second.parent
+    and floats.are_identical(first.pose.position, second.pose.position)
+    and floats.are_identical(first.pose.rotation, second.pose.rotation)
 }
 
 // Returns the node as it's seen through a layer, which may have an override for it.

@@ -1,5 +1,6 @@
 // The named values on an object or a prop, and how a stronger set of them covers a weaker one.
 import json { Json }
+import ./floats
 import ./names { Name }
 import ./refusal { Refusal }
 
@@ -38,6 +39,20 @@ pub fn inherit(own: Properties, from_prop: Properties) -> Properties {
   var merged = copy from_prop
   for key, value in own { merged[key] = value }
   merged
+}
+
+// Returns whether a client couldn't tell them apart.
+pub fn are_identical(a: Properties, b: Properties) -> Bool {
+  a.size == b.size
+    and every key, value in a { b.get(key) is some(other) and is_same_value(value, other) }
+}
+
+fn is_same_value(a: Value, b: Value) -> Bool {
+  if a is :numbers(first) and b is :numbers(second) {
+    floats.are_identical(first, second)
+  } else {
+    a == b
+  }
 }
 
 // This is for Changes too, which could otherwise clear any number of properties that aren't there.

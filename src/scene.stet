@@ -37,7 +37,7 @@ pub fn Scene.differences(self) -> List<(Name, Node?)> {
     }
 
     node = @node(name)
-    if node != @beneath(name) { different.push((name, node)) }
+    if not nodes.are_identical(node, @beneath(name)) { different.push((name, node)) }
   }
 
   different
