@@ -39,8 +39,9 @@ SPEC.md is a short brief. Each of these has been decided for now, as it says her
   same number.
 - A session that's opened from a take is on the take's revision. Committing it publishes the take's
   overrides, and doesn't roll the stage back.
-- A session's cursor is `stale` once that session is edited, or goes to a newer revision.
-  The stage's pages all come from the revision of the first, so they never are.
+- A session's cursor is `stale` once that session is edited, commits any override, goes to a newer
+  revision or is reopened. The stage's pages all come from the revision of the first, so they never
+  are.
 - A node that a layer adds or removes can only be reverted whole. Reverting a name that the layer
   doesn't override does nothing.
 - The properties that one override sets or clears have the same quota as a node's.

@@ -50,6 +50,22 @@ test "a session's cursor goes stale when its scene changes, and not before" {
   expect server.outcome("bo", "list", next_page(first)) == "stale"
 }
 
+test "a cursor goes stale when a commit empties its layer, even if that adds no revision" {
+  var server = Server.furnished()
+  for name in ["cup", "mug"] {
+    server.must("bo", "set", "\"name\":\"{name}\",\"properties\":\{}")
+  }
+
+  first = server.ask("bo", "layer", `"limit":1`)
+  expect server.ask("bo", "commit").at("revision").int() == 1
+  expect server.outcome("bo", "layer", next_page(first)) == "stale"
+
+  // With nothing left to commit, nothing changes.
+  listed = server.ask("bo", "list", `"limit":2`)
+  server.must("bo", "commit")
+  expect names(server.ask("bo", "list", next_page(listed))) == "room shelf table"
+}
+
 test "a cursor from a closed session is stale in a new one of the same name" {
   var server = Server.furnished()
   first = server.ask("bo", "list", `"limit":2`)

@@ -223,8 +223,9 @@ fn State.publish(edit self, key: SessionKey) {
   session = @session(key)
   changed = @session_scene(session).differences()
   if not changed.is_empty() { @stage.add_revision(changed) }
+  writes = session.writes + if @session_layers.size(session.layer) > 0 { 1 } else { 0 }
   @session_layers.clear(session.layer)
-  emptied = Session { ..session, revision: @stage.latest }
+  emptied = Session { ..session, revision: @stage.latest, writes }
   @sessions.put(key, emptied)
 
   proof if (old self).is_sound() {
