@@ -1,262 +1,209 @@
-// Two artists make random requests. After each one, every scene is read back as a client would, and
-// is held to the rules in NOTES.md. None of the server's own types or arithmetic is used for that.
+// Two artists make random requests, of the server and of a plain model of it. After each one, every
+// session and the stage are read back as a client would, and have to agree with the model.
 import json { Json }
 import random
 import ./helpers { Server }
+import ./model { is_near, Model, Nodes, outward, probes }
+import ./steps { Spot, Step, Value }
 
-data Spot { position: [F64; 3], rotation: [F64; 4] }
+const artists = ["ann", "bo"]
 
 data Item {
   name: Text,
+  kind: Text,
   parent: Text?,
   prop: Text?,
   local: Spot?,
   world: Spot?,
-  properties: Map<Text, Int>,
+  properties: Map<Text, Value>,
 }
 
 Item is Json
 
 type Listing = Map<Text, Item>
 
-fn Server.listing(edit self, artist: Str, source: Str) -> Listing {
+// `source` is the request's members that name a scene, each after a comma. Returns none if there's
+// no such scene.
+fn Server.listing(edit self, artist: Str, source: Str) -> Listing? {
   reply = json.parse(@send(artist, "\{\"op\":\"list\"{source}}"))
+  if reply.at("error").as_text() == "missing" { return none }
   Map.of(reply.at("items").decode<List<Item>>(), item => (item.name, item))
 }
 
-// ## Geometry
+const own_session = `,"session":"s"`
 
-// Takes a point from a spot's own space to the space around it, by the textbook matrix.
-fn Spot.apply(self, point: [F64; 3]) -> [F64; 3] {
-  [x, y, z, w] = @rotation
-  [a, b, c] = point
-  [
-    @position[0] + a + 2.0 * (-(y * y + z * z) * a + (x * y - z * w) * b + (x * z + y * w) * c),
-    @position[1] + b + 2.0 * ((x * y + z * w) * a - (x * x + z * z) * b + (y * z - x * w) * c),
-    @position[2] + c + 2.0 * ((x * z - y * w) * a + (y * z + x * w) * b - (x * x + y * y) * c),
-  ]
-}
+fn expect_agreement(listing: Listing, nodes: Nodes) {
+  expect listing.keys() == nodes.keys().sorted()
+  for name, node in nodes {
+    item = listing[name]
+    expect item.kind == if node.placement is none { "prop" } else { "object" }
+    expect item.parent == node.placement?.parent and item.local == node.placement?.local
+    expect item.prop == node.prop and (item.world is none) == (item.local is none)
 
-// These show both where an object is and which way it faces.
-const probes = [[0.0, 0.0, 0.0], [1.0, 0.0, 0.0], [0.0, 1.0, 0.0]]
+    var strongest = if node.prop is some(prop) { copy nodes[prop].own } else { Map<Text, Value>() }
+    for key, value in node.own { strongest[key] = value }
+    expect item.properties == strongest
 
-fn is_near(a: [F64; 3], b: [F64; 3]) -> Bool { [0, 1, 2].all(i => (a[i] - b[i]).abs() < 1e-9) }
-
-// Returns the name and then its ancestors.
-fn lineage(listing: Listing, name: Str) -> List<Text> {
-  var line: List<Text> = [name]
-  while listing[line[line.size - 1]].parent is some(parent) {
-    expect listing.get(parent)?.world is not none and not line.has(parent)
-    line.push(parent)
-  }
-
-  line
-}
-
-fn expect_sound(listing: Listing) {
-  for name, item in listing {
-    if item.prop is some(prop) { expect listing.has(prop) and listing[prop].world is none }
-    world = item.world else continue
-    for probe in probes {
-      var point = probe
-      for link in lineage(listing, name) {
-        point = (listing[link].local else panic("an object has a pose")).apply(point)
-      }
-
-      expect is_near(point, world.apply(probe))
+    if item.world is some(world) {
+      expect probes.all(p => is_near(model.to_world(nodes, name, p), outward(world, p)))
     }
   }
 }
+
+// ## The harm that mustn't happen, whatever the model says
+
+fn expect_sound(listing: Listing) {
+  for name, item in listing {
+    if item.prop is some(prop) { expect listing.get(prop)?.kind == "prop" }
+    var line: List<Text> = [name]
+    while listing[line[line.size - 1]].parent is some(parent) {
+      expect listing.get(parent)?.kind == "object" and not line.has(parent)
+      line.push(parent)
+    }
+  }
+}
+
+fn is_same_spot(a: Spot, b: Spot) -> Bool { probes.all(p => is_near(outward(a, p), outward(b, p))) }
 
 fn expect_unshifted(before: Listing, after: Listing) {
   expect before.keys() == after.keys()
   for name, item in before {
     if item.world is some(was) {
-      expect after[name].world is some(now) and probes.all(p => is_near(was.apply(p), now.apply(p)))
+      expect after[name].world is some(now) and is_same_spot(was, now)
     }
   }
 }
 
-// ## A model of the layers, for one property
-
-type Artist {
-  name: Text,
-  sees: Listing = Map(),
-  base: Listing = Map(),               // The stage, when they last synced.
-  base_tints: Map<Text, Int> = Map(),  // The tint that each node had of its own there.
-  tints: Map<Text, Int?> = Map(),      // The tints that their layer sets or clears.
-  added: Set<Text> = Set(),
-}
-
-fn Artist.own_tint(self, name: Str) -> Int? {
-  if @tints.has(name) { @tints[name] } else { @base_tints.get(name) }
-}
-
-fn Artist.drop_tints_of_replaced(edit self, stage: Listing) {
-  for name, was in @base {
-    now = stage.get(name) else continue
-    is_replaced = was.prop != now.prop or (was.world is none) != (now.world is none)
-    if is_replaced and not @added.has(name) { @tints.swap_remove(name) }
+// Whatever others committed between `base` and `stage` is still there once a layer has been merged.
+fn expect_no_lost_work(base: Nodes, stage: Nodes, merged: Nodes) {
+  for name in Set.of(base.keys() + stage.keys()) {
+    (was, theirs, now) = (base.get(name), stage.get(name), merged.get(name))
+    if (was is none) != (theirs is none) { expect (now is none) == (theirs is none) }
+    if was?.placement != theirs?.placement { expect now?.placement == theirs?.placement }
+    for key in (was?.own.keys() else []) + (theirs?.own.keys() else []) {
+      if was?.own.get(key) != theirs?.own.get(key) {
+        expect now?.own.get(key) == theirs?.own.get(key)
+      }
+    }
   }
 }
 
-fn Artist.expect_strongest_tints(self) {
-  for name, item in @sees {
-    from_prop = if item.prop is some(prop) { @own_tint(prop) } else { none }
-    expect item.properties.get("tint") == (@own_tint(name) else from_prop)
-  }
-}
+// ## Running the steps
 
-type Model {
-  artists: List<Artist> = [Artist { name: "ann" }, Artist { name: "bo" }],
-  stage: Listing = Map(),
-  stage_tints: Map<Text, Int> = Map(),
-  takes: List<Listing> = [],
+type Run {
+  server: Server = Server {},
+  plain: Model = Model {},
+  sees: Map<Text, Listing?> = Map(),   // By artist.
+  frozen: Map<Text, Listing> = Map(),  // What each take and revision first listed, by its source.
   outcomes: Set<Text> = Set(),
 }
 
-// Whatever others committed since this artist's last sync is still there once they've merged.
-fn Model.expect_no_lost_work(self, artist: Artist, merged: Listing) {
-  for name, item in @stage {
-    was = artist.base.get(name)
-    if was?.parent != item.parent or was?.local != item.local {
-      expect merged.get(name)?.parent == item.parent and merged.get(name)?.local == item.local
-    }
-
-    if @stage_tints.get(name) is some(tint) and artist.base_tints.get(name) != tint {
-      expect merged.get(name)?.properties.get("tint") == tint
-    }
-  }
+fn normalized(spot: Spot) -> Spot {
+  [x, y, z, w] = spot.rotation
+  length = (x * x + y * y + z * z + w * w).sqrt()
+  Spot { ..spot, rotation: [x / length, y / length, z / length, w / length] }
 }
 
-// ## Random requests
-
-type Op = add | define | set | place | move | remove | revert | sync | commit | record
-
-data Step { who: Int, op: Op, name: Text, other: Text?, tint: Int?, force: Bool, pose: Text }
-
-fn any_step(edit rng: random.Rng) -> Step {
-  likely: List<Op> = [:add, :add, :add, :set, :move, :move, :commit]
-  ops = likely + Op.all
-  n = List.filled_by(6, _ => rng.below(19) - 9)
-  Step {
-    who: rng.below(2),
-    op: ops[rng.below(ops.size)],
-    name: "n{rng.below(6)}",
-    other: if rng.below(4) == 0 { none } else { "n{rng.below(6)}" },
-    tint: if rng.below(4) == 0 { none } else { rng.below(100) },
-    force: rng.below(3) == 0,
-    pose: "\"position\":[{n[0]},{n[1]},{n[2]}],\"rotation\":[{n[3]},{n[4]},{n[5]},3]",
-  }
-}
-
-fn Step.fields(self, sees: Listing, take_count: Int) -> Text {
-  name = "\"name\":\"{@name}\""
-  other = json.encode(@other)
-  is_prop = @other is some(found) and sees.has(found) and sees[found].world is none
-  match @op {
-    :add => "\"objects\":[\{{name},{@pose},\"{if is_prop { "prop" } else { "parent" }}\":{other}}]"
-    :define | :remove => name
-    :set => "{name},\"properties\":\{\"tint\":{json.encode(@tint)}}"
-    :place => "{name},{@pose}"
-    :move => "{name},\"parent\":{other}"
-    :revert => "\"names\":[\"{@name}\"]"
-    :sync | :commit => "\"force\":{@force}"
-    :record => "\"name\":\"{take_count}\""
-  }
-}
-
-fn move_outcome(sees: Listing, step: Step) -> Str {
-  if sees.get(step.name)?.world is none { return "missing" }
-  parent = step.other else return "ok"
-  if sees.get(parent)?.world is none { return "missing" }
-  if lineage(sees, parent).has(step.name) { "cycle" } else { "ok" }
-}
-
-// Brings the model up to date with a step that was accepted.
-fn Model.accept(edit self, step: Step, sees: Listing) {
-  var artist = @artists[step.who]
-  match step.op {
-    :add | :define => {
-      artist.tints[step.name] = none
-      artist.added.add(step.name)
-    }
-    :set => artist.tints[step.name] = step.tint
-    :revert => {
-      artist.tints.swap_remove(step.name)
-      artist.added.swap_remove(step.name)
-    }
-    :move => {
-      expect sees[step.name].parent == step.other
-      expect_unshifted(artist.sees, sees)
-    }
-    :remove =>
-      expect sees == artist.sees.filter((name, _) => not lineage(artist.sees, name).has(step.name))
-    :record => @takes.push(sees)
-    :place | :sync | :commit => {}
-  }
-
-  artist.sees = sees
-  if step.op is :sync | :commit {
-    if not step.force { @expect_no_lost_work(artist, sees) }
-    artist.drop_tints_of_replaced(@stage)
-    artist.base_tints = @stage_tints
-    if step.op is :commit {
-      @stage = sees
-      @stage_tints = Map.of_pairs(sees.keys().filter_map(name => (name, try artist.own_tint(name))))
-      artist.base_tints = @stage_tints
-      artist.tints.clear()
-      artist.added.clear()
-    }
-
-    artist.base = @stage
-  }
-
-  artist.tints.retain((name, _) => sees.has(name))
-  artist.added.retain(name => sees.has(name))
-  @artists[step.who] = artist
-}
-
-fn Model.run(edit self, edit server: Server, step: Step) {
-  artist = @artists[step.who]
-  outcome = server.outcome(artist.name, step.op.name, step.fields(artist.sees, @takes.size))
+fn Run.step(edit self, artist: Str, step: Step) {
+  outcome = json.parse(@server.send(artist, step.line())).at("error").as_text() else "ok"
   @outcomes.add("{step.op.name} {outcome}")
-  if step.op is :move { expect outcome == move_outcome(artist.sees, step) }
-  if outcome == "ok" { @accept(step, server.listing(artist.name, `,"session":"s"`)) }
+  sees = @server.listing(artist, own_session)
 
-  // So a refused request changes nothing, and nobody's step changes what anyone else sees.
-  for each_artist in @artists {
-    expect server.listing(each_artist.name, `,"session":"s"`) == each_artist.sees
-    expect_sound(each_artist.sees)
-    each_artist.expect_strongest_tints()
+  // The model takes the last digits of a new pose from the server, so they're checked here.
+  local = sees?.get(step.name)?.local else step.spot
+  if outcome == "ok" and step.op is :add | :place {
+    expect is_same_spot(local, normalized(step.spot))
   }
 
-  expect server.listing("bo", "") == @stage
+  if outcome == "ok" and step.op is :move {
+    expect_unshifted(@sees[artist] else Map(), sees else Map())
+  }
+
+  var after = copy @plain, allowed: List<Text> = ["ok"]
+  after.apply(artist, step, local) catch e { allowed = e.errors }
+  expect allowed.has(outcome)
+  if outcome == "ok" {
+    if step.op is :sync | :commit and not step.force {
+      base = @plain.revisions[@plain.sessions[artist].revision]
+      expect_no_lost_work(base, @plain.nodes(@plain.stage()), after.nodes(after.sessions[artist]))
+    }
+
+    if step.op is :open and step.recorded is not none { @outcomes.add("open take") }
+    if step.op is :revert and step.only is not none and after != @plain {
+      @outcomes.add("revert part")
+    }
+
+    @plain = after
+    @sees[artist] = sees
+    if step.op is :record { @frozen[",\"take\":\"{step.new_take}\""] = sees else Map() }
+  }
+
+  @check_scenes()
 }
 
-// Without this, two artists seldom have enough in common to make a cycle between them.
-fn Model.share_four_objects(edit self, edit server: Server, like: Step) {
-  for i in 0..4 {
-    @run(edit server, Step { ..like, who: 0, op: :add, name: "n{i}", other: none })
+// So a refused request changes nothing, and nobody's step changes what anyone else sees.
+fn Run.check_scenes(edit self) {
+  for artist in artists {
+    sees = @server.listing(artist, own_session)
+    expect sees == (@sees.get(artist) else none)
+    expect (sees is not none) == @plain.sessions.has(artist)
+    if sees is some(listing) {
+      expect_sound(listing)
+      expect_agreement(listing, @plain.nodes(@plain.sessions[artist]))
+    }
   }
 
-  for who in 0..2 { @run(edit server, Step { ..like, who, op: :commit }) }
+  latest = @plain.stage()
+  stage = @server.listing("bo", "") else panic("there's always a stage")
+  expect @server.state.stage.latest == latest.revision
+  expect_agreement(stage, @plain.nodes(latest))
+  expect @frozen.get_or_insert(",\"revision\":{latest.revision}", stage) == stage
+}
+
+// Without `shared`, two artists seldom have enough in common to make a cycle between them.
+fn Run.new(edit rng: random.Rng, shared: Int) -> Run {
+  var run = Run {}
+  for artist in artists {
+    run.step(artist, Step { ..steps.any_step(edit rng), op: :open, recorded: none })
+  }
+
+  for i in 0..shared {
+    like = steps.any_step(edit rng)
+    run.step("ann", Step { ..like, op: :add, name: "n{i}", other: none, prop: none })
+  }
+
+  for artist in artists {
+    run.step(artist, Step { ..steps.any_step(edit rng), op: :commit })
+  }
+
+  run
+}
+
+// Returns the kinds of outcome that there were.
+fn work_at_random(seed: u64) -> Set<Text> {
+  var rng = random.new(seed)
+  var run = Run(edit rng, shared: if seed % 2 == 0 { 4 } else { 0 })
+  for _ in 0..150 {
+    artist = artists[rng.below(2)]
+    var step = steps.any_step(edit rng)
+    if not run.plain.sessions.has(artist) and rng.below(4) > 0 { step.op = :open }
+    run.step(artist, step)
+  }
+
+  for source, listing in run.frozen { expect run.server.listing("bo", source) == listing }
+  run.outcomes
 }
 
 test "random work by two artists keeps every rule" {
   set_time_limit(120s)
   var outcomes = Set<Text>()
-  for seed in 0..100 {
-    var rng = random.new(u64(seed)), server = Server(), model = Model {}
-    if seed % 2 == 0 { model.share_four_objects(edit server, any_step(edit rng)) }
-    for _ in 0..150 { model.run(edit server, any_step(edit rng)) }
-    for i, recorded in model.takes { expect server.listing("bo", ",\"take\":\"{i}\"") == recorded }
-    outcomes.add_all(model.outcomes)
-  }
+  for seed in 0..100 { outcomes.add_all(work_at_random(u64(seed))) }
 
   // The steps reach the hard cases.
   for outcome in [
     "commit conflict", "commit cycle", "commit missing", "commit in_use", "move cycle",
+    "revert part", "revert invalid", "revert missing", "revert in_use", "close ok",
+    "open take",
   ] {
     expect outcomes.has(outcome)
   }
