@@ -1,9 +1,13 @@
 // Two artists make random requests, of the server and of a plain model of it. After each one, every
-// session and the stage are read back as a client would, and have to agree with the model.
+// session and the stage are read back as a client would, and have to agree with the model. The
+// artists also read pages between their requests.
 import json { Json }
 import random
+import ./cameras { Bounds, Lens }
 import ./helpers { Server }
 import ./model { is_near, Model, Nodes, outward, probes }
+import ./poses { Pose }
+import ./renderer
 import ./steps { Spot, Step, Value }
 
 const artists = ["ann", "bo"]
@@ -95,6 +99,7 @@ type Run {
   plain: Model = Model {},
   sees: Map<Text, Listing?> = Map(),   // By artist.
   frozen: Map<Text, Listing> = Map(),  // What each take and revision first listed, by its source.
+  readers: Map<Text, Reader> = Map(),  // By artist.
   outcomes: Set<Text> = Set(),
 }
 
@@ -133,6 +138,12 @@ fn Run.step(edit self, artist: Str, step: Step) {
       @outcomes.add("revert part")
     }
 
+    was = @plain.sessions.get(artist)
+    is_edit = step.op is not :record | :sync | :commit or after.sessions.get(artist) != was
+    if is_edit and edit @readers.get(artist) is some(reader) {
+      reader.is_stale = reader.source == own_session
+    }
+
     @plain = after
     @sees[artist] = sees
     if step.op is :record { @frozen[",\"take\":\"{step.new_take}\""] = sees else Map() }
@@ -159,6 +170,89 @@ fn Run.check_scenes(edit self) {
   expect_agreement(stage, @plain.nodes(latest))
   expect @frozen.get_or_insert(",\"revision\":{latest.revision}", stage) == stage
 }
+
+// ## Reading pages between the steps
+
+// Someone who is partway through the pages of a list.
+data Reader {
+  source: Text,
+  request: Text,     // Its members, apart from the source, the limit and the cursor.
+  owed: List<Item>,  // What was in the list at the first page, and hasn't been sent yet.
+  cursor: Text? = none,
+  is_stale: Bool = false,
+}
+
+fn Item.numbers(self, key: Str) -> List<F64>? {
+  if @properties.get(key) is some(:numbers(numbers)) { numbers } else { none }
+}
+
+fn to_pose(spot: Spot) -> Pose { Pose { position: spot.position, rotation: spot.rotation } }
+
+fn is_drawn(item: Item, eye: Spot, lens: [F64]) -> Bool {
+  (some(world), some(b)) = (item.world, item.numbers("bounds")) else return false
+  scale: List<F64> = item.numbers("scale") else [1.0, 1.0, 1.0]
+  renderer.sees(
+    to_pose(eye),
+    Lens([lens[0], lens[1], lens[2], lens[3]]),
+    to_pose(world),
+    Bounds([b[0], b[1], b[2], b[3], b[4], b[5]]),
+    poses.vector([scale[0], scale[1], scale[2]]),
+  )
+}
+
+fn Run.any_reader(edit self, edit rng: random.Rng, artist: Str) -> Reader? {
+  sources: List<Text> = [own_session, own_session, "", rng.choice(@frozen.keys()) else ""]
+  source = sources[rng.below(sources.size)]
+  items = (try @server.listing(artist, source)).values()
+  if rng.below(3) == 0 {
+    return Reader { source, request: `"op":"list"`, owed: items }
+  }
+
+  var eye = normalized(steps.any_spot(edit rng)), lens: List<F64> = [120.0, 1.5, 0.13, 29.3]
+  var camera = json.object()
+    .put("position", eye.position)
+    .put("rotation", eye.rotation)
+    .put("lens", lens)
+    .finish()
+  if rng.choice(items) is some(item)
+      and item.world is some(world)
+      and item.numbers("lens") is some(its_lens) {
+    (eye, lens, camera) = (world, its_lens, json.encode(item.name))
+    @outcomes.add("visible by an object")
+  }
+
+  Reader {
+    source,
+    request: "\"op\":\"visible\",\"camera\":{camera}",
+    owed: items.filter(item => is_drawn(item, eye, lens)),
+  }
+}
+
+fn Run.read_page(edit self, edit rng: random.Rng, artist: Str) {
+  var reader = @readers.swap_remove(artist) else @any_reader(edit rng, artist) else return
+  limit = 1 + rng.below(2)
+  paging = "\"limit\":{limit},\"cursor\":{json.encode(reader.cursor)}"
+  reply = json.parse(@server.send(artist, "\{{reader.request}{reader.source},{paging}}"))
+  if reader.is_stale {
+    expect reply.at("error").text() == if @plain.sessions.has(artist) { "stale" } else { "missing" }
+    @outcomes.add("page stale")
+    return
+  }
+
+  items = reply.at("items").decode<List<Item>>()
+  expect items == reader.owed.first_items(limit)
+  reader.owed.remove_range(0, items.size)
+  if reader.cursor is not none and not items.is_empty() {
+    @outcomes.add(
+      "later page of {if reader.request.contains("visible") { "a view" } else { "a list" }}"
+    )
+  }
+
+  reader.cursor = reply.at("next").as_text()
+  if reader.cursor is none { expect reader.owed.is_empty() } else { @readers[artist] = reader }
+}
+
+// ## The test
 
 // Without `shared`, two artists seldom have enough in common to make a cycle between them.
 fn Run.new(edit rng: random.Rng, shared: Int) -> Run {
@@ -188,6 +282,7 @@ fn work_at_random(seed: u64) -> Set<Text> {
     var step = steps.any_step(edit rng)
     if not run.plain.sessions.has(artist) and rng.below(4) > 0 { step.op = :open }
     run.step(artist, step)
+    run.read_page(edit rng, artists[rng.below(2)])
   }
 
   for source, listing in run.frozen { expect run.server.listing("bo", source) == listing }
@@ -201,9 +296,21 @@ test "random work by two artists keeps every rule" {
 
   // The steps reach the hard cases.
   for outcome in [
-    "commit conflict", "commit cycle", "commit missing", "commit in_use", "move cycle",
-    "revert part", "revert invalid", "revert missing", "revert in_use", "close ok",
+    "commit conflict",
+    "commit cycle",
+    "commit missing",
+    "commit in_use",
+    "move cycle",
+    "revert part",
+    "revert invalid",
+    "revert missing",
+    "revert in_use",
+    "close ok",
     "open take",
+    "visible by an object",
+    "later page of a view",
+    "later page of a list",
+    "page stale",
   ] {
     expect outcomes.has(outcome)
   }

@@ -19,6 +19,9 @@ pub data Page { items: List<Text>, next: Text? }
 // and the name is the last one that they covered.
 pub fn Paging.stamp(self) -> Str? { (try @cursor).cut('/').0 }
 
+// Fails if the cursor isn't from the list with this stamp.
+pub fn Paging.check(self, stamp: Str) { _ = @last_name(stamp) }
+
 fn Paging.last_name(self, stamp: Str) -> Name? {
   cursor = @cursor else return none
   (given, rest) = cursor.cut('/')

@@ -24,6 +24,7 @@ pub fn run(state: State, artist: Str, query: Query) -> Text {
     }
     :visible(it) => {
       view = View(state, it.source.value.id(state, artist, it.paging.value.stamp()))
+      it.paging.value.check(view.stamp)  // The edit that made it stale may have taken the camera.
       visible(view, find_camera(view.scene, it.camera), it.paging.value)
     }
     :layer(it) => layer(View(state, :session((artist, it.session))), it.paging.value)

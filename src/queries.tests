@@ -160,6 +160,17 @@ test "a free camera's view comes in pages" {
   expect second.at("next").json() == "null"
 }
 
+test "a view's cursor is stale after an edit, even one that takes its camera away" {
+  var server = crates()
+  first = server.ask("ann", "visible", `"camera":"cam","limit":1`)
+  match each("remove", "clear its lens") {
+    "remove" => server.must("ann", "remove", `"name":"cam"`)
+    else => server.must("ann", "set", `"name":"cam","properties":{"lens":null}`)
+  }
+
+  expect server.outcome("ann", "visible", `"camera":"cam",` + next_page(first)) == "stale"
+}
+
 test "a camera, bounds or a scale that can't be used is refused" {
   var server = crates()
   expect server.outcome("ann", "visible", `"camera":"nothing"`) == "missing"
