@@ -1,3 +1,6 @@
+import codec
+import json
+import sha256
 import ./helpers { Server }
 
 const list_take = `{"op":"list","take":"1A"}`
@@ -67,6 +70,63 @@ test "a take is resolved to the same digits as in earlier releases" {
       + `"world":{"position":[9.333333333333334,0.33333333333333315,0.6666666666666667],"rotation":`
       + `[0.18257418583505539,0.36514837167011077,0.5477225575051662,0.7302967433402215]},`
       + `"properties":{"bounds":[0,0,0,1,1,1],"color":"red","mesh":"mug.usd"}}}`
+}
+
+fn odd_pose(i: Int) -> Text {
+  x = "{i * 37 % 101 - 50}.{i * 7 % 10}e{i % 5 - 3}"
+  rotation = "{i % 7 - 3},{i % 11 - 5},{i % 13 - 6},{i % 4 * 2 - 3}"
+  "\"position\":[{x},{i * 53 % 89 - 44}.1,{i * 71 % 97 - 48}.3],\"rotation\":[{rotation}]"
+}
+
+// A take of 300 objects that are over 30 levels deep. Each is shifted and turned, and some have
+// their poses from the layer.
+fn after_take_of_rig() -> Server {
+  var server = Server()
+  for i in 0..300 {
+    parent = if i == 0 { "null" } else { "\"p{i * 9 / 10}\"" }
+    object = "\"name\":\"p{i}\",\"parent\":{parent},{odd_pose(i)}"
+    server.must(
+      "ann",
+      "add",
+      `"objects":[{"properties":{"bounds":[-1,-2,-3,3,2,1]},` + object + "}]",
+    )
+  }
+
+  server.must("ann", "commit")
+  server.must("ann", "set", `"name":"p7","properties":{"lens":[70,1.78,0.1,300]}`)
+  for i in 0..300 by 10 {
+    server.must("ann", "place", "\"name\":\"p{i}\",{odd_pose(i + 1_000)}")
+  }
+
+  server.must("ann", "move", `"name":"p299","parent":"p298"`)
+  server.must("ann", "record", `"name":"rig"`)
+  server
+}
+
+fn digest(reply: Str) -> Text { codec.hex(sha256.sha256(reply)) }
+
+// These came from the first release, so don't update them to match a change.
+test "a deep take of turned objects has the same digits and the same view as in earlier releases" {
+  var server = after_take_of_rig()
+  expect json.parse(server.send("bo", `{"op":"get","take":"rig","name":"p299"}`))
+      .at("item")
+      .at("world")
+      .json()
+    == `{"position":[865.6643678136633,421.7146764872314,-18.107352211111376],"rotation":`
+      + `[0.28497891576293316,0.37134233322608784,0.5093639470797837,-0.722108204177249]}`
+  expect digest(server.send("bo", `{"op":"list","take":"rig","limit":1000}`))
+    == "53c87a8d4c7d7829f3ad6f39abe5f1885ae4f3e272689564a1f7676c899f108b"
+  expect digest(server.send("bo", `{"op":"visible","take":"rig","camera":"p7","limit":1000}`))
+    == "14c77aeec0b18b0081e80a51ce6486f05b5cb9e2ad37a85de33f5bb1b2fa465e"
+}
+
+test "an object has the same digits whether it's read alone or on a page" {
+  var server = after_take_of_rig()
+  page = json.parse(server.send("bo", `{"op":"list","take":"rig","limit":1000}`))
+  for item in page.at("items").items() {
+    request = `{"op":"get","take":"rig","name":` + item.at("name").json() + "}"
+    expect json.parse(server.send("bo", request)).at("item").json() == item.json()
+  }
 }
 
 test "the store's rule lets a take be added, but not edited" {
