@@ -85,11 +85,19 @@ pub fn Layers.size(self, layer: LayerId) -> Int { @overrides.count_under(layer) 
 
 // Returns the names that this layer places under a parent.
 pub fn Layers.children(self, layer: LayerId, parent: Name) -> List<Name> {
+  claim every name: Name {
+    if @row(layer, name) is some(found) and found.placement()?.parent == parent { result.has(name) }
+  }
+
   @overrides.all_with_key(it => it.parent, (layer, parent)).keys().map(((_, name)) => name)
 }
 
 // Returns the names that this layer adds as instances of a prop.
 pub fn Layers.instances(self, layer: LayerId, prop: Name) -> List<Name> {
+  claim every name: Name {
+    if @row(layer, name) is some(:added(node)) and node.prop == prop { result.has(name) }
+  }
+
   @overrides.all_with_key(it => it.prop, (layer, prop)).keys().map(((_, name)) => name)
 }
 

@@ -61,20 +61,6 @@ pub fn seen_through(override: Override?, take beneath: Node?) -> Node? {
   }
 }
 
-// The parent of what `seen_through` returns.
-pub spec fn parent_through(override: Override?, beneath: Node?) -> Name? {
-  match override {
-    none => beneath?.placement?.parent
-    some(:added(node)) => node.placement?.parent
-    some(:changed(patch)) => if beneath is some(node) {
-      (patch.placement else node.placement)?.parent
-    } else {
-      none
-    }
-    some(:removed) => none
-  }
-}
-
 fn patched(node: Node, patch: Patch) -> Node {
   Node {
     placement: patch.placement else node.placement,

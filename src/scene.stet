@@ -2,7 +2,7 @@
 import json { Json }
 import ./layers { LayerId, Layers }
 import ./names { Name }
-import ./nodes { Node, Override }
+import ./nodes { Node, Override, Placement }
 import ./poses { Pose }
 import ./properties { Properties, Value }
 import ./refusal { Refusal }
@@ -19,21 +19,25 @@ pub fn Scene.overrides(self) -> List<(Name, Override)> {
 // Returns the node as it is on the stage, without the layer.
 pub fn Scene.beneath(self, name: Name) -> Node? { @stage.node(name, @revision) }
 
-pub fn Scene.node(self, name: Name) -> Node? { nodes.seen_through(@override(name), @beneath(name)) }
+pub fn Scene.node(self, name: Name) -> Node? {
+  claim @has_links_of(name, result)
+
+  nodes.seen_through(@override(name), @beneath(name))
+}
 
 // Returns the nodes that the layer makes different from the stage's.
 pub fn Scene.differences(self) -> List<(Name, Node?)> {
-  claim every item in result { item.1?.placement?.parent == @parent_of(item.0) }
+  claim every item in result { @has_links_of(item.0, item.1) }
   claim every name: Name {
-    @keeps_parent(name) or any item in result { item.0 == name }
+    @has_links_of(name, @stage.as_of(name, @revision)) or any item in result { item.0 == name }
   }
 
   var different = List<(Name, Node?)>()
   names = @layers.names(@layer else return [])
   for at, name in names {
-    invariant every item in different { item.1?.placement?.parent == @parent_of(item.0) }
+    invariant every item in different { @has_links_of(item.0, item.1) }
     invariant every done in names[..at] {
-      @keeps_parent(done) or any item in different { item.0 == done }
+      @has_links_of(done, @stage.as_of(done, @revision)) or any item in different { item.0 == done }
     }
 
     node = @node(name)
@@ -64,12 +68,16 @@ pub fn Scene.parent(self, name: Name) -> Name? {
 }
 
 pub fn Scene.children(self, parent: Name) -> List<Name> {
+  claim every name: Name { result.has(name) == (@parent_of(name) == parent) }
+
   var possible = Set.of(@stage.possible_children(parent))
   if @layer is some(layer) { possible.extend(@layers.children(layer, parent)) }
   possible.keys().filter(name => @parent(name) == parent)
 }
 
 pub fn Scene.instances(self, prop: Name) -> List<Name> {
+  claim every name: Name { result.has(name) == (@prop_of(name) == prop) }
+
   var possible = Set.of(@stage.possible_instances(prop))
   if @layer is some(layer) { possible.extend(@layers.instances(layer, prop)) }
   possible.keys().filter(name => @node(name)?.prop == prop)
@@ -164,12 +172,39 @@ pub spec fn Scene.override_of(self, name: Name) -> Override? {
   if @layer is some(layer) { @layers.row(layer, name) } else { none }
 }
 
-pub spec fn Scene.parent_of(self, name: Name) -> Name? {
-  nodes.parent_through(@override_of(name), @stage.as_of(name, @revision))
+// The node that the layer's patch, if it has one, applies to.
+spec fn Scene.unpatched(self, name: Name) -> Node? {
+  match @override_of(name) {
+    none | some(:changed(_)) => @stage.as_of(name, @revision)
+    some(:added(node)) => node
+    some(:removed) => none
+  }
 }
 
-spec fn Scene.keeps_parent(self, name: Name) -> Bool {
-  @parent_of(name) == @stage.as_of(name, @revision)?.placement?.parent
+pub spec fn Scene.has(self, name: Name) -> Bool { @unpatched(name) is not none }
+
+pub spec fn Scene.prop_of(self, name: Name) -> Name? { @unpatched(name)?.prop }
+
+pub spec fn Scene.placement_of(self, name: Name) -> Placement? {
+  node = @unpatched(name) else return none
+  if @override_of(name) is some(:changed(patch)) {
+    patch.placement else node.placement
+  } else {
+    node.placement
+  }
+}
+
+pub spec fn Scene.parent_of(self, name: Name) -> Name? { @placement_of(name)?.parent }
+
+pub spec fn Scene.has_object(self, name: Name) -> Bool { @placement_of(name) is not none }
+
+pub spec fn Scene.has_prop(self, name: Name) -> Bool { @has(name) and not @has_object(name) }
+
+pub spec fn Scene.has_links_of(self, name: Name, node: Node?) -> Bool {
+  @has(name) == (node is not none)
+    and @has_object(name) == (node?.placement is not none)
+    and @parent_of(name) == node?.placement?.parent
+    and @prop_of(name) == node?.prop
 }
 
 pub spec fn Scene.is_same_as(self, other: Scene) -> Bool {

@@ -23,10 +23,10 @@ pub spec fn State.scene_of(self, id: SceneId) -> Scene? {
   }
 }
 
-// **Cycles.** No revision, session or take has one.
+// **Trees.** No revision, session or take has a cycle, or a parent or a prop that's missing.
 pub spec fn State.is_sound(self) -> Bool {
   @is_tidy() and every id: SceneId {
-    if @scene_of(id) is some(scene) { tree.has_no_cycle(scene) }
+    if @scene_of(id) is some(scene) { tree.is_sound(scene) }
   }
 }
 
@@ -87,14 +87,14 @@ proof fn stays_sound(before: State, after: State, edited: SceneId) {
   require before.is_sound(), after.is_tidy(), after.keeps_scenes_of(before, edited)
   require every id: SceneId {
     if (id == edited or before.scene_of(id) is none) and after.scene_of(id) is some(scene) {
-      tree.has_no_cycle(scene)
+      tree.is_sound(scene)
     }
   }
 
   claim after.is_sound()
 
   prove every id: SceneId {
-    if after.scene_of(id) is some(scene) { tree.has_no_cycle(scene) }
+    if after.scene_of(id) is some(scene) { tree.is_sound(scene) }
   }
 }
 
@@ -122,7 +122,7 @@ proof fn copied_scene_is_sound(before: State, after: State, source: SceneId, add
   if before.is_sound()
       and before.scene_of(source) is some(was)
       and after.scene_of(added) is some(now) {
-    tree.stays_without_cycle(was, now)
+    tree.stays_sound(was, now)
     stays_sound(before, after, added)
   }
 }

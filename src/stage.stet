@@ -103,11 +103,19 @@ spec fn Stage.last_revision_holds(self, nodes: [(Name, Node?)]) -> Bool {
 
 // Returns the names that have been children of this one in any revision, some more than once.
 pub fn Stage.possible_children(self, parent: Name) -> List<Name> {
+  claim every key: (Name, Revision) {
+    if @as_of(key.0, key.1)?.placement?.parent == parent { result.has(key.0) }
+  }
+
   @versions.all_with_key(it => it.parent, parent).keys().map(((name, _)) => name)
 }
 
 // The same, for the instances of a prop.
 pub fn Stage.possible_instances(self, prop: Name) -> List<Name> {
+  claim every key: (Name, Revision) {
+    if @as_of(key.0, key.1)?.prop == prop { result.has(key.0) }
+  }
+
   @versions.all_with_key(it => it.prop, prop).keys().map(((name, _)) => name)
 }
 

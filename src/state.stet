@@ -161,8 +161,8 @@ pub fn State.write(edit self, key: SessionKey, changes: [Edit]) {
   tree.check(@session_scene(session), changes.map(change => change.name))
   @sessions.put(key, Session { ..session, writes: session.writes + 1 })
   proof if (old self).is_sound() {
-    prove (old self).scene_of(:session(key)) is some(was) and tree.has_no_cycle(was)
-    tree.stays_without_cycle((old self).session_scene(session), @session_scene(session))
+    prove (old self).scene_of(:session(key)) is some(was) and tree.is_sound(was)
+    tree.stays_sound((old self).session_scene(session), @session_scene(session))
     stays_sound(old self, self, :session(key))
   }
 }
@@ -202,7 +202,7 @@ pub fn State.sync(edit self, key: SessionKey, force: Bool) {
   proof if (old self).is_sound() {
     spec latest = Scene { ..(old self).session_scene(synced), layer: none }
     prove identical((old self).scene_of(:revision(synced.revision)), some(latest))
-    tree.stays_without_cycle(latest, @session_scene(synced))
+    tree.stays_sound(latest, @session_scene(synced))
     stays_sound(old self, self, :session(key))
   }
 }
@@ -231,10 +231,10 @@ fn State.publish(edit self, key: SessionKey) {
   proof if (old self).is_sound() {
     spec was = (old self).session_scene(session)
     spec latest = Scene { ..@session_scene(emptied), layer: none }
-    prove (old self).scene_of(:session(key)) is some(scene) and tree.has_no_cycle(scene)
-    prove every name: Name { latest.parent_of(name) == was.parent_of(name) }
-    tree.stays_without_cycle(was, latest)
-    tree.stays_without_cycle(was, @session_scene(emptied))
+    prove (old self).scene_of(:session(key)) is some(scene) and tree.is_sound(scene)
+    prove every name: Name { tree.has_same_links(was, latest, name) }
+    tree.stays_sound(was, latest)
+    tree.stays_sound(was, @session_scene(emptied))
     stays_sound(old self, self, :session(key))
   }
 }

@@ -13,29 +13,56 @@ spec fn is_trap(scene: Scene, names: Set<Name>) -> Bool {
 }
 
 // Whether the parents of this name come to an end.
-pub spec fn is_rooted(scene: Scene, name: Name) -> Bool {
+spec fn is_rooted(scene: Scene, name: Name) -> Bool {
   every names: Set<Name> {
     if is_trap(scene, names) { not names.has(name) }
   }
 }
 
-pub spec fn has_no_cycle(scene: Scene) -> Bool {
-  every name: Name { is_rooted(scene, name) }
+// Whether this node's parent is an object in the scene, and its prop is a prop there.
+spec fn has_its_links(scene: Scene, name: Name) -> Bool {
+  (if scene.parent_of(name) is some(parent) { scene.has_object(parent) })
+    and if scene.prop_of(name) is some(prop) { scene.has_prop(prop) }
 }
 
-// A new cycle would have to pass through a node whose parent has changed.
-pub proof fn stays_without_cycle(before: Scene, after: Scene) {
+// The same, from the other end of each link.
+spec fn serves_its_dependents(scene: Scene, name: Name) -> Bool {
+  every other: Name {
+    (if scene.parent_of(other) == name { scene.has_object(name) })
+      and if scene.prop_of(other) == name { scene.has_prop(name) }
+  }
+}
+
+// No object is its own ancestor, and no parent or prop is missing.
+pub spec fn is_sound(scene: Scene) -> Bool {
+  every name: Name { is_rooted(scene, name) and has_its_links(scene, name) }
+}
+
+pub spec fn is_checked(scene: Scene, name: Name) -> Bool {
+  is_rooted(scene, name) and has_its_links(scene, name) and serves_its_dependents(scene, name)
+}
+
+pub spec fn has_same_links(a: Scene, b: Scene, name: Name) -> Bool {
+  a.has(name) == b.has(name)
+    and a.has_object(name) == b.has_object(name)
+    and a.parent_of(name) == b.parent_of(name)
+    and a.prop_of(name) == b.prop_of(name)
+}
+
+// A new cycle would have to pass through a node that has changed, and a newly broken link would
+// have one at either end.
+pub proof fn stays_sound(before: Scene, after: Scene) {
   require every name: Name {
-    after.parent_of(name) == before.parent_of(name) or is_rooted(after, name)
+    has_same_links(before, after, name) or is_checked(after, name)
   }
 
-  claim if has_no_cycle(before) { has_no_cycle(after) }
+  claim if is_sound(before) { is_sound(after) }
 }
 
 // `changed` has to include every node that differs from a scene that was sound.
 pub fn check(scene: Scene, changed: [Name]) {
   claim if succeeds {
-    every name in changed { is_rooted(scene, name) }
+    every name in changed { is_checked(scene, name) }
   }
 
   var rooted = Set<Name>()
@@ -48,6 +75,11 @@ pub fn check(scene: Scene, changed: [Name]) {
 }
 
 fn check_node(scene: Scene, name: Name, node: Node) {
+  claim if succeeds {
+    (if node.placement?.parent is some(parent) { scene.has_object(parent) })
+      and if node.prop is some(prop) { scene.has_prop(prop) }
+  }
+
   if node.parent() is some(parent) and not is_object(scene.node(parent)) {
     fail Refusal(:missing, "there's no object {parent} to be the parent of {name}")
   }
@@ -65,6 +97,9 @@ fn check_node(scene: Scene, name: Name, node: Node) {
 }
 
 fn check_dependents(scene: Scene, name: Name, node: Node?) {
+  proved require scene.has_links_of(name, node)
+  claim if succeeds { serves_its_dependents(scene, name) }
+
   if not is_object(node) and scene.children(name).first() is some(child) {
     fail Refusal(:in_use, "{name} is the parent of {child}")
   }
