@@ -45,6 +45,8 @@ pub fn are_identical(a: Node?, b: Node?) -> Bool {
 }
 
 fn is_same_placement(a: Placement?, b: Placement?) -> Bool {
+  claim if result { identical(a, b) }
+
   (some(first), some(second)) = (a, b) else return a is none and b is none
   first.parent == second.parent
     and floats.are_identical(first.pose.position, second.pose.position)

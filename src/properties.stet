@@ -43,11 +43,17 @@ pub fn inherit(own: Properties, from_prop: Properties) -> Properties {
 
 // Returns whether a client couldn't tell them apart.
 pub fn are_identical(a: Properties, b: Properties) -> Bool {
-  a.size == b.size
+  claim if result {
+    every key: Name { identical(a.get(key), b.get(key)) }
+  }
+
+  b.all((key, _) => a.has(key))
     and every key, value in a { b.get(key) is some(other) and is_same_value(value, other) }
 }
 
 fn is_same_value(a: Value, b: Value) -> Bool {
+  claim if result { identical(a, b) }
+
   if a is :numbers(first) and b is :numbers(second) {
     floats.are_identical(first, second)
   } else {

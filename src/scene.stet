@@ -20,24 +20,24 @@ pub fn Scene.overrides(self) -> List<(Name, Override)> {
 pub fn Scene.beneath(self, name: Name) -> Node? { @stage.node(name, @revision) }
 
 pub fn Scene.node(self, name: Name) -> Node? {
-  claim @has_links_of(name, result)
+  claim @shows(name, result)
 
   nodes.seen_through(@override(name), @beneath(name))
 }
 
 // Returns the nodes that the layer makes different from the stage's.
 pub fn Scene.differences(self) -> List<(Name, Node?)> {
-  claim every item in result { @has_links_of(item.0, item.1) }
+  claim every item in result { @shows(item.0, item.1) }
   claim every name: Name {
-    @has_links_of(name, @stage.as_of(name, @revision)) or any item in result { item.0 == name }
+    @shows(name, @stage.as_of(name, @revision)) or any item in result { item.0 == name }
   }
 
   var different = List<(Name, Node?)>()
   names = @layers.names(@layer else return [])
   for at, name in names {
-    invariant every item in different { @has_links_of(item.0, item.1) }
+    invariant every item in different { @shows(item.0, item.1) }
     invariant every done in names[..at] {
-      @has_links_of(done, @stage.as_of(done, @revision)) or any item in different { item.0 == done }
+      @shows(done, @stage.as_of(done, @revision)) or any item in different { item.0 == done }
     }
 
     node = @node(name)
@@ -81,21 +81,6 @@ pub fn Scene.instances(self, prop: Name) -> List<Name> {
   var possible = Set.of(@stage.possible_instances(prop))
   if @layer is some(layer) { possible.extend(@layers.instances(layer, prop)) }
   possible.keys().filter(name => @node(name)?.prop == prop)
-}
-
-// The value that a node has of its own. The layer is stronger than the stage.
-spec fn Scene.own_value(self, name: Name, key: Name) -> Value? {
-  on_stage = @stage.as_of(name, @revision)?.properties.get(key)
-  match @override(name) {
-    none => on_stage
-    some(:added(node)) => node.properties.get(key)
-    some(:changed(patch)) => if patch.properties.has(key) {
-      patch.properties[key]
-    } else {
-      on_stage
-    }
-    some(:removed) => none
-  }
 }
 
 // Returns a node's own properties, and those that it gets from its prop.
@@ -194,17 +179,38 @@ pub spec fn Scene.placement_of(self, name: Name) -> Placement? {
   }
 }
 
+// The value that a node has of its own. The layer is stronger than the stage.
+pub spec fn Scene.own_value(self, name: Name, key: Name) -> Value? {
+  node = @unpatched(name) else return none
+  if @override_of(name) is some(:changed(patch)) and patch.properties.has(key) {
+    patch.properties[key]
+  } else {
+    node.properties.get(key)
+  }
+}
+
 pub spec fn Scene.parent_of(self, name: Name) -> Name? { @placement_of(name)?.parent }
 
 pub spec fn Scene.has_object(self, name: Name) -> Bool { @placement_of(name) is not none }
 
 pub spec fn Scene.has_prop(self, name: Name) -> Bool { @has(name) and not @has_object(name) }
 
-pub spec fn Scene.has_links_of(self, name: Name, node: Node?) -> Bool {
+// Whether this is the scene's node of that name.
+pub spec fn Scene.shows(self, name: Name, node: Node?) -> Bool {
   @has(name) == (node is not none)
-    and @has_object(name) == (node?.placement is not none)
-    and @parent_of(name) == node?.placement?.parent
     and @prop_of(name) == node?.prop
+    and identical(@placement_of(name), node?.placement)
+    and every key: Name { identical(@own_value(name, key), node?.properties.get(key)) }
+}
+
+// Whether both have the same nodes, whichever of them come from a layer.
+pub spec fn Scene.looks_like(self, other: Scene) -> Bool {
+  every name: Name {
+    @has(name) == other.has(name)
+      and @prop_of(name) == other.prop_of(name)
+      and identical(@placement_of(name), other.placement_of(name))
+      and every key: Name { identical(@own_value(name, key), other.own_value(name, key)) }
+  }
 }
 
 pub spec fn Scene.is_same_as(self, other: Scene) -> Bool {

@@ -126,3 +126,12 @@ proof fn copied_scene_is_sound(before: State, after: State, source: SceneId, add
     stays_sound(before, after, added)
   }
 }
+
+// **Commits.** The latest revision has exactly what the session saw, and so does the session.
+spec fn State.has_published(self, before: State, key: SessionKey) -> Bool {
+  before.scene_of(:session(key)) is some(saw)
+    and @scene_of(:revision(@stage.latest)) is some(latest)
+    and latest.looks_like(saw)
+    and @scene_of(:session(key)) is some(sees)
+    and sees.is_same_as(latest)
+}

@@ -219,6 +219,7 @@ pub fn State.commit(edit self, key: SessionKey, force: Bool) {
 fn State.publish(edit self, key: SessionKey) {
   proved require @sessions.row(key)?.revision == @stage.latest
   claim if succeeds { @follows_from(old self, :session(key)) }
+  claim if succeeds and (old self).is_sound() { @has_published(old self, key) }
 
   session = @session(key)
   changed = @session_scene(session).differences()
@@ -232,7 +233,7 @@ fn State.publish(edit self, key: SessionKey) {
     spec was = (old self).session_scene(session)
     spec latest = Scene { ..@session_scene(emptied), layer: none }
     prove (old self).scene_of(:session(key)) is some(scene) and tree.is_sound(scene)
-    prove every name: Name { tree.has_same_links(was, latest, name) }
+    prove latest.looks_like(was)
     tree.stays_sound(was, latest)
     tree.stays_sound(was, @session_scene(emptied))
     stays_sound(old self, self, :session(key))

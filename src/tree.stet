@@ -97,7 +97,7 @@ fn check_node(scene: Scene, name: Name, node: Node) {
 }
 
 fn check_dependents(scene: Scene, name: Name, node: Node?) {
-  proved require scene.has_links_of(name, node)
+  proved require scene.shows(name, node)
   claim if succeeds { serves_its_dependents(scene, name) }
 
   if not is_object(node) and scene.children(name).first() is some(child) {
