@@ -12,6 +12,14 @@ pub fn run(edit state: State, artist: Str, command: Command, now: Moment) -> Tex
     state.is_sound() and state.keeps_others_work(old state, artist)
   }
 
+  claim if succeeds and (old state).is_sound() and command is :commit(it) {
+    state.has_committed(old state, (artist, it.session), it.force)
+  }
+
+  claim if succeeds and command is :sync(it) {
+    state.has_merged(old state, (artist, it.session), it.force)
+  }
+
   match command {
     :open(it) => {
       source: SceneId = if it.recorded is some(name) {

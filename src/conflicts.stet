@@ -7,7 +7,21 @@ import ./scene { Scene, Worlds }
 
 // `from` and `to` have the same layer, on the session's revision and on the latest.
 pub fn check_overrides(from: Scene, to: Scene, names: [Name]) {
-  for name in names {
+  proved require every name: Name { identical(from.override_of(name), to.override_of(name)) }
+  proved require every name: Name { from.override_of(name) is none or names.has(name) }
+  claim if succeeds {
+    every name: Name {
+      keeps_work(to, from.without_layer(), to.without_layer(), name)
+        and not is_orphan(from, to, name)
+    }
+  }
+
+  for at, name in names {
+    invariant every done in names[..at] {
+      keeps_work(to, from.without_layer(), to.without_layer(), done)
+        and not is_orphan(from, to, done)
+    }
+
     override = from.override(name) else continue
     if clash(override, from.beneath(name), to.beneath(name)) is some(what) {
       fail Refusal(:conflict, "{name}: {what} since revision {from.revision}")
@@ -17,6 +31,8 @@ pub fn check_overrides(from: Scene, to: Scene, names: [Name]) {
 
 // Whether the layer changes a node that's gone, even if a different one now has its name.
 pub fn is_orphaned(from: Scene, to: Scene, name: Name) -> Bool {
+  claim result == is_orphan(from, to, name)
+
   if from.override(name) is not some(:changed(_)) { return false }
   not is_same_node(from.beneath(name), to.beneath(name))
 }
@@ -39,6 +55,14 @@ fn clash(override: Override, was: Node?, now: Node?) -> Text? {
 }
 
 fn patch_clash(patch: Patch, was: Node, now: Node) -> Text? {
+  claim if result is none {
+    is_same_node(was, now)
+      and keeps(patch.placement else now.placement, was.placement, now.placement)
+      and every key, change in patch.properties {
+        keeps(change, was.properties.get(key), now.properties.get(key))
+      }
+  }
+
   if not is_same_node(was, now) { return "someone has replaced it" }
   if patch.placement is not none and disagree(was.placement, now.placement, patch.placement) {
     return "someone has placed or moved it"
@@ -82,4 +106,33 @@ fn Shifts.new(scene: Scene) -> Shifts {
 
 fn Shifts.of(edit self, name: Name) -> Pose {
   @with_layer.pose(name).relative_to(@without_layer.pose(name))
+}
+
+// ## Terms for claims
+
+// Whether `from` patches a node that `to` no longer has, or has as another kind or of another prop.
+pub spec fn is_orphan(from: Scene, to: Scene, name: Name) -> Bool {
+  from.override_of(name) is some(:changed(_))
+    and not is_same_kind(from.without_layer(), to.without_layer(), name)
+}
+
+spec fn is_same_kind(a: Scene, b: Scene, name: Name) -> Bool {
+  a.has(name) == b.has(name)
+    and a.has_object(name) == b.has_object(name)
+    and a.prop_of(name) == b.prop_of(name)
+}
+
+// **Lost work.** Whatever others did to this node between `base` and `theirs` is still there in
+// `merged`, whether they added, removed, replaced, placed or moved it, or set or cleared a
+// property. Here 0 and -0 are the same.
+pub spec fn keeps_work(merged: Scene, base: Scene, theirs: Scene, name: Name) -> Bool {
+  (is_same_kind(base, theirs, name) or is_same_kind(merged, theirs, name))
+    and keeps(merged.placement_of(name), base.placement_of(name), theirs.placement_of(name))
+    and every key: Name {
+      keeps(merged.own_value(name, key), base.own_value(name, key), theirs.own_value(name, key))
+    }
+}
+
+spec fn keeps<T: Exact + Equal>(merged: T, base: T, theirs: T) -> Bool {
+  theirs == base or identical(theirs, base) or merged == theirs or identical(merged, theirs)
 }

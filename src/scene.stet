@@ -203,15 +203,19 @@ pub spec fn Scene.shows(self, name: Name, node: Node?) -> Bool {
     and every key: Name { identical(@own_value(name, key), node?.properties.get(key)) }
 }
 
+pub spec fn Scene.has_node_like(self, other: Scene, name: Name) -> Bool {
+  @has(name) == other.has(name)
+    and @prop_of(name) == other.prop_of(name)
+    and identical(@placement_of(name), other.placement_of(name))
+    and every key: Name { identical(@own_value(name, key), other.own_value(name, key)) }
+}
+
 // Whether both have the same nodes, whichever of them come from a layer.
 pub spec fn Scene.looks_like(self, other: Scene) -> Bool {
-  every name: Name {
-    @has(name) == other.has(name)
-      and @prop_of(name) == other.prop_of(name)
-      and identical(@placement_of(name), other.placement_of(name))
-      and every key: Name { identical(@own_value(name, key), other.own_value(name, key)) }
-  }
+  every name: Name { @has_node_like(other, name) }
 }
+
+pub spec fn Scene.without_layer(self) -> Scene { Scene { ..self, layer: none } }
 
 pub spec fn Scene.is_same_as(self, other: Scene) -> Bool {
   every name: Name {

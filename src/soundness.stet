@@ -127,11 +127,38 @@ proof fn copied_scene_is_sound(before: State, after: State, source: SceneId, add
   }
 }
 
-// **Commits.** The latest revision has exactly what the session saw, and so does the session.
+// The latest revision has exactly what the session saw, and so does the session.
 spec fn State.has_published(self, before: State, key: SessionKey) -> Bool {
   before.scene_of(:session(key)) is some(saw)
     and @scene_of(:revision(@stage.latest)) is some(latest)
     and latest.looks_like(saw)
     and @scene_of(:session(key)) is some(sees)
     and sees.is_same_as(latest)
+}
+
+// **Syncing.** The session sees its layer on what was the latest revision. Force drops its patches
+// of nodes that are gone, and without force it has all that others have committed.
+pub spec fn State.has_merged(self, before: State, key: SessionKey, force: Bool) -> Bool {
+  saw = before.scene_of(:session(key)) else return false
+  sees = @scene_of(:session(key)) else return false
+  mine = Scene { ..saw, revision: before.stage.latest }
+  theirs = mine.without_layer()
+  every name: Name {
+    (if force and conflicts.is_orphan(saw, mine, name) {
+      sees.has_node_like(theirs, name)
+    } else {
+      sees.has_node_like(mine, name)
+    }) and (force or conflicts.keeps_work(sees, saw.without_layer(), theirs, name))
+  }
+}
+
+// **Commits.** The session is synced, and the latest revision is what it then sees. If it was
+// already on the latest revision, that's exactly what it saw before.
+pub spec fn State.has_committed(self, before: State, key: SessionKey, force: Bool) -> Bool {
+  saw = before.scene_of(:session(key)) else return false
+  sees = @scene_of(:session(key)) else return false
+  latest = @scene_of(:revision(@stage.latest)) else return false
+  @has_merged(before, key, force)
+    and sees.is_same_as(latest)
+    and if saw.revision == before.stage.latest { latest.looks_like(saw) }
 }

@@ -172,6 +172,8 @@ pub fn State.write(edit self, key: SessionKey, changes: [Edit]) {
 pub fn State.sync(edit self, key: SessionKey, force: Bool) {
   claim if succeeds { @follows_from(old self, :session(key)) }
   claim if succeeds { @sessions.row(key)?.revision == @stage.latest }
+  claim identical(@stage, old @stage)
+  claim if succeeds { @has_merged(old self, key, force) }
 
   session = @session(key)
   if session.revision == @stage.latest { return }
@@ -182,10 +184,26 @@ pub fn State.sync(edit self, key: SessionKey, force: Bool) {
     conflicts.check_overrides(@session_scene(session), @session_scene(synced), names)
   }
 
-  for name in names {
+  for at, name in names {
     invariant @session_layers.differs_only_in((old self).session_layers, session.layer)
     invariant every other: Name {
       @session_layers.row(session.layer, other) is none or names.has(other)
+    }
+
+    invariant every other: Name {
+      identical(
+        @session_layers.row(session.layer, other),
+        if names[..at].has(other)
+            and conflicts.is_orphan(
+              (old self).session_scene(session),
+              (old self).session_scene(synced),
+              other,
+            ) {
+          none
+        } else {
+          (old self).session_layers.row(session.layer, other)
+        },
+      )
     }
 
     if conflicts.is_orphaned(@session_scene(session), @session_scene(synced), name) {
@@ -211,6 +229,7 @@ pub fn State.sync(edit self, key: SessionKey, force: Bool) {
 // on from there with an empty layer.
 pub fn State.commit(edit self, key: SessionKey, force: Bool) {
   claim if succeeds { @follows_from(old self, :session(key)) }
+  claim if succeeds and (old self).is_sound() { @has_committed(old self, key, force) }
 
   @sync(key, force)
   @publish(key)
