@@ -41,6 +41,13 @@ pub fn inherit(own: Properties, from_prop: Properties) -> Properties {
   merged
 }
 
+// Puts them in order of their names.
+pub fn sorted(all: Properties) -> Properties {
+  claim every key: Name { identical(result.get(key), all.get(key)) }
+
+  Map.of(all.keys().sorted(), key => (key, all[key]))
+}
+
 // Returns whether a client couldn't tell them apart.
 pub fn are_identical(a: Properties, b: Properties) -> Bool {
   claim if result {

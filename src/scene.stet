@@ -1,4 +1,6 @@
 // A scene is one revision of the stage, seen through at most one layer.
+part locations
+
 import json { Json }
 import ./layers { LayerId, Layers }
 import ./names { Name }
@@ -85,6 +87,11 @@ pub fn Scene.instances(self, prop: Name) -> List<Name> {
 
 // Returns a node's own properties, and those that it gets from its prop.
 pub fn Scene.properties(self, node: Node) -> Properties {
+  claim every key: Name {
+    from_prop = if node.prop is some(prop) { @own_value(prop, key) } else { none }
+    identical(result.get(key), node.properties.get(key) else from_prop)
+  }
+
   prop_name = node.prop else return node.properties
   prop = @node(prop_name) else panic("an instance's prop is in its scene")
   properties.inherit(node.properties, prop.properties)
@@ -92,13 +99,19 @@ pub fn Scene.properties(self, node: Node) -> Properties {
 
 // The world poses that have been worked out so far, in one scene.
 pub type Worlds { scene: Scene, known: Map<Name, Pose> = Map() }
+  claim every name, world in @known { @scene.is_at(name, world) }
 
 pub fn Worlds.new(scene: Scene) -> Worlds { Worlds { scene } }
 
 // Returns an object's pose in the world. With none, that's the world's own pose.
 pub fn Worlds.pose(edit self, object: Name?) -> Pose {
+  claim @scene.is_at(object, result)
+
   var world = poses.identity, chain = List<(Name, Pose)>(), next = copy object
+  proof world_is_at_identity(@scene)
   while next is some(name) {
+    invariant identical(world, poses.identity) and @scene.leads_up(object, chain, next)
+
     if @known.get(name) is some(known) {
       world = known
       break
@@ -109,8 +122,13 @@ pub fn Worlds.pose(edit self, object: Name?) -> Pose {
     next = placement.parent
   }
 
-  for (name, local) in reverse chain {
+  for at, (name, local) in reverse chain {
+    invariant @scene.is_at(link_at(chain, at, next), world)
+    invariant every done, pose in @known { @scene.is_at(done, pose) }
+
+    spec above = world
     world = world.carry(local)
+    proof child_is_carried(@scene, name, above, world)
     @known[name] = world
   }
 
@@ -131,23 +149,25 @@ pub data Resolved is Json {
 pub type Kind = object | prop
 
 pub fn Worlds.resolve(edit self, name: Name, node: Node) -> Resolved {
-  // **Layers.** Each value comes from the strongest place that sets it.
-  claim if identical(@scene.node(name), some(node)) {
-    every key: Name {
-      from_prop = if node.prop is some(prop) { @scene.own_value(prop, key) } else { none }
-      identical(result.properties.get(key), @scene.own_value(name, key) else from_prop)
-    }
+  proved require @scene.shows(name, node)
+  claim @scene.resolves_to(name, result)
+
+  var world: Pose? = none
+  if node.placement is some(placement) {
+    above = @pose(placement.parent)
+    pose = above.carry(placement.pose)
+    proof child_is_carried(@scene, name, above, pose)
+    world = pose
   }
 
-  all = @scene.properties(node)
   Resolved {
     name,
     kind: if node.is_object() { :object } else { :prop },
     parent: node.parent(),
     prop: node.prop,
     local: node.placement?.pose,
-    world: node.placement.map(placement => @pose(placement.parent).carry(placement.pose)),
-    properties: Map.of(all.keys().sorted(), key => (key, all[key])),
+    world,
+    properties: properties.sorted(@scene.properties(node)),
   }
 }
 
@@ -224,9 +244,44 @@ pub spec fn Scene.is_same_as(self, other: Scene) -> Bool {
   }
 }
 
+// **Layers.** Each value comes from the strongest place that sets it.
+spec fn Scene.strongest_value(self, name: Name, key: Name) -> Value? {
+  from_prop = if @prop_of(name) is some(prop) { @own_value(prop, key) } else { none }
+  @own_value(name, key) else from_prop
+}
+
+// Whether this is what a client should be told of that node.
+pub spec fn Scene.resolves_to(self, name: Name, item: Resolved) -> Bool {
+  @has(name)
+    and item.name == name
+    and (item.kind is :object) == @has_object(name)
+    and item.parent == @parent_of(name)
+    and item.prop == @prop_of(name)
+    and identical(item.local, @placement_of(name)?.pose)
+    and (if item.world is some(world) {
+      @has_object(name) and @is_at(name, world)
+    } else {
+      not @has_object(name)
+    })
+    and every key: Name {
+      identical(item.properties.get(key), @strongest_value(name, key))
+    }
+}
+
 // Everything that a reply says about a scene is worked out from its nodes.
 pub proof fn same_scenes_have_the_same_nodes(a: Scene, b: Scene, name: Name) {
   require a.is_same_as(b)
 
   claim identical(a.node(name), b.node(name))
+}
+
+// **Takes.** So a take, whose scene stays the same, is resolved to the same bits on every read.
+pub proof fn same_scenes_resolve_alike(a: Scene, b: Scene, name: Name, x: Resolved, y: Resolved) {
+  require a.is_same_as(b) or a.looks_like(b)
+  require a.resolves_to(name, x), b.resolves_to(name, y)
+
+  claim identical(x, Resolved { ..y, properties: x.properties })
+  claim every key: Name { identical(x.properties.get(key), y.properties.get(key)) }
+
+  if x.world is some(first) and y.world is some(second) { has_one_world(a, b, name, first, second) }
 }
