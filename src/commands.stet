@@ -1,8 +1,9 @@
 // The requests that write. Each edits a draft of the State, which is discarded if it's refused.
 import ./edits { Edit }
+import ./names { Name }
 import ./protocol { accepted, Command }
 import ./refusal { Refusal }
-import ./scene { Scene }
+import ./scene { checked_move_stays, Scene }
 import ./stage { Revision }
 import ./state { SceneId, SessionKey, State }
 
@@ -18,6 +19,10 @@ pub fn run(edit state: State, artist: Str, command: Command, now: Moment) -> Tex
 
   claim if succeeds and command is :sync(it) {
     state.has_merged(old state, (artist, it.session), it.force)
+  }
+
+  claim if succeeds and command is :move(it) {
+    it.parent is some(parent) and state.has_moved(old state, (artist, it.session), it.name, parent)
   }
 
   match command {
@@ -45,9 +50,8 @@ pub fn run(edit state: State, artist: Str, command: Command, now: Moment) -> Tex
     :place(it) => edit_layer(edit state, (artist, it.session), scene => [
       edits.place(scene, it.name, it.position, it.rotation),
     ])
-    :move(it) => edit_layer(edit state, (artist, it.session), scene => [
-      edits.move(scene, it.name, it.parent else panic("a Move has a parent")),
-    ])
+    :move(it) =>
+      move(edit state, (artist, it.session), it.name, it.parent else panic("a Move has a parent"))
     :remove(it) =>
       edit_layer(edit state, (artist, it.session), scene => edits.remove(scene, it.name))
     :revert(it) => edit_layer(edit state, (artist, it.session), scene => {
@@ -77,5 +81,21 @@ fn edit_layer(
 ) -> Text {
   changes = plan(state.scene(:session(key)))
   state.write(key, changes)
+  accepted().finish()
+}
+
+fn move(edit state: State, key: SessionKey, name: Name, parent: Name?) -> Text {
+  claim if succeeds { state.follows_from(old state, :session(key)) }
+  claim if succeeds { state.has_moved(old state, key, name, parent) }
+
+  change = edits.move(state.scene(:session(key)), name, parent)
+  spec checked = change.override?.placement()
+  state.write(key, [change])
+  proof if (old state).scene_of(:session(key)) is some(saw)
+      and state.scene_of(:session(key)) is some(sees)
+      and checked is some(placement) {
+    checked_move_stays(saw, sees, name, placement)
+  }
+
   accepted().finish()
 }

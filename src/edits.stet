@@ -63,12 +63,25 @@ pub fn place(scene: Scene, name: Name, position: Position?, rotation: Rotation?)
 
 // Gives an object a new parent, or none, and the pose there that leaves it where it is.
 pub fn move(scene: Scene, name: Name, parent: Name?) -> Edit {
+  claim if succeeds {
+    result.name == name
+      and scene.has_object(name)
+      and result.override is some(override)
+      and override.placement() is some(placement)
+      and placement.parent == parent
+      and scene.would_stay(name, placement)
+      and nodes.differs_only_in_placement(override, scene.override_of(name))
+  }
+
   _ = find_placement(scene, name)
   if parent is some(given) { _ = find_placement(scene, given) }
 
   var worlds = Worlds(scene)
-  pose = poses.keep_in_place(worlds.pose(name), worlds.pose(parent))
+  (was, above) = (worlds.pose(name), worlds.pose(parent))
+  pose = poses.keep_in_place(was, above)
     else fail Refusal(:too_far, "{name} is too far out to be kept in place under that parent")
+  prove scene.is_at(name, was) and scene.is_at(parent, above)
+  prove scene.would_stay(name, Placement { parent, pose })
   amend(scene, name, Patch { placement: Placement { parent, pose } })
 }
 
@@ -110,5 +123,14 @@ fn find_placement(scene: Scene, name: Name) -> Placement {
 }
 
 fn amend(scene: Scene, name: Name, patch: Patch) -> Edit {
+  claim result.name == name
+  claim if scene.has(name) and patch.placement is not none {
+    result.override is some(override)
+      and identical(override.placement(), patch.placement)
+      and if patch.properties.is_empty() {
+        nodes.differs_only_in_placement(override, scene.override_of(name))
+      }
+  }
+
   Edit { name, override: nodes.amend(scene.override(name), patch) }
 }

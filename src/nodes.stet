@@ -84,3 +84,17 @@ pub fn amend(earlier: Override?, patch: Patch) -> Override {
     some(:removed) => :removed
   }
 }
+
+// Whether `override` says what `earlier` does, apart from where the object is.
+pub spec fn differs_only_in_placement(override: Override, earlier: Override?) -> Bool {
+  match (override, earlier) {
+    (:changed(patch), none) => every key: Name { not patch.properties.has(key) }
+    (:changed(patch), some(:changed(first))) => every key: Name {
+      identical(patch.properties.get(key), first.properties.get(key))
+    }
+    (:added(node), some(:added(first))) => node.prop == first.prop and every key: Name {
+      identical(node.properties.get(key), first.properties.get(key))
+    }
+    else => false
+  }
+}

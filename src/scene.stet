@@ -105,7 +105,7 @@ pub fn Worlds.new(scene: Scene) -> Worlds { Worlds { scene } }
 
 // Returns an object's pose in the world. With none, that's the world's own pose.
 pub fn Worlds.pose(edit self, object: Name?) -> Pose {
-  claim @scene.is_at(object, result)
+  claim @scene.is_at(object, result) and identical(@scene, old @scene)
 
   var world = poses.identity, chain = List<(Name, Pose)>(), next = copy object
   proof world_is_at_identity(@scene)

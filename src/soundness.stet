@@ -162,3 +162,27 @@ pub spec fn State.has_committed(self, before: State, key: SessionKey, force: Boo
     and sees.is_same_as(latest)
     and if saw.revision == before.stage.latest { latest.looks_like(saw) }
 }
+
+// The session's layer has this edit, and its scene is otherwise as it was.
+pub spec fn State.has_written(self, before: State, key: SessionKey, change: Edit) -> Bool {
+  saw = before.scene_of(:session(key)) else return false
+  sees = @scene_of(:session(key)) else return false
+  identical(@stage, before.stage) and sees.revision == saw.revision and every name: Name {
+    identical(
+      sees.override_of(name),
+      if name == change.name { change.override } else { saw.override_of(name) },
+    )
+  }
+}
+
+pub spec fn State.has_moved(
+  self,
+  before: State,
+  key: SessionKey,
+  name: Name,
+  parent: Name?,
+) -> Bool {
+  saw = before.scene_of(:session(key)) else return false
+  sees = @scene_of(:session(key)) else return false
+  sees.has_moved(saw, name, parent)
+}

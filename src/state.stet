@@ -139,9 +139,15 @@ pub fn State.sessions_of(self, artist: Str) -> List<(Name, Session)> {
 // Every edit of a layer goes through here. If it fails, the State has to be discarded.
 pub fn State.write(edit self, key: SessionKey, changes: [Edit]) {
   claim if succeeds { @follows_from(old self, :session(key)) }
+  claim if succeeds and changes is [only] { @has_written(old self, key, only) }
 
   session = @session(key)
-  for change in changes {
+  for at, change in changes {
+    invariant at == 0
+      or identical(
+        @session_layers.row(session.layer, changes[at - 1].name),
+        changes[at - 1].override,
+      )
     invariant @session_layers.differs_only_in((old self).session_layers, session.layer)
     invariant every name: Name {
       (any other in changes { other.name == name })
