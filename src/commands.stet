@@ -25,6 +25,21 @@ pub fn run(edit state: State, artist: Str, command: Command, now: Moment) -> Tex
     it.parent is some(parent) and state.has_moved(old state, (artist, it.session), it.name, parent)
   }
 
+  claim if succeeds and command is :record(it) {
+    state.has_copied(old state, it.source.value.id(old state, artist), :recorded(it.name))
+  }
+
+  claim if succeeds and command is :open(it) and it.recorded is some(name) {
+    state.has_copied(old state, :recorded(name), :session((artist, it.session)))
+  }
+
+  // **Privacy.** Only a commit or a take gives out anything from a layer, and a request looks up no
+  // session but its own artist's.
+  claim if succeeds and command is not :commit(_) { identical(state.stage, (old state).stage) }
+  claim if succeeds and command is not :record(_) { identical(state.takes, (old state).takes) }
+  claim before State.session(_, key) { key.0 == artist }
+  claim State.sessions_of never called
+
   match command {
     :open(it) => {
       source: SceneId = if it.recorded is some(name) {

@@ -16,6 +16,10 @@ import ./views { View }
 
 // Returns the reply.
 pub fn run(state: State, artist: Str, query: Query) -> Text {
+  // **Privacy.** A request looks up no session but its own artist's.
+  claim before State.session(_, key) { key.0 == artist }
+  claim before State.sessions_of(_, owner) { owner == artist }
+
   match query {
     :get(it) => get(state.scene(it.source.value.id(state, artist)), it.name)
     :list(it) => {

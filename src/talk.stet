@@ -25,6 +25,10 @@ pub const options: listener.Options = listener.Options {
 }
 
 pub fn handle_connection(edit connection: listener.Connection, crew: config.Tokens) {
+  // Each request is run as the artist whose token began the connection.
+  claim before queries.run(_, who, _) { is_signed_in(who) }
+  claim before commands.run(_, who, _, _) { is_signed_in(who) }
+
   artist = sign_in(edit connection, crew) catch Refusal(refusal) {
     return connection.send("{protocol.refused(refusal)}\n")
   }
@@ -42,6 +46,12 @@ pub fn handle_connection(edit connection: listener.Connection, crew: config.Toke
     }
 
     connection.send("{reply}\n")
+  }
+}
+
+spec fn is_signed_in(artist: Str) -> Bool {
+  any auth_throttle.verify_token_text(_, _, _) returned verdict {
+    verdict is :valid(name) and name == artist
   }
 }
 

@@ -14,6 +14,11 @@ pub Source is Json { recorded as "take" }
 
 // `stamp` is that of an earlier page, so that the stage's pages all come from one revision.
 pub fn Source.id(self, state: State, artist: Str, stamp: Str? = none) -> SceneId {
+  claim (result is :session(_)) == (@session is not none)
+  claim if result is :session(key) { key.0 == artist and key.1 == @session }
+  claim if @recorded is some(name) { result == :recorded(name) }
+  claim if @revision is some(revision) { result == :revision(revision) }
+
   if @session is some(name) { return :session((artist, name)) }
   if @recorded is some(name) { return :recorded(name) }
 
