@@ -8,7 +8,7 @@ import ./pages { Page, Paging }
 import ./poses { Pose }
 import ./protocol { accepted, Query, Viewpoint }
 import ./refusal { Refusal }
-import ./scene { Resolved, Scene, Worlds }
+import ./scene { broken_link, Resolved, Scene, Worlds }
 import ./stage { Revision }
 import ./state { State }
 import ./takes { Take }
@@ -19,6 +19,9 @@ pub fn run(state: State, artist: Str, query: Query) -> Text {
   // **Privacy.** A request looks up no session but its own artist's.
   claim before State.session(_, key) { key.0 == artist }
   claim before State.sessions_of(_, owner) { owner == artist }
+
+  // No read panics at a missing parent or prop.
+  claim before broken_link() { not state.is_sound() }
 
   match query {
     :get(it) => get(state.scene(it.source.value.id(state, artist)), it.name)

@@ -85,6 +85,9 @@ pub fn Scene.instances(self, prop: Name) -> List<Name> {
   possible.keys().filter(name => @node(name)?.prop == prop)
 }
 
+// It's proved that no query gets here.
+pub fn broken_link() -> never { panic("every parent and prop is in its scene") }
+
 // Returns a node's own properties, and those that it gets from its prop.
 pub fn Scene.properties(self, node: Node) -> Properties {
   claim every key: Name {
@@ -93,7 +96,7 @@ pub fn Scene.properties(self, node: Node) -> Properties {
   }
 
   prop_name = node.prop else return node.properties
-  prop = @node(prop_name) else panic("an instance's prop is in its scene")
+  prop = @node(prop_name) else broken_link()
   properties.inherit(node.properties, prop.properties)
 }
 
@@ -106,18 +109,24 @@ pub fn Worlds.new(scene: Scene) -> Worlds { Worlds { scene } }
 // Returns an object's pose in the world. With none, that's the world's own pose.
 pub fn Worlds.pose(edit self, object: Name?) -> Pose {
   claim @scene.is_at(object, result) and identical(@scene, old @scene)
+  claim before broken_link() {
+    not ((old @scene).has_all_links() and if object is some(name) { (old @scene).has_object(name) })
+  }
 
   var world = poses.identity, chain = List<(Name, Pose)>(), next = copy object
   proof world_is_at_identity(@scene)
   while next is some(name) {
     invariant identical(world, poses.identity) and @scene.leads_up(object, chain, next)
+    invariant if @scene.has_all_links() and next != object and next is some(parent) {
+      @scene.has_object(parent)
+    }
 
     if @known.get(name) is some(known) {
       world = known
       break
     }
 
-    placement = @scene.node(name)?.placement else panic("a parent is an object in the same scene")
+    placement = @scene.node(name)?.placement else broken_link()
     chain.push((name, placement.pose))
     next = placement.parent
   }
@@ -150,7 +159,8 @@ pub type Kind = object | prop
 
 pub fn Worlds.resolve(edit self, name: Name, node: Node) -> Resolved {
   proved require @scene.shows(name, node)
-  claim @scene.resolves_to(name, result)
+  claim @scene.resolves_to(name, result) and identical(@scene, old @scene)
+  claim before broken_link() { not (old @scene).has_all_links() }
 
   var world: Pose? = none
   if node.placement is some(placement) {
@@ -214,6 +224,16 @@ pub spec fn Scene.parent_of(self, name: Name) -> Name? { @placement_of(name)?.pa
 pub spec fn Scene.has_object(self, name: Name) -> Bool { @placement_of(name) is not none }
 
 pub spec fn Scene.has_prop(self, name: Name) -> Bool { @has(name) and not @has_object(name) }
+
+// Whether this node's parent is an object in the scene, and its prop is a prop there.
+pub spec fn Scene.has_links_of(self, name: Name) -> Bool {
+  (if @parent_of(name) is some(parent) { @has_object(parent) })
+    and if @prop_of(name) is some(prop) { @has_prop(prop) }
+}
+
+pub spec fn Scene.has_all_links(self) -> Bool {
+  every name: Name { @has_links_of(name) }
+}
 
 // Whether this is the scene's node of that name.
 pub spec fn Scene.shows(self, name: Name, node: Node?) -> Bool {

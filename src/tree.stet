@@ -19,13 +19,7 @@ spec fn is_rooted(scene: Scene, name: Name) -> Bool {
   }
 }
 
-// Whether this node's parent is an object in the scene, and its prop is a prop there.
-spec fn has_its_links(scene: Scene, name: Name) -> Bool {
-  (if scene.parent_of(name) is some(parent) { scene.has_object(parent) })
-    and if scene.prop_of(name) is some(prop) { scene.has_prop(prop) }
-}
-
-// The same, from the other end of each link.
+// Whether this node is an object if it has children, and a prop if it has instances.
 spec fn serves_its_dependents(scene: Scene, name: Name) -> Bool {
   every other: Name {
     (if scene.parent_of(other) == name { scene.has_object(name) })
@@ -35,11 +29,11 @@ spec fn serves_its_dependents(scene: Scene, name: Name) -> Bool {
 
 // No object is its own ancestor, and no parent or prop is missing.
 pub spec fn is_sound(scene: Scene) -> Bool {
-  every name: Name { is_rooted(scene, name) and has_its_links(scene, name) }
+  every name: Name { is_rooted(scene, name) and scene.has_links_of(name) }
 }
 
 pub spec fn is_checked(scene: Scene, name: Name) -> Bool {
-  is_rooted(scene, name) and has_its_links(scene, name) and serves_its_dependents(scene, name)
+  is_rooted(scene, name) and scene.has_links_of(name) and serves_its_dependents(scene, name)
 }
 
 pub spec fn has_same_links(a: Scene, b: Scene, name: Name) -> Bool {
