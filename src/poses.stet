@@ -65,6 +65,11 @@ pub fn Pose.relative_to(self, parent: Pose) -> Pose {
 }
 
 pub fn Pose.is_within_tolerance(self, other: Pose) -> Bool {
+  // A micrometer, with room for the rounding of this check itself.
+  claim if result and is_in_range(@position) and is_in_range(other.position) {
+    every axis in 0..3 { (@position[axis] - other.position[axis]).abs() <= 1.001e-6 }
+  }
+
   shift = vector(@position) - vector(other.position)
   turn = @to_space().turn.inverse().times(other.to_space().turn)
   shift.length() <= position_tolerance and turn.to_rotation_vector().length() <= rotation_tolerance
