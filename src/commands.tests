@@ -110,7 +110,9 @@ fn normalized(spot: Spot) -> Spot {
 }
 
 fn Run.step(edit self, artist: Str, step: Step) {
-  outcome = json.parse(@server.send(artist, step.line())).at("error").as_text() else "ok"
+  reply = @server.send(artist, step.line())
+  outcome = json.parse(reply).at("error").as_text() else "ok"
+  if reply.contains("has shifted its old or new parent") { @outcomes.add("jump") }
   @outcomes.add("{step.op.name} {outcome}")
   sees = @server.listing(artist, own_session)
 
@@ -314,4 +316,26 @@ test "random work by two artists keeps every rule" {
   ] {
     expect outcomes.has(outcome)
   }
+}
+
+// The test above almost never has a move whose parents someone else has shifted, and no other
+// conflict.
+test "random moves by two artists conflict just when an object would jump" {
+  set_time_limit(120s)
+  ops: List<steps.Op> = [:move, :move, :place, :sync, :commit]
+  var jumps = 0
+  for seed in 0..100 {
+    var rng = random.new(u64(seed))
+    var run = Run(edit rng, shared: 6)
+    for _ in 0..40 {
+      run.step(artists[rng.below(2)], Step {
+        ..steps.any_step(edit rng),
+        op: ops[rng.below(ops.size)],
+      })
+    }
+
+    if run.outcomes.has("jump") { jumps += 1 }
+  }
+
+  expect jumps >= 10
 }
