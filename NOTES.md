@@ -15,13 +15,14 @@ SPEC.md is a short brief. Each of these has been decided for now, as it says her
 
 ## Rules that must always hold
 1. Moving an object to a new parent leaves it where it was in the world, within the tolerance.
-2. No object is ever its own ancestor, or has a parent that's missing, in any session, revision or
-   take.
+2. No object is ever its own ancestor, or has a parent or a prop that's missing, in any session,
+   revision or take.
 3. Every property comes from the strongest layer that sets it.
 4. A recorded take always returns exactly the same objects and values.
-5. Nobody else sees or changes my layer, until I commit it or record a take of it.
-6. A commit is saved whole or not at all, is kept once it's confirmed, and never overwrites someone
-   else's work unless I force it.
+5. Nobody else sees or changes my layer, until I commit it or record a take of it. No reply to them
+   depends on my sessions, apart from the memory and disk that we share.
+6. A commit publishes exactly what its session sees once it's synced. It's saved whole or not at
+   all, is kept once it's confirmed, and never overwrites someone else's work unless I force it.
 7. The pages of a camera's view have every object that's in view, once, and no others.
 
 ## Other rules

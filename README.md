@@ -94,24 +94,47 @@ objects takes about 60 MB, and paging out a camera's view of it takes about half
 
 ## How sure each rule is
 **Proved,** for every request, given that the store's tables work as they say:
-- No revision, session or take ever has a cycle.
+- No revision, session or take ever has a cycle, or a parent or a prop that's missing. No query
+  panics for want of one.
 - No request changes the objects, local poses or properties of a revision, a take, or another
-  artist's session. A take, or a session that's opened from one, begins as an exact copy of its
-  source.
-- When an object or a prop is resolved, each property comes from the strongest place that sets it.
-  That a reply resolves the right one, and writes it correctly as JSON, is only tested.
+  artist's session. A take, or a session that's opened from one, begins as an exact copy of the
+  scene that its request named.
+- When an object or a prop is resolved, it has its scene's parent, prop and local pose, and each
+  property comes from the strongest place that sets it. Its world pose is its local pose carried by
+  each ancestor's. So one build resolves a take to the same bits on every read.
+- After a `sync` or a `commit`, the session sees its layer on what was the latest revision, less the
+  patches that force drops. A commit makes just that the latest revision, with every pose and
+  property exact. If the session was up to date, that's what it saw before.
+- Without force, a `sync` or a `commit` keeps everything that others have committed: each node that
+  they added, removed or replaced, each parent and local pose, and each property that they set or
+  cleared. It compares the session's revision with the latest, and takes 0 and -0 for the same.
+- A request runs as the artist whose token was verified, and looks up no session but theirs. Only a
+  `commit` changes the stage, and only a `record` changes the takes.
 
 **Checked on every call:**
 - A move works out where the object will be, and is refused with `too_far` if that's outside the
-  tolerance. That the check is right, that ordinary moves pass it, and that children stay in place
-  too, is only tested.
-- An edit, a sync or a commit is refused if it would leave a parent or a prop missing.
+  tolerance. It's proved that the pose that's saved is the one that was checked: once a `move` is
+  accepted, the object's world pose passes that check against the one that it had, it has the parent
+  that was asked for, and no other local pose or property has changed. Within 1,000,000 of zero, the
+  check is proved to allow at most 1.001 micrometers on each axis. Its limits on the whole distance
+  and on the turn are only tested.
+
+**Where the proofs stop.** They begin with a parsed request, and end before its reply is written as
+JSON. They take the arithmetic that carries one pose by another as it is. They say what's true if a
+request is accepted, and not that it will be.
 
 **Only tested:**
-- World poses, and that a take's are the same to the last digit each time that it's read.
+- That a valid request is accepted and does what was asked, and that a refusal has the right error
+  and changes nothing. Random work by two artists is compared with a plain model of the server
+  (src/model.tests).
+- That a query reads the scene that it names, and writes it correctly as JSON.
+- That world poses are right, that a moved object's children stay in place, and that a move
+  conflicts if someone has shifted one of its parents.
+- That a later build gives a take the same digits. They're pinned for 300 turned objects that are up
+  to 38 levels deep, and for a camera's view of them.
 - What's in view, against a version that clips faces as a renderer does, and paging.
-- That nobody can read another artist's session.
-- That an edit does what was asked, that a commit publishes what its session saw, and that conflicts
-  are found.
+- That no reply, cursor or refusal depends on another artist's session. Two servers, with and
+  without that private work, have to give the same bytes (src/privacy.tests). That leaves out
+  timing, and the `full` or `busy` that everyone gets when the shared memory or disk runs out.
 - That a write is whole or absent after a crash, a power failure or a full disk, and is kept once
   it's confirmed.
