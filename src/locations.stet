@@ -28,11 +28,7 @@ proof fn is_at_some_depth(scene: Scene, object: Name?, world: Pose, depth: Depth
   claim scene.is_at(object, world)
 }
 
-proof fn world_is_at_identity(scene: Scene) {
-  claim scene.is_at(none, poses.identity)
-
-  is_at_some_depth(scene, none, poses.identity, Depth { steps: 0 })
-}
+proof fn world_is_at_identity(scene: Scene) { claim scene.is_at(none, poses.identity) }
 
 proof fn child_is_carried(scene: Scene, name: Name, above: Pose, world: Pose) {
   require scene.placement_of(name) is some(placement)
@@ -172,7 +168,6 @@ proof fn new_parent_stays(before: Scene, after: Scene, name: Name, above: Pose, 
     new_parent_stays(before, after, name, above, depth - 1)
   } else if after.world_within(parent, depth - 1) is some(world) {
     short_walks_agree(before, after, name, parent, depth - 1)
-    is_at_some_depth(before, parent, world, Depth { steps: depth - 1 })
     has_one_world(before, before, parent, above, world)
   }
 }

@@ -37,7 +37,6 @@ pub fn Scene.differences(self) -> List<(Name, Node?)> {
   var different = List<(Name, Node?)>()
   names = @layers.names(@layer else return [])
   for at, name in names {
-    invariant every item in different { @shows(item.0, item.1) }
     invariant every done in names[..at] {
       @shows(done, @stage.as_of(done, @revision)) or any item in different { item.0 == done }
     }

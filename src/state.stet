@@ -192,9 +192,6 @@ pub fn State.sync(edit self, key: SessionKey, force: Bool) {
 
   for at, name in names {
     invariant @session_layers.differs_only_in((old self).session_layers, session.layer)
-    invariant every other: Name {
-      @session_layers.row(session.layer, other) is none or names.has(other)
-    }
 
     invariant every other: Name {
       identical(
