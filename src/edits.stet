@@ -6,7 +6,7 @@ import ./nodes { Node, Override, Patch, Placement }
 import ./poses { Pose, Position, Rotation }
 import ./properties { Changes, Properties }
 import ./refusal { Refusal }
-import ./scene { Scene, Worlds }
+import ./scene { passes_the_check, Scene, Worlds }
 
 // A layer's new override for a name, or none to have no override.
 pub data Edit { name: Name, override: Override? }
@@ -80,8 +80,7 @@ pub fn move(scene: Scene, name: Name, parent: Name?) -> Edit {
   (was, above) = (worlds.pose(name), worlds.pose(parent))
   pose = poses.keep_in_place(was, above)
     else fail Refusal(:too_far, "{name} is too far out to be kept in place under that parent")
-  prove scene.is_at(name, was) and scene.is_at(parent, above)
-  prove scene.would_stay(name, Placement { parent, pose })
+  proof passes_the_check(scene, name, Placement { parent, pose }, was, above)
   amend(scene, name, Patch { placement: Placement { parent, pose } })
 }
 

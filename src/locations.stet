@@ -116,6 +116,7 @@ pub spec fn Scene.has_moved(self, before: Scene, name: Name, parent: Name?) -> B
 
 // What a move checks before it's saved, when only the old scene can be read.
 pub spec fn Scene.would_stay(self, name: Name, placement: Placement) -> Bool {
+  opaque
   any was: Pose {
     @is_at(name, was) and any above: Pose {
       @is_at(placement.parent, above)
@@ -123,6 +124,19 @@ pub spec fn Scene.would_stay(self, name: Name, placement: Placement) -> Bool {
         and now.is_within_tolerance(was)
     }
   }
+}
+
+pub proof fn passes_the_check(
+  scene: Scene,
+  name: Name,
+  placement: Placement,
+  was: Pose,
+  above: Pose,
+) {
+  require scene.is_at(name, was), scene.is_at(placement.parent, above)
+  require carried(above, placement.pose) is some(now) and now.is_within_tolerance(was)
+
+  claim scene.would_stay(name, placement)
 }
 
 // Taking more steps than are needed gives the same answer.
