@@ -18,6 +18,9 @@ pub fn Source.id(self, state: State, artist: Str, stamp: Str? = none) -> SceneId
   claim if result is :session(key) { key.0 == artist and key.1 == @session }
   claim if @recorded is some(name) { result == :recorded(name) }
   claim if @revision is some(revision) { result == :revision(revision) }
+  claim if @session is none and @recorded is none and @revision is none and stamp is none {
+    result == :revision(state.stage.latest)
+  }
 
   if @session is some(name) { return :session((artist, name)) }
   if @recorded is some(name) { return :recorded(name) }
