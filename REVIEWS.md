@@ -1,0 +1,58 @@
+# Reviews
+
+## 2027-01-07, of commit 6c75063
+I read all of the code and its claims, and ran the built server. The examples use the set of
+`Server.furnished` in src/helpers.tests: a room with a shelf and a table, and a cup on the table.
+
+**Tried, with no fault found:** about 80 malformed or odd requests, wrong and repeated tokens,
+pipelining and a half-closed connection, a second server on the same folder, a folder behind a link,
+a damaged journal, restarts, a full layer of the largest objects with the longest names, a chain
+100,000 deep, 360,000 removed children of one parent, and 60 requests of 1 MiB at once.
+
+### Bugs
+1. **A commit can undo someone's work with no conflict.** Bo adds a lamp and makes the mug red,
+   records a take, and commits. Ann removes the lamp, makes the mug white again, and commits. Bo
+   opens the take and commits without force. That should be a `conflict` (NOTES.md, rule 6), as it
+   is if Ann picks blue. It was accepted, the lamp came back and the mug was red. Likewise, if Ann
+   commits the cup's removal and then a new cup, Bo's change to the old one lands on the new one.
+2. **A move's conflict is wrong if the layer also places an ancestor.** Ann and Bo both place the
+   table at `[12,0,0]`, Bo moves the cup to the shelf, and Ann commits. Bo's commit should be
+   accepted, since nothing that he sees would change. It was a `conflict`. So was one where Bo had
+   turned the room's parent and Ann had shifted the whole room. And if Ann also shifts the shelf to
+   `[-3,2,0]`, it should be a `conflict`, but it was accepted and the cup jumped 2 m.
+3. **Two refusals don't say what's wrong.** Setting `lens` to `[90,1,1,2000000]` is refused with a
+   list of conditions that it meets, and the rotation `[0,0,0,2000000]` for being zero. Each should
+   name the limit of 1,000,000, which README.md doesn't give for them either.
+
+### For the owner to decide
+I tried each of these. They include the gaps that README.md and NOTES.md name.
+
+1. **Should takes share their layers, or be removable?** Each take copies its session's whole
+   layer, and is kept in memory for good. With 400 MB, 66 takes of one layer of 9,000 small objects
+   filled the server. After that nobody could commit or open a session, even once the sessions were
+   closed, though takes could still be read. One artist can do that to everyone. Committing before
+   a take avoids the copy.
+2. **Should a box that exactly touches the side of a view be in it?** NOTES.md said so. With the
+   lens `[90,1,1,100]` at the origin, the bounds `[10,0,-10,11,1,-9]` are left out, by rounding in
+   the last digit. Nothing of that box would be drawn. A margin would let it in, but would also
+   change the views of takes that are already recorded, which SPEC.md forbids.
+3. **Should more jumps be conflicts?** If Bo adds a lamp and moves it to the shelf while Ann shifts
+   the shelf, the lamp goes with the shelf, as if he had added it there. And if Ann commits a move of
+   the cup to the shelf while Bo has shifted the shelf in his layer, his commit carries the cup
+   along, though in the other order hers would conflict.
+4. **Is an object more than its name?** If one commit removes the cup and adds another instance of
+   the same prop with that name, others see it as an edit, and their other changes land on it.
+5. **Should a group of over 10,000 objects be removable at once?** `remove` of a room with 15,000
+   children is `full`, so they have to go in several commits.
+6. **Should a session's override of a prop beat a committed value on an instance?** It doesn't: Bo
+   makes the mug blue, and the cup that Ann made red stays red.
+7. **Is a dropped connection enough when a commit runs out of memory partway?** With 500 MB, the
+   commit of a full layer of the largest objects got no reply, where `full` would be expected.
+   Nothing was lost, and the server carried on. It needs about 260 MB beside the layer.
+8. **Should a take store its world poses?** They're worked out on each read, so only pinned tests
+   keep a later build from changing their last digits. The built server gives the pinned digits.
+9. **Should a move check the object's children too?** It checks only the object. A child 19,000 km
+   from it shifted by 7 nanometers, so I found no harm.
+10. **Is a warning enough for a journal that's cut short after a crash?** The store can't tell that
+    from a torn write, so it started with 47 of 100 takes and logged one line. After a clean
+    shutdown it refuses to start.
