@@ -136,3 +136,33 @@ test "force drops a move of an object that has been replaced by a prop" {
   server.must("bo", "commit")
   expect server.see("bo", "cup/kind") == `"prop"`
 }
+
+test "a reopened take doesn't quietly bring back what someone has since taken back" {
+  var server = Server.furnished()
+  (mine, theirs) = each(
+    (("add", `"objects":[{"name":"lamp"}]`), ("remove", `"name":"lamp"`)),
+    (
+      ("remove", `"name":"shelf"`),
+      ("add", `"objects":[{"name":"shelf","parent":"room","position":[-5,2,0]}]`),
+    ),
+    (paint_red, ("set", `"name":"cup","properties":{"color":null}`)),
+    (slide_cup, ("place", `"name":"cup","position":[0,1,0]`)),
+  )
+  server.must("bo", mine.0, mine.1)
+  server.must("bo", "record", `"name":"1A"`)
+  for op in ["commit", "close"] { server.must("bo", op) }
+  server.must("ann", "sync")
+  server.must("ann", theirs.0, theirs.1)
+  server.must("ann", "commit")
+
+  server.must("bo", "open", `"take":"1A"`)
+  expect server.outcome("bo", each("sync", "commit")) == "conflict"
+  expect server.ask("bo", "commit", `"force":true`).at("revision").int() == 4
+}
+
+test "a change to an object that was removed doesn't quietly land on a new one of its name" {
+  var server = after_both(("remove", `"name":"cup"`), paint_red)
+  server.must("ann", "add", `"objects":[{"name":"cup","prop":"mug","position":[50,0,0]}]`)
+  server.must("ann", "commit")
+  expect server.outcome("bo", each("sync", "commit")) == "conflict"
+}
