@@ -131,8 +131,10 @@ fn Run.step(edit self, artist: Str, step: Step) {
   expect allowed.has(outcome)
   if outcome == "ok" {
     if step.op is :sync | :commit and not step.force {
-      base = @plain.revisions[@plain.sessions[artist].revision]
-      expect_no_lost_work(base, @plain.nodes(@plain.stage()), after.nodes(after.sessions[artist]))
+      (stage, merged) = (@plain.nodes(@plain.stage()), after.nodes(after.sessions[artist]))
+      for base in @plain.revisions[@plain.sessions[artist].revision..] {
+        expect_no_lost_work(base, stage, merged)
+      }
     }
 
     if step.op is :open and step.recorded is not none { @outcomes.add("open take") }
@@ -338,4 +340,31 @@ test "random moves by two artists conflict just when an object would jump" {
   }
 
   expect jumps >= 10
+}
+
+// With few values, and Bo seldom syncing, Ann often puts a node back as it was at his revision.
+test "random changes that are taken back are kept like any others" {
+  set_time_limit(120s)
+  ops: List<steps.Op> = [:add, :add, :remove, :set, :set, :place, :revert, :commit]
+  for seed in 0..50 {
+    var rng = random.new(u64(seed))
+    var run = Run(edit rng, shared: 0)
+    spots = List.filled_by(2, _ => steps.any_spot(edit rng))
+    for _ in 0..60 {
+      like = steps.any_step(edit rng)
+      step = Step {
+        ..like,
+        op: ops[rng.below(ops.size)],
+        name: "n0",
+        other: none,
+        prop: none,
+        spot: spots[rng.below(2)],
+        changes: like.changes.filter((key, _) => key == "scale"),
+      }
+
+      artist = if rng.below(3) == 0 { "bo" } else { "ann" }
+      run.step(artist, step)
+      if artist == "ann" { run.step(artist, Step { ..step, op: :commit }) }
+    }
+  }
 }

@@ -4,6 +4,7 @@ import ./nodes { Node, Override, Patch }
 import ./poses { Pose }
 import ./refusal { Refusal }
 import ./scene { Scene, Worlds }
+import ./stage { Revision }
 
 // `from` and `to` have the same layer, on the session's revision and on the latest.
 pub fn check_overrides(from: Scene, to: Scene, names: [Name]) {
@@ -122,10 +123,20 @@ spec fn is_same_kind(a: Scene, b: Scene, name: Name) -> Bool {
     and a.prop_of(name) == b.prop_of(name)
 }
 
-// **Lost work.** Whatever others did to this node between `base` and `theirs` is still there in
-// `merged`, whether they added, removed, replaced, placed or moved it, or set or cleared a
-// property. Here 0 and -0 are the same.
-pub spec fn keeps_work(merged: Scene, base: Scene, theirs: Scene, name: Name) -> Bool {
+// **Lost work.** Whatever others did to this node after revision `first` is still there in
+// `merged`, even if it put back what an earlier revision had. `theirs` is the latest revision.
+pub spec fn keeps_work_since(merged: Scene, first: Revision, theirs: Scene, name: Name) -> Bool {
+  every revision: Revision {
+    if first <= revision <= theirs.revision {
+      keeps_work(merged, Scene { ..theirs, revision }, theirs, name)
+    }
+  }
+}
+
+// Whatever differs in this node between `base` and `theirs` is as they have it in `merged`, whether
+// they added, removed, replaced, placed or moved it, or set or cleared a property. Here 0 and -0
+// are the same.
+spec fn keeps_work(merged: Scene, base: Scene, theirs: Scene, name: Name) -> Bool {
   (is_same_kind(base, theirs, name) or is_same_kind(merged, theirs, name))
     and keeps(merged.placement_of(name), base.placement_of(name), theirs.placement_of(name))
     and every key: Name {

@@ -148,7 +148,7 @@ pub spec fn State.has_merged(self, before: State, key: SessionKey, force: Bool) 
       sees.has_node_like(theirs, name)
     } else {
       sees.has_node_like(mine, name)
-    }) and (force or conflicts.keeps_work(sees, saw.without_layer(), theirs, name))
+    }) and (force or conflicts.keeps_work_since(sees, saw.revision, theirs, name))
   }
 }
 
