@@ -31,6 +31,8 @@ SPEC.md is a short brief. Each of these has been decided for now, as it says her
 - An object's parent, position and rotation are one value to a layer, and conflict as one.
 - Two layers that make the same change don't conflict. Adding or removing a node conflicts with any
   other change to it.
+- A change that has since been taken back still counts: setting a color back, or removing what was
+  added, conflicts with an older layer that would undo it.
 - A move conflicts if others have since shifted its old or new parent, so that the object would
   jump. If it's forced, the object goes with its new parent.
 - Force drops a layer's changes to a node that has been removed, or replaced by one of another kind

@@ -107,7 +107,7 @@ objects takes about 60 MB, and paging out a camera's view of it takes about half
   property exact. If the session was up to date, that's what it saw before.
 - Without force, a `sync` or a `commit` keeps everything that others have committed: each node that
   they added, removed or replaced, each parent and local pose, and each property that they set or
-  cleared. It compares the session's revision with the latest, and takes 0 and -0 for the same.
+  cleared. That includes a change that put back an earlier value. It takes 0 and -0 for the same.
 - A request runs as the artist whose token was verified, and looks up no session but theirs. Only a
   `commit` changes the stage, and only a `record` changes the takes.
 

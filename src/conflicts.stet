@@ -10,21 +10,43 @@ import ./stage { Revision }
 pub fn check_overrides(from: Scene, to: Scene, names: [Name]) {
   proved require every name: Name { identical(from.override_of(name), to.override_of(name)) }
   proved require every name: Name { from.override_of(name) is none or names.has(name) }
+  proved require identical(from.stage, to.stage)
   claim if succeeds {
     every name: Name {
-      keeps_work(to, from.without_layer(), to.without_layer(), name)
+      keeps_work_since(to, from.revision, to.without_layer(), name)
         and not is_orphan(from, to, name)
     }
   }
 
   for at, name in names {
     invariant every done in names[..at] {
-      keeps_work(to, from.without_layer(), to.without_layer(), done)
+      keeps_work_since(to, from.revision, to.without_layer(), done)
         and not is_orphan(from, to, done)
     }
 
-    override = from.override(name) else continue
-    if clash(override, from.beneath(name), to.beneath(name)) is some(what) {
+    check_override(from, to, name)
+  }
+}
+
+// Each version of the node is compared with the latest, since putting back what the session's
+// revision had is work too.
+fn check_override(from: Scene, to: Scene, name: Name) {
+  proved require identical(from.override_of(name), to.override_of(name))
+  proved require identical(from.stage, to.stage)
+  claim if succeeds {
+    keeps_work_since(to, from.revision, to.without_layer(), name) and not is_orphan(from, to, name)
+  }
+
+  override = to.override(name) else return
+  now = to.beneath(name)
+  revisions = to.stage.revisions_from(name, from.revision)
+  for at, revision in revisions {
+    invariant every done in revisions[..at] {
+      keeps_work(to, to.stage_at(done), to.without_layer(), name)
+        and if override is :changed(_) { is_same_kind(to.stage_at(done), to.without_layer(), name) }
+    }
+
+    if clash(override, to.stage.node(name, revision), now) is some(what) {
       fail Refusal(:conflict, "{name}: {what} since revision {from.revision}")
     }
   }
@@ -50,7 +72,8 @@ fn clash(override: Override, was: Node?, now: Node?) -> Text? {
     :removed => if now is not none { "someone has changed it" } else { none }
     :changed(patch) => {
       theirs = now else return "someone has removed it"
-      patch_clash(patch, was else panic("a patch has a node beneath it"), theirs)
+      earlier = was else return "someone has replaced it"
+      patch_clash(patch, earlier, theirs)
     }
   }
 }
@@ -128,7 +151,7 @@ spec fn is_same_kind(a: Scene, b: Scene, name: Name) -> Bool {
 pub spec fn keeps_work_since(merged: Scene, first: Revision, theirs: Scene, name: Name) -> Bool {
   every revision: Revision {
     if first <= revision <= theirs.revision {
-      keeps_work(merged, Scene { ..theirs, revision }, theirs, name)
+      keeps_work(merged, theirs.stage_at(revision), theirs, name)
     }
   }
 }

@@ -160,6 +160,14 @@ test "a reopened take doesn't quietly bring back what someone has since taken ba
   expect server.ask("bo", "commit", `"force":true`).at("revision").int() == 4
 }
 
+test "a change that was taken back conflicts only with a layer that sets the same thing" {
+  (mine, outcome) = each((paint_blue, "conflict"), (fill, "ok"), (slide_cup, "ok"))
+  var server = after_both(paint_red, mine)
+  server.must("ann", "set", `"name":"cup","properties":{"color":null}`)
+  server.must("ann", "commit")
+  expect server.outcome("bo", "commit") == outcome
+}
+
 test "a change to an object that was removed doesn't quietly land on a new one of its name" {
   var server = after_both(("remove", `"name":"cup"`), paint_red)
   server.must("ann", "add", `"objects":[{"name":"cup","prop":"mug","position":[50,0,0]}]`)

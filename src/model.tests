@@ -218,8 +218,10 @@ fn Model.moves(self, scene: Scene, name: Str) -> Bool {
 
 fn Model.synced(self, was: Scene, force: Bool) -> Scene {
   (base, latest) = (@revisions[was.revision], @revisions[@stage().revision])
-  if not force and was.layer.any((name, it) => undoes(it, base.get(name), latest.get(name))) {
-    fail refused("conflict")
+  for earlier in @revisions[was.revision..] {
+    if not force and was.layer.any((name, it) => undoes(it, earlier.get(name), latest.get(name))) {
+      fail refused("conflict")
+    }
   }
 
   layer =

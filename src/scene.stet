@@ -256,6 +256,10 @@ pub spec fn Scene.looks_like(self, other: Scene) -> Bool {
 
 pub spec fn Scene.without_layer(self) -> Scene { Scene { ..self, layer: none } }
 
+pub spec fn Scene.stage_at(self, revision: Revision) -> Scene {
+  Scene { ..self, revision, layer: none }
+}
+
 pub spec fn Scene.is_same_as(self, other: Scene) -> Bool {
   every name: Name {
     identical(@override_of(name), other.override_of(name))

@@ -69,6 +69,41 @@ proof fn same_across_gap(stage: Stage, name: Name, first: Int, last: Int) {
   if first < last { same_across_gap(stage, name, first, last - 1) }
 }
 
+// Returns `first`, and each later revision that changed this node.
+pub fn Stage.revisions_from(self, name: Name, first: Revision) -> List<Revision> {
+  claim every revision: Revision {
+    revision < first or any at in result { identical(@as_of(name, at), @as_of(name, revision)) }
+  }
+
+  later = @versions.all().under(name).after((name, first)).keys().map(((_, revision)) => revision)
+  revisions = [first] + later
+  prove every revision: Revision {
+    revision < first or any at in revisions { identical(@as_of(name, at), @as_of(name, revision)) }
+  } by {
+    is_as_of_one_of(self, name, first, revisions, revision)
+  }
+
+  revisions
+}
+
+proof fn is_as_of_one_of(
+  stage: Stage,
+  name: Name,
+  first: Revision,
+  revisions: [Revision],
+  last: Revision,
+) {
+  require revisions.has(first)
+  require every at: Revision {
+    at <= first or stage.versions.row((name, at)) is none or revisions.has(at)
+  }
+
+  claim last < first
+    or any at in revisions { identical(stage.as_of(name, at), stage.as_of(name, last)) }
+
+  if first < last { is_as_of_one_of(stage, name, first, revisions, last - 1) }
+}
+
 // Steps through every name that any revision has had. With none, it returns the first.
 pub fn Stage.name_after(self, last: Name?) -> Name? {
   var later = @versions.all()

@@ -17,6 +17,7 @@ test "each revision keeps the nodes that it had" {
   expect json.encode(parents) == `[null,"table","table","shelf",null]`
   expect stage.node("cu", 4) is none and stage.node("cup-3", 4) is none
   expect stage.possible_children("table") == ["cup"]
+  expect stage.revisions_from("cup", 1) == [1, 3, 4] and stage.revisions_from("cup-2", 3) == [3]
 }
 
 test "history can be added to, but not edited" {
