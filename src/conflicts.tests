@@ -174,3 +174,36 @@ test "a change to an object that was removed doesn't quietly land on a new one o
   server.must("ann", "commit")
   expect server.outcome("bo", each("sync", "commit")) == "conflict"
 }
+
+const slide_table: Step = ("place", `"name":"table","position":[12,0,0]`)
+
+test "a move doesn't conflict because both artists have placed its old parent alike" {
+  var server = after_both(slide_table, slide_table)
+  server.must("bo", shelve_cup.0, shelve_cup.1)
+  server.must("bo", "commit")
+  expect server.see("bo", "cup/world/position") == "[12,1,0]"
+}
+
+test "a move conflicts if its new parent has shifted, even as far as both have slid the old one" {
+  var server = after_both(slide_table, slide_table)
+  server.must("bo", shelve_cup.0, shelve_cup.1)
+  server.must("ann", "place", `"name":"shelf","position":[-3,2,0]`)
+  server.must("ann", "commit")
+  expect server.outcome("bo", "commit") == "conflict"
+}
+
+test "a move doesn't conflict if its parents shift together, under an ancestor that it has turned" {
+  var server = Server.furnished()
+  server.must("ann", "add", `"objects":[{"name":"lot"}]`)
+  server.must("ann", "move", `"name":"room","parent":"lot"`)
+  server.must("ann", "commit")
+  server.must("bo", "sync")
+  server.must("bo", "place", `"name":"lot","rotation":[0,1,0,0]`)
+  server.must("bo", shelve_cup.0, shelve_cup.1)
+  if each(false, true) { server.must("bo", clear_table.0, clear_table.1) }
+  server.must("ann", "place", `"name":"room","position":[1,0,0]`)
+  server.must("ann", "commit")
+
+  server.must("bo", "commit")
+  expect server.see("bo", "cup/world/position") == "[-11,1,0]"
+}
