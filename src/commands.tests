@@ -78,6 +78,17 @@ fn expect_unshifted(before: Listing, after: Listing) {
   }
 }
 
+// Whether a forced sync would shift any object that the artist sees.
+fn would_shift_something(server: Server, artist: Str) -> Bool {
+  var trial = copy server
+  before = trial.listing(artist, own_session) else panic("the session is open")
+  trial.must(artist, "sync", `"force":true`)
+  after = trial.listing(artist, own_session) else panic("the session is open")
+  before.any((name, item) => {
+    item.world is some(was) and after.get(name)?.world is some(now) and not is_same_spot(was, now)
+  })
+}
+
 // Whatever others committed between `base` and `stage` is still there once a layer has been merged.
 fn expect_no_lost_work(base: Nodes, stage: Nodes, merged: Nodes) {
   for name in Set.of(base.keys() + stage.keys()) {
@@ -112,7 +123,11 @@ fn normalized(spot: Spot) -> Spot {
 fn Run.step(edit self, artist: Str, step: Step) {
   reply = @server.send(artist, step.line())
   outcome = json.parse(reply).at("error").as_text() else "ok"
-  if reply.contains("has shifted its old or new parent") { @outcomes.add("jump") }
+  if reply.contains("has shifted its old or new parent") {
+    @outcomes.add("jump")
+    expect would_shift_something(@server, artist)
+  }
+
   @outcomes.add("{step.op.name} {outcome}")
   sees = @server.listing(artist, own_session)
 
@@ -340,6 +355,42 @@ test "random moves by two artists conflict just when an object would jump" {
   }
 
   expect jumps >= 10
+}
+
+// Each round has a new tree. Ann repeats some of Bo's steps, and commits first.
+test "random moves conflict just when an object would jump, whatever else is in their layer" {
+  set_time_limit(120s)
+  ops: List<steps.Op> = [:move, :move, :move, :place, :place, :place, :remove]
+  var jumps = 0, merges = 0
+  for seed in 0..300 {
+    var rng = random.new(u64(seed))
+    var run = Run(edit rng, shared: 1)
+    for i in 1..6 {
+      parent = "n{max(i - 1 - rng.below(2), 0)}"
+      run.step("bo", Step {
+        ..steps.any_step(edit rng),
+        op: :add,
+        name: "n{i}",
+        other: parent,
+        prop: none,
+      })
+    }
+
+    commit = Step { ..steps.any_step(edit rng), op: :commit, force: false }
+    for artist in ["bo", "ann"] { run.step(artist, commit) }
+    for _ in 0..6 {
+      step = Step { ..steps.any_step(edit rng), op: ops[rng.below(ops.size)] }
+      who = rng.below(6)
+      if who > 0 { run.step("bo", step) }
+      if who < 3 and step.op is not :remove { run.step("ann", step) }
+    }
+
+    for artist in artists { run.step(artist, commit) }
+    if run.outcomes.has("jump") { jumps += 1 }
+    if run.plain.stage().revision == 4 { merges += 1 }
+  }
+
+  expect jumps >= 10 and merges >= 100
 }
 
 // With few values, and Bo seldom syncing, Ann often puts a node back as it was at his revision.

@@ -204,10 +204,22 @@ fn undoes(override: Override, was: Node?, now: Node?) -> Bool {
   }
 }
 
-// Where the layer takes a point of an object, as the object on the stage would see it.
-fn Model.shift(self, scene: Scene, name: Str, probe: [F64; 3]) -> [F64; 3] {
-  var point = to_world(@nodes(scene), name, probe)
-  for spot in reverse spots_above(@revisions[scene.revision], name) { point = inward(spot, point) }
+// Where a point of a moved object is, as its old parent sees it in the artist's own scene. The
+// stage's nodes stand in for any that the layer has removed or replaced.
+fn Model.seen_from_old_parent(self, scene: Scene, name: Str, probe: [F64; 3]) -> [F64; 3] {
+  (stage, nodes) = (@revisions[scene.revision], @nodes(scene))
+  var spots = List<Spot>()
+  for ancestor in lineage(stage, name)[1..] {
+    if scene.layer.get(ancestor) is not some(:whole(_)) {
+      spots.append(spots_above(nodes, ancestor))
+      break
+    }
+
+    spots.push(spots_above(stage, ancestor)[0])
+  }
+
+  var point = to_world(nodes, name, probe)
+  for spot in reverse spots { point = inward(spot, point) }
   point
 }
 
@@ -229,8 +241,9 @@ fn Model.synced(self, was: Scene, force: Bool) -> Scene {
   scene = Scene { ..@stage(), layer }
   check_tree(@nodes(scene), was.layer.keys())
   for name in layer.keys().filter(it => not force and @moves(was, it) and @moves(scene, it)) {
-    if not probes.all(p => is_near(@shift(was, name, p), @shift(scene, name, p))) {
-      fail refused("conflict")
+    for probe in probes {
+      before = @seen_from_old_parent(was, name, probe)
+      if not is_near(before, @seen_from_old_parent(scene, name, probe)) { fail refused("conflict") }
     }
   }
 
