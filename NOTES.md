@@ -33,8 +33,9 @@ SPEC.md is a short brief. Each of these has been decided for now, as it says her
   other change to it.
 - A change that has since been taken back still counts: setting a color back, or removing what was
   added, conflicts with an older layer that would undo it.
-- A move conflicts if others have since shifted its old or new parent, so that the object would
-  jump. If it's forced, the object goes with its new parent.
+- A move conflicts if others have since shifted its old or new parent apart from the other, as its
+  own session sees them, so that the object would jump. If it's forced, the object goes with its new
+  parent.
 - Force drops a layer's changes to a node that has been removed, or replaced by one of another kind
   or of another prop.
 - A commit that changes nothing adds no revision.

@@ -357,10 +357,10 @@ test "random moves by two artists conflict just when an object would jump" {
   expect jumps >= 10
 }
 
-// Each round has a new tree. Ann repeats some of Bo's steps, and commits first.
+// Each round has a new tree, and gives each object at most one step, which both artists may make.
+// Ann commits first.
 test "random moves conflict just when an object would jump, whatever else is in their layer" {
   set_time_limit(120s)
-  ops: List<steps.Op> = [:move, :move, :move, :place, :place, :place, :remove]
   var jumps = 0, merges = 0
   for seed in 0..300 {
     var rng = random.new(u64(seed))
@@ -378,11 +378,19 @@ test "random moves conflict just when an object would jump, whatever else is in 
 
     commit = Step { ..steps.any_step(edit rng), op: :commit, force: false }
     for artist in ["bo", "ann"] { run.step(artist, commit) }
-    for _ in 0..6 {
-      step = Step { ..steps.any_step(edit rng), op: ops[rng.below(ops.size)] }
-      who = rng.below(6)
-      if who > 0 { run.step("bo", step) }
-      if who < 3 and step.op is not :remove { run.step("ann", step) }
+    for i in reverse 0..6 {
+      like = Step { ..steps.any_step(edit rng), name: "n{i}" }
+      other: Text? = if i > 0 { "n{rng.below(i)}" } else { none }
+      (place, move) = (Step { ..like, op: :place }, Step { ..like, op: :move, other })
+      match rng.below(9) {
+        0 => run.step("ann", place)
+        1 => run.step("bo", place)
+        2 => for artist in artists { run.step(artist, place) }
+        3 => for artist in artists { run.step(artist, move) }
+        4..=6 => run.step("bo", move)
+        7 => run.step("bo", Step { ..like, op: :remove })
+        else => {}
+      }
     }
 
     for artist in artists { run.step(artist, commit) }

@@ -121,15 +121,36 @@ pub fn check_moves(from: Scene, to: Scene, names: [Name]) {
   }
 }
 
-// How far a scene's layer takes each object from where it is on the stage.
-type Shifts { with_layer: Worlds, without_layer: Worlds }
+// How far a scene's layer takes each object from where its old parent would have it. What the layer
+// does to that parent, or to anything above it, doesn't count.
+type Shifts {
+  scene: Scene,
+  with_layer: Worlds,
+  without_layer: Worlds,
+  anchors: Map<Name, Name?> = Map(),  // So that no chain of removed objects is followed twice.
+}
 
 fn Shifts.new(scene: Scene) -> Shifts {
-  Shifts { with_layer: Worlds(scene), without_layer: Worlds(Scene { ..scene, layer: none }) }
+  Shifts { scene, with_layer: Worlds(scene), without_layer: Worlds(Scene { ..scene, layer: none }) }
 }
 
 fn Shifts.of(edit self, name: Name) -> Pose {
-  @with_layer.pose(name).relative_to(@without_layer.pose(name))
+  anchor = @anchor(name)
+  moved = @with_layer.pose(name).relative_to(@with_layer.pose(anchor))
+  unmoved = @without_layer.pose(name).relative_to(@without_layer.pose(anchor))
+  moved.relative_to(unmoved)
+}
+
+// Returns an object's nearest ancestor on the stage that the layer doesn't remove or replace.
+fn Shifts.anchor(edit self, name: Name) -> Name? {
+  var gone = List<Name>(), anchor = @scene.beneath(name)?.parent()
+  while anchor is some(ancestor) and @scene.override(ancestor) is some(:removed | :added(_)) {
+    gone.push(ancestor)
+    anchor = @anchors.get(ancestor) else @scene.beneath(ancestor)?.parent()
+  }
+
+  for ancestor in gone { @anchors[ancestor] = anchor }
+  anchor
 }
 
 // ## Terms for claims

@@ -192,6 +192,19 @@ test "a move conflicts if its new parent has shifted, even as far as both have s
   expect server.outcome("bo", "commit") == "conflict"
 }
 
+test "a move out of a parent that the layer removes or replaces is judged by where that was" {
+  (shifted, outcome) = each(("room", "ok"), ("shelf", "conflict"))
+  var server = after_both(("place", "\"name\":\"{shifted}\",\"position\":[1,0,0]"), shelve_cup)
+  server.must("bo", clear_table.0, clear_table.1)
+  match each("remove", "by an object", "by a prop") {
+    "by an object" => server.must("bo", "add", `"objects":[{"name":"table"}]`)
+    "by a prop" => server.must("bo", "define", `"name":"table"`)
+    else => {}
+  }
+
+  expect server.outcome("bo", "commit") == outcome
+}
+
 test "a move doesn't conflict if its parents shift together, under an ancestor that it has turned" {
   var server = Server.furnished()
   server.must("ann", "add", `"objects":[{"name":"lot"}]`)
