@@ -192,3 +192,18 @@ test "a camera, bounds or a scale that can't be used is refused" {
       == "invalid"
   }
 }
+
+test "a number that's too large is refused with a message that gives the limit" {
+  var server = crates()
+  for (op, fields) in [
+    ("place", `"name":"cam","position":[0,0,2e6]`),
+    ("place", `"name":"cam","rotation":[0,0,0,2e6]`),
+    ("set", `"name":"cam","properties":{"bounds":[0,0,0,1,1,2e6]}`),
+    ("set", `"name":"cam","properties":{"scale":[1,1,2e6]}`),
+    ("set", `"name":"cam","properties":{"lens":[90,1,1,2e6]}`),
+    ("set", `"name":"cam","properties":{"lens":[90,2e6,1,2]}`),
+    ("visible", `"camera":{"position":[0,0,0],"lens":[90,1,1,2e6]}`),
+  ] {
+    expect server.ask("ann", op, fields).at("message").text().contains("1000000")
+  }
+}
