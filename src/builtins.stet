@@ -31,7 +31,7 @@ pub fn lens(properties: Properties) -> Lens? {
 
   fail Refusal(
     :invalid,
-    "lens must be [fov, aspect, near, far], with 0 < fov < 180, aspect > 0 and 0 < near < far",
+    "lens must be [fov, aspect, near, far], each above 0 and at most 1000000, with fov < 180 and near < far",
   )
 }
 

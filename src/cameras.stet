@@ -5,7 +5,7 @@ import ./poses { Pose, Vector }
 // The vertical field of view in degrees, the width over the height, and the near and far distances.
 pub type Lens = [F64; 4]
   where is_lens(it),
-    "must be [fov, aspect, near, far], with 0 < fov < 180, aspect > 0 and 0 < near < far <= 1000000"
+    "must be [fov, aspect, near, far], each above 0 and at most 1000000, with fov < 180 and near < far"
 
 // The lowest x, y and z, and then the highest, in the object's own space.
 pub type Bounds = [F64; 6] where is_bounds(it)

@@ -17,7 +17,9 @@ pub type Vector = vectors.Vec3<F64>
 pub type Position = [F64; 3] where is_in_range(it), "must be within 1000000 of 0 on each axis"
 
 // A quaternion, as x, y, z and w. One that comes from a client can have any usable length.
-pub type Rotation = [F64; 4] where is_rotation(it), "must be a quaternion that isn't zero"
+pub type Rotation = [F64; 4]
+  where is_rotation(it),
+    "must be a quaternion whose largest part is from 0.000001 to 1000000 in size"
 
 pub const origin: Position = [0.0, 0.0, 0.0]
 pub const unturned: Rotation = [0.0, 0.0, 0.0, 1.0]
