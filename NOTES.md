@@ -12,6 +12,12 @@ SPEC.md is a short brief. Each of these has been decided for now, as it says her
   need a shear to keep an object in place.
 - **Can a prop have nested objects of its own?** No, a prop is one set of properties.
 - **What is the tolerance of a move?** A micrometer, and a billionth of a radian.
+- **Can a take be removed, or share its layer with another?** No. Each keeps its own copy in memory,
+  so many takes of a large uncommitted layer can fill the server for good.
+- **Is a box in view if it exactly touches the view's edge?** Rounding decides. A margin would
+  change the views of takes that are already recorded.
+
+REVIEWS.md has an example of those last two, and some smaller questions.
 
 ## Rules that must always hold
 1. Moving an object to a new parent leaves it where it was in the world, within the tolerance.
@@ -30,12 +36,14 @@ SPEC.md is a short brief. Each of these has been decided for now, as it says her
 - A take or a revision can't be renamed or deleted. A take's name can be used only once.
 - An object's parent, position and rotation are one value to a layer, and conflict as one.
 - Two layers that make the same change don't conflict. Adding or removing a node conflicts with any
-  other change to it.
+  other change to it. But if one commit removes a node and adds one of the same name, kind and prop,
+  that counts as an edit of the parts that differ.
 - A change that has since been taken back still counts: setting a color back, or removing what was
   added, conflicts with an older layer that would undo it.
 - A move conflicts if others have since shifted its old or new parent apart from the other, as its
   own session sees them, so that the object would jump. If it's forced, the object goes with its new
-  parent.
+  parent. So does an object that the layer adds, with no conflict, even if it was then moved.
+- Placing a parent doesn't conflict with others' moves of objects onto it. They go with it.
 - Force drops a layer's changes to a node that has been removed, or replaced by one of another kind
   or of another prop.
 - A commit that changes nothing adds no revision.
@@ -52,5 +60,6 @@ SPEC.md is a short brief. Each of these has been decided for now, as it says her
 - An object can't be made an instance of another prop, except by removing it and adding it again.
 - A number by itself is returned with the digits that it was sent with. Those in a list are 64-bit
   floats.
-- A box that just touches a camera's view is in it. Objects don't hide one another.
-- A connection is closed after a failed `hello`, a line that's too long, or an hour of silence.
+- Objects don't hide one another from a camera.
+- A connection is closed after a failed `hello`, a line that's too long, or an hour of silence. It's
+  also closed, with no reply, if its request runs out of memory partway.

@@ -91,7 +91,8 @@ part, or pass `"force":true` to have your layer win. Nothing can force a cycle o
 objects and props, each with 64 properties in 4,096 bytes of JSON. The numbers in a position, a
 rotation, `bounds`, `scale` or `lens` are within 1,000,000 of zero. The rest is limited by memory,
 where all history is kept. A set of 100,000 objects takes about 60 MB, and paging out a camera's
-view of it takes about half a second.
+view of it takes about half a second. Each take keeps its own copy of its session's layer, so
+commit a large layer before you record many takes of it.
 
 ## How sure each rule is
 **Proved,** for every request, given that the store's tables work as they say:
@@ -100,25 +101,27 @@ view of it takes about half a second.
 - No request changes the objects, local poses or properties of a revision, a take, or another
   artist's session. A take, or a session that's opened from one, begins as an exact copy of the
   scene that its request named.
-- When an object or a prop is resolved, it has its scene's parent, prop and local pose, and each
-  property comes from the strongest place that sets it. Its world pose is its local pose carried by
-  each ancestor's. So one build resolves a take to the same bits on every read.
-- After a `sync` or a `commit`, the session sees its layer on what was the latest revision, less the
-  patches that force drops. A commit makes just that the latest revision, with every pose and
-  property exact. If the session was up to date, that's what it saw before.
-- Without force, a `sync` or a `commit` keeps everything that others have committed: each node that
-  they added, removed or replaced, each parent and local pose, and each property that they set or
-  cleared. That includes a change that put back an earlier value. It takes 0 and -0 for the same.
+- An object or a prop is read with the parent, prop and local pose that its scene gives it, and each
+  property comes from the strongest place that sets it. Its world pose is worked out from its own
+  local pose and its ancestors', and nothing else. So one build gives a take the same values on
+  every read.
+- After a `sync` or a `commit`, the session sees its layer on top of the latest revision. With
+  force, it loses only its changes to objects and props that are gone, or are now of another kind or
+  prop.
+- A commit publishes exactly what the session then sees. If the session was up to date, that's what
+  it saw before.
+- Without force, a `sync` or a `commit` undoes nothing that others have committed since the
+  session's revision: no addition, removal, parent, local pose or property, even one that put back
+  an earlier value. Here 0 and -0 count as the same.
 - A request runs as the artist whose token was verified, and looks up no session but theirs. Only a
   `commit` changes the stage, and only a `record` changes the takes.
 
 **Checked on every call:**
 - A move works out where the object will be, and is refused with `too_far` if that's outside the
-  tolerance. It's proved that the pose that's saved is the one that was checked: once a `move` is
-  accepted, the object's world pose passes that check against the one that it had, it has the parent
-  that was asked for, and no other local pose or property has changed. Within 1,000,000 of zero, the
-  check is proved to allow at most 1.001 micrometers on each axis. Its limits on the whole distance
-  and on the turn are only tested.
+  tolerance. It's proved that an accepted move saves the pose that was checked, under the parent
+  that was asked for, and changes no other local pose or property.
+- For an object within 1,000,000 of the world's origin, that check is proved to allow at most 1.001
+  micrometers on each axis. Its limits on the whole distance and on the turn are only tested.
 
 **Where the proofs stop.** They begin with a parsed request, and end before its reply is written as
 JSON. They take the arithmetic that carries one pose by another as it is. They say what's true if a
@@ -129,8 +132,9 @@ request is accepted, and not that it will be.
   and changes nothing. Random work by two artists is compared with a plain model of the server
   (src/model.tests).
 - That a query reads the scene that it names, and writes it correctly as JSON.
-- That world poses are right, that a moved object's children stay in place, and that a move
-  conflicts if someone has shifted one of its parents.
+- That world poses are right, and that a moved object's children stay in place.
+- That a move conflicts just when others have shifted its parents apart, and that a change to an
+  object conflicts if others have removed it and later added another of its name.
 - That a later build gives a take the same digits. They're pinned for 300 turned objects that are up
   to 38 levels deep, and for a camera's view of them.
 - What's in view, against a version that clips faces as a renderer does, and paging.

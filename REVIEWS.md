@@ -10,6 +10,8 @@ a damaged journal, restarts, a full layer of the largest objects with the longes
 100,000 deep, 360,000 removed children of one parent, and 60 requests of 1 MiB at once.
 
 ### Bugs
+All three are now fixed.
+
 1. **A commit can undo someone's work with no conflict.** Bo adds a lamp and makes the mug red,
    records a take, and commits. Ann removes the lamp, makes the mug white again, and commits. Bo
    opens the take and commits without force. That should be a `conflict` (NOTES.md, rule 6), as it
