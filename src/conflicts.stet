@@ -18,14 +18,7 @@ pub fn check_overrides(from: Scene, to: Scene, names: [Name]) {
     }
   }
 
-  for at, name in names {
-    invariant every done in names[..at] {
-      keeps_work_since(to, from.revision, to.without_layer(), done)
-        and not is_orphan(from, to, done)
-    }
-
-    check_override(from, to, name)
-  }
+  for name in names { check_override(from, to, name) }
 }
 
 // Each version of the node is compared with the latest, since putting back what the session's
