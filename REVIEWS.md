@@ -39,8 +39,8 @@ I tried each of these. They include the gaps that README.md and NOTES.md name.
    the last digit. Nothing of that box would be drawn. A margin would let it in, but would also
    change the views of takes that are already recorded, which SPEC.md forbids.
 3. **Should more jumps be conflicts?** If Bo adds a lamp and moves it to the shelf while Ann shifts
-   the shelf, the lamp goes with the shelf, as if he had added it there. And if Ann commits a move of
-   the cup to the shelf while Bo has shifted the shelf in his layer, his commit carries the cup
+   the shelf, the lamp goes with the shelf, as if he had added it there. And if Ann commits a move
+   of the cup to the shelf while Bo has shifted the shelf in his layer, his commit carries the cup
    along, though in the other order hers would conflict.
 4. **Is an object more than its name?** If one commit removes the cup and adds another instance of
    the same prop with that name, others see it as an edit, and their other changes land on it.
