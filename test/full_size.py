@@ -1,76 +1,10 @@
 #!/usr/bin/env python3
 """Runs the built server with a large set, the largest requests and many clients, and times it."""
-import contextlib
-import hashlib
-import json
-import os
-import socket
-import subprocess
-import time
 from concurrent.futures import ThreadPoolExecutor
 
-PORT = int(os.environ["PORT"])
-ARTISTS = [f"artist{i}" for i in range(40)]
+from harness import ARTISTS, Client, running_server, timed
+
 LAYER_SIZE = 10_000
-
-
-def token_of(artist):
-    return f"the-secret-token-of-{artist}"
-
-
-@contextlib.contextmanager
-def running_server():
-    tokens = ",".join(f"{artist}:{token_of(artist)}" for artist in ARTISTS)
-    server = subprocess.Popen(
-        [os.environ["PROGRAM"], "--listen", f"127.0.0.1:{PORT}"],
-        env={**os.environ, "TOKENS": tokens},
-        stdout=subprocess.PIPE,
-    )
-    try:
-        with timed("start"):
-            assert server.stdout.readline().startswith(b"listening")
-        yield server
-    finally:
-        server.kill()
-        server.wait()
-
-
-@contextlib.contextmanager
-def timed(what):
-    began = time.monotonic()
-    yield
-    print(f"{time.monotonic() - began:7.3f} s  {what}", flush=True)
-
-
-class Client:
-    def __init__(self, artist):
-        self.stream = socket.create_connection(("127.0.0.1", PORT), timeout=120).makefile("rwb")
-        self.must("hello", token=token_of(artist))
-
-    def ask(self, op, **fields):
-        self.stream.write(json.dumps({"op": op, **fields}, separators=(",", ":")).encode() + b"\n")
-        self.stream.flush()
-        return json.loads(self.stream.readline())
-
-    def must(self, op, **fields):
-        reply = self.ask(op, **fields)
-        assert reply["ok"], reply
-        return reply
-
-    def items(self, op, **fields):
-        cursor = None
-        while True:
-            page = self.must(op, limit=1000, cursor=cursor, **fields)
-            yield from page["items"]
-            if (cursor := page["next"]) is None:
-                return
-
-    def add_all(self, objects, per_request=5000):
-        for at in range(0, len(objects), per_request):
-            self.must("add", session="s", objects=objects[at : at + per_request])
-
-    def digest(self, **source):
-        return hashlib.sha256(json.dumps(list(self.items("list", **source))).encode()).hexdigest()
 
 
 def build_forest(ann):

@@ -1,0 +1,73 @@
+"""Starts the built server and talks to it, for the scripts in this folder."""
+import contextlib
+import hashlib
+import json
+import os
+import socket
+import subprocess
+import time
+
+PORT = int(os.environ["PORT"])
+ARTISTS = [f"artist{i}" for i in range(40)]
+
+
+def token_of(artist):
+    return f"the-secret-token-of-{artist}"
+
+
+@contextlib.contextmanager
+def running_server():
+    tokens = ",".join(f"{artist}:{token_of(artist)}" for artist in ARTISTS)
+    server = subprocess.Popen(
+        [os.environ["PROGRAM"], "--listen", f"127.0.0.1:{PORT}"],
+        env={**os.environ, "TOKENS": tokens},
+        stdout=subprocess.PIPE,
+    )
+    try:
+        with timed("start"):
+            assert server.stdout.readline().startswith(b"listening")
+        yield server
+    finally:
+        server.kill()
+        server.wait()
+
+
+@contextlib.contextmanager
+def timed(what):
+    began = time.monotonic()
+    yield
+    print(f"{time.monotonic() - began:7.3f} s  {what}", flush=True)
+
+
+class Client:
+    def __init__(self, artist):
+        self.stream = socket.create_connection(("127.0.0.1", PORT), timeout=120).makefile("rwb")
+        self.must("hello", token=token_of(artist))
+
+    def send(self, op, **fields):
+        self.stream.write(json.dumps({"op": op, **fields}, separators=(",", ":")).encode() + b"\n")
+        self.stream.flush()
+        return self.stream.readline()
+
+    def ask(self, op, **fields):
+        return json.loads(self.send(op, **fields))
+
+    def must(self, op, **fields):
+        reply = self.ask(op, **fields)
+        assert reply["ok"], reply
+        return reply
+
+    def items(self, op, **fields):
+        cursor = None
+        while True:
+            page = self.must(op, limit=1000, cursor=cursor, **fields)
+            yield from page["items"]
+            if (cursor := page["next"]) is None:
+                return
+
+    def add_all(self, objects, per_request=5000):
+        for at in range(0, len(objects), per_request):
+            self.must("add", session="s", objects=objects[at : at + per_request])
+
+    def digest(self, **source):
+        return hashlib.sha256(json.dumps(list(self.items("list", **source))).encode()).hexdigest()
