@@ -51,6 +51,37 @@ test "a take can be reopened as a session, whose edits leave the take alone" {
   expect server.send("bo", list_take) == recorded
 }
 
+fn Server.cup_color(edit self, take_name: Str) -> Text {
+  reply = json.parse(@send("bo", `{"op":"get","name":"cup","take":"` + take_name + `"}`))
+  reply.at("error").as_text() else reply.at("item").at("properties").at("color").text()
+}
+
+fn Server.color_cup(edit self, artist: Str, color: Str) {
+  @must(artist, "set", `"name":"cup","properties":{"color":"` + color + `"}`)
+}
+
+test "each of a session's takes has what its layer held at that moment" {
+  var server = Server.furnished()
+  server.color_cup("ann", "red")
+  server.must("ann", "record", `"name":"A"`)
+  server.color_cup("ann", "green")
+  server.color_cup("ann", "blue")
+  server.must("ann", "record", `"name":"B"`)
+  server.must("ann", "revert", `"names":["cup"]`)
+  server.must("ann", "record", `"name":"C"`)
+  server.must("ann", "remove", `"name":"cup"`)
+  server.must("ann", "record", `"name":"D"`)
+  for op in ["commit", "close"] { server.must("ann", op) }
+  expect ["A", "B", "C", "D"].map(it => server.cup_color(it)) == ["red", "blue", "white", "missing"]
+
+  server.must("bo", "close")
+  server.must("bo", "open", `"take":"A"`)
+  server.color_cup("bo", "black")
+  server.must("bo", "record", `"name":"E"`)
+  server.must("bo", "close")
+  expect ["E", "A"].map(it => server.cup_color(it)) == ["black", "red"]
+}
+
 test "a take of the stage has nobody's overrides, and takes are listed by name" {
   var server = after_take()
   expect server.send("bo", `{"op":"record","name":"0"}`) == `{"ok":true,"revision":1}`

@@ -71,3 +71,11 @@ class Client:
 
     def digest(self, **source):
         return hashlib.sha256(json.dumps(list(self.items("list", **source))).encode()).hexdigest()
+
+
+def memory_of(server):
+    return int(subprocess.check_output(["ps", "-o", "rss=", "-p", str(server.pid)])) * 1024
+
+
+def folder_size():
+    return sum(entry.stat().st_size for entry in os.scandir("data"))
