@@ -1,7 +1,11 @@
 // These tests run the real main on a simulated network, disk and clock.
 import json
+import random
 import tasks
-import server/scenarios { checkpoint, power_loss, send_sigterm, set_disk_fault, start, write_bytes }
+import server/scenarios {
+  checkpoint, power_loss, send_sigterm, set_disk_fault, start, stored_rows, write_bytes,
+}
+import ./steps { Step }
 
 with scenarios
 
@@ -214,5 +218,95 @@ test "an edit that's refused partway is rolled back" {
     before = items("ann", list_session)
     expect outcome("ann", `{"op":"move","session":"s","name":"x","parent":"x"}`) == "cycle"
     expect items("ann", list_session) == before
+  })
+}
+
+// ## What takes cost
+
+fn stored_bytes() -> Int { stored_rows().sum(row => row.key.size + row.value.size) }
+
+// Returns each override as JSON, by its name.
+fn layer_of(connection: Str) -> Map<Text, Text> {
+  reply = json.parse(send(connection, `{"op":"layer","session":"s","limit":1000}`))
+  Map.of_pairs(reply.at("items").items().map(item => (item.at("name").text(), item.json())))
+}
+
+fn add_many(names: [Text], note: Str) -> Text {
+  objects = names.map(name => `{"name":"` + name + `","properties":{"note":"` + note + `"}}`)
+  `{"op":"add","session":"s","objects":[` + objects.join(",") + "]}"
+}
+
+// A little more than the JSON of whatever differs.
+fn allowance(was: Map<Text, Text>, now: Map<Text, Text>) -> Int {
+  changed = Set.of(was.keys() + now.keys()).keys().filter(name => was.get(name) != now.get(name))
+  400 + changed.sum(name => 200 + (now.get(name)?.size else 0))
+}
+
+// Most of each layer's bytes are in objects that seldom change, while many small ones come and go.
+test "whatever two artists do, a take costs about what has changed since their last" {
+  set_time_limit(120s)
+  seed: u64 = each(1, 2, 3)
+  with_two_artists(() => {
+    var rng = random.new(seed), recorded = Map<Text, Map<Text, Text>>(), spare = 0
+    for artist in ["ann", "bo"] {
+      must(artist, [add_many(List.filled_by(20, i => "{artist}{i}"), "n".repeat(3_000))])
+    }
+
+    for i in 0..60 {
+      if i % 20 == 0 {
+        power_loss()
+        start([])
+        for artist in ["ann", "bo"] { sign_in("{artist} {i / 20}", artist) }
+      }
+
+      artist = if rng.below(2) == 0 { "ann" } else { "bo" }
+      client = "{artist} {i / 20}"
+      small = layer_of(client).keys().filter(name => name.starts_with("small"))
+      step = steps.any_step(edit rng)
+      match rng.below(6) {
+        0 => must(client, [add_many(List.filled_by(rng.below(40), k => "small{i}.{k}"), "")])
+        1 => must(client, [`{"op":"revert","session":"s","names":` + json.encode(small) + "}"])
+        2 => _ = outcome(client, Step { ..step, op: :set, name: "{artist}{rng.below(20)}" }.line())
+        3 => must(client, [
+          `{"op":"open","session":"t"}`,
+          `{"op":"set","session":"t","name":"x","properties":{"k":` + "{i}}}",
+          `{"op":"commit","session":"t"}`,
+          `{"op":"close","session":"t"}`,
+          `{"op":"sync","session":"s"}`,
+        ])
+        else => if step.op is not :close | :commit | :record { _ = outcome(client, step.line()) }
+      }
+
+      (layer, before) = (layer_of(client), stored_bytes())
+      must(client, [
+        `{"op":"record","session":"s","name":"` + "k{i}\"}",
+        `{"op":"record","take":"` + "k{rng.below(i + 1)}\",\"name\":\"copy{i}\"}",
+      ])
+      if recorded.get(artist) is some(was) {
+        spare += allowance(was, layer) - (stored_bytes() - before)
+        expect spare >= 0
+      }
+
+      recorded[artist] = layer
+    }
+  })
+}
+
+test "an edit that no take recorded isn't kept once it's replaced, or its session is closed" {
+  with_two_artists(() => {
+    for note in ["replaced", "recorded", "abandoned"] {
+      must("ann", [`{"op":"set","session":"s","name":"x","properties":{"k":"` + note + `"}}`])
+      must("ann", [add_many([note], "")])
+      if note == "replaced" {
+        must("ann", [`{"op":"remove","session":"s","name":"replaced"}`])
+      }
+
+      if note == "recorded" { must("ann", [record]) }
+    }
+
+    must("ann", [`{"op":"close","session":"s"}`])
+    stored = stored_rows().map(row => row.key + row.value).join(" ")
+    expect stored.contains("recorded\"")
+    expect not stored.contains("replaced") and not stored.contains("abandoned")
   })
 }
