@@ -12,8 +12,7 @@ SPEC.md is a short brief. Each of these has been decided for now, as it says her
   need a shear to keep an object in place.
 - **Can a prop have nested objects of its own?** No, a prop is one set of properties.
 - **What is the tolerance of a move?** A micrometer, and a billionth of a radian.
-- **Can a take be removed, or share its layer with another?** No. Each keeps its own copy in memory,
-  so many takes of a large uncommitted layer can fill the server for good.
+- **Can a take be removed?** No.
 - **Is a box in view if it exactly touches the view's edge?** Rounding decides. A margin would
   change the views of takes that are already recorded.
 
@@ -24,16 +23,24 @@ REVIEWS.md has an example of those last two, and some smaller questions.
 2. No object is ever its own ancestor, or has a parent or a prop that's missing, in any session,
    revision or take.
 3. Every property comes from the strongest layer that sets it.
-4. A recorded take always returns exactly the same objects and values.
+4. A take returns exactly the same objects and values forever, whatever then happens to its session,
+   and even if an earlier build recorded it. It shows nothing of a layer but what that held at the
+   moment, even in a cursor.
 5. Nobody else sees or changes my layer, until I commit it or record a take of it. No reply to them
    depends on my sessions, apart from the memory and disk that we share.
 6. A commit publishes exactly what its session sees once it's synced. It's saved whole or not at
    all, is kept once it's confirmed, and never overwrites someone else's work unless I force it.
 7. The pages of a camera's view have every object that's in view, once, and no others.
+8. After a session's first take, each costs about what has changed in its layer since the one before.
+   Reads don't slow down as takes pile up, and an edit that no take recorded isn't kept once it's
+   replaced or its session is closed.
 
 ## Other rules
 - Everyone who has a token may commit, record takes and read any revision or take.
 - A take or a revision can't be renamed or deleted. A take's name can be used only once.
+- A take pays for the whole override of each object or prop that changed. Once about half of a
+  layer's names have come or gone, one take also lists all of its names again, without their values.
+- A session that's opened from a take is a new one, so its first take costs its whole layer.
 - An object's parent, position and rotation are one value to a layer, and conflict as one.
 - Two layers that make the same change don't conflict. Adding or removing a node conflicts with any
   other change to it. But if one commit removes a node and adds one of the same name, kind and prop,

@@ -91,8 +91,9 @@ part, or pass `"force":true` to have your layer win. Nothing can force a cycle o
 objects and props, each with 64 properties in 4,096 bytes of JSON. The numbers in a position, a
 rotation, `bounds`, `scale` or `lens` are within 1,000,000 of zero. The rest is limited by memory,
 where all history is kept. A set of 100,000 objects takes about 60 MB, and paging out a camera's
-view of it takes about half a second. Each take keeps its own copy of its session's layer, so commit
-a large layer before you record many takes of it.
+view of it takes about half a second. A session's first take costs about as much as its layer, in
+memory and on disk. Each later one costs about what has changed since the one before, and a take of
+a take costs next to nothing.
 
 ## How sure each rule is
 **Proved,** for every request, given that the store's tables work as they say:

@@ -65,15 +65,6 @@ pub fn Layers.names(self, layer: LayerId) -> List<Name> {
   @overrides.all().under(layer).keys().map(((_, name)) => name)
 }
 
-pub fn Layers.overrides_of(self, layer: LayerId) -> List<(Name, Override)> {
-  claim every item in result { identical(@row(layer, item.0), some(item.1)) }
-  claim every name: Name {
-    @row(layer, name) is none or any item in result { item.0 == name }
-  }
-
-  @overrides.all().under(layer).to_list().map(((key, override)) => (key.1, override))
-}
-
 // Steps through a layer's names. With none, it returns the first.
 pub fn Layers.name_after(self, layer: LayerId, last: Name?) -> Name? {
   var later = @overrides.all().under(layer)

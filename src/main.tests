@@ -199,6 +199,51 @@ test "whatever fails, a take or a commit is whole or absent, and its reply is tr
   })
 }
 
+test "whatever fails, a take that shares with the one before is whole or absent" {
+  with_server(() => {
+    sign_in("writer", "ann")
+    must("writer", [open, add_two, record])
+    first = items("writer", list_take)
+    must("writer", [`{"op":"set","session":"s","name":"x","properties":{"k":2}}`])
+    second = items("writer", list_session)
+    recorded = simulate(() => outcome("writer", `{"op":"record","session":"s","name":"1B"}`))
+
+    sign_in("reader", "ann")
+    has_take = outcome("reader", `{"op":"list","take":"1B"}`) != "missing"
+    if recorded != "" { expect has_take == (recorded == "ok") }
+    must("reader", [`{"op":"record","session":"s","name":"1C"}`])
+    if has_take {
+      expect items("reader", `{"op":"list","take":"1B"}`) == second
+    }
+
+    expect items("reader", `{"op":"list","take":"1C"}`) == second
+    expect items("reader", list_take) == first
+  })
+}
+
+test "when two artists edit and record at once, each take has its own session's work" {
+  with_two_artists(() => {
+    artists = ["ann", "bo"]
+    seen = simulate(only: [], () => tasks.map(artists, artist => List.filled_by(2, i => {
+      must(artist, [
+        `{"op":"set","session":"s","name":"`
+          + ["x", "y"][i]
+          + `","properties":{"k":"`
+          + artist
+          + `"}}`,
+        `{"op":"record","session":"s","name":"` + "{artist}{i}" + `"}`,
+      ])
+      items(artist, list_session)
+    })))
+
+    for at, artist in artists {
+      for i, scene in seen[at] {
+        expect items("ann", `{"op":"list","take":"` + "{artist}{i}" + `"}`) == scene
+      }
+    }
+  })
+}
+
 test "a full disk refuses a commit, and leaves the layer to be committed later" {
   with_server(() => {
     sign_in("a", "ann")

@@ -44,6 +44,22 @@ pub fn are_identical(a: Node?, b: Node?) -> Bool {
     and properties.are_identical(first.properties, second.properties)
 }
 
+// Returns whether even `layer`, which lists properties in the order they were set, would show them
+// alike.
+pub fn is_same_override(a: Override, b: Override) -> Bool {
+  claim if result { identical(a, b) }
+
+  match (a, b) {
+    (:added(first), :added(second)) => first.prop == second.prop
+      and is_same_placement(first.placement, second.placement)
+      and properties.are_same_in_order(first.properties, second.properties)
+    (:changed(first), :changed(second)) => is_same_placement(first.placement, second.placement)
+      and properties.are_same_changes(first.properties, second.properties)
+    (:removed, :removed) => true
+    else => false
+  }
+}
+
 fn is_same_placement(a: Placement?, b: Placement?) -> Bool {
   claim if result { identical(a, b) }
 

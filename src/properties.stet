@@ -58,6 +58,24 @@ pub fn are_identical(a: Properties, b: Properties) -> Bool {
     and every key, value in a { b.get(key) is some(other) and is_same_value(value, other) }
 }
 
+pub fn are_same_in_order(a: Properties, b: Properties) -> Bool {
+  claim if result { identical(a, b) }
+
+  a.keys() == b.keys() and are_identical(a, b)
+}
+
+pub fn are_same_changes(a: Changes, b: Changes) -> Bool {
+  claim if result { identical(a, b) }
+
+  a.keys() == b.keys() and every key, change in a {
+    if change is some(value) {
+      b[key] is some(other) and is_same_value(value, other)
+    } else {
+      b[key] is none
+    }
+  }
+}
+
 fn is_same_value(a: Value, b: Value) -> Bool {
   claim if result { identical(a, b) }
 

@@ -2,6 +2,7 @@
 part locations
 
 import json { Json }
+import ./catalogs { CatalogId, Catalogs }
 import ./layers { LayerId, Layers }
 import ./names { Name }
 import ./nodes { Node, Override, Placement }
@@ -10,12 +11,37 @@ import ./properties { Properties, Value }
 import ./refusal { Refusal }
 import ./stage { Revision, Stage }
 
-pub data Scene { stage: read Stage, revision: Revision, layers: read Layers, layer: LayerId? }
+pub data Scene {
+  stage: read Stage,
+  revision: Revision,
+  layers: read Layers,
+  layer: LayerId?,
+  catalog: Catalog? = none,  // Without one, `layer` holds all of its own overrides.
+}
 
-pub fn Scene.override(self, name: Name) -> Override? { @layers.get(try @layer, name) }
+pub data Catalog { catalogs: read Catalogs, id: CatalogId }
+
+pub fn Scene.override(self, name: Name) -> Override? {
+  var holder = try @layer
+  if @catalog is some(it) { holder = try it.catalogs.holder(it.id, name, holder) }
+  @layers.get(holder, name)
+}
+
+// Returns the names that the layer overrides. With a catalog, it may have others too.
+fn Scene.possible_overrides(self) -> List<Name> {
+  claim every name: Name { @override_of(name) is none or result.has(name) }
+
+  if @catalog is some(it) { return it.catalogs.names(it.id) }
+  @layers.names(@layer else return [])
+}
 
 pub fn Scene.overrides(self) -> List<(Name, Override)> {
-  @layers.overrides_of(@layer else return [])
+  claim every item in result { identical(@override_of(item.0), some(item.1)) }
+  claim every name: Name {
+    @override_of(name) is none or any item in result { item.0 == name }
+  }
+
+  @possible_overrides().filter_map(name => (name, try @override(name)))
 }
 
 // Returns the node as it is on the stage, without the layer.
@@ -35,7 +61,7 @@ pub fn Scene.differences(self) -> List<(Name, Node?)> {
   }
 
   var different = List<(Name, Node?)>()
-  names = @layers.names(@layer else return [])
+  names = @possible_overrides()
   for at, name in names {
     invariant every done in names[..at] {
       @shows(done, @stage.as_of(done, @revision)) or any item in different { item.0 == done }
@@ -52,14 +78,19 @@ pub fn Scene.find(self, name: Name) -> Node {
   @node(name) else fail Refusal(:missing, "there's no object or prop {name}")
 }
 
-pub fn Scene.overridden_after(self, last: Name?) -> Name? { @layers.name_after(try @layer, last) }
+// Steps through the names that the layer overrides, or only those before `limit`. It never gives
+// one of another take's, since a cursor would show it.
+pub fn Scene.overridden_after(self, last: Name?, limit: Name? = none) -> Name? {
+  layer = try @layer
+  if @catalog is some(it) { return it.catalogs.held_after(it.id, layer, last, limit) }
+  name = try @layers.name_after(layer, last)
+  if limit is some(end) and name >= end { none } else { name }
+}
 
 // Steps through the scene's names in order, along with some that it doesn't have.
 pub fn Scene.name_after(self, last: Name?) -> Name? {
-  match (@stage.name_after(last), @overridden_after(last)) {
-    (some(on_stage), some(in_layer)) => if on_stage < in_layer { on_stage } else { in_layer }
-    (on_stage, in_layer) => on_stage else in_layer
-  }
+  on_stage = @stage.name_after(last)
+  @overridden_after(last, limit: on_stage) else on_stage
 }
 
 pub fn Scene.parent(self, name: Name) -> Name? {
@@ -73,6 +104,7 @@ pub fn Scene.children(self, parent: Name) -> List<Name> {
 
   var possible = Set.of(@stage.possible_children(parent))
   if @layer is some(layer) { possible.extend(@layers.children(layer, parent)) }
+  if @catalog is not none { possible.extend(@possible_overrides()) }
   possible.keys().filter(name => @parent(name) == parent)
 }
 
@@ -81,6 +113,7 @@ pub fn Scene.instances(self, prop: Name) -> List<Name> {
 
   var possible = Set.of(@stage.possible_instances(prop))
   if @layer is some(layer) { possible.extend(@layers.instances(layer, prop)) }
+  if @catalog is not none { possible.extend(@possible_overrides()) }
   possible.keys().filter(name => @node(name)?.prop == prop)
 }
 
@@ -183,7 +216,10 @@ pub fn Worlds.resolve(edit self, name: Name, node: Node) -> Resolved {
 // ## Terms for claims
 
 pub spec fn Scene.override_of(self, name: Name) -> Override? {
-  if @layer is some(layer) { @layers.row(layer, name) } else { none }
+  layer = @layer else return none
+  catalog = @catalog else return @layers.row(layer, name)
+  holder = catalog.catalogs.as_of(catalog.id, name, Int(layer)) else return none
+  @layers.row(holder, name)
 }
 
 // The node that the layer's patch, if it has one, applies to.

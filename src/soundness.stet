@@ -16,7 +16,7 @@ pub spec fn State.scene_of(self, id: SceneId) -> Scene? {
       none
     }
     :recorded(name) => if @takes.row(name) is some(found) {
-      Scene { stage: @stage, revision: found.revision, layers: @takes.layers, layer: found.layer }
+      @takes.scene_for(found, @stage)
     } else {
       none
     }

@@ -3,6 +3,7 @@ part soundness
 
 import server/saved_state
 import server/store
+import ./catalogs { Series }
 import ./conflicts
 import ./edits { Edit }
 import ./layers { LayerId, Layers }
@@ -26,6 +27,7 @@ pub data Session {
   layer: LayerId,   // This counts everyone's sessions, so it has to stay out of replies.
   number: Int = 0,  // How many sessions its artist had opened, with this one.
   writes: Int = 0,
+  series: Series? = none,  // The takes that its next one can share with.
 }
 
 pub type State {
@@ -91,9 +93,17 @@ fn State.session_scene(self, session: Session) -> Scene {
 pub fn State.record(edit self, name: Name, source: SceneId, artist: Str, now: Moment) {
   claim if succeeds { @has_copied(old self, source, :recorded(name)) }
 
-  scene = @scene(source)
-  (revision, overrides) = (scene.revision, scene.overrides())
-  @takes.record(name, revision, overrides, artist, now)
+  match source {
+    :revision(_) => @takes.record_revision(name, @scene(source).revision, artist, now)
+    :recorded(original) => @takes.record_take(name, original, artist, now)
+    :session(key) => {
+      session = @session(key)
+      overrides = @session_scene(session).overrides()
+      series = @takes.record_layer(name, session.revision, overrides, session.series, artist, now)
+      @sessions.put(key, Session { ..session, series })
+    }
+  }
+
   proof copied_scene_is_sound(old self, self, source, :recorded(name))
 }
 

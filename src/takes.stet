@@ -1,36 +1,84 @@
-// The recorded takes. A take is a revision, which never changes, and its own copy of a layer.
+// The recorded takes. A take is a revision, which never changes, and a layer as it once was.
 import server/store
+import ./catalogs { CatalogId, Catalogs, Series }
 import ./layers { LayerId, Layers }
 import ./names { Name }
 import ./nodes { Override }
 import ./refusal { Refusal }
-import ./scene { Scene }
+import ./scene { Catalog, Scene }
 import ./stage { Revision, Stage }
 
-pub data Take { revision: Revision, layer: LayerId, artist: Text, recorded_at: Moment }
+pub data Take {
+  revision: Revision,
+  layer: LayerId,
+  artist: Text,
+  recorded_at: Moment,
+  catalog: CatalogId? = none,  // Without one, `layer` holds all of the take's overrides.
+}
 
-// A take's layer is numbered by how many takes came before it.
+// A take's layer is numbered by how many takes came before it. A take of a take has none of its
+// own.
 pub type Takes {
   by_name: store.Table<Name, Take> = store.Table(),
-  pub readonly layers: Layers = Layers(),
+  layers: Layers = Layers(),
+  catalogs: Catalogs = Catalogs(),
 }
 
 pub Takes is store.Tables
 
 pub fn Takes.new() -> Takes { Takes {} }
 
-pub fn Takes.record(
+// Records a revision with no overrides.
+pub fn Takes.record_revision(edit self, name: Name, revision: Revision, artist: Str, now: Moment) {
+  @add(name, Take { revision, layer: @next_layer(), artist, recorded_at: now })
+}
+
+// Records another take's scene, and shares all of it.
+pub fn Takes.record_take(edit self, name: Name, source: Name, artist: Str, now: Moment) {
+  @add(name, Take { ..@find(source), artist, recorded_at: now })
+}
+
+// Records a session's layer, and shares the overrides that the last of its `earlier` takes has too.
+pub fn Takes.record_layer(
   edit self,
   name: Name,
   revision: Revision,
   overrides: [(Name, Override)],
+  earlier: Series?,
   artist: Str,
   now: Moment,
-) {
+) -> Series {
+  layer = @next_layer()
+  holders = @keep(overrides, earlier)
+  series = @catalogs.add_take(earlier, layer, holders)
+  @add(name, Take { revision, layer, artist, recorded_at: now, catalog: series.catalog })
+  series
+}
+
+// Puts the overrides that have changed in the next take's layer. Returns where they all are.
+fn Takes.keep(edit self, overrides: [(Name, Override)], earlier: Series?) -> Map<Name, LayerId> {
+  layer = @next_layer()
+  var holders = Map<Name, LayerId>()
+  for (name, override) in overrides {
+    if earlier is some(series)
+        and @catalogs.holder(series.catalog, name, layer) is some(holder)
+        and @layers.get(holder, name) is some(held)
+        and nodes.is_same_override(held, override) {
+      holders[name] = holder
+    } else {
+      @layers.put(layer, name, override)
+      holders[name] = layer
+    }
+  }
+
+  holders
+}
+
+fn Takes.next_layer(self) -> LayerId { LayerId(@by_name.size()) }
+
+fn Takes.add(edit self, name: Name, take recorded: Take) {
   if @by_name.has(name) { fail Refusal(:exists, "there's already a take {name}") }
-  layer = LayerId(@by_name.size())
-  @layers.put_all(layer, overrides)
-  @by_name.insert(name, Take { revision, layer, artist, recorded_at: now })
+  @by_name.insert(name, recorded)
 }
 
 pub fn Takes.find(self, name: Name) -> Take {
@@ -40,8 +88,19 @@ pub fn Takes.find(self, name: Name) -> Take {
 pub fn Takes.scene(self, name: Name, stage: Stage) -> Scene {
   from self, stage
 
-  recorded = @find(name)
-  Scene { stage, revision: recorded.revision, layers: @layers, layer: recorded.layer }
+  @scene_for(@find(name), stage)
+}
+
+pub fn Takes.scene_for(self, recorded: Take, stage: Stage) -> Scene {
+  from self, stage
+
+  catalog: Catalog? = if recorded.catalog is some(id) {
+    Catalog { catalogs: @catalogs, id }
+  } else {
+    none
+  }
+
+  Scene { stage, revision: recorded.revision, layers: @layers, layer: recorded.layer, catalog }
 }
 
 // Steps through the takes' names. With none, it returns the first.
@@ -54,7 +113,8 @@ pub fn Takes.name_after(self, last: Name?) -> Name? {
 // Returns whether every take that `before` had is as it was.
 pub fn Takes.keeps_all_of(self, before: Takes) -> Bool {
   @by_name.all_old_rows(before.by_name, _ => false)
-    and @layers.differs_only_from(before.layers, LayerId(before.by_name.size()))
+    and @layers.differs_only_from(before.layers, before.next_layer())
+    and @catalogs.differs_only_from(before.catalogs, before.next_layer())
 }
 
 // ## Terms for claims

@@ -1,7 +1,9 @@
 import codec
 import json
+import random
 import sha256
 import ./helpers { Server }
+import ./steps { Step }
 
 const list_take = `{"op":"list","take":"1A"}`
 
@@ -80,6 +82,74 @@ test "each of a session's takes has what its layer held at that moment" {
   server.must("bo", "record", `"name":"E"`)
   server.must("bo", "close")
   expect ["E", "A"].map(it => server.cup_color(it)) == ["black", "red"]
+}
+
+// Returns each page's items, one at a time, and the name in its cursor.
+fn Server.pages(edit self, artist: Str, request: Str) -> List<Text> {
+  var pages = List<Text>(), cursor: Text? = none
+  loop {
+    reply = json.parse(@send(artist, "\{{request},\"limit\":1,\"cursor\":{json.encode(cursor)}}"))
+    cursor = reply.at("next").as_text()
+    pages.push("{reply.at("items").json()} {cursor.map(it => it.cut('/').1 else "") else ""}")
+    if cursor is none { return pages }
+  }
+}
+
+const own_layer = `"op":"layer","session":"s"`
+
+test "however much a take shares, it has just its own layer, and even its cursors show no more" {
+  set_time_limit(120s)
+  var shared = 0
+  for seed in 0..30 {
+    var rng = random.new(u64(seed)), server = Server(), layers = List<List<Text>>()
+    for i in 0..100 {
+      artist = if rng.below(3) == 0 { "bo" } else { "ann" }
+      step = Step { ..steps.any_step(edit rng), name: "n{rng.below(12)}" }
+      if step.op is not :close and (step.op is not :commit or rng.below(4) == 0) {
+        _ = server.send(artist, step.line())
+      }
+
+      server.must(artist, "record", "\"name\":\"k{i}\"")
+      layers.push(server.pages(artist, own_layer))
+    }
+
+    for i, layer in layers {
+      server.must("cy", "open", "\"take\":\"k{i}\"")
+      expect server.pages("cy", own_layer) == layer
+      expect server.pages("cy", "\"op\":\"list\",\"take\":\"k{i}\"")
+        == server.pages("cy", `"op":"list","session":"s"`)
+      server.must("cy", "close")
+
+      recorded = server.state.takes.find("k{i}")
+      if server.state.takes.layers.size(recorded.layer) < layer.size - 1 { shared += 1 }
+    }
+  }
+
+  expect shared > 1_000
+}
+
+test "a take doesn't share an override that differs only in a zero's sign, digits or order" {
+  (first, second) = each(
+    (`{"a":[0]}`, `{"a":[-0.0]}`),
+    (`{"a":1}`, `{"a":1.0}`),
+    (`{"a":1,"b":2}`, `{"b":2,"a":1}`),
+  )
+  is_added = each(true, false)
+  var server = Server.furnished(), layers = List<List<Text>>()
+  for i, values in [first, second] {
+    server.must("ann", "revert", `"names":["cup","lamp"]`)
+    if is_added {
+      server.must("ann", "add", `"objects":[{"name":"lamp","properties":` + values + "}]")
+    } else {
+      server.must("ann", "set", `"name":"cup","properties":` + values)
+    }
+
+    server.must("ann", "record", "\"name\":\"k{i}\"")
+    layers.push(server.pages("ann", own_layer))
+  }
+
+  server.must("cy", "open", `"take":"k1"`)
+  expect server.pages("cy", own_layer) == layers[1] and layers[0] != layers[1]
 }
 
 test "a take of the stage has nobody's overrides, and takes are listed by name" {
@@ -162,17 +232,22 @@ test "an object has the same digits whether it's read alone or on a page" {
 
 test "the store's rule lets a take be added, but not edited" {
   before = after_take().state.takes
+  Take { layer, catalog, .. } = before.find("1A")
+  series = Series { catalog: catalog else panic("it's of a session"), fewest: 3 }
   var after = copy before
-  match each("add", "replace", "remove", "add override", "remove override") {
+  match each("add", "replace", "remove", "add override", "remove override", "remove entry") {
     "add" => {
-      after.record("1B", 1, [("cup", :removed)], "bo", Moment.epoch())
+      overrides: List<(Name, Override)> = [("cup", :removed), ("shelf", :removed)]
+      _ = after.record_layer("1B", 1, overrides, series, "bo", Moment.epoch())
       expect after.keeps_all_of(before)
       return
     }
     "replace" => after.by_name.put("1A", Take { ..before.find("1A"), revision: 0 })
     "remove" => after.by_name.remove("1A")
-    "add override" => after.layers.put(before.find("1A").layer, "cup", :removed)
-    else => after.layers.put(before.find("1A").layer, "shelf", none)
+    "add override" => after.layers.put(layer, "cup", :removed)
+    "remove override" => after.layers.put(layer, "shelf", none)
+    else =>
+      _ = after.catalogs.add_take(series, layer, Map.of_pairs([("mug", layer), ("table", layer)]))
   }
 
   expect not after.keeps_all_of(before)
