@@ -1,0 +1,63 @@
+#!/usr/bin/env python3
+"""Removes a forest of 100,000 trees in one request, and commits that in one revision."""
+import time
+
+from harness import ARTISTS, Client, running_server
+
+TREES = [f"tree{i}" for i in range(100_000)]
+FOREST = sorted(["forest"] + TREES)
+
+
+class HurriedClient(Client):
+    def send(self, op, **fields):
+        began = time.monotonic()
+        reply = super().send(op, **fields)
+        assert time.monotonic() - began < 10, op
+        return reply
+
+    def names(self, **source):
+        return [item["name"] for item in self.items("list", **source)]
+
+
+def plant(ann):
+    objects = [{"name": "forest"}] + [{"name": name, "parent": "forest"} for name in TREES]
+    for at in range(0, len(objects), 10_000):
+        ann.add_all(objects[at : at + 10_000])
+        ann.must("commit", session="s")
+
+
+def lose_to_a_colored_tree(ann, bo):
+    ann.must("remove", session="s", name="forest")
+    ann.add_all([{"name": f"new{i}"} for i in range(10_000)])
+    assert ann.ask("add", session="s", objects=[{"name": "one-more"}])["error"] == "full"
+    bo.must("open", session="s")
+    bo.must("set", session="s", name="tree77777", properties={"color": "gold"})
+    bo.must("commit", session="s")
+    assert ann.ask("commit", session="s")["error"] == "conflict"
+    assert ann.names() == FOREST
+    ann.must("close", session="s")
+
+
+def clear_the_forest(ann):
+    """Returns the last revision that has it."""
+    revision = ann.must("open", session="s")["revision"]
+    ann.must("remove", session="s", name="forest")
+    assert list(ann.items("layer", session="s")) == [{"name": name, "override": "removed"} for name in FOREST]
+    ann.must("record", session="s", name="F")
+    assert ann.must("commit", session="s")["revision"] == revision + 1
+    return revision
+
+
+with running_server():
+    ann = HurriedClient(ARTISTS[0])
+    ann.must("open", session="s")
+    plant(ann)
+    lose_to_a_colored_tree(ann, HurriedClient(ARTISTS[1]))
+    revision = clear_the_forest(ann)
+
+with running_server():
+    bo = HurriedClient(ARTISTS[1])
+    assert bo.names(revision=revision) == FOREST
+    assert bo.names(revision=revision + 1) == [] and bo.names(take="F") == []
+    bo.must("open", session="again", take="F")
+    assert sum(1 for _ in bo.items("layer", session="again")) == len(FOREST)
