@@ -1,5 +1,7 @@
 import json
+import random
 import ./helpers { Server }
+import ./steps
 
 // Ann has a mug on a table, in her own layer.
 fn furnished() -> Server {
@@ -143,5 +145,56 @@ test "the properties that a layer clears count toward a quota too" {
   for i in 0..=64 {
     outcome = server.outcome("ann", "set", "\"name\":\"cup\",\"properties\":\{\"p{i}\":null}")
     expect outcome == if i < 64 { "ok" } else { "full" }
+  }
+}
+
+// ## A layer's limit
+
+fn Server.add_many(edit self, prefix: Str, count: Int, parent: Str) {
+  objects = List.filled_by(count, i => "\{\"name\":\"{prefix}{i}\",\"parent\":{parent}}")
+  @must("ann", "add", "\"objects\":[{objects.join(",")}]")
+}
+
+fn Server.overrides_that_count(edit self) -> Int {
+  @ask("ann", "layer")
+    .at("items")
+    .items()
+    .list()
+    .count(it => it.at("override").json() != `"removed"`)
+}
+
+// Two servers get the same random requests. On one, Ann's layer also has thousands of removals, and
+// room for just a few more overrides. The other shows what her layer would become.
+test "an edit is refused as full just when its layer would have over 10,000 that aren't removals" {
+  set_time_limit(120s)
+  room = 2
+  var start = Server()
+  start.add_many("n", 6, "null")
+  start.must("ann", "add", `"objects":[{"name":"crowd"}]`)
+  start.add_many("extra", 2_000, `"crowd"`)
+  start.must("ann", "commit")
+
+  var filled = copy start, outcomes = Set<Text>()
+  filled.add_many("filler", 10_000 - room, "null")
+  filled.must("ann", "remove", `"name":"crowd"`)
+  for seed in 0..40 {
+    var rng = random.new(u64(seed)), roomy = copy start, tight = copy filled
+    for _ in 0..40 {
+      step = steps.any_step(edit rng)
+      if step.op is :open | :close | :sync | :commit | :record { continue }
+      var after = copy roomy
+      would_be = json.parse(after.send("ann", step.line())).at("error").as_text()
+      if would_be is not none { continue }
+
+      outcome = json.parse(tight.send("ann", step.line())).at("error").as_text() else "ok"
+      expect outcome == if after.overrides_that_count() > room { "full" } else { "ok" }
+      outcomes.add("{step.op.name} {outcome}")
+      if outcome == "ok" { roomy = after }
+    }
+  }
+
+  // The stage has every name that's drawn, so each `add` is of one that the layer had removed.
+  for outcome in ["add full", "add ok", "set full", "move full", "remove ok"] {
+    expect outcomes.has(outcome)
   }
 }
