@@ -29,7 +29,8 @@ REVIEWS.md has an example of those last two, and some smaller questions.
 5. Nobody else sees or changes my layer, until I commit it or record a take of it. No reply to them
    depends on my sessions, apart from the memory and disk that we share.
 6. A commit publishes exactly what its session sees once it's synced. It's saved whole or not at
-   all, is kept once it's confirmed, and never overwrites someone else's work unless I force it.
+   all, even if it removes a group of any size. It's kept once it's confirmed, and never overwrites
+   someone else's work unless I force it.
 7. The pages of a camera's view have every object that's in view, once, and no others.
 8. After a session's first take, each costs about what has changed in its layer since the one before.
    Reads don't slow down as takes pile up, and an edit that no take recorded isn't kept once it's

@@ -88,12 +88,15 @@ been saved. It's safe to repeat a `commit` or a `record`.
 part, or pass `"force":true` to have your layer win. Nothing can force a cycle or a missing parent.
 
 **Limits.** A request can be 1 MiB. An artist can have 32 sessions, and a layer can override 10,000
-objects and props, each with 64 properties in 4,096 bytes of JSON. The numbers in a position, a
-rotation, `bounds`, `scale` or `lens` are within 1,000,000 of zero. The rest is limited by memory,
-where all history is kept. A set of 100,000 objects takes about 60 MB, and paging out a camera's
-view of it takes about half a second. A session's first take costs about as much as its layer, in
-memory and on disk. Each later one costs about what has changed since the one before, and a take of
-a take costs next to nothing.
+objects and props, each with 64 properties in 4,096 bytes of JSON. Removals don't count toward the
+10,000, but a name that's removed and then added again does. The numbers in a position, a rotation,
+`bounds`, `scale` or `lens` are within 1,000,000 of zero.
+
+The rest is limited by memory, where all history is kept. A set of 100,000 objects takes about
+60 MB, and paging out a camera's view of it takes about half a second. Removing it all takes under
+two seconds, as does committing that, and other writers wait meanwhile. A session's first take costs
+about as much as its layer, in memory and on disk. Each later one costs about what has changed since
+the one before, and a take of a take costs next to nothing.
 
 ## How sure each rule is
 **Proved,** for every request, given that the store's tables work as they say:

@@ -6,12 +6,17 @@ import ./nodes { Override }
 // In one table, an id is never used for a second layer.
 pub type LayerId = distinct Int
 
-data Links { parent: store.Index<(LayerId, Name)>, prop: store.Index<(LayerId, Name)> }
+data Links {
+  parent: store.Index<(LayerId, Name)>,
+  prop: store.Index<(LayerId, Name)>,
+  removal: store.Index<LayerId>,
+}
 
 Links is store.Indexes<(LayerId, Name), Override> {
   fn add_keys(edit self, key: (LayerId, Name), override: Override) {
     if override.placement()?.parent is some(parent) { @parent.add((key.0, parent)) }
     if override is :added(node) and node.prop is some(prop) { @prop.add((key.0, prop)) }
+    if override is :removed { @removal.add(key.0) }
   }
 }
 
@@ -73,6 +78,10 @@ pub fn Layers.name_after(self, layer: LayerId, last: Name?) -> Name? {
 }
 
 pub fn Layers.size(self, layer: LayerId) -> Int { @overrides.count_under(layer) }
+
+pub fn Layers.removal_count(self, layer: LayerId) -> Int {
+  @overrides.count_by(it => it.removal, layer)
+}
 
 // Returns the names that this layer places under a parent.
 pub fn Layers.children(self, layer: LayerId, parent: Name) -> List<Name> {

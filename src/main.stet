@@ -16,8 +16,8 @@ data Options is cli.Cli {
   data: cli.File?,      // the folder that holds the set (data by default)
 }
 
-// A full layer of the largest objects takes about 170 MB to save.
-const store_options = saved_state.Options { max_change_bytes: 256 << 20 }
+// A commit is one change, and can remove any number of objects.
+const store_options = saved_state.Options { max_change_bytes: system.no_limit }
 
 fn serve(address: net.Address, crew: config.Tokens) {
   has_listened = listener.serve(

@@ -244,6 +244,21 @@ test "when two artists edit and record at once, each take has its own session's 
   })
 }
 
+test "whatever fails, a commit removes the whole of a group or none of it" {
+  with_two_artists(() => {
+    trees = List.filled_by(50, i => `{"parent":"x","name":"tree` + "{i}\"}").join(",")
+    must("ann", [`{"op":"add","session":"s","objects":[` + trees + "]}", commit])
+    must("ann", [`{"op":"remove","session":"s","name":"x"}`])
+    (before, after) = (items("ann", list_stage), items("ann", list_session))
+    committed = simulate(() => outcome("ann", commit))
+
+    sign_in("reader", "ann")
+    stage = items("reader", list_stage)
+    expect [before, after].has(stage) and items("reader", list_session) == after
+    if committed != "" { expect (stage == after) == (committed == "ok") }
+  })
+}
+
 test "a full disk refuses a commit, and leaves the layer to be committed later" {
   with_server(() => {
     sign_in("a", "ann")

@@ -15,7 +15,10 @@ import ./takes { Takes }
 import ./tree
 
 const max_sessions_per_artist = 32
-const max_overrides_per_layer = 10_000  // Other writers wait while a layer is committed.
+
+// Other writers wait while a layer is committed. Removals are small and don't count, so that a
+// group of any size can go at once.
+const max_overrides_per_layer = 10_000
 
 // An artist and the name of one of their sessions. The artist comes from the connection's token,
 // and never from a request, so nobody can even name another artist's session.
@@ -170,7 +173,8 @@ pub fn State.write(edit self, key: SessionKey, changes: [Edit]) {
     @session_layers.put(session.layer, change.name, change.override)
   }
 
-  if @session_layers.size(session.layer) > max_overrides_per_layer {
+  counted = @session_layers.size(session.layer) - @session_layers.removal_count(session.layer)
+  if counted > max_overrides_per_layer {
     fail Refusal(:full, "a layer has room for {max_overrides_per_layer} objects and props")
   }
 

@@ -1,5 +1,7 @@
 #!/usr/bin/env python3
 """Removes a forest of 100,000 trees in one request, and commits that in one revision."""
+import shutil
+import threading
 import time
 
 from harness import ARTISTS, Client, running_server
@@ -38,14 +40,30 @@ def lose_to_a_colored_tree(ann, bo):
     ann.must("close", session="s")
 
 
-def clear_the_forest(ann):
+def remove_the_forest(ann):
     """Returns the last revision that has it."""
     revision = ann.must("open", session="s")["revision"]
     ann.must("remove", session="s", name="forest")
     assert list(ann.items("layer", session="s")) == [{"name": name, "override": "removed"} for name in FOREST]
     ann.must("record", session="s", name="F")
-    assert ann.must("commit", session="s")["revision"] == revision + 1
     return revision
+
+
+def kill_during_the_commit(revision, delay):
+    with running_server() as server:
+        ann = Client(ARTISTS[0])
+        threading.Timer(delay, server.kill).start()
+        try:
+            was_confirmed = ann.send("commit", session="s") != b""
+        except ConnectionResetError:
+            was_confirmed = False
+        server.wait()
+
+    with running_server():
+        ann = HurriedClient(ARTISTS[0])
+        is_saved = ann.must("sessions")["revision"] == revision + 1
+        assert is_saved or not was_confirmed
+        assert ann.names() == ([] if is_saved else FOREST) and ann.names(session="s") == []
 
 
 with running_server():
@@ -53,7 +71,13 @@ with running_server():
     ann.must("open", session="s")
     plant(ann)
     lose_to_a_colored_tree(ann, HurriedClient(ARTISTS[1]))
-    revision = clear_the_forest(ann)
+    revision = remove_the_forest(ann)
+
+shutil.copytree("data", "uncommitted")
+with running_server():
+    began = time.monotonic()
+    assert HurriedClient(ARTISTS[0]).must("commit", session="s")["revision"] == revision + 1
+    commit_time = time.monotonic() - began
 
 with running_server():
     bo = HurriedClient(ARTISTS[1])
@@ -61,3 +85,8 @@ with running_server():
     assert bo.names(revision=revision + 1) == [] and bo.names(take="F") == []
     bo.must("open", session="again", take="F")
     assert sum(1 for _ in bo.items("layer", session="again")) == len(FOREST)
+
+for share in [0.5, 0.95, 1.1]:
+    shutil.rmtree("data")
+    shutil.copytree("uncommitted", "data")
+    kill_during_the_commit(revision, share * commit_time)
