@@ -1,4 +1,6 @@
+import math { pi }
 import random
+import extra/space
 import ./renderer
 
 const unit_cube: Bounds = [-0.5, -0.5, -0.5, 0.5, 0.5, 0.5]
@@ -51,3 +53,108 @@ test "a camera sees exactly the boxes that a renderer would draw part of" {
 
   expect 500 < seen < 4_500
 }
+
+// ## Near the edge
+
+fn any_size(edit rng: random.Rng, least: F64, most: F64) -> F64 {
+  least * (most / least).pow(rng.float())
+}
+
+fn unit(direction: Vector) -> Vector { direction / direction.length() }
+
+fn turn_by(axis: Vector, angle: F64) -> space.Quat<F64> {
+  space.Quat.from_axis_angle(axis, angle) else panic("an axis isn't zero")
+}
+
+// A point on the surface of a view, in the camera's space. The whole view is behind the plane
+// through it that faces `outward`, and `along` is an edge or a line of the view in that plane.
+data Touch { point: Vector, outward: Vector, along: Vector }
+
+fn any_touch(edit rng: random.Rng, lens: Lens) -> Touch {
+  [fov, aspect, near, far] = lens
+  h = (fov * pi / 360.0).tan()
+  (x, y) = ([-1.0, 1.0][rng.below(2)], [-1.0, 1.0][rng.below(2)])
+  corner = vec3(x * h * aspect, y * h, -1.0)
+  (side, top) = (unit(vec3(x, 0.0, h * aspect)), unit(vec3(0.0, y, h)))
+  (depth, share) = (any_size(edit rng, near, far), rng.float())
+  between = unit(side * share + top * (1.0 - share))
+  match rng.below(6) {
+    0 => Touch {
+      point: vec3(corner.x, corner.y * share, -1.0) * depth,
+      outward: side,
+      along: y_axis,
+    }
+    1 => Touch {
+      point: vec3(corner.x * share, corner.y, -1.0) * depth,
+      outward: top,
+      along: x_axis,
+    }
+    2 => Touch { point: corner * near, outward: unit(top * share + z_axis), along: x_axis }
+    3 => Touch { point: corner * far, outward: unit(side * share - z_axis), along: y_axis }
+    else => Touch { point: corner * depth, outward: between, along: unit(corner) }
+  }
+}
+
+// Rounding does most harm when an edge of the box is almost parallel to one of the view's.
+fn any_turn(edit rng: random.Rng, touch: Touch) -> space.Quat<F64> {
+  if rng.below(4) == 0 { return space.Quat { parts: any_pose(edit rng).rotation } }
+  aligned =
+    space.Quat.rotation_between(vec3(0.6, 0.8, 0.0), touch.along) else panic("it's a direction")
+  turn_by(touch.outward, any_size(edit rng, 1e-17, 0.1))
+    .times(turn_by(touch.along, rng.float() * 7.0))
+    .times(aligned)
+    .times(turn_by(z_axis, 0.8.atan2(0.6)))
+}
+
+// Whether a camera sees a box that's `gap` outside its view. If that's negative, the box holds
+// everything within that distance of a point of the view. `gap` is a share of the distance from
+// the camera to the furthest corner of either.
+fn sees_across_gap(seed: u64, gap: F64) -> Bool {
+  var rng = random.new(seed)
+  far = any_size(edit rng, 0.01, 1e5)
+  fov = if rng.below(4) == 0 {
+    180.0 - any_size(edit rng, 0.001, 90.0)
+  } else {
+    any_size(edit rng, 0.001, 170.0)
+  }
+
+  lens: Lens = [fov, any_size(edit rng, 0.001, 1e3), far * any_size(edit rng, 1e-6, 0.9), far]
+  touch = any_touch(edit rng, lens)
+  turn = any_turn(edit rng, touch)
+  h = (fov * pi / 360.0).tan()
+  extent = vec3(h * lens[1], h, 1.0).length() * far
+  sizes = List.filled_by(3, _ => min(extent, 1e5) * any_size(edit rng, 1e-4, 1.0))
+  distance =
+    gap * max(extent, touch.point.length() + poses.vector([sizes[0], sizes[1], sizes[2]]).length())
+
+  // The box's origin is its nearest point to the plane.
+  var bounds = [0.0; 6]
+  for i, axis in [x_axis, y_axis, z_axis] {
+    slope = turn.rotate(axis).dot(touch.outward)
+    behind = if slope.abs() < 1e-14 { rng.float() } else if slope < 0.0 { 1.0 } else { 0.0 }
+    bounds[i] = min(-behind * sizes[i], distance)
+    bounds[i + 3] = max((1.0 - behind) * sizes[i], -distance)
+  }
+
+  at = touch.point + touch.outward * max(distance, 0.0)
+  eye = any_pose(edit rng).rotation
+  camera = Pose { position: poses.origin, rotation: eye }
+  world = camera.carry(Pose { position: [at.x, at.y, at.z], rotation: turn.parts })
+  Camera(camera, lens).sees(world, Bounds(bounds), unscaled)
+}
+
+test "rounding decides only for a box within a billionth of the view's reach of its edge" {
+  for seed in 0..20_000 {
+    expect sees_across_gap(u64(seed), -1e-9) and not sees_across_gap(u64(seed), 1e-9)
+  }
+}
+
+fn sees_box_from(x: F64) -> Bool {
+  Camera(poses.identity, [90.0, 1.0, 1.0, 100.0])
+    .sees(poses.identity, [x, 0.0, -10.0, 11.0, 1.0, -9.0], unscaled)
+}
+
+expect sees_box_from(9.999999) and not sees_box_from(10.000001)
+
+// There's no margin. This box exactly touches the view, and recorded takes have left it out.
+expect not sees_box_from(10.0)
