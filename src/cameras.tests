@@ -23,6 +23,10 @@ expect sees_cube_at(0.0, -10.99, -10.0) and not sees_cube_at(0.0, -11.01, -10.0)
 expect wide_camera().sees(poses.identity, unit_cube, [1e6, 1e6, 1e6])
 expect wide_camera().sees(poses.identity, [-9.0, -1.0, -9.0, 9.0, -1.0, 9.0], unscaled)
 
+// This is over 10 m inside the view, and turned by the least amount that a number can hold.
+expect Camera(poses.identity, [20.0, 1.0, 1.0, 100.0])
+  .sees(Pose([5.0, 0.0, -90.0], [5e-324, 0.0, 0.0, 1.0]), unit_cube, unscaled)
+
 // ## Against a plain version
 
 fn around(edit rng: random.Rng, reach: F64) -> F64 { (rng.float() * 2.0 - 1.0) * reach }
