@@ -1,6 +1,7 @@
 import math { pi }
 import random
 import extra/space
+import ./poses { Position, Rotation }
 import ./renderer
 
 const unit_cube: Bounds = [-0.5, -0.5, -0.5, 0.5, 0.5, 0.5]
@@ -162,3 +163,20 @@ expect sees_box_from(9.999999) and not sees_box_from(10.000001)
 
 // There's no margin. This box exactly touches the view, and recorded takes have left it out.
 expect not sees_box_from(10.0)
+
+test "a turn or a field of view that's next to nothing doesn't hide a box that's well in view" {
+  var rng = random.new(1)
+  for _ in 0..20_000 {
+    // The products of two of these can be as small as a number gets, too.
+    tiny = List.filled_by(4, _ => 0.5.powi([530, 1_060][rng.below(2)] + rng.below(15)))
+    parts = tiny.map(part => part * F64(rng.below(3) - 1))
+    (slight, is_camera_turned) = (Rotation([parts[0], parts[1], parts[2], 1.0]), rng.below(2) == 0)
+    fov = if rng.below(4) == 0 { tiny[3] * 100.0 } else { any_size(edit rng, 1.0, 170.0) }
+    depth = any_size(edit rng, 2.0, 99.0)
+    reach = (fov * pi / 360.0).tan() * depth + 0.4
+    at = [around(edit rng, reach), around(edit rng, reach), -depth]
+    eye = Pose(poses.origin, if is_camera_turned { slight } else { poses.unturned })
+    world = Pose(Position(at), if is_camera_turned { poses.unturned } else { slight })
+    expect Camera(eye, [fov, 1.0, 1.0, 100.0]).sees(world, unit_cube, unscaled)
+  }
+}
