@@ -69,5 +69,7 @@ REVIEWS.md has an example of those last two, and some smaller questions.
 - A number by itself is returned with the digits that it was sent with. Those in a list are 64-bit
   floats.
 - Objects don't hide one another from a camera.
+- A take from a build before 2027-01-07, or a take of one, can leave out a box that's in view if a
+  turn or the field of view is under about 1e-150, but not 0. Rule 4 outranks rule 7 there.
 - A connection is closed after a failed `hello`, a line that's too long, or an hour of silence. It's
   also closed, with no reply, if its request runs out of memory partway.

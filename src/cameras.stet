@@ -24,12 +24,30 @@ fn is_bounds(bounds: [F64; 6]) -> Bool {
 
 // A camera looks down its own -z, with y up. Its view is a pyramid with the tip cut off, whose half
 // width and half height are given at a distance of 1.
-pub type Camera { pose: Pose, half_width: F64, half_height: F64, near: F64, far: F64 }
+pub type Camera {
+  pose: Pose,
+  half_width: F64,
+  half_height: F64,
+  near: F64,
+  far: F64,
+  culling: Culling,
+}
 
-pub fn Camera.new(pose: Pose, lens: Lens) -> Camera {
+// A take's views never change, so it keeps the way of culling that it was recorded with.
+pub type Culling =
+  | along_any_line  // This can lose a box by underflow.
+  | along_sound_lines
+
+pub const current_culling = Culling.along_sound_lines
+
+// The shadows on a shorter line could underflow. Its two edges are as good as parallel, so it isn't
+// needed.
+const shortest_sound_line = 1e-200
+
+pub fn Camera.new(pose: Pose, lens: Lens, culling: Culling = current_culling) -> Camera {
   [fov, aspect, near, far] = lens
   half_height = (fov / 2.0).to_radians().tan()
-  Camera { pose, half_width: half_height * aspect, half_height, near, far }
+  Camera { pose, half_width: half_height * aspect, half_height, near, far, culling }
 }
 
 // A box in the camera's space. Its axes have a length of 1.
@@ -68,6 +86,9 @@ fn to_cuboid(pose: Pose, bounds: Bounds, scale: Vector) -> Cuboid {
 }
 
 fn Camera.is_apart_along(self, line: Vector, cuboid: Cuboid) -> Bool {
+  length = line.x.abs() + line.y.abs() + line.z.abs()
+  if @culling is :along_sound_lines and length < shortest_sound_line { return false }
+
   // The shadow of the view's cross section, at a distance of 1.
   spread = @half_width * line.x.abs() + @half_height * line.y.abs()
   (low, high) = (-line.z - spread, -line.z + spread)

@@ -32,7 +32,7 @@ pub fn run(state: State, artist: Str, query: Query) -> Text {
     :visible(it) => {
       view = View(state, it.source.value.id(state, artist, it.paging.value.stamp()))
       it.paging.value.check(view.stamp)  // The edit that made it stale may have taken the camera.
-      visible(view, find_camera(view.scene, it.camera), it.paging.value)
+      visible(view, find_camera(view, it.camera), it.paging.value)
     }
     :layer(it) => layer(View(state, :session((artist, it.session))), it.paging.value)
     :sessions => sessions(state, artist)
@@ -79,14 +79,15 @@ fn is_in_view(item: Resolved, camera: Camera) -> Bool {
   camera.sees(world, bounds, builtins.scale(item.properties))
 }
 
-fn find_camera(scene: Scene, viewpoint: Viewpoint) -> Camera {
+fn find_camera(view: View, viewpoint: Viewpoint) -> Camera {
+  scene = view.scene
   match viewpoint {
-    :free(camera) => Camera(Pose(camera.position, camera.rotation), camera.lens)
+    :free(camera) => Camera(Pose(camera.position, camera.rotation), camera.lens, view.culling)
     :object(name) => {
       var worlds = Worlds(scene)
       item = worlds.resolve(name, scene.find(name))
       if item.world is some(pose) and builtins.lens(item.properties) is some(lens) {
-        return Camera(pose, lens)
+        return Camera(pose, lens, view.culling)
       }
 
       fail Refusal(:invalid, "{name} isn't an object with a lens")

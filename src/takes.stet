@@ -1,5 +1,6 @@
 // The recorded takes. A take is a revision, which never changes, and a layer as it once was.
 import server/store
+import ./cameras { Culling, current_culling }
 import ./catalogs { CatalogId, Catalogs, Series }
 import ./layers { LayerId, Layers }
 import ./names { Name }
@@ -14,6 +15,7 @@ pub data Take {
   artist: Text,
   recorded_at: Moment,
   catalog: CatalogId? = none,  // Without one, `layer` holds all of the take's overrides.
+  culling: Culling = :along_any_line,
 }
 
 // A take's layer is numbered by how many takes came before it. A take of a take has none of its
@@ -30,7 +32,13 @@ pub fn Takes.new() -> Takes { Takes {} }
 
 // Records a revision with no overrides.
 pub fn Takes.record_revision(edit self, name: Name, revision: Revision, artist: Str, now: Moment) {
-  @add(name, Take { revision, layer: @next_layer(), artist, recorded_at: now })
+  @add(name, Take {
+    revision,
+    layer: @next_layer(),
+    artist,
+    recorded_at: now,
+    culling: current_culling,
+  })
 }
 
 // Records another take's scene, and shares all of it.
@@ -51,7 +59,15 @@ pub fn Takes.record_layer(
   layer = @next_layer()
   holders = @keep(overrides, earlier)
   series = @catalogs.add_take(earlier, layer, holders)
-  @add(name, Take { revision, layer, artist, recorded_at: now, catalog: series.catalog })
+  @add(name, Take {
+    revision,
+    layer,
+    artist,
+    recorded_at: now,
+    catalog: series.catalog,
+    culling: current_culling,
+  })
+
   series
 }
 

@@ -1,5 +1,6 @@
 // Finds the scene that a request names.
 import json { Json }
+import ./cameras { Culling, current_culling }
 import ./names { Name }
 import ./scene { Scene }
 import ./stage { Revision }
@@ -30,7 +31,7 @@ pub fn Source.id(self, state: State, artist: Str, stamp: Str? = none) -> SceneId
 }
 
 // Two views with the same stamp have the same scene.
-pub data View { scene: Scene, stamp: Text }
+pub data View { scene: Scene, stamp: Text, culling: Culling }
 
 pub fn View.new(state: State, id: SceneId) -> View {
   from state
@@ -44,5 +45,6 @@ pub fn View.new(state: State, id: SceneId) -> View {
     }
   }
 
-  View { scene: state.scene(id), stamp }
+  culling = if id is :recorded(name) { state.takes.find(name).culling } else { current_culling }
+  View { scene: state.scene(id), stamp, culling }
 }

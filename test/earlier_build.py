@@ -41,3 +41,11 @@ with running_server():
         assert bo.digest(take=take) == digest
     bo.must("open", session="s", take="first")
     assert bo.digest(session="s") == bo.digest(take="first")
+
+    # That build lost this object by underflow. Only its own takes still do.
+    bo.must("commit", session="s", force=True)
+    bo.must("record", name="of-the-stage")
+    camera = {"position": [0, 0, 0], "lens": [20, 1, 1, 100]}
+    for source in [{"take": "first"}, {"take": "new0"}, {"take": "of-the-stage"}, {"session": "s"}, {}]:
+        seen = [item["name"] for item in bo.items("visible", camera=camera, **source)]
+        assert ("askew" in seen) == (source != {"take": "first"}), source
