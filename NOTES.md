@@ -1,7 +1,7 @@
 # Notes
 
 ## Open questions
-SPEC.md is a short brief. Each of these has been decided for now, as it says here.
+There are none. The owner has settled these, which SPEC.md leaves open, and those in REVIEWS.md.
 
 - **Which is stronger, a session's override of a prop, or a committed value on one instance?** The
   instance's value is. Otherwise a commit would change what its own artist sees.
@@ -13,10 +13,8 @@ SPEC.md is a short brief. Each of these has been decided for now, as it says her
 - **Can a prop have nested objects of its own?** No, a prop is one set of properties.
 - **What is the tolerance of a move?** A micrometer, and a billionth of a radian.
 - **Can a take be removed?** No.
-- **Is a box in view if it exactly touches the view's edge?** Rounding decides. A margin would
-  change the views of takes that are already recorded.
-
-REVIEWS.md has an example of those last two, and some smaller questions.
+- **Is a box in view if it exactly touches the view's edge?** Rounding decides, as near as README.md
+  says. There's no margin, which would change the views of takes that are already recorded.
 
 ## Rules that must always hold
 1. Moving an object to a new parent leaves it where it was in the world, within the tolerance.
@@ -31,7 +29,8 @@ REVIEWS.md has an example of those last two, and some smaller questions.
 6. A commit publishes exactly what its session sees once it's synced. It's saved whole or not at
    all, even if it removes a group of any size. It's kept once it's confirmed, and never overwrites
    someone else's work unless I force it.
-7. The pages of a camera's view have every object that's in view, once, and no others.
+7. The pages of a camera's view have every object that's in view, once, and no others, apart from
+   rounding at its edge.
 8. After a session's first take, each costs about what has changed in its layer since the one before.
    Reads don't slow down as takes pile up, and an edit that no take recorded isn't kept once it's
    replaced or its session is closed.

@@ -98,6 +98,37 @@ two seconds, as does committing that, and other writers wait meanwhile. A sessio
 about as much as its layer, in memory and on disk. Each later one costs about what has changed since
 the one before, and a take of a take costs next to nothing.
 
+**The edge of a view.** Rounding decides whether a box that exactly touches the view's edge is in
+view, and there's no margin. That can happen within **a billionth of the reach**, which is the
+distance from the camera to the furthest corner of the view or of the box, or to the object if
+that's further. For the lens `[90,1,1,100]` and a box nearby, it's under 0.2 micrometers. Beyond
+that, the answer is right for the world poses that the server returns. Two odd cases get more room:
+- A box with an edge that's within 0.001 degrees of parallel to one of the view's four slanting
+  edges may be let in from 100 times as far.
+- With a `fov` over 179.999, the distance grows tenfold for each further 9.
+
+**A take's digits.** World poses aren't saved, and are worked out on each read. So a take's digits
+depend on that arithmetic never changing, in src/poses.stet or in the libraries that it calls. Run
+the tests, which pin those digits, before you give a new build your data.
+
+## Backups
+**A journal that's cut short after a crash loses its later takes,** along with any other later work.
+A crash alone loses nothing that was confirmed. But if a bad disk or an unfinished copy then
+shortens the journal, the server can mistake that for a torn write, log one line and start with
+what's left. After a clean shutdown, it refuses to start on a short journal. So keep backups.
+
+To back up, stop the server with SIGTERM and wait for it to exit, since a copy of a folder that's in
+use may be incomplete. Copy the whole data folder to a new one on another disk, and start it again:
+
+    cp -a data /backups/set-monday && sync
+
+To restore, stop the server, put a backup in the data folder's place, and start it again. Don't mix
+the files of two folders. Everything since the backup is lost, so check the list from `takes`.
+
+    mv data data.damaged && cp -a /backups/set-monday data
+
+Back up before you upgrade, too. An older build won't open data that uses something it lacks.
+
 ## How sure each rule is
 **Proved,** for every request, given that the store's tables work as they say:
 - No revision, session or take ever has a cycle, or a parent or a prop that's missing. No query

@@ -26,8 +26,12 @@ All three are now fixed.
    list of conditions that it meets, and the rotation `[0,0,0,2000000]` for being zero. Each should
    name the limit of 1,000,000, which README.md doesn't give for them either.
 
-### For the owner to decide
-I tried each of these. They include the gaps that README.md and NOTES.md name.
+### Questions for the owner
+I tried each of these on that commit. **The owner has since settled them all:**
+- For 1, takes now share their layers, and still can't be removed.
+- For 5, a group of any size can now be removed at once.
+- For the rest, the behavior that's described here stands. So does a conflict's taking 0 and -0 for
+  the same number. README.md gives 2, 8 and 10 as limits.
 
 1. **Should takes share their layers, or be removable?** Each take copies its session's whole
    layer, and is kept in memory for good. With 400 MB, 66 takes of one layer of 9,000 small objects
