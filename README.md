@@ -135,7 +135,7 @@ Back up before you upgrade, too. An older build won't open data that uses someth
   panics for want of one.
 - No request changes the objects, local poses or properties of a revision, a take, or another
   artist's session. A take, or a session that's opened from one, begins as an exact copy of the
-  scene that its request named.
+  scene that its request named, whatever it shares with earlier takes.
 - An object or a prop is read with the parent, prop and local pose that its scene gives it, and each
   property comes from the strongest place that sets it. Its world pose is worked out from its own
   local pose and its ancestors', and nothing else. So one build gives a take the same values on
@@ -171,10 +171,15 @@ request is accepted, and not that it will be.
 - That a move conflicts just when others have shifted its parents apart, and that a change to an
   object conflicts if others have removed it and later added another of its name.
 - That a later build gives a take the same digits. They're pinned for 300 turned objects that are up
-  to 38 levels deep, and for a camera's view of them.
-- What's in view, against a version that clips faces as a renderer does, and paging.
+  to 38 levels deep, and for a camera's view of them. A data folder from an earlier build has to
+  give that build's replies.
+- What a take costs, that reads don't slow down as takes pile up, that edits which no take recorded
+  aren't kept, and that a take's cursors show nothing of other takes.
+- That an edit is `full` just when its layer would be over the limit.
+- What's in view, against a version that clips faces as a renderer does, and paging. How near
+  the edge rounding decides is tested on 20,000 boxes. The two odd cases are estimates.
 - That no reply, cursor or refusal depends on another artist's session. Two servers, with and
   without that private work, have to give the same bytes (src/privacy.tests). That leaves out
   timing, and the `full` or `busy` that everyone gets when the shared memory or disk runs out.
 - That a write is whole or absent after a crash, a power failure or a full disk, and is kept once
-  it's confirmed.
+  it's confirmed. That includes killing the server as it commits the removal of 100,001 objects.

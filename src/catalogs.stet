@@ -1,8 +1,8 @@
 // Lets a session's takes share the overrides that didn't change between them. Each take's own layer
 // holds just those that did, and a catalog says whose layer holds each of the take's overrides.
 //
-// Takes' layers are numbered in order, so a take's layer also marks its moment in a catalog. A
-// later take only adds entries, for its own moment.
+// A catalog has a track for each name, with an entry for each take that changed that name's
+// override. Takes' layers are numbered in order, so a take's layer marks its place on every track.
 import server/store
 import ./layers { LayerId }
 import ./names { Name }
@@ -13,10 +13,17 @@ pub type CatalogId = distinct Int
 // The takes that have used a catalog so far. `fewest` is how many overrides the smallest has.
 pub data Series { catalog: CatalogId, fewest: Int }
 
+type TrackId = Int
+
 // Where a name's override is from some take on. It's none if the override was taken away.
 data Entry { holder: LayerId? }
 
-pub type Catalogs { entries: store.Table<(CatalogId, Name, LayerId), Entry> = store.Table() }
+// One table could be keyed by all three parts, but the prover only knows the order of pairs.
+pub type Catalogs {
+  tracks: store.Table<(CatalogId, Name), TrackId> = store.Table(),
+  entries: store.Table<(TrackId, Int), Entry> = store.Table(),  // By the number of a take's layer.
+  tracks_made: Int = 0,
+}
 
 pub Catalogs is store.Tables
 
@@ -24,34 +31,47 @@ pub fn Catalogs.new() -> Catalogs { Catalogs {} }
 
 // Returns the layer that holds a name's override, for the take whose own layer is `at`.
 pub fn Catalogs.holder(self, id: CatalogId, name: Name, at: LayerId) -> LayerId? {
-  claim result == @as_of(id, name, Int(at))
+  claim result == @holder_of(id, name, at)
 
-  for row in @entries.all().under((id, name)).through((id, name, at)).reversed() {
+  @holder_on(try @tracks.get((id, name)), Int(at))
+}
+
+fn Catalogs.holder_on(self, track: TrackId, at: Int) -> LayerId? {
+  claim result == @as_of(track, at)
+
+  if at < 0 { return none }
+  for row in @entries.all().from((track, 0)).through((track, at)).reversed() {
+    invariant every earlier: Int {
+      if 0 <= earlier <= at and @entries.row((track, earlier)) is not none {
+        _rest.rows_left().get((track, earlier)) is not none
+      }
+    }
+
+    prove row.key().0 == track and 0 <= row.key().1 <= at
+    prove every later in row.key().1 + 1..at + 1 { @entries.row((track, later)) is none }
+    proof same_across_gap(self, track, row.key().1, at)
     return row.value().holder
   }
 
+  prove every later in 0..at + 1 { @entries.row((track, later)) is none }
+  proof same_across_gap(self, track, -1, at)
   none
 }
 
-// Steps through the names of all of a catalog's takes. With none, it returns the first.
-fn Catalogs.name_after(self, id: CatalogId, last: Name?) -> Name? {
-  var later = @entries.all().under(id)
-  if last is some(name) { later = later.after((id, name)) }
-  (try later.next()).key().1
-}
-
+// Returns the names of all of a catalog's takes.
 pub fn Catalogs.names(self, id: CatalogId) -> List<Name> {
-  var names = List<Name>()
-  while @name_after(id, names.last()) is some(name) { names.push(name) }
-  names
+  claim every name: Name { @tracks.row((id, name)) is none or result.has(name) }
+
+  @tracks.all().under(id).keys().map(((_, name)) => name)
 }
 
 // Returns the first name after `last` that one take has. It gives up at `limit`, if there is one.
 pub fn Catalogs.held_after(self, id: CatalogId, at: LayerId, last: Name?, limit: Name?) -> Name? {
-  var name = try @name_after(id, last)
-  while limit is not some(end) or name < end {
-    if @holder(id, name, at) is not none { return name }
-    name = try @name_after(id, name)
+  var later = @tracks.all().under(id)
+  if last is some(name) { later = later.after((id, name)) }
+  if limit is some(name) { later = later.before((id, name)) }
+  for row in take later {
+    if @holder_on(row.value(), Int(at)) is not none { return row.key().1 }
   }
 
   none
@@ -60,54 +80,195 @@ pub fn Catalogs.held_after(self, id: CatalogId, at: LayerId, last: Name?, limit:
 // Enters the take whose own layer is `at`, after the `earlier` takes of its session.
 //
 // A reader has to step over the names that only a catalog's other takes have. So if those would
-// outnumber any take's own, this begins a new catalog. That copies no overrides, and takes fewer
-// than two entries for each name that came or went in the old one.
+// outnumber any take's own, this begins a new catalog. That copies no overrides, and makes fewer
+// than two tracks for each name that came or went in the old one.
 pub fn Catalogs.add_take(
   edit self,
   earlier: Series?,
   at: LayerId,
   holders: Map<Name, LayerId>,
 ) -> Series {
-  if earlier is some(series) {
-    names = Set.of(@names(series.catalog) + holders.keys())
-    fewest = min(series.fewest, holders.size)
-    if names.size <= 2 * fewest {
-      @enter(series.catalog, at, names.keys(), holders)
-      return Series { ..series, fewest }
+  claim @only_adds_to(old self, at)
+  claim if (old self).is_tidy(Int(at))
+      and Int(at) >= 0
+      and every _, holder in holders { holder <= at } {
+    @is_tidy(Int(at) + 1)
+      and @keeps_takes_before(old self, at)
+      and every name: Name { @holder_of(result.catalog, name, at) == holders.get(name) }
+  }
+
+  series = @series_for(earlier, at, holders)
+  @add_tracks(series.catalog, holders.keys())
+  @add_entries(series.catalog, Int(at), holders)
+  proof if (old self).is_tidy(Int(at)) { keeps_earlier_takes(old self, self, at) }
+  series
+}
+
+fn Catalogs.series_for(self, earlier: Series?, at: LayerId, holders: Map<Name, LayerId>) -> Series {
+  if earlier is some(Series { catalog, fewest: before }) {
+    fewest = min(before, holders.size)
+    new_names = holders.count((name, _) => not @tracks.has((catalog, name)))
+    if @tracks.count_under(catalog) + new_names <= 2 * fewest { return Series { catalog, fewest } }
+  }
+
+  Series { catalog: CatalogId(Int(at)), fewest: holders.size }
+}
+
+fn Catalogs.add_tracks(edit self, id: CatalogId, names: [Name]) {
+  claim identical(@entries, old @entries) and @only_adds_tracks_to(old self)
+  claim if (old self).has_own_tracks() { @has_own_tracks() }
+  claim every name in names { @tracks.row((id, name)) is not none }
+
+  for at, name in names {
+    invariant identical(@entries, old @entries) and @only_adds_tracks_to(old self)
+    invariant if (old self).has_own_tracks() { @has_own_tracks() }
+    invariant every done in names[..at] { @tracks.row((id, done)) is not none }
+
+    if @tracks.has((id, name)) { continue }
+    @tracks.insert((id, name), @tracks_made)
+    @tracks_made += 1
+  }
+}
+
+fn Catalogs.add_entries(edit self, id: CatalogId, at: Int, holders: Map<Name, LayerId>) {
+  claim identical(@tracks, old @tracks) and @tracks_made == old @tracks_made
+  claim every key: (TrackId, Int) {
+    key.1 == at or identical(@entries.row(key), (old self).entries.row(key))
+  }
+
+  claim if (old self).is_tidy(at) and at >= 0 and every _, holder in holders { Int(holder) <= at } {
+    @is_tidy(at + 1) and every name: Name {
+      if @tracks.row((id, name)) is some(track) { @as_of(track, at) == holders.get(name) }
     }
   }
 
-  catalog = CatalogId(Int(at))
-  @enter(catalog, at, holders.keys(), holders)
-  Series { catalog, fewest: holders.size }
-}
+  names = @names(id)
+  for done, name in names {
+    invariant identical(@tracks, old @tracks) and @tracks_made == old @tracks_made
+    invariant every key: (TrackId, Int) {
+      key.1 == at or identical(@entries.row(key), (old self).entries.row(key))
+    }
 
-fn Catalogs.enter(
-  edit self,
-  id: CatalogId,
-  at: LayerId,
-  names: [Name],
-  holders: Map<Name, LayerId>,
-) {
-  for name in names {
+    invariant if (old self).is_tidy(at)
+        and at >= 0
+        and every _, holder in holders { Int(holder) <= at } {
+      @is_tidy(at + 1) and every other in names[..done] {
+        if @tracks.row((id, other)) is some(track) { @as_of(track, at) == holders.get(other) }
+      }
+    }
+
+    track = @tracks.get((id, name)) else panic("the catalog has this name")
     holder = holders.get(name)
-    if @holder(id, name, at) != holder { @entries.put((id, name, at), Entry { holder }) }
+    if @holder_on(track, at) != holder {
+      spec before = self
+      @entries.put((track, at), Entry { holder })
+      proof keeps_other_tracks(before, self, track)
+    }
   }
 }
 
-// Returns whether the entries of the takes before `first` are all as they were in `before`.
+// Returns whether the takes before `first` have the same entries as in `before`.
 pub fn Catalogs.differs_only_from(self, before: Catalogs, first: LayerId) -> Bool {
-  @entries.all_changes(before.entries, ((_, _, at), _, _) => at >= first)
+  @entries.all_changes(before.entries, ((_, at), _, _) => at >= Int(first))
+    and @tracks.all_changes(
+      before.tracks,
+      (_, was, now) => was is none and now is some(track) and track >= before.tracks_made,
+    )
 }
 
 // ## Terms for claims
 
-// A name's last entry up to some take.
-pub spec fn Catalogs.as_of(self, id: CatalogId, name: Name, at: Int) -> LayerId? {
+// A track's last entry up to some take.
+spec fn Catalogs.as_of(self, track: TrackId, at: Int) -> LayerId? {
   if at < 0 { return none }
-  if @entries.row((id, name, LayerId(at))) is some(entry) {
-    entry.holder
-  } else {
-    @as_of(id, name, at - 1)
+  if @entries.row((track, at)) is some(entry) { entry.holder } else { @as_of(track, at - 1) }
+}
+
+pub spec fn Catalogs.holder_of(self, id: CatalogId, name: Name, at: LayerId) -> LayerId? {
+  if @tracks.row((id, name)) is some(track) { @as_of(track, Int(at)) } else { none }
+}
+
+// No two names share a track.
+spec fn Catalogs.has_own_tracks(self) -> Bool {
+  every key: (CatalogId, Name) {
+    if @tracks.row(key) is some(track) {
+      track < @tracks_made
+        and every other: (CatalogId, Name) { other == key or @tracks.row(other) != track }
+    }
+  }
+}
+
+// Every entry is on a track that has been made, and leads to the layer of one of these takes.
+pub spec fn Catalogs.is_tidy(self, take_count: Int) -> Bool {
+  @has_own_tracks() and every key: (TrackId, Int) {
+    if @entries.row(key) is some(entry) {
+      key.0 < @tracks_made and if entry.holder is some(holder) { Int(holder) < take_count }
+    }
+  }
+}
+
+spec fn Catalogs.only_adds_tracks_to(self, before: Catalogs) -> Bool {
+  @tracks_made >= before.tracks_made and every key: (CatalogId, Name) {
+    @tracks.row(key) == before.tracks.row(key)
+      or (before.tracks.row(key) is none
+        and @tracks.row(key) is some(track)
+        and track >= before.tracks_made)
+  }
+}
+
+pub spec fn Catalogs.only_adds_to(self, before: Catalogs, at: LayerId) -> Bool {
+  @only_adds_tracks_to(before) and every key: (TrackId, Int) {
+    key.1 == Int(at) or identical(@entries.row(key), before.entries.row(key))
+  }
+}
+
+pub spec fn Catalogs.keeps_takes_before(self, before: Catalogs, first: LayerId) -> Bool {
+  every key: (CatalogId, Name, LayerId) {
+    key.2 >= first or @holder_of(key.0, key.1, key.2) == before.holder_of(key.0, key.1, key.2)
+  }
+}
+
+proof fn same_across_gap(catalogs: Catalogs, track: TrackId, first: Int, last: Int) {
+  require -1 <= first <= last <= Int.max_value()
+  require every at in first + 1..last + 1 { catalogs.entries.row((track, at)) is none }
+
+  claim catalogs.as_of(track, last) == catalogs.as_of(track, first)
+
+  if first < last { same_across_gap(catalogs, track, first, last - 1) }
+}
+
+proof fn keeps_other_tracks(before: Catalogs, after: Catalogs, changed: TrackId) {
+  require every key: (TrackId, Int) {
+    key.0 == changed or identical(after.entries.row(key), before.entries.row(key))
+  }
+
+  claim every key: (TrackId, Int) {
+    key.0 == changed or after.as_of(key.0, key.1) == before.as_of(key.0, key.1)
+  }
+}
+
+proof fn keeps_earlier_takes(before: Catalogs, after: Catalogs, at: LayerId) {
+  require before.is_tidy(Int(at)), after.only_adds_to(before, at)
+
+  claim after.keeps_takes_before(before, at)
+
+  prove every key: (TrackId, Int) {
+    key.1 >= Int(at) or after.as_of(key.0, key.1) == before.as_of(key.0, key.1)
+  }
+
+  prove every key: (TrackId, Int) {
+    key.0 < before.tracks_made or before.as_of(key.0, key.1) is none
+  }
+}
+
+pub proof fn holders_are_recorded(catalogs: Catalogs, take_count: Int) {
+  require catalogs.is_tidy(take_count)
+
+  claim every key: (CatalogId, Name, LayerId) {
+    if catalogs.holder_of(key.0, key.1, key.2) is some(holder) { Int(holder) < take_count }
+  }
+
+  prove every key: (TrackId, Int) {
+    if catalogs.as_of(key.0, key.1) is some(holder) { Int(holder) < take_count }
   }
 }

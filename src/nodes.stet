@@ -47,7 +47,7 @@ pub fn are_identical(a: Node?, b: Node?) -> Bool {
 // Returns whether even `layer`, which lists properties in the order they were set, would show them
 // alike.
 pub fn is_same_override(a: Override, b: Override) -> Bool {
-  claim if result { identical(a, b) }
+  claim if result { are_alike(a, b) }
 
   match (a, b) {
     (:added(first), :added(second)) => first.prop == second.prop
@@ -111,6 +111,19 @@ pub spec fn differs_only_in_placement(override: Override, earlier: Override?) ->
     (:added(node), some(:added(first))) => node.prop == first.prop and every key: Name {
       identical(node.properties.get(key), first.properties.get(key))
     }
+    else => false
+  }
+}
+
+// Whether they're identical, apart from the hash tables inside their Maps, which no code can see.
+pub spec fn are_alike(a: Override?, b: Override?) -> Bool {
+  match (a, b) {
+    (some(:added(first)), some(:added(second))) => first.prop == second.prop
+      and identical(first.placement, second.placement)
+      and identical(first.properties.entry_list(), second.properties.entry_list())
+    (some(:changed(first)), some(:changed(second))) => identical(first.placement, second.placement)
+      and identical(first.properties.entry_list(), second.properties.entry_list())
+    (some(:removed), some(:removed)) | (none, none) => true
     else => false
   }
 }

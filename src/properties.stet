@@ -59,21 +59,28 @@ pub fn are_identical(a: Properties, b: Properties) -> Bool {
 }
 
 pub fn are_same_in_order(a: Properties, b: Properties) -> Bool {
-  claim if result { identical(a, b) }
+  claim if result { identical(a.entry_list(), b.entry_list()) }
 
-  a.keys() == b.keys() and are_identical(a, b)
+  (first, second) = (a.entry_list(), b.entry_list())
+  first.size == second.size and every i in 0..first.size {
+    first[i].key == second[i].key and is_same_value(first[i].value, second[i].value)
+  }
 }
 
 pub fn are_same_changes(a: Changes, b: Changes) -> Bool {
+  claim if result { identical(a.entry_list(), b.entry_list()) }
+
+  (first, second) = (a.entry_list(), b.entry_list())
+  first.size == second.size and every i in 0..first.size {
+    first[i].key == second[i].key and is_same_change(first[i].value, second[i].value)
+  }
+}
+
+fn is_same_change(a: Value?, b: Value?) -> Bool {
   claim if result { identical(a, b) }
 
-  a.keys() == b.keys() and every key, change in a {
-    if change is some(value) {
-      b[key] is some(other) and is_same_value(value, other)
-    } else {
-      b[key] is none
-    }
-  }
+  (some(first), some(second)) = (a, b) else return a is none and b is none
+  is_same_value(first, second)
 }
 
 fn is_same_value(a: Value, b: Value) -> Bool {

@@ -99,6 +99,7 @@ pub fn Scene.parent(self, name: Name) -> Name? {
   @node(name)?.parent()
 }
 
+// A catalog has no index for this or for `instances`, since only a session's scene is asked.
 pub fn Scene.children(self, parent: Name) -> List<Name> {
   claim every name: Name { result.has(name) == (@parent_of(name) == parent) }
 
@@ -218,7 +219,7 @@ pub fn Worlds.resolve(edit self, name: Name, node: Node) -> Resolved {
 pub spec fn Scene.override_of(self, name: Name) -> Override? {
   layer = @layer else return none
   catalog = @catalog else return @layers.row(layer, name)
-  holder = catalog.catalogs.as_of(catalog.id, name, Int(layer)) else return none
+  holder = catalog.catalogs.holder_of(catalog.id, name, layer) else return none
   @layers.row(holder, name)
 }
 
@@ -301,6 +302,21 @@ pub spec fn Scene.is_same_as(self, other: Scene) -> Bool {
     identical(@override_of(name), other.override_of(name))
       and identical(@stage.as_of(name, @revision), other.stage.as_of(name, other.revision))
   }
+}
+
+// The same, for a scene whose overrides may have been stored at another time.
+pub spec fn Scene.is_copy_of(self, other: Scene) -> Bool {
+  every name: Name {
+    nodes.are_alike(@override_of(name), other.override_of(name))
+      and identical(@stage.as_of(name, @revision), other.stage.as_of(name, other.revision))
+  }
+}
+
+// So a take begins with the nodes that its source had, and is resolved to the same bits.
+pub proof fn copies_look_alike(a: Scene, b: Scene) {
+  require a.is_copy_of(b)
+
+  claim a.looks_like(b)
 }
 
 // **Layers.** Each value comes from the strongest place that sets it.

@@ -106,7 +106,7 @@ pub spec fn State.has_copied(self, before: State, source: SceneId, added: SceneI
 }
 
 spec fn State.has_scene_like(self, id: SceneId, before: State, source: SceneId) -> Bool {
-  @scene_of(id) is some(now) and before.scene_of(source) is some(was) and now.is_same_as(was)
+  @scene_of(id) is some(now) and before.scene_of(source) is some(was) and now.is_copy_of(was)
 }
 
 proof fn copied_scene_is_sound(before: State, after: State, source: SceneId, added: SceneId) {

@@ -14,8 +14,8 @@ pub data Take {
   layer: LayerId,
   artist: Text,
   recorded_at: Moment,
-  catalog: CatalogId? = none,  // Without one, `layer` holds all of the take's overrides.
-  culling: Culling = :along_any_line,
+  catalog: CatalogId? = none,          // Without one, `layer` holds all of the take's overrides.
+  culling: Culling = :along_any_line,  // The default is for takes that were saved without one.
 }
 
 // A take's layer is numbered by how many takes came before it. A take of a take has none of its
@@ -56,6 +56,17 @@ pub fn Takes.record_layer(
   artist: Str,
   now: Moment,
 ) -> Series {
+  claim if succeeds {
+    @has_added(old self, name) and @row(name)?.revision == revision
+  }
+
+  claim if succeeds and (old self).has_tidy_layers() {
+    @has_tidy_layers()
+      and @keeps_overrides_of(old self)
+      and @row(name) is some(added)
+      and every other: Name { is_listed(overrides, other, @override_in(added, other)) }
+  }
+
   layer = @next_layer()
   holders = @keep(overrides, earlier)
   series = @catalogs.add_take(earlier, layer, holders)
@@ -68,14 +79,26 @@ pub fn Takes.record_layer(
     culling: current_culling,
   })
 
+  proof if (old self).has_tidy_layers() {
+    catalogs.holders_are_recorded((old self).catalogs, Int(layer))
+  }
+
   series
 }
 
 // Puts the overrides that have changed in the next take's layer. Returns where they all are.
 fn Takes.keep(edit self, overrides: [(Name, Override)], earlier: Series?) -> Map<Name, LayerId> {
+  claim identical(@by_name, old @by_name) and identical(@catalogs, old @catalogs)
+  claim @layers.differs_only_in((old self).layers, @next_layer())
+  claim if (old self).has_tidy_layers() { @holds(result, overrides) }
+
   layer = @next_layer()
   var holders = Map<Name, LayerId>()
-  for (name, override) in overrides {
+  proof if @has_tidy_layers() { catalogs.holders_are_recorded(@catalogs, Int(layer)) }
+  for done, (name, override) in overrides {
+    invariant @layers.differs_only_in((old self).layers, layer)
+    invariant if (old self).has_tidy_layers() { @holds(holders, overrides[..done]) }
+
     if earlier is some(series)
         and @catalogs.holder(series.catalog, name, layer) is some(holder)
         and @layers.get(holder, name) is some(held)
@@ -138,10 +161,60 @@ pub fn Takes.keeps_all_of(self, before: Takes) -> Bool {
 pub spec fn Takes.row(self, name: Name) -> Take? { @by_name.row(name) }
 
 pub spec fn Takes.is_tidy(self, latest: Revision) -> Bool {
+  @has_tidy_layers() and every name: Name {
+    if @row(name) is some(found) { found.revision <= latest }
+  }
+}
+
+// Nothing is in the layer of a take that's yet to be recorded, or leads to it.
+spec fn Takes.has_tidy_layers(self) -> Bool {
   (every layer: LayerId { Int(layer) < @by_name.size() or @layers.is_empty(layer) })
+    and @catalogs.is_tidy(@by_name.size())
     and every name: Name {
-      if @row(name) is some(found) {
-        found.revision <= latest and Int(found.layer) < @by_name.size()
-      }
+      if @row(name) is some(found) { Int(found.layer) < @by_name.size() }
     }
+}
+
+spec fn Takes.override_in(self, recorded: Take, name: Name) -> Override? {
+  id = recorded.catalog else return @layers.row(recorded.layer, name)
+  holder = @catalogs.holder_of(id, name, recorded.layer) else return none
+  @layers.row(holder, name)
+}
+
+spec fn Takes.keeps_overrides_of(self, before: Takes) -> Bool {
+  every key: (Name, Name) {
+    if before.row(key.0) is some(found) {
+      identical(@override_in(found, key.1), before.override_in(found, key.1))
+    }
+  }
+}
+
+// Whether this take is new, and nothing was written but what's its own.
+spec fn Takes.has_added(self, before: Takes, name: Name) -> Bool {
+  before.row(name) is none
+    and @row(name) is not none
+    and @by_name.differs_only_at(before.by_name, name)
+    and @layers.differs_only_in(before.layers, before.next_layer())
+    and @catalogs.only_adds_to(before.catalogs, before.next_layer())
+}
+
+// Whether `holders` leads to just these overrides.
+spec fn Takes.holds(self, holders: Map<Name, LayerId>, overrides: [(Name, Override)]) -> Bool {
+  every name: Name {
+    if holders.get(name) is some(holder) {
+      holder <= @next_layer()
+        and @layers.row(holder, name) is not none
+        and is_listed(overrides, name, @layers.row(holder, name))
+    } else {
+      is_listed(overrides, name, none)
+    }
+  }
+}
+
+spec fn is_listed(overrides: [(Name, Override)], name: Name, override: Override?) -> Bool {
+  if override is some(found) {
+    any item in overrides { item.0 == name and nodes.are_alike(found, item.1) }
+  } else {
+    every item in overrides { item.0 != name }
+  }
 }
