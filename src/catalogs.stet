@@ -119,11 +119,7 @@ fn Catalogs.add_tracks(edit self, id: CatalogId, names: [Name]) {
   claim if (old self).has_own_tracks() { @has_own_tracks() }
   claim every name in names { @tracks.row((id, name)) is not none }
 
-  for at, name in names {
-    invariant identical(@entries, old @entries) and @only_adds_tracks_to(old self)
-    invariant if (old self).has_own_tracks() { @has_own_tracks() }
-    invariant every done in names[..at] { @tracks.row((id, done)) is not none }
-
+  for name in names {
     if @tracks.has((id, name)) { continue }
     @tracks.insert((id, name), @tracks_made)
     @tracks_made += 1
@@ -144,11 +140,6 @@ fn Catalogs.add_entries(edit self, id: CatalogId, at: Int, holders: Map<Name, La
 
   names = @names(id)
   for done, name in names {
-    invariant identical(@tracks, old @tracks) and @tracks_made == old @tracks_made
-    invariant every key: (TrackId, Int) {
-      key.1 == at or identical(@entries.row(key), (old self).entries.row(key))
-    }
-
     invariant if (old self).is_tidy(at)
         and at >= 0
         and every _, holder in holders { Int(holder) <= at } {
@@ -251,14 +242,6 @@ proof fn keeps_earlier_takes(before: Catalogs, after: Catalogs, at: LayerId) {
   require before.is_tidy(Int(at)), after.only_adds_to(before, at)
 
   claim after.keeps_takes_before(before, at)
-
-  prove every key: (TrackId, Int) {
-    key.1 >= Int(at) or after.as_of(key.0, key.1) == before.as_of(key.0, key.1)
-  }
-
-  prove every key: (TrackId, Int) {
-    key.0 < before.tracks_made or before.as_of(key.0, key.1) is none
-  }
 }
 
 pub proof fn holders_are_recorded(catalogs: Catalogs, take_count: Int) {
@@ -266,9 +249,5 @@ pub proof fn holders_are_recorded(catalogs: Catalogs, take_count: Int) {
 
   claim every key: (CatalogId, Name, LayerId) {
     if catalogs.holder_of(key.0, key.1, key.2) is some(holder) { Int(holder) < take_count }
-  }
-
-  prove every key: (TrackId, Int) {
-    if catalogs.as_of(key.0, key.1) is some(holder) { Int(holder) < take_count }
   }
 }

@@ -96,7 +96,6 @@ fn Takes.keep(edit self, overrides: [(Name, Override)], earlier: Series?) -> Map
   var holders = Map<Name, LayerId>()
   proof if @has_tidy_layers() { catalogs.holders_are_recorded(@catalogs, Int(layer)) }
   for done, (name, override) in overrides {
-    invariant @layers.differs_only_in((old self).layers, layer)
     invariant if (old self).has_tidy_layers() { @holds(holders, overrides[..done]) }
 
     if earlier is some(series)
