@@ -107,6 +107,9 @@ that, the answer is right for the world poses that the server returns. Two odd c
   edges may be let in from 100 times as far.
 - With a `fov` over 179.999, the distance grows tenfold for each further 9.
 
+A take from an earlier build keeps that build's answers, which could be wrong at any distance for a
+turn or a `fov` under about 1e-150 (NOTES.md).
+
 **A take's digits.** World poses aren't saved, and are worked out on each read. So a take's digits
 depend on that arithmetic never changing, in src/poses.stet or in the libraries that it calls. Run
 the tests, which pin those digits, before you give a new build your data.
