@@ -31,9 +31,9 @@ There are none. The owner has settled these, which SPEC.md leaves open, and thos
    someone else's work unless I force it.
 7. The pages of a camera's view have every object that's in view, once, and no others, apart from
    rounding at its edge.
-8. After a session's first take, each costs about what has changed in its layer since the one before.
-   Reads don't slow down as takes pile up, and an edit that no take recorded isn't kept once it's
-   replaced or its session is closed.
+8. After a session's first take, each costs about what has changed in its layer since the one
+   before. Reads don't slow down as takes pile up, and an edit that no take recorded isn't kept once
+   it's replaced or its session is closed.
 
 ## Other rules
 - Everyone who has a token may commit, record takes and read any revision or take.
