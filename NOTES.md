@@ -1,7 +1,11 @@
 # Notes
 
 ## Open questions
-There are none. The owner has settled these, which SPEC.md leaves open, and those in REVIEWS.md.
+- **Should a restore that changes an object's parent conflict if others then shift either parent?**
+  It does, as a move would, since its overrides are ordinary ones. But the restore didn't have to
+  change that parent, so it could be read as no conflict. That would need a new kind of override.
+
+The owner has settled these, which SPEC.md leaves open, and those in REVIEWS.md.
 
 - **Which is stronger, a session's override of a prop, or a committed value on one instance?** The
   instance's value is. Otherwise a commit would change what its own artist sees.
@@ -34,6 +38,10 @@ There are none. The owner has settled these, which SPEC.md leaves open, and thos
 8. After a session's first take, each costs about what has changed in its layer since the one
    before. Reads don't slow down as takes pile up, and an edit that no take recorded isn't kept once
    it's replaced or its session is closed.
+9. The pages of a `diff` have everything that differs, once, and nothing else.
+10. After a restore without `names`, my session lists exactly what `from` lists, to the last digit.
+    Only a lack of memory or disk can prevent it.
+11. A restore happens whole or not at all, and changes only my own layer.
 
 ## Other rules
 - Everyone who has a token may commit, record takes and read any revision or take.
@@ -63,7 +71,12 @@ There are none. The owner has settled these, which SPEC.md leaves open, and thos
   are.
 - A node that a layer adds or removes can only be reverted whole. Reverting a name that the layer
   doesn't override does nothing.
-- The properties that one override sets or clears have the same quota as a node's.
+- The properties that one override sets or clears have the same quota as a node's. That's a limit on
+  the layer, so a restore can pass it. Their count and their bytes are two limits, and an edit is
+  `full` if it goes further over either. A node itself is never over its quota, even by a `sync`.
+- A restore is an edit to a cursor even if it finds nothing to change, unless `names` is empty. A
+  null for `names` is the same as leaving it out.
+- A restore doesn't cover a name that's in neither scene, so my layer's removal of one stays.
 - An object can't be made an instance of another prop, except by removing it and adding it again.
 - A number by itself is returned with the digits that it was sent with. Those in a list are 64-bit
   floats.
