@@ -32,6 +32,35 @@ pub fn Server.furnished() -> Server {
   server
 }
 
+// Revision 1 is recorded as the take A, and Ann has since changed something of every kind. Both
+// sessions begin on revision 2.
+pub fn Server.after_a_take() -> Server {
+  var server = Server()
+  for (op, fields) in [
+    ("define", `"name":"mug","properties":{"color":"white"}`),
+    ("add", `"objects":[{"name":"table","position":[0,0,-3]}]`),
+    ("add", `"objects":[{"name":"shelf","position":[2,1,-4]}]`),
+    ("add", `"objects":[{"name":"lamp","properties":{"watts":40}}]`),
+    ("add", `"objects":[{"name":"cup","parent":"table","prop":"mug","position":[0,1,0]}]`),
+    ("add", `"objects":[{"name":"jug","parent":"table","prop":"mug","position":[1,1,0]}]`),
+    ("set", `"name":"jug","properties":{"color":"white"}`),
+    ("commit", ""),
+    ("record", `"name":"A"`),
+    ("set", `"name":"mug","properties":{"color":"blue"}`),
+    ("move", `"name":"cup","parent":"shelf"`),
+    ("place", `"name":"table","position":[5,0,-3]`),
+    ("remove", `"name":"jug"`),
+    ("add", `"objects":[{"name":"vase","parent":"table"}]`),
+    ("set", `"name":"lamp","properties":{"watts":60}`),
+    ("commit", ""),
+  ] {
+    server.must("ann", op, fields)
+  }
+
+  server.must("bo", "sync")
+  server
+}
+
 // Handles a line as talk.stet does. A refused request's draft is discarded.
 pub fn Server.send(edit self, artist: Str, line: Str) -> Text {
   var draft = copy @state
@@ -70,4 +99,19 @@ pub fn Server.see(edit self, artist: Str, path: Str) -> Text {
   var part = reply.at("item")
   for step in steps[1..] { part = part.at(step) }
   part.json()
+}
+
+// `from` and `to` are scenes, as JSON. `fields` are the request's other members, each after a
+// comma.
+pub fn Server.diff(edit self, artist: Str, from: Str, to: Str, fields: Str = "") -> json.Doc {
+  json.parse(@send(artist, "\{\"op\":\"diff\",\"from\":{from},\"to\":{to}{fields}}"))
+}
+
+// Sums up a page of a diff, as in "cup true [], lamp false [watts]".
+pub fn summary(page: json.Doc) -> Text {
+  lines = page.at("items").items().map(item => {
+    ["name", "placement", "properties"].map(field => item.at(field).json()).join(" ")
+  })
+
+  lines.join(", ").replace("\"", "")
 }

@@ -44,6 +44,19 @@ pub fn are_identical(a: Node?, b: Node?) -> Bool {
     and properties.are_identical(first.properties, second.properties)
 }
 
+// Which parts of a node differ. It's neither of them if only its prop does.
+pub data Difference { placement: Bool, properties: List<Name> }
+
+// Returns none if a client couldn't tell them apart.
+pub fn difference(a: Node?, b: Node?) -> Difference? {
+  if are_identical(a, b) { return none }
+  Difference {
+    placement: not is_same_placement(a?.placement, b?.placement),
+    properties: properties.changes_between(a?.properties else Map(), b?.properties else Map())
+      .keys(),
+  }
+}
+
 // Returns whether even `layer`, which lists properties in the order they were set, would show them
 // alike.
 pub fn is_same_override(a: Override, b: Override) -> Bool {

@@ -50,7 +50,7 @@ fn any_hidden_step(edit rng: random.Rng) -> Step {
   }
 }
 
-fn any_query(edit rng: random.Rng, cursors: [Text]) -> Text {
+fn any_source(edit rng: random.Rng) -> Text {
   sources: List<Text> = [
     `,"session":"s"`,
     `,"session":"s"`,
@@ -58,16 +58,24 @@ fn any_query(edit rng: random.Rng, cursors: [Text]) -> Text {
     ",\"revision\":{rng.below(4)}",
     ",\"take\":\"t{rng.below(3)}\"",
   ]
-  source = sources[rng.below(sources.size)]
+  sources[rng.below(sources.size)]
+}
+
+fn any_query(edit rng: random.Rng, cursors: [Text]) -> Text {
+  source = any_source(edit rng)
   cursor = if rng.below(2) == 0 { rng.choice(cursors.last_items(4)) } else { none }
   paging = ",\"limit\":{1 + rng.below(8)},\"cursor\":{json.encode(cursor)}"
-  members: Text = match rng.below(8) {
+  members: Text = match rng.below(10) {
     0 => "\"get\"{source},\"name\":\"{any_name(edit rng)}\""
     1 => "\"visible\"{source}{paging},\"camera\":\"{any_name(edit rng)}\""
     2 => "\"visible\"{source}{paging}" + `,"camera":{"position":[0,0,30],"lens":[90,1,1,99]}`
     3 => "\"layer\",\"session\":\"s\"{paging}"
     4 => `"sessions"`
     5 => "\"takes\"{paging}"
+    6 | 7 => {
+      other = any_source(edit rng)
+      "\"diff\",\"from\":\{{source.trim_prefix(",")}},\"to\":\{{other.trim_prefix(",")}}{paging}"
+    }
     else => "\"list\"{source}{paging}"
   }
 
@@ -76,7 +84,7 @@ fn any_query(edit rng: random.Rng, cursors: [Text]) -> Text {
 
 test "no reply, cursor or refusal depends on another artist's private work" {
   set_time_limit(120s)
-  var secrets = 0, later_pages = 0
+  var secrets = 0, later_pages = 0, later_diffs = 0
   for seed in 0..40 {
     var rng = random.new(u64(seed)), twins = Twins()
     for _ in 0..150 {
@@ -89,15 +97,22 @@ test "no reply, cursor or refusal depends on another artist's private work" {
       var step = steps.any_step(edit rng)
       if step.op is not :add | :define { step.name = any_name(edit rng) }
       _ = twins.openly(artist, step.line())
-      for _ in 0..3 {
+      for _ in 0..5 {
         query = any_query(edit rng, twins.cursors)
         is_later = query.contains(`"session":"s"`) and query.contains(`"cursor":"`)
-        if is_ok(twins.openly(artist, query)) and is_later { later_pages += 1 }
+        reply = twins.openly(artist, query)
+        if is_ok(reply) and is_later { later_pages += 1 }
+
+        // A cursor that's drawn at random seldom fits both of a diff's scenes.
+        if query.contains(`"diff"`) and reply.at("next").as_text() is some(next) {
+          second = query.replace(`"cursor":null`, "\"cursor\":\"{next}\"")
+          if is_ok(twins.openly(artist, second)) { later_diffs += 1 }
+        }
       }
     }
   }
 
-  expect secrets > 2_000 and later_pages > 100
+  expect secrets > 2_000 and later_pages > 100 and later_diffs > 100
 }
 
 test "another artist's sessions and overrides don't count toward my limits" {

@@ -58,6 +58,16 @@ pub fn are_identical(a: Properties, b: Properties) -> Bool {
     and every key, value in a { b.get(key) is some(other) and is_same_value(value, other) }
 }
 
+// Returns just the changes that turn `before` into `after`, in order of their names.
+pub fn changes_between(before: Properties, after: Properties) -> Changes {
+  keys = (before.keys() + after.keys()).filter(
+    key => not is_same_change(before.get(key), after.get(key))
+  )
+  var changes = Changes()
+  for key in keys.sorted() { changes[key] = after.get(key) }
+  changes
+}
+
 pub fn are_same_in_order(a: Properties, b: Properties) -> Bool {
   claim if result { identical(a.entry_list(), b.entry_list()) }
 

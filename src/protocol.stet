@@ -18,6 +18,7 @@ pub type Query =
   | get(Get)
   | list(ListAll)
   | visible(ListVisible)
+  | diff(Diff)
   | layer(ListLayer)
   | sessions
   | takes(Paging)
@@ -25,12 +26,13 @@ pub type Query =
 pub Query is Json { tag = :member("op") }
 
 fn is_query(op: Str) -> Bool {
-  op is "get" | "list" | "visible" | "layer" | "sessions" | "takes"
+  op is "get" | "list" | "visible" | "diff" | "layer" | "sessions" | "takes"
 }
 
 pub data Get { source: Flat<Source>, name: Name }
 pub data ListAll { source: Flat<Source>, paging: Flat<Paging> }
 pub data ListVisible { source: Flat<Source>, paging: Flat<Paging>, camera: Viewpoint }
+pub data Diff { from: Source, to: Source, paging: Flat<Paging> }
 pub data ListLayer { session: Name, paging: Flat<Paging> }
 
 // An object that has a lens, or a camera that isn't in the scene.

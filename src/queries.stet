@@ -2,6 +2,7 @@
 import json { Json }
 import ./builtins
 import ./cameras { Camera }
+import ./diffs
 import ./names { Name }
 import ./nodes { Override }
 import ./pages { Page, Paging }
@@ -33,6 +34,12 @@ pub fn run(state: State, artist: Str, query: Query) -> Text {
       view = View(state, it.source.value.id(state, artist, it.paging.value.stamp()))
       it.paging.value.check(view.stamp)  // The edit that made it stale may have taken the camera.
       visible(view, find_camera(view, it.camera), it.paging.value)
+    }
+    :diff(it) => {
+      (from_stamp, to_stamp) = diffs.stamps(it.paging.value)
+      before = View(state, it.from.id(state, artist, from_stamp))
+      after = View(state, it.to.id(state, artist, to_stamp))
+      page_reply(after.scene.revision, diffs.page(before, after, it.paging.value))
     }
     :layer(it) => layer(View(state, :session((artist, it.session))), it.paging.value)
     :sessions => sessions(state, artist)

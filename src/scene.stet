@@ -134,7 +134,7 @@ pub fn Scene.properties(self, node: Node) -> Properties {
 }
 
 // The world poses that have been worked out so far, in one scene.
-pub type Worlds { scene: Scene, known: Map<Name, Pose> = Map() }
+pub type Worlds { pub readonly scene: Scene, known: Map<Name, Pose> = Map() }
   claim every name, world in @known { @scene.is_at(name, world) }
 
 pub fn Worlds.new(scene: Scene) -> Worlds { Worlds { scene } }

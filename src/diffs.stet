@@ -1,0 +1,66 @@
+// Pages out the objects and props that differ between two scenes.
+import json { Json }
+import ./names { Name }
+import ./nodes
+import ./pages { Page, Paging }
+import ./scene { Resolved, Scene, Worlds }
+import ./views { View }
+
+data Item {
+  name: Name,
+  before: Resolved?,
+  after: Resolved?,
+  placement: Bool,
+  properties: List<Name>,
+}
+
+Item is Json { writes_null = true }
+
+// Returns the stamps that the two scenes had at the first page, if this is a later one.
+pub fn stamps(paging: Paging) -> (Str?, Str?) {
+  both = paging.stamp() else return (none, none)
+  (first, second) = both.cut(',')
+  (first, second)
+}
+
+pub fn page(before: View, after: View, paging: Paging) -> Page {
+  var old_names = Names(before.scene), new_names = Names(after.scene)
+  var old_worlds = Worlds(before.scene), new_worlds = Worlds(after.scene)
+  pages.collect(
+    paging,
+    "{before.stamp},{after.stamp}",
+    last => earlier(old_names.after(last), new_names.after(last)),
+    name => {
+      json.encode(try compare(edit old_worlds, edit new_worlds, name))
+    },
+  )
+}
+
+// Returns none if the node is the same in both, whatever its ancestors and its prop are like.
+fn compare(edit before: Worlds, edit after: Worlds, name: Name) -> Item? {
+  (was, now) = (before.scene.node(name), after.scene.node(name))
+  difference = try nodes.difference(was, now)
+  Item {
+    name,
+    before: if was is some(node) { before.resolve(name, node) } else { none },
+    after: if now is some(node) { after.resolve(name, node) } else { none },
+    placement: difference.placement,
+    properties: difference.properties,
+  }
+}
+
+// Steps through one scene's names. Finding a take's next name can mean passing thousands of other
+// takes', so it's kept until the other scene has caught up.
+type Names { scene: Scene, has_begun: Bool = false, next: Name? = none }
+
+fn Names.new(scene: Scene) -> Names { Names { scene } }
+
+fn Names.after(edit self, last: Name?) -> Name? {
+  if not @has_begun or @next == last { @next = @scene.name_after(last) }
+  @has_begun = true
+  @next
+}
+
+fn earlier(a: Name?, b: Name?) -> Name? {
+  if a is some(first) and b is some(second) and second < first { b } else { a else b }
+}
