@@ -271,6 +271,37 @@ fn Run.read_page(edit self, edit rng: random.Rng, artist: Str) {
   if reader.cursor is none { expect reader.owed.is_empty() } else { @readers[artist] = reader }
 }
 
+// Reads every page of a diff between two scenes.
+fn Run.compare_scenes(edit self, edit rng: random.Rng, artist: Str) {
+  (from, to) = (steps.any_source(edit rng), steps.any_source(edit rng))
+  (some(before), some(after)) = (@plain.find(artist, from), @plain.find(artist, to)) else {
+    expect @server.diff(artist, from.json(), to.json()).at("error").text() == "missing"
+    return
+  }
+
+  listings = [from, to].map(source => {
+    members = source.json().trim_chars(ascii_set(`{}`))
+    @server.listing(artist, ",{members}".trim_suffix(",")) else panic("the model has it")
+  })
+
+  var listed = List<model.Difference>(), cursor: Text? = none
+  loop {
+    paging = ",\"limit\":{1 + rng.below(3)},\"cursor\":{json.encode(cursor)}"
+    reply = @server.diff(artist, from.json(), to.json(), paging)
+    for item in reply.at("items").items() {
+      listed.push(item.decode<model.Difference>())
+      for at, side in ["before", "after"] {
+        expect item.at(side).decode<Item?>() == listings[at].get(item.at("name").text())
+      }
+    }
+
+    cursor = reply.at("next").as_text() else break
+    @outcomes.add("later page of a diff")
+  }
+
+  expect listed == model.diff(before, after)
+}
+
 // ## The test
 
 // Without `shared`, two artists seldom have enough in common to make a cycle between them.
@@ -302,6 +333,7 @@ fn work_at_random(seed: u64) -> Set<Text> {
     if not run.plain.sessions.has(artist) and rng.below(4) > 0 { step.op = :open }
     run.step(artist, step)
     run.read_page(edit rng, artists[rng.below(2)])
+    run.compare_scenes(edit rng, artist)
   }
 
   for source, listing in run.frozen { expect run.server.listing("bo", source) == listing }
@@ -329,6 +361,7 @@ test "random work by two artists keeps every rule" {
     "visible by an object",
     "later page of a view",
     "later page of a list",
+    "later page of a diff",
     "page stale",
   ] {
     expect outcomes.has(outcome)

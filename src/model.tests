@@ -1,8 +1,9 @@
 // A slow, plain version of the server, written from README.md and NOTES.md. It keeps a whole copy
 // of each revision, and uses none of the server's own types or arithmetic.
-import ./steps { Spot, Step, Value }
+import json { Json }
+import ./steps { Source, Spot, Step, Value }
 
-pub data Placement { parent: Text?, local: Spot }
+pub data Placement is Json { parent: Text?, local: Spot }
 pub data Node { placement: Placement?, prop: Text?, own: Map<Text, Value> }
 pub type Nodes = Map<Text, Node>
 
@@ -94,6 +95,15 @@ pub fn Model.nodes(self, scene: Scene) -> Nodes {
 
 pub fn Model.stage(self) -> Scene { Scene { revision: @revisions.size - 1 } }
 
+pub fn Model.find(self, artist: Str, source: Source) -> Nodes? {
+  match source {
+    :latest => @nodes(@stage())
+    :own_session => @nodes(try @sessions.get(artist))
+    :revision(revision) => @revisions.get(revision)
+    :recorded(name) => @nodes(try @takes.get(name))
+  }
+}
+
 fn is_object(nodes: Nodes, name: Str) -> Bool { nodes.get(name)?.placement is not none }
 
 // Looks at every node, and not just the `changed` ones, which only decide what a fault is called.
@@ -117,6 +127,31 @@ fn check_tree(nodes: Nodes, changed: [Text]) {
   }
 
   if not errors.is_empty() { fail Refused { errors } }
+}
+
+// ## Differences
+
+pub data Difference is Json { name: Text, placement: Bool, properties: List<Text> }
+
+// Unlike `!=`, this tells 0 from -0.
+fn is_spelled_otherwise<T: Json + Owned>(a: T?, b: T?) -> Bool { json.encode(a) != json.encode(b) }
+
+fn is_other_kind(a: Node?, b: Node?) -> Bool {
+  (a is none) != (b is none)
+    or (a?.placement is none) != (b?.placement is none)
+    or a?.prop != b?.prop
+}
+
+pub fn diff(before: Nodes, after: Nodes) -> List<Difference> {
+  Set.of(before.keys() + after.keys()).keys().sorted().filter_map(name => {
+    (was, now) = (before.get(name), after.get(name))
+    placement = is_spelled_otherwise<Placement>(was?.placement, now?.placement)
+    keys = Set.of((was?.own.keys() else []) + (now?.own.keys() else [])).keys().sorted()
+    properties =
+      keys.filter(key => is_spelled_otherwise<Value>(was?.own.get(key), now?.own.get(key)))
+    if not (is_other_kind(was, now) or placement or properties != []) { return none }
+    Difference { name, placement, properties }
+  })
 }
 
 // ## Edits

@@ -24,6 +24,26 @@ pub type Op =
 
 pub data Parts is Json { placement: Bool, properties: List<Text> }
 
+pub type Source = latest | own_session | revision(Int) | recorded(Text)
+
+pub fn any_source(edit rng: random.Rng) -> Source {
+  match rng.below(6) {
+    0 => :latest
+    1 => :own_session
+    2 | 3 => :revision(rng.below(6))
+    else => :recorded("t{rng.below(6)}")
+  }
+}
+
+pub fn Source.json(self) -> Text {
+  match self {
+    :latest => `{}`
+    :own_session => `{"session":"s"}`
+    :revision(revision) => json.object().put("revision", revision).finish()
+    :recorded(name) => json.object().put("take", name).finish()
+  }
+}
+
 // Each op uses only some of the fields.
 pub data Step {
   op: Op,
