@@ -72,6 +72,10 @@ pub fn run(edit state: State, artist: Str, command: Command, now: Moment) -> Tex
     :revert(it) => edit_layer(edit state, (artist, it.session), scene => {
       Set.of(it.names).keys().map(name => edits.revert(scene, name, it.only))
     })
+    :restore(it) => {
+      state.restore((artist, it.session), it.from.id(state, artist))
+      accepted().finish()
+    }
     :sync(it) => {
       state.sync((artist, it.session), it.force)
       at_revision(state.stage.latest)

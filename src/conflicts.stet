@@ -1,6 +1,6 @@
 // Finds where a layer would undo work that others have committed since its revision.
 import ./names { Name }
-import ./nodes { Node, Override, Patch }
+import ./nodes { is_same_node, Node, Override, Patch }
 import ./poses { Pose }
 import ./refusal { Refusal }
 import ./scene { Scene, Worlds }
@@ -51,10 +51,6 @@ pub fn is_orphaned(from: Scene, to: Scene, name: Name) -> Bool {
 
   if from.override(name) is not some(:changed(_)) { return false }
   not is_same_node(from.beneath(name), to.beneath(name))
-}
-
-fn is_same_node(was: Node?, now: Node?) -> Bool {
-  was?.is_object() == now?.is_object() and was?.prop == now?.prop
 }
 
 // Says what others have done that the override would undo. Making the same change is no clash.

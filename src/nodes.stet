@@ -73,6 +73,18 @@ pub fn is_same_override(a: Override, b: Override) -> Bool {
   }
 }
 
+// The same, whatever order their properties were set in.
+pub fn have_same_parts(a: Override?, b: Override?) -> Bool {
+  match (a, b) {
+    (some(:added(first)), some(:added(second))) => are_identical(first, second)
+    (some(:changed(first)), some(:changed(second))) => is_same_placement(
+      first.placement, second.placement,
+    ) and properties.have_same_changes(first.properties, second.properties)
+    (some(:removed), some(:removed)) | (none, none) => true
+    else => false
+  }
+}
+
 fn is_same_placement(a: Placement?, b: Placement?) -> Bool {
   claim if result { identical(a, b) }
 
@@ -98,6 +110,25 @@ fn patched(node: Node, patch: Patch) -> Node {
     prop: node.prop,
     properties: properties.apply(patch.properties, node.properties),
   }
+}
+
+// Returns whether a patch could turn one into the other.
+pub fn is_same_node(was: Node?, now: Node?) -> Bool {
+  was?.is_object() == now?.is_object() and was?.prop == now?.prop
+}
+
+// Returns the smallest override through which `beneath` is seen as `wanted`.
+pub fn override_between(beneath: Node?, take wanted: Node?) -> Override? {
+  node = wanted else return if beneath is none { none } else { :removed }
+  was = beneath else return :added(node)
+  if not is_same_node(was, node) { return :added(node) }
+
+  patch = Patch {
+    placement: if is_same_placement(was.placement, node.placement) { none } else { node.placement },
+    properties: properties.changes_between(was.properties, node.properties),
+  }
+
+  if patch == Patch {} { none } else { :changed(patch) }
 }
 
 // Returns one override that has the effect of `earlier` and then `patch`.

@@ -86,6 +86,12 @@ pub fn are_same_changes(a: Changes, b: Changes) -> Bool {
   }
 }
 
+// The same, in any order.
+pub fn have_same_changes(a: Changes, b: Changes) -> Bool {
+  b.all((key, _) => a.has(key))
+    and every key, change in a { b.has(key) and is_same_change(change, b[key]) }
+}
+
 fn is_same_change(a: Value?, b: Value?) -> Bool {
   claim if result { identical(a, b) }
 

@@ -53,6 +53,7 @@ pub type Command =
   | move(Move)
   | remove(Remove)
   | revert(Revert)
+  | restore(Restore)
   | sync(Merge)
   | commit(Merge)
   | record(Record)
@@ -74,6 +75,7 @@ pub data Move { session: Name, name: Name, parent: Name?? }
 
 pub data Remove { session: Name, name: Name }
 pub data Revert { session: Name, names: List<Name>, only: Parts? }
+pub data Restore { session: Name, from: Source }
 pub data Merge { session: Name, force: Bool = false }
 pub data Record { source: Flat<Source>, name: Name }
 

@@ -35,6 +35,9 @@ fn Scene.possible_overrides(self) -> List<Name> {
   @layers.names(@layer else return [])
 }
 
+// Returns the scene's names, some more than once, along with some that it doesn't have.
+pub fn Scene.possible_names(self) -> List<Name> { @stage.possible_names() + @possible_overrides() }
+
 pub fn Scene.overrides(self) -> List<(Name, Override)> {
   claim every item in result { identical(@override_of(item.0), some(item.1)) }
   claim every name: Name {

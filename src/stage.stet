@@ -111,6 +111,9 @@ pub fn Stage.name_after(self, last: Name?) -> Name? {
   (try later.next()).key().0
 }
 
+// Returns every name that any revision has had, some more than once.
+pub fn Stage.possible_names(self) -> List<Name> { @versions.all().keys().map(((name, _)) => name) }
+
 // Adds a revision, in which each of these nodes is replaced or removed.
 pub fn Stage.add_revision(edit self, nodes: [(Name, Node?)]) {
   claim @latest == old @latest + 1 and @has_history_of(old self)

@@ -9,6 +9,7 @@ import ./edits { Edit }
 import ./layers { LayerId, Layers }
 import ./names { Name }
 import ./refusal { Refusal }
+import ./restores
 import ./scene { Scene }
 import ./stage { Revision, Stage }
 import ./takes { Takes }
@@ -149,11 +150,34 @@ pub fn State.sessions_of(self, artist: Str) -> List<(Name, Session)> {
   @sessions.all().under(artist).map(row => (row.key().1, row.value()))
 }
 
-// Every edit of a layer goes through here. If it fails, the State has to be discarded.
+// Every edit but a restore goes through here. If it fails, the State has to be discarded.
 pub fn State.write(edit self, key: SessionKey, changes: [Edit]) {
   claim if succeeds { @follows_from(old self, :session(key)) }
   claim if succeeds and changes is [only] { @has_written(old self, key, only) }
 
+  session = @session(key)
+  @put_edits(key, changes)
+  counted = @session_layers.size(session.layer) - @session_layers.removal_count(session.layer)
+  if counted > max_overrides_per_layer {
+    fail Refusal(:full, "a layer has room for {max_overrides_per_layer} objects and props")
+  }
+
+  tree.check(@session_scene(session), changes.map(change => change.name))
+  proof if (old self).is_sound() {
+    prove (old self).scene_of(:session(key)) is some(was) and tree.is_sound(was)
+    tree.stays_sound((old self).session_scene(session), @session_scene(session))
+    stays_sound(old self, self, :session(key))
+  }
+}
+
+// Gives a session the objects and props of `source`. No limit on a layer applies.
+pub fn State.restore(edit self, key: SessionKey, source: SceneId) {
+  changes = restores.plan(@scene(:session(key)), @scene(source))
+  @put_edits(key, changes)
+}
+
+// It's up to the caller to see that the tree is still sound.
+fn State.put_edits(edit self, key: SessionKey, changes: [Edit]) {
   session = @session(key)
   for at, change in changes {
     invariant at == 0
@@ -173,18 +197,7 @@ pub fn State.write(edit self, key: SessionKey, changes: [Edit]) {
     @session_layers.put(session.layer, change.name, change.override)
   }
 
-  counted = @session_layers.size(session.layer) - @session_layers.removal_count(session.layer)
-  if counted > max_overrides_per_layer {
-    fail Refusal(:full, "a layer has room for {max_overrides_per_layer} objects and props")
-  }
-
-  tree.check(@session_scene(session), changes.map(change => change.name))
   @sessions.put(key, Session { ..session, writes: session.writes + 1 })
-  proof if (old self).is_sound() {
-    prove (old self).scene_of(:session(key)) is some(was) and tree.is_sound(was)
-    tree.stays_sound((old self).session_scene(session), @session_scene(session))
-    stays_sound(old self, self, :session(key))
-  }
 }
 
 // Puts a session's layer on the latest revision. With `force`, the layer wins each conflict, except
