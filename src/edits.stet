@@ -11,6 +11,13 @@ import ./scene { passes_the_check, Scene, Worlds }
 // A layer's new override for a name, or none to have no override.
 pub data Edit { name: Name, override: Override? }
 
+// Fails if the edit would have the scene's layer set or clear too many of one node's properties.
+pub fn Edit.check_quota(self, scene: Scene) {
+  some(:changed(patch)) = @override else return
+  earlier = if scene.override(@name) is some(:changed(it)) { it } else { Patch {} }
+  properties.check_growth(@name, earlier.properties, patch.properties)
+}
+
 pub data NewObject is Json {
   name: Name,
   parent: Name? = none,

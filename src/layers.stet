@@ -79,8 +79,8 @@ pub fn Layers.name_after(self, layer: LayerId, last: Name?) -> Name? {
 
 pub fn Layers.size(self, layer: LayerId) -> Int { @overrides.count_under(layer) }
 
-pub fn Layers.removal_count(self, layer: LayerId) -> Int {
-  @overrides.count_by(it => it.removal, layer)
+pub fn Layers.size_without_removals(self, layer: LayerId) -> Int {
+  @size(layer) - @overrides.count_by(it => it.removal, layer)
 }
 
 // Returns the names that this layer places under a parent.

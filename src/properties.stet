@@ -109,9 +109,21 @@ fn is_same_value(a: Value, b: Value) -> Bool {
   }
 }
 
-// This is for Changes too, which could otherwise clear any number of properties that aren't there.
-pub fn check_quota<T: Json + Owned>(owner: Name, properties: Map<Name, T>) {
+pub fn check_quota(owner: Name, properties: Properties) {
   if properties.size > max_count or json.encode(properties).size > max_bytes {
-    fail Refusal(:full, "{owner} would have over {max_count} properties or {max_bytes} bytes")
+    fail over_quota(owner)
   }
+}
+
+// Changes have the same quota, or they could clear any number of properties that aren't there. A
+// restore can leave them over it, and then they may stay as large as they were.
+pub fn check_growth(owner: Name, before: Changes, after: Changes) {
+  if after.size > max(max_count, before.size)
+      or json.encode(after).size > max(max_bytes, json.encode(before).size) {
+    fail over_quota(owner)
+  }
+}
+
+fn over_quota(owner: Name) -> Refusal {
+  Refusal(:full, "{owner} would have over {max_count} properties or {max_bytes} bytes")
 }

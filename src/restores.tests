@@ -91,3 +91,95 @@ test "a restore conflicts as the same edits by hand would" {
   server.must("ann", "commit")
   expect server.outcome("bo", "commit") == "conflict"
 }
+
+// ## Limits
+
+fn Server.set_on_shelf(edit self, members: Str) -> Text {
+  @outcome("bo", "set", "\"name\":\"shelf\",\"properties\":\{{members}}")
+}
+
+fn members(prefix: Str, count: Int, value: Str) -> Text {
+  List.filled_by(count, i => "\"{prefix}{i}\":{value}").join(",")
+}
+
+// Bo's restore has to set the shelf's a0, a1 and so on to `value`, and clear as many others.
+fn with_swapped_properties(count: Int, value: Str) -> Server {
+  var server = Server.after_a_take()
+  expect server.set_on_shelf(members("a", count, value)) == "ok"
+  server.must("bo", "record", `"name":"B"`)
+  server.must("bo", "revert", `"names":["shelf"]`)
+  expect server.set_on_shelf(members("b", count, value)) == "ok"
+  server.must("bo", "commit")
+  server.must("bo", "restore", `"from":{"take":"B"}`)
+  server
+}
+
+// Expects that Bo's layer, which restored the take B, can be synced, recorded, reopened and
+// committed.
+fn Server.carry_to_the_stage(edit self) {
+  @must("ann", "add", `"objects":[{"name":"rug"}]`)
+  @must("ann", "commit")
+  for (op, fields) in [
+    ("sync", ""),
+    ("record", `"name":"D"`),
+    ("close", ""),
+    ("open", `"take":"D"`),
+    ("commit", ""),
+  ] {
+    @must("bo", op, fields)
+  }
+
+  expect summary(@diff("bo", `{"take":"B"}`, latest)) == "rug true []"
+}
+
+test "a restore can change over 64 of a node's properties, and only an edit of one more is full" {
+  var server = with_swapped_properties(64, "1")
+  expect server.set_on_shelf(`"a0":null,"new":1`) == "full"
+  expect server.set_on_shelf(`"a0":null,"b0":"longer"`) == "ok"
+  expect server.set_on_shelf(`"a0":1,"b0":null`) == "ok"
+
+  var edited = copy server
+  edited.must("bo", "place", `"name":"shelf","position":[0,0,0]`)
+  edited.must("bo", "revert", `"names":["shelf"],"only":{"properties":["a0"]}`)
+  expect edited.set_on_shelf(`"a0":1`) == "full"
+  server.carry_to_the_stage()
+}
+
+test "a restore's override can be over 4,096 bytes, and only an edit that adds to that is full" {
+  (longest, shorter) = (json.encode("x".repeat(4_087)), json.encode("y".repeat(4_086)))
+  var server = with_swapped_properties(1, longest)
+  var edited = copy server
+  for (value, outcome) in [(longest, "ok"), (shorter, "ok"), (longest, "full")] {
+    expect edited.set_on_shelf(`"a0":` + value) == outcome
+  }
+
+  server.carry_to_the_stage()
+}
+
+test "a restore can override over 10,000 objects, and only an edit of one more is full" {
+  set_time_limit(120s)
+  var server = Server.after_a_take()
+  for row in 0..2 {
+    trees = List.filled_by(5_001, i => "\{\"name\":\"tree{row}.{i}\",\"parent\":\"vase\"}")
+    server.must("bo", "add", "\"objects\":[{trees.join(",")}]")
+    server.must("bo", "commit")
+  }
+
+  server.must("bo", "record", `"name":"B"`)
+  server.must("bo", "remove", `"name":"vase"`)
+  server.must("bo", "commit")
+  for (op, fields, outcome) in [
+    ("restore", `"from":{"take":"B"}`, "ok"),
+    ("add", `"objects":[{"name":"bush"}]`, "full"),
+    ("set", `"name":"lamp","properties":{"color":"red"}`, "full"),
+    ("set", `"name":"tree0.0","properties":{"color":"red"}`, "ok"),
+    ("remove", `"name":"lamp"`, "ok"),
+    ("remove", `"name":"tree0.1"`, "ok"),
+    ("add", `"objects":[{"name":"tree0.1"}]`, "full"),
+    ("restore", `"from":{"take":"B"}`, "ok"),
+  ] {
+    expect server.outcome("bo", op, fields) == outcome
+  }
+
+  server.carry_to_the_stage()
+}

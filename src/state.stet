@@ -156,9 +156,12 @@ pub fn State.write(edit self, key: SessionKey, changes: [Edit]) {
   claim if succeeds and changes is [only] { @has_written(old self, key, only) }
 
   session = @session(key)
+  for change in changes { change.check_quota(@session_scene(session)) }
+
+  // A restore may have left the layer over its limit.
+  room = max(max_overrides_per_layer, @session_layers.size_without_removals(session.layer))
   @put_edits(key, changes)
-  counted = @session_layers.size(session.layer) - @session_layers.removal_count(session.layer)
-  if counted > max_overrides_per_layer {
+  if @session_layers.size_without_removals(session.layer) > room {
     fail Refusal(:full, "a layer has room for {max_overrides_per_layer} objects and props")
   }
 

@@ -83,10 +83,6 @@ fn check_node(scene: Scene, name: Name, node: Node) {
   }
 
   properties.check_quota(name, node.properties)
-  if scene.override(name) is some(:changed(patch)) {
-    properties.check_quota(name, patch.properties)
-  }
-
   builtins.check(node.properties)
 }
 
