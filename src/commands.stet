@@ -73,7 +73,7 @@ pub fn run(edit state: State, artist: Str, command: Command, now: Moment) -> Tex
       Set.of(it.names).keys().map(name => edits.revert(scene, name, it.only))
     })
     :restore(it) => {
-      state.restore((artist, it.session), it.from.id(state, artist))
+      state.restore((artist, it.session), it.from.id(state, artist), it.names)
       accepted().finish()
     }
     :sync(it) => {

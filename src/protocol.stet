@@ -75,7 +75,7 @@ pub data Move { session: Name, name: Name, parent: Name?? }
 
 pub data Remove { session: Name, name: Name }
 pub data Revert { session: Name, names: List<Name>, only: Parts? }
-pub data Restore { session: Name, from: Source }
+pub data Restore { session: Name, from: Source, names: List<Name>? }
 pub data Merge { session: Name, force: Bool = false }
 pub data Record { source: Flat<Source>, name: Name }
 

@@ -92,6 +92,84 @@ test "a restore conflicts as the same edits by hand would" {
   expect server.outcome("bo", "commit") == "conflict"
 }
 
+// ## Parts of a scene
+
+fn Server.restore(edit self, from: Str, names: List<Text>) -> Text {
+  before = @layer()
+  outcome = @outcome("bo", "restore", "\"from\":{from},\"names\":{json.encode(names)}")
+  if outcome != "ok" { expect @layer() == before }
+  outcome
+}
+
+test "a restore with names covers what's under them in either scene, and nothing else" {
+  var server = Server.after_a_take()
+  expect server.restore(take_a, ["table"]) == "ok"
+  expect summary(server.diff("bo", take_a, mine)) == "lamp false [watts], mug false [color]"
+  expect server.see("bo", "cup/properties/color") == `"blue"`
+  expect server.see("bo", "lamp/properties/watts") == "60"
+}
+
+test "a restored object goes with a parent that wasn't restored" {
+  var server = Server.after_a_take()
+  expect server.restore(take_a, ["shelf", "shelf"]) == "ok"
+  expect server.overridden() == "cup" and server.see("bo", "cup/parent") == `"table"`
+  expect server.see("bo", "cup/world/position") == "[5,1,-3]"
+}
+
+test "a restore finds the children that a take shares with earlier ones" {
+  var server = Server.after_a_take()
+  server.must(
+    "bo",
+    "add",
+    `"objects":[{"name":"rose","parent":"vase"},{"name":"bee","parent":"rose"}]`,
+  )
+  for name in [`"name":"B"`, `"name":"C"`] { server.must("bo", "record", name) }
+  server.must("bo", "remove", `"name":"table"`)
+  expect server.restore(`{"take":"C"}`, ["table"]) == "ok"
+  expect server.overridden() == "bee rose"
+}
+
+test "a restore of no names does nothing, even to a cursor" {
+  var server = Server.after_a_take()
+  second = `"cursor":` + server.ask("bo", "list", `"limit":1`).at("next").json()
+  expect server.restore(take_a, []) == "ok" and server.layer() == "[]"
+  server.must("bo", "list", second)
+  expect server.restore(`{"take":"B"}`, []) == "missing"
+}
+
+test "a restore with names can't leave an object without its parent or its prop" {
+  var server = Server.after_a_take()
+  expect server.restore(take_a, ["nope"]) == "missing"
+  expect server.restore(take_a, ["table", "nope"]) == "missing"
+  expect server.restore(`{"revision":0}`, ["mug"]) == "in_use"
+  for name in [`"name":"cup"`, `"name":"mug"`] { server.must("bo", "remove", name) }
+  expect server.restore(take_a, ["cup"]) == "missing"
+  expect server.restore(take_a, ["cup", "mug"]) == "ok"
+  server.must("bo", "remove", `"name":"table"`)
+  expect server.restore(take_a, ["cup"]) == "missing"
+  expect server.restore(take_a, ["vase"]) == "missing"  // Only the session's revision has it.
+}
+
+test "a restore with names can't leave a cycle" {
+  var server = Server.after_a_take()
+  server.must(
+    "bo",
+    "add",
+    `"objects":[{"name":"x"},{"name":"a","parent":"x"},{"name":"b","parent":"a"}]`,
+  )
+  server.must("bo", "record", `"name":"B"`)
+  for fields in [
+    `"name":"a","parent":null`,
+    `"name":"b","parent":null`,
+    `"name":"x","parent":"b"`,
+  ] {
+    server.must("bo", "move", fields)
+  }
+
+  expect server.restore(`{"take":"B"}`, ["a"]) == "cycle"
+  expect server.restore(`{"take":"B"}`, ["a", "x"]) == "ok"
+}
+
 // ## Limits
 
 fn Server.set_on_shelf(edit self, members: Str) -> Text {

@@ -112,6 +112,36 @@ pub fn Scene.children(self, parent: Name) -> List<Name> {
   possible.keys().filter(name => @parent(name) == parent)
 }
 
+// Returns these names, and those of everything under them.
+pub fn Scene.subtrees(self, roots: [Name]) -> Set<Name> {
+  cataloged = @cataloged_children()
+  var found = Set.of(roots), waiting = found.keys()
+  while waiting.pop() is some(parent) {
+    var possible = @stage.possible_children(parent)
+    if @layer is some(layer) { possible.extend(@layers.children(layer, parent)) }
+    if cataloged.get(parent) is some(names) { possible.extend(names) }
+    for name in possible {
+      if not found.has(name) and @parent(name) == parent {
+        found.add(name)
+        waiting.push(name)
+      }
+    }
+  }
+
+  found
+}
+
+// Makes the index of parents that a catalog lacks, so that a walk reads its overrides only once.
+fn Scene.cataloged_children(self) -> Map<Name, List<Name>> {
+  var children = Map<Name, List<Name>>()
+  if @catalog is none { return children }
+  for name in @possible_overrides() {
+    if @parent(name) is some(parent) { children.get_or_insert(parent, []).push(name) }
+  }
+
+  children
+}
+
 pub fn Scene.instances(self, prop: Name) -> List<Name> {
   claim every name: Name { result.has(name) == (@prop_of(name) == prop) }
 

@@ -173,10 +173,18 @@ pub fn State.write(edit self, key: SessionKey, changes: [Edit]) {
   }
 }
 
-// Gives a session the objects and props of `source`. No limit on a layer applies.
-pub fn State.restore(edit self, key: SessionKey, source: SceneId) {
-  changes = restores.plan(@scene(:session(key)), @scene(source))
+// Gives a session the objects and props of `source`, or just `names` and what's under them. No
+// limit on a layer applies. If it fails, the State has to be discarded.
+pub fn State.restore(edit self, key: SessionKey, source: SceneId, names: List<Name>?) {
+  session = @session(key)
+  changes = restores.plan(@session_scene(session), @scene(source), names)
+  if names is some([]) { return }
   @put_edits(key, changes)
+
+  // The whole of `source` is sound, but a part of it may not fit the rest of the session.
+  if names is not none {
+    tree.check(@session_scene(session), changes.map(change => change.name))
+  }
 }
 
 // It's up to the caller to see that the tree is still sound.
