@@ -8,7 +8,7 @@ import ./helpers { Server }
 import ./model { is_near, Model, Nodes, outward, probes }
 import ./poses { Pose }
 import ./renderer
-import ./steps { Spot, Step, Value }
+import ./steps { Source, Spot, Step, Value }
 
 const artists = ["ann", "bo"]
 
@@ -34,6 +34,11 @@ fn Server.listing(edit self, artist: Str, source: Str) -> Listing? {
   Map.of(reply.at("items").decode<List<Item>>(), item => (item.name, item))
 }
 
+fn Server.listing_of(edit self, artist: Str, source: Source) -> Listing? {
+  members = source.json().trim_chars(ascii_set(`{}`))
+  @listing(artist, ",{members}".trim_suffix(","))
+}
+
 const own_session = `,"session":"s"`
 
 fn expect_agreement(listing: Listing, nodes: Nodes) {
@@ -50,6 +55,23 @@ fn expect_agreement(listing: Listing, nodes: Nodes) {
 
     if item.world is some(world) {
       expect probes.all(p => is_near(model.to_world(nodes, name, p), outward(world, p)))
+    }
+  }
+}
+
+// The layer overrides the same parts of the same nodes as the model's.
+fn expect_same_layer(reply: json.Doc, scene: model.Scene) {
+  items = reply.at("items").items().list()
+  expect items.map(item => item.at("name").text()) == scene.layer.keys().sorted()
+  for item in items {
+    override = item.at("override")
+    match scene.layer[item.at("name").text()] {
+      :whole(none) => expect override.text() == "removed"
+      :whole(some(_)) => expect override.at("added").has_value()
+      :patch(patch) => {
+        expect override.at("changed").at("placement").has_value() == (patch.placement is not none)
+        expect override.at("changed").at("properties").decode<Map<Text, Value?>>() == patch.changes
+      }
     }
   }
 }
@@ -121,6 +143,8 @@ fn normalized(spot: Spot) -> Spot {
 }
 
 fn Run.step(edit self, artist: Str, step: Step) {
+  is_whole_restore = step.op is :restore and step.names is none
+  wanted = if is_whole_restore { @server.listing_of(artist, step.from) } else { none }
   reply = @server.send(artist, step.line())
   outcome = json.parse(reply).at("error").as_text() else "ok"
   if reply.contains("has shifted its old or new parent") {
@@ -130,6 +154,7 @@ fn Run.step(edit self, artist: Str, step: Step) {
 
   @outcomes.add("{step.op.name} {outcome}")
   sees = @server.listing(artist, own_session)
+  if wanted is not none and sees is not none { expect json.encode(sees) == json.encode(wanted) }
 
   // The model takes the last digits of a new pose from the server, so they're checked here.
   local = sees?.get(step.name)?.local else step.spot
@@ -158,7 +183,12 @@ fn Run.step(edit self, artist: Str, step: Step) {
     }
 
     was = @plain.sessions.get(artist)
-    is_edit = step.op is not :record | :sync | :commit or after.sessions.get(artist) != was
+    is_edit = match step.op {
+      :record | :sync | :commit => after.sessions.get(artist) != was
+      :restore => step.names is not some([])
+      else => true
+    }
+
     if is_edit and edit @readers.get(artist) is some(reader) {
       reader.is_stale = reader.source == own_session
     }
@@ -180,6 +210,7 @@ fn Run.check_scenes(edit self) {
     if sees is some(listing) {
       expect_sound(listing)
       expect_agreement(listing, @plain.nodes(@plain.sessions[artist]))
+      expect_same_layer(@server.ask(artist, "layer"), @plain.sessions[artist])
     }
   }
 
@@ -279,10 +310,7 @@ fn Run.compare_scenes(edit self, edit rng: random.Rng, artist: Str) {
     return
   }
 
-  listings = [from, to].map(source => {
-    members = source.json().trim_chars(ascii_set(`{}`))
-    @server.listing(artist, ",{members}".trim_suffix(",")) else panic("the model has it")
-  })
+  listings = [from, to].map(it => @server.listing_of(artist, it) else panic("the model has it"))
 
   var listed = List<model.Difference>(), cursor: Text? = none
   loop {
@@ -343,7 +371,7 @@ fn work_at_random(seed: u64) -> Set<Text> {
 test "random work by two artists keeps every rule" {
   set_time_limit(120s)
   var outcomes = Set<Text>()
-  for seed in 0..100 { outcomes.add_all(work_at_random(u64(seed))) }
+  for seed in 0..250 { outcomes.add_all(work_at_random(u64(seed))) }
 
   // The steps reach the hard cases.
   for outcome in [
@@ -374,7 +402,7 @@ test "random moves by two artists conflict just when an object would jump" {
   set_time_limit(120s)
   ops: List<steps.Op> = [:move, :move, :place, :sync, :commit]
   var jumps = 0
-  for seed in 0..100 {
+  for seed in 0..200 {
     var rng = random.new(u64(seed))
     var run = Run(edit rng, shared: 6)
     for _ in 0..40 {
@@ -459,4 +487,27 @@ test "random changes that are taken back are kept like any others" {
       if artist == "ann" { run.step(artist, Step { ..step, op: :commit }) }
     }
   }
+}
+
+// The first test seldom restores a part of a scene that no longer fits the rest.
+test "random restores cover just what they name, and leave a sound tree" {
+  set_time_limit(120s)
+  ops: List<steps.Op> = [:restore, :restore, :move, :move, :move, :move, :move, :record]
+  var outcomes = Set<Text>()
+  for seed in 0..150 {
+    var rng = random.new(u64(seed))
+    var run = Run(edit rng, shared: if seed % 2 == 0 { 4 } else { 6 })
+    like = Step { ..steps.any_step(edit rng), other: none, prop: "n5" }
+    run.step("bo", Step { ..like, op: :define, name: "n5" })
+    run.step("bo", Step { ..like, op: :add, name: "n4" })
+    for _ in 0..150 {
+      var step = steps.any_step(edit rng)
+      if step.op is :close or rng.below(3) > 0 { step.op = ops[rng.below(ops.size)] }
+      run.step(artists[rng.below(2)], step)
+    }
+
+    outcomes.add_all(run.outcomes)
+  }
+
+  for outcome in ["ok", "cycle", "missing", "in_use"] { expect outcomes.has("restore {outcome}") }
 }

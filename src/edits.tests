@@ -181,7 +181,7 @@ test "an edit is refused as full just when its layer would have over 10,000 that
     var rng = random.new(u64(seed)), roomy = copy start, tight = copy filled
     for _ in 0..40 {
       step = steps.any_step(edit rng)
-      if step.op is :open | :close | :sync | :commit | :record { continue }
+      if step.op is :open | :close | :restore | :sync | :commit | :record { continue }
       var after = copy roomy
       would_be = json.parse(after.send("ann", step.line())).at("error").as_text()
       if would_be is not none { continue }

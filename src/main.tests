@@ -334,7 +334,9 @@ test "whatever two artists do, a take costs about what has changed since their l
           `{"op":"close","session":"t"}`,
           `{"op":"sync","session":"s"}`,
         ])
-        else => if step.op is not :close | :commit | :record { _ = outcome(client, step.line()) }
+        else => if step.op is not :close | :restore | :commit | :record {
+          _ = outcome(client, step.line())
+        }
       }
 
       (layer, before) = (layer_of(client), stored_bytes())

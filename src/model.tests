@@ -210,10 +210,41 @@ fn Model.edited(self, was: Scene, step: Step, local: Spot) -> Scene {
       changed = step.reverted_names()
       for reverted in changed { scene.revert(reverted, step) }
     }
-    :open | :close | :sync | :commit | :record => panic("that isn't an edit")
+    :open | :close | :restore | :sync | :commit | :record => panic("that isn't an edit")
   }
 
   check_tree(@nodes(scene), changed)
+  scene
+}
+
+// ## Restoring
+
+pub fn is_covered(name: Str, names: List<Text>?, mine: Nodes, from: Nodes) -> Bool {
+  roots = names else return mine.has(name) or from.has(name)
+  (lineage(mine, name) + lineage(from, name)).any(it => roots.has(it))
+}
+
+fn Model.restored(self, was: Scene, from: Nodes, names: List<Text>?) -> Scene {
+  (mine, base) = (@nodes(was), @revisions[was.revision])
+  if (names else []).any(name => not mine.has(name) and not from.has(name)) {
+    fail refused("missing")
+  }
+
+  covered = (mine.keys() + from.keys()).filter(name => is_covered(name, names, mine, from))
+  var scene = Scene { ..was, layer: was.layer.filter((name, _) => not covered.has(name)) }
+  for it in diff(base, from).filter(it => covered.has(it.name)) {
+    wanted = from.get(it.name)
+    scene.layer[it.name] = if is_other_kind(base.get(it.name), wanted) {
+      :whole(wanted)
+    } else {
+      :patch(Patch {
+        placement: if it.placement { wanted?.placement } else { none },
+        changes: Map.of(it.properties, key => (key, wanted?.own.get(key))),
+      })
+    }
+  }
+
+  check_tree(@nodes(scene), covered)
   scene
 }
 
@@ -304,6 +335,10 @@ pub fn Model.apply(edit self, artist: Str, step: Step, local: Spot) {
     :record => {
       if @takes.has(step.new_take) { fail refused("exists") }
       @takes[step.new_take] = scene
+    }
+    :restore => {
+      from = @find(artist, step.from) else fail refused("missing")
+      @sessions[artist] = @restored(scene, from, step.names)
     }
     :sync => @sessions[artist] = @synced(scene, step.force)
     :commit => {

@@ -18,6 +18,7 @@ pub type Op =
   | move
   | remove
   | revert
+  | restore
   | sync
   | commit
   | record
@@ -56,6 +57,8 @@ pub data Step {
   force: Bool,
   recorded: Text?,  // The take to open.
   new_take: Text,
+  from: Source,
+  names: List<Text>?,  // The names to restore.
 }
 
 fn maybe(edit rng: random.Rng, percent: Int, take text: Text) -> Text? {
@@ -109,6 +112,12 @@ pub fn any_step(edit rng: random.Rng) -> Step {
     force: rng.below(3) == 0,
     recorded: maybe(edit rng, 70, "t{rng.below(3)}"),
     new_take: "t{rng.below(6)}",
+    from: any_source(edit rng),
+    names: if rng.below(4) == 0 {
+      none
+    } else {
+      List.filled_by(rng.below(3), _ => "n{rng.below(6)}")
+    },
   }
 }
 
@@ -144,6 +153,7 @@ pub fn Step.line(self) -> Text {
     :move => start.put("name", @name).put("parent", @other)
     :remove => start.put("name", @name)
     :revert => start.put("names", @reverted_names()).put("only", @only)
+    :restore => start.raw("from", @from.json()).put("names", @names)
     :sync | :commit => start.put("force", @force)
     :record => start.put("name", @new_take)
   }
