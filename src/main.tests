@@ -281,6 +281,58 @@ test "an edit that's refused partway is rolled back" {
   })
 }
 
+// ## Restores
+
+const restore = `{"op":"restore","session":"s","from":{"take":"1A"}}`
+
+// The take 1A has x and y. Since then, x has been changed, y removed and z added.
+fn with_a_changed_set(scenario: fn()) {
+  with_two_artists(() => {
+    must("ann", [
+      record,
+      `{"op":"set","session":"s","name":"x","properties":{"k":1.5}}`,
+      `{"op":"remove","session":"s","name":"y"}`,
+      `{"op":"define","session":"s","name":"z"}`,
+      commit,
+    ])
+    must("bo", [`{"op":"sync","session":"s"}`])
+    scenario()
+  })
+}
+
+test "whatever fails, a restore is whole or absent, and its reply is true" {
+  with_a_changed_set(() => {
+    (before, after) = (items("ann", list_session), items("ann", list_take))
+    restored = simulate(() => outcome("ann", restore))
+
+    sign_in("reader", "ann")
+    sees = items("reader", list_session)
+    expect [before, after].has(sees) and items("reader", list_stage) == before
+    if restored != "" { expect (sees == after) == (restored == "ok") }
+  })
+}
+
+test "when two artists restore and commit at once, the set is put back in one revision" {
+  with_a_changed_set(() => {
+    _ = simulate(only: [], () => tasks.map(["ann", "bo"], artist => must(artist, [
+      restore,
+      commit,
+    ])))
+    expect items("bo", list_stage) == items("bo", list_take)
+    expect json.parse(send("bo", list_stage)).at("revision").int() == 3
+  })
+}
+
+test "a restore that's refused partway is rolled back" {
+  with_a_changed_set(() => {
+    must("ann", [`{"op":"add","session":"s","objects":[{"name":"w","prop":"z"}]}`])
+    before = items("ann", list_session)
+    part = `{"op":"restore","session":"s","from":{"take":"1A"},"names":["x","y","z"]}`
+    expect outcome("ann", part) == "in_use"
+    expect items("ann", list_session) == before
+  })
+}
+
 // ## What takes cost
 
 fn stored_bytes() -> Int { stored_rows().sum(row => row.key.size + row.value.size) }

@@ -49,3 +49,14 @@ with running_server():
     for source in [{"take": "first"}, {"take": "new0"}, {"take": "of-the-stage"}, {"session": "s"}, {}]:
         seen = [item["name"] for item in bo.items("visible", camera=camera, **source)]
         assert ("askew" in seen) == (source != {"take": "first"}), source
+
+    # Its takes can be compared and restored.
+    bo.must("set", session="s", name="lamp", properties={"watts": "new"})
+    bo.must("commit", session="s")
+    for take in {request["take"] for request, _ in OF_TAKES}:
+        since = {"from": {"take": take}}
+        bo.must("open", session=take)
+        assert "lamp" in [item["name"] for item in bo.items("diff", **since, to={})]
+        bo.must("restore", session=take, **since)
+        assert bo.listed_bytes(session=take) == bo.listed_bytes(take=take)
+        assert list(bo.items("diff", **since, to={"session": take})) == []

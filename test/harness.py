@@ -69,8 +69,28 @@ class Client:
         for at in range(0, len(objects), per_request):
             self.must("add", session="s", objects=objects[at : at + per_request])
 
+    def listed_bytes(self, **source):
+        """Returns a scene's items as they were sent, since Python reads -0 as 0."""
+        pages, cursor = [], None
+        while True:
+            reply = self.send("list", limit=1000, cursor=cursor, **source)
+            pages.append(reply.partition(b'"items":[')[2].rpartition(b'],"next":')[0])
+            if (cursor := json.loads(reply)["next"]) is None:
+                return b",".join(page for page in pages if page)
+
     def digest(self, **source):
         return hashlib.sha256(json.dumps(list(self.items("list", **source))).encode()).hexdigest()
+
+
+class HurriedClient(Client):
+    def send(self, op, **fields):
+        began = time.monotonic()
+        reply = super().send(op, **fields)
+        assert time.monotonic() - began < 10, op
+        return reply
+
+    def names(self, **source):
+        return [item["name"] for item in self.items("list", **source)]
 
 
 def memory_of(server):

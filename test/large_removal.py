@@ -4,21 +4,10 @@ import shutil
 import threading
 import time
 
-from harness import ARTISTS, Client, running_server
+from harness import ARTISTS, Client, HurriedClient, running_server
 
 TREES = [f"tree{i}" for i in range(100_000)]
 FOREST = sorted(["forest"] + TREES)
-
-
-class HurriedClient(Client):
-    def send(self, op, **fields):
-        began = time.monotonic()
-        reply = super().send(op, **fields)
-        assert time.monotonic() - began < 10, op
-        return reply
-
-    def names(self, **source):
-        return [item["name"] for item in self.items("list", **source)]
 
 
 def plant(ann):
