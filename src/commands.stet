@@ -25,6 +25,10 @@ pub fn run(edit state: State, artist: Str, command: Command, now: Moment) -> Tex
     it.parent is some(parent) and state.has_moved(old state, (artist, it.session), it.name, parent)
   }
 
+  claim if succeeds and command is :restore(it) {
+    state.has_restored(old state, (artist, it.session), it.from.id(old state, artist), it.names)
+  }
+
   claim if succeeds and command is :record(it) {
     state.has_copied(old state, it.source.value.id(old state, artist), :recorded(it.name))
   }

@@ -150,7 +150,7 @@ pub spec fn is_orphan(from: Scene, to: Scene, name: Name) -> Bool {
     and not is_same_kind(from.without_layer(), to.without_layer(), name)
 }
 
-spec fn is_same_kind(a: Scene, b: Scene, name: Name) -> Bool {
+pub spec fn is_same_kind(a: Scene, b: Scene, name: Name) -> Bool {
   a.has(name) == b.has(name)
     and a.has_object(name) == b.has_object(name)
     and a.prop_of(name) == b.prop_of(name)

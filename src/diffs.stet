@@ -38,6 +38,13 @@ pub fn page(before: View, after: View, paging: Paging) -> Page {
 
 // Returns none if the node is the same in both, whatever its ancestors and its prop are like.
 fn compare(edit before: Worlds, edit after: Worlds, name: Name) -> Item? {
+  claim (result is none) == before.scene.has_node_like(after.scene, name)
+  claim if result is some(item) {
+    item.name == name and item.describes(before.scene, after.scene)
+  }
+
+  claim identical(before.scene, old before.scene) and identical(after.scene, old after.scene)
+
   (was, now) = (before.scene.node(name), after.scene.node(name))
   difference = try nodes.difference(was, now)
   Item {
@@ -47,6 +54,16 @@ fn compare(edit before: Worlds, edit after: Worlds, name: Name) -> Item? {
     placement: difference.placement,
     properties: difference.properties,
   }
+}
+
+// Whether this is what a client should be told of a node that differs.
+spec fn Item.describes(self, before: Scene, after: Scene) -> Bool {
+  (if @before is some(was) { before.resolves_to(@name, was) } else { not before.has(@name) })
+    and (if @after is some(now) { after.resolves_to(@name, now) } else { not after.has(@name) })
+    and @placement != identical(before.placement_of(@name), after.placement_of(@name))
+    and every key: Name {
+      @properties.has(key) != identical(before.own_value(@name, key), after.own_value(@name, key))
+    }
 }
 
 // Steps through one scene's names. Finding a take's next name can mean passing thousands of other

@@ -2,7 +2,7 @@
 // doesn't.
 
 pub fn are_identical(a: [F64], b: [F64]) -> Bool {
-  claim if result { identical(a, b) }
+  claim result == identical(a, b)
 
   a.size == b.size and every i in 0..a.size { a[i].bits() == b[i].bits() }
 }

@@ -49,6 +49,13 @@ pub data Difference { placement: Bool, properties: List<Name> }
 
 // Returns none if a client couldn't tell them apart.
 pub fn difference(a: Node?, b: Node?) -> Difference? {
+  claim (result is none) == look_alike(a, b)
+  claim if result is some(it) {
+    it.placement != identical(a?.placement, b?.placement) and every key: Name {
+      it.properties.has(key) != identical(a?.properties.get(key), b?.properties.get(key))
+    }
+  }
+
   if are_identical(a, b) { return none }
   Difference {
     placement: not is_same_placement(a?.placement, b?.placement),
@@ -86,7 +93,7 @@ pub fn have_same_parts(a: Override?, b: Override?) -> Bool {
 }
 
 fn is_same_placement(a: Placement?, b: Placement?) -> Bool {
-  claim if result { identical(a, b) }
+  claim result == identical(a, b)
 
   (some(first), some(second)) = (a, b) else return a is none and b is none
   first.parent == second.parent
@@ -143,6 +150,14 @@ pub fn amend(earlier: Override?, patch: Patch) -> Override {
     }
     some(:removed) => :removed
   }
+}
+
+// Whether they're identical, apart from the order of their properties.
+pub spec fn look_alike(a: Node?, b: Node?) -> Bool {
+  (a is none) == (b is none)
+    and a?.prop == b?.prop
+    and identical(a?.placement, b?.placement)
+    and every key: Name { identical(a?.properties.get(key), b?.properties.get(key)) }
 }
 
 // Whether `override` says what `earlier` does, apart from where the object is.

@@ -50,9 +50,7 @@ pub fn sorted(all: Properties) -> Properties {
 
 // Returns whether a client couldn't tell them apart.
 pub fn are_identical(a: Properties, b: Properties) -> Bool {
-  claim if result {
-    every key: Name { identical(a.get(key), b.get(key)) }
-  }
+  claim result == every key: Name { identical(a.get(key), b.get(key)) }
 
   b.all((key, _) => a.has(key))
     and every key, value in a { b.get(key) is some(other) and is_same_value(value, other) }
@@ -60,11 +58,23 @@ pub fn are_identical(a: Properties, b: Properties) -> Bool {
 
 // Returns just the changes that turn `before` into `after`, in order of their names.
 pub fn changes_between(before: Properties, after: Properties) -> Changes {
-  keys = (before.keys() + after.keys()).filter(
-    key => not is_same_change(before.get(key), after.get(key))
-  )
+  claim every key: Name {
+    result.has(key) != identical(before.get(key), after.get(key))
+      and if result.has(key) { identical(result[key], after.get(key)) }
+  }
+
+  keys = (before.keys() + after.keys()).sorted()
   var changes = Changes()
-  for key in keys.sorted() { changes[key] = after.get(key) }
+  for at, key in keys {
+    invariant every other: Name {
+      changes.has(other)
+          == (keys[..at].has(other) and not identical(before.get(other), after.get(other)))
+        and if changes.has(other) { identical(changes[other], after.get(other)) }
+    }
+
+    if not is_same_change(before.get(key), after.get(key)) { changes[key] = after.get(key) }
+  }
+
   changes
 }
 
@@ -88,19 +98,23 @@ pub fn are_same_changes(a: Changes, b: Changes) -> Bool {
 
 // The same, in any order.
 pub fn have_same_changes(a: Changes, b: Changes) -> Bool {
+  claim if result {
+    every key: Name { identical(a.get(key), b.get(key)) }
+  }
+
   b.all((key, _) => a.has(key))
     and every key, change in a { b.has(key) and is_same_change(change, b[key]) }
 }
 
 fn is_same_change(a: Value?, b: Value?) -> Bool {
-  claim if result { identical(a, b) }
+  claim result == identical(a, b)
 
   (some(first), some(second)) = (a, b) else return a is none and b is none
   is_same_value(first, second)
 }
 
 fn is_same_value(a: Value, b: Value) -> Bool {
-  claim if result { identical(a, b) }
+  claim result == identical(a, b)
 
   if a is :numbers(first) and b is :numbers(second) {
     floats.are_identical(first, second)

@@ -36,7 +36,11 @@ fn Scene.possible_overrides(self) -> List<Name> {
 }
 
 // Returns the scene's names, some more than once, along with some that it doesn't have.
-pub fn Scene.possible_names(self) -> List<Name> { @stage.possible_names() + @possible_overrides() }
+pub fn Scene.possible_names(self) -> List<Name> {
+  claim every name: Name { not @has(name) or result.has(name) }
+
+  @stage.possible_names() + @possible_overrides()
+}
 
 pub fn Scene.overrides(self) -> List<(Name, Override)> {
   claim every item in result { identical(@override_of(item.0), some(item.1)) }
@@ -114,13 +118,36 @@ pub fn Scene.children(self, parent: Name) -> List<Name> {
 
 // Returns these names, and those of everything under them.
 pub fn Scene.subtrees(self, roots: [Name]) -> Set<Name> {
+  claim every name: Name { result.has(name) == @is_within(roots, name) }
+
   cataloged = @cataloged_children()
   var found = Set.of(roots), waiting = found.keys()
   while waiting.pop() is some(parent) {
+    invariant (every root in roots { found.has(root) })
+      and every name in waiting { found.has(name) }
+    invariant every name in found { @is_within(roots, name) }
+    invariant every name: Name {
+      if @parent_of(name) is some(above) and found.has(above) {
+        waiting.has(above) or found.has(name)
+      }
+    }
+
     var possible = @stage.possible_children(parent)
     if @layer is some(layer) { possible.extend(@layers.children(layer, parent)) }
     if cataloged.get(parent) is some(names) { possible.extend(names) }
-    for name in possible {
+    prove every name: Name {
+      if @parent_of(name) == parent { possible.has(name) }
+    }
+
+    for at, name in possible {
+      invariant every other: Name {
+        if @parent_of(other) is some(above) and found.has(above) {
+          waiting.has(above)
+            or found.has(other)
+            or (above == parent and not possible[..at].has(other))
+        }
+      }
+
       if not found.has(name) and @parent(name) == parent {
         found.add(name)
         waiting.push(name)
@@ -133,6 +160,14 @@ pub fn Scene.subtrees(self, roots: [Name]) -> Set<Name> {
 
 // Makes the index of parents that a catalog lacks, so that a walk reads its overrides only once.
 fn Scene.cataloged_children(self) -> Map<Name, List<Name>> {
+  claim every name: Name {
+    if @catalog is not none
+        and @override_of(name) is not none
+        and @parent_of(name) is some(parent) {
+      result.get(parent) is some(names) and names.has(name)
+    }
+  }
+
   var children = Map<Name, List<Name>>()
   if @catalog is none { return children }
   for name in @possible_overrides() {
@@ -293,6 +328,28 @@ pub spec fn Scene.parent_of(self, name: Name) -> Name? { @placement_of(name)?.pa
 pub spec fn Scene.has_object(self, name: Name) -> Bool { @placement_of(name) is not none }
 
 pub spec fn Scene.has_prop(self, name: Name) -> Bool { @has(name) and not @has_object(name) }
+
+// Whether these names include the roots, and each child of any of them.
+spec fn Scene.encloses(self, roots: [Name], names: Set<Name>) -> Bool {
+  (every root in roots { names.has(root) }) and every name: Name {
+    if @parent_of(name) is some(parent) and names.has(parent) { names.has(name) }
+  }
+}
+
+// Whether this name is one of the roots, or is anywhere under one.
+pub spec fn Scene.is_within(self, roots: [Name], name: Name) -> Bool {
+  every names: Set<Name> {
+    if @encloses(roots, names) { names.has(name) }
+  }
+}
+
+pub proof fn nothing_is_within(scene: Scene, roots: [Name]) {
+  require roots.is_empty()
+
+  claim every name: Name { not scene.is_within(roots, name) }
+
+  prove scene.encloses(roots, Set<Name>())
+}
 
 // Whether this node's parent is an object in the scene, and its prop is a prop there.
 pub spec fn Scene.has_links_of(self, name: Name) -> Bool {

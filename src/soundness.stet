@@ -186,3 +186,27 @@ pub spec fn State.has_moved(
   sees = @scene_of(:session(key)) else return false
   sees.has_moved(saw, name, parent)
 }
+
+// **Restores.** What it covers is as in `source`, by no more of an override than that takes. The
+// session has the same revision, and the rest of its layer is as it was.
+pub spec fn State.has_restored(
+  self,
+  before: State,
+  key: SessionKey,
+  source: SceneId,
+  names: List<Name>?,
+) -> Bool {
+  saw = before.scene_of(:session(key)) else return false
+  sees = @scene_of(:session(key)) else return false
+  from = before.scene_of(source) else return false
+  sees.revision == saw.revision
+    and (if names is none { sees.looks_like(from) })
+    and every name: Name {
+      if restores.covers(saw, from, names, name) {
+        sees.has_node_like(from, name)
+          and restores.is_just_enough(sees.override_of(name), saw, from, name)
+      } else {
+        sees.has_node_like(saw, name) and identical(sees.override_of(name), saw.override_of(name))
+      }
+    }
+}

@@ -112,7 +112,11 @@ pub fn Stage.name_after(self, last: Name?) -> Name? {
 }
 
 // Returns every name that any revision has had, some more than once.
-pub fn Stage.possible_names(self) -> List<Name> { @versions.all().keys().map(((name, _)) => name) }
+pub fn Stage.possible_names(self) -> List<Name> {
+  claim every key: (Name, Revision) { @as_of(key.0, key.1) is none or result.has(key.0) }
+
+  @versions.all().keys().map(((name, _)) => name)
+}
 
 // Adds a revision, in which each of these nodes is replaced or removed.
 pub fn Stage.add_revision(edit self, nodes: [(Name, Node?)]) {

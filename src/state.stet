@@ -10,7 +10,7 @@ import ./layers { LayerId, Layers }
 import ./names { Name }
 import ./refusal { Refusal }
 import ./restores
-import ./scene { Scene }
+import ./scene { nothing_is_within, Scene }
 import ./stage { Revision, Stage }
 import ./takes { Takes }
 import ./tree
@@ -176,14 +176,45 @@ pub fn State.write(edit self, key: SessionKey, changes: [Edit]) {
 // Gives a session the objects and props of `source`, or just `names` and what's under them. No
 // limit on a layer applies. If it fails, the State has to be discarded.
 pub fn State.restore(edit self, key: SessionKey, source: SceneId, names: List<Name>?) {
+  claim if succeeds { @follows_from(old self, :session(key)) }
+  claim if succeeds { @has_restored(old self, key, source, names) }
+  claim if names is none {
+    fails == ((old self).scene_of(:session(key)) is none or (old self).scene_of(source) is none)
+  }
+
   session = @session(key)
   changes = restores.plan(@session_scene(session), @scene(source), names)
-  if names is some([]) { return }
+  if names is some(roots) and roots.is_empty() {
+    proof nothing_is_within(@session_scene(session), roots)
+    proof if @scene_of(source) is some(from) { nothing_is_within(from, roots) }
+    return
+  }
+
   @put_edits(key, changes)
+  proof if (old self).scene_of(source) is some(from) {
+    spec saw = (old self).session_scene(session)
+    spec sees = @session_scene(session)
+    prove every name: Name {
+      if restores.covers(saw, from, names, name) {
+        restores.is_just_enough(sees.override_of(name), saw, from, name)
+      } else {
+        identical(sees.override_of(name), saw.override_of(name))
+      }
+    }
+
+    restores.is_enough(saw, sees, from)
+  }
 
   // The whole of `source` is sound, but a part of it may not fit the rest of the session.
   if names is not none {
     tree.check(@session_scene(session), changes.map(change => change.name))
+  }
+
+  proof if (old self).is_sound()
+      and (old self).scene_of(if names is none { source } else { :session(key) }) is some(was) {
+    prove tree.is_sound(was)
+    tree.stays_sound(was, @session_scene(session))
+    stays_sound(old self, self, :session(key))
   }
 }
 
@@ -191,18 +222,16 @@ pub fn State.restore(edit self, key: SessionKey, source: SceneId, names: List<Na
 fn State.put_edits(edit self, key: SessionKey, changes: [Edit]) {
   session = @session(key)
   for at, change in changes {
-    invariant at == 0
-      or identical(
-        @session_layers.row(session.layer, changes[at - 1].name),
-        changes[at - 1].override,
-      )
     invariant @session_layers.differs_only_in((old self).session_layers, session.layer)
     invariant every name: Name {
-      (any other in changes { other.name == name })
-        or identical(
-          @session_layers.row(session.layer, name),
-          (old self).session_layers.row(session.layer, name),
-        )
+      (any done in changes[..at] {
+        done.name == name and identical(@session_layers.row(session.layer, name), done.override)
+      })
+        or ((every done in changes[..at] { done.name != name })
+          and identical(
+            @session_layers.row(session.layer, name),
+            (old self).session_layers.row(session.layer, name),
+          ))
     }
 
     @session_layers.put(session.layer, change.name, change.override)
