@@ -212,7 +212,6 @@ pub fn State.restore(edit self, key: SessionKey, source: SceneId, names: List<Na
 
   proof if (old self).is_sound()
       and (old self).scene_of(if names is none { source } else { :session(key) }) is some(was) {
-    prove tree.is_sound(was)
     tree.stays_sound(was, @session_scene(session))
     stays_sound(old self, self, :session(key))
   }
