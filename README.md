@@ -1,7 +1,8 @@
 # Virtual set
 A scene database for a virtual film set. Each artist works in a private layer of overrides over a
 shared tree of objects, and commits it when it's ready. The server resolves properties and world
-positions, pages out what a camera can see, and freezes the scene of each take.
+positions, pages out what a camera can see, and freezes the scene of each take. It can compare any
+two scenes, and put the set back as it was.
 
     stet build
     TOKENS=ann:change-this-token-1,bo:change-this-token-2 tmp/main --listen 127.0.0.1:9000 --data data
@@ -30,6 +31,25 @@ The last reply has the red cup, which is now the shelf's child but hasn't budged
 
     {"ok":true,"revision":1,"items":[{"name":"cup","kind":"object","parent":"shelf","prop":"mug","local":{"position":[-2,0,1],"rotation":[0,0,0,1]},"world":{"position":[0,1,-3],"rotation":[0,0,0,1]},"properties":{"bounds":[-0.1,0,-0.1,0.1,0.2,0.1],"color":"red"}}],"next":null}
 
+## A pickup
+Since that take, the set has moved on:
+
+    {"op":"open","session":"pickup"}
+    {"op":"place","session":"pickup","name":"table","position":[5,0,-3]}
+    {"op":"add","session":"pickup","objects":[{"name":"vase","parent":"table"}]}
+    {"op":"commit","session":"pickup"}
+
+To shoot it again, see what has changed. This lists the cup, the table and the vase:
+
+    {"op":"diff","from":{"take":"12A-1"},"to":{}}
+
+Put it all back in your own layer, or add `"names":["table"]` for just the table and what's on it.
+Look it over, and commit. This second `diff` is empty:
+
+    {"op":"restore","session":"pickup","from":{"take":"12A-1"}}
+    {"op":"diff","from":{"take":"12A-1"},"to":{"session":"pickup"}}
+    {"op":"commit","session":"pickup"}
+
 ## Scenes
 - The **stage** is the shared scene. Each commit adds a numbered **revision**, and all are kept.
 - A **session** is one artist's layer over one revision. It's saved, and lasts until it's closed.
@@ -51,7 +71,8 @@ The server itself reads three properties. Children inherit none.
 
 ## Requests
 A connection begins with `hello`. Fields in brackets are optional. SCENE is one of `session`, `take`
-and `revision`, or nothing for the latest revision.
+and `revision`, or nothing for the latest revision. `from` and `to` each hold a SCENE in braces, as
+in `{"revision":3}` or `{}`.
 
 | `op` | Fields | What it does |
 |-|-|-|
@@ -65,12 +86,14 @@ and `revision`, or nothing for the latest revision.
 | `move` | `session` `name` `parent` | Gives an object a new parent, or null, and keeps it within **a micrometer and a billionth of a radian** of where it was |
 | `remove` | `session` `name` | Removes an object with everything under it, or a prop that has no instances |
 | `revert` | `session` `names` [`only`] | Takes back the layer's overrides. `only` is like `{"placement":true,"properties":["color"]}` |
+| `restore` | `session` `from` [`names`] | Edits the layer so that the session has the objects and props of `from`, to the last digit |
 | `sync` | `session` [`force`] | Puts the layer on the latest revision |
 | `commit` | `session` [`force`] | Syncs, and makes the result the latest revision. The session goes on with an empty layer |
 | `record` | SCENE `name` | Records a take |
 | `get` | SCENE `name` | Returns one resolved object or prop, as `item` |
 | `list` | SCENE | Pages out every object and prop |
 | `visible` | SCENE `camera` | Pages out the objects whose boxes are at least partly in view. `camera` is an object's name, or has `position` [`rotation`] `lens` |
+| `diff` | `from` `to` | Pages out the objects and props that differ. Its `revision` is that of `to` |
 | `layer` | `session` | Pages out the layer's overrides |
 | `takes` | | Pages out the takes |
 | `sessions` | | Lists your sessions |
@@ -78,6 +101,21 @@ and `revision`, or nothing for the latest revision.
 **Pages** are in order of name, and take `limit` (1 to 1,000, and 100 by default) and `cursor`. Send
 the same request with `next` as its cursor, until `next` is null. A page can be short or empty
 before then.
+
+**A diff** lists each object or prop that's in only one scene, or whose kind, prop, parent, local
+pose or own properties differ, even as 1 and 1.0 or 0 and -0 do. So placing a table doesn't list
+what's on it, and recoloring a prop doesn't list its instances. Each item has:
+- `name`.
+- `before` and `after`, as `get` returns it in `from` and in `to`, or null.
+- `placement`, which is true if its parent or local pose differs, or it's an object in only one.
+- `properties`, the sorted keys of its own properties that differ.
+
+**A restore** covers everything in the session or in `from`. With `names`, it covers just those and
+what's under one of them in either scene. What it covers becomes as it is in `from`, or is removed.
+Your overrides of it are replaced by ordinary ones, of just the parts that differ from the session's
+revision. Nothing else changes, so an object goes with a parent or a prop that wasn't restored. A
+restore with `names` is refused if one is in neither scene, or if it would leave a cycle, or an
+object without its parent or its prop.
 
 **A refusal** is `{"ok":false,"error":…,"message":…}`, and changes nothing. The error is `invalid`,
 `denied`, `missing`, `exists`, `cycle`, `in_use`, `too_far`, `conflict`, `stale`, `full` or `busy`
@@ -90,13 +128,15 @@ part, or pass `"force":true` to have your layer win. Nothing can force a cycle o
 **Limits.** A request can be 1 MiB. An artist can have 32 sessions, and a layer can override 10,000
 objects and props, each with 64 properties in 4,096 bytes of JSON. Removals don't count toward the
 10,000, but a name that's removed and then added again does. The numbers in a position, a rotation,
-`bounds`, `scale` or `lens` are within 1,000,000 of zero.
+`bounds`, `scale` or `lens` are within 1,000,000 of zero. A restore can take a layer over its
+limits. It can then still be synced, recorded, reopened and committed, and only an edit that takes
+it further over is `full`.
 
 The rest is limited by memory, where all history is kept. A set of 100,000 objects takes about
-60 MB, and paging out a camera's view of it takes about half a second. Removing it all takes under
-two seconds, as does committing that, and other writers wait meanwhile. A session's first take costs
-about as much as its layer, in memory and on disk. Each later one costs about what has changed since
-the one before, and a take of a take costs next to nothing.
+60 MB, and paging out a camera's view of it takes about half a second. Removing or restoring it all
+takes under two seconds, as does committing that, and other writers wait meanwhile. A session's
+first take costs about as much as its layer, in memory and on disk. Each later one costs about what
+has changed since the one before, and a take of a take costs next to nothing.
 
 **The edge of a view.** Rounding decides whether a box that exactly touches the view's edge is in
 view, and there's no margin. That can happen within **a billionth of the reach**, which is the
@@ -151,6 +191,12 @@ Back up before you upgrade, too. An older build won't open data that uses someth
 - Without force, a `sync` or a `commit` undoes nothing that others have committed since the
   session's revision: no addition, removal, parent, local pose or property, even one that put back
   an earlier value. Here 0 and -0 count as the same.
+- After a restore, what it covers has exactly the kind, prop, parent, local pose and own properties
+  that it has in `from`, and is overridden only where that differs from the session's revision. The
+  rest of the layer is as it was. Without `names`, that makes the whole scene like `from`, and only
+  a missing scene or the store can refuse it.
+- For each name that a `diff` looks at, it has an item just if that differs between the two scenes,
+  with the right `before`, `after`, `placement` and keys.
 - A request runs as the artist whose token was verified, and looks up no session but theirs. Only a
   `commit` changes the stage, and only a `record` changes the takes.
 
@@ -163,13 +209,14 @@ Back up before you upgrade, too. An older build won't open data that uses someth
 
 **Where the proofs stop.** They begin with a parsed request, and end before its reply is written as
 JSON. They take the arithmetic that carries one pose by another as it is. They say what's true if a
-request is accepted, and not that it will be.
+request is accepted, and not that it will be, apart from a restore without `names`.
 
 **Only tested:**
 - That a valid request is accepted and does what was asked, and that a refusal has the right error
   and changes nothing. Random work by two artists is compared with a plain model of the server
   (src/model.tests).
 - That a query reads the scene that it names, and writes it correctly as JSON.
+- That the pages of a `diff` look at every name once, and that its names and keys are in order.
 - That world poses are right, and that a moved object's children stay in place.
 - That a move conflicts just when others have shifted its parents apart, and that a change to an
   object conflicts if others have removed it and later added another of its name.
@@ -178,7 +225,8 @@ request is accepted, and not that it will be.
   give that build's replies.
 - What a take costs, that reads don't slow down as takes pile up, that edits which no take recorded
   aren't kept, and that a take's cursors show nothing of other takes.
-- That an edit is `full` just when its layer would be over the limit.
+- That an edit is `full` just when it takes its layer over a limit, or further over, and that a
+  layer that's over one can be synced, recorded, reopened and committed.
 - What's in view, against a version that clips faces as a renderer does, and paging. How near
   the edge rounding decides is tested on 20,000 boxes. The two odd cases are estimates.
 - That no reply, cursor or refusal depends on another artist's session. Two servers, with and
