@@ -1,9 +1,7 @@
 # Notes
 
 ## Open questions
-- **Should a restore that changes an object's parent conflict if others then shift either parent?**
-  It does, as a move would, since its overrides are ordinary ones. But the restore didn't have to
-  change that parent, so it could be read as no conflict. That would need a new kind of override.
+None.
 
 The owner has settled these, which SPEC.md leaves open, and those in REVIEWS.md.
 
@@ -19,6 +17,8 @@ The owner has settled these, which SPEC.md leaves open, and those in REVIEWS.md.
 - **Can a take be removed?** No.
 - **Is a box in view if it exactly touches the view's edge?** Rounding decides, as near as README.md
   says. There's no margin, which would change the views of takes that are already recorded.
+- **Does a restore that changes an object's parent conflict if others then shift either parent?**
+  Yes, as a move would.
 
 ## Rules that must always hold
 1. Moving an object to a new parent leaves it where it was in the world, within the tolerance.
@@ -34,7 +34,8 @@ The owner has settled these, which SPEC.md leaves open, and those in REVIEWS.md.
    all, even if it removes a group of any size. It's kept once it's confirmed, and never overwrites
    someone else's work unless I force it.
 7. The pages of a camera's view have every object that's in view, once, and no others, apart from
-   rounding at its edge.
+   rounding at its edge. A view leaves out hidden objects and what's under them, and loses nothing
+   else.
 8. After a session's first take, each costs about what has changed in its layer since the one
    before. Reads don't slow down as takes pile up, and an edit that no take recorded isn't kept once
    it's replaced or its session is closed.
@@ -42,6 +43,7 @@ The owner has settled these, which SPEC.md leaves open, and those in REVIEWS.md.
 10. After a restore without `names`, my session lists exactly what `from` lists, to the last digit.
     Only a lack of memory or disk can prevent it.
 11. A restore happens whole or not at all, and changes only my own layer.
+12. Hiding or showing an object moves nothing, and changes no other value.
 
 ## Other rules
 - Everyone who has a token may commit, record takes and read any revision or take.
@@ -80,7 +82,12 @@ The owner has settled these, which SPEC.md leaves open, and those in REVIEWS.md.
 - An object can't be made an instance of another prop, except by removing it and adding it again.
 - A number by itself is returned with the digits that it was sent with. Those in a list are 64-bit
   floats.
-- Objects don't hide one another from a camera.
+- An object that stands in front of another doesn't keep it out of a view.
+- A take from a build that didn't read `hidden`, or a take of one, still has hidden objects in its
+  views, by rule 4. Every revision and session leaves them out, even one that's opened from that
+  take.
+- A `hidden` that such a build saved, and that isn't true or false, is kept and hides nothing. On an
+  instance, it still covers the prop's. It doesn't stop other edits, a restore, a sync or a commit.
 - A take from a build before 2027-01-07, or a take of one, can leave out a box that's in view if a
   turn or the field of view is under about 1e-150, but not 0. Rule 4 outranks rule 7 there.
 - A connection is closed after a failed `hello`, a line that's too long, or an hour of silence. It's
