@@ -1,7 +1,7 @@
-// The three properties that the server itself reads: bounds, scale and lens.
+// The four properties that the server itself reads: bounds, scale, lens and hidden.
 import ./cameras { Bounds, Lens }
 import ./poses
-import ./properties { Properties }
+import ./properties { Properties, Value }
 import ./refusal { Refusal }
 
 // Each of these fails if its property is set to something that it can't use.
@@ -40,4 +40,12 @@ pub fn check(properties: Properties) {
   _ = bounds(properties)
   _ = scale(properties)
   _ = lens(properties)
+}
+
+// Earlier builds saved any value as `hidden`, and a node that has one has to stay usable. So this
+// runs only on the value that a request gives.
+pub fn check_hidden(given: Value?) {
+  if given is some(value) and value is not :flag(_) {
+    fail Refusal(:invalid, "hidden must be true or false")
+  }
 }

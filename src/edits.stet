@@ -1,6 +1,7 @@
 // Works out the overrides that an artist's request puts in their layer. Whether those leave a
 // sound tree is decided when they're written.
 import json { Json }
+import ./builtins
 import ./names { Name }
 import ./nodes { Node, Override, Patch, Placement }
 import ./poses { Pose, Position, Rotation }
@@ -45,11 +46,13 @@ pub fn define(scene: Scene, name: Name, values: Properties) -> Edit {
 
 fn add_node(scene: Scene, name: Name, take node: Node) -> Edit {
   if scene.node(name) is not none { fail Refusal(:exists, "there's already a {name}") }
+  builtins.check_hidden(node.properties.get("hidden"))
   Edit { name, override: :added(node) }
 }
 
 pub fn set(scene: Scene, name: Name, changes: Changes) -> Edit {
   _ = scene.find(name)
+  if changes.get("hidden") is some(change) { builtins.check_hidden(change) }
   amend(scene, name, Patch { properties: changes })
 }
 

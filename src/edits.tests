@@ -198,3 +198,17 @@ test "an edit is refused as full just when its layer would have over 10,000 that
     expect outcomes.has(outcome)
   }
 }
+
+test "hidden can only be given as true or false" {
+  var server = Server.with_a_wall()
+  value = each(`"yes"`, `"true"`, "1", "0", "[1]", "[]", "null")
+  given = "\"properties\":\{\"hidden\":{value}}"
+  expect server.outcome("ann", "define", "\"name\":\"scrim\",{given}") == "invalid"
+  expect server.outcome("ann", "add", "\"objects\":[\{\"name\":\"a\"},\{\"name\":\"b\",{given}}]")
+    == "invalid"
+  if value != "null" {
+    expect server.outcome("ann", "set", "\"name\":\"wall\",{given}") == "invalid"
+  }
+
+  expect server.ask("ann", "layer").at("items").json() == "[]"
+}

@@ -61,6 +61,25 @@ pub fn Server.after_a_take() -> Server {
   server
 }
 
+// Both sessions begin on a stage whose camera sees a door, and a wall's panel with a clock on it.
+pub fn Server.with_a_wall() -> Server {
+  var server = Server()
+  server.must("ann", "define", `"name":"flat","properties":{"bounds":[-1,-1,-1,1,1,1]}`)
+  for object in [
+    `{"name":"cam","properties":{"lens":[90,1,1,100]}}`,
+    `{"name":"wall","position":[0,0,-10]}`,
+    `{"name":"panel","parent":"wall","prop":"flat"}`,
+    `{"name":"clock","parent":"panel","position":[0,1,0],"properties":{"bounds":[-1,-1,-1,1,1,1]}}`,
+    `{"name":"door","position":[3,0,-10],"prop":"flat"}`,
+  ] {
+    server.must("ann", "add", "\"objects\":[{object}]")
+  }
+
+  server.must("ann", "commit")
+  server.must("bo", "sync")
+  server
+}
+
 // Handles a line as talk.stet does. A refused request's draft is discarded.
 pub fn Server.send(edit self, artist: Str, line: Str) -> Text {
   var draft = copy @state
