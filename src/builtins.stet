@@ -49,3 +49,5 @@ pub fn check_hidden(given: Value?) {
     fail Refusal(:invalid, "hidden must be true or false")
   }
 }
+
+pub fn hides(hidden: Value?) -> Bool { hidden is some(:flag(true)) }

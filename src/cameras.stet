@@ -37,8 +37,9 @@ pub type Camera {
 pub type Culling =
   | along_any_line  // This can lose a box by underflow.
   | along_sound_lines
+  | with_hiding  // The same, and it leaves out hidden objects.
 
-pub const current_culling = Culling.along_sound_lines
+pub const current_culling = Culling.with_hiding
 
 // The shadows on a shorter line could underflow. Its two edges are as good as parallel, so it isn't
 // needed.
@@ -87,7 +88,7 @@ fn to_cuboid(pose: Pose, bounds: Bounds, scale: Vector) -> Cuboid {
 
 fn Camera.is_apart_along(self, line: Vector, cuboid: Cuboid) -> Bool {
   length = line.x.abs() + line.y.abs() + line.z.abs()
-  if @culling is :along_sound_lines and length < shortest_sound_line { return false }
+  if @culling is not :along_any_line and length < shortest_sound_line { return false }
 
   // The shadow of the view's cross section, at a distance of 1.
   spread = @half_width * line.x.abs() + @half_height * line.y.abs()

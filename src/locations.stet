@@ -79,16 +79,16 @@ pub proof fn has_one_world(a: Scene, b: Scene, object: Name?, x: Pose, y: Pose) 
 }
 
 // Whether `chain` has the names and local poses from `object` up to, but not including, `top`.
-spec fn Scene.leads_up(self, object: Name?, chain: [(Name, Pose)], top: Name?) -> Bool {
+spec fn Scene.leads_up(self, object: Name?, chain: [Link], top: Name?) -> Bool {
   object == link_at(chain, 0, top) and every at, link in chain {
-    @placement_of(link.0) is some(placement)
-      and identical(placement.pose, link.1)
+    @placement_of(link.name) is some(placement)
+      and identical(placement.pose, link.local)
       and placement.parent == link_at(chain, at + 1, top)
   }
 }
 
-spec fn link_at(chain: [(Name, Pose)], at: Int, top: Name?) -> Name? {
-  if 0 <= at < chain.size { chain[at].0 } else { top }
+spec fn link_at(chain: [Link], at: Int, top: Name?) -> Name? {
+  if 0 <= at < chain.size { chain[at].name } else { top }
 }
 
 // ## Moves

@@ -67,17 +67,22 @@ fn list(view: View, paging: Paging) -> Text {
 
 fn visible(view: View, camera: Camera, paging: Paging) -> Text {
   scene = view.scene
-  var worlds = Worlds(scene)
+  var worlds = Worlds(scene, with_hiding: view.culling is :with_hiding)
   page = pages.collect(
     paging,
     view.stamp,
     last => scene.name_after(last),
-    name => {
-      item = worlds.resolve(name, try scene.node(name))
-      if is_in_view(item, camera) { json.encode(item) } else { none }
-    },
+    name => { json.encode(try look_for(edit worlds, camera, name)) },
   )
   page_reply(scene.revision, page)
+}
+
+// Returns none unless the camera's view has an object of this name.
+fn look_for(edit worlds: Worlds, camera: Camera, name: Name) -> Resolved? {
+  node = try worlds.scene.node(name)
+  if worlds.is_hidden(node) { return none }
+  item = worlds.resolve(name, node)
+  if is_in_view(item, camera) { item } else { none }
 }
 
 fn is_in_view(item: Resolved, camera: Camera) -> Bool {

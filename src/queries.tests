@@ -207,3 +207,72 @@ test "a number that's too large is refused with a message that gives the limit" 
     expect server.ask("ann", op, fields).at("message").text().contains("1000000")
   }
 }
+
+// ## Hidden objects
+
+fn Server.set_hidden(edit self, name: Str, value: Str, artist: Str = "ann") {
+  @must(artist, "set", "\"name\":\"{name}\",\"properties\":\{\"hidden\":{value}}")
+}
+
+// `source` names a scene as Bo would.
+fn Server.view_of(edit self, source: Str) -> Text {
+  names(@read(`"op":"visible","camera":"cam",` + source))
+}
+
+test "hiding a wall takes all that's under it out of my view, and out of nothing else" {
+  var server = Server.with_a_wall()
+  before = ["clock", "panel", "wall/world"].map(path => server.see("ann", path))
+  server.set_hidden("wall", "true")
+  expect server.in_view() == "door"
+  first = server.ask("ann", "visible", `"camera":"cam","limit":1`)
+  second = server.ask("ann", "visible", `"camera":"cam","limit":1,` + next_page(first))
+  expect names(first) == "door" and names(second) == "" and second.at("next").json() == "null"
+  expect ["clock", "panel", "wall/world"].map(path => server.see("ann", path)) == before
+
+  server.set_hidden("clock", "false")
+  expect server.in_view() == "door"
+  expect names(server.ask("ann", "list")) == "cam clock door flat panel wall"
+  expect server.see("ann", "panel/properties") == `{"bounds":[-1,-1,-1,1,1,1]}`
+  expect server.view_of(`"session":"s"`) == "clock door panel"
+  server.set_hidden("wall", "null")
+  expect server.in_view() == "clock door panel"
+}
+
+test "an instance is hidden by its prop, unless it says otherwise" {
+  var server = Server.with_a_wall()
+  server.set_hidden("flat", "true")
+  expect server.ask("ann", "visible", `"camera":"cam"`).at("items").json() == "[]"
+  server.set_hidden("panel", "false")
+  expect server.in_view() == "clock panel"
+}
+
+test "what's hidden follows a move, and a hidden camera still sees" {
+  var server = Server.with_a_wall()
+  server.set_hidden("wall", "true")
+  server.must("ann", "move", `"name":"clock","parent":null`)
+  expect server.in_view() == "clock door"
+  expect server.see("ann", "clock/world/position") == "[0,1,-10]"
+  server.must("ann", "move", `"name":"door","parent":"wall"`)
+  server.must("ann", "move", `"name":"cam","parent":"wall"`)
+  expect server.in_view() == "clock"
+  server.set_hidden("cam", "true")
+  expect server.in_view() == "clock"
+}
+
+test "hidden is recorded, committed and synced like any other property" {
+  var server = Server.with_a_wall()
+  server.set_hidden("wall", "true")
+  server.must("ann", "record", `"name":"A"`)
+  server.must("ann", "commit")
+  expect helpers.summary(server.diff("bo", `{"revision":1}`, `{}`)) == "wall false [hidden]"
+  expect server.view_of(`"session":"s"`) == "clock door panel"
+  server.must("bo", "sync")
+  expect server.view_of(`"session":"s"`) == "door"
+
+  server.set_hidden("wall", "false", "bo")
+  server.must("bo", "commit")
+  for source in [`"take":"A"`, `"revision":2`] { expect server.view_of(source) == "door" }
+  for source in [`"revision":1`, `"revision":3`] {
+    expect server.view_of(source) == "clock door panel"
+  }
+}

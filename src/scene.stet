@@ -10,6 +10,7 @@ import ./poses { Pose }
 import ./properties { Properties, Value }
 import ./refusal { Refusal }
 import ./stage { Revision, Stage }
+import ./builtins
 
 pub data Scene {
   stage: read Stage,
@@ -201,11 +202,22 @@ pub fn Scene.properties(self, node: Node) -> Properties {
   properties.inherit(node.properties, prop.properties)
 }
 
-// The world poses that have been worked out so far, in one scene.
-pub type Worlds { pub readonly scene: Scene, known: Map<Name, Pose> = Map() }
-  claim every name, world in @known { @scene.is_at(name, world) }
+// What an object passes down to its children.
+data Standing { world: Pose, is_hidden: Bool }
 
-pub fn Worlds.new(scene: Scene) -> Worlds { Worlds { scene } }
+// What has been worked out so far, in one scene. Finding what's hidden means reading each
+// ancestor's prop, so that's only done if it's asked for.
+pub type Worlds {
+  pub readonly scene: Scene,
+  pub readonly with_hiding: Bool,
+  known: Map<Name, Standing> = Map(),
+  props_hidden: Map<Name, Bool> = Map(),
+}
+  claim every name, standing in @known { @scene.is_at(name, standing.world) }
+
+pub fn Worlds.new(scene: Scene, with_hiding: Bool = false) -> Worlds {
+  Worlds { scene, with_hiding }
+}
 
 // Returns an object's pose in the world. With none, that's the world's own pose.
 pub fn Worlds.pose(edit self, object: Name?) -> Pose {
@@ -214,35 +226,71 @@ pub fn Worlds.pose(edit self, object: Name?) -> Pose {
     not ((old @scene).has_all_links() and if object is some(name) { (old @scene).has_object(name) })
   }
 
-  var world = poses.identity, chain = List<(Name, Pose)>(), next = copy object
+  @standing(object).world
+}
+
+fn Worlds.standing(edit self, object: Name?) -> Standing {
+  claim @scene.is_at(object, result.world) and identical(@scene, old @scene)
+  claim before broken_link() {
+    not ((old @scene).has_all_links() and if object is some(name) { (old @scene).has_object(name) })
+  }
+
+  var standing = Standing { world: poses.identity, is_hidden: false }
+  var chain = List<Link>(), next = copy object
   proof world_is_at_identity(@scene)
   while next is some(name) {
-    invariant identical(world, poses.identity) and @scene.leads_up(object, chain, next)
+    invariant identical(standing.world, poses.identity) and @scene.leads_up(object, chain, next)
     invariant if @scene.has_all_links() and next != object and next is some(parent) {
       @scene.has_object(parent)
     }
 
     if @known.get(name) is some(known) {
-      world = known
+      standing = known
       break
     }
 
-    placement = @scene.node(name)?.placement else broken_link()
-    chain.push((name, placement.pose))
+    node = @scene.node(name) else broken_link()
+    placement = node.placement else broken_link()
+    chain.push(Link { name, local: placement.pose, hides: @hides(node) })
     next = placement.parent
   }
 
-  for at, (name, local) in reverse chain {
-    invariant @scene.is_at(link_at(chain, at, next), world)
-    invariant every done, pose in @known { @scene.is_at(done, pose) }
+  for at, link in reverse chain {
+    invariant @scene.is_at(link_at(chain, at, next), standing.world)
+    invariant every done, it in @known { @scene.is_at(done, it.world) }
 
-    spec above = world
-    world = world.carry(local)
-    proof child_is_carried(@scene, name, above, world)
-    @known[name] = world
+    spec above = standing.world
+    standing = Standing {
+      world: standing.world.carry(link.local),
+      is_hidden: standing.is_hidden or link.hides,
+    }
+
+    proof child_is_carried(@scene, link.name, above, standing.world)
+    @known[link.name] = standing
   }
 
-  world
+  standing
+}
+
+// One object in a chain of parents.
+data Link { name: Name, local: Pose, hides: Bool }
+
+// Returns whether a node's `hidden` is true, which it may get from its prop.
+fn Worlds.hides(edit self, node: Node) -> Bool {
+  if not @with_hiding { return false }
+  if node.properties.get("hidden") is some(own) { return builtins.hides(own) }
+  prop_name = node.prop else return false
+  if @props_hidden.get(prop_name) is some(known) { return known }
+
+  prop = @scene.node(prop_name) else broken_link()
+  hides = builtins.hides(prop.properties.get("hidden"))
+  @props_hidden[prop_name] = hides
+  hides
+}
+
+// Returns whether a node is hidden, or is under one that is.
+pub fn Worlds.is_hidden(edit self, node: Node) -> Bool {
+  @hides(node) or @standing(node.parent()).is_hidden
 }
 
 // A node as a client sees it. A prop has just a name, a kind and properties.
