@@ -65,6 +65,9 @@ class Client:
             if (cursor := page["next"]) is None:
                 return
 
+    def in_view(self, **source):
+        return [item["name"] for item in self.items("visible", camera="cam", **source)]
+
     def add_all(self, objects, per_request=5000):
         for at in range(0, len(objects), per_request):
             self.must("add", session="s", objects=objects[at : at + per_request])
