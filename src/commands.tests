@@ -162,7 +162,7 @@ fn Run.step(edit self, artist: Str, step: Step) {
     expect is_same_spot(local, normalized(step.spot))
   }
 
-  if outcome == "ok" and step.op is :move {
+  if outcome == "ok" and step.op is :move | :set {
     expect_unshifted(@sees[artist] else Map(), sees else Map())
   }
 
@@ -250,10 +250,16 @@ fn is_drawn(item: Item, eye: Spot, lens: [F64]) -> Bool {
   )
 }
 
+fn is_hidden(listing: Listing, item: Item) -> Bool {
+  item.properties.get("hidden") == :flag(true)
+    or (item.parent is some(parent) and is_hidden(listing, listing[parent]))
+}
+
 fn Run.any_reader(edit self, edit rng: random.Rng, artist: Str) -> Reader? {
   sources: List<Text> = [own_session, own_session, "", rng.choice(@frozen.keys()) else ""]
   source = sources[rng.below(sources.size)]
-  items = (try @server.listing(artist, source)).values()
+  listing = try @server.listing(artist, source)
+  items = listing.values()
   if rng.below(3) == 0 {
     return Reader { source, request: `"op":"list"`, owed: items }
   }
@@ -274,7 +280,7 @@ fn Run.any_reader(edit self, edit rng: random.Rng, artist: Str) -> Reader? {
   Reader {
     source,
     request: "\"op\":\"visible\",\"camera\":{camera}",
-    owed: items.filter(item => is_drawn(item, eye, lens)),
+    owed: items.filter(item => is_drawn(item, eye, lens) and not is_hidden(listing, item)),
   }
 }
 
@@ -494,7 +500,7 @@ test "random restores cover just what they name, and leave a sound tree" {
   set_time_limit(120s)
   ops: List<steps.Op> = [:restore, :restore, :move, :move, :move, :move, :move, :record]
   var outcomes = Set<Text>()
-  for seed in 0..150 {
+  for seed in 0..200 {
     var rng = random.new(u64(seed))
     var run = Run(edit rng, shared: if seed % 2 == 0 { 4 } else { 6 })
     like = Step { ..steps.any_step(edit rng), other: none, prop: "n5" }
@@ -510,4 +516,38 @@ test "random restores cover just what they name, and leave a sound tree" {
   }
 
   for outcome in ["ok", "cycle", "missing", "in_use"] { expect outcomes.has("restore {outcome}") }
+}
+
+// The first test's trees are shallow, and few of their objects are in view.
+test "random hiding takes just what's hidden, or under it, out of a view" {
+  set_time_limit(120s)
+  ops: List<steps.Op> = [:set, :set, :set, :set, :move, :commit, :record]
+  values: List<Value?> = [:flag(true), :flag(false), none]
+  everywhere: Value? = :numbers([-99.0, -99.0, -99.0, 99.0, 99.0, 99.0])
+  for seed in 0..40 {
+    var rng = random.new(u64(seed))
+    var run = Run(edit rng, shared: 0)
+    large = Step { ..steps.any_step(edit rng), changes: Map.of_pairs([("bounds", everywhere)]) }
+    var names = List.filled_by(9, i => "n{i}")
+    rng.shuffle(edit names)
+    for name in names[..2] { run.step("ann", Step { ..large, op: :define, name }) }
+    for i in 2..9 {
+      other: Text? = if i > 2 { names[max(i - 1 - rng.below(2), 2)] } else { none }
+      prop: Text? = names[..2].get(rng.below(3))
+      run.step("ann", Step { ..large, op: :add, name: names[i], other, prop })
+    }
+
+    for artist in artists { run.step(artist, Step { ..large, op: :commit }) }
+    for _ in 0..60 {
+      artist = artists[rng.below(2)]
+      run.step(artist, Step {
+        ..steps.any_step(edit rng),
+        op: ops[rng.below(ops.size)],
+        name: names[rng.below(names.size)],
+        changes: Map.of_pairs([("hidden", values[rng.below(values.size)])]),
+      })
+
+      for _ in 0..4 { run.read_page(edit rng, artist) }
+    }
+  }
 }

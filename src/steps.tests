@@ -77,6 +77,7 @@ const choices: List<(Text, List<Text>)> = [
   ("bounds", ["[-1,-2,-3,3,2,1]", "[4,0,0,9,0.5,0.5]"]),
   ("scale", ["[2,0.5,3]", "[-1,4,1]"]),
   ("lens", ["[100,1.5,0.13,19.7]", "[45,2,1.7,33.3]"]),
+  ("hidden", ["true", "false"]),
 ]
 
 fn any_changes(edit rng: random.Rng) -> Map<Text, Value?> {
