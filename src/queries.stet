@@ -79,8 +79,25 @@ fn visible(view: View, camera: Camera, paging: Paging) -> Text {
 
 // Returns none unless the camera's view has an object of this name.
 fn look_for(edit worlds: Worlds, camera: Camera, name: Name) -> Resolved? {
+  claim identical(worlds.scene, (old worlds).scene)
+    and worlds.with_hiding == (old worlds).with_hiding
+
+  // **Hiding.** A view has nothing that's hidden, or whose box is out of view.
+  claim if succeeds and result is some(item) {
+    worlds.scene.resolves_to(name, item)
+      and not worlds.leaves_out(name)
+      and is_in_view(item, camera) returns true
+  }
+
+  // It loses nothing else.
+  claim if succeeds and worlds.scene.has(name) and not worlds.leaves_out(name) {
+    result is not none or any item: Resolved {
+      worlds.scene.resolves_to(name, item) and is_in_view(item, camera) returns false
+    }
+  }
+
   node = try worlds.scene.node(name)
-  if worlds.is_hidden(node) { return none }
+  if worlds.is_hidden(name, node) { return none }
   item = worlds.resolve(name, node)
   if is_in_view(item, camera) { item } else { none }
 }

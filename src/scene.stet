@@ -1,5 +1,5 @@
 // A scene is one revision of the stage, seen through at most one layer.
-part locations
+part hiding, locations
 
 import json { Json }
 import ./catalogs { CatalogId, Catalogs }
@@ -214,6 +214,12 @@ pub type Worlds {
   props_hidden: Map<Name, Bool> = Map(),
 }
   claim every name, standing in @known { @scene.is_at(name, standing.world) }
+  claim every name, standing in @known {
+    standing.is_hidden == (@with_hiding and @scene.is_hidden(name))
+  }
+  claim every prop, hides in @props_hidden {
+    hides == (@scene.own_value(prop, "hidden") is some(:flag(true)))
+  }
 
 pub fn Worlds.new(scene: Scene, with_hiding: Bool = false) -> Worlds {
   Worlds { scene, with_hiding }
@@ -231,6 +237,7 @@ pub fn Worlds.pose(edit self, object: Name?) -> Pose {
 
 fn Worlds.standing(edit self, object: Name?) -> Standing {
   claim @scene.is_at(object, result.world) and identical(@scene, old @scene)
+  claim result.is_hidden == @leaves_out(object)
   claim before broken_link() {
     not ((old @scene).has_all_links() and if object is some(name) { (old @scene).has_object(name) })
   }
@@ -238,8 +245,14 @@ fn Worlds.standing(edit self, object: Name?) -> Standing {
   var standing = Standing { world: poses.identity, is_hidden: false }
   var chain = List<Link>(), next = copy object
   proof world_is_at_identity(@scene)
+  proof world_is_shown(@scene)
   while next is some(name) {
     invariant identical(standing.world, poses.identity) and @scene.leads_up(object, chain, next)
+    invariant identical(@scene, old @scene) and not standing.is_hidden
+    invariant every link in chain {
+      link.hides == (@with_hiding and @scene.is_marked_hidden(link.name))
+    }
+
     invariant if @scene.has_all_links() and next != object and next is some(parent) {
       @scene.has_object(parent)
     }
@@ -258,6 +271,8 @@ fn Worlds.standing(edit self, object: Name?) -> Standing {
   for at, link in reverse chain {
     invariant @scene.is_at(link_at(chain, at, next), standing.world)
     invariant every done, it in @known { @scene.is_at(done, it.world) }
+    invariant standing.is_hidden == (old self).leaves_out(link_at(chain, at, next))
+    invariant every done, it in @known { it.is_hidden == (old self).leaves_out(done) }
 
     spec above = standing.world
     standing = Standing {
@@ -266,6 +281,7 @@ fn Worlds.standing(edit self, object: Name?) -> Standing {
     }
 
     proof child_is_carried(@scene, link.name, above, standing.world)
+    proof hiding_passes_down(@scene, link.name)
     @known[link.name] = standing
   }
 
@@ -277,6 +293,13 @@ data Link { name: Name, local: Pose, hides: Bool }
 
 // Returns whether a node's `hidden` is true, which it may get from its prop.
 fn Worlds.hides(edit self, node: Node) -> Bool {
+  claim identical(@scene, old @scene)
+  claim every name: Name {
+    if @scene.shows(name, node) { result == (@with_hiding and @scene.is_marked_hidden(name)) }
+  }
+
+  claim before broken_link() { node.prop is some(prop) and not (old @scene).has(prop) }
+
   if not @with_hiding { return false }
   if node.properties.get("hidden") is some(own) { return builtins.hides(own) }
   prop_name = node.prop else return false
@@ -289,7 +312,12 @@ fn Worlds.hides(edit self, node: Node) -> Bool {
 }
 
 // Returns whether a node is hidden, or is under one that is.
-pub fn Worlds.is_hidden(edit self, node: Node) -> Bool {
+pub fn Worlds.is_hidden(edit self, name: Name, node: Node) -> Bool {
+  proved require @scene.shows(name, node)
+  claim result == @leaves_out(name) and identical(@scene, old @scene)
+  claim before broken_link() { not (old @scene).has_all_links() }
+
+  proof hiding_passes_down(@scene, name)
   @hides(node) or @standing(node.parent()).is_hidden
 }
 
