@@ -1,6 +1,7 @@
 // The requests that write. Each edits a draft of the State, which is discarded if it's refused.
 import ./edits { Edit }
 import ./names { Name }
+import ./properties { Changes }
 import ./protocol { accepted, Command }
 import ./refusal { Refusal }
 import ./scene { checked_move_stays, Scene }
@@ -19,6 +20,10 @@ pub fn run(edit state: State, artist: Str, command: Command, now: Moment) -> Tex
 
   claim if succeeds and command is :sync(it) {
     state.has_merged(old state, (artist, it.session), it.force)
+  }
+
+  claim if succeeds and command is :set(it) {
+    state.has_set(old state, (artist, it.session), it.name, it.properties)
   }
 
   claim if succeeds and command is :move(it) {
@@ -63,9 +68,7 @@ pub fn run(edit state: State, artist: Str, command: Command, now: Moment) -> Tex
     :define(it) => edit_layer(edit state, (artist, it.session), scene => [
       edits.define(scene, it.name, it.properties),
     ])
-    :set(it) => edit_layer(edit state, (artist, it.session), scene => [
-      edits.set(scene, it.name, it.properties),
-    ])
+    :set(it) => set(edit state, (artist, it.session), it.name, it.properties)
     :place(it) => edit_layer(edit state, (artist, it.session), scene => [
       edits.place(scene, it.name, it.position, it.rotation),
     ])
@@ -104,6 +107,15 @@ fn edit_layer(
 ) -> Text {
   changes = plan(state.scene(:session(key)))
   state.write(key, changes)
+  accepted().finish()
+}
+
+fn set(edit state: State, key: SessionKey, name: Name, changes: Changes) -> Text {
+  claim if succeeds { state.follows_from(old state, :session(key)) }
+  claim if succeeds { state.has_set(old state, key, name, changes) }
+
+  change = edits.set(state.scene(:session(key)), name, changes)
+  state.write(key, [change])
   accepted().finish()
 }
 

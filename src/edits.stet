@@ -51,6 +51,13 @@ fn add_node(scene: Scene, name: Name, take node: Node) -> Edit {
 }
 
 pub fn set(scene: Scene, name: Name, changes: Changes) -> Edit {
+  claim if succeeds {
+    result.name == name
+      and scene.has(name)
+      and result.override is some(override)
+      and nodes.differs_only_by(override, scene.override_of(name), changes)
+  }
+
   _ = scene.find(name)
   if changes.get("hidden") is some(change) { builtins.check_hidden(change) }
   amend(scene, name, Patch { properties: changes })

@@ -140,12 +140,27 @@ pub fn override_between(beneath: Node?, take wanted: Node?) -> Override? {
 
 // Returns one override that has the effect of `earlier` and then `patch`.
 pub fn amend(earlier: Override?, patch: Patch) -> Override {
+  claim if patch.placement is none and earlier is not some(:removed) {
+    differs_only_by(result, earlier, patch.properties)
+  }
+
   match earlier {
     none => :changed(patch)
     some(:added(node)) => :added(patched(node, patch))
     some(:changed(first)) => {
       var both = copy first.properties
-      for key, change in patch.properties { both[key] = change }
+      for key, change in patch.properties {
+        invariant every other: Name {
+          is_done = patch.properties.has(other) and not _rest.has(other)
+          identical(
+            both.get(other),
+            if is_done { patch.properties.get(other) } else { first.properties.get(other) },
+          )
+        }
+
+        both[key] = change
+      }
+
       :changed(Patch { placement: patch.placement else first.placement, properties: both })
     }
     some(:removed) => :removed
@@ -170,6 +185,29 @@ pub spec fn differs_only_in_placement(override: Override, earlier: Override?) ->
     (:added(node), some(:added(first))) => node.prop == first.prop and every key: Name {
       identical(node.properties.get(key), first.properties.get(key))
     }
+    else => false
+  }
+}
+
+// Whether `override` says what `earlier` does, with these changes on top.
+pub spec fn differs_only_by(override: Override, earlier: Override?, changes: Changes) -> Bool {
+  match (override, earlier) {
+    (:changed(patch), none) => patch.placement is none and identical(patch.properties, changes)
+    (:changed(patch), some(:changed(first))) => identical(patch.placement, first.placement)
+      and every key: Name {
+        identical(
+          patch.properties.get(key),
+          if changes.has(key) { changes.get(key) } else { first.properties.get(key) },
+        )
+      }
+    (:added(node), some(:added(first))) => node.prop == first.prop
+      and identical(node.placement, first.placement)
+      and every key: Name {
+        identical(
+          node.properties.get(key),
+          if changes.has(key) { changes[key] } else { first.properties.get(key) },
+        )
+      }
     else => false
   }
 }

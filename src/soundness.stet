@@ -175,6 +175,26 @@ pub spec fn State.has_written(self, before: State, key: SessionKey, change: Edit
   }
 }
 
+// A `set`, such as one that hides or shows an object, moves nothing and changes no other value.
+pub spec fn State.has_set(
+  self,
+  before: State,
+  key: SessionKey,
+  name: Name,
+  changes: Changes,
+) -> Bool {
+  saw = before.scene_of(:session(key)) else return false
+  sees = @scene_of(:session(key)) else return false
+  sees.has(name)
+    and sees.prop_of(name) == saw.prop_of(name)
+    and identical(sees.placement_of(name), saw.placement_of(name))
+    and (every property: Name {
+      wanted = if changes.has(property) { changes[property] } else { saw.own_value(name, property) }
+      identical(sees.own_value(name, property), wanted)
+    })
+    and every other: Name { other == name or sees.has_node_like(saw, other) }
+}
+
 pub spec fn State.has_moved(
   self,
   before: State,

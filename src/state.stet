@@ -8,6 +8,7 @@ import ./conflicts
 import ./edits { Edit }
 import ./layers { LayerId, Layers }
 import ./names { Name }
+import ./properties { Changes }
 import ./refusal { Refusal }
 import ./restores
 import ./scene { nothing_is_within, Scene }
