@@ -61,13 +61,23 @@ Look it over, and commit. This second `diff` is empty:
 - A **property** is a Boolean, a number, a string or a list of numbers. From strongest to weakest,
   it comes from the layer's object, the stage's object, the layer's prop or the stage's prop.
 
-The server itself reads three properties. Children inherit none.
+The server itself reads four properties. A child's properties never come from its parent.
 
 | Property | Value |
 |-|-|
 | `bounds` | The lowest x, y and z and then the highest, in the object's own space. An object without it is never in view |
 | `scale` | `[x, y, z]`, which multiplies the bounds |
 | `lens` | `[fov, aspect, near, far]`, which makes the object a camera. It looks down its -z with y up, and `fov` is vertical, in degrees |
+| `hidden` | `true` or `false`. If it's true, `visible` leaves out the object and everything under it |
+
+**To fly out a wall,** with all that hangs on it, takes one override. Set it to false to bring the
+wall back, or clear it with null:
+
+    {"op":"set","session":"layout","name":"wall","properties":{"hidden":true}}
+
+A child's own false doesn't bring it back, but an instance's does cover its prop's true. A hidden
+camera still sees, and `get`, `list` and `diff` still return hidden objects. A take from a build
+that didn't read `hidden` keeps the views that it had.
 
 ## Requests
 A connection begins with `hello`. Fields in brackets are optional. SCENE is one of `session`, `take`
@@ -92,7 +102,7 @@ in `{"revision":3}` or `{}`.
 | `record` | SCENE `name` | Records a take |
 | `get` | SCENE `name` | Returns one resolved object or prop, as `item` |
 | `list` | SCENE | Pages out every object and prop |
-| `visible` | SCENE `camera` | Pages out the objects whose boxes are at least partly in view. `camera` is an object's name, or has `position` [`rotation`] `lens` |
+| `visible` | SCENE `camera` | Pages out the objects whose boxes are at least partly in view, apart from those that are hidden. `camera` is an object's name, or has `position` [`rotation`] `lens` |
 | `diff` | `from` `to` | Pages out the objects and props that differ. Its `revision` is that of `to` |
 | `layer` | `session` | Pages out the layer's overrides |
 | `takes` | | Pages out the takes |
@@ -147,8 +157,8 @@ that, the answer is right for the world poses that the server returns. Two odd c
   edges may be let in from 100 times as far.
 - With a `fov` over 179.999, the distance grows tenfold for each further 9.
 
-A take from an earlier build keeps that build's answers, which could be wrong at any distance for a
-turn or a `fov` under about 1e-150 (NOTES.md).
+A take from an earlier build keeps that build's answers. Those of the first builds could be wrong at
+any distance for a turn or a `fov` under about 1e-150 (NOTES.md).
 
 **A take's digits.** World poses aren't saved, and are worked out on each read. So a take's digits
 depend on that arithmetic never changing, in src/poses.stet or in the libraries that it calls. Run
@@ -183,6 +193,11 @@ Back up before you upgrade, too. An older build won't open data that uses someth
   property comes from the strongest place that sets it. Its world pose is worked out from its own
   local pose and its ancestors', and nothing else. So one build gives a take the same values on
   every read.
+- For each name that a view looks at, it leaves the object out if its `hidden` or any ancestor's is
+  true. Otherwise it leaves it out just if its box is found to be out of view. A take from a build
+  that didn't read `hidden` goes by the box alone.
+- A `set`, such as one that hides or shows an object, changes just the properties that it names, on
+  that one object or prop. It changes no parent or local pose.
 - After a `sync` or a `commit`, the session sees its layer on top of the latest revision. With
   force, it loses only its changes to objects and props that are gone, or are now of another kind or
   prop.
@@ -217,6 +232,8 @@ request is accepted, and not that it will be, apart from a restore without `name
   (src/model.tests).
 - That a query reads the scene that it names, and writes it correctly as JSON.
 - That the pages of a `diff` look at every name once, and that its names and keys are in order.
+- That the pages of a view look at every name once, and heed `hidden` in every scene but an earlier
+  build's takes. That a hidden camera sees, and that `hidden` can only be given as true or false.
 - That world poses are right, and that a moved object's children stay in place.
 - That a move conflicts just when others have shifted its parents apart, and that a change to an
   object conflicts if others have removed it and later added another of its name.
