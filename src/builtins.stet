@@ -4,7 +4,7 @@ import ./poses
 import ./properties { Properties, Value }
 import ./refusal { Refusal }
 
-// Each of these fails if its property is set to something that it can't use.
+// Each of the next three fails if its property is set to something that it can't use.
 
 pub fn bounds(properties: Properties) -> Bounds? {
   value = properties.get("bounds") else return none

@@ -2,6 +2,7 @@
 part hiding, locations
 
 import json { Json }
+import ./builtins
 import ./catalogs { CatalogId, Catalogs }
 import ./layers { LayerId, Layers }
 import ./names { Name }
@@ -10,7 +11,6 @@ import ./poses { Pose }
 import ./properties { Properties, Value }
 import ./refusal { Refusal }
 import ./stage { Revision, Stage }
-import ./builtins
 
 pub data Scene {
   stage: read Stage,
