@@ -62,3 +62,46 @@ I tried each of these on that commit. **The owner has since settled them all:**
 10. **Is a warning enough for a journal that's cut short after a crash?** The store can't tell that
     from a torn write, so it started with 47 of 100 takes and logged one line. After a clean
     shutdown it refuses to start.
+
+## 2027-01-07, of commit 9c2b224
+I read the program and its claims, and ran the built server. The examples use the set in
+test/flown_walls.py: a wall with a panel and a clock under it, and a door that's an instance of the
+flat.
+
+**I found no bug.** I tried:
+- 20,000 random requests by three artists, with 134 restarts. After each, a separate script checked
+  views with hidden objects, pages, diffs, moves, restores and earlier takes against README.md.
+- About 75 odd values and malformed requests, stale and made-up cursors, and another artist's
+  session as the source of a `diff` or a restore.
+- Four artists hiding, recording and committing at once, while the server was killed eight times.
+  Every confirmed take and revision had the right view.
+- Removing, restoring, recording and committing 1,000,000 small objects, and 100,000 of nearly the
+  largest size, and then restarting. No step took over 15 s.
+- Filling the memory and freeing it by `close`, an upgrade from the build before `hidden`, and a
+  data folder that's deleted or replaced while in use.
+
+### Questions for the owner
+These are open. I saw each on that commit.
+
+1. **Should a forced removal delete an object's replacement?** Bo removes the door. Ann replaces it
+   with a new `door` that's no instance, and commits. Bo gets the conflict "someone has changed it",
+   and forces his commit, which deletes her door. README.md says that a forced layer wins, but
+   NOTES.md says that force drops its changes to what has been replaced. That holds for edits, and
+   not for a removal. Her door can still be restored from her revision.
+2. **Should the crew be told that an old take ignores `hidden`?** With the build before `hidden`,
+   set it true on the wall, commit and record `A`. Then upgrade, and restore `A` for a pickup. The
+   `diff` is empty, yet `A`'s view has the clock, the door and the panel, and the session's has only
+   the door. So does the view of `A`'s own revision. No reply marks such a take. And a door whose
+   old `hidden` is "yes" stays in view, even once the flat is hidden. NOTES.md gives both rules.
+3. **Should hiding a wall conflict with a move onto it?** Ann hides the wall, and Bo commits a move
+   of the door under it. Her commit is accepted, and the door leaves everyone's view, though each of
+   them could still see it.
+4. **Should `hidden` count toward the quota?** A wall that has 64 properties can't be hidden: that's
+   `full`.
+5. **Are views of very deep chains fast enough?** In pages of 100, a chain of 10,000 in which each
+   link has its own prop of 41 properties takes 1.3 s, where it took 0.5 s before `hidden`. The
+   other shapes that I tried are as they were, but small pages of a chain are slow: 13 s for 10,000
+   links with `limit` 1, and 16 s for 100,000 with `limit` 100.
+6. **Is it enough to say "stop the server first" for swapping the data folder?** I moved a running
+   server's folder aside and put a copy in its place. It confirmed one more `record`, and then
+   answered `busy`. After a restart that take was missing, and was only in the folder that I moved.
