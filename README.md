@@ -193,11 +193,12 @@ Back up before you upgrade, too. An older build won't open data that uses someth
   property comes from the strongest place that sets it. Its world pose is worked out from its own
   local pose and its ancestors', and nothing else. So one build gives a take the same values on
   every read.
-- For each name that a view looks at, it leaves the object out if its `hidden` or any ancestor's is
-  true. Otherwise it leaves it out just if its box is found to be out of view. A take from a build
-  that didn't read `hidden` goes by the box alone.
+- Where `hidden` applies, a view leaves out each hidden object and everything under it. It judges
+  every other object by its box alone. Which scenes `hidden` applies to, and which boxes a camera
+  sees, are only tested.
 - A `set`, such as one that hides or shows an object, changes just the properties that it names, on
-  that one object or prop. It changes no parent or local pose.
+  that one object or prop. (A prop's instances inherit them as usual.) It changes no parent or local
+  pose.
 - After a `sync` or a `commit`, the session sees its layer on top of the latest revision. With
   force, it loses only its changes to objects and props that are gone, or are now of another kind or
   prop.
@@ -206,14 +207,15 @@ Back up before you upgrade, too. An older build won't open data that uses someth
 - Without force, a `sync` or a `commit` undoes nothing that others have committed since the
   session's revision: no addition, removal, parent, local pose or property, even one that put back
   an earlier value. Here 0 and -0 count as the same.
-- After a restore, what it covers has exactly the kind, prop, parent, local pose and own properties
-  that it has in `from`, and is overridden only where that differs from the session's revision. The
-  rest of the layer is as it was. Without `names`, that makes the whole scene like `from`, and only
-  a missing scene or the store can refuse it.
-- For each name that a `diff` looks at, it has an item just if that differs between the two scenes,
-  with the right `before`, `after`, `placement` and keys.
-- A request runs as the artist whose token was verified, and looks up no session but theirs. Only a
-  `commit` changes the stage, and only a `record` changes the takes.
+- A restore gives everything that it covers exactly the kind, prop, parent, local pose and own
+  properties that it has in `from`. It overrides only the parts that differ from the session's
+  revision, and leaves the rest of the layer alone. Without `names`, it makes the whole scene like
+  `from`, and is refused only if a scene is missing or the server can't save it.
+- A `diff` lists the objects and props that differ between the two scenes, and no others, with the
+  right `before`, `after`, `placement` and `properties`.
+- A request runs as the artist whose token was verified, and can only name a session of theirs. That
+  `sessions` lists nobody else's is only tested.
+- Only a `commit` changes the stage, and only a `record` changes the takes.
 
 **Checked on every call:**
 - A move works out where the object will be, and is refused with `too_far` if that's outside the
@@ -222,18 +224,23 @@ Back up before you upgrade, too. An older build won't open data that uses someth
 - For an object within 1,000,000 of the world's origin, that check is proved to allow at most 1.001
   micrometers on each axis. Its limits on the whole distance and on the turn are only tested.
 
-**Where the proofs stop.** They begin with a parsed request, and end before its reply is written as
-JSON. They take the arithmetic that carries one pose by another as it is. They say what's true if a
-request is accepted, and not that it will be, apart from a restore without `names`.
+**Where the proofs stop:**
+- They begin with a parsed request, and end before its reply is written as JSON.
+- The rules for reads, views and diffs are proved of one object or prop at a time, in a given scene.
+  Choosing the scene and filling the pages are only tested.
+- They say which poses go into a world pose, and not that the arithmetic is right.
+- They say what's true if a request is accepted, and not that it will be, apart from a restore
+  without `names`.
 
 **Only tested:**
 - That a valid request is accepted and does what was asked, and that a refusal has the right error
   and changes nothing. Random work by two artists is compared with a plain model of the server
   (src/model.tests).
 - That a query reads the scene that it names, and writes it correctly as JSON.
-- That the pages of a `diff` look at every name once, and that its names and keys are in order.
-- That the pages of a view look at every name once, and heed `hidden` in every scene but an earlier
-  build's takes. That a hidden camera sees, and that `hidden` can only be given as true or false.
+- That the pages of a `list`, a view or a `diff` skip nothing and repeat nothing, and that names and
+  keys are in order.
+- That `hidden` applies to every scene but a take from a build that didn't read it. That a hidden
+  camera sees, and that `hidden` can only be given as true or false.
 - That world poses are right, and that a moved object's children stay in place.
 - That a move conflicts just when others have shifted its parents apart, and that a change to an
   object conflicts if others have removed it and later added another of its name.
@@ -244,7 +251,7 @@ request is accepted, and not that it will be, apart from a restore without `name
   aren't kept, and that a take's cursors show nothing of other takes.
 - That an edit is `full` just when it takes its layer over a limit, or further over, and that a
   layer that's over one can be synced, recorded, reopened and committed.
-- What's in view, against a version that clips faces as a renderer does, and paging. How near
+- Which boxes a camera sees, against a version that clips faces as a renderer does. How near
   the edge rounding decides is tested on 20,000 boxes. The two odd cases are estimates.
 - That no reply, cursor or refusal depends on another artist's session. Two servers, with and
   without that private work, have to give the same bytes (src/privacy.tests). That leaves out
