@@ -105,3 +105,60 @@ These are open. I saw each on that commit.
 6. **Is it enough to say "stop the server first" for swapping the data folder?** I moved a running
    server's folder aside and put a copy in its place. It confirmed one more `record`, and then
    answered `busy`. After a restart that take was missing, and was only in the folder that I moved.
+
+## 2027-01-07, of commit 59d2495
+I read the program and ran the built server, looking where the last review didn't. The examples use
+the room, shelf, table and cup of the first review.
+
+**Tried, with no fault found:**
+- One data folder upgraded through four earlier builds to this one, with random work on each. All
+  1,544 takes kept their digits and views, and the older builds refused the newer data.
+- Mistyped and repeated fields, artists with similar names, and 4,256 objects with similar names,
+  random floats and random Unicode, across restarts.
+- A history of 50,000 commits and takes, and 1,500,000 versions of objects. Views were about as fast
+  as before it, and a diff, a restore and a sync each took under a second.
+- Removing, recording, restoring and committing 4,000,000 objects. The slowest step took 72 s.
+- A hang-up and a SIGTERM during a large commit, a limit on the journal's size, and 100 clients that
+  never read their replies.
+- Over 300 large requests that ran out of memory while another artist recorded takes, with kills
+  between them. The server never crashed, and no confirmed take was lost.
+
+### Bugs
+This one is open.
+
+1. **A full server can refuse every read, and blames its connections.** Start it with
+   `STET_MEMORY=200000000`. Commit an object `forest` and record `A`. Then add and commit 2,000 bare
+   objects at a time until that's `full`, which takes 308 rounds. Send
+   `{"op":"get","take":"A","name":"forest"}`. It should return the object, since a take stays
+   readable (NOTES.md, rule 4), and writes stop with about a quarter of the memory free. At the
+   least, a refusal should name memory as the cause. It waited 30 s and answered `busy`, "the server
+   has too many connections", though there were three. A restart didn't help, but doubling the limit
+   did, and the take could then be read.
+
+   With 400 MB, I saw it only after a restart, and only with a layer that removed 100,001 objects.
+   There `takes` and `layer` failed in the same way. I didn't see it with 1,000 MB.
+
+### Questions for the owner
+These are open, as are the last review's. I saw each on that commit.
+
+1. **Should `close` always work when memory is full?** Ann restores a forest of 100,000 trees in her
+   layer, and Bo's commits then fill the server. Her `close` would make room, but it runs out of
+   memory and gets no reply, as NOTES.md allows, even after a restart. With 400 MB, it worked once
+   she had reverted 76,500 names in small batches. It also failed with 2,000 MB, but not with 4,000,
+   or with a layer of 10,000.
+2. **Should a conflict name all that force would overwrite?** Ann commits red on the cup and the
+   table, and Bo has made both blue. His conflict names only the cup, and doesn't say that there's
+   more. If he forces his commit for that, her table turns blue too.
+3. **How should an artist keep an object that someone has rescued?** Bo removes the table, and Ann
+   commits a move of the cup to the shelf. His commit conflicts on the cup. README.md says to revert
+   that part, but that's refused as `missing`, and a forced commit deletes the cup from the shelf.
+   What works is a forced `sync` and then the `revert`, which README.md doesn't say.
+4. **Should a move's rounding count as a change?** Ann turns the room by `[0,1,0,3]` and commits.
+   She and Bo, who hasn't synced, each move the cup to the shelf, and she commits. His commit
+   conflicts over 5e-15 m, though NOTES.md says that the same change doesn't. And in the turned
+   room, moving the table to the parent that it already has changes its last digits. Committing that
+   adds a revision, shows in a `diff`, and conflicts with Bo's placing of the table.
+5. **Should a null scene be refused?** It means the latest revision, as if it were left out. So a
+   client whose variable is unset gets `ok` for `{"op":"record","session":null,"name":"A"}`, and a
+   take without the layer, whose name can't be used again. Likewise, a restore from `{"take":null}`
+   discards the layer's work.
