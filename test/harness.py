@@ -1,6 +1,7 @@
 """Starts the built server and talks to it, for the scripts in this folder."""
 import contextlib
 import hashlib
+import itertools
 import json
 import os
 import socket
@@ -16,11 +17,11 @@ def token_of(artist):
 
 
 @contextlib.contextmanager
-def running_server():
+def running_server(memory=None):
     tokens = ",".join(f"{artist}:{token_of(artist)}" for artist in ARTISTS)
     server = subprocess.Popen(
         [os.environ["PROGRAM"], "--listen", f"127.0.0.1:{PORT}"],
-        env={**os.environ, "TOKENS": tokens},
+        env={**os.environ, "TOKENS": tokens} | ({"STET_MEMORY": str(memory)} if memory else {}),
         stdout=subprocess.PIPE,
     )
     try:
@@ -71,6 +72,17 @@ class Client:
     def add_all(self, objects, per_request=5000):
         for at in range(0, len(objects), per_request):
             self.must("add", session="s", objects=objects[at : at + per_request])
+
+    def fill_the_server(self):
+        """Returns the refusal."""
+        for batch in itertools.count():
+            objects = [{"name": f"filler{batch}.{i}"} for i in range(2000)]
+            reply = self.ask("add", session="s", objects=objects)
+            if reply["ok"]:
+                reply = self.ask("commit", session="s")
+            if not reply["ok"]:
+                assert reply["error"] == "full", reply
+                return reply
 
     def listed_bytes(self, **source):
         """Returns a scene's items as they were sent, since Python reads -0 as 0."""
