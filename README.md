@@ -148,6 +148,12 @@ takes under two seconds, as does committing that, and other writers wait meanwhi
 first take costs about as much as its layer, in memory and on disk. Each later one costs about what
 has changed since the one before, and a take of a take costs next to nothing.
 
+**A full server.** `STET_MEMORY` sets the server's memory in bytes, which is otherwise the
+machine's. Once about three quarters is in use, writes that add data are `full`, as a very large one
+can be sooner. A refusal for want of memory says so. With **at least 100 MB**, every read is still
+answered without waiting, also after a restart with the same memory. Its pages may be shorter, and
+those of a deep chain slower.
+
 **The edge of a view.** Rounding decides whether a box that exactly touches the view's edge is in
 view, and there's no margin. That can happen within **a billionth of the reach**, which is the
 distance from the camera to the furthest corner of the view or of the box, or to the object if

@@ -3,6 +3,7 @@ import json { Json }
 import ./names { Name }
 import ./nodes
 import ./pages { Page, Paging }
+import ./room { Room }
 import ./scene { Resolved, Scene, Worlds }
 import ./views { View }
 
@@ -23,12 +24,13 @@ pub fn stamps(paging: Paging) -> (Str?, Str?) {
   (first, second)
 }
 
-pub fn page(before: View, after: View, paging: Paging) -> Page {
+pub fn page(before: View, after: View, paging: Paging, room: Room) -> Page {
   var old_names = Names(before.scene), new_names = Names(after.scene)
-  var old_worlds = Worlds(before.scene), new_worlds = Worlds(after.scene)
+  var old_worlds = Worlds(before.scene, room), new_worlds = Worlds(after.scene, room)
   pages.collect(
     paging,
     "{before.stamp},{after.stamp}",
+    room,
     last => earlier(old_names.after(last), new_names.after(last)),
     name => {
       json.encode(try compare(edit old_worlds, edit new_worlds, name))

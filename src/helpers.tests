@@ -3,9 +3,10 @@ import json
 import ./commands
 import ./protocol
 import ./queries
+import ./room { Room }
 import ./state { State }
 
-pub type Server { pub state: State = State() }
+pub type Server { pub state: State = State(), pub room: Room = :ample }
 
 // Ann and Bo each begin with a session named "s".
 pub fn Server.new() -> Server {
@@ -83,14 +84,14 @@ pub fn Server.with_a_wall() -> Server {
 // Handles a line as talk.stet does. A refused request's draft is discarded.
 pub fn Server.send(edit self, artist: Str, line: Str) -> Text {
   var draft = copy @state
-  reply = respond(edit draft, artist, line) catch e { return protocol.refused(e) }
+  reply = respond(edit draft, artist, line, @room) catch e { return protocol.refused(e) }
   @state = draft
   reply
 }
 
-fn respond(edit state: State, artist: Str, line: Str) -> Text {
+fn respond(edit state: State, artist: Str, line: Str, room: Room) -> Text {
   match protocol.parse(line) {
-    :query(query) => queries.run(state, artist, query)
+    :query(query) => queries.run(state, artist, query, room)
     :command(command) => commands.run(edit state, artist, command, Moment.epoch())
   }
 }

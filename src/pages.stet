@@ -2,11 +2,7 @@
 import json { Json }
 import ./names { Name }
 import ./refusal { Refusal }
-
-// A page also ends at either of these, so it can be short, or even empty, and still not be the
-// last.
-const max_page_bytes = 1 << 20
-const max_names_examined = 10_000
+import ./room { Room }
 
 pub type Limit = Int where 1 <= it <= 1_000
 
@@ -38,6 +34,7 @@ fn Paging.last_name(self, stamp: Str) -> Name? {
 pub fn collect(
   paging: Paging,
   stamp: Str,
+  room: Room,
   name_after: fn(Name?) -> Name?,
   item_for: fn(Name) -> Text? fails Refusal,
 ) -> Page {
@@ -51,8 +48,9 @@ pub fn collect(
 
     examined += 1
     next = name_after(name)
-    is_full =
-      items.size == paging.limit or bytes >= max_page_bytes or examined == max_names_examined
+    is_full = items.size == paging.limit
+      or bytes >= room.max_page_bytes
+      or examined == room.max_names_examined
     if is_full and next is not none { return Page { items, next: "{stamp}/{name}" } }
   }
 

@@ -2,7 +2,7 @@
 fn page_sizes(count: Int, limit: Limit, item_for: fn(Name) -> Text?) -> List<Int> {
   var sizes = List<Int>(), paging = Paging { limit }
   loop {
-    page = collect(paging, "1", last => number_after(last, count), item_for)
+    page = collect(paging, "1", :ample, last => number_after(last, count), item_for)
     sizes.push(page.items.size)
     paging.cursor = page.next else return sizes
   }

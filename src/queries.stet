@@ -9,6 +9,7 @@ import ./pages { Page, Paging }
 import ./poses { Pose }
 import ./protocol { accepted, Query, Viewpoint }
 import ./refusal { Refusal }
+import ./room { Room }
 import ./scene { broken_link, Resolved, Scene, Worlds }
 import ./stage { Revision }
 import ./state { State }
@@ -16,7 +17,7 @@ import ./takes { Take }
 import ./views { View }
 
 // Returns the reply.
-pub fn run(state: State, artist: Str, query: Query) -> Text {
+pub fn run(state: State, artist: Str, query: Query, room: Room) -> Text {
   // **Privacy.** A request looks up no session but its own artist's.
   claim before State.session(_, key) { key.0 == artist }
   claim before State.sessions_of(_, owner) { owner == artist }
@@ -25,52 +26,54 @@ pub fn run(state: State, artist: Str, query: Query) -> Text {
   claim before broken_link() { not state.is_sound() }
 
   match query {
-    :get(it) => get(state.scene(it.source.value.id(state, artist)), it.name)
+    :get(it) => get(state.scene(it.source.value.id(state, artist)), it.name, room)
     :list(it) => {
       view = View(state, it.source.value.id(state, artist, it.paging.value.stamp()))
-      list(view, it.paging.value)
+      list(view, it.paging.value, room)
     }
     :visible(it) => {
       view = View(state, it.source.value.id(state, artist, it.paging.value.stamp()))
       it.paging.value.check(view.stamp)  // The edit that made it stale may have taken the camera.
-      visible(view, find_camera(view, it.camera), it.paging.value)
+      visible(view, find_camera(view, it.camera, room), it.paging.value, room)
     }
     :diff(it) => {
       (from_stamp, to_stamp) = diffs.stamps(it.paging.value)
       before = View(state, it.from.id(state, artist, from_stamp))
       after = View(state, it.to.id(state, artist, to_stamp))
-      page_reply(after.scene.revision, diffs.page(before, after, it.paging.value))
+      page_reply(after.scene.revision, diffs.page(before, after, it.paging.value, room))
     }
-    :layer(it) => layer(View(state, :session((artist, it.session))), it.paging.value)
+    :layer(it) => layer(View(state, :session((artist, it.session))), it.paging.value, room)
     :sessions => sessions(state, artist)
-    :takes(paging) => list_takes(state, paging)
+    :takes(paging) => list_takes(state, paging, room)
   }
 }
 
-fn get(scene: Scene, name: Name) -> Text {
-  var worlds = Worlds(scene)
+fn get(scene: Scene, name: Name, room: Room) -> Text {
+  var worlds = Worlds(scene, room)
   item = worlds.resolve(name, scene.find(name))
   accepted().put("revision", scene.revision).put("item", item).finish()
 }
 
-fn list(view: View, paging: Paging) -> Text {
+fn list(view: View, paging: Paging, room: Room) -> Text {
   scene = view.scene
-  var worlds = Worlds(scene)
+  var worlds = Worlds(scene, room)
   page = pages.collect(
     paging,
     view.stamp,
+    room,
     last => scene.name_after(last),
     name => { json.encode(worlds.resolve(name, try scene.node(name))) },
   )
   page_reply(scene.revision, page)
 }
 
-fn visible(view: View, camera: Camera, paging: Paging) -> Text {
+fn visible(view: View, camera: Camera, paging: Paging, room: Room) -> Text {
   scene = view.scene
-  var worlds = Worlds(scene, with_hiding: view.culling is :with_hiding)
+  var worlds = Worlds(scene, room, with_hiding: view.culling is :with_hiding)
   page = pages.collect(
     paging,
     view.stamp,
+    room,
     last => scene.name_after(last),
     name => { json.encode(try look_for(edit worlds, camera, name)) },
   )
@@ -108,12 +111,12 @@ fn is_in_view(item: Resolved, camera: Camera) -> Bool {
   camera.sees(world, bounds, builtins.scale(item.properties))
 }
 
-fn find_camera(view: View, viewpoint: Viewpoint) -> Camera {
+fn find_camera(view: View, viewpoint: Viewpoint, room: Room) -> Camera {
   scene = view.scene
   match viewpoint {
     :free(camera) => Camera(Pose(camera.position, camera.rotation), camera.lens, view.culling)
     :object(name) => {
-      var worlds = Worlds(scene)
+      var worlds = Worlds(scene, room)
       item = worlds.resolve(name, scene.find(name))
       if item.world is some(pose) and builtins.lens(item.properties) is some(lens) {
         return Camera(pose, lens, view.culling)
@@ -126,11 +129,12 @@ fn find_camera(view: View, viewpoint: Viewpoint) -> Camera {
 
 data LayerItem is Json { name: Name, override: Override }
 
-fn layer(view: View, paging: Paging) -> Text {
+fn layer(view: View, paging: Paging, room: Room) -> Text {
   scene = view.scene
   page = pages.collect(
     paging,
     view.stamp,
+    room,
     last => scene.overridden_after(last),
     name => {
       json.encode(LayerItem { name, override: try scene.override(name) })
@@ -153,10 +157,11 @@ fn sessions(state: State, artist: Str) -> Text {
 
 data TakeItem is Json { name: Name, revision: Revision, artist: Text, recorded_at: Moment }
 
-fn list_takes(state: State, paging: Paging) -> Text {
+fn list_takes(state: State, paging: Paging, room: Room) -> Text {
   page = pages.collect(
     paging,
     "takes",
+    room,
     last => state.takes.name_after(last),
     name => {
       Take { revision, artist, recorded_at, .. } = state.takes.find(name)

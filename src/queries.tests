@@ -276,3 +276,40 @@ test "hidden is recorded, committed and synced like any other property" {
     expect server.view_of(source) == "clock door panel"
   }
 }
+
+test "with scant room, the pages of a deep tree have the same items" {
+  set_time_limit(120s)
+  var server = Server()
+  server.must("ann", "define", `"name":"box","properties":{"bounds":[-1,-1,-1,1,1,1]}`)
+  links = List.filled_by(
+    900,
+    i => json.object()
+      .put("name", "link{i}")
+      .put("parent", if i < 899 { some("link{min(i + 1 + i % 2, 899)}") } else { none })
+      .put("prop", "box")
+      .put("position", [0.001, 0.0, 0.0])
+      .put("rotation", [1, 2, 3, 400])
+      .finish(),
+  )
+  server.must("ann", "add", "\"objects\":[{links.join(",")}]")
+  server.must("ann", "set", `"name":"link601","properties":{"hidden":true}`)
+
+  (request, count) = each(
+    (`"op":"list","session":"s"`, 901),
+    (`"op":"visible","session":"s","camera":{"position":[0,0,9],"lens":[90,1,1,99]}`, 298),
+    (`"op":"diff","from":{},"to":{"session":"s"}`, 901),
+    (`"op":"layer","session":"s"`, 901),
+  )
+  answers = Room.all.map(room => {
+    server.room = room
+    var items = List<Text>(), cursor: Text = "null"
+    loop {
+      page = json.parse(server.send("ann", "\{{request},\"limit\":1000,\"cursor\":{cursor}}"))
+      items.append(page.at("items").items().map(item => item.json()))
+      cursor = page.at("next").json()
+      if cursor == "null" { return items }
+    }
+  })
+
+  expect answers[0].size == count and answers[1] == answers[0]
+}

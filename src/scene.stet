@@ -10,6 +10,7 @@ import ./nodes { Node, Override, Placement }
 import ./poses { Pose }
 import ./properties { Properties, Value }
 import ./refusal { Refusal }
+import ./room { Room }
 import ./stage { Revision, Stage }
 
 pub data Scene {
@@ -210,6 +211,7 @@ data Standing { world: Pose, is_hidden: Bool }
 pub type Worlds {
   pub readonly scene: Scene,
   pub readonly with_hiding: Bool,
+  room: Room,
   known: Map<Name, Standing> = Map(),
   props_hidden: Map<Name, Bool> = Map(),
 }
@@ -221,8 +223,8 @@ pub type Worlds {
     hides == (@scene.own_value(prop, "hidden") is some(:flag(true)))
   }
 
-pub fn Worlds.new(scene: Scene, with_hiding: Bool = false) -> Worlds {
-  Worlds { scene, with_hiding }
+pub fn Worlds.new(scene: Scene, room: Room = :ample, with_hiding: Bool = false) -> Worlds {
+  Worlds { scene, with_hiding, room }
 }
 
 // Returns an object's pose in the world. With none, that's the world's own pose.
@@ -236,6 +238,37 @@ pub fn Worlds.pose(edit self, object: Name?) -> Pose {
 }
 
 fn Worlds.standing(edit self, object: Name?) -> Standing {
+  claim @scene.is_at(object, result.world) and identical(@scene, old @scene)
+  claim result.is_hidden == @leaves_out(object)
+  claim before broken_link() {
+    not ((old @scene).has_all_links() and if object is some(name) { (old @scene).has_object(name) })
+  }
+
+  if @room is :scant {
+    for waypoint in reverse @waypoints(object) { _ = @work_out(waypoint) }
+  }
+
+  @work_out(object)
+}
+
+const links_per_waypoint = 256
+
+// Returns ancestors that cut a long chain of parents into short ones, from the nearest up.
+fn Worlds.waypoints(self, object: Name?) -> List<Name> {
+  claim every name in result { @scene.has_object(name) }
+
+  var waypoints = List<Name>(), next = copy object, links = 0
+  while next is some(name) and not @known.has(name) and @scene.parent(name) is some(parent) {
+    links += 1
+    if links % links_per_waypoint == 0 { waypoints.push(name) }
+    next = parent
+  }
+
+  waypoints
+}
+
+// Works down from the nearest ancestor that's known. With scant room, it keeps just the answer.
+fn Worlds.work_out(edit self, object: Name?) -> Standing {
   claim @scene.is_at(object, result.world) and identical(@scene, old @scene)
   claim result.is_hidden == @leaves_out(object)
   claim before broken_link() {
@@ -282,7 +315,7 @@ fn Worlds.standing(edit self, object: Name?) -> Standing {
 
     proof child_is_carried(@scene, link.name, above, standing.world)
     proof hiding_passes_down(@scene, link.name)
-    @known[link.name] = standing
+    if @room is :ample or at == 0 { @known[link.name] = standing }
   }
 
   standing
@@ -307,7 +340,7 @@ fn Worlds.hides(edit self, node: Node) -> Bool {
 
   prop = @scene.node(prop_name) else broken_link()
   hides = builtins.hides(prop.properties.get("hidden"))
-  @props_hidden[prop_name] = hides
+  if @room is :ample { @props_hidden[prop_name] = hides }
   hides
 }
 

@@ -2,20 +2,21 @@
 // what's on disk.
 import error
 import net
+import tasks
 import server/auth_throttle
 import server/config
 import server/listener
 import server/rules
-import server/store
 import ./commands
 import ./protocol
 import ./queries
 import ./refusal { Refusal }
+import ./room { Room }
 import ./state { database }
 
 const max_greeting_size = 1 << 10
 const max_request_size = 1 << 20
-const query_memory = 4 << 20  // About what it takes to build the largest page.
+const no_memory = Refusal(:full, "the server doesn't have enough memory for that")
 
 pub const options: listener.Options = listener.Options {
   idle_timeout: 1h,  // Artists wait for as long as a take lasts.
@@ -26,26 +27,26 @@ pub const options: listener.Options = listener.Options {
 
 pub fn handle_connection(edit connection: listener.Connection, crew: config.Tokens) {
   // Each request is run as the artist whose token began the connection.
-  claim before queries.run(_, who, _) { is_signed_in(who) }
+  claim before queries.run(_, who, _, _) { is_signed_in(who) }
   claim before commands.run(_, who, _, _) { is_signed_in(who) }
 
   artist = sign_in(edit connection, crew) catch Refusal(refusal) {
-    return connection.send("{protocol.refused(refusal)}\n")
+    return connection.send(refusal_line(refusal))
   }
 
   connection.send("{protocol.accepted().put("artist", artist).finish()}\n")
   loop {
     connection.mark_idle()  // A shutdown doesn't wait for a connection that is between requests.
     line = connection.read_line(max_request_size)
-    reply = respond(edit connection, artist, line) catch e {
+    reply = respond(artist, line) catch e {
       match e {
-        Refusal(refusal) => protocol.refused(refusal)
-        error.Error(failure) => protocol.refused(explain(failure) else return)
+        Refusal(refusal) => refusal_line(refusal)
+        error.Error(failure) => refusal_line(explain(failure) else return)
         listener.EndReason(reason) => fail reason
       }
     }
 
-    connection.send("{reply}\n")
+    connection.send(reply)
   }
 }
 
@@ -66,17 +67,36 @@ fn sign_in(edit connection: listener.Connection, crew: config.Tokens) -> Text {
   }
 }
 
-fn respond(edit connection: listener.Connection, artist: Str, line: [u8]) -> Text {
-  match protocol.parse(line) {
-    :query(query) => {
-      connection.reserve_memory(query_memory)
-      store.read_state(database.state(), state => queries.run(state, artist, query))
-    }
+fn refusal_line(refusal: Refusal) -> Text { "{protocol.refused(refusal)}\n" }
+
+// A full server leaves each request about a hundredth of its memory, and waiting brings no more. So
+// a read that doesn't fit is run again with scant room.
+fn respond(artist: Str, line: [u8]) -> Text {
+  if_memory_allows(() => reply_line(artist, line, :ample))
+    else if_memory_allows(() => reply_line(artist, line, :scant))
+    else fail no_memory
+}
+
+// Returns none if the work ran out of memory before it could have saved anything.
+fn if_memory_allows(work: concurrent fn() -> Text fails Refusal | error.Error) -> Text? {
+  tasks.isolated(work) catch tasks.StopReport(stop) {
+    if stop.reason is :memory and not stop.had_side_effect { return none }
+    fail listener.EndReason.stopped(stop.reason)
+  }
+}
+
+// The line is ended here, since the connection may have no memory for another copy of it.
+fn reply_line(artist: Str, line: [u8], room: Room) -> Text {
+  reply = match protocol.parse(line) {
+    :query(query) => queries.run(database.state(), artist, query, room)
+    :command(_) if room is :scant => fail no_memory  // It would need as much as it did before.
     :command(command) => database.change(
       rules.no_caller(),
       (state, tx) => commands.run(edit state, artist, command, tx.now),
     )
   }
+
+  "{reply}\n"
 }
 
 // Says why the store failed. Returns none if the change may have been saved after all, since a
@@ -84,16 +104,17 @@ fn respond(edit connection: listener.Connection, artist: Str, line: [u8]) -> Tex
 fn explain(failure: error.Error) -> Refusal? {
   Log.line("the store failed: {failure}")
   if not failure.had_no_effect() { return none }
+  if failure.cause is :no_memory { return no_memory }
   if failure.status is 413 | 507 { return Refusal(:full, "the server has no room to save that") }
   Refusal(:busy, "the server can't do that now")
 }
 
 pub fn send_goodbye(socket: net.Conn, reason: listener.EndReason) {
   refusal = match reason {
-    :full => Refusal(:busy, "the server has too many connections")
+    :full => Refusal(:busy, "the server has too many connections for its memory or its open files")
     :too_long => Refusal(:invalid, "the line is too long")
     :draining | :idle | :stopped(_) | :closed | :aborted => return
   }
 
-  _ = Net.write(socket, "{protocol.refused(refusal)}\n")
+  _ = Net.write(socket, refusal_line(refusal))
 }
