@@ -73,6 +73,11 @@ class Client:
         for at in range(0, len(objects), per_request):
             self.must("add", session="s", objects=objects[at : at + per_request])
 
+    def commit_all(self, objects):
+        for at in range(0, len(objects), 10_000):
+            self.add_all(objects[at : at + 10_000])
+            self.must("commit", session="s")
+
     def fill_the_server(self):
         """Returns the refusal."""
         for batch in itertools.count():

@@ -10,13 +10,6 @@ TREES = [f"tree{i}" for i in range(100_000)]
 FOREST = sorted(["forest"] + TREES)
 
 
-def plant(ann):
-    objects = [{"name": "forest"}] + [{"name": name, "parent": "forest"} for name in TREES]
-    for at in range(0, len(objects), 10_000):
-        ann.add_all(objects[at : at + 10_000])
-        ann.must("commit", session="s")
-
-
 def lose_to_a_colored_tree(ann, bo):
     ann.must("remove", session="s", name="forest")
     ann.add_all([{"name": f"new{i}"} for i in range(10_000)])
@@ -58,7 +51,7 @@ def kill_during_the_commit(revision, delay):
 with running_server():
     ann = HurriedClient(ARTISTS[0])
     ann.must("open", session="s")
-    plant(ann)
+    ann.commit_all([{"name": "forest"}] + [{"name": name, "parent": "forest"} for name in TREES])
     lose_to_a_colored_tree(ann, HurriedClient(ARTISTS[1]))
     revision = remove_the_forest(ann)
 
