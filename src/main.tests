@@ -424,3 +424,50 @@ test "an edit that no take recorded isn't kept once it's replaced, or its sessio
     expect not stored.contains("replaced") and not stored.contains("abandoned")
   })
 }
+
+// ## Closing
+
+const close = `{"op":"close","session":"s"}`
+
+test "whatever fails, a closed session is whole or gone, and its take is unchanged" {
+  set_time_limit(120s)
+  with_two_artists(() => {
+    must("bo", [add_many(["bos"], "")])
+    must("ann", [add_many(["recorded"], ""), record])
+    must("ann", [add_many(List.filled_by(300, i => "abandoned{i}"), "")])
+    (layer, recorded, bos) = (layer_of("ann"), items("ann", list_take), layer_of("bo"))
+    closed = simulate(() => outcome("ann", close))
+
+    power_loss()
+    start([])
+    for artist in ["ann", "bo"] { sign_in("{artist} after", artist) }
+    is_gone = outcome("ann after", list_session) == "missing"
+    if closed != "" { expect is_gone == (closed == "ok") }
+    if is_gone {
+      expect not stored_rows().any(row => row.key.contains("abandoned"))
+    } else {
+      expect layer_of("ann after") == layer
+    }
+
+    expect items("ann after", list_take) == recorded and layer_of("bo after") == bos
+  })
+}
+
+test "a session that's reopened while it's being closed has just its new work" {
+  set_time_limit(120s)
+  with_two_artists(() => {
+    sign_in("again", "ann")
+    must("ann", [add_many(List.filled_by(300, i => "o{i}"), "")])
+    _ = simulate(
+      only: [],
+      () => tasks.all(
+        () => must("ann", [close]),
+        () => {
+          while outcome("again", open) == "exists" { _ = tasks.sleep(1ms) }
+          must("again", [add_many(["o99"], "new")])
+        },
+      ),
+    )
+    expect layer_of("again").keys() == ["o99"]
+  })
+}
