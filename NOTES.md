@@ -44,7 +44,8 @@ The owner has settled these, which SPEC.md leaves open, and those in REVIEWS.md.
     Only a lack of memory or disk can prevent it.
 11. A restore happens whole or not at all, and changes only my own layer.
 12. Hiding or showing an object moves nothing, and changes no other value.
-13. However full the server gets, every take can be read, given the least memory in README.md.
+13. However full the server gets, every take can be read and every session can be closed, given the
+    least memory in README.md. After a crash, a session is either whole or gone.
 
 ## Other rules
 - Everyone who has a token may commit, record takes and read any revision or take.
@@ -91,5 +92,7 @@ The owner has settled these, which SPEC.md leaves open, and those in REVIEWS.md.
   instance, it still covers the prop's. It doesn't stop other edits, a restore, a sync or a commit.
 - A take from a build before 2027-01-07, or a take of one, can leave out a box that's in view if a
   turn or the field of view is under about 1e-150, but not 0. Rule 4 outranks rule 7 there.
+- A closed layer's memory is free by the time of the reply. If a crash or the disk prevents that,
+  it's freed at the next start or the next `close`.
 - A connection is closed after a failed `hello`, a line that's too long, or an hour of silence. It's
   also closed, with no reply, if memory runs out while its line arrives or its write is being saved.

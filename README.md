@@ -152,7 +152,7 @@ has changed since the one before, and a take of a take costs next to nothing.
 machine's. Once about three quarters is in use, writes that add data are `full`, as a very large one
 can be sooner. A refusal for want of memory says so. With **at least 100 MB**, every read is still
 answered without waiting, also after a restart with the same memory. Its pages may be shorter, and
-those of a deep chain slower.
+those of a deep chain slower. To make room, `close` a session, which works whatever its size.
 
 **The edge of a view.** Rounding decides whether a box that exactly touches the view's edge is in
 view, and there's no margin. That can happen within **a billionth of the reach**, which is the

@@ -64,6 +64,21 @@ pub fn Layers.clear(edit self, layer: LayerId) {
   _ = @overrides.remove_range(:under(layer))
 }
 
+// Takes away at most `count` of a layer's overrides.
+pub fn Layers.shrink(edit self, layer: LayerId, count: Int) {
+  claim @differs_only_in(old self, layer)
+  claim if (old self).is_empty(layer) { @is_empty(layer) }
+
+  _ = @overrides.remove_range(:under(layer), count)
+}
+
+// Steps through the layers that aren't empty. With none, it returns the first.
+pub fn Layers.layer_after(self, last: LayerId?) -> LayerId? {
+  var later = @overrides.all()
+  if last is some(layer) { later = later.after(layer) }
+  (try later.next()).key().0
+}
+
 pub fn Layers.names(self, layer: LayerId) -> List<Name> {
   claim every name: Name { @row(layer, name) is none or result.has(name) }
 

@@ -9,6 +9,7 @@ import server/config
 import server/listener
 import server/saved_state
 import ./state { database }
+import ./sweeping
 import ./talk
 
 data Options is cli.Cli {
@@ -20,6 +21,7 @@ data Options is cli.Cli {
 const store_options = saved_state.Options { max_change_bytes: system.no_limit }
 
 fn serve(address: net.Address, crew: config.Tokens) {
+  sweeping.sweep()  // in case the last run ended during a close
   has_listened = listener.serve(
     address.host,
     address.port,

@@ -134,13 +134,31 @@ pub fn State.open_session(edit self, key: SessionKey, source: SceneId) {
   proof copied_scene_is_sound(old self, self, source, :session(key))
 }
 
-// Discards whatever the session hasn't committed.
+// Discards whatever the session hasn't committed. Its layer is left for `sweep` to free.
 pub fn State.close_session(edit self, key: SessionKey) {
   claim if succeeds { @follows_from(old self, :session(key)) }
 
-  @session_layers.clear(@session(key).layer)
+  _ = @session(key)  // It has to be open.
   @sessions.remove(key)
   proof if (old self).is_sound() { stays_sound(old self, self, :session(key)) }
+}
+
+// Returns a layer that still has overrides, though its session has been closed.
+pub fn State.closed_layer(self) -> LayerId? {
+  claim every key: SessionKey { result is none or @sessions.row(key)?.layer != result }
+
+  in_use = Set.of(@sessions.all().values().map(session => session.layer))
+  var layer = try @session_layers.layer_after(none)
+  while in_use.has(layer) { layer = try @session_layers.layer_after(layer) }
+  layer
+}
+
+// Frees at most `count` of the overrides that closed sessions have left.
+pub fn State.sweep(edit self, count: Int) {
+  claim every id: SceneId { @follows_from(old self, id) }
+
+  @session_layers.shrink(@closed_layer() else return, count)
+  proof if (old self).is_sound() { stays_sound(old self, self, :revision(0)) }
 }
 
 pub fn State.session(self, key: SessionKey) -> Session {

@@ -8,11 +8,12 @@ import server/config
 import server/listener
 import server/rules
 import ./commands
-import ./protocol
+import ./protocol { Command }
 import ./queries
 import ./refusal { Refusal }
 import ./room { Room }
 import ./state { database }
+import ./sweeping
 
 const max_greeting_size = 1 << 10
 const max_request_size = 1 << 20
@@ -90,13 +91,21 @@ fn reply_line(artist: Str, line: [u8], room: Room) -> Text {
   reply = match protocol.parse(line) {
     :query(query) => queries.run(database.state(), artist, query, room)
     :command(_) if room is :scant => fail no_memory  // It would need as much as it did before.
-    :command(command) => database.change(
-      rules.no_caller(),
-      (state, tx) => commands.run(edit state, artist, command, tx.now),
-    )
+    :command(command) => write(artist, command)
   }
 
   "{reply}\n"
+}
+
+fn write(artist: Str, command: Command) -> Text {
+  reply = database.change(rules.no_caller(), (state, tx) => {
+    if command is :close(_) { tx.allow_when_full() }
+    commands.run(edit state, artist, command, tx.now)
+  })
+
+  // An artist who closes a session to make room has that room once they get the reply.
+  if command is :close(_) { sweeping.sweep() }
+  reply
 }
 
 // Says why the store failed. Returns none if the change may have been saved after all, since a
