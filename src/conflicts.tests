@@ -1,3 +1,4 @@
+import json
 import ./helpers { Server }
 
 type Step = (Str, Str)
@@ -219,4 +220,83 @@ test "a move doesn't conflict if its parents shift together, under an ancestor t
 
   server.must("bo", "commit")
   expect server.see("bo", "cup/world/position") == "[-11,1,0]"
+}
+
+// ## What a conflict names
+
+fn Server.paint(edit self, artist: Str, color: Str, names: [Text]) {
+  for name in names {
+    @must(artist, "set", "\"name\":\"{name}\",\"properties\":\{\"color\":\"{color}\"}")
+  }
+}
+
+// Returns the count and the names of the conflict that Bo's sync and commit both get.
+fn Server.conflict(edit self) -> (Int, List<Text>) {
+  reply = @ask("bo", "sync")
+  expect reply.at("error").text() == "conflict"
+  expect @ask("bo", "commit").root().json() == reply.root().json()
+  count = reply.at("count").int()
+  if count > 1 {
+    expect reply.at("message").text().contains("{count} objects and props")
+  }
+
+  (count, reply.at("names").decode<List<Text>>())
+}
+
+test "a conflict names everything that force would overwrite, once" {
+  var server = Server.furnished_unevenly()
+  server.paint("ann", "red", ["cup", "table"])
+  server.paint("ann", "green", ["mug"])
+  server.must("ann", "place", `"name":"table","position":[5,0,0]`)
+  server.must("ann", "remove", `"name":"shelf"`)
+  server.must("ann", "commit")
+  server.paint("bo", "blue", ["cup", "shelf", "table"])
+  server.paint("bo", "green", ["mug"])
+  server.must("bo", "place", `"name":"table","position":[6,0,0]`)
+
+  expect server.conflict() == (3, ["cup", "shelf", "table"])
+  server.must("bo", "revert", `"names":["cup","shelf"]`)
+  expect server.conflict() == (1, ["table"])
+  server.must("bo", "revert", `"names":["table"]`)
+  server.must("bo", "commit")
+}
+
+test "a conflict counts all of its names, and lists the first 1,000" {
+  set_time_limit(120s)
+  var server = Server()
+  names = List.filled_by(1_500, i => "t{i.zero_pad(4)}")
+  objects = names.map(name => json.object().put("name", name).finish())
+  server.must("ann", "add", "\"objects\":[{objects.join(",")}]")
+  server.must("ann", "commit")
+  server.must("bo", "sync")
+  server.paint("ann", "red", names)
+  server.must("ann", "commit")
+  server.paint("bo", "blue", names)
+  (count, listed) = server.conflict()
+  expect count == 1_500 and listed == names[..1_000]
+}
+
+test "a conflict names a move that would jump too, even if force would break the tree elsewhere" {
+  var server = after_both(("place", `"name":"shelf","position":[0,0,0]`), shelve_cup)
+  server.paint("ann", "red", ["table"])
+  server.must("ann", "define", `"name":"tray"`)
+  server.must("ann", "add", `"objects":[{"name":"trolley","prop":"tray"}]`)
+  server.must("ann", "commit")
+  server.paint("bo", "blue", ["table"])
+  expect server.conflict() == (2, ["cup", "table"])
+
+  server.must("bo", "add", `"objects":[{"name":"tray"}]`)
+  expect server.conflict() == (3, ["cup", "table", "tray"])
+  expect server.outcome("bo", "sync", `"force":true`) == "in_use"
+}
+
+test "a move onto what's gone, or into a cycle, doesn't hide a conflict" {
+  var server = after_both(
+    each(("remove", `"name":"shelf"`), ("move", `"name":"shelf","parent":"cup"`)),
+    shelve_cup,
+  )
+  server.paint("ann", "red", ["table"])
+  server.must("ann", "commit")
+  server.paint("bo", "blue", ["table"])
+  expect server.conflict() == (1, ["table"])
 }

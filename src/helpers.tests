@@ -33,6 +33,24 @@ pub fn Server.furnished() -> Server {
   server
 }
 
+// The same, but with positions that moves have to round.
+pub fn Server.furnished_unevenly() -> Server {
+  var server = Server()
+  server.must("ann", "define", `"name":"mug","properties":{"color":"white"}`)
+  for object in [
+    `{"name":"room","position":[0.3,0,0.7]}`,
+    `{"name":"table","parent":"room","position":[1.1,0,-3.3]}`,
+    `{"name":"shelf","parent":"room","position":[2,1,-4]}`,
+    `{"name":"cup","parent":"table","position":[0.1,0.9,0.2],"prop":"mug"}`,
+  ] {
+    server.must("ann", "add", "\"objects\":[{object}]")
+  }
+
+  server.must("ann", "commit")
+  server.must("bo", "sync")
+  server
+}
+
 // Revision 1 is recorded as the take A, and Ann has since changed something of every kind. Both
 // sessions begin on revision 2.
 pub fn Server.after_a_take() -> Server {
