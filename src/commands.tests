@@ -112,8 +112,9 @@ fn would_shift_something(server: Server, artist: Str) -> Bool {
 }
 
 // Whatever others committed between `base` and `stage` is still there once a layer has been merged.
-fn expect_no_lost_work(base: Nodes, stage: Nodes, merged: Nodes) {
+fn expect_no_lost_work(base: Nodes, stage: Nodes, merged: Nodes, apart_from: [Text] = []) {
   for name in Set.of(base.keys() + stage.keys()) {
+    if apart_from.has(name) { continue }
     (was, theirs, now) = (base.get(name), stage.get(name), merged.get(name))
     if (was is none) != (theirs is none) { expect (now is none) == (theirs is none) }
     if was?.placement != theirs?.placement { expect now?.placement == theirs?.placement }
@@ -166,9 +167,10 @@ fn Run.step(edit self, artist: Str, step: Step) {
     expect_unshifted(@sees[artist] else Map(), sees else Map())
   }
 
-  var after = copy @plain, allowed: List<Text> = ["ok"]
-  after.apply(artist, step, local) catch e { allowed = e.errors }
+  var after = copy @plain, allowed: List<Text> = ["ok"], conflicts = List<Text>()
+  after.apply(artist, step, local) catch e { (allowed, conflicts) = (e.errors, e.conflicts) }
   expect allowed.has(outcome)
+  if outcome == "conflict" { @check_conflict(artist, step, json.parse(reply), conflicts) }
   if outcome == "ok" {
     if step.op is :sync | :commit and not step.force {
       (stage, merged) = (@plain.nodes(@plain.stage()), after.nodes(after.sessions[artist]))
@@ -199,6 +201,20 @@ fn Run.step(edit self, artist: Str, step: Step) {
   }
 
   @check_scenes()
+}
+
+// A conflict names what the model does, and force would undo nobody's work on anything else.
+fn Run.check_conflict(edit self, artist: Str, step: Step, reply: json.Doc, expected: [Text]) {
+  names = reply.at("names").decode<List<Text>>()
+  expect names == expected and reply.at("count").int() == names.size
+  if names.size > 1 { @outcomes.add("several conflicts") }
+
+  var forced = copy @plain
+  forced.apply(artist, Step { ..step, op: :sync, force: true }, step.spot) catch _ { return }
+  (stage, merged) = (@plain.nodes(@plain.stage()), forced.nodes(forced.sessions[artist]))
+  for base in @plain.revisions[@plain.sessions[artist].revision..] {
+    expect_no_lost_work(base, stage, merged, apart_from: names)
+  }
 }
 
 // So a refused request changes nothing, and nobody's step changes what anyone else sees.
@@ -382,6 +398,7 @@ test "random work by two artists keeps every rule" {
   // The steps reach the hard cases.
   for outcome in [
     "commit conflict",
+    "several conflicts",
     "commit cycle",
     "commit missing",
     "commit in_use",

@@ -20,7 +20,7 @@ pub data Model {
 }
 
 // If a request has several faults, the server may name any of them.
-pub data Refused { errors: List<Text> }
+pub data Refused { errors: List<Text>, conflicts: List<Text> = [] }
 
 fn refused(error: Str) -> Refused { Refused { errors: [error] } }
 
@@ -294,25 +294,32 @@ fn Model.moves(self, scene: Scene, name: Str) -> Bool {
     and placement.parent != @revisions[scene.revision][name].placement?.parent
 }
 
+// Whether it and its ancestors are all objects, and come to an end.
+fn has_a_place(nodes: Nodes, name: Str) -> Bool {
+  line = lineage(nodes, name)
+  nodes.get(line[line.size - 1])?.placement is some(top) and top.parent is none
+}
+
+fn Model.jumps(self, was: Scene, now: Scene, name: Str) -> Bool {
+  if not (@moves(was, name) and @moves(now, name)) { return false }
+  kept = lineage(@revisions[now.revision], name).filter(it => now.layer.get(it) is not some(:whole(_)))
+  kept.first_items(2).all(it => has_a_place(@nodes(now), it)) and probes.any(probe => {
+    not is_near(@seen_from_old_parent(was, name, probe), @seen_from_old_parent(now, name, probe))
+  })
+}
+
 fn Model.synced(self, was: Scene, force: Bool) -> Scene {
   (base, latest) = (@revisions[was.revision], @revisions[@stage().revision])
-  for earlier in @revisions[was.revision..] {
-    if not force and was.layer.any((name, it) => undoes(it, earlier.get(name), latest.get(name))) {
-      fail refused("conflict")
-    }
-  }
-
   layer =
     was.layer.filter((name, it) => it is :whole(_) or not is_replaced(base[name], latest.get(name)))
   scene = Scene { ..@stage(), layer }
-  check_tree(@nodes(scene), was.layer.keys())
-  for name in layer.keys().filter(it => not force and @moves(was, it) and @moves(scene, it)) {
-    for probe in probes {
-      before = @seen_from_old_parent(was, name, probe)
-      if not is_near(before, @seen_from_old_parent(scene, name, probe)) { fail refused("conflict") }
-    }
-  }
+  clashes = was.layer.keys().filter(name => @revisions[was.revision..].any(earlier => {
+    undoes(was.layer[name], earlier.get(name), latest.get(name))
+  }))
 
+  if force or clashes.is_empty() { check_tree(@nodes(scene), was.layer.keys()) }
+  conflicts = was.layer.keys().sorted().filter(it => clashes.has(it) or @jumps(was, scene, it))
+  if not force and not conflicts.is_empty() { fail Refused { errors: ["conflict"], conflicts } }
   scene
 }
 
