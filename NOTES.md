@@ -46,6 +46,7 @@ The owner has settled these, which SPEC.md leaves open, and those in REVIEWS.md.
 12. Hiding or showing an object moves nothing, and changes no other value.
 13. However full the server gets, every take can be read and every session can be closed, given the
     least memory in README.md. After a crash, a session is either whole or gone.
+14. A conflict counts every object and prop on which force would undo someone's work.
 
 ## Other rules
 - Everyone who has a token may commit, record takes and read any revision or take.
@@ -62,6 +63,8 @@ The owner has settled these, which SPEC.md leaves open, and those in REVIEWS.md.
 - A move conflicts if others have since shifted its old or new parent apart from the other, as its
   own session sees them, so that the object would jump. If it's forced, the object goes with its new
   parent. So does an object that the layer adds, with no conflict, even if it was then moved.
+- Beside other conflicts, a move is counted if it would jump once they were forced. It isn't if it
+  would then be in a cycle, or under an object that's missing, since force would be refused.
 - Placing a parent doesn't conflict with others' moves of objects onto it. They go with it.
 - Force drops a layer's changes to a node that has been removed, or replaced by one of another kind
   or of another prop.

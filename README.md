@@ -132,8 +132,10 @@ object without its parent or its prop.
 (src/refusal.stet explains each). If the connection ends with no reply, a write may or may not have
 been saved. It's safe to repeat a `commit` or a `record`.
 
-**A conflict** means that someone has committed a change that your layer would undo. Revert that
-part, or pass `"force":true` to have your layer win. Nothing can force a cycle or a missing parent.
+**A conflict** means that someone has committed a change that your layer would undo. Its `count` is
+how many objects and props conflict, and `names` has the first 1,000 of them, in order. Revert those
+parts, or pass `"force":true` to have your layer win them all. Nothing can force a cycle or a
+missing parent.
 
 **Limits.** A request can be 1 MiB. An artist can have 32 sessions, and a layer can override 10,000
 objects and props, each with 64 properties in 4,096 bytes of JSON. Removals don't count toward the

@@ -6,31 +6,54 @@ import ./refusal { Refusal }
 import ./scene { Scene, Worlds }
 import ./stage { Revision }
 
+// What others have done to each node that conflicts.
+pub type Conflicts = Map<Name, Text>
+
+// Fails unless there are none.
+pub fn refuse_any(found: Conflicts, since: Revision) {
+  claim succeeds == found.is_empty()
+  claim if fails Refusal(refusal) {
+    every name: Name { refusal.conflicts.has(name) == found.has(name) }
+  }
+
+  if found.is_empty() { return }
+  var message = "{found.key_at(0)}: {found.value_at(0)} since revision {since}"
+  if found.size > 1 {
+    message.add(". In all, {found.size} objects and props conflict")
+  }
+
+  fail Refusal { reason: :conflict, message, conflicts: found.keys().sorted() }
+}
+
 // `from` and `to` have the same layer, on the session's revision and on the latest.
-pub fn check_overrides(from: Scene, to: Scene, names: [Name]) {
+pub fn clashes(from: Scene, to: Scene, names: [Name]) -> Conflicts {
   proved require every name: Name { identical(from.override_of(name), to.override_of(name)) }
   proved require every name: Name { from.override_of(name) is none or names.has(name) }
   proved require identical(from.stage, to.stage)
-  claim if succeeds {
-    every name: Name {
-      keeps_work_since(to, from.revision, to.without_layer(), name)
-        and not is_orphan(from, to, name)
-    }
+  claim every name: Name {
+    result.has(name)
+      or (keeps_work_since(to, from.revision, to.without_layer(), name)
+        and not is_orphan(from, to, name))
   }
 
-  for name in names { check_override(from, to, name) }
+  var found = Map<Name, Text>()
+  for name in names {
+    if clash_since(from, to, name) is some(what) { found[name] = what }
+  }
+
+  found
 }
 
 // Each version of the node is compared with the latest, since putting back what the session's
 // revision had is work too.
-fn check_override(from: Scene, to: Scene, name: Name) {
+fn clash_since(from: Scene, to: Scene, name: Name) -> Text? {
   proved require identical(from.override_of(name), to.override_of(name))
   proved require identical(from.stage, to.stage)
-  claim if succeeds {
+  claim if result is none {
     keeps_work_since(to, from.revision, to.without_layer(), name) and not is_orphan(from, to, name)
   }
 
-  override = to.override(name) else return
+  override = try to.override(name)
   now = to.beneath(name)
   revisions = to.stage.revisions_from(name, from.revision)
   for at, revision in revisions {
@@ -39,10 +62,10 @@ fn check_override(from: Scene, to: Scene, name: Name) {
         and if override is :changed(_) { is_same_kind(to.stage_at(done), to.without_layer(), name) }
     }
 
-    if clash(override, to.stage.node(name, revision), now) is some(what) {
-      fail Refusal(:conflict, "{name}: {what} since revision {from.revision}")
-    }
+    if clash(override, to.stage.node(name, revision), now) is some(what) { return what }
   }
+
+  none
 }
 
 // Whether the layer changes a node that's gone, even if a different one now has its name.
@@ -92,20 +115,26 @@ fn patch_clash(patch: Patch, was: Node, now: Node) -> Text? {
 
 fn disagree<T: Equal>(was: T, theirs: T, mine: T) -> Bool { theirs != was and theirs != mine }
 
+// Returns how far a sound scene's layer shifts each object that it moves.
+pub fn shifts_of_moves(scene: Scene, names: [Name]) -> List<(Name, Pose)> {
+  var shifts = Shifts(scene)
+  names.filter(name => is_moved(scene, name)).map(name => (name, shifts.of(name)))
+}
+
+fn is_moved(scene: Scene, name: Name) -> Bool {
+  scene.override(name) is some(:changed(_)) and scene.parent(name) != scene.beneath(name)?.parent()
+}
+
 // A move kept its object in place by where both parents were at the time. If others have shifted
-// one of them since, it would now make the object jump. Both scenes have to be sound, and
-// `check_overrides` has to have passed.
-pub fn check_moves(from: Scene, to: Scene, names: [Name]) {
-  var before = Shifts(from), after = Shifts(to)
-  for name in names {
-    if from.override(name) is not some(:changed(_)) { continue }
-    if from.parent(name) == from.beneath(name)?.parent() { continue }
-    if to.parent(name) == to.beneath(name)?.parent() { continue }
-    if not after.of(name).is_within_tolerance(before.of(name)) {
-      fail Refusal(
-        :conflict,
-        "{name}: someone has shifted its old or new parent since revision {from.revision}",
-      )
+// one of them since, it would now make the object jump. `to` needn't be sound.
+pub fn add_jumps(edit found: Conflicts, to: Scene, moves: [(Name, Pose)]) {
+  claim every name, _ in old found { found.has(name) }
+
+  var shifts = Shifts(to)
+  for (name, before) in moves {
+    if found.has(name) or not is_moved(to, name) or not shifts.can_find(name) { continue }
+    if not shifts.of(name).is_within_tolerance(before) {
+      found[name] = "someone has shifted its old or new parent"
     }
   }
 }
@@ -117,6 +146,7 @@ type Shifts {
   with_layer: Worlds,
   without_layer: Worlds,
   anchors: Map<Name, Name?> = Map(),  // So that no chain of removed objects is followed twice.
+  in_world: Map<Name, Bool> = Map(),
 }
 
 fn Shifts.new(scene: Scene) -> Shifts {
@@ -128,6 +158,27 @@ fn Shifts.of(edit self, name: Name) -> Pose {
   moved = @with_layer.pose(name).relative_to(@with_layer.pose(anchor))
   unmoved = @without_layer.pose(name).relative_to(@without_layer.pose(anchor))
   moved.relative_to(unmoved)
+}
+
+// Returns whether an object has a shift, which it always does in a sound scene.
+fn Shifts.can_find(edit self, name: Name) -> Bool {
+  anchor = @anchor(name)
+  @is_in_world(name) and @is_in_world(anchor)
+}
+
+// Returns whether an object's parents are all there, and come to an end.
+fn Shifts.is_in_world(edit self, object: Name?) -> Bool {
+  var chain = List<Name>(), next = copy object
+  while next is some(name) and @in_world.get(name) != true {
+    if @in_world.has(name) { return false }
+    @in_world[name] = false  // A cycle comes back to this.
+    chain.push(name)
+    placement = @scene.node(name)?.placement else return false
+    next = placement.parent
+  }
+
+  for name in chain { @in_world[name] = true }
+  true
 }
 
 // Returns an object's nearest ancestor on the stage that the layer doesn't remove or replace.

@@ -302,7 +302,8 @@ fn has_a_place(nodes: Nodes, name: Str) -> Bool {
 
 fn Model.jumps(self, was: Scene, now: Scene, name: Str) -> Bool {
   if not (@moves(was, name) and @moves(now, name)) { return false }
-  kept = lineage(@revisions[now.revision], name).filter(it => now.layer.get(it) is not some(:whole(_)))
+  kept =
+    lineage(@revisions[now.revision], name).filter(it => now.layer.get(it) is not some(:whole(_)))
   kept.first_items(2).all(it => has_a_place(@nodes(now), it)) and probes.any(probe => {
     not is_near(@seen_from_old_parent(was, name, probe), @seen_from_old_parent(now, name, probe))
   })

@@ -116,10 +116,14 @@ fn parse_json(line: [u8]) -> Request {
 // Begins the reply to a request that was carried out.
 pub fn accepted() -> json.Writer { json.object().put("ok", true) }
 
+const max_conflicts_named = 1_000
+
 pub fn refused(refusal: Refusal) -> Text {
-  json.object()
-    .put("ok", false)
-    .put("error", refusal.reason.name)
-    .put("message", refusal.message)
+  reply =
+    json.object().put("ok", false).put("error", refusal.reason.name).put("message", refusal.message)
+  if refusal.reason is not :conflict { return reply.finish() }
+  reply
+    .put("count", refusal.conflicts.size)
+    .put("names", copy refusal.conflicts.first_items(max_conflicts_named))
     .finish()
 }

@@ -1,4 +1,5 @@
 // Why a request was refused. A refused request changes nothing.
+import ./names { Name }
 
 // The client gets the case's name as `error`.
 pub type Reason =
@@ -14,6 +15,10 @@ pub type Reason =
   | full      // A quota, the memory or the disk is used up.
   | busy      // The server can't do it now, but may later.
 
-pub data Refusal { reason: Reason, message: Text }
+pub data Refusal {
+  reason: Reason,
+  message: Text,
+  conflicts: List<Name> = [],  // Every object and prop that conflicts, in order.
+}
 
 pub fn Refusal.new(reason: Reason, take message: Text) -> Refusal { Refusal { reason, message } }

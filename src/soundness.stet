@@ -152,6 +152,17 @@ pub spec fn State.has_merged(self, before: State, key: SessionKey, force: Bool) 
   }
 }
 
+// **Conflicts.** If this is one, the layer would undo nobody's work on a node that it leaves out.
+pub spec fn State.reports_all_losses(self, key: SessionKey, refusal: Refusal) -> Bool {
+  if refusal.reason is not :conflict { return true }
+  saw = @scene_of(:session(key)) else return false
+  mine = Scene { ..saw, revision: @stage.latest }
+  every name: Name {
+    refusal.conflicts.has(name)
+      or conflicts.keeps_work_since(mine, saw.revision, mine.without_layer(), name)
+  }
+}
+
 // **Commits.** The session is synced, and the latest revision is what it then sees. If it was
 // already on the latest revision, that's exactly what it saw before.
 pub spec fn State.has_committed(self, before: State, key: SessionKey, force: Bool) -> Bool {

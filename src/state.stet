@@ -8,6 +8,7 @@ import ./conflicts
 import ./edits { Edit }
 import ./layers { LayerId, Layers }
 import ./names { Name }
+import ./poses { Pose }
 import ./properties { Changes }
 import ./refusal { Refusal }
 import ./restores
@@ -265,14 +266,17 @@ pub fn State.sync(edit self, key: SessionKey, force: Bool) {
   claim if succeeds { @sessions.row(key)?.revision == @stage.latest }
   claim identical(@stage, old @stage)
   claim if succeeds { @has_merged(old self, key, force) }
+  claim if fails Refusal(refusal) { (old self).reports_all_losses(key, refusal) }
 
   session = @session(key)
   if session.revision == @stage.latest { return }
 
   synced = Session { ..session, revision: @stage.latest }
   names = @session_layers.names(session.layer)
+  var found = Map<Name, Text>(), moves = List<(Name, Pose)>()
   if not force {
-    conflicts.check_overrides(@session_scene(session), @session_scene(synced), names)
+    found = conflicts.clashes(@session_scene(session), @session_scene(synced), names)
+    moves = conflicts.shifts_of_moves(@session_scene(session), names)
   }
 
   for at, name in names {
@@ -299,10 +303,10 @@ pub fn State.sync(edit self, key: SessionKey, force: Bool) {
     }
   }
 
-  tree.check(@session_scene(synced), names)
-  if not force {
-    conflicts.check_moves(@session_scene(session), @session_scene(synced), names)
-  }
+  // A clash may be why the tree isn't sound, so it's reported first.
+  if found.is_empty() { tree.check(@session_scene(synced), names) }
+  conflicts.add_jumps(edit found, @session_scene(synced), moves)
+  conflicts.refuse_any(found, session.revision)
 
   @sessions.put(key, synced)
   proof if (old self).is_sound() {
@@ -318,6 +322,7 @@ pub fn State.sync(edit self, key: SessionKey, force: Bool) {
 pub fn State.commit(edit self, key: SessionKey, force: Bool) {
   claim if succeeds { @follows_from(old self, :session(key)) }
   claim if succeeds and (old self).is_sound() { @has_committed(old self, key, force) }
+  claim if fails Refusal(refusal) { (old self).reports_all_losses(key, refusal) }
 
   @sync(key, force)
   @publish(key)
