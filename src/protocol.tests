@@ -23,3 +23,51 @@ test "a null doesn't spoil a take, or discard a layer" {
   server.must("ann", "record", `"name":"A"`)
   expect server.send("bo", `{"op":"get","take":"A","name":"cup"}`).contains(`"color":"red"`)
 }
+
+// Each ? is a place for another member.
+const requests = [
+  `{?"op":"open","session":"t"}`,
+  `{?"op":"close","session":"s"}`,
+  `{?"op":"define","session":"s","name":"jug"}`,
+  `{?"op":"add","session":"s","objects":[{?"name":"jug"}]}`,
+  `{?"op":"set","session":"s","name":"cup","properties":{}}`,
+  `{?"op":"place","session":"s","name":"cup"}`,
+  `{?"op":"move","session":"s","name":"cup","parent":null}`,
+  `{?"op":"remove","session":"s","name":"cup"}`,
+  `{?"op":"revert","session":"s","names":["cup"]}`,
+  `{?"op":"restore","session":"s","from":{?}}`,
+  `{?"op":"sync","session":"s"}`,
+  `{?"op":"commit","session":"s"}`,
+  `{?"op":"record","name":"A"}`,
+  `{?"op":"record","session":"s","name":"A"}`,
+  `{?"op":"get","name":"cup"}`,
+  `{?"op":"list"}`,
+  `{?"op":"visible","camera":{"position":[0,0,0],"lens":[90,1,1,9]}}`,
+  `{?"op":"diff","from":{?},"to":{?}}`,
+  `{?"op":"layer","session":"s"}`,
+  `{?"op":"takes"}`,
+  `{?"op":"sessions"}`,
+]
+
+test "no request takes a null for what it's to work on" {
+  (request, field) = (each(requests), each("session", "take", "revision", "names", "only"))
+  var server = Server.furnished()
+  var without: Text = request
+  for value in [`"s"`, `"t"`, `["cup"]`] { without = without.replace(",\"{field}\":{value}", "") }
+  parts = without.split('?').list()
+  for at in 1..parts.size {
+    line = "{parts[..at].join("")}\"{field}\":null,{parts[at..].join("")}".replace(",}", "}")
+    _ = json.parse(line)  // So it isn't refused just for its syntax.
+    expect server.error_for(line) == "invalid"
+  }
+
+  expect server.error_for(request.replace("?", "")) == "ok"
+}
+
+test "other optional fields can be null" {
+  var server = Server.furnished()
+  cup = server.see("ann", "cup")
+  server.must("ann", "add", `"objects":[{"name":"jug","parent":null,"prop":null}]`)
+  server.must("ann", "place", `"name":"cup","position":null,"rotation":null`)
+  expect server.see("ann", "cup") == cup
+}
