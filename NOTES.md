@@ -81,8 +81,7 @@ The owner has settled these, which SPEC.md leaves open, and those in REVIEWS.md.
 - The properties that one override sets or clears have the same quota as a node's. That's a limit on
   the layer, so a restore can pass it. Their count and their bytes are two limits, and an edit is
   `full` if it goes further over either. A node itself is never over its quota, even by a `sync`.
-- A restore is an edit to a cursor even if it finds nothing to change, unless `names` is empty. A
-  null for `names` is the same as leaving it out.
+- A restore is an edit to a cursor even if it finds nothing to change, unless `names` is empty.
 - A restore doesn't cover a name that's in neither scene, so my layer's removal of one stays.
 - An object can't be made an instance of another prop, except by removing it and adding it again.
 - A number by itself is returned with the digits that it was sent with. Those in a list are 64-bit

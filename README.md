@@ -82,7 +82,8 @@ that didn't read `hidden` keeps the views that it had.
 ## Requests
 A connection begins with `hello`. Fields in brackets are optional. SCENE is one of `session`, `take`
 and `revision`, or nothing for the latest revision. `from` and `to` each hold a SCENE in braces, as
-in `{"revision":3}` or `{}`.
+in `{"revision":3}` or `{}`. A null for `session`, `take`, `revision`, `names` or `only` is
+`invalid`, so leave out one that you don't need.
 
 | `op` | Fields | What it does |
 |-|-|-|

@@ -61,7 +61,11 @@ pub type Command =
 pub Command is Json { tag = :member("op") }
 
 pub data Open { session: Name, recorded: Name? }
-pub Open is Json { recorded as "take" }
+
+pub Open is Json {
+  recorded as "take"
+  null_is_none = false
+}
 
 pub data Close { session: Name }
 pub data Add { session: Name, objects: List<NewObject> }
@@ -74,8 +78,13 @@ pub data Move { session: Name, name: Name, parent: Name?? }
   where parent is not none, "needs a parent, or null"
 
 pub data Remove { session: Name, name: Name }
+
+// Leaving out `only` or `names` means everything, which a stray null mustn't ask for.
 pub data Revert { session: Name, names: List<Name>, only: Parts? }
 pub data Restore { session: Name, from: Source, names: List<Name>? }
+pub Revert is Json { null_is_none = false }
+pub Restore is Json { null_is_none = false }
+
 pub data Merge { session: Name, force: Bool = false }
 pub data Record { source: Flat<Source>, name: Name }
 

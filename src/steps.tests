@@ -135,7 +135,7 @@ pub fn Step.reverted_names(self) -> List<Text> {
 pub fn Step.line(self) -> Text {
   start = json.object().put("op", @op.name).put("session", "s")
   request = match @op {
-    :open => start.put("take", @recorded)
+    :open => if @recorded is some(name) { start.put("take", name) } else { start }
     :close => start
     :add => start.raw_list("objects", [
       json.object()
@@ -153,8 +153,14 @@ pub fn Step.line(self) -> Text {
       start.put("name", @name).put("position", @spot.position).put("rotation", @spot.rotation)
     :move => start.put("name", @name).put("parent", @other)
     :remove => start.put("name", @name)
-    :revert => start.put("names", @reverted_names()).put("only", @only)
-    :restore => start.raw("from", @from.json()).put("names", @names)
+    :revert => {
+      whole = start.put("names", @reverted_names())
+      if @only is some(parts) { whole.put("only", parts) } else { whole }
+    }
+    :restore => {
+      whole = start.raw("from", @from.json())
+      if @names is some(names) { whole.put("names", names) } else { whole }
+    }
     :sync | :commit => start.put("force", @force)
     :record => start.put("name", @new_take)
   }

@@ -6,12 +6,16 @@ import ./scene { Scene }
 import ./stage { Revision }
 import ./state { SceneId, State }
 
-// If it names no scene, that's the latest revision of the stage.
+// If it names no scene, that's the latest revision of the stage. A null is refused, since it's more
+// likely a client's unset variable.
 pub data Source { session: Name?, recorded: Name?, revision: Revision? }
   where [session is none, recorded is none, revision is none].count(is_absent => not is_absent)
       <= 1, "can only have one of session, take and revision"
 
-pub Source is Json { recorded as "take" }
+pub Source is Json {
+  recorded as "take"
+  null_is_none = false
+}
 
 // `stamp` is that of an earlier page, so that the stage's pages all come from one revision.
 pub fn Source.id(self, state: State, artist: Str, stamp: Str? = none) -> SceneId {
