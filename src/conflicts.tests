@@ -300,3 +300,76 @@ test "a move onto what's gone, or into a cycle, doesn't hide a conflict" {
   server.paint("bo", "blue", ["table"])
   expect server.conflict() == (1, ["table"])
 }
+
+// ## Rounding
+
+// Ann has committed a move of the cup as revision 2. Bo has made it too, from a table on a rug.
+fn after_the_same_move() -> Server {
+  var server = Server.furnished_unevenly()
+  server.must("ann", shelve_cup.0, shelve_cup.1)
+  server.must("ann", "commit")
+  server.must("bo", "add", `"objects":[{"name":"rug","rotation":[0,1,0,3]}]`)
+  server.must("bo", "move", `"name":"table","parent":"rug"`)
+  server.must("bo", shelve_cup.0, shelve_cup.1)
+  expect server.see("bo", "cup/local") != server.see("ann", "cup/local")
+  server
+}
+
+test "the same move doesn't conflict over its rounding, and the committed digits stay" {
+  var server = after_the_same_move()
+  exact = server.diff("bo", `{}`, `{"session":"s"}`)
+  expect helpers.summary(exact) == "cup true [], rug true [], table true []"
+
+  force = each("", `"force":true`)
+  if each(false, true) { server.must("bo", "sync", force) }
+  server.must("bo", "commit", force)
+  expect helpers.summary(server.diff("bo", `{"revision":2}`, `{}`)) == "rug true [], table true []"
+}
+
+test "two moves are the same only within a move's tolerance" {
+  (pose, outcome) = each(
+    (`"position":[-0.8,-0.1,0.90001]`, "conflict"),
+    (`"position":[-0.8000008,-0.1,0.9000008]`, "conflict"),
+    (`"position":[-0.8,-0.1,0.9000009]`, "ok"),
+    (`"rotation":[0,6e-10,0,1]`, "conflict"),
+    (`"rotation":[0,4e-10,0,1]`, "ok"),
+    (`"rotation":[0,0,0,-1]`, "ok"),
+  )
+  var server = after_the_same_move()
+  server.must("bo", "place", "\"name\":\"cup\",{pose}")
+  expect server.outcome("bo", "commit") == outcome
+  if outcome == "conflict" { expect server.conflict() == (1, ["cup"]) }
+}
+
+test "the same move leaves the rest of its override to be merged as usual" {
+  var server = after_the_same_move()
+  server.paint("ann", "red", ["cup"])
+  server.must("ann", "commit")
+  server.paint("bo", "blue", ["cup"])
+  expect server.conflict() == (1, ["cup"])
+  server.must("bo", "commit", `"force":true`)
+  expect server.see("bo", "cup/properties/color") == `"blue"`
+  expect server.see("bo", "cup/local") == server.see("ann", "cup/local")
+}
+
+test "poses are compared exactly unless their object has a new parent" {
+  expect merge(slide_cup, ("place", `"name":"cup","position":[1,1,1e-15]`)) == "conflict"
+  expect merge(
+    ("add", `"objects":[{"name":"jug","parent":"shelf"}]`),
+    ("add", `"objects":[{"name":"jug","parent":"shelf","position":[0,0,1e-15]}]`),
+  ) == "conflict"
+}
+
+test "in a turned room, neither a move to the same parent nor the same move adds a revision" {
+  var server = Server.furnished_unevenly()
+  server.must("ann", "place", `"name":"room","rotation":[0,1,0,3]`)
+  server.must("ann", "commit")
+  server.must("ann", "move", `"name":"table","parent":"room"`)
+  expect server.ask("ann", "layer").at("items").json() == "[]"
+  expect server.ask("ann", "commit").at("revision").int() == 2
+
+  for artist in ["ann", "bo"] { server.must(artist, shelve_cup.0, shelve_cup.1) }
+  for artist in ["ann", "bo"] {
+    expect server.ask(artist, "commit").at("revision").int() == 3
+  }
+}
