@@ -186,7 +186,7 @@ fn Run.step(edit self, artist: Str, step: Step) {
 
     was = @plain.sessions.get(artist)
     is_edit = match step.op {
-      :record | :sync | :commit => after.sessions.get(artist) != was
+      :move | :record | :sync | :commit => after.sessions.get(artist) != was
       :restore => step.names is not some([])
       else => true
     }
@@ -483,6 +483,33 @@ test "random moves conflict just when an object would jump, whatever else is in 
   }
 
   expect jumps >= 10 and merges >= 100
+}
+
+// No move shifts anything, so only rounding can tell the two artists' work apart.
+test "two artists who reach the same parents by random routes have made the same change" {
+  set_time_limit(120s)
+  var rounded_apart = 0
+  for seed in 0..60 {
+    var rng = random.new(u64(seed))
+    var run = Run(edit rng, shared: 6)
+    move = Step { ..steps.any_step(edit rng), op: :move }
+    parents = List.filled_by(5, i => "n{rng.below(i + 1)}")
+    for artist in artists {
+      for _ in 0..4 {
+        i = 1 + rng.below(5)
+        run.step(artist, Step { ..move, name: "n{i}", other: "n{rng.below(i)}" })
+      }
+
+      for i, other in parents { run.step(artist, Step { ..move, name: "n{i + 1}", other }) }
+    }
+
+    if run.sees["ann"] != run.sees["bo"] { rounded_apart += 1 }
+    for artist in artists { run.step(artist, Step { ..move, op: :commit }) }
+    expect not run.outcomes.has("commit conflict")
+    expect run.server.state.stage.latest == 2 and run.sees["bo"] == run.sees["ann"]
+  }
+
+  expect rounded_apart >= 40
 }
 
 // With few values, and Bo seldom syncing, Ann often puts a node back as it was at his revision.

@@ -201,7 +201,9 @@ fn Model.edited(self, was: Scene, step: Step, local: Spot) -> Scene {
     :place => scene.amend(name, Patch {
       placement: Placement { parent: nodes[name].placement?.parent, local },
     })
-    :move => scene.amend(name, Patch { placement })
+    :move => if step.other != nodes[name].placement?.parent {
+      scene.amend(name, Patch { placement })
+    }
     :remove => for gone in nodes.keys().filter(it => lineage(nodes, it).has(name)) {
       scene.layer[gone] = :whole(none)
       if not @revisions[scene.revision].has(gone) { scene.layer.swap_remove(gone) }
@@ -309,7 +311,25 @@ fn Model.jumps(self, was: Scene, now: Scene, name: Str) -> Bool {
   })
 }
 
-fn Model.synced(self, was: Scene, force: Bool) -> Scene {
+// Gives each move that others have made too the digits that they committed.
+fn Model.with_their_digits(self, was: Scene) -> Scene {
+  var scene = copy was
+  for name, node in @nodes(was) {
+    if node.placement is some(mine)
+        and @revisions[was.revision].get(name)?.placement is some(first)
+        and @revisions[@stage().revision].get(name)?.placement is some(theirs)
+        and mine.parent != first.parent
+        and mine.parent == theirs.parent
+        and probes.all(p => is_near(outward(mine.local, p), outward(theirs.local, p))) {
+      scene.amend(name, Patch { placement: theirs })
+    }
+  }
+
+  scene
+}
+
+fn Model.synced(self, session: Scene, force: Bool) -> Scene {
+  was = @with_their_digits(session)
   (base, latest) = (@revisions[was.revision], @revisions[@stage().revision])
   layer =
     was.layer.filter((name, it) => it is :whole(_) or not is_replaced(base[name], latest.get(name)))
