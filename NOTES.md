@@ -47,6 +47,7 @@ The owner has settled these, which SPEC.md leaves open, and those in REVIEWS.md.
 13. However full the server gets, every take can be read and every session can be closed, given the
     least memory in README.md. After a crash, a session is either whole or gone.
 14. A conflict counts every object and prop on which force would undo someone's work.
+15. Rounding alone never makes the same move conflict with itself.
 
 ## Other rules
 - Everyone who has a token may commit, record takes and read any revision or take.
@@ -58,6 +59,9 @@ The owner has settled these, which SPEC.md leaves open, and those in REVIEWS.md.
 - Two layers that make the same change don't conflict. Adding or removing a node conflicts with any
   other change to it. But if one commit removes a node and adds one of the same name, kind and prop,
   that counts as an edit of the parts that differ.
+- For the same move, a parent is new if the object had another in the session's revision, whether a
+  move, a restore, or a removal and an `add` changed it. After a `sync`, the layer still has that
+  placement, with the committed digits.
 - A change that has since been taken back still counts: setting a color back, or removing what was
   added, conflicts with an older layer that would undo it.
 - A move conflicts if others have since shifted its old or new parent apart from the other, as its
@@ -71,6 +75,7 @@ The owner has settled these, which SPEC.md leaves open, and those in REVIEWS.md.
 - A commit that changes nothing adds no revision.
 - In a pose or a list, a commit publishes a change from 0 to -0, but a conflict takes them for the
   same number.
+- A move to the parent that an object already has doesn't make a cursor `stale`.
 - A session that's opened from a take is on the take's revision. Committing it publishes the take's
   overrides, and doesn't roll the stage back.
 - A session's cursor is `stale` once that session is edited, commits any override, goes to a newer

@@ -94,7 +94,7 @@ in `{"revision":3}` or `{}`. A null for `session`, `take`, `revision`, `names` o
 | `add` | `session` `objects` | Adds all of the objects or none. Each has `name` [`parent` `position` `rotation` `prop` `properties`] |
 | `set` | `session` `name` `properties` | Sets properties. A null clears one, so that an instance has its prop's again |
 | `place` | `session` `name` [`position` `rotation`] | Changes an object's pose under its parent. Its children go with it |
-| `move` | `session` `name` `parent` | Gives an object a new parent, or null, and keeps it within **a micrometer and a billionth of a radian** of where it was |
+| `move` | `session` `name` `parent` | Gives an object a new parent, or null, and keeps it within **a micrometer and a billionth of a radian** of where it was. If it already has that parent, nothing changes |
 | `remove` | `session` `name` | Removes an object with everything under it, or a prop that has no instances |
 | `revert` | `session` `names` [`only`] | Takes back the layer's overrides. `only` is like `{"placement":true,"properties":["color"]}` |
 | `restore` | `session` `from` [`names`] | Edits the layer so that the session has the objects and props of `from`, to the last digit |
@@ -137,6 +137,10 @@ been saved. It's safe to repeat a `commit` or a `record`.
 how many objects and props conflict, and `names` has the first 1,000 of them, in order. Revert those
 parts, or pass `"force":true` to have your layer win them all. Nothing can force a cycle or a
 missing parent.
+
+**The same move** is no conflict. If your layer and the latest revision give an object the same new
+parent, and local poses within a move's tolerance, the committed digits stay, with or without force.
+All other poses are compared exactly, as they are in a `diff`.
 
 **Limits.** A request can be 1 MiB. An artist can have 32 sessions, and a layer can override 10,000
 objects and props, each with 64 properties in 4,096 bytes of JSON. Removals don't count toward the
@@ -208,14 +212,18 @@ Back up before you upgrade, too. An older build won't open data that uses someth
 - A `set`, such as one that hides or shows an object, changes just the properties that it names, on
   that one object or prop. (A prop's instances inherit them as usual.) It changes no parent or local
   pose.
-- After a `sync` or a `commit`, the session sees its layer on top of the latest revision. With
-  force, it loses only its changes to objects and props that are gone, or are now of another kind or
-  prop.
+- After a `sync` or a `commit`, the session sees its layer on top of the latest revision, except
+  that a move which both have made has the committed digits. With force, it loses only its changes
+  to objects and props that are gone, or are now of another kind or prop.
 - A commit publishes exactly what the session then sees. If the session was up to date, that's what
   it saw before.
 - Without force, a `sync` or a `commit` undoes nothing that others have committed since the
   session's revision: no addition, removal, parent, local pose or property, even one that put back
   an earlier value. Here 0 and -0 count as the same.
+- A conflict is found in every object or prop on which the layer, once it has those committed
+  digits, would undo any of that. That no others are counted, and the reply's `count` and `names`,
+  are only tested.
+- An accepted move to the parent that an object already has changes nothing.
 - A restore gives everything that it covers exactly the kind, prop, parent, local pose and own
   properties that it has in `from`. It overrides only the parts that differ from the session's
   revision, and leaves the rest of the layer alone. Without `names`, it makes the whole scene like
@@ -227,9 +235,9 @@ Back up before you upgrade, too. An older build won't open data that uses someth
 - Only a `commit` changes the stage, and only a `record` changes the takes.
 
 **Checked on every call:**
-- A move works out where the object will be, and is refused with `too_far` if that's outside the
-  tolerance. It's proved that an accepted move saves the pose that was checked, under the parent
-  that was asked for, and changes no other local pose or property.
+- A move to a new parent works out where the object will be, and is refused with `too_far` if that's
+  outside the tolerance. It's proved that an accepted move saves the pose that was checked, under
+  the parent that was asked for, and changes no other local pose or property.
 - For an object within 1,000,000 of the world's origin, that check is proved to allow at most 1.001
   micrometers on each axis. Its limits on the whole distance and on the turn are only tested.
 
@@ -253,6 +261,7 @@ Back up before you upgrade, too. An older build won't open data that uses someth
 - That world poses are right, and that a moved object's children stay in place.
 - That a move conflicts just when others have shifted its parents apart, and that a change to an
   object conflicts if others have removed it and later added another of its name.
+- That the same move doesn't conflict, and how near two poses have to be to count as the same move.
 - That a later build gives a take the same digits. They're pinned for 300 turned objects that are up
   to 38 levels deep, and for a camera's view of them. A data folder from an earlier build has to
   give that build's replies.

@@ -1,10 +1,29 @@
 // Finds where a layer would undo work that others have committed since its revision.
+import ./edits { Edit }
 import ./names { Name }
 import ./nodes { is_same_node, Node, Override, Patch }
 import ./poses { Pose }
 import ./refusal { Refusal }
 import ./scene { Scene, Worlds }
 import ./stage { Revision }
+
+// If `theirs` has made the same move as the layer, returns the edit that gives it their digits.
+pub fn match_digits(scene: Scene, theirs: Revision, name: Name) -> Edit? {
+  claim (result is not none) == is_same_move(scene, scene.stage_at(theirs), name)
+  claim if result is some(change) {
+    change.name == name and has_their_digits(change.override, scene, scene.stage_at(theirs), name)
+  }
+
+  override = try scene.override(name)
+  mine = try override.placement()
+  if mine.parent == (try scene.beneath(name)?.placement).parent { return none }
+  committed = try scene.stage.node(name, theirs)?.placement
+  if mine.parent != committed.parent or not mine.pose.is_within_tolerance(committed.pose) {
+    return none
+  }
+
+  Edit { name, override: nodes.amend(override, Patch { placement: committed }) }
+}
 
 // What others have done to each node that conflicts.
 pub type Conflicts = Map<Name, Text>
@@ -37,7 +56,13 @@ pub fn clashes(from: Scene, to: Scene, names: [Name]) -> Conflicts {
   }
 
   var found = Map<Name, Text>()
-  for name in names {
+  for at, name in names {
+    invariant every done in names[..at] {
+      found.has(done)
+        or (keeps_work_since(to, from.revision, to.without_layer(), done)
+          and not is_orphan(from, to, done))
+    }
+
     if clash_since(from, to, name) is some(what) { found[name] = what }
   }
 
@@ -129,6 +154,7 @@ fn is_moved(scene: Scene, name: Name) -> Bool {
 // one of them since, it would now make the object jump. `to` needn't be sound.
 pub fn add_jumps(edit found: Conflicts, to: Scene, moves: [(Name, Pose)]) {
   claim every name, _ in old found { found.has(name) }
+  claim if moves.is_empty() { identical(found, old found) }
 
   var shifts = Shifts(to)
   for (name, before) in moves {
@@ -205,6 +231,29 @@ pub spec fn is_same_kind(a: Scene, b: Scene, name: Name) -> Bool {
   a.has(name) == b.has(name)
     and a.has_object(name) == b.has_object(name)
     and a.prop_of(name) == b.prop_of(name)
+}
+
+// **Rounding.** Whether the layer and `theirs` give an object the same new parent, and local poses
+// that are within a move's tolerance.
+pub spec fn is_same_move(scene: Scene, theirs: Scene, name: Name) -> Bool {
+  scene.without_layer().placement_of(name) is some(was)
+    and scene.placement_of(name) is some(mine)
+    and theirs.placement_of(name) is some(committed)
+    and mine.parent != was.parent
+    and mine.parent == committed.parent
+    and mine.pose.is_within_tolerance(committed.pose)
+}
+
+// Whether this is the layer's override, but with the placement of `theirs`.
+pub spec fn has_their_digits(override: Override?, scene: Scene, theirs: Scene, name: Name) -> Bool {
+  override is some(it)
+    and identical(it.placement(), theirs.placement_of(name))
+    and nodes.differs_only_in_placement(it, scene.override_of(name))
+}
+
+pub spec fn differs_only_in_placement(a: Scene, b: Scene, name: Name) -> Bool {
+  is_same_kind(a, b, name)
+    and every key: Name { identical(a.own_value(name, key), b.own_value(name, key)) }
 }
 
 // **Lost work.** Whatever others did to this node after revision `first` is still there in

@@ -137,8 +137,41 @@ spec fn State.has_published(self, before: State, key: SessionKey) -> Bool {
 }
 
 // **Syncing.** The session sees its layer on what was the latest revision. Force drops its patches
-// of nodes that are gone, and without force it has all that others have committed.
+// of nodes that are gone, and without force it has all that others have committed. A move that they
+// have made too has their digits.
 pub spec fn State.has_merged(self, before: State, key: SessionKey, force: Bool) -> Bool {
+  saw = before.scene_of(:session(key)) else return false
+  sees = @scene_of(:session(key)) else return false
+  mine = Scene { ..saw, revision: before.stage.latest }
+  theirs = mine.without_layer()
+  every name: Name {
+    (if force and conflicts.is_orphan(saw, mine, name) {
+      sees.has_node_like(theirs, name)
+    } else if conflicts.is_same_move(saw, theirs, name) {
+      identical(sees.placement_of(name), theirs.placement_of(name))
+        and conflicts.differs_only_in_placement(sees, mine, name)
+    } else {
+      sees.has_node_like(mine, name)
+    }) and (force or conflicts.keeps_work_since(sees, saw.revision, theirs, name))
+  }
+}
+
+// The first step of that.
+spec fn State.has_matched_digits(self, before: State, key: SessionKey) -> Bool {
+  saw = before.scene_of(:session(key)) else return false
+  sees = @scene_of(:session(key)) else return false
+  theirs = saw.stage_at(before.stage.latest)
+  every name: Name {
+    if conflicts.is_same_move(saw, theirs, name) {
+      conflicts.has_their_digits(sees.override_of(name), saw, theirs, name)
+    } else {
+      identical(sees.override_of(name), saw.override_of(name))
+    }
+  }
+}
+
+// The second, which allows nothing for rounding.
+spec fn State.has_merged_exactly(self, before: State, key: SessionKey, force: Bool) -> Bool {
   saw = before.scene_of(:session(key)) else return false
   sees = @scene_of(:session(key)) else return false
   mine = Scene { ..saw, revision: before.stage.latest }
@@ -215,7 +248,11 @@ pub spec fn State.has_moved(
 ) -> Bool {
   saw = before.scene_of(:session(key)) else return false
   sees = @scene_of(:session(key)) else return false
-  sees.has_moved(saw, name, parent)
+  if saw.has_object(name) and saw.parent_of(name) == parent {
+    identical(self, before)
+  } else {
+    sees.has_moved(saw, name, parent)
+  }
 }
 
 // **Restores.** What it covers is as in `source`, by no more of an override than that takes. The

@@ -240,23 +240,26 @@ pub fn State.restore(edit self, key: SessionKey, source: SceneId, names: List<Na
 // It's up to the caller to see that the tree is still sound.
 fn State.put_edits(edit self, key: SessionKey, changes: [Edit]) {
   session = @session(key)
+  @put_overrides(session.layer, changes)
+  @sessions.put(key, Session { ..session, writes: session.writes + 1 })
+}
+
+fn State.put_overrides(edit self, layer: LayerId, changes: [Edit]) {
   for at, change in changes {
-    invariant @session_layers.differs_only_in((old self).session_layers, session.layer)
+    invariant @session_layers.differs_only_in((old self).session_layers, layer)
     invariant every name: Name {
       (any done in changes[..at] {
-        done.name == name and identical(@session_layers.row(session.layer, name), done.override)
+        done.name == name and identical(@session_layers.row(layer, name), done.override)
       })
         or ((every done in changes[..at] { done.name != name })
           and identical(
-            @session_layers.row(session.layer, name),
-            (old self).session_layers.row(session.layer, name),
+            @session_layers.row(layer, name),
+            (old self).session_layers.row(layer, name),
           ))
     }
 
-    @session_layers.put(session.layer, change.name, change.override)
+    @session_layers.put(layer, change.name, change.override)
   }
-
-  @sessions.put(key, Session { ..session, writes: session.writes + 1 })
 }
 
 // Puts a session's layer on the latest revision. With `force`, the layer wins each conflict, except
@@ -266,11 +269,38 @@ pub fn State.sync(edit self, key: SessionKey, force: Bool) {
   claim if succeeds { @sessions.row(key)?.revision == @stage.latest }
   claim identical(@stage, old @stage)
   claim if succeeds { @has_merged(old self, key, force) }
+
+  if @session(key).revision == @stage.latest { return }
+  @match_digits(key)
+  @merge(key, force)
+}
+
+// Gives each move that others have made too the digits that they committed, so that it's exactly
+// the same change.
+fn State.match_digits(edit self, key: SessionKey) {
+  claim if succeeds { @follows_from(old self, :session(key)) }
+  claim if succeeds { @has_matched_digits(old self, key) }
+  claim identical(@stage, old @stage) and identical(@sessions, old @sessions)
+
+  session = @session(key)
+  changes = @session_layers.names(session.layer)
+    .filter_map(name => conflicts.match_digits(@session_scene(session), @stage.latest, name))
+  @put_overrides(session.layer, changes)
+  proof if (old self).is_sound() {
+    prove (old self).scene_of(:session(key)) is some(was) and tree.is_sound(was)
+    tree.stays_sound((old self).session_scene(session), @session_scene(session))
+    stays_sound(old self, self, :session(key))
+  }
+}
+
+fn State.merge(edit self, key: SessionKey, force: Bool) {
+  claim if succeeds { @follows_from(old self, :session(key)) }
+  claim if succeeds { @sessions.row(key)?.revision == @stage.latest }
+  claim identical(@stage, old @stage)
+  claim if succeeds { @has_merged_exactly(old self, key, force) }
   claim if fails Refusal(refusal) { (old self).reports_all_losses(key, refusal) }
 
   session = @session(key)
-  if session.revision == @stage.latest { return }
-
   synced = Session { ..session, revision: @stage.latest }
   names = @session_layers.names(session.layer)
   var found = Map<Name, Text>(), moves = List<(Name, Pose)>()
@@ -306,6 +336,12 @@ pub fn State.sync(edit self, key: SessionKey, force: Bool) {
   // A clash may be why the tree isn't sound, so it's reported first.
   if found.is_empty() { tree.check(@session_scene(synced), names) }
   conflicts.add_jumps(edit found, @session_scene(synced), moves)
+  spec mine = (old self).session_scene(synced)
+  prove force or every name: Name {
+    found.has(name)
+      or conflicts.keeps_work_since(mine, session.revision, mine.without_layer(), name)
+  }
+
   conflicts.refuse_any(found, session.revision)
 
   @sessions.put(key, synced)
@@ -322,7 +358,6 @@ pub fn State.sync(edit self, key: SessionKey, force: Bool) {
 pub fn State.commit(edit self, key: SessionKey, force: Bool) {
   claim if succeeds { @follows_from(old self, :session(key)) }
   claim if succeeds and (old self).is_sound() { @has_committed(old self, key, force) }
-  claim if fails Refusal(refusal) { (old self).reports_all_losses(key, refusal) }
 
   @sync(key, force)
   @publish(key)

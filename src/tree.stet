@@ -59,6 +59,8 @@ pub fn check(scene: Scene, changed: [Name]) {
     every name in changed { is_checked(scene, name) }
   }
 
+  claim if fails Refusal(refusal) { refusal.reason is not :conflict }
+
   var rooted = Set<Name>()
   for name in changed {
     node = scene.node(name)
