@@ -1,7 +1,9 @@
 # Notes
 
 ## Open questions
-None.
+- **If two layers each add an object of one name, and then move it alike, is that the same move?**
+  For now it isn't, and their poses are compared exactly. The object had no parent in the session's
+  revision, and a layer doesn't keep whether what it adds was then moved.
 
 The owner has settled these, which SPEC.md leaves open, and those in REVIEWS.md.
 
@@ -70,8 +72,8 @@ The owner has settled these, which SPEC.md leaves open, and those in REVIEWS.md.
 - Beside other conflicts, a move is counted if it would jump once they were forced. It isn't if it
   would then be in a cycle, or under an object that's missing, since force would be refused.
 - Placing a parent doesn't conflict with others' moves of objects onto it. They go with it.
-- Force drops a layer's changes to a node that has been removed, or replaced by one of another kind
-  or of another prop.
+- Force drops a layer's edits of a node that has been removed, or replaced by one of another kind or
+  of another prop. But a forced removal or addition applies to whatever now has that name.
 - A commit that changes nothing adds no revision.
 - In a pose or a list, a commit publishes a change from 0 to -0, but a conflict takes them for the
   same number.

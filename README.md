@@ -177,6 +177,16 @@ any distance for a turn or a `fov` under about 1e-150 (NOTES.md).
 depend on that arithmetic never changing, in src/poses.stet or in the libraries that it calls. Run
 the tests, which pin those digits, before you give a new build your data.
 
+## Take care
+- A forced removal also deletes a replacement that someone has since given the same name.
+- If someone has moved a cup off a table that you removed, a forced commit deletes the cup too. To
+  keep it, force a `sync` and then `revert` the cup.
+- Hiding a wall doesn't conflict with someone's move onto it, so what they moved leaves the view.
+- `hidden` counts toward the quota, so an object that has 64 other properties can't be given it.
+- A take from before `hidden` and its exact restore can have different views.
+- Small pages of a very deep chain of parents are slow, so use a large `limit`.
+- Swapping the data folder under a running server can lose confirmed work.
+
 ## Backups
 **A journal that's cut short after a crash loses its later takes,** along with any other later work.
 A crash alone loses nothing that was confirmed. But if a bad disk or an unfinished copy then
@@ -274,5 +284,9 @@ Back up before you upgrade, too. An older build won't open data that uses someth
 - That no reply, cursor or refusal depends on another artist's session. Two servers, with and
   without that private work, have to give the same bytes (src/privacy.tests). That leaves out
   timing, and the `full` or `busy` that everyone gets when the shared memory or disk runs out.
+- That a full server answers every read, as it would with memory to spare. That's tried with 100 and
+  200 MB, on deep, wide and large scenes.
+- That a full server closes a layer of 100,001 objects, and that after a crash a closed session is
+  whole or gone. It's proved that freeing its layer changes no revision, take or open session.
 - That a write is whole or absent after a crash, a power failure or a full disk, and is kept once
   it's confirmed. That includes killing the server as it commits the removal of 100,001 objects.

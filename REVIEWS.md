@@ -81,7 +81,8 @@ flat.
   data folder that's deleted or replaced while in use.
 
 ### Questions for the owner
-These are open. I saw each on that commit.
+I saw each on that commit. **The owner has since settled them all:** the behavior that's described
+here stands, and README.md warns of each.
 
 1. **Should a forced removal delete an object's replacement?** Bo removes the door. Ann replaces it
    with a new `door` that's no instance, and commits. Bo gets the conflict "someone has changed it",
@@ -124,7 +125,7 @@ the room, shelf, table and cup of the first review.
   between them. The server never crashed, and no confirmed take was lost.
 
 ### Bugs
-This one is open.
+This one is now fixed.
 
 1. **A full server can refuse every read, and blames its connections.** Start it with
    `STET_MEMORY=200000000`. Commit an object `forest` and record `A`. Then add and commit 2,000 bare
@@ -139,7 +140,9 @@ This one is open.
    There `takes` and `layer` failed in the same way. I didn't see it with 1,000 MB.
 
 ### Questions for the owner
-These are open, as are the last review's. I saw each on that commit.
+I saw each on that commit. **The owner has since settled them all:**
+- 1, 2, 4 and 5 were faults, and are now fixed.
+- For 3, the behavior stands, and README.md says what to do.
 
 1. **Should `close` always work when memory is full?** Ann restores a forest of 100,000 trees in her
    layer, and Bo's commits then fill the server. Her `close` would make room, but it runs out of
