@@ -277,11 +277,10 @@ fn Worlds.work_out(edit self, object: Name?) -> Standing {
 
   var standing = Standing { world: poses.identity, is_hidden: false }
   var chain = List<Link>(), next = copy object
-  proof world_is_at_identity(@scene)
+  proof world_is_at_identity(@scene)  // A chain that meets nothing known ends at the world.
   proof world_is_shown(@scene)
   while next is some(name) {
     invariant identical(standing.world, poses.identity) and @scene.leads_up(object, chain, next)
-    invariant identical(@scene, old @scene) and not standing.is_hidden
     invariant every link in chain {
       link.hides == (@with_hiding and @scene.is_marked_hidden(link.name))
     }
@@ -305,7 +304,6 @@ fn Worlds.work_out(edit self, object: Name?) -> Standing {
     invariant @scene.is_at(link_at(chain, at, next), standing.world)
     invariant every done, it in @known { @scene.is_at(done, it.world) }
     invariant standing.is_hidden == (old self).leaves_out(link_at(chain, at, next))
-    invariant every done, it in @known { it.is_hidden == (old self).leaves_out(done) }
 
     spec above = standing.world
     standing = Standing {

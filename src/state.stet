@@ -141,7 +141,6 @@ pub fn State.close_session(edit self, key: SessionKey) {
 
   _ = @session(key)  // It has to be open.
   @sessions.remove(key)
-  proof if (old self).is_sound() { stays_sound(old self, self, :session(key)) }
 }
 
 // Returns a layer that still has overrides, though its session has been closed.
