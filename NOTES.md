@@ -1,9 +1,7 @@
 # Notes
 
 ## Open questions
-- **If two layers each add an object of one name, and then move it alike, is that the same move?**
-  For now it isn't, and their poses are compared exactly. The object had no parent in the session's
-  revision, and a layer doesn't keep whether what it adds was then moved.
+There are none.
 
 The owner has settled these, which SPEC.md leaves open, and those in REVIEWS.md.
 
@@ -49,7 +47,9 @@ The owner has settled these, which SPEC.md leaves open, and those in REVIEWS.md.
 13. However full the server gets, every take can be read and every session can be closed, given the
     least memory in README.md. After a crash, a session is either whole or gone.
 14. A conflict counts every object and prop on which force would undo someone's work.
-15. Rounding alone never makes the same move conflict with itself.
+15. Rounding alone never makes the same move conflict with itself, if the object was in the
+    session's revision. Objects that two layers both add are compared exactly, even if both were
+    then moved.
 
 ## Other rules
 - Everyone who has a token may commit, record takes and read any revision or take.

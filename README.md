@@ -140,7 +140,8 @@ missing parent.
 
 **The same move** is no conflict. If your layer and the latest revision give an object the same new
 parent, and local poses within a move's tolerance, the committed digits stay, with or without force.
-All other poses are compared exactly, as they are in a `diff`.
+All other poses are compared exactly, as they are in a `diff`. That includes objects that two layers
+both add, even if both were then moved.
 
 **Limits.** A request can be 1 MiB. An artist can have 32 sessions, and a layer can override 10,000
 objects and props, each with 64 properties in 4,096 bytes of JSON. Removals don't count toward the
