@@ -373,3 +373,80 @@ test "in a turned room, neither a move to the same parent nor the same move adds
     expect server.ask(artist, "commit").at("revision").int() == 3
   }
 }
+
+test "objects that two layers both add are compared exactly, even if both were then moved" {
+  var server = Server.furnished_unevenly()
+  add_jug = `"objects":[{"name":"jug","parent":"table","position":[0.1,0.9,0.2]}]`
+  shelve_jug = `"name":"jug","parent":"shelf"`
+  for artist in ["ann", "bo"] { server.must(artist, "add", add_jug) }
+  server.must("ann", "move", shelve_jug)
+  server.must("ann", "commit")
+  server.must("bo", "add", `"objects":[{"name":"rug","rotation":[0,1,0,3]}]`)
+  server.must("bo", "move", `"name":"table","parent":"rug"`)
+  server.must("bo", "move", shelve_jug)
+  expect server.conflict() == (1, ["jug"])
+
+  server.must("bo", "revert", `"names":["jug"]`)
+  expect server.ask("bo", "commit").at("revision").int() == 3
+  expect server.see("bo", "jug/parent") == `"shelf"`
+}
+
+test "removing an object and adding it under another parent can be the same move" {
+  var server = Server.furnished_unevenly()
+  server.must("ann", shelve_cup.0, shelve_cup.1)
+  server.must("ann", "commit")
+  server.must("bo", "remove", `"name":"cup"`)
+  server.must(
+    "bo",
+    "add",
+    `"objects":[{"name":"cup","prop":"mug","parent":"shelf","position":[-0.8,-0.1,0.9000005]}]`,
+  )
+
+  server.must("bo", "sync")
+  expect server.see("bo", "cup") == server.see("ann", "cup")
+  expect server.ask("bo", "layer").at("items").items().map(it => it.at("name").text()) == ["cup"]
+  expect server.ask("bo", "commit").at("revision").int() == 2
+}
+
+test "a change from 0 to -0 is a revision, but no conflict" {
+  var server = Server.furnished_unevenly()
+  server.must("ann", "set", `"name":"room","properties":{"tint":[0,1]}`)
+  server.must("ann", "commit")
+  server.must("bo", "sync")
+  server.must("ann", "set", `"name":"room","properties":{"tint":[-0.0,1]}`)
+  expect server.ask("ann", "commit").at("revision").int() == 3
+  server.must("bo", "set", `"name":"room","properties":{"tint":[5,1]}`)
+  expect server.ask("bo", "commit").at("revision").int() == 4
+}
+
+// ## What README.md warns of
+
+test "a forced removal deletes a replacement of the same name" {
+  var server = Server.furnished_unevenly()
+  for artist in ["bo", "ann"] { server.must(artist, "remove", `"name":"cup"`) }
+  server.must("ann", "add", `"objects":[{"name":"cup"}]`)
+  server.must("ann", "commit")
+  expect server.conflict() == (1, ["cup"])
+
+  expect server.ask("bo", "commit", `"force":true`).at("revision").int() == 3
+  expect server.see("bo", "cup") == "missing"
+  earlier = json.parse(server.send("bo", `{"op":"get","revision":2,"name":"cup"}`))
+  expect earlier.at("item").json() == server.see("ann", "cup")
+}
+
+test "a forced sync and then a revert keep an object that was moved off what I removed" {
+  var server = Server.furnished_unevenly()
+  server.must("bo", clear_table.0, clear_table.1)
+  server.must("ann", shelve_cup.0, shelve_cup.1)
+  server.must("ann", "commit")
+  expect server.conflict() == (1, ["cup"])
+  expect server.outcome("bo", "revert", `"names":["cup"]`) == "missing"
+
+  server.must("bo", "sync", `"force":true`)
+  server.must("bo", "revert", `"names":["cup"]`)
+  server.must("bo", "commit")
+  stage = json.parse(server.send("bo", `{"op":"list"}`))
+  expect stage.at("items").items().map(it => it.at("name").text())
+    == ["cup", "mug", "room", "shelf"]
+  expect server.see("bo", "cup/parent") == `"shelf"`
+}

@@ -63,6 +63,17 @@ test "a malformed request is refused, and the connection carries on" {
   })
 }
 
+test "a second hello is refused, and the connection carries on as the same artist" {
+  with_server(() => {
+    for artist in ["ann", "bo"] { sign_in(artist, artist) }
+    for artist in ["ann", "bo"] { must(artist, [open]) }
+    must("ann", [`{"op":"open","session":"anns"}`])
+    expect outcome("ann", `{"op":"hello","token":"` + token_of("bo") + `"}`) == "invalid"
+    expect items("ann", `{"op":"sessions"}`)
+      == `[{"name":"anns","revision":0},{"name":"s","revision":0}]`
+  })
+}
+
 test "a session belongs to its artist, and outlives a power failure" {
   with_server(() => {
     sign_in("before", "ann")

@@ -277,6 +277,26 @@ test "hidden is recorded, committed and synced like any other property" {
   }
 }
 
+test "hiding an object doesn't conflict with a move onto it, and what was moved leaves the view" {
+  var server = Server.furnished_unevenly()
+  server.set_hidden("shelf", "true")
+  server.must("bo", "set", `"name":"cup","properties":{"bounds":[-1,-1,-1,1,1,1]}`)
+  server.must("bo", "move", `"name":"cup","parent":"shelf"`)
+  expect server.ask("bo", "commit").at("revision").int() == 2
+  expect server.ask("ann", "commit").at("revision").int() == 3
+
+  view = `"op":"visible","camera":{"position":[0,0,10],"lens":[90,1,1,100]},`
+  expect names(server.read(view + `"revision":2`)) == "cup"
+  expect server.read(view + `"revision":3`).at("items").json() == "[]"
+}
+
+test "hidden counts toward an object's quota" {
+  var server = Server.furnished_unevenly()
+  values = Map.of(List.filled_by(64, i => "p{i}"), key => (key, 1))
+  server.must("ann", "set", `"name":"table","properties":` + json.encode(values))
+  expect server.outcome("ann", "set", `"name":"table","properties":{"hidden":true}`) == "full"
+}
+
 test "with scant room, the pages of a deep tree have the same items" {
   set_time_limit(120s)
   var server = Server()
