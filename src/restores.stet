@@ -1,5 +1,5 @@
 // Works out the overrides that give a session another scene's objects and props.
-import ./conflicts
+import ./clashes
 import ./edits { Edit }
 import ./names { Name }
 import ./nodes { Override }
@@ -79,8 +79,8 @@ pub spec fn is_just_enough(override: Override?, scene: Scene, from: Scene, name:
   match override {
     none => base.has_node_like(from, name)
     some(:removed) => base.has(name) and not from.has(name)
-    some(:added(node)) => from.shows(name, node) and not conflicts.is_same_kind(base, from, name)
-    some(:changed(patch)) => conflicts.is_same_kind(base, from, name)
+    some(:added(node)) => from.shows(name, node) and not clashes.is_same_kind(base, from, name)
+    some(:changed(patch)) => clashes.is_same_kind(base, from, name)
       and not base.has_node_like(from, name)
       and (patch.placement is none) == identical(base.placement_of(name), from.placement_of(name))
       and (patch.placement is none or identical(patch.placement, from.placement_of(name)))

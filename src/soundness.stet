@@ -145,14 +145,14 @@ pub spec fn State.has_merged(self, before: State, key: SessionKey, force: Bool) 
   mine = Scene { ..saw, revision: before.stage.latest }
   theirs = mine.without_layer()
   every name: Name {
-    (if force and conflicts.is_orphan(saw, mine, name) {
+    (if force and clashes.is_orphan(saw, mine, name) {
       sees.has_node_like(theirs, name)
-    } else if conflicts.is_same_move(saw, theirs, name) {
+    } else if same_moves.is_same_move(saw, theirs, name) {
       identical(sees.placement_of(name), theirs.placement_of(name))
-        and conflicts.differs_only_in_placement(sees, mine, name)
+        and same_moves.differs_only_in_placement(sees, mine, name)
     } else {
       sees.has_node_like(mine, name)
-    }) and (force or conflicts.keeps_work_since(sees, saw.revision, theirs, name))
+    }) and (force or clashes.keeps_work_since(sees, saw.revision, theirs, name))
   }
 }
 
@@ -162,8 +162,8 @@ spec fn State.has_matched_digits(self, before: State, key: SessionKey) -> Bool {
   sees = @scene_of(:session(key)) else return false
   theirs = saw.stage_at(before.stage.latest)
   every name: Name {
-    if conflicts.is_same_move(saw, theirs, name) {
-      conflicts.has_their_digits(sees.override_of(name), saw, theirs, name)
+    if same_moves.is_same_move(saw, theirs, name) {
+      same_moves.has_their_digits(sees.override_of(name), saw, theirs, name)
     } else {
       identical(sees.override_of(name), saw.override_of(name))
     }
@@ -177,11 +177,11 @@ spec fn State.has_merged_exactly(self, before: State, key: SessionKey, force: Bo
   mine = Scene { ..saw, revision: before.stage.latest }
   theirs = mine.without_layer()
   every name: Name {
-    (if force and conflicts.is_orphan(saw, mine, name) {
+    (if force and clashes.is_orphan(saw, mine, name) {
       sees.has_node_like(theirs, name)
     } else {
       sees.has_node_like(mine, name)
-    }) and (force or conflicts.keeps_work_since(sees, saw.revision, theirs, name))
+    }) and (force or clashes.keeps_work_since(sees, saw.revision, theirs, name))
   }
 }
 
@@ -192,7 +192,7 @@ pub spec fn State.reports_all_losses(self, key: SessionKey, refusal: Refusal) ->
   mine = Scene { ..saw, revision: @stage.latest }
   every name: Name {
     refusal.conflicts.has(name)
-      or conflicts.keeps_work_since(mine, saw.revision, mine.without_layer(), name)
+      or clashes.keeps_work_since(mine, saw.revision, mine.without_layer(), name)
   }
 }
 

@@ -4,14 +4,16 @@ part soundness
 import server/saved_state
 import server/store
 import ./catalogs { Series }
+import ./clashes
 import ./conflicts
 import ./edits { Edit }
+import ./jumps { Move }
 import ./layers { LayerId, Layers }
 import ./names { Name }
-import ./poses { Pose }
 import ./properties { Changes }
 import ./refusal { Refusal }
 import ./restores
+import ./same_moves
 import ./scene { nothing_is_within, Scene }
 import ./stage { Revision, Stage }
 import ./takes { Takes }
@@ -283,7 +285,7 @@ fn State.match_digits(edit self, key: SessionKey) {
 
   session = @session(key)
   changes = @session_layers.names(session.layer)
-    .filter_map(name => conflicts.match_digits(@session_scene(session), @stage.latest, name))
+    .filter_map(name => same_moves.with_their_digits(@session_scene(session), @stage.latest, name))
   @put_overrides(session.layer, changes)
   proof if (old self).is_sound() {
     prove (old self).scene_of(:session(key)) is some(was) and tree.is_sound(was)
@@ -302,10 +304,10 @@ fn State.merge(edit self, key: SessionKey, force: Bool) {
   session = @session(key)
   synced = Session { ..session, revision: @stage.latest }
   names = @session_layers.names(session.layer)
-  var found = Map<Name, Text>(), moves = List<(Name, Pose)>()
+  var found = Map<Name, Text>(), moves = List<Move>()
   if not force {
-    found = conflicts.clashes(@session_scene(session), @session_scene(synced), names)
-    moves = conflicts.shifts_of_moves(@session_scene(session), names)
+    found = clashes.find(@session_scene(session), @session_scene(synced), names)
+    moves = jumps.moves(@session_scene(session), names)
   }
 
   for at, name in names {
@@ -315,7 +317,7 @@ fn State.merge(edit self, key: SessionKey, force: Bool) {
       identical(
         @session_layers.row(session.layer, other),
         if names[..at].has(other)
-            and conflicts.is_orphan(
+            and clashes.is_orphan(
               (old self).session_scene(session),
               (old self).session_scene(synced),
               other,
@@ -327,7 +329,7 @@ fn State.merge(edit self, key: SessionKey, force: Bool) {
       )
     }
 
-    if conflicts.is_orphaned(@session_scene(session), @session_scene(synced), name) {
+    if clashes.is_orphaned(@session_scene(session), @session_scene(synced), name) {
       @session_layers.put(session.layer, name, none)
     }
   }
@@ -337,8 +339,7 @@ fn State.merge(edit self, key: SessionKey, force: Bool) {
   conflicts.add_jumps(edit found, @session_scene(synced), moves)
   spec mine = (old self).session_scene(synced)
   prove force or every name: Name {
-    found.has(name)
-      or conflicts.keeps_work_since(mine, session.revision, mine.without_layer(), name)
+    found.has(name) or clashes.keeps_work_since(mine, session.revision, mine.without_layer(), name)
   }
 
   conflicts.refuse_any(found, session.revision)
