@@ -49,7 +49,7 @@ spec fn State.is_tidy(self) -> Bool {
 }
 
 // Every scene that `before` had is still the same, apart from `edited`.
-pub spec fn State.keeps_scenes_of(self, before: State, edited: SceneId) -> Bool {
+pub spec fn State.keeps_scenes_of(self, before: State, edited: SceneId?) -> Bool {
   every id: SceneId {
     if id != edited and before.scene_of(id) is some(was) {
       @scene_of(id) is some(now) and now.is_same_as(was)
@@ -75,15 +75,15 @@ pub spec fn State.keeps_others_work(self, before: State, artist: Str) -> Bool {
   }
 }
 
-// What each change claims of itself.
-pub spec fn State.follows_from(self, before: State, edited: SceneId) -> Bool {
+// What each change claims of itself. `edited` is the one scene that it may alter, if there is one.
+pub spec fn State.follows_from(self, before: State, edited: SceneId?) -> Bool {
   if before.is_sound() { @is_sound() and @keeps_scenes_of(before, edited) }
 }
 
 pub proof fn new_state_is_sound() { claim State {}.is_sound() }
 
 // So a change only has to answer for the scenes that it edits or adds.
-proof fn stays_sound(before: State, after: State, edited: SceneId) {
+proof fn stays_sound(before: State, after: State, edited: SceneId?) {
   require before.is_sound(), after.is_tidy(), after.keeps_scenes_of(before, edited)
   require every id: SceneId {
     if (id == edited or before.scene_of(id) is none) and after.scene_of(id) is some(scene) {
@@ -97,6 +97,35 @@ proof fn stays_sound(before: State, after: State, edited: SceneId) {
     if after.scene_of(id) is some(scene) { tree.is_sound(scene) }
   }
 }
+
+// A change to one session keeps the State sound, if each of the session's nodes was checked, or has
+// the links that it had in the scene `like`.
+proof fn edited_session_is_sound(before: State, after: State, key: SessionKey, like: SceneId) {
+  require if before.is_sound() { after.is_tidy() }
+  require if before.is_sound() { after.keeps_scenes_of(before, :session(key)) }
+  require every id: SceneId {
+    before.scene_of(id) is not none or after.scene_of(id) is none
+  }
+
+  require if before.is_sound() {
+    before.scene_of(like) is some(was)
+      and after.scene_of(:session(key)) is some(now)
+      and every name: Name {
+        tree.has_same_links(was, now, name) or tree.is_checked(now, name)
+      }
+  }
+
+  claim after.follows_from(before, :session(key))
+
+  if before.is_sound()
+      and before.scene_of(like) is some(was)
+      and after.scene_of(:session(key)) is some(now) {
+    tree.stays_sound(was, now)
+    stays_sound(before, after, :session(key))
+  }
+}
+
+// ## Copying a scene
 
 // What recording a take or opening a session claims of itself.
 pub spec fn State.has_copied(self, before: State, source: SceneId, added: SceneId) -> Bool {
@@ -127,14 +156,7 @@ proof fn copied_scene_is_sound(before: State, after: State, source: SceneId, add
   }
 }
 
-// The latest revision has exactly what the session saw, and so does the session.
-spec fn State.has_published(self, before: State, key: SessionKey) -> Bool {
-  before.scene_of(:session(key)) is some(saw)
-    and @scene_of(:revision(@stage.latest)) is some(latest)
-    and latest.looks_like(saw)
-    and @scene_of(:session(key)) is some(sees)
-    and sees.is_same_as(latest)
-}
+// ## Syncing and committing
 
 // **Syncing.** The session sees its layer on what was the latest revision. Force drops its patches
 // of nodes that are gone, and without force it has all that others have committed. A move that they
@@ -156,8 +178,8 @@ pub spec fn State.has_merged(self, before: State, key: SessionKey, force: Bool) 
   }
 }
 
-// The first step of that.
-spec fn State.has_matched_digits(self, before: State, key: SessionKey) -> Bool {
+// The layer is as it was, except that each move that others have made too has their digits.
+spec fn State.has_adopted_committed_digits(self, before: State, key: SessionKey) -> Bool {
   saw = before.scene_of(:session(key)) else return false
   sees = @scene_of(:session(key)) else return false
   theirs = saw.stage_at(before.stage.latest)
@@ -170,17 +192,17 @@ spec fn State.has_matched_digits(self, before: State, key: SessionKey) -> Bool {
   }
 }
 
-// The second, which allows nothing for rounding.
-spec fn State.has_merged_exactly(self, before: State, key: SessionKey, force: Bool) -> Bool {
+// The session is on what was the latest revision, with the same overrides apart from its orphans.
+// Without force, it had no orphans, and undoes nobody's work.
+spec fn State.has_rebased(self, before: State, key: SessionKey, force: Bool) -> Bool {
   saw = before.scene_of(:session(key)) else return false
   sees = @scene_of(:session(key)) else return false
-  mine = Scene { ..saw, revision: before.stage.latest }
-  theirs = mine.without_layer()
-  every name: Name {
-    (if force and clashes.is_orphan(saw, mine, name) {
-      sees.has_node_like(theirs, name)
+  theirs = saw.stage_at(before.stage.latest)
+  sees.revision == theirs.revision and every name: Name {
+    (if clashes.is_orphan(saw, theirs, name) {
+      force and sees.override_of(name) is none
     } else {
-      sees.has_node_like(mine, name)
+      identical(sees.override_of(name), saw.override_of(name))
     }) and (force or clashes.keeps_work_since(sees, saw.revision, theirs, name))
   }
 }
@@ -205,6 +227,28 @@ pub spec fn State.has_committed(self, before: State, key: SessionKey, force: Boo
   @has_merged(before, key, force)
     and sees.is_same_as(latest)
     and if saw.revision == before.stage.latest { latest.looks_like(saw) }
+}
+
+// The latest revision has exactly what the session saw, and so does the session.
+spec fn State.has_published(self, before: State, key: SessionKey) -> Bool {
+  before.scene_of(:session(key)) is some(saw)
+    and @scene_of(:revision(@stage.latest)) is some(latest)
+    and latest.looks_like(saw)
+    and @scene_of(:session(key)) is some(sees)
+    and sees.is_same_as(latest)
+}
+
+// ## Edits
+
+// The layer has each of these edits, and its other overrides are as they were.
+spec fn State.has_put(self, before: State, layer: LayerId, changes: [Edit]) -> Bool {
+  every name: Name {
+    (any change in changes {
+      change.name == name and identical(@session_layers.row(layer, name), change.override)
+    })
+      or ((every change in changes { change.name != name })
+        and identical(@session_layers.row(layer, name), before.session_layers.row(layer, name)))
+  }
 }
 
 // The session's layer has this edit, and its scene is otherwise as it was.

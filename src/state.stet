@@ -1,13 +1,12 @@
 // The stored data, and the rules that every change to it has to follow.
-part soundness
+part soundness, syncing
 
 import server/saved_state
 import server/store
 import ./catalogs { Series }
 import ./clashes
-import ./conflicts
+import ./conflicts { Survey }
 import ./edits { Edit }
-import ./jumps { Move }
 import ./layers { LayerId, Layers }
 import ./names { Name }
 import ./properties { Changes }
@@ -157,10 +156,10 @@ pub fn State.closed_layer(self) -> LayerId? {
 
 // Frees at most `count` of the overrides that closed sessions have left.
 pub fn State.sweep(edit self, count: Int) {
-  claim every id: SceneId { @follows_from(old self, id) }
+  claim @follows_from(old self, edited: none)
 
   @session_layers.shrink(@closed_layer() else return, count)
-  proof if (old self).is_sound() { stays_sound(old self, self, :revision(0)) }
+  proof if (old self).is_sound() { stays_sound(old self, self, edited: none) }
 }
 
 pub fn State.session(self, key: SessionKey) -> Session {
@@ -187,11 +186,7 @@ pub fn State.write(edit self, key: SessionKey, changes: [Edit]) {
   }
 
   tree.check(@session_scene(session), changes.map(change => change.name))
-  proof if (old self).is_sound() {
-    prove (old self).scene_of(:session(key)) is some(was) and tree.is_sound(was)
-    tree.stays_sound((old self).session_scene(session), @session_scene(session))
-    stays_sound(old self, self, :session(key))
-  }
+  proof edited_session_is_sound(old self, self, key, like: :session(key))
 }
 
 // Gives a session the objects and props of `source`, or just `names` and what's under them. No
@@ -231,11 +226,12 @@ pub fn State.restore(edit self, key: SessionKey, source: SceneId, names: List<Na
     tree.check(@session_scene(session), changes.map(change => change.name))
   }
 
-  proof if (old self).is_sound()
-      and (old self).scene_of(if names is none { source } else { :session(key) }) is some(was) {
-    tree.stays_sound(was, @session_scene(session))
-    stays_sound(old self, self, :session(key))
-  }
+  proof edited_session_is_sound(
+    old self,
+    self,
+    key,
+    like: if names is none { source } else { :session(key) },
+  )
 }
 
 // It's up to the caller to see that the tree is still sound.
@@ -246,143 +242,13 @@ fn State.put_edits(edit self, key: SessionKey, changes: [Edit]) {
 }
 
 fn State.put_overrides(edit self, layer: LayerId, changes: [Edit]) {
+  claim @session_layers.differs_only_in((old self).session_layers, layer)
+  claim @has_put(old self, layer, changes)
+
   for at, change in changes {
     invariant @session_layers.differs_only_in((old self).session_layers, layer)
-    invariant every name: Name {
-      (any done in changes[..at] {
-        done.name == name and identical(@session_layers.row(layer, name), done.override)
-      })
-        or ((every done in changes[..at] { done.name != name })
-          and identical(
-            @session_layers.row(layer, name),
-            (old self).session_layers.row(layer, name),
-          ))
-    }
+    invariant @has_put(old self, layer, changes[..at])
 
     @session_layers.put(layer, change.name, change.override)
-  }
-}
-
-// Puts a session's layer on the latest revision. With `force`, the layer wins each conflict, except
-// that its changes to nodes that have since been removed or replaced are dropped.
-pub fn State.sync(edit self, key: SessionKey, force: Bool) {
-  claim if succeeds { @follows_from(old self, :session(key)) }
-  claim if succeeds { @sessions.row(key)?.revision == @stage.latest }
-  claim identical(@stage, old @stage)
-  claim if succeeds { @has_merged(old self, key, force) }
-
-  if @session(key).revision == @stage.latest { return }
-  @match_digits(key)
-  @merge(key, force)
-}
-
-// Gives each move that others have made too the digits that they committed, so that it's exactly
-// the same change.
-fn State.match_digits(edit self, key: SessionKey) {
-  claim if succeeds { @follows_from(old self, :session(key)) }
-  claim if succeeds { @has_matched_digits(old self, key) }
-  claim identical(@stage, old @stage) and identical(@sessions, old @sessions)
-
-  session = @session(key)
-  changes = @session_layers.names(session.layer)
-    .filter_map(name => same_moves.with_their_digits(@session_scene(session), @stage.latest, name))
-  @put_overrides(session.layer, changes)
-  proof if (old self).is_sound() {
-    prove (old self).scene_of(:session(key)) is some(was) and tree.is_sound(was)
-    tree.stays_sound((old self).session_scene(session), @session_scene(session))
-    stays_sound(old self, self, :session(key))
-  }
-}
-
-fn State.merge(edit self, key: SessionKey, force: Bool) {
-  claim if succeeds { @follows_from(old self, :session(key)) }
-  claim if succeeds { @sessions.row(key)?.revision == @stage.latest }
-  claim identical(@stage, old @stage)
-  claim if succeeds { @has_merged_exactly(old self, key, force) }
-  claim if fails Refusal(refusal) { (old self).reports_all_losses(key, refusal) }
-
-  session = @session(key)
-  synced = Session { ..session, revision: @stage.latest }
-  names = @session_layers.names(session.layer)
-  var found = Map<Name, Text>(), moves = List<Move>()
-  if not force {
-    found = clashes.find(@session_scene(session), @session_scene(synced), names)
-    moves = jumps.moves(@session_scene(session), names)
-  }
-
-  for at, name in names {
-    invariant @session_layers.differs_only_in((old self).session_layers, session.layer)
-
-    invariant every other: Name {
-      identical(
-        @session_layers.row(session.layer, other),
-        if names[..at].has(other)
-            and clashes.is_orphan(
-              (old self).session_scene(session),
-              (old self).session_scene(synced),
-              other,
-            ) {
-          none
-        } else {
-          (old self).session_layers.row(session.layer, other)
-        },
-      )
-    }
-
-    if clashes.is_orphaned(@session_scene(session), @session_scene(synced), name) {
-      @session_layers.put(session.layer, name, none)
-    }
-  }
-
-  // A clash may be why the tree isn't sound, so it's reported first.
-  if found.is_empty() { tree.check(@session_scene(synced), names) }
-  conflicts.add_jumps(edit found, @session_scene(synced), moves)
-  spec mine = (old self).session_scene(synced)
-  prove force or every name: Name {
-    found.has(name) or clashes.keeps_work_since(mine, session.revision, mine.without_layer(), name)
-  }
-
-  conflicts.refuse_any(found, session.revision)
-
-  @sessions.put(key, synced)
-  proof if (old self).is_sound() {
-    spec latest = Scene { ..(old self).session_scene(synced), layer: none }
-    prove identical((old self).scene_of(:revision(synced.revision)), some(latest))
-    tree.stays_sound(latest, @session_scene(synced))
-    stays_sound(old self, self, :session(key))
-  }
-}
-
-// Makes the scene that a session sees, once it's synced, the latest revision. The session carries
-// on from there with an empty layer.
-pub fn State.commit(edit self, key: SessionKey, force: Bool) {
-  claim if succeeds { @follows_from(old self, :session(key)) }
-  claim if succeeds and (old self).is_sound() { @has_committed(old self, key, force) }
-
-  @sync(key, force)
-  @publish(key)
-}
-
-fn State.publish(edit self, key: SessionKey) {
-  proved require @sessions.row(key)?.revision == @stage.latest
-  claim if succeeds { @follows_from(old self, :session(key)) }
-  claim if succeeds and (old self).is_sound() { @has_published(old self, key) }
-
-  session = @session(key)
-  changed = @session_scene(session).differences()
-  if not changed.is_empty() { @stage.add_revision(changed) }
-  writes = session.writes + if @session_layers.size(session.layer) > 0 { 1 } else { 0 }
-  @session_layers.clear(session.layer)
-  emptied = Session { ..session, revision: @stage.latest, writes }
-  @sessions.put(key, emptied)
-
-  proof if (old self).is_sound() {
-    spec was = (old self).session_scene(session)
-    spec latest = Scene { ..@session_scene(emptied), layer: none }
-    prove (old self).scene_of(:session(key)) is some(scene) and tree.is_sound(scene)
-    prove latest.looks_like(was)
-    tree.stays_sound(was, latest)
-    tree.stays_sound(was, @session_scene(emptied))
-    stays_sound(old self, self, :session(key))
   }
 }
