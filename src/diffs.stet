@@ -3,9 +3,11 @@ import json { Json }
 import ./names { Name }
 import ./nodes
 import ./pages { Page, Paging }
+import ./resolved { resolve, Resolved, resolves_to }
 import ./room { Room }
-import ./scene { Resolved, Scene, Worlds }
+import ./scene { Scene }
 import ./views { View }
+import ./worlds { Worlds }
 
 data Item {
   name: Name,
@@ -51,8 +53,8 @@ fn compare(edit before: Worlds, edit after: Worlds, name: Name) -> Item? {
   difference = try nodes.difference(was, now)
   Item {
     name,
-    before: if was is some(node) { before.resolve(name, node) } else { none },
-    after: if now is some(node) { after.resolve(name, node) } else { none },
+    before: if was is some(node) { resolve(edit before, name, node) } else { none },
+    after: if now is some(node) { resolve(edit after, name, node) } else { none },
     placement: difference.placement,
     properties: difference.properties,
   }
@@ -60,8 +62,8 @@ fn compare(edit before: Worlds, edit after: Worlds, name: Name) -> Item? {
 
 // Whether this is what a client should be told of a node that differs.
 spec fn Item.describes(self, before: Scene, after: Scene) -> Bool {
-  (if @before is some(was) { before.resolves_to(@name, was) } else { not before.has(@name) })
-    and (if @after is some(now) { after.resolves_to(@name, now) } else { not after.has(@name) })
+  (if @before is some(was) { resolves_to(before, @name, was) } else { not before.has(@name) })
+    and (if @after is some(now) { resolves_to(after, @name, now) } else { not after.has(@name) })
     and @placement != identical(before.placement_of(@name), after.placement_of(@name))
     and every key: Name {
       @properties.has(key) != identical(before.own_value(@name, key), after.own_value(@name, key))

@@ -7,7 +7,8 @@ import ./nodes { Node, Override, Patch, Placement }
 import ./poses { Pose, Position, Rotation }
 import ./properties { Changes, Properties }
 import ./refusal { Refusal }
-import ./scene { passes_the_check, Scene, Worlds }
+import ./scene { passes_the_check, Scene }
+import ./worlds { Worlds }
 
 // A layer's new override for a name, or none to have no override.
 pub data Edit { name: Name, override: Override? }

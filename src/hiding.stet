@@ -2,7 +2,7 @@
 part of scene
 
 // Whether this node's `hidden` is true, be it its own or its prop's.
-spec fn Scene.is_marked_hidden(self, name: Name) -> Bool {
+pub spec fn Scene.is_marked_hidden(self, name: Name) -> Bool {
   @strongest_value(name, "hidden") is some(:flag(true))
 }
 
@@ -18,17 +18,13 @@ pub spec fn Scene.is_hidden(self, object: Name?) -> Bool {
   any depth: Depth { @is_hidden_within(object, depth.steps) }
 }
 
-pub spec fn Worlds.leaves_out(self, object: Name?) -> Bool {
-  @with_hiding and @scene.is_hidden(object)
-}
-
 proof fn is_hidden_at_some_depth(scene: Scene, object: Name?, depth: Depth) {
   claim if scene.is_hidden_within(object, depth.steps) { scene.is_hidden(object) }
 }
 
-proof fn world_is_shown(scene: Scene) { claim not scene.is_hidden(none) }
+pub proof fn world_is_shown(scene: Scene) { claim not scene.is_hidden(none) }
 
-proof fn hiding_passes_down(scene: Scene, name: Name) {
+pub proof fn hiding_passes_down(scene: Scene, name: Name) {
   claim scene.is_hidden(name)
     == (scene.is_marked_hidden(name) or scene.is_hidden(scene.parent_of(name)))
 

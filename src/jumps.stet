@@ -2,7 +2,8 @@
 // one of them since, the move would now make the object jump.
 import ./names { Name }
 import ./poses { Pose }
-import ./scene { Scene, Worlds }
+import ./scene { Scene }
+import ./worlds { Worlds }
 
 // An object that a layer gives a new parent, and how far that takes it from where its old parent
 // would have it.

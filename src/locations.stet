@@ -28,9 +28,9 @@ proof fn is_at_some_depth(scene: Scene, object: Name?, world: Pose, depth: Depth
   claim scene.is_at(object, world)
 }
 
-proof fn world_is_at_identity(scene: Scene) { claim scene.is_at(none, poses.identity) }
+pub proof fn world_is_at_identity(scene: Scene) { claim scene.is_at(none, poses.identity) }
 
-proof fn child_is_carried(scene: Scene, name: Name, above: Pose, world: Pose) {
+pub proof fn child_is_carried(scene: Scene, name: Name, above: Pose, world: Pose) {
   require scene.placement_of(name) is some(placement)
     and scene.is_at(placement.parent, above)
     and identical(carried(above, placement.pose), some(world))
@@ -76,19 +76,6 @@ pub proof fn has_one_world(a: Scene, b: Scene, object: Name?, x: Pose, y: Pose) 
       agree_within(a, b, object, first.steps, second.steps)
     }
   }
-}
-
-// Whether `chain` has the names and local poses from `object` up to, but not including, `top`.
-spec fn Scene.leads_up(self, object: Name?, chain: [Link], top: Name?) -> Bool {
-  object == link_at(chain, 0, top) and every at, link in chain {
-    @placement_of(link.name) is some(placement)
-      and identical(placement.pose, link.local)
-      and placement.parent == link_at(chain, at + 1, top)
-  }
-}
-
-spec fn link_at(chain: [Link], at: Int, top: Name?) -> Name? {
-  if 0 <= at < chain.size { chain[at].name } else { top }
 }
 
 // ## Moves

@@ -9,12 +9,14 @@ import ./pages { Page, Paging }
 import ./poses { Pose }
 import ./protocol { accepted, Query, Viewpoint }
 import ./refusal { Refusal }
+import ./resolved { resolve, Resolved, resolves_to }
 import ./room { Room }
-import ./scene { broken_link, Resolved, Scene, Worlds }
+import ./scene { broken_link, Scene }
 import ./stage { Revision }
 import ./state { State }
 import ./takes { Take }
 import ./views { View }
+import ./worlds { Worlds }
 
 // Returns the reply.
 pub fn run(state: State, artist: Str, query: Query, room: Room) -> Text {
@@ -50,7 +52,7 @@ pub fn run(state: State, artist: Str, query: Query, room: Room) -> Text {
 
 fn get(scene: Scene, name: Name, room: Room) -> Text {
   var worlds = Worlds(scene, room)
-  item = worlds.resolve(name, scene.find(name))
+  item = resolve(edit worlds, name, scene.find(name))
   accepted().put("revision", scene.revision).put("item", item).finish()
 }
 
@@ -62,7 +64,9 @@ fn list(view: View, paging: Paging, room: Room) -> Text {
     view.stamp,
     room,
     last => scene.name_after(last),
-    name => { json.encode(worlds.resolve(name, try scene.node(name))) },
+    name => {
+      json.encode(resolve(edit worlds, name, try scene.node(name)))
+    },
   )
   page_reply(scene.revision, page)
 }
@@ -87,7 +91,7 @@ fn look_for(edit worlds: Worlds, camera: Camera, name: Name) -> Resolved? {
 
   // **Hiding.** A view has nothing that's hidden, or whose box is out of view.
   claim if succeeds and result is some(item) {
-    worlds.scene.resolves_to(name, item)
+    resolves_to(worlds.scene, name, item)
       and not worlds.leaves_out(name)
       and is_in_view(item, camera) returns true
   }
@@ -95,13 +99,13 @@ fn look_for(edit worlds: Worlds, camera: Camera, name: Name) -> Resolved? {
   // It loses nothing else.
   claim if succeeds and worlds.scene.has(name) and not worlds.leaves_out(name) {
     result is not none or any item: Resolved {
-      worlds.scene.resolves_to(name, item) and is_in_view(item, camera) returns false
+      resolves_to(worlds.scene, name, item) and is_in_view(item, camera) returns false
     }
   }
 
   node = try worlds.scene.node(name)
   if worlds.is_hidden(name, node) { return none }
-  item = worlds.resolve(name, node)
+  item = resolve(edit worlds, name, node)
   if is_in_view(item, camera) { item } else { none }
 }
 
@@ -117,7 +121,7 @@ fn find_camera(view: View, viewpoint: Viewpoint, room: Room) -> Camera {
     :free(camera) => Camera(Pose(camera.position, camera.rotation), camera.lens, view.culling)
     :object(name) => {
       var worlds = Worlds(scene, room)
-      item = worlds.resolve(name, scene.find(name))
+      item = resolve(edit worlds, name, scene.find(name))
       if item.world is some(pose) and builtins.lens(item.properties) is some(lens) {
         return Camera(pose, lens, view.culling)
       }

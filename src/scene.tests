@@ -1,5 +1,6 @@
 import ./nodes { Patch, Placement }
 import ./properties { Changes }
+import ./worlds { Worlds }
 
 const mine = LayerId(1)
 
