@@ -1,7 +1,7 @@
 // The four properties that the server itself reads: bounds, scale, lens and hidden.
 import ./cameras { Bounds, Lens }
 import ./poses
-import ./properties { Properties, Value }
+import ./properties { Changes, Properties, Value }
 import ./refusal { Refusal }
 
 // Each of the next three fails if its property is set to something that it can't use.
@@ -42,12 +42,19 @@ pub fn check(properties: Properties) {
   _ = lens(properties)
 }
 
-// Earlier builds saved any value as `hidden`, and a node that has one has to stay usable. So this
-// runs only on the value that a request gives.
-pub fn check_hidden(given: Value?) {
+// Returns none if it isn't set. Earlier builds saved any value as `hidden`, and only true hides.
+pub fn hidden(properties: Properties) -> Bool? { (try properties.get("hidden")) is :flag(true) }
+
+// A node with another value has to stay usable, so these two run only on what a request gives.
+
+pub fn check_given(properties: Properties) { check_hidden(properties.get("hidden")) }
+
+pub fn check_changes(changes: Changes) {
+  if changes.get("hidden") is some(change) { check_hidden(change) }
+}
+
+fn check_hidden(given: Value?) {
   if given is some(value) and value is not :flag(_) {
     fail Refusal(:invalid, "hidden must be true or false")
   }
 }
-
-pub fn hides(hidden: Value?) -> Bool { hidden is some(:flag(true)) }

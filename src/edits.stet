@@ -47,7 +47,7 @@ pub fn define(scene: Scene, name: Name, values: Properties) -> Edit {
 
 fn add_node(scene: Scene, name: Name, take node: Node) -> Edit {
   if scene.node(name) is not none { fail Refusal(:exists, "there's already a {name}") }
-  builtins.check_hidden(node.properties.get("hidden"))
+  builtins.check_given(node.properties)
   Edit { name, override: :added(node) }
 }
 
@@ -60,7 +60,7 @@ pub fn set(scene: Scene, name: Name, changes: Changes) -> Edit {
   }
 
   _ = scene.find(name)
-  if changes.get("hidden") is some(change) { builtins.check_hidden(change) }
+  builtins.check_changes(changes)
   amend(scene, name, Patch { properties: changes })
 }
 

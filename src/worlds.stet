@@ -1,6 +1,6 @@
 // Works out where a scene's objects are in the world, and which of them are hidden. Both pass down
 // from parent to child, so one walk finds them, and what it finds is kept for the next.
-import ./builtins
+import ./marks { Marks }
 import ./names { Name }
 import ./nodes { Node }
 import ./poses { Pose }
@@ -18,19 +18,17 @@ pub type Worlds {
   pub readonly scene: Scene,
   pub readonly with_hiding: Bool,
   room: Room,
+  marks: Marks,
   known: Map<Name, Standing> = Map(),
-  props_hidden: Map<Name, Bool> = Map(),
 }
   claim every name, standing in @known { @scene.is_at(name, standing.world) }
   claim every name, standing in @known {
     standing.is_hidden == (@with_hiding and @scene.is_hidden(name))
   }
-  claim every prop, hides in @props_hidden {
-    hides == (@scene.own_value(prop, "hidden") is some(:flag(true)))
-  }
+  claim identical(@marks.scene, @scene)
 
 pub fn Worlds.new(scene: Scene, room: Room = :ample, with_hiding: Bool = false) -> Worlds {
-  Worlds { scene, with_hiding, room }
+  Worlds { scene, with_hiding, room, marks: Marks(scene, room) }
 }
 
 // Returns an object's pose in the world. With none, that's the world's own pose.
@@ -43,6 +41,20 @@ pub fn Worlds.pose(edit self, object: Name?) -> Pose {
   @standing(object).world
 }
 
+// Returns whether a node is hidden, or is under one that is.
+pub fn Worlds.is_hidden(edit self, name: Name, node: Node) -> Bool {
+  proved require @scene.shows(name, node)
+  claim result == @leaves_out(name) and identical(@scene, old @scene)
+  claim before broken_link() { not (old @scene).has_all_links() }
+
+  proof hiding_passes_down(@scene, name)
+  (@with_hiding and @marks.is_marked(node)) or @standing(node.parent()).is_hidden
+}
+
+// ## Walking a chain of parents
+
+// With ample room, every ancestor is kept, so that no chain is walked twice. With scant room, a
+// long chain is walked in short pieces, and only the end of each is kept.
 fn Worlds.standing(edit self, object: Name?) -> Standing {
   claim @scene.is_at(object, result.world) and identical(@scene, old @scene)
   claim result.is_hidden == @leaves_out(object)
@@ -50,11 +62,9 @@ fn Worlds.standing(edit self, object: Name?) -> Standing {
     not ((old @scene).has_all_links() and if object is some(name) { (old @scene).has_object(name) })
   }
 
-  if @room is :scant {
-    for waypoint in reverse @waypoints(object) { _ = @work_out(waypoint) }
-  }
-
-  @work_out(object)
+  if @room is :ample { return @work_out(object, keeps_ancestors: true) }
+  for waypoint in reverse @waypoints(object) { _ = @work_out(waypoint, keeps_ancestors: false) }
+  @work_out(object, keeps_ancestors: false)
 }
 
 const links_per_waypoint = 256
@@ -73,8 +83,12 @@ fn Worlds.waypoints(self, object: Name?) -> List<Name> {
   waypoints
 }
 
-// Works down from the nearest ancestor that's known. With scant room, it keeps just the answer.
-fn Worlds.work_out(edit self, object: Name?) -> Standing {
+// One object in a chain of parents.
+data Link { name: Name, local: Pose, hides: Bool }
+
+// Climbs to the nearest ancestor that's known, and works down from there. It always keeps the
+// answer.
+fn Worlds.work_out(edit self, object: Name?, keeps_ancestors: Bool) -> Standing {
   claim @scene.is_at(object, result.world) and identical(@scene, old @scene)
   claim result.is_hidden == @leaves_out(object)
   claim before broken_link() {
@@ -102,7 +116,8 @@ fn Worlds.work_out(edit self, object: Name?) -> Standing {
 
     node = @scene.node(name) else broken_link()
     placement = node.placement else broken_link()
-    chain.push(Link { name, local: placement.pose, hides: @hides(node) })
+    hides = @with_hiding and @marks.is_marked(node)
+    chain.push(Link { name, local: placement.pose, hides })
     next = placement.parent
   }
 
@@ -119,43 +134,10 @@ fn Worlds.work_out(edit self, object: Name?) -> Standing {
 
     proof child_is_carried(@scene, link.name, above, standing.world)
     proof hiding_passes_down(@scene, link.name)
-    if @room is :ample or at == 0 { @known[link.name] = standing }
+    if keeps_ancestors or at == 0 { @known[link.name] = standing }
   }
 
   standing
-}
-
-// One object in a chain of parents.
-data Link { name: Name, local: Pose, hides: Bool }
-
-// Returns whether a node's `hidden` is true, which it may get from its prop.
-fn Worlds.hides(edit self, node: Node) -> Bool {
-  claim identical(@scene, old @scene)
-  claim every name: Name {
-    if @scene.shows(name, node) { result == (@with_hiding and @scene.is_marked_hidden(name)) }
-  }
-
-  claim before broken_link() { node.prop is some(prop) and not (old @scene).has(prop) }
-
-  if not @with_hiding { return false }
-  if node.properties.get("hidden") is some(own) { return builtins.hides(own) }
-  prop_name = node.prop else return false
-  if @props_hidden.get(prop_name) is some(known) { return known }
-
-  prop = @scene.node(prop_name) else broken_link()
-  hides = builtins.hides(prop.properties.get("hidden"))
-  if @room is :ample { @props_hidden[prop_name] = hides }
-  hides
-}
-
-// Returns whether a node is hidden, or is under one that is.
-pub fn Worlds.is_hidden(edit self, name: Name, node: Node) -> Bool {
-  proved require @scene.shows(name, node)
-  claim result == @leaves_out(name) and identical(@scene, old @scene)
-  claim before broken_link() { not (old @scene).has_all_links() }
-
-  proof hiding_passes_down(@scene, name)
-  @hides(node) or @standing(node.parent()).is_hidden
 }
 
 // ## Terms for claims
