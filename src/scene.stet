@@ -105,13 +105,10 @@ pub fn Scene.parent(self, name: Name) -> Name? {
   @node(name)?.parent()
 }
 
-// A catalog has no index for this or for `instances`, since only a session's scene is asked.
 pub fn Scene.children(self, parent: Name) -> List<Name> {
   claim every name: Name { result.has(name) == (@parent_of(name) == parent) }
 
-  var possible = Set.of(@stage.possible_children(parent))
-  if @layer is some(layer) { possible.extend(@layers.children(layer, parent)) }
-  if @catalog is not none { possible.extend(@possible_overrides()) }
+  possible = Set.of(@possible_children(parent, @cataloged_children()))
   possible.keys().filter(name => @parent(name) == parent)
 }
 
@@ -131,13 +128,7 @@ pub fn Scene.subtrees(self, roots: [Name]) -> Set<Name> {
       }
     }
 
-    var possible = @stage.possible_children(parent)
-    if @layer is some(layer) { possible.extend(@layers.children(layer, parent)) }
-    if cataloged.get(parent) is some(names) { possible.extend(names) }
-    prove every name: Name {
-      if @parent_of(name) == parent { possible.has(name) }
-    }
-
+    possible = @possible_children(parent, cataloged)
     for at, name in possible {
       invariant every other: Name {
         if @parent_of(other) is some(above) and found.has(above) {
@@ -157,15 +148,23 @@ pub fn Scene.subtrees(self, roots: [Name]) -> Set<Name> {
   found
 }
 
-// Makes the index of parents that a catalog lacks, so that a walk reads its overrides only once.
-fn Scene.cataloged_children(self) -> Map<Name, List<Name>> {
+// Returns a parent's children, some more than once, along with names that other scenes have there.
+fn Scene.possible_children(self, parent: Name, cataloged: Map<Name, List<Name>>) -> List<Name> {
+  proved require @has_cataloged_children(cataloged)
   claim every name: Name {
-    if @catalog is not none
-        and @override_of(name) is not none
-        and @parent_of(name) is some(parent) {
-      result.get(parent) is some(names) and names.has(name)
-    }
+    if @parent_of(name) == parent { result.has(name) }
   }
+
+  var possible = @stage.possible_children(parent)
+  if @layer is some(layer) { possible.extend(@layers.children(layer, parent)) }
+  if cataloged.get(parent) is some(names) { possible.extend(names) }
+  possible
+}
+
+// The stage and a layer each have an index of parents, but a catalog doesn't. This makes one, so
+// that a walk reads a take's overrides only once. It's empty for a scene that has no catalog.
+fn Scene.cataloged_children(self) -> Map<Name, List<Name>> {
+  claim @has_cataloged_children(result)
 
   var children = Map<Name, List<Name>>()
   if @catalog is none { return children }
@@ -176,6 +175,7 @@ fn Scene.cataloged_children(self) -> Map<Name, List<Name>> {
   children
 }
 
+// A catalog has no index of props either, so in a take this reads every override.
 pub fn Scene.instances(self, prop: Name) -> List<Name> {
   claim every name: Name { result.has(name) == (@prop_of(name) == prop) }
 

@@ -46,6 +46,17 @@ pub spec fn Scene.has_object(self, name: Name) -> Bool { @placement_of(name) is 
 
 pub spec fn Scene.has_prop(self, name: Name) -> Bool { @has(name) and not @has_object(name) }
 
+// Whether this index lists, under its parent, each object that the scene's catalog overrides.
+spec fn Scene.has_cataloged_children(self, index: Map<Name, List<Name>>) -> Bool {
+  every name: Name {
+    if @catalog is not none
+        and @override_of(name) is not none
+        and @parent_of(name) is some(parent) {
+      index.get(parent) is some(names) and names.has(name)
+    }
+  }
+}
+
 // Whether these names include the roots, and each child of any of them.
 spec fn Scene.encloses(self, roots: [Name], names: Set<Name>) -> Bool {
   (every root in roots { names.has(root) }) and every name: Name {
