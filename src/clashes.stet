@@ -1,6 +1,6 @@
 // A clash is an override that would undo what others have committed to the same node.
 import ./names { Name }
-import ./nodes { is_same_node, Node, Override, Patch }
+import ./nodes { have_same_kind_and_prop, Node, Override, Patch }
 import ./scene { Scene }
 import ./stage { Revision }
 
@@ -45,7 +45,9 @@ fn clash_since(from: Scene, to: Scene, name: Name) -> Text? {
   for at, revision in revisions {
     invariant every done in revisions[..at] {
       keeps_work(to, to.stage_at(done), to.without_layer(), name)
-        and if override is :changed(_) { is_same_kind(to.stage_at(done), to.without_layer(), name) }
+        and if override is :changed(_) {
+          to.stage_at(done).has_kind_and_prop_like(to.without_layer(), name)
+        }
     }
 
     if clash(override, to.stage.node(name, revision), now) is some(what) { return what }
@@ -59,7 +61,7 @@ pub fn is_orphaned(from: Scene, to: Scene, name: Name) -> Bool {
   claim result == is_orphan(from, to, name)
 
   if from.override(name) is not some(:changed(_)) { return false }
-  not is_same_node(from.beneath(name), to.beneath(name))
+  not have_same_kind_and_prop(from.beneath(name), to.beneath(name))
 }
 
 // Says what others have done that the override would undo. Making the same change is no clash.
@@ -78,14 +80,14 @@ fn clash(override: Override, was: Node?, now: Node?) -> Text? {
 
 fn patch_clash(patch: Patch, was: Node, now: Node) -> Text? {
   claim if result is none {
-    is_same_node(was, now)
+    have_same_kind_and_prop(was, now)
       and keeps(patch.placement else now.placement, was.placement, now.placement)
       and every key, change in patch.properties {
         keeps(change, was.properties.get(key), now.properties.get(key))
       }
   }
 
-  if not is_same_node(was, now) { return "someone has replaced it" }
+  if not have_same_kind_and_prop(was, now) { return "someone has replaced it" }
   if patch.placement is not none and disagree(was.placement, now.placement, patch.placement) {
     return "someone has placed or moved it"
   }
@@ -106,13 +108,7 @@ fn disagree<T: Equal>(was: T, theirs: T, mine: T) -> Bool { theirs != was and th
 // Whether `from` patches a node that `to` no longer has, or has as another kind or of another prop.
 pub spec fn is_orphan(from: Scene, to: Scene, name: Name) -> Bool {
   from.override_of(name) is some(:changed(_))
-    and not is_same_kind(from.without_layer(), to.without_layer(), name)
-}
-
-pub spec fn is_same_kind(a: Scene, b: Scene, name: Name) -> Bool {
-  a.has(name) == b.has(name)
-    and a.has_object(name) == b.has_object(name)
-    and a.prop_of(name) == b.prop_of(name)
+    and not from.without_layer().has_kind_and_prop_like(to.without_layer(), name)
 }
 
 // **Lost work.** Whatever others did to this node after revision `first` is still there in
@@ -129,7 +125,7 @@ pub spec fn keeps_work_since(merged: Scene, first: Revision, theirs: Scene, name
 // they added, removed, replaced, placed or moved it, or set or cleared a property. Here 0 and -0
 // are the same.
 spec fn keeps_work(merged: Scene, base: Scene, theirs: Scene, name: Name) -> Bool {
-  (is_same_kind(base, theirs, name) or is_same_kind(merged, theirs, name))
+  (base.has_kind_and_prop_like(theirs, name) or merged.has_kind_and_prop_like(theirs, name))
     and keeps(merged.placement_of(name), base.placement_of(name), theirs.placement_of(name))
     and every key: Name {
       keeps(merged.own_value(name, key), base.own_value(name, key), theirs.own_value(name, key))

@@ -36,71 +36,6 @@ pub fn Override.placement(self) -> Placement? {
   }
 }
 
-// Returns whether a client couldn't tell them apart.
-pub fn are_identical(a: Node?, b: Node?) -> Bool {
-  (some(first), some(second)) = (a, b) else return a is none and b is none
-  first.prop == second.prop
-    and is_same_placement(first.placement, second.placement)
-    and properties.are_identical(first.properties, second.properties)
-}
-
-// Which parts of a node differ. It's neither of them if only its prop does.
-pub data Difference { placement: Bool, properties: List<Name> }
-
-// Returns none if a client couldn't tell them apart.
-pub fn difference(a: Node?, b: Node?) -> Difference? {
-  claim (result is none) == look_alike(a, b)
-  claim if result is some(it) {
-    it.placement != identical(a?.placement, b?.placement) and every key: Name {
-      it.properties.has(key) != identical(a?.properties.get(key), b?.properties.get(key))
-    }
-  }
-
-  if are_identical(a, b) { return none }
-  Difference {
-    placement: not is_same_placement(a?.placement, b?.placement),
-    properties: properties.changes_between(a?.properties else Map(), b?.properties else Map())
-      .keys(),
-  }
-}
-
-// Returns whether even `layer`, which lists properties in the order they were set, would show them
-// alike.
-pub fn is_same_override(a: Override, b: Override) -> Bool {
-  claim if result { are_alike(a, b) }
-
-  match (a, b) {
-    (:added(first), :added(second)) => first.prop == second.prop
-      and is_same_placement(first.placement, second.placement)
-      and properties.are_same_in_order(first.properties, second.properties)
-    (:changed(first), :changed(second)) => is_same_placement(first.placement, second.placement)
-      and properties.are_same_changes(first.properties, second.properties)
-    (:removed, :removed) => true
-    else => false
-  }
-}
-
-// The same, whatever order their properties were set in.
-pub fn have_same_parts(a: Override?, b: Override?) -> Bool {
-  match (a, b) {
-    (some(:added(first)), some(:added(second))) => are_identical(first, second)
-    (some(:changed(first)), some(:changed(second))) => is_same_placement(
-      first.placement, second.placement,
-    ) and properties.have_same_changes(first.properties, second.properties)
-    (some(:removed), some(:removed)) | (none, none) => true
-    else => false
-  }
-}
-
-fn is_same_placement(a: Placement?, b: Placement?) -> Bool {
-  claim result == identical(a, b)
-
-  (some(first), some(second)) = (a, b) else return a is none and b is none
-  first.parent == second.parent
-    and floats.are_identical(first.pose.position, second.pose.position)
-    and floats.are_identical(first.pose.rotation, second.pose.rotation)
-}
-
 // Returns the node as it's seen through a layer, which may have an override for it.
 pub fn seen_through(override: Override?, take beneath: Node?) -> Node? {
   match override {
@@ -119,16 +54,11 @@ fn patched(node: Node, patch: Patch) -> Node {
   }
 }
 
-// Returns whether a patch could turn one into the other.
-pub fn is_same_node(was: Node?, now: Node?) -> Bool {
-  was?.is_object() == now?.is_object() and was?.prop == now?.prop
-}
-
 // Returns the smallest override through which `beneath` is seen as `wanted`.
 pub fn override_between(beneath: Node?, take wanted: Node?) -> Override? {
   node = wanted else return if beneath is none { none } else { :removed }
   was = beneath else return :added(node)
-  if not is_same_node(was, node) { return :added(node) }
+  if not have_same_kind_and_prop(was, node) { return :added(node) }
 
   patch = Patch {
     placement: if is_same_placement(was.placement, node.placement) { none } else { node.placement },
@@ -167,12 +97,100 @@ pub fn amend(earlier: Override?, patch: Patch) -> Override {
   }
 }
 
-// Whether they're identical, apart from the order of their properties.
-pub spec fn look_alike(a: Node?, b: Node?) -> Bool {
+// ## Comparing
+//
+// Each `is_same` function tells 1 from 1.0, and 0 from -0, as a client can. The one that's
+// `in_order` also needs the properties to have been set in the same order, which only a `layer`
+// request shows.
+
+pub fn is_same_node_in_any_order(a: Node?, b: Node?) -> Bool {
+  (some(first), some(second)) = (a, b) else return a is none and b is none
+  first.prop == second.prop
+    and is_same_placement(first.placement, second.placement)
+    and properties.are_same_in_any_order(first.properties, second.properties)
+}
+
+pub fn is_same_override_in_order(a: Override, b: Override) -> Bool {
+  claim if result { is_identical_override_in_order(a, b) }
+
+  match (a, b) {
+    (:added(first), :added(second)) => first.prop == second.prop
+      and is_same_placement(first.placement, second.placement)
+      and properties.are_same_in_order(first.properties, second.properties)
+    (:changed(first), :changed(second)) => is_same_placement(first.placement, second.placement)
+      and properties.are_same_changes_in_order(first.properties, second.properties)
+    (:removed, :removed) => true
+    else => false
+  }
+}
+
+pub fn is_same_override_in_any_order(a: Override?, b: Override?) -> Bool {
+  match (a, b) {
+    (some(:added(first)), some(:added(second))) => is_same_node_in_any_order(first, second)
+    (some(:changed(first)), some(:changed(second))) => is_same_placement(
+      first.placement, second.placement,
+    ) and properties.are_same_changes_in_any_order(first.properties, second.properties)
+    (some(:removed), some(:removed)) | (none, none) => true
+    else => false
+  }
+}
+
+fn is_same_placement(a: Placement?, b: Placement?) -> Bool {
+  claim result == identical(a, b)
+
+  (some(first), some(second)) = (a, b) else return a is none and b is none
+  first.parent == second.parent
+    and floats.are_identical(first.pose.position, second.pose.position)
+    and floats.are_identical(first.pose.rotation, second.pose.rotation)
+}
+
+// Returns whether a patch could turn one into the other.
+pub fn have_same_kind_and_prop(was: Node?, now: Node?) -> Bool {
+  was?.is_object() == now?.is_object() and was?.prop == now?.prop
+}
+
+// Which parts of a node differ. It's neither of them if only its prop does.
+pub data Difference { placement: Bool, properties: List<Name> }
+
+// Returns none if a client couldn't tell them apart.
+pub fn difference(a: Node?, b: Node?) -> Difference? {
+  claim (result is none) == is_identical_node_in_any_order(a, b)
+  claim if result is some(it) {
+    it.placement != identical(a?.placement, b?.placement) and every key: Name {
+      it.properties.has(key) != identical(a?.properties.get(key), b?.properties.get(key))
+    }
+  }
+
+  if is_same_node_in_any_order(a, b) { return none }
+  Difference {
+    placement: not is_same_placement(a?.placement, b?.placement),
+    properties: properties.changes_between(a?.properties else Map(), b?.properties else Map())
+      .keys(),
+  }
+}
+
+// ## Terms for claims
+
+// What `is_same_node_in_any_order` finds.
+pub spec fn is_identical_node_in_any_order(a: Node?, b: Node?) -> Bool {
   (a is none) == (b is none)
     and a?.prop == b?.prop
     and identical(a?.placement, b?.placement)
     and every key: Name { identical(a?.properties.get(key), b?.properties.get(key)) }
+}
+
+// What `is_same_override_in_order` finds. They're identical, apart from the hash tables inside
+// their Maps, which no code can see.
+pub spec fn is_identical_override_in_order(a: Override?, b: Override?) -> Bool {
+  match (a, b) {
+    (some(:added(first)), some(:added(second))) => first.prop == second.prop
+      and identical(first.placement, second.placement)
+      and identical(first.properties.entry_list(), second.properties.entry_list())
+    (some(:changed(first)), some(:changed(second))) => identical(first.placement, second.placement)
+      and identical(first.properties.entry_list(), second.properties.entry_list())
+    (some(:removed), some(:removed)) | (none, none) => true
+    else => false
+  }
 }
 
 // Whether `override` says what `earlier` does, apart from where the object is.
@@ -208,19 +226,6 @@ pub spec fn differs_only_by(override: Override, earlier: Override?, changes: Cha
           if changes.has(key) { changes[key] } else { first.properties.get(key) },
         )
       }
-    else => false
-  }
-}
-
-// Whether they're identical, apart from the hash tables inside their Maps, which no code can see.
-pub spec fn are_alike(a: Override?, b: Override?) -> Bool {
-  match (a, b) {
-    (some(:added(first)), some(:added(second))) => first.prop == second.prop
-      and identical(first.placement, second.placement)
-      and identical(first.properties.entry_list(), second.properties.entry_list())
-    (some(:changed(first)), some(:changed(second))) => identical(first.placement, second.placement)
-      and identical(first.properties.entry_list(), second.properties.entry_list())
-    (some(:removed), some(:removed)) | (none, none) => true
     else => false
   }
 }

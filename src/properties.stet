@@ -48,14 +48,6 @@ pub fn sorted(all: Properties) -> Properties {
   Map.of(all.keys().sorted(), key => (key, all[key]))
 }
 
-// Returns whether a client couldn't tell them apart.
-pub fn are_identical(a: Properties, b: Properties) -> Bool {
-  claim result == every key: Name { identical(a.get(key), b.get(key)) }
-
-  b.all((key, _) => a.has(key))
-    and every key, value in a { b.get(key) is some(other) and is_same_value(value, other) }
-}
-
 // Returns just the changes that turn `before` into `after`, in order of their names.
 pub fn changes_between(before: Properties, after: Properties) -> Changes {
   claim every key: Name {
@@ -78,51 +70,6 @@ pub fn changes_between(before: Properties, after: Properties) -> Changes {
   changes
 }
 
-pub fn are_same_in_order(a: Properties, b: Properties) -> Bool {
-  claim if result { identical(a.entry_list(), b.entry_list()) }
-
-  (first, second) = (a.entry_list(), b.entry_list())
-  first.size == second.size and every i in 0..first.size {
-    first[i].key == second[i].key and is_same_value(first[i].value, second[i].value)
-  }
-}
-
-pub fn are_same_changes(a: Changes, b: Changes) -> Bool {
-  claim if result { identical(a.entry_list(), b.entry_list()) }
-
-  (first, second) = (a.entry_list(), b.entry_list())
-  first.size == second.size and every i in 0..first.size {
-    first[i].key == second[i].key and is_same_change(first[i].value, second[i].value)
-  }
-}
-
-// The same, in any order.
-pub fn have_same_changes(a: Changes, b: Changes) -> Bool {
-  claim if result {
-    every key: Name { identical(a.get(key), b.get(key)) }
-  }
-
-  b.all((key, _) => a.has(key))
-    and every key, change in a { b.has(key) and is_same_change(change, b[key]) }
-}
-
-fn is_same_change(a: Value?, b: Value?) -> Bool {
-  claim result == identical(a, b)
-
-  (some(first), some(second)) = (a, b) else return a is none and b is none
-  is_same_value(first, second)
-}
-
-fn is_same_value(a: Value, b: Value) -> Bool {
-  claim result == identical(a, b)
-
-  if a is :numbers(first) and b is :numbers(second) {
-    floats.are_identical(first, second)
-  } else {
-    a == b
-  }
-}
-
 pub fn check_quota(owner: Name, properties: Properties) {
   if properties.size > max_count or json.encode(properties).size > max_bytes {
     fail over_quota(owner)
@@ -140,4 +87,64 @@ pub fn check_growth(owner: Name, before: Changes, after: Changes) {
 
 fn over_quota(owner: Name) -> Refusal {
   Refusal(:full, "{owner} would have over {max_count} properties or {max_bytes} bytes")
+}
+
+// ## Comparing
+//
+// These all tell 1 from 1.0, and 0 from -0, as a client can. Those that are `in_order` also need
+// the keys to have been set in the same order, which only a `layer` request shows.
+
+pub fn are_same_in_order(a: Properties, b: Properties) -> Bool {
+  claim if result { identical(a.entry_list(), b.entry_list()) }
+
+  match_in_order(a, b, is_same_value)
+}
+
+pub fn are_same_changes_in_order(a: Changes, b: Changes) -> Bool {
+  claim if result { identical(a.entry_list(), b.entry_list()) }
+
+  match_in_order(a, b, is_same_change)
+}
+
+pub fn are_same_in_any_order(a: Properties, b: Properties) -> Bool {
+  claim result == every key: Name { identical(a.get(key), b.get(key)) }
+
+  match_in_any_order(a, b, is_same_value)
+}
+
+pub fn are_same_changes_in_any_order(a: Changes, b: Changes) -> Bool {
+  claim if result {
+    every key: Name { identical(a.get(key), b.get(key)) }
+  }
+
+  match_in_any_order(a, b, is_same_change)
+}
+
+fn match_in_order<T: Copy>(a: Map<Name, T>, b: Map<Name, T>, is_same: fn(T, T) -> Bool) -> Bool {
+  (first, second) = (a.entry_list(), b.entry_list())
+  first.size == second.size and every i in 0..first.size {
+    first[i].key == second[i].key and is_same(first[i].value, second[i].value)
+  }
+}
+
+fn match_in_any_order<T>(a: Map<Name, T>, b: Map<Name, T>, is_same: fn(T, T) -> Bool) -> Bool {
+  b.all((key, _) => a.has(key))
+    and every key, value in a { b.get(key) is some(other) and is_same(value, other) }
+}
+
+fn is_same_change(a: Value?, b: Value?) -> Bool {
+  claim result == identical(a, b)
+
+  (some(first), some(second)) = (a, b) else return a is none and b is none
+  is_same_value(first, second)
+}
+
+fn is_same_value(a: Value, b: Value) -> Bool {
+  claim result == identical(a, b)
+
+  if a is :numbers(first) and b is :numbers(second) {
+    floats.are_identical(first, second)
+  } else {
+    a == b
+  }
 }

@@ -1,5 +1,4 @@
 // Works out the overrides that give a session another scene's objects and props.
-import ./clashes
 import ./edits { Edit }
 import ./names { Name }
 import ./nodes { Override }
@@ -61,7 +60,7 @@ fn restore_node(scene: Scene, from: Scene, name: Name) -> Edit? {
   wanted = from.node(name)
   if wanted is none and scene.node(name) is none { return none }
   override = nodes.override_between(scene.beneath(name), wanted)
-  if nodes.have_same_parts(override, scene.override(name)) { return none }
+  if nodes.is_same_override_in_any_order(override, scene.override(name)) { return none }
   Edit { name, override }
 }
 
@@ -79,8 +78,8 @@ pub spec fn is_just_enough(override: Override?, scene: Scene, from: Scene, name:
   match override {
     none => base.has_node_like(from, name)
     some(:removed) => base.has(name) and not from.has(name)
-    some(:added(node)) => from.shows(name, node) and not clashes.is_same_kind(base, from, name)
-    some(:changed(patch)) => clashes.is_same_kind(base, from, name)
+    some(:added(node)) => from.shows(name, node) and not base.has_kind_and_prop_like(from, name)
+    some(:changed(patch)) => base.has_kind_and_prop_like(from, name)
       and not base.has_node_like(from, name)
       and (patch.placement is none) == identical(base.placement_of(name), from.placement_of(name))
       and (patch.placement is none or identical(patch.placement, from.placement_of(name)))

@@ -1,6 +1,5 @@
 // Two artists who make the same move can get poses that differ in their last digits. Before a layer
 // is checked for conflicts, each such move is given the digits that were committed.
-import ./clashes
 import ./edits { Edit }
 import ./names { Name }
 import ./nodes { Override, Patch }
@@ -46,6 +45,6 @@ pub spec fn has_their_digits(override: Override?, scene: Scene, theirs: Scene, n
 }
 
 pub spec fn differs_only_in_placement(a: Scene, b: Scene, name: Name) -> Bool {
-  clashes.is_same_kind(a, b, name)
+  a.has_kind_and_prop_like(b, name)
     and every key: Name { identical(a.own_value(name, key), b.own_value(name, key)) }
 }

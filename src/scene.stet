@@ -74,7 +74,7 @@ pub fn Scene.differences(self) -> List<(Name, Node?)> {
     }
 
     node = @node(name)
-    if not nodes.are_identical(node, @beneath(name)) { different.push((name, node)) }
+    if not nodes.is_same_node_in_any_order(node, @beneath(name)) { different.push((name, node)) }
   }
 
   different

@@ -97,6 +97,13 @@ pub spec fn Scene.shows(self, name: Name, node: Node?) -> Bool {
     and every key: Name { identical(@own_value(name, key), node?.properties.get(key)) }
 }
 
+// Whether a patch could turn one scene's node into the other's.
+pub spec fn Scene.has_kind_and_prop_like(self, other: Scene, name: Name) -> Bool {
+  @has(name) == other.has(name)
+    and @has_object(name) == other.has_object(name)
+    and @prop_of(name) == other.prop_of(name)
+}
+
 pub spec fn Scene.has_node_like(self, other: Scene, name: Name) -> Bool {
   @has(name) == other.has(name)
     and @prop_of(name) == other.prop_of(name)
@@ -115,6 +122,7 @@ pub spec fn Scene.stage_at(self, revision: Revision) -> Scene {
   Scene { ..self, revision, layer: none }
 }
 
+// Whether both have the same overrides, over the same nodes of the stage.
 pub spec fn Scene.is_same_as(self, other: Scene) -> Bool {
   every name: Name {
     identical(@override_of(name), other.override_of(name))
@@ -122,10 +130,10 @@ pub spec fn Scene.is_same_as(self, other: Scene) -> Bool {
   }
 }
 
-// The same, for a scene whose overrides may have been stored at another time.
+// Like `is_same_as`, for a scene whose overrides may have been stored at another time.
 pub spec fn Scene.is_copy_of(self, other: Scene) -> Bool {
   every name: Name {
-    nodes.are_alike(@override_of(name), other.override_of(name))
+    nodes.is_identical_override_in_order(@override_of(name), other.override_of(name))
       and identical(@stage.as_of(name, @revision), other.stage.as_of(name, other.revision))
   }
 }

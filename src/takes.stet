@@ -101,7 +101,7 @@ fn Takes.keep(edit self, overrides: [(Name, Override)], earlier: Series?) -> Map
     if earlier is some(series)
         and @catalogs.holder(series.catalog, name, layer) is some(holder)
         and @layers.get(holder, name) is some(held)
-        and nodes.is_same_override(held, override) {
+        and nodes.is_same_override_in_order(held, override) {
       holders[name] = holder
     } else {
       @layers.put(layer, name, override)
@@ -212,7 +212,9 @@ spec fn Takes.holds(self, holders: Map<Name, LayerId>, overrides: [(Name, Overri
 
 spec fn is_listed(overrides: [(Name, Override)], name: Name, override: Override?) -> Bool {
   if override is some(found) {
-    any item in overrides { item.0 == name and nodes.are_alike(found, item.1) }
+    any item in overrides {
+      item.0 == name and nodes.is_identical_override_in_order(found, item.1)
+    }
   } else {
     every item in overrides { item.0 != name }
   }
