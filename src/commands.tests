@@ -8,6 +8,7 @@ import ./helpers { Server }
 import ./model { is_near, Model, Nodes, outward, probes }
 import ./poses { Pose }
 import ./renderer
+import ./requests { Fields, object, outcome_of }
 import ./steps { Source, Spot, Step, Value }
 
 const artists = ["ann", "bo"]
@@ -35,7 +36,7 @@ fn Server.listing(edit self, artist: Str, source: Str) -> Listing? {
 }
 
 fn Server.listing_of(edit self, artist: Str, source: Source) -> Listing? {
-  members = source.json().trim_chars(ascii_set(`{}`))
+  members = source.as_json().trim_chars(ascii_set(`{}`))
   @listing(artist, ",{members}".trim_suffix(","))
 }
 
@@ -328,7 +329,7 @@ fn Run.read_page(edit self, edit rng: random.Rng, artist: Str) {
 fn Run.compare_scenes(edit self, edit rng: random.Rng, artist: Str) {
   (from, to) = (steps.any_source(edit rng), steps.any_source(edit rng))
   (some(before), some(after)) = (@plain.find(artist, from), @plain.find(artist, to)) else {
-    expect @server.diff(artist, from.json(), to.json()).at("error").text() == "missing"
+    expect outcome_of(@server.diff(artist, from, to)) == "missing"
     return
   }
 
@@ -336,8 +337,8 @@ fn Run.compare_scenes(edit self, edit rng: random.Rng, artist: Str) {
 
   var listed = List<model.Difference>(), cursor: Text? = none
   loop {
-    paging = ",\"limit\":{1 + rng.below(3)},\"cursor\":{json.encode(cursor)}"
-    reply = @server.diff(artist, from.json(), to.json(), paging)
+    paging = object().put("limit", 1 + rng.below(3)).put("cursor", cursor)
+    reply = @server.diff(artist, from, to, paging)
     for item in reply.at("items").items() {
       listed.push(item.decode<model.Difference>())
       for at, side in ["before", "after"] {

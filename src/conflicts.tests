@@ -1,5 +1,6 @@
 import json
 import ./helpers { Server }
+import ./requests { latest, mine, summary }
 
 type Step = (Str, Str)
 
@@ -140,7 +141,7 @@ test "force drops a move of an object that has been replaced by a prop" {
 
 test "a reopened take doesn't quietly bring back what someone has since taken back" {
   var server = Server.furnished()
-  (mine, theirs) = each(
+  (his, hers) = each(
     (("add", `"objects":[{"name":"lamp"}]`), ("remove", `"name":"lamp"`)),
     (
       ("remove", `"name":"shelf"`),
@@ -149,11 +150,11 @@ test "a reopened take doesn't quietly bring back what someone has since taken ba
     (paint_red, ("set", `"name":"cup","properties":{"color":null}`)),
     (slide_cup, ("place", `"name":"cup","position":[0,1,0]`)),
   )
-  server.must("bo", mine.0, mine.1)
+  server.must("bo", his.0, his.1)
   server.must("bo", "record", `"name":"1A"`)
   for op in ["commit", "close"] { server.must("bo", op) }
   server.must("ann", "sync")
-  server.must("ann", theirs.0, theirs.1)
+  server.must("ann", hers.0, hers.1)
   server.must("ann", "commit")
 
   server.must("bo", "open", `"take":"1A"`)
@@ -162,8 +163,8 @@ test "a reopened take doesn't quietly bring back what someone has since taken ba
 }
 
 test "a change that was taken back conflicts only with a layer that sets the same thing" {
-  (mine, outcome) = each((paint_blue, "conflict"), (fill, "ok"), (slide_cup, "ok"))
-  var server = after_both(paint_red, mine)
+  (his, outcome) = each((paint_blue, "conflict"), (fill, "ok"), (slide_cup, "ok"))
+  var server = after_both(paint_red, his)
   server.must("ann", "set", `"name":"cup","properties":{"color":null}`)
   server.must("ann", "commit")
   expect server.outcome("bo", "commit") == outcome
@@ -223,12 +224,6 @@ test "a move doesn't conflict if its parents shift together, under an ancestor t
 }
 
 // ## What a conflict names
-
-fn Server.paint(edit self, artist: Str, color: Str, names: [Text]) {
-  for name in names {
-    @must(artist, "set", "\"name\":\"{name}\",\"properties\":\{\"color\":\"{color}\"}")
-  }
-}
 
 // Returns the count and the names of the conflict that Bo's sync and commit both get.
 fn Server.conflict(edit self) -> (Int, List<Text>) {
@@ -317,13 +312,13 @@ fn after_the_same_move() -> Server {
 
 test "the same move doesn't conflict over its rounding, and the committed digits stay" {
   var server = after_the_same_move()
-  exact = server.diff("bo", `{}`, `{"session":"s"}`)
-  expect helpers.summary(exact) == "cup true [], rug true [], table true []"
+  exact = server.diff("bo", latest, mine)
+  expect summary(exact) == "cup true [], rug true [], table true []"
 
   force = each("", `"force":true`)
   if each(false, true) { server.must("bo", "sync", force) }
   server.must("bo", "commit", force)
-  expect helpers.summary(server.diff("bo", `{"revision":2}`, `{}`)) == "rug true [], table true []"
+  expect summary(server.diff("bo", `"revision":2`, latest)) == "rug true [], table true []"
 }
 
 test "two moves are the same only within a move's tolerance" {

@@ -1,23 +1,18 @@
-import ./helpers { Server, summary }
-
-const take_a = `{"take":"A"}`
-const latest = `{}`
-const mine = `{"session":"s"}`
+import ./helpers { Server }
+import ./requests { between, latest, mine, next_page, object, outcome_of, summary, take_a }
 
 const since_a = "cup true [], jug true [color], lamp false [watts], mug false [color], "
   + "table true [], vase true []"
 
-fn next_page(reply: json.Doc) -> Text { ",\"limit\":1,\"cursor\":{reply.at("next").json()}" }
+const one_item = `"limit":1`
 
 test "a diff lists what has changed since a take, as get returns it in each scene" {
   var server = Server.after_a_take()
   reply = server.diff("bo", take_a, latest)
   expect summary(reply) == since_a and reply.at("next").json() == "null"
   for item in reply.at("items").items() {
-    for (side, source) in [("before", `,"take":"A"`), ("after", "")] {
-      got = json.parse(
-        server.send("bo", "\{\"op\":\"get\",\"name\":{item.at("name").json()}{source}}")
-      )
+    for (side, scene) in [("before", take_a), ("after", latest)] {
+      got = server.request("bo", "get", object(scene).put("name", item.at("name").text()))
       expected: Text = if got.at("ok").bool() { got.at("item").json() } else { "null" }
       expect item.json().contains("\"{side}\":{expected},")
     }
@@ -26,7 +21,7 @@ test "a diff lists what has changed since a take, as get returns it in each scen
   cup = reply.at("items").item(0)
   expect cup.at("before").at("properties").json() == `{"color":"white"}`
   expect cup.at("after").at("properties").json() == `{"color":"blue"}`
-  expect summary(server.diff("bo", take_a, `{"revision":1}`)) == ""
+  expect summary(server.diff("bo", take_a, `"revision":1`)) == ""
 }
 
 test "a diff gives causes, and not effects" {
@@ -71,26 +66,21 @@ test "another kind, another prop or other digits are a difference" {
 test "on either side of a diff, the latest revision stays that of the first page" {
   (from, to) = each((take_a, latest), (latest, take_a))
   var server = Server.after_a_take()
-  var reply = server.diff("bo", from, to, `,"limit":1`)
-  var items: List<Text> = [summary(reply)]
-  server.must("bo", "set", `"name":"shelf","properties":{"color":"oak"}`)
+  first = server.diff("bo", from, to, one_item)
+  server.paint("bo", "oak", ["shelf"])
   server.must("bo", "commit")
-  while reply.at("next").json() != "null" {
-    reply = server.diff("bo", from, to, next_page(reply))
-    items.push(summary(reply))
-  }
-
-  expect items.join(", ") == since_a
+  later = server.pages("bo", "diff", next_page(first, object(between(from, to), one_item)))
+  expect ([first] + later).map(page => summary(page)).join(", ") == since_a
 }
 
 test "either session makes a diff's cursor stale" {
   var server = Server.after_a_take()
   _ = server.send("bo", `{"op":"open","session":"t","take":"A"}`)
-  (from, to) = each((mine, `{"session":"t"}`), (`{"session":"t"}`, mine))
-  second = next_page(server.diff("bo", from, to, `,"limit":1`))
+  (from, to) = each((mine, `"session":"t"`), (`"session":"t"`, mine))
+  second = next_page(server.diff("bo", from, to, one_item), one_item)
   expect summary(server.diff("bo", from, to, second)) == "jug true [color]"
   server.must("bo", "remove", `"name":"lamp"`)
-  expect server.diff("bo", from, to, second).at("error").text() == "stale"
+  expect outcome_of(server.diff("bo", from, to, second)) == "stale"
 }
 
 test "a diff that names no real scene or page is refused" {
@@ -98,15 +88,16 @@ test "a diff that names no real scene or page is refused" {
   for (source, error) in [
     (`{"take":"B"}`, "missing"),
     (`{"revision":3}`, "missing"),
-    (mine, "missing"),
+    (`{"session":"s"}`, "missing"),
     (`{"take":"A","revision":1}`, "invalid"),
     (`{"tkae":"A"}`, "invalid"),
     (`"A"`, "invalid"),
     ("[]", "invalid"),
     ("null", "invalid"),
   ] {
-    expect server.diff("cy", source, latest).at("error").text() == error
-    expect server.diff("cy", latest, source).at("error").text() == error
+    for fields in [object(`"to":{}`).raw("from", source), object(`"from":{}`).raw("to", source)] {
+      expect outcome_of(server.request("cy", "diff", fields)) == error
+    }
   }
 
   for (fields, error) in [
@@ -117,6 +108,6 @@ test "a diff that names no real scene or page is refused" {
     (`"from":{},"to":{},"cursor":"2/cup"`, "stale"),
     (`"from":{},"to":{"take":"A"},"cursor":"take:A,2/cup"`, "stale"),
   ] {
-    expect json.parse(server.send("bo", "\{\"op\":\"diff\",{fields}}")).at("error").text() == error
+    expect outcome_of(server.request("bo", "diff", fields)) == error
   }
 }

@@ -3,6 +3,7 @@ import json
 import ./commands
 import ./protocol
 import ./queries
+import ./requests { adding, Fields, in_session, next_page, object, outcome_of, with_properties }
 import ./room { Room }
 import ./state { State }
 
@@ -19,13 +20,13 @@ pub fn Server.new() -> Server {
 pub fn Server.furnished() -> Server {
   var server = Server()
   server.must("ann", "define", `"name":"mug","properties":{"mesh":"mug.usd","color":"white"}`)
-  for object in [
-    `{"name":"room"}`,
-    `{"name":"shelf","parent":"room","position":[-5,2,0]}`,
-    `{"name":"table","parent":"room","position":[10,0,0]}`,
-    `{"name":"cup","parent":"table","position":[0,1,0],"prop":"mug"}`,
+  for fields in [
+    `"name":"room"`,
+    `"name":"shelf","parent":"room","position":[-5,2,0]`,
+    `"name":"table","parent":"room","position":[10,0,0]`,
+    `"name":"cup","parent":"table","position":[0,1,0],"prop":"mug"`,
   ] {
-    server.must("ann", "add", "\"objects\":[{object}]")
+    server.must("ann", "add", adding([fields]))
   }
 
   server.must("ann", "commit")
@@ -37,13 +38,13 @@ pub fn Server.furnished() -> Server {
 pub fn Server.furnished_unevenly() -> Server {
   var server = Server()
   server.must("ann", "define", `"name":"mug","properties":{"color":"white"}`)
-  for object in [
-    `{"name":"room","position":[0.3,0,0.7]}`,
-    `{"name":"table","parent":"room","position":[1.1,0,-3.3]}`,
-    `{"name":"shelf","parent":"room","position":[2,1,-4]}`,
-    `{"name":"cup","parent":"table","position":[0.1,0.9,0.2],"prop":"mug"}`,
+  for fields in [
+    `"name":"room","position":[0.3,0,0.7]`,
+    `"name":"table","parent":"room","position":[1.1,0,-3.3]`,
+    `"name":"shelf","parent":"room","position":[2,1,-4]`,
+    `"name":"cup","parent":"table","position":[0.1,0.9,0.2],"prop":"mug"`,
   ] {
-    server.must("ann", "add", "\"objects\":[{object}]")
+    server.must("ann", "add", adding([fields]))
   }
 
   server.must("ann", "commit")
@@ -84,14 +85,14 @@ pub fn Server.after_a_take() -> Server {
 pub fn Server.with_a_wall() -> Server {
   var server = Server()
   server.must("ann", "define", `"name":"flat","properties":{"bounds":[-1,-1,-1,1,1,1]}`)
-  for object in [
-    `{"name":"cam","properties":{"lens":[90,1,1,100]}}`,
-    `{"name":"wall","position":[0,0,-10]}`,
-    `{"name":"panel","parent":"wall","prop":"flat"}`,
-    `{"name":"clock","parent":"panel","position":[0,1,0],"properties":{"bounds":[-1,-1,-1,1,1,1]}}`,
-    `{"name":"door","position":[3,0,-10],"prop":"flat"}`,
+  for fields in [
+    `"name":"cam","properties":{"lens":[90,1,1,100]}`,
+    `"name":"wall","position":[0,0,-10]`,
+    `"name":"panel","parent":"wall","prop":"flat"`,
+    `"name":"clock","parent":"panel","position":[0,1,0],"properties":{"bounds":[-1,-1,-1,1,1,1]}`,
+    `"name":"door","position":[3,0,-10],"prop":"flat"`,
   ] {
-    server.must("ann", "add", "\"objects\":[{object}]")
+    server.must("ann", "add", adding([fields]))
   }
 
   server.must("ann", "commit")
@@ -114,42 +115,60 @@ fn respond(edit state: State, artist: Str, line: Str, room: Room) -> Text {
   }
 }
 
-// Sends a request in the artist's session "s". `fields` are its other members, as JSON.
-pub fn Server.ask(edit self, artist: Str, op: Str, fields: Str = "") -> json.Doc {
-  comma = if fields.is_empty() { "" } else { "," }
-  json.parse(@send(artist, "\{\"op\":\"{op}\",\"session\":\"s\"{comma}{fields}}"))
+// Sends a request that has just these fields.
+pub fn Server.request(edit self, artist: Str, op: Str, fields: any Fields = "") -> json.Doc {
+  json.parse(@send(artist, requests.request(op, fields)))
 }
 
-// Returns "ok", or the reply's error.
-pub fn Server.outcome(edit self, artist: Str, op: Str, fields: Str = "") -> Text {
-  @ask(artist, op, fields).at("error").as_text() else "ok"
+// Sends a request in the artist's session "s".
+pub fn Server.ask(edit self, artist: Str, op: Str, fields: any Fields = "") -> json.Doc {
+  json.parse(@send(artist, in_session(op, fields)))
 }
 
-pub fn Server.must(edit self, artist: Str, op: Str, fields: Str = "") {
+pub fn Server.outcome(edit self, artist: Str, op: Str, fields: any Fields = "") -> Text {
+  outcome_of(@ask(artist, op, fields))
+}
+
+pub fn Server.must(edit self, artist: Str, op: Str, fields: any Fields = "") {
   expect (@ask(artist, op, fields).at("message").as_text() else "") == ""
 }
 
 // Returns a part of what the artist sees, as JSON. A path is like "cup/world/position".
 pub fn Server.see(edit self, artist: Str, path: Str) -> Text {
   steps = path.split('/').list()
-  reply = @ask(artist, "get", "\"name\":\"{steps[0]}\"")
+  reply = @ask(artist, "get", object().put("name", steps[0]))
   if reply.at("error").as_text() is some(error) { return error }
   var part = reply.at("item")
   for step in steps[1..] { part = part.at(step) }
   part.json()
 }
 
-// `from` and `to` are scenes, as JSON. `fields` are the request's other members, each after a
-// comma.
-pub fn Server.diff(edit self, artist: Str, from: Str, to: Str, fields: Str = "") -> json.Doc {
-  json.parse(@send(artist, "\{\"op\":\"diff\",\"from\":{from},\"to\":{to}{fields}}"))
+pub fn Server.paint(edit self, artist: Str, color: Str, names: [Text]) {
+  for name in names {
+    @must(artist, "set", with_properties(name, object().put("color", color)))
+  }
 }
 
-// Sums up a page of a diff, as in "cup true [], lamp false [watts]".
-pub fn summary(page: json.Doc) -> Text {
-  lines = page.at("items").items().map(item => {
-    ["name", "placement", "properties"].map(field => item.at(field).json()).join(" ")
-  })
+pub fn Server.diff(
+  edit self,
+  artist: Str,
+  from: any Fields,
+  to: any Fields,
+  fields: any Fields = "",
+) -> json.Doc {
+  @request(artist, "diff", object(requests.between(from, to), fields))
+}
 
-  lines.join(", ").replace("\"", "")
+// Returns each of a request's pages, up to the last. It begins with the first, or with the one that
+// `fields` has a cursor for.
+pub fn Server.pages(edit self, artist: Str, op: Str, fields: any Fields) -> List<json.Doc> {
+  var pages = List<json.Doc>(), wanted = object(fields)
+  loop {
+    page = @request(artist, op, wanted)
+    expect outcome_of(page) == "ok"
+    is_last = not page.at("next").has_value()
+    wanted = next_page(page, fields)
+    pages.push(page)
+    if is_last { return pages }
+  }
 }

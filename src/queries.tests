@@ -1,12 +1,7 @@
 import ./helpers { Server }
-
-fn names(reply: json.Doc) -> Text {
-  reply.at("items").items().map(item => item.at("name").json()).join(" ").replace("\"", "")
+import ./requests {
+  adding, latest, mine, names, next_page, object, outcome_of, summary, take_a, with_properties,
 }
-
-fn next_page(reply: json.Doc) -> Text { "\"cursor\":{reply.at("next").json()}" }
-
-fn Server.read(edit self, fields: Str) -> json.Doc { json.parse(@send("bo", "\{{fields}}")) }
 
 test "a session lists the stage's names and its own together, in order" {
   var server = Server.furnished()
@@ -23,15 +18,15 @@ test "a session lists the stage's names and its own together, in order" {
 
 test "the stage's pages all come from one revision, whatever is committed between them" {
   var server = Server.furnished()
-  first = server.read(`"op":"list","limit":2`)
+  first = server.request("bo", "list", `"limit":2`)
   server.must("ann", "remove", `"name":"shelf"`)
   server.must("ann", "commit")
 
   expect names(first) == "cup mug"
-  expect names(server.read(`"op":"list",` + next_page(first))) == "room shelf table"
-  expect names(server.read(`"op":"list"`)) == "cup mug room table"
-  expect names(server.read(`"op":"list","revision":1`)) == "cup mug room shelf table"
-  expect names(server.read(`"op":"list","revision":0`)) == ""
+  expect names(server.request("bo", "list", next_page(first))) == "room shelf table"
+  expect names(server.request("bo", "list")) == "cup mug room table"
+  expect names(server.request("bo", "list", `"revision":1`)) == "cup mug room shelf table"
+  expect names(server.request("bo", "list", `"revision":0`)) == ""
 }
 
 test "a session's cursor goes stale when its scene changes, and not before" {
@@ -52,9 +47,7 @@ test "a session's cursor goes stale when its scene changes, and not before" {
 
 test "a cursor goes stale when a commit empties its layer, even if that adds no revision" {
   var server = Server.furnished()
-  for name in ["cup", "mug"] {
-    server.must("bo", "set", "\"name\":\"{name}\",\"properties\":\{}")
-  }
+  for name in ["cup", "mug"] { server.must("bo", "set", with_properties(name, "")) }
 
   first = server.ask("bo", "layer", `"limit":1`)
   expect server.ask("bo", "commit").at("revision").int() == 1
@@ -81,8 +74,8 @@ test "a cursor doesn't tell how many sessions others have opened" {
     busy.must("bo", op)
   }
 
-  expect next_page(busy.ask("bo", "list", `"limit":2`))
-    == next_page(quiet.ask("bo", "list", `"limit":2`))
+  expect busy.ask("bo", "list", `"limit":2`).at("next").text()
+    == quiet.ask("bo", "list", `"limit":2`).at("next").text()
 }
 
 test "a read that names no real scene or page is refused" {
@@ -98,7 +91,7 @@ test "a read that names no real scene or page is refused" {
     (`"limit":1001`, "invalid"),
     (`"sesion":"s"`, "invalid"),
   ] {
-    expect server.read(`"op":"list",` + fields).at("error").text() == error
+    expect outcome_of(server.request("bo", "list", fields)) == error
   }
 }
 
@@ -110,7 +103,7 @@ test "an artist can list their own sessions, and what's in a layer" {
     == `[{"name":"mug","override":{"changed":{"properties":{"color":null}}}},`
       + `{"name":"shelf","override":"removed"}]`
   expect names(server.ask("ann", "layer")) == ""
-  expect server.read(`"op":"sessions"`).at("items").json() == `[{"name":"s","revision":1}]`
+  expect server.request("bo", "sessions").at("items").json() == `[{"name":"s","revision":1}]`
 }
 
 // A camera on a dolly faces a row of five crates that are 10 m away. It sees from x = -10 to 10.
@@ -124,11 +117,8 @@ fn crates() -> Server {
     `"objects":[{"name":"cam","parent":"dolly","properties":{"lens":[90,1,0.1,50]}}]`,
   )
   for i, x in [-20, -10, 0, 10, 20] {
-    server.must(
-      "ann",
-      "add",
-      "\"objects\":[\{\"name\":\"c{i}\",\"parent\":\"row\",\"prop\":\"crate\",\"position\":[{x},0,0]}]",
-    )
+    crate = object(`"parent":"row","prop":"crate"`).put("name", "c{i}").put("position", [x, 0, 0])
+    server.must("ann", "add", adding([crate]))
   }
 
   server.must("ann", "commit")
@@ -148,14 +138,14 @@ test "what a camera sees follows its parent, and each object's bounds and scale"
   expect server.in_view() == "c0 c2 c3 c4"
   server.must("ann", "place", `"name":"dolly","rotation":[0,1,0,0]`)
   expect server.in_view() == ""
-  expect names(server.read(`"op":"visible","camera":"cam"`)) == "c1 c2 c3"
+  expect names(server.request("bo", "visible", `"camera":"cam"`)) == "c1 c2 c3"
 }
 
 test "a free camera's view comes in pages" {
   var server = crates()
-  request = `"op":"visible","limit":2,"camera":{"position":[-10,0,0],"lens":[90,1,0.1,50]}`
-  first = server.read(request)
-  second = server.read("{request},{next_page(first)}")
+  fields = `"limit":2,"camera":{"position":[-10,0,0],"lens":[90,1,0.1,50]}`
+  first = server.request("bo", "visible", fields)
+  second = server.request("bo", "visible", next_page(first, fields))
   expect names(first) == "c0 c1" and names(second) == "c2"
   expect second.at("next").json() == "null"
 }
@@ -168,14 +158,14 @@ test "a view's cursor is stale after an edit, even one that takes its camera awa
     else => server.must("ann", "set", `"name":"cam","properties":{"lens":null}`)
   }
 
-  expect server.outcome("ann", "visible", `"camera":"cam",` + next_page(first)) == "stale"
+  expect server.outcome("ann", "visible", next_page(first, `"camera":"cam"`)) == "stale"
 }
 
 test "a camera, bounds or a scale that can't be used is refused" {
   var server = crates()
   expect server.outcome("ann", "visible", `"camera":"nothing"`) == "missing"
   for camera in [`"dolly"`, `{"position":[0,0,0],"lens":[180,1,1,2]}`, `{"lens":[90,1,1,2]}`] {
-    expect server.outcome("ann", "visible", `"camera":` + camera) == "invalid"
+    expect server.outcome("ann", "visible", object().raw("camera", camera)) == "invalid"
   }
 
   for property in [
@@ -188,8 +178,7 @@ test "a camera, bounds or a scale that can't be used is refused" {
     `"lens":[90,1,2,2]`,
     `"lens":[90,0,1,2]`,
   ] {
-    expect server.outcome("ann", "set", "\"name\":\"crate\",\"properties\":\{{property}}")
-      == "invalid"
+    expect server.outcome("ann", "set", with_properties("crate", property)) == "invalid"
   }
 }
 
@@ -211,12 +200,12 @@ test "a number that's too large is refused with a message that gives the limit" 
 // ## Hidden objects
 
 fn Server.set_hidden(edit self, name: Str, value: Str, artist: Str = "ann") {
-  @must(artist, "set", "\"name\":\"{name}\",\"properties\":\{\"hidden\":{value}}")
+  @must(artist, "set", with_properties(name, object().raw("hidden", value)))
 }
 
 // `source` names a scene as Bo would.
 fn Server.view_of(edit self, source: Str) -> Text {
-  names(@read(`"op":"visible","camera":"cam",` + source))
+  names(@request("bo", "visible", object(`"camera":"cam"`, source)))
 }
 
 test "hiding a wall takes all that's under it out of my view, and out of nothing else" {
@@ -225,7 +214,7 @@ test "hiding a wall takes all that's under it out of my view, and out of nothing
   server.set_hidden("wall", "true")
   expect server.in_view() == "door"
   first = server.ask("ann", "visible", `"camera":"cam","limit":1`)
-  second = server.ask("ann", "visible", `"camera":"cam","limit":1,` + next_page(first))
+  second = server.ask("ann", "visible", next_page(first, `"camera":"cam","limit":1`))
   expect names(first) == "door" and names(second) == "" and second.at("next").json() == "null"
   expect ["clock", "panel", "wall/world"].map(path => server.see("ann", path)) == before
 
@@ -233,7 +222,7 @@ test "hiding a wall takes all that's under it out of my view, and out of nothing
   expect server.in_view() == "door"
   expect names(server.ask("ann", "list")) == "cam clock door flat panel wall"
   expect server.see("ann", "panel/properties") == `{"bounds":[-1,-1,-1,1,1,1]}`
-  expect server.view_of(`"session":"s"`) == "clock door panel"
+  expect server.view_of(mine) == "clock door panel"
   server.set_hidden("wall", "null")
   expect server.in_view() == "clock door panel"
 }
@@ -264,14 +253,14 @@ test "hidden is recorded, committed and synced like any other property" {
   server.set_hidden("wall", "true")
   server.must("ann", "record", `"name":"A"`)
   server.must("ann", "commit")
-  expect helpers.summary(server.diff("bo", `{"revision":1}`, `{}`)) == "wall false [hidden]"
-  expect server.view_of(`"session":"s"`) == "clock door panel"
+  expect summary(server.diff("bo", `"revision":1`, latest)) == "wall false [hidden]"
+  expect server.view_of(mine) == "clock door panel"
   server.must("bo", "sync")
-  expect server.view_of(`"session":"s"`) == "door"
+  expect server.view_of(mine) == "door"
 
   server.set_hidden("wall", "false", "bo")
   server.must("bo", "commit")
-  for source in [`"take":"A"`, `"revision":2`] { expect server.view_of(source) == "door" }
+  for source in [take_a, `"revision":2`] { expect server.view_of(source) == "door" }
   for source in [`"revision":1`, `"revision":3`] {
     expect server.view_of(source) == "clock door panel"
   }
@@ -285,15 +274,15 @@ test "hiding an object doesn't conflict with a move onto it, and what was moved 
   expect server.ask("bo", "commit").at("revision").int() == 2
   expect server.ask("ann", "commit").at("revision").int() == 3
 
-  view = `"op":"visible","camera":{"position":[0,0,10],"lens":[90,1,1,100]},`
-  expect names(server.read(view + `"revision":2`)) == "cup"
-  expect server.read(view + `"revision":3`).at("items").json() == "[]"
+  camera = object(`"camera":{"position":[0,0,10],"lens":[90,1,1,100]}`)
+  expect names(server.request("bo", "visible", camera.put("revision", 2))) == "cup"
+  expect server.request("bo", "visible", camera.put("revision", 3)).at("items").json() == "[]"
 }
 
 test "hidden counts toward an object's quota" {
   var server = Server.furnished_unevenly()
   values = Map.of(List.filled_by(64, i => "p{i}"), key => (key, 1))
-  server.must("ann", "set", `"name":"table","properties":` + json.encode(values))
+  server.must("ann", "set", object(`"name":"table"`).put("properties", values))
   expect server.outcome("ann", "set", `"name":"table","properties":{"hidden":true}`) == "full"
 }
 
@@ -303,32 +292,26 @@ test "with scant room, the pages of a deep tree have the same items" {
   server.must("ann", "define", `"name":"box","properties":{"bounds":[-1,-1,-1,1,1,1]}`)
   links = List.filled_by(
     900,
-    i => json.object()
+    i => object()
       .put("name", "link{i}")
       .put("parent", if i < 899 { some("link{min(i + 1 + i % 2, 899)}") } else { none })
       .put("prop", "box")
       .put("position", [0.001, 0.0, 0.0])
-      .put("rotation", [1, 2, 3, 400])
-      .finish(),
+      .put("rotation", [1, 2, 3, 400]),
   )
-  server.must("ann", "add", "\"objects\":[{links.join(",")}]")
+  server.must("ann", "add", adding(links))
   server.must("ann", "set", `"name":"link601","properties":{"hidden":true}`)
 
-  (request, count) = each(
-    (`"op":"list","session":"s"`, 901),
-    (`"op":"visible","session":"s","camera":{"position":[0,0,9],"lens":[90,1,1,99]}`, 298),
-    (`"op":"diff","from":{},"to":{"session":"s"}`, 901),
-    (`"op":"layer","session":"s"`, 901),
+  (op, fields, count) = each(
+    ("list", mine, 901),
+    ("visible", `"session":"s","camera":{"position":[0,0,9],"lens":[90,1,1,99]}`, 298),
+    ("diff", `"from":{},"to":{"session":"s"}`, 901),
+    ("layer", mine, 901),
   )
   answers = Room.all.map(room => {
     server.room = room
-    var items = List<Text>(), cursor: Text = "null"
-    loop {
-      page = json.parse(server.send("ann", "\{{request},\"limit\":1000,\"cursor\":{cursor}}"))
-      items.append(page.at("items").items().map(item => item.json()))
-      cursor = page.at("next").json()
-      if cursor == "null" { return items }
-    }
+    server.pages("ann", op, object(fields, `"limit":1000`))
+      .flat_map(page => page.at("items").items().map(item => item.json()))
   })
 
   expect answers[0].size == count and answers[1] == answers[0]

@@ -1,35 +1,33 @@
 import json
-import ./helpers { Server, summary }
+import ./helpers { Server }
+import ./requests {
+  adding, Fields, latest, mine, next_page, object, outcome_of, summary, take_a, with_properties,
+}
 
-const take_a = `{"take":"A"}`
 const from_a = `"from":{"take":"A"}`
-const latest = `{}`
-const mine = `{"session":"s"}`
 
 fn Server.layer(edit self) -> Text { @ask("bo", "layer").at("items").json() }
 
-fn Server.overridden(edit self) -> Text {
-  @ask("bo", "layer").at("items").items().map(item => item.at("name").text()).join(" ")
-}
+fn Server.overridden(edit self) -> Text { requests.names(@ask("bo", "layer")) }
 
 test "a restore gives my session exactly a take's scene, and nobody else's" {
   var server = Server.after_a_take()
   server.must("bo", "restore", from_a)
-  recorded = json.parse(server.send("bo", `{"op":"list","take":"A"}`))
+  recorded = server.request("bo", "list", take_a)
   listed = server.ask("bo", "list")
   expect listed.at("items").json() == recorded.at("items").json()
   expect listed.at("revision").int() == 2
   expect summary(server.diff("bo", take_a, mine)) == ""
   expect server.overridden() == "cup jug lamp mug table vase"
-  expect summary(server.diff("ann", `{"revision":2}`, each(mine, latest))) == ""
+  expect summary(server.diff("ann", `"revision":2`, each(mine, latest))) == ""
 }
 
 test "a restored instance follows its prop, unless it had a value of its own" {
   var server = Server.after_a_take()
   server.must("bo", "restore", from_a)
-  cursor = server.diff("bo", latest, mine, `,"limit":1`).at("next").json()
+  first = server.diff("bo", latest, mine, `"limit":1`)
   server.must("bo", "set", `"name":"mug","properties":{"color":"green"}`)
-  expect server.diff("bo", latest, mine, `,"cursor":` + cursor).at("error").text() == "stale"
+  expect outcome_of(server.diff("bo", latest, mine, next_page(first))) == "stale"
   expect server.see("bo", "cup/properties/color") == `"green"`
   expect server.see("bo", "jug/properties/color") == `"white"`
 }
@@ -45,8 +43,7 @@ test "a restore that names no scene of mine is refused" {
     (`"session":"s"`, "invalid"),
     (`"session":"s","from":null`, "invalid"),
   ] {
-    reply = json.parse(server.send("ann", "\{\"op\":\"restore\",{fields}}"))
-    expect reply.at("error").text() == error
+    expect outcome_of(server.request("ann", "restore", fields)) == error
   }
 }
 
@@ -55,9 +52,9 @@ test "a restore replaces my overrides with just what differs from the session's 
   server.must("bo", "set", `"name":"mug","properties":{"color":"blue"}`)
   server.must("bo", "remove", `"name":"lamp"`)
   server.must("bo", "add", `"objects":[{"name":"lamp","properties":{"watts":60,"lit":true}}]`)
-  server.must("bo", "restore", `"from":` + mine)
+  server.must("bo", "restore", `"from":{"session":"s"}`)
   expect server.layer() == `[{"name":"lamp","override":{"changed":{"properties":{"lit":true}}}}]`
-  server.must("bo", "restore", `"from":` + latest)
+  server.must("bo", "restore", `"from":{}`)
   expect server.layer() == "[]"
 }
 
@@ -96,7 +93,7 @@ test "a restore conflicts as the same edits by hand would" {
 
 fn Server.restore(edit self, from: Str, names: List<Text>) -> Text {
   before = @layer()
-  outcome = @outcome("bo", "restore", "\"from\":{from},\"names\":{json.encode(names)}")
+  outcome = @outcome("bo", "restore", object().object("from", object(from)).put("names", names))
   if outcome != "ok" { expect @layer() == before }
   outcome
 }
@@ -125,23 +122,23 @@ test "a restore finds the children that a take shares with earlier ones" {
   )
   for name in [`"name":"B"`, `"name":"C"`] { server.must("bo", "record", name) }
   server.must("bo", "remove", `"name":"table"`)
-  expect server.restore(`{"take":"C"}`, ["table"]) == "ok"
+  expect server.restore(`"take":"C"`, ["table"]) == "ok"
   expect server.overridden() == "bee rose"
 }
 
 test "a restore of no names does nothing, even to a cursor" {
   var server = Server.after_a_take()
-  second = `"cursor":` + server.ask("bo", "list", `"limit":1`).at("next").json()
+  second = next_page(server.ask("bo", "list", `"limit":1`))
   expect server.restore(take_a, []) == "ok" and server.layer() == "[]"
   server.must("bo", "list", second)
-  expect server.restore(`{"take":"B"}`, []) == "missing"
+  expect server.restore(`"take":"B"`, []) == "missing"
 }
 
 test "a restore with names can't leave an object without its parent or its prop" {
   var server = Server.after_a_take()
   expect server.restore(take_a, ["nope"]) == "missing"
   expect server.restore(take_a, ["table", "nope"]) == "missing"
-  expect server.restore(`{"revision":0}`, ["mug"]) == "in_use"
+  expect server.restore(`"revision":0`, ["mug"]) == "in_use"
   for name in [`"name":"cup"`, `"name":"mug"`] { server.must("bo", "remove", name) }
   expect server.restore(take_a, ["cup"]) == "missing"
   expect server.restore(take_a, ["cup", "mug"]) == "ok"
@@ -166,27 +163,29 @@ test "a restore with names can't leave a cycle" {
     server.must("bo", "move", fields)
   }
 
-  expect server.restore(`{"take":"B"}`, ["a"]) == "cycle"
-  expect server.restore(`{"take":"B"}`, ["a", "x"]) == "ok"
+  expect server.restore(`"take":"B"`, ["a"]) == "cycle"
+  expect server.restore(`"take":"B"`, ["a", "x"]) == "ok"
 }
 
 // ## Limits
 
-fn Server.set_on_shelf(edit self, members: Str) -> Text {
-  @outcome("bo", "set", "\"name\":\"shelf\",\"properties\":\{{members}}")
+fn Server.set_on_shelf(edit self, properties: any Fields) -> Text {
+  @outcome("bo", "set", with_properties("shelf", properties))
 }
 
-fn members(prefix: Str, count: Int, value: Str) -> Text {
-  List.filled_by(count, i => "\"{prefix}{i}\":{value}").join(",")
+fn numbered(prefix: Str, count: Int, value: Str) -> json.Writer {
+  var properties = object()
+  for i in 0..count { properties = properties.raw("{prefix}{i}", value) }
+  properties
 }
 
 // Bo's restore has to set the shelf's a0, a1 and so on to `value`, and clear as many others.
 fn with_swapped_properties(count: Int, value: Str) -> Server {
   var server = Server.after_a_take()
-  expect server.set_on_shelf(members("a", count, value)) == "ok"
+  expect server.set_on_shelf(numbered("a", count, value)) == "ok"
   server.must("bo", "record", `"name":"B"`)
   server.must("bo", "revert", `"names":["shelf"]`)
-  expect server.set_on_shelf(members("b", count, value)) == "ok"
+  expect server.set_on_shelf(numbered("b", count, value)) == "ok"
   server.must("bo", "commit")
   server.must("bo", "restore", `"from":{"take":"B"}`)
   server
@@ -207,7 +206,7 @@ fn Server.carry_to_the_stage(edit self) {
     @must("bo", op, fields)
   }
 
-  expect summary(@diff("bo", `{"take":"B"}`, latest)) == "rug true []"
+  expect summary(@diff("bo", `"take":"B"`, latest)) == "rug true []"
 }
 
 test "a restore can change over 64 of a node's properties, and only an edit of one more is full" {
@@ -228,7 +227,7 @@ test "a restore's override can be over 4,096 bytes, and only an edit that adds t
   var server = with_swapped_properties(1, longest)
   var edited = copy server
   for (value, outcome) in [(longest, "ok"), (shorter, "ok"), (longest, "full")] {
-    expect edited.set_on_shelf(`"a0":` + value) == outcome
+    expect edited.set_on_shelf(object().raw("a0", value)) == outcome
   }
 
   server.carry_to_the_stage()
@@ -238,8 +237,8 @@ test "a restore can override over 10,000 objects, and only an edit of one more i
   set_time_limit(120s)
   var server = Server.after_a_take()
   for row in 0..2 {
-    trees = List.filled_by(5_001, i => "\{\"name\":\"tree{row}.{i}\",\"parent\":\"vase\"}")
-    server.must("bo", "add", "\"objects\":[{trees.join(",")}]")
+    trees = List.filled_by(5_001, i => object(`"parent":"vase"`).put("name", "tree{row}.{i}"))
+    server.must("bo", "add", adding(trees))
     server.must("bo", "commit")
   }
 

@@ -1,6 +1,7 @@
 // Random requests that write. They use few names, so that artists often get in each other's way.
 import json { Json }
 import random
+import ./requests { Fields, latest, mine, object }
 
 pub data Spot { position: [F64; 3], rotation: [F64; 4] }
 pub Spot is Json
@@ -36,12 +37,14 @@ pub fn any_source(edit rng: random.Rng) -> Source {
   }
 }
 
-pub fn Source.json(self) -> Text {
-  match self {
-    :latest => `{}`
-    :own_session => `{"session":"s"}`
-    :revision(revision) => json.object().put("revision", revision).finish()
-    :recorded(name) => json.object().put("take", name).finish()
+pub Source is Fields {
+  fn as_json(self) -> Text {
+    match self {
+      :latest => latest.as_json()
+      :own_session => mine.as_json()
+      :revision(revision) => object().put("revision", revision).finish()
+      :recorded(name) => object().put("take", name).finish()
+    }
   }
 }
 
@@ -158,7 +161,7 @@ pub fn Step.line(self) -> Text {
       if @only is some(parts) { whole.put("only", parts) } else { whole }
     }
     :restore => {
-      whole = start.raw("from", @from.json())
+      whole = start.raw("from", @from.as_json())
       if @names is some(names) { whole.put("names", names) } else { whole }
     }
     :sync | :commit => start.put("force", @force)

@@ -3,6 +3,7 @@ import json
 import random
 import sha256
 import ./helpers { Server }
+import ./requests { adding, Fields, mine, object, with_properties }
 import ./steps { Step }
 
 const list_take = `{"op":"list","take":"1A"}`
@@ -54,20 +55,16 @@ test "a take can be reopened as a session, whose edits leave the take alone" {
 }
 
 fn Server.cup_color(edit self, take_name: Str) -> Text {
-  reply = json.parse(@send("bo", `{"op":"get","name":"cup","take":"` + take_name + `"}`))
+  reply = @request("bo", "get", object(`"name":"cup"`).put("take", take_name))
   reply.at("error").as_text() else reply.at("item").at("properties").at("color").text()
-}
-
-fn Server.color_cup(edit self, artist: Str, color: Str) {
-  @must(artist, "set", `"name":"cup","properties":{"color":"` + color + `"}`)
 }
 
 test "each of a session's takes has what its layer held at that moment" {
   var server = Server.furnished()
-  server.color_cup("ann", "red")
+  server.paint("ann", "red", ["cup"])
   server.must("ann", "record", `"name":"A"`)
-  server.color_cup("ann", "green")
-  server.color_cup("ann", "blue")
+  server.paint("ann", "green", ["cup"])
+  server.paint("ann", "blue", ["cup"])
   server.must("ann", "record", `"name":"B"`)
   server.must("ann", "revert", `"names":["cup"]`)
   server.must("ann", "record", `"name":"C"`)
@@ -78,24 +75,19 @@ test "each of a session's takes has what its layer held at that moment" {
 
   server.must("bo", "close")
   server.must("bo", "open", `"take":"A"`)
-  server.color_cup("bo", "black")
+  server.paint("bo", "black", ["cup"])
   server.must("bo", "record", `"name":"E"`)
   server.must("bo", "close")
   expect ["E", "A"].map(it => server.cup_color(it)) == ["black", "red"]
 }
 
 // Returns each page's items, one at a time, and the name in its cursor.
-fn Server.pages(edit self, artist: Str, request: Str) -> List<Text> {
-  var pages = List<Text>(), cursor: Text? = none
-  loop {
-    reply = json.parse(@send(artist, "\{{request},\"limit\":1,\"cursor\":{json.encode(cursor)}}"))
-    cursor = reply.at("next").as_text()
-    pages.push("{reply.at("items").json()} {cursor.map(it => it.cut('/').1 else "") else ""}")
-    if cursor is none { return pages }
-  }
+fn Server.one_by_one(edit self, artist: Str, op: Str, scene: any Fields) -> List<Text> {
+  @pages(artist, op, object(scene, `"limit":1`)).map(page => {
+    last_name = page.at("next").as_text().map(it => it.cut('/').1 else "") else ""
+    "{page.at("items").json()} {last_name}"
+  })
 }
-
-const own_layer = `"op":"layer","session":"s"`
 
 test "however much a take shares, it has just its own layer, and even its cursors show no more" {
   set_time_limit(120s)
@@ -109,15 +101,15 @@ test "however much a take shares, it has just its own layer, and even its cursor
         _ = server.send(artist, step.line())
       }
 
-      server.must(artist, "record", "\"name\":\"k{i}\"")
-      layers.push(server.pages(artist, own_layer))
+      server.must(artist, "record", object().put("name", "k{i}"))
+      layers.push(server.one_by_one(artist, "layer", mine))
     }
 
     for i, layer in layers {
-      server.must("cy", "open", "\"take\":\"k{i}\"")
-      expect server.pages("cy", own_layer) == layer
-      expect server.pages("cy", "\"op\":\"list\",\"take\":\"k{i}\"")
-        == server.pages("cy", `"op":"list","session":"s"`)
+      its_take = object().put("take", "k{i}")
+      server.must("cy", "open", its_take)
+      expect server.one_by_one("cy", "layer", mine) == layer
+      expect server.one_by_one("cy", "list", its_take) == server.one_by_one("cy", "list", mine)
       server.must("cy", "close")
 
       recorded = server.state.takes.find("k{i}")
@@ -129,27 +121,24 @@ test "however much a take shares, it has just its own layer, and even its cursor
 }
 
 test "a take doesn't share an override that differs only in a zero's sign, digits or order" {
-  (first, second) = each(
-    (`{"a":[0]}`, `{"a":[-0.0]}`),
-    (`{"a":1}`, `{"a":1.0}`),
-    (`{"a":1,"b":2}`, `{"b":2,"a":1}`),
-  )
+  (first, second) =
+    each((`"a":[0]`, `"a":[-0.0]`), (`"a":1`, `"a":1.0`), (`"a":1,"b":2`, `"b":2,"a":1`))
   is_added = each(true, false)
   var server = Server.furnished(), layers = List<List<Text>>()
   for i, values in [first, second] {
     server.must("ann", "revert", `"names":["cup","lamp"]`)
     if is_added {
-      server.must("ann", "add", `"objects":[{"name":"lamp","properties":` + values + "}]")
+      server.must("ann", "add", adding([with_properties("lamp", values)]))
     } else {
-      server.must("ann", "set", `"name":"cup","properties":` + values)
+      server.must("ann", "set", with_properties("cup", values))
     }
 
-    server.must("ann", "record", "\"name\":\"k{i}\"")
-    layers.push(server.pages("ann", own_layer))
+    server.must("ann", "record", object().put("name", "k{i}"))
+    layers.push(server.one_by_one("ann", "layer", mine))
   }
 
   server.must("cy", "open", `"take":"k1"`)
-  expect server.pages("cy", own_layer) == layers[1] and layers[0] != layers[1]
+  expect server.one_by_one("cy", "layer", mine) == layers[1] and layers[0] != layers[1]
 }
 
 test "a take of the stage has nobody's overrides, and takes are listed by name" {
@@ -173,10 +162,11 @@ test "a take is resolved to the same digits as in earlier releases" {
       + `"properties":{"bounds":[0,0,0,1,1,1],"color":"red","mesh":"mug.usd"}}}`
 }
 
-fn odd_pose(i: Int) -> Text {
+fn odd_pose(i: Int) -> json.Writer {
   x = "{i * 37 % 101 - 50}.{i * 7 % 10}e{i % 5 - 3}"
-  rotation = "{i % 7 - 3},{i % 11 - 5},{i % 13 - 6},{i % 4 * 2 - 3}"
-  "\"position\":[{x},{i * 53 % 89 - 44}.1,{i * 71 % 97 - 48}.3],\"rotation\":[{rotation}]"
+  object()
+    .raw("position", "[{x},{i * 53 % 89 - 44}.1,{i * 71 % 97 - 48}.3]")
+    .put("rotation", [i % 7 - 3, i % 11 - 5, i % 13 - 6, i % 4 * 2 - 3])
 }
 
 // A take of 300 objects that are over 30 levels deep. Each is shifted and turned, and some have
@@ -184,19 +174,15 @@ fn odd_pose(i: Int) -> Text {
 fn after_take_of_rig() -> Server {
   var server = Server()
   for i in 0..300 {
-    parent = if i == 0 { "null" } else { "\"p{i * 9 / 10}\"" }
-    object = "\"name\":\"p{i}\",\"parent\":{parent},{odd_pose(i)}"
-    server.must(
-      "ann",
-      "add",
-      `"objects":[{"properties":{"bounds":[-1,-2,-3,3,2,1]},` + object + "}]",
-    )
+    parent: Text? = if i == 0 { none } else { "p{i * 9 / 10}" }
+    piece = object(with_properties("p{i}", `"bounds":[-1,-2,-3,3,2,1]`), odd_pose(i))
+    server.must("ann", "add", adding([piece.put("parent", parent)]))
   }
 
   server.must("ann", "commit")
   server.must("ann", "set", `"name":"p7","properties":{"lens":[70,1.78,0.1,300]}`)
   for i in 0..300 by 10 {
-    server.must("ann", "place", "\"name\":\"p{i}\",{odd_pose(i + 1_000)}")
+    server.must("ann", "place", odd_pose(i + 1_000).put("name", "p{i}"))
   }
 
   server.must("ann", "move", `"name":"p299","parent":"p298"`)
@@ -209,10 +195,7 @@ fn digest(reply: Str) -> Text { codec.hex(sha256.sha256(reply)) }
 // These came from the first release, so don't update them to match a change.
 test "a deep take of turned objects has the same digits and the same view as in earlier releases" {
   var server = after_take_of_rig()
-  expect json.parse(server.send("bo", `{"op":"get","take":"rig","name":"p299"}`))
-      .at("item")
-      .at("world")
-      .json()
+  expect server.request("bo", "get", `"take":"rig","name":"p299"`).at("item").at("world").json()
     == `{"position":[865.6643678136633,421.7146764872314,-18.107352211111376],"rotation":`
       + `[0.28497891576293316,0.37134233322608784,0.5093639470797837,-0.722108204177249]}`
   expect digest(server.send("bo", `{"op":"list","take":"rig","limit":1000}`))
@@ -223,10 +206,10 @@ test "a deep take of turned objects has the same digits and the same view as in 
 
 test "an object has the same digits whether it's read alone or on a page" {
   var server = after_take_of_rig()
-  page = json.parse(server.send("bo", `{"op":"list","take":"rig","limit":1000}`))
+  page = server.request("bo", "list", `"take":"rig","limit":1000`)
   for item in page.at("items").items() {
-    request = `{"op":"get","take":"rig","name":` + item.at("name").json() + "}"
-    expect json.parse(server.send("bo", request)).at("item").json() == item.json()
+    fields = object(`"take":"rig"`).put("name", item.at("name").text())
+    expect server.request("bo", "get", fields).at("item").json() == item.json()
   }
 }
 

@@ -1,0 +1,95 @@
+// Writes requests and reads replies, for all of the tests.
+import json
+
+// The members of a JSON object. Write fixed ones as a raw string with no braces or outer commas, as
+// in `"name":"cup"`. Give the JSON writer any that are worked out, as in
+// `object().put("name", name)`.
+pub trait Fields { as_json(self) -> Text }
+
+pub Str is Fields {
+  fn as_json(self) -> Text { "\{{self}}" }
+}
+
+pub Text is Fields {
+  fn as_json(self) -> Text { "\{{self}}" }
+}
+
+pub json.Writer is Fields {
+  fn as_json(self) -> Text { @finish() }
+}
+
+// Returns a writer that begins with these fields, digit for digit. If both have one, the first
+// wins.
+pub fn object(first: any Fields = "", second: any Fields = "") -> json.Writer {
+  var writer = json.object()
+  for text in [first.as_json(), second.as_json()] {
+    add_members(edit writer, text) catch _ { panic("a test's fields have to be JSON") }
+  }
+
+  writer
+}
+
+fn add_members(edit writer: json.Writer, text: Str) {
+  parsed = json.parse(text)
+  for it in parsed.root().entries() { writer = writer.raw(it.name, it.value.json()) }
+}
+
+expect object(`"a":[-0,-0.0,1.50,1e999],"b":null`, `"b":2,"c":3`).finish()
+  == `{"a":[-0,-0.0,1.50,1e999],"b":null,"c":3}`
+
+// ## Requests
+
+pub fn request(op: Str, fields: any Fields = "") -> Text {
+  object(json.object().put("op", op), fields).finish()
+}
+
+pub fn in_session(op: Str, fields: any Fields = "") -> Text { request(op, object(mine, fields)) }
+
+// The fields that name a scene.
+pub const latest = ""
+pub const mine = `"session":"s"`
+pub const take_a = `"take":"A"`
+
+// The fields of an `add`.
+pub fn adding(objects: [any Fields]) -> json.Writer {
+  json.object().raw_list("objects", objects.map(it => it.as_json()))
+}
+
+// The fields of a `set` or a `define`, or of an object to add.
+pub fn with_properties(name: Str, properties: any Fields) -> json.Writer {
+  json.object().put("name", name).raw("properties", properties.as_json())
+}
+
+// The fields of a `diff`.
+pub fn between(from: any Fields, to: any Fields) -> json.Writer {
+  json.object().raw("from", from.as_json()).raw("to", to.as_json())
+}
+
+// The fields that ask for the page after this one.
+pub fn next_page(page: json.Doc, fields: any Fields = "") -> json.Writer {
+  object(json.object().raw("cursor", page.at("next").json()), fields)
+}
+
+// ## Replies
+
+// Returns "ok", or the reply's error.
+pub fn outcome_of(reply: json.Doc) -> Text {
+  if reply.at("ok").bool() { "ok" } else { reply.at("error").text() }
+}
+
+// Returns the names on a page, as in "cup mug".
+pub fn names(page: json.Doc) -> Text {
+  page.at("items")
+    .items()
+    .map(item => item.at("name").as_text() else panic("it has a name"))
+    .join(" ")
+}
+
+// Sums up a page of a diff, as in "cup true [], lamp false [watts]".
+pub fn summary(page: json.Doc) -> Text {
+  lines = page.at("items").items().map(item => {
+    ["name", "placement", "properties"].map(field => item.at(field).json()).join(" ")
+  })
+
+  lines.join(", ").replace("\"", "")
+}
