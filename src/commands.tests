@@ -8,7 +8,7 @@ import ./helpers { Server }
 import ./model { is_near, Model, Nodes, outward, probes }
 import ./poses { Pose }
 import ./renderer
-import ./requests { Fields, object, outcome_of }
+import ./requests { outcome_of, writer }
 import ./steps { Source, Spot, Step, Value }
 
 const artists = ["ann", "bo"]
@@ -27,20 +27,12 @@ Item is Json
 
 type Listing = Map<Text, Item>
 
-// `source` is the request's members that name a scene, each after a comma. Returns none if there's
-// no such scene.
-fn Server.listing(edit self, artist: Str, source: Str) -> Listing? {
-  reply = json.parse(@send(artist, "\{\"op\":\"list\"{source}}"))
-  if reply.at("error").as_text() == "missing" { return none }
+// Returns none if there's no such scene.
+fn Server.listing(edit self, artist: Str, source: Source) -> Listing? {
+  reply = @request(artist, "list", source)
+  if outcome_of(reply) == "missing" { return none }
   Map.of(reply.at("items").decode<List<Item>>(), item => (item.name, item))
 }
-
-fn Server.listing_of(edit self, artist: Str, source: Source) -> Listing? {
-  members = source.as_json().trim_chars(ascii_set(`{}`))
-  @listing(artist, ",{members}".trim_suffix(","))
-}
-
-const own_session = `,"session":"s"`
 
 fn expect_agreement(listing: Listing, nodes: Nodes) {
   expect listing.keys() == nodes.keys().sorted()
@@ -104,9 +96,9 @@ fn expect_unshifted(before: Listing, after: Listing) {
 // Whether a forced sync would shift any object that the artist sees.
 fn would_shift_something(server: Server, artist: Str) -> Bool {
   var trial = copy server
-  before = trial.listing(artist, own_session) else panic("the session is open")
+  before = trial.listing(artist, :own_session) else panic("the session is open")
   trial.must(artist, "sync", `"force":true`)
-  after = trial.listing(artist, own_session) else panic("the session is open")
+  after = trial.listing(artist, :own_session) else panic("the session is open")
   before.any((name, item) => {
     item.world is some(was) and after.get(name)?.world is some(now) and not is_same_spot(was, now)
   })
@@ -132,9 +124,9 @@ fn expect_no_lost_work(base: Nodes, stage: Nodes, merged: Nodes, apart_from: [Te
 type Run {
   server: Server = Server {},
   plain: Model = Model {},
-  sees: Map<Text, Listing?> = Map(),   // By artist.
-  frozen: Map<Text, Listing> = Map(),  // What each take and revision first listed, by its source.
-  readers: Map<Text, Reader> = Map(),  // By artist.
+  sees: Map<Text, Listing?> = Map(),     // By artist.
+  frozen: Map<Source, Listing> = Map(),  // What each take and revision first listed.
+  readers: Map<Text, Reader> = Map(),    // By artist.
   outcomes: Set<Text> = Set(),
 }
 
@@ -146,16 +138,16 @@ fn normalized(spot: Spot) -> Spot {
 
 fn Run.step(edit self, artist: Str, step: Step) {
   is_whole_restore = step.op is :restore and step.names is none
-  wanted = if is_whole_restore { @server.listing_of(artist, step.from) } else { none }
+  wanted = if is_whole_restore { @server.listing(artist, step.from) } else { none }
   reply = @server.send(artist, step.line())
-  outcome = json.parse(reply).at("error").as_text() else "ok"
+  outcome = outcome_of(json.parse(reply))
   if reply.contains("has shifted its old or new parent") {
     @outcomes.add("jump")
     expect would_shift_something(@server, artist)
   }
 
   @outcomes.add("{step.op.name} {outcome}")
-  sees = @server.listing(artist, own_session)
+  sees = @server.listing(artist, :own_session)
   if wanted is not none and sees is not none { expect json.encode(sees) == json.encode(wanted) }
 
   // The model takes the last digits of a new pose from the server, so they're checked here.
@@ -193,12 +185,12 @@ fn Run.step(edit self, artist: Str, step: Step) {
     }
 
     if is_edit and edit @readers.get(artist) is some(reader) {
-      reader.is_stale = reader.source == own_session
+      reader.is_stale = reader.source == :own_session
     }
 
     @plain = after
     @sees[artist] = sees
-    if step.op is :record { @frozen[",\"take\":\"{step.new_take}\""] = sees else Map() }
+    if step.op is :record { @frozen[:recorded(step.new_take)] = sees else Map() }
   }
 
   @check_scenes()
@@ -221,7 +213,7 @@ fn Run.check_conflict(edit self, artist: Str, step: Step, reply: json.Doc, expec
 // So a refused request changes nothing, and nobody's step changes what anyone else sees.
 fn Run.check_scenes(edit self) {
   for artist in artists {
-    sees = @server.listing(artist, own_session)
+    sees = @server.listing(artist, :own_session)
     expect sees == (@sees.get(artist) else none)
     expect (sees is not none) == @plain.sessions.has(artist)
     if sees is some(listing) {
@@ -232,18 +224,19 @@ fn Run.check_scenes(edit self) {
   }
 
   latest = @plain.stage()
-  stage = @server.listing("bo", "") else panic("there's always a stage")
+  stage = @server.listing("bo", :latest) else panic("there's always a stage")
   expect @server.state.stage.latest == latest.revision
   expect_agreement(stage, @plain.nodes(latest))
-  expect @frozen.get_or_insert(",\"revision\":{latest.revision}", stage) == stage
+  expect @frozen.get_or_insert(:revision(latest.revision), stage) == stage
 }
 
 // ## Reading pages between the steps
 
 // Someone who is partway through the pages of a list.
 data Reader {
-  source: Text,
-  request: Text,     // Its members, apart from the source, the limit and the cursor.
+  source: Source,
+  op: Text,
+  fields: json.Writer = writer(),  // Apart from the source, the limit and the cursor.
   owed: List<Item>,  // What was in the list at the first page, and hasn't been sent yet.
   cursor: Text? = none,
   is_stale: Bool = false,
@@ -273,20 +266,20 @@ fn is_hidden(listing: Listing, item: Item) -> Bool {
 }
 
 fn Run.any_reader(edit self, edit rng: random.Rng, artist: Str) -> Reader? {
-  sources: List<Text> = [own_session, own_session, "", rng.choice(@frozen.keys()) else ""]
+  sources: List<Source> = [
+    :own_session,
+    :own_session,
+    :latest,
+    rng.choice(@frozen.keys()) else :latest,
+  ]
   source = sources[rng.below(sources.size)]
   listing = try @server.listing(artist, source)
   items = listing.values()
-  if rng.below(3) == 0 {
-    return Reader { source, request: `"op":"list"`, owed: items }
-  }
+  if rng.below(3) == 0 { return Reader { source, op: "list", owed: items } }
 
   var eye = normalized(steps.any_spot(edit rng)), lens: List<F64> = [120.0, 1.5, 0.13, 29.3]
-  var camera = json.object()
-    .put("position", eye.position)
-    .put("rotation", eye.rotation)
-    .put("lens", lens)
-    .finish()
+  var camera =
+    writer().put("position", eye.position).put("rotation", eye.rotation).put("lens", lens).finish()
   if rng.choice(items) is some(item)
       and item.world is some(world)
       and item.numbers("lens") is some(its_lens) {
@@ -296,7 +289,8 @@ fn Run.any_reader(edit self, edit rng: random.Rng, artist: Str) -> Reader? {
 
   Reader {
     source,
-    request: "\"op\":\"visible\",\"camera\":{camera}",
+    op: "visible",
+    fields: writer().raw("camera", camera),
     owed: items.filter(item => is_drawn(item, eye, lens) and not is_hidden(listing, item)),
   }
 }
@@ -304,10 +298,10 @@ fn Run.any_reader(edit self, edit rng: random.Rng, artist: Str) -> Reader? {
 fn Run.read_page(edit self, edit rng: random.Rng, artist: Str) {
   var reader = @readers.swap_remove(artist) else @any_reader(edit rng, artist) else return
   limit = 1 + rng.below(2)
-  paging = "\"limit\":{limit},\"cursor\":{json.encode(reader.cursor)}"
-  reply = json.parse(@server.send(artist, "\{{reader.request}{reader.source},{paging}}"))
+  fields = writer(reader.source, reader.fields).put("limit", limit).put("cursor", reader.cursor)
+  reply = @server.request(artist, reader.op, fields)
   if reader.is_stale {
-    expect reply.at("error").text() == if @plain.sessions.has(artist) { "stale" } else { "missing" }
+    expect outcome_of(reply) == if @plain.sessions.has(artist) { "stale" } else { "missing" }
     @outcomes.add("page stale")
     return
   }
@@ -316,9 +310,7 @@ fn Run.read_page(edit self, edit rng: random.Rng, artist: Str) {
   expect items == reader.owed.first_items(limit)
   reader.owed.remove_range(0, items.size)
   if reader.cursor is not none and not items.is_empty() {
-    @outcomes.add(
-      "later page of {if reader.request.contains("visible") { "a view" } else { "a list" }}"
-    )
+    @outcomes.add("later page of {if reader.op == "visible" { "a view" } else { "a list" }}")
   }
 
   reader.cursor = reply.at("next").as_text()
@@ -333,11 +325,11 @@ fn Run.compare_scenes(edit self, edit rng: random.Rng, artist: Str) {
     return
   }
 
-  listings = [from, to].map(it => @server.listing_of(artist, it) else panic("the model has it"))
+  listings = [from, to].map(it => @server.listing(artist, it) else panic("the model has it"))
 
   var listed = List<model.Difference>(), cursor: Text? = none
   loop {
-    paging = object().put("limit", 1 + rng.below(3)).put("cursor", cursor)
+    paging = writer().put("limit", 1 + rng.below(3)).put("cursor", cursor)
     reply = @server.diff(artist, from, to, paging)
     for item in reply.at("items").items() {
       listed.push(item.decode<model.Difference>())

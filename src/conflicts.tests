@@ -1,6 +1,5 @@
-import json
 import ./helpers { Server }
-import ./requests { latest, mine, summary }
+import ./requests { adding, latest, mine, summary, with_properties, writer }
 
 type Step = (Str, Str)
 
@@ -102,8 +101,11 @@ test "two moves that would make a cycle together can't be merged, even by force"
 
 test "two layers can't together take a node over its quota" {
   long = "x".repeat(3_000)
-  fields = ["a", "b"].map(key => "\"name\":\"cup\",\"properties\":\{\"{key}\":\"{long}\"}")
-  expect merge(("set", fields[0]), ("set", fields[1])) == "full"
+  var server = Server.furnished()
+  server.must("bo", "set", with_properties("cup", writer().put("b", long)))
+  server.must("ann", "set", with_properties("cup", writer().put("a", long)))
+  server.must("ann", "commit")
+  expect server.outcome("bo", each("sync", "commit")) == "full"
 }
 
 test "a conflict can be settled by reverting just that part" {
@@ -195,8 +197,11 @@ test "a move conflicts if its new parent has shifted, even as far as both have s
 }
 
 test "a move out of a parent that the layer removes or replaces is judged by where that was" {
-  (shifted, outcome) = each(("room", "ok"), ("shelf", "conflict"))
-  var server = after_both(("place", "\"name\":\"{shifted}\",\"position\":[1,0,0]"), shelve_cup)
+  (shift, outcome) = each(
+    (`"name":"room","position":[1,0,0]`, "ok"),
+    (`"name":"shelf","position":[1,0,0]`, "conflict"),
+  )
+  var server = after_both(("place", shift), shelve_cup)
   server.must("bo", clear_table.0, clear_table.1)
   match each("remove", "by an object", "by a prop") {
     "by an object" => server.must("bo", "add", `"objects":[{"name":"table"}]`)
@@ -260,8 +265,7 @@ test "a conflict counts all of its names, and lists the first 1,000" {
   set_time_limit(120s)
   var server = Server()
   names = List.filled_by(1_500, i => "t{i.zero_pad(4)}")
-  objects = names.map(name => json.object().put("name", name).finish())
-  server.must("ann", "add", "\"objects\":[{objects.join(",")}]")
+  server.must("ann", "add", adding(names.map(name => writer().put("name", name))))
   server.must("ann", "commit")
   server.must("bo", "sync")
   server.paint("ann", "red", names)
@@ -331,7 +335,7 @@ test "two moves are the same only within a move's tolerance" {
     (`"rotation":[0,0,0,-1]`, "ok"),
   )
   var server = after_the_same_move()
-  server.must("bo", "place", "\"name\":\"cup\",{pose}")
+  server.must("bo", "place", writer(`"name":"cup"`, pose))
   expect server.outcome("bo", "commit") == outcome
   if outcome == "conflict" { expect server.conflict() == (1, ["cup"]) }
 }
@@ -399,7 +403,7 @@ test "removing an object and adding it under another parent can be the same move
 
   server.must("bo", "sync")
   expect server.see("bo", "cup") == server.see("ann", "cup")
-  expect server.ask("bo", "layer").at("items").items().map(it => it.at("name").text()) == ["cup"]
+  expect requests.names(server.ask("bo", "layer")) == "cup"
   expect server.ask("bo", "commit").at("revision").int() == 2
 }
 
@@ -425,7 +429,7 @@ test "a forced removal deletes a replacement of the same name" {
 
   expect server.ask("bo", "commit", `"force":true`).at("revision").int() == 3
   expect server.see("bo", "cup") == "missing"
-  earlier = json.parse(server.send("bo", `{"op":"get","revision":2,"name":"cup"}`))
+  earlier = server.request("bo", "get", `"revision":2,"name":"cup"`)
   expect earlier.at("item").json() == server.see("ann", "cup")
 }
 
@@ -440,8 +444,6 @@ test "a forced sync and then a revert keep an object that was moved off what I r
   server.must("bo", "sync", `"force":true`)
   server.must("bo", "revert", `"names":["cup"]`)
   server.must("bo", "commit")
-  stage = json.parse(server.send("bo", `{"op":"list"}`))
-  expect stage.at("items").items().map(it => it.at("name").text())
-    == ["cup", "mug", "room", "shelf"]
+  expect requests.names(server.request("bo", "list")) == "cup mug room shelf"
   expect server.see("bo", "cup/parent") == `"shelf"`
 }

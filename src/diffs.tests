@@ -1,5 +1,5 @@
 import ./helpers { Server }
-import ./requests { between, latest, mine, next_page, object, outcome_of, summary, take_a }
+import ./requests { between, latest, mine, next_page, outcome_of, summary, take_a, writer }
 
 const since_a = "cup true [], jug true [color], lamp false [watts], mug false [color], "
   + "table true [], vase true []"
@@ -12,7 +12,7 @@ test "a diff lists what has changed since a take, as get returns it in each scen
   expect summary(reply) == since_a and reply.at("next").json() == "null"
   for item in reply.at("items").items() {
     for (side, scene) in [("before", take_a), ("after", latest)] {
-      got = server.request("bo", "get", object(scene).put("name", item.at("name").text()))
+      got = server.request("bo", "get", writer(scene).put("name", item.at("name").text()))
       expected: Text = if got.at("ok").bool() { got.at("item").json() } else { "null" }
       expect item.json().contains("\"{side}\":{expected},")
     }
@@ -69,7 +69,7 @@ test "on either side of a diff, the latest revision stays that of the first page
   first = server.diff("bo", from, to, one_item)
   server.paint("bo", "oak", ["shelf"])
   server.must("bo", "commit")
-  later = server.pages("bo", "diff", next_page(first, object(between(from, to), one_item)))
+  later = server.pages("bo", "diff", next_page(first, writer(between(from, to), one_item)))
   expect ([first] + later).map(page => summary(page)).join(", ") == since_a
 }
 
@@ -95,7 +95,7 @@ test "a diff that names no real scene or page is refused" {
     ("[]", "invalid"),
     ("null", "invalid"),
   ] {
-    for fields in [object(`"to":{}`).raw("from", source), object(`"from":{}`).raw("to", source)] {
+    for fields in [writer(`"to":{}`).raw("from", source), writer(`"from":{}`).raw("to", source)] {
       expect outcome_of(server.request("cy", "diff", fields)) == error
     }
   }

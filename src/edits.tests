@@ -1,6 +1,7 @@
 import json
 import random
 import ./helpers { Server }
+import ./requests { adding, outcome_of, with_properties, writer }
 import ./steps
 
 // Ann has a mug on a table, in her own layer.
@@ -39,22 +40,22 @@ test "a layer is private, even from a session of the same name" {
 test "objects are added all together or not at all" {
   var server = furnished()
   for (second, error) in [
-    (`{"name":"cup"}`, "exists"),
-    (`{"name":"mug"}`, "exists"),
-    (`{"name":"jug"}`, "exists"),
-    (`{"name":"x","parent":"nowhere"}`, "missing"),
-    (`{"name":"x","prop":"table"}`, "missing"),
-    (`{"name":"x","parent":"x"}`, "cycle"),
-    (`{"name":"x","position":[0,0,1000001]}`, "invalid"),
-    (`{"name":"x","position":[0,0,"NaN"]}`, "invalid"),
-    (`{"name":"x","position":[0,0]}`, "invalid"),
-    (`{"name":"x","rotation":[0,0,0,0]}`, "invalid"),
-    (`{"name":"x","properties":{"a b":1}}`, "invalid"),
-    (`{"name":"x","properties":{"a":{}}}`, "invalid"),
-    (`{"name":"x","properties":{"a":[1e999]}}`, "invalid"),
-    (`{"name":"x","properties":{"a":["NaN"]}}`, "invalid"),
+    (`"name":"cup"`, "exists"),
+    (`"name":"mug"`, "exists"),
+    (`"name":"jug"`, "exists"),
+    (`"name":"x","parent":"nowhere"`, "missing"),
+    (`"name":"x","prop":"table"`, "missing"),
+    (`"name":"x","parent":"x"`, "cycle"),
+    (`"name":"x","position":[0,0,1000001]`, "invalid"),
+    (`"name":"x","position":[0,0,"NaN"]`, "invalid"),
+    (`"name":"x","position":[0,0]`, "invalid"),
+    (`"name":"x","rotation":[0,0,0,0]`, "invalid"),
+    (`"name":"x","properties":{"a b":1}`, "invalid"),
+    (`"name":"x","properties":{"a":{}}`, "invalid"),
+    (`"name":"x","properties":{"a":[1e999]}`, "invalid"),
+    (`"name":"x","properties":{"a":["NaN"]}`, "invalid"),
   ] {
-    expect server.outcome("ann", "add", `"objects":[{"name":"jug"},` + second + "]") == error
+    expect server.outcome("ann", "add", adding([`"name":"jug"`, second])) == error
     expect server.see("ann", "jug") == "missing"
   }
 
@@ -80,7 +81,7 @@ test "a moved object and its children stay where they were, and then follow the 
   cup = server.world("cup")
 
   for parent in [`"crane"`, "null", `"crane"`] {
-    server.must("ann", "move", `"name":"table","parent":` + parent)
+    server.must("ann", "move", writer(`"name":"table"`).raw("parent", parent))
     expect server.world("table").is_within_tolerance(table)
     expect server.world("cup").is_within_tolerance(cup)
   }
@@ -143,16 +144,16 @@ test "closing a session discards its layer" {
 test "the properties that a layer clears count toward a quota too" {
   var server = Server.furnished()
   for i in 0..=64 {
-    outcome = server.outcome("ann", "set", "\"name\":\"cup\",\"properties\":\{\"p{i}\":null}")
+    outcome = server.outcome("ann", "set", with_properties("cup", writer().raw("p{i}", "null")))
     expect outcome == if i < 64 { "ok" } else { "full" }
   }
 }
 
 // ## A layer's limit
 
-fn Server.add_many(edit self, prefix: Str, count: Int, parent: Str) {
-  objects = List.filled_by(count, i => "\{\"name\":\"{prefix}{i}\",\"parent\":{parent}}")
-  @must("ann", "add", "\"objects\":[{objects.join(",")}]")
+fn Server.add_many(edit self, prefix: Str, count: Int, parent: Text? = none) {
+  objects = List.filled_by(count, i => writer().put("name", "{prefix}{i}").put("parent", parent))
+  @must("ann", "add", adding(objects))
 }
 
 fn Server.overrides_that_count(edit self) -> Int {
@@ -169,13 +170,13 @@ test "an edit is refused as full just when its layer would have over 10,000 that
   set_time_limit(120s)
   room = 2
   var start = Server()
-  start.add_many("n", 6, "null")
+  start.add_many("n", 6)
   start.must("ann", "add", `"objects":[{"name":"crowd"}]`)
-  start.add_many("extra", 2_000, `"crowd"`)
+  start.add_many("extra", 2_000, parent: "crowd")
   start.must("ann", "commit")
 
   var filled = copy start, outcomes = Set<Text>()
-  filled.add_many("filler", 10_000 - room, "null")
+  filled.add_many("filler", 10_000 - room)
   filled.must("ann", "remove", `"name":"crowd"`)
   for seed in 0..40 {
     var rng = random.new(u64(seed)), roomy = copy start, tight = copy filled
@@ -183,10 +184,9 @@ test "an edit is refused as full just when its layer would have over 10,000 that
       step = steps.any_step(edit rng)
       if step.op is :open | :close | :restore | :sync | :commit | :record { continue }
       var after = copy roomy
-      would_be = json.parse(after.send("ann", step.line())).at("error").as_text()
-      if would_be is not none { continue }
+      if outcome_of(after.reply("ann", step.line())) != "ok" { continue }
 
-      outcome = json.parse(tight.send("ann", step.line())).at("error").as_text() else "ok"
+      outcome = outcome_of(tight.reply("ann", step.line()))
       expect outcome == if after.overrides_that_count() > room { "full" } else { "ok" }
       outcomes.add("{step.op.name} {outcome}")
       if outcome == "ok" { roomy = after }
@@ -202,12 +202,12 @@ test "an edit is refused as full just when its layer would have over 10,000 that
 test "hidden can only be given as true or false" {
   var server = Server.with_a_wall()
   value = each(`"yes"`, `"true"`, "1", "0", "[1]", "[]", "null")
-  given = "\"properties\":\{\"hidden\":{value}}"
-  expect server.outcome("ann", "define", "\"name\":\"scrim\",{given}") == "invalid"
-  expect server.outcome("ann", "add", "\"objects\":[\{\"name\":\"a\"},\{\"name\":\"b\",{given}}]")
+  given = writer().raw("hidden", value)
+  expect server.outcome("ann", "define", with_properties("scrim", given)) == "invalid"
+  expect server.outcome("ann", "add", adding([writer(`"name":"a"`), with_properties("b", given)]))
     == "invalid"
   if value != "null" {
-    expect server.outcome("ann", "set", "\"name\":\"wall\",{given}") == "invalid"
+    expect server.outcome("ann", "set", with_properties("wall", given)) == "invalid"
   }
 
   expect server.ask("ann", "layer").at("items").json() == "[]"

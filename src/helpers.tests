@@ -3,7 +3,7 @@ import json
 import ./commands
 import ./protocol
 import ./queries
-import ./requests { adding, Fields, in_session, next_page, object, outcome_of, with_properties }
+import ./requests { adding, Fields, in_session, next_page, outcome_of, with_properties, writer }
 import ./room { Room }
 import ./state { State }
 
@@ -115,14 +115,18 @@ fn respond(edit state: State, artist: Str, line: Str, room: Room) -> Text {
   }
 }
 
+pub fn Server.reply(edit self, artist: Str, line: Str) -> json.Doc {
+  json.parse(@send(artist, line))
+}
+
 // Sends a request that has just these fields.
 pub fn Server.request(edit self, artist: Str, op: Str, fields: any Fields = "") -> json.Doc {
-  json.parse(@send(artist, requests.request(op, fields)))
+  @reply(artist, requests.request(op, fields))
 }
 
 // Sends a request in the artist's session "s".
 pub fn Server.ask(edit self, artist: Str, op: Str, fields: any Fields = "") -> json.Doc {
-  json.parse(@send(artist, in_session(op, fields)))
+  @reply(artist, in_session(op, fields))
 }
 
 pub fn Server.outcome(edit self, artist: Str, op: Str, fields: any Fields = "") -> Text {
@@ -136,7 +140,7 @@ pub fn Server.must(edit self, artist: Str, op: Str, fields: any Fields = "") {
 // Returns a part of what the artist sees, as JSON. A path is like "cup/world/position".
 pub fn Server.see(edit self, artist: Str, path: Str) -> Text {
   steps = path.split('/').list()
-  reply = @ask(artist, "get", object().put("name", steps[0]))
+  reply = @ask(artist, "get", writer().put("name", steps[0]))
   if reply.at("error").as_text() is some(error) { return error }
   var part = reply.at("item")
   for step in steps[1..] { part = part.at(step) }
@@ -145,7 +149,7 @@ pub fn Server.see(edit self, artist: Str, path: Str) -> Text {
 
 pub fn Server.paint(edit self, artist: Str, color: Str, names: [Text]) {
   for name in names {
-    @must(artist, "set", with_properties(name, object().put("color", color)))
+    @must(artist, "set", with_properties(name, writer().put("color", color)))
   }
 }
 
@@ -156,13 +160,13 @@ pub fn Server.diff(
   to: any Fields,
   fields: any Fields = "",
 ) -> json.Doc {
-  @request(artist, "diff", object(requests.between(from, to), fields))
+  @request(artist, "diff", writer(requests.between(from, to), fields))
 }
 
 // Returns each of a request's pages, up to the last. It begins with the first, or with the one that
 // `fields` has a cursor for.
 pub fn Server.pages(edit self, artist: Str, op: Str, fields: any Fields) -> List<json.Doc> {
-  var pages = List<json.Doc>(), wanted = object(fields)
+  var pages = List<json.Doc>(), wanted = writer(fields)
   loop {
     page = @request(artist, op, wanted)
     expect outcome_of(page) == "ok"

@@ -5,6 +5,7 @@ import tasks
 import server/scenarios {
   checkpoint, power_loss, send_sigterm, set_disk_fault, start, stored_rows, write_bytes,
 }
+import ./requests { adding, in_session, outcome_of, request, with_properties, writer }
 import ./steps { Step }
 
 with scenarios
@@ -18,19 +19,19 @@ fn with_server(scenario: fn()) {
 
 // Sends a request on the named connection, which stays open. Returns the reply, which is empty if
 // there wasn't one.
-fn send(connection: Str, request: Str) -> Text {
-  write_bytes(connection, "{request}\n", 10s).bytes().utf8_lossy().trim_end()
+fn send(connection: Str, line: Str) -> Text {
+  write_bytes(connection, "{line}\n", 10s).bytes().utf8_lossy().trim_end()
 }
 
 // Returns "ok", the reply's error, or "" if there was no reply.
-fn outcome(connection: Str, request: Str) -> Text {
-  reply = json.parse(send(connection, request)) catch _ { return "" }
-  reply.at("error").as_text() else "ok"
+fn outcome(connection: Str, line: Str) -> Text {
+  reply = json.parse(send(connection, line)) catch _ { return "" }
+  outcome_of(reply)
 }
 
-fn sign_in(connection: Str, artist: Str) {
-  expect outcome(connection, `{"op":"hello","token":"` + token_of(artist) + `"}`) == "ok"
-}
+fn hello(artist: Str) -> Text { request("hello", writer().put("token", token_of(artist))) }
+
+fn sign_in(connection: Str, artist: Str) { expect outcome(connection, hello(artist)) == "ok" }
 
 const open = `{"op":"open","session":"s"}`
 
@@ -47,7 +48,7 @@ test "nothing is run for a client that doesn't begin with a known token" {
 test "a malformed request is refused, and the connection carries on" {
   with_server(() => {
     sign_in("a", "ann")
-    for request in [
+    for line in [
       "",
       "open s",
       `{"op":"fly"}`,
@@ -55,7 +56,7 @@ test "a malformed request is refused, and the connection carries on" {
       `{"op":"open","session":"two words"}`,
       `{"op":"open","session":"s","artist":"bo"}`,
     ] {
-      expect outcome("a", request) == "invalid"
+      expect outcome("a", line) == "invalid"
     }
 
     expect send("a", `{"op":"gte"}`).contains("must be the name of a request")
@@ -68,7 +69,7 @@ test "a second hello is refused, and the connection carries on as the same artis
     for artist in ["ann", "bo"] { sign_in(artist, artist) }
     for artist in ["ann", "bo"] { must(artist, [open]) }
     must("ann", [`{"op":"open","session":"anns"}`])
-    expect outcome("ann", `{"op":"hello","token":"` + token_of("bo") + `"}`) == "invalid"
+    expect outcome("ann", hello("bo")) == "invalid"
     expect items("ann", `{"op":"sessions"}`)
       == `[{"name":"anns","revision":0},{"name":"s","revision":0}]`
   })
@@ -118,12 +119,12 @@ const list_take = `{"op":"list","take":"1A"}`
 const add_two = `{"op":"add","session":"s","objects":[{"name":"x","position":[0.1,2,3],`
   + `"rotation":[1,2,3,4],"properties":{"k":1.50,"note":"é\n"}},{"name":"y","position":[4,5,6]}]}`
 
-fn must(connection: Str, requests: [Str]) {
-  for request in requests { expect outcome(connection, request) == "ok" }
+fn must(connection: Str, lines: [Str]) {
+  for line in lines { expect outcome(connection, line) == "ok" }
 }
 
-fn items(connection: Str, request: Str) -> Text {
-  json.parse(send(connection, request)).at("items").json()
+fn items(connection: Str, line: Str) -> Text {
+  json.parse(send(connection, line)).at("items").json()
 }
 
 // Ann and Bo each have a connection of their own name, and a session on a stage that has x and y.
@@ -140,13 +141,13 @@ test "a take, a layer and the stage are exactly the same after a power failure" 
   with_two_artists(() => {
     must("ann", [`{"op":"move","session":"s","name":"y","parent":"x"}`, record])
     must("ann", [`{"op":"set","session":"s","name":"x","properties":{"k":null}}`])
-    before = [list_take, list_session, list_stage].map(request => items("ann", request))
+    before = [list_take, list_session, list_stage].map(line => items("ann", line))
     expect Set.of(before).size == 3
 
     power_loss()
     start([])
     sign_in("after", "ann")
-    expect [list_take, list_session, list_stage].map(request => items("after", request)) == before
+    expect [list_take, list_session, list_stage].map(line => items("after", line)) == before
   })
 }
 
@@ -237,19 +238,15 @@ test "when two artists edit and record at once, each take has its own session's 
     artists = ["ann", "bo"]
     seen = simulate(only: [], () => tasks.map(artists, artist => List.filled_by(2, i => {
       must(artist, [
-        `{"op":"set","session":"s","name":"`
-          + ["x", "y"][i]
-          + `","properties":{"k":"`
-          + artist
-          + `"}}`,
-        `{"op":"record","session":"s","name":"` + "{artist}{i}" + `"}`,
+        in_session("set", with_properties(["x", "y"][i], writer().put("k", artist))),
+        in_session("record", writer().put("name", "{artist}{i}")),
       ])
       items(artist, list_session)
     })))
 
     for at, artist in artists {
       for i, scene in seen[at] {
-        expect items("ann", `{"op":"list","take":"` + "{artist}{i}" + `"}`) == scene
+        expect items("ann", request("list", writer().put("take", "{artist}{i}"))) == scene
       }
     }
   })
@@ -257,8 +254,8 @@ test "when two artists edit and record at once, each take has its own session's 
 
 test "whatever fails, a commit removes the whole of a group or none of it" {
   with_two_artists(() => {
-    trees = List.filled_by(50, i => `{"parent":"x","name":"tree` + "{i}\"}").join(",")
-    must("ann", [`{"op":"add","session":"s","objects":[` + trees + "]}", commit])
+    trees = List.filled_by(50, i => writer(`"parent":"x"`).put("name", "tree{i}"))
+    must("ann", [in_session("add", adding(trees)), commit])
     must("ann", [`{"op":"remove","session":"s","name":"x"}`])
     (before, after) = (items("ann", list_stage), items("ann", list_session))
     committed = simulate(() => outcome("ann", commit))
@@ -355,8 +352,7 @@ fn layer_of(connection: Str) -> Map<Text, Text> {
 }
 
 fn add_many(names: [Text], note: Str) -> Text {
-  objects = names.map(name => `{"name":"` + name + `","properties":{"note":"` + note + `"}}`)
-  `{"op":"add","session":"s","objects":[` + objects.join(",") + "]}"
+  in_session("add", adding(names.map(name => with_properties(name, writer().put("note", note)))))
 }
 
 // A little more than the JSON of whatever differs.
@@ -388,11 +384,11 @@ test "whatever two artists do, a take costs about what has changed since their l
       step = steps.any_step(edit rng)
       match rng.below(6) {
         0 => must(client, [add_many(List.filled_by(rng.below(40), k => "small{i}.{k}"), "")])
-        1 => must(client, [`{"op":"revert","session":"s","names":` + json.encode(small) + "}"])
+        1 => must(client, [in_session("revert", writer().put("names", small))])
         2 => _ = outcome(client, Step { ..step, op: :set, name: "{artist}{rng.below(20)}" }.line())
         3 => must(client, [
           `{"op":"open","session":"t"}`,
-          `{"op":"set","session":"t","name":"x","properties":{"k":` + "{i}}}",
+          request("set", with_properties("x", writer().put("k", i)).put("session", "t")),
           `{"op":"commit","session":"t"}`,
           `{"op":"close","session":"t"}`,
           `{"op":"sync","session":"s"}`,
@@ -404,8 +400,8 @@ test "whatever two artists do, a take costs about what has changed since their l
 
       (layer, before) = (layer_of(client), stored_bytes())
       must(client, [
-        `{"op":"record","session":"s","name":"` + "k{i}\"}",
-        `{"op":"record","take":"` + "k{rng.below(i + 1)}\",\"name\":\"copy{i}\"}",
+        in_session("record", writer().put("name", "k{i}")),
+        request("record", writer().put("take", "k{rng.below(i + 1)}").put("name", "copy{i}")),
       ])
       if recorded.get(artist) is some(was) {
         spare += allowance(was, layer) - (stored_bytes() - before)
@@ -420,7 +416,7 @@ test "whatever two artists do, a take costs about what has changed since their l
 test "an edit that no take recorded isn't kept once it's replaced, or its session is closed" {
   with_two_artists(() => {
     for note in ["replaced", "recorded", "abandoned"] {
-      must("ann", [`{"op":"set","session":"s","name":"x","properties":{"k":"` + note + `"}}`])
+      must("ann", [in_session("set", with_properties("x", writer().put("k", note)))])
       must("ann", [add_many([note], "")])
       if note == "replaced" {
         must("ann", [`{"op":"remove","session":"s","name":"replaced"}`])

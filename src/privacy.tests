@@ -3,7 +3,8 @@
 import json
 import random
 import ./helpers { Server }
-import ./steps { Step }
+import ./requests { adding, between, mine, next_page, outcome_of, request, writer }
+import ./steps { Source, Step }
 
 // Their sessions are stored on either side of Bo's, and have the same name.
 const hidden_artists = ["b", "bob"]
@@ -34,7 +35,7 @@ fn Twins.keep_cursor(edit self, reply: Str) -> json.Doc {
   parsed
 }
 
-fn is_ok(reply: json.Doc) -> Bool { reply.at("ok").json() == "true" }
+fn is_ok(reply: json.Doc) -> Bool { outcome_of(reply) == "ok" }
 
 // Only a hidden artist ever adds "x0" or "x1", which come after every other name.
 fn any_name(edit rng: random.Rng) -> Text {
@@ -50,36 +51,39 @@ fn any_hidden_step(edit rng: random.Rng) -> Step {
   }
 }
 
-fn any_source(edit rng: random.Rng) -> Text {
-  sources: List<Text> = [
-    `,"session":"s"`,
-    `,"session":"s"`,
-    "",
-    ",\"revision\":{rng.below(4)}",
-    ",\"take\":\"t{rng.below(3)}\"",
+fn any_scene(edit rng: random.Rng) -> Source {
+  scenes: List<Source> = [
+    :own_session,
+    :own_session,
+    :latest,
+    :revision(rng.below(4)),
+    :recorded("t{rng.below(3)}"),
   ]
-  sources[rng.below(sources.size)]
+  scenes[rng.below(scenes.size)]
 }
 
-fn any_query(edit rng: random.Rng, cursors: [Text]) -> Text {
-  source = any_source(edit rng)
-  cursor = if rng.below(2) == 0 { rng.choice(cursors.last_items(4)) } else { none }
-  paging = ",\"limit\":{1 + rng.below(8)},\"cursor\":{json.encode(cursor)}"
-  members: Text = match rng.below(10) {
-    0 => "\"get\"{source},\"name\":\"{any_name(edit rng)}\""
-    1 => "\"visible\"{source}{paging},\"camera\":\"{any_name(edit rng)}\""
-    2 => "\"visible\"{source}{paging}" + `,"camera":{"position":[0,0,30],"lens":[90,1,1,99]}`
-    3 => "\"layer\",\"session\":\"s\"{paging}"
-    4 => `"sessions"`
-    5 => "\"takes\"{paging}"
-    6 | 7 => {
-      other = any_source(edit rng)
-      "\"diff\",\"from\":\{{source.trim_prefix(",")}},\"to\":\{{other.trim_prefix(",")}}{paging}"
-    }
-    else => "\"list\"{source}{paging}"
-  }
+data Question { op: Text, fields: json.Writer }
 
-  "\{\"op\":{members}}"
+fn Question.line(self) -> Text { request(@op, @fields) }
+
+fn any_question(edit rng: random.Rng, cursors: [Text]) -> Question {
+  scene = any_scene(edit rng)
+  cursor = if rng.below(2) == 0 { rng.choice(cursors.last_items(4)) } else { none }
+  paging = writer().put("limit", 1 + rng.below(8)).put("cursor", cursor)
+  paged = writer(scene, paging)
+  match rng.below(10) {
+    0 => Question { op: "get", fields: writer(scene).put("name", any_name(edit rng)) }
+    1 => Question { op: "visible", fields: paged.put("camera", any_name(edit rng)) }
+    2 => Question {
+      op: "visible",
+      fields: writer(paged, `"camera":{"position":[0,0,30],"lens":[90,1,1,99]}`),
+    }
+    3 => Question { op: "layer", fields: writer(mine, paging) }
+    4 => Question { op: "sessions", fields: writer() }
+    5 => Question { op: "takes", fields: paging }
+    6 | 7 => Question { op: "diff", fields: writer(between(scene, any_scene(edit rng)), paging) }
+    else => Question { op: "list", fields: paged }
+  }
 }
 
 test "no reply, cursor or refusal depends on another artist's private work" {
@@ -90,7 +94,7 @@ test "no reply, cursor or refusal depends on another artist's private work" {
     for _ in 0..150 {
       for hidden in hidden_artists {
         if is_ok(twins.secretly(hidden, any_hidden_step(edit rng).line())) { secrets += 1 }
-        _ = twins.secretly(hidden, any_query(edit rng, twins.cursors))
+        _ = twins.secretly(hidden, any_question(edit rng, twins.cursors).line())
       }
 
       artist = if rng.below(3) == 0 { "ann" } else { "bo" }
@@ -98,14 +102,15 @@ test "no reply, cursor or refusal depends on another artist's private work" {
       if step.op is not :add | :define { step.name = any_name(edit rng) }
       _ = twins.openly(artist, step.line())
       for _ in 0..5 {
-        query = any_query(edit rng, twins.cursors)
-        is_later = query.contains(`"session":"s"`) and query.contains(`"cursor":"`)
-        reply = twins.openly(artist, query)
+        question = any_question(edit rng, twins.cursors)
+        line = question.line()
+        is_later = line.contains(mine) and line.contains(`"cursor":"`)
+        reply = twins.openly(artist, line)
         if is_ok(reply) and is_later { later_pages += 1 }
 
         // A cursor that's drawn at random seldom fits both of a diff's scenes.
-        if query.contains(`"diff"`) and reply.at("next").as_text() is some(next) {
-          second = query.replace(`"cursor":null`, "\"cursor\":\"{next}\"")
+        if question.op == "diff" and reply.at("next").has_value() {
+          second = request("diff", next_page(reply, question.fields))
           if is_ok(twins.openly(artist, second)) { later_diffs += 1 }
         }
       }
@@ -118,14 +123,14 @@ test "no reply, cursor or refusal depends on another artist's private work" {
 test "another artist's sessions and overrides don't count toward my limits" {
   set_time_limit(120s)
   var twins = Twins()
-  open = List.filled_by(32, i => "\{\"op\":\"open\",\"session\":\"s{i}\"}")
-  objects = List.filled_by(10_000, i => "\{\"name\":\"x{i}\"}").join(",")
-  fill = "\{\"op\":\"add\",\"session\":\"s1\",\"objects\":[{objects}]}"
+  open = List.filled_by(32, i => request("open", writer().put("session", "s{i}")))
+  objects = List.filled_by(10_000, i => writer().put("name", "x{i}"))
+  fill = request("add", writer(`"session":"s1"`, adding(objects)))
   for line in open + [fill] { expect is_ok(twins.secretly("bob", line)) }
 
   // Bo already has one session.
   for line in open[..31] + [fill] { expect is_ok(twins.openly("bo", line)) }
   for line in [open[31], `{"op":"define","session":"s1","name":"one-more"}`] {
-    expect twins.openly("bo", line).at("error").text() == "full"
+    expect outcome_of(twins.openly("bo", line)) == "full"
   }
 }

@@ -1,8 +1,5 @@
 import ./helpers { Server }
-
-fn Server.error_for(edit self, line: Str) -> Text {
-  json.parse(@send("ann", line)).at("error").as_text() else "ok"
-}
+import ./requests { outcome_of }
 
 test "a null doesn't spoil a take, or discard a layer" {
   var server = Server.furnished_unevenly()
@@ -16,7 +13,7 @@ test "a null doesn't spoil a take, or discard a layer" {
     `{"op":"restore","session":"s","from":{},"names":null}`,
     `{"op":"revert","session":"s","names":["cup"],"only":null}`,
   ] {
-    expect server.error_for(line) == "invalid"
+    expect outcome_of(server.reply("ann", line)) == "invalid"
   }
 
   expect server.send("ann", `{"op":"list","cursor":null}`) == server.send("ann", `{"op":"list"}`)
@@ -24,8 +21,8 @@ test "a null doesn't spoil a take, or discard a layer" {
   expect server.send("bo", `{"op":"get","take":"A","name":"cup"}`).contains(`"color":"red"`)
 }
 
-// Each ? is a place for another member.
-const requests = [
+// Each ? is a place for another member. These are spliced as text, to reach nested objects too.
+const templates = [
   `{?"op":"open","session":"t"}`,
   `{?"op":"close","session":"s"}`,
   `{?"op":"define","session":"s","name":"jug"}`,
@@ -50,7 +47,7 @@ const requests = [
 ]
 
 test "no request takes a null for what it's to work on" {
-  (request, field) = (each(requests), each("session", "take", "revision", "names", "only"))
+  (request, field) = (each(templates), each("session", "take", "revision", "names", "only"))
   var server = Server.furnished()
   var without: Text = request
   for value in [`"s"`, `"t"`, `["cup"]`] { without = without.replace(",\"{field}\":{value}", "") }
@@ -58,10 +55,10 @@ test "no request takes a null for what it's to work on" {
   for at in 1..parts.size {
     line = "{parts[..at].join("")}\"{field}\":null,{parts[at..].join("")}".replace(",}", "}")
     _ = json.parse(line)  // So it isn't refused just for its syntax.
-    expect server.error_for(line) == "invalid"
+    expect outcome_of(server.reply("ann", line)) == "invalid"
   }
 
-  expect server.error_for(request.replace("?", "")) == "ok"
+  expect outcome_of(server.reply("ann", request.replace("?", ""))) == "ok"
 }
 
 test "other optional fields can be null" {

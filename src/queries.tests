@@ -1,6 +1,6 @@
 import ./helpers { Server }
 import ./requests {
-  adding, latest, mine, names, next_page, object, outcome_of, summary, take_a, with_properties,
+  adding, latest, mine, names, next_page, outcome_of, summary, take_a, with_properties, writer,
 }
 
 test "a session lists the stage's names and its own together, in order" {
@@ -117,7 +117,7 @@ fn crates() -> Server {
     `"objects":[{"name":"cam","parent":"dolly","properties":{"lens":[90,1,0.1,50]}}]`,
   )
   for i, x in [-20, -10, 0, 10, 20] {
-    crate = object(`"parent":"row","prop":"crate"`).put("name", "c{i}").put("position", [x, 0, 0])
+    crate = writer(`"parent":"row","prop":"crate"`).put("name", "c{i}").put("position", [x, 0, 0])
     server.must("ann", "add", adding([crate]))
   }
 
@@ -165,7 +165,7 @@ test "a camera, bounds or a scale that can't be used is refused" {
   var server = crates()
   expect server.outcome("ann", "visible", `"camera":"nothing"`) == "missing"
   for camera in [`"dolly"`, `{"position":[0,0,0],"lens":[180,1,1,2]}`, `{"lens":[90,1,1,2]}`] {
-    expect server.outcome("ann", "visible", object().raw("camera", camera)) == "invalid"
+    expect server.outcome("ann", "visible", writer().raw("camera", camera)) == "invalid"
   }
 
   for property in [
@@ -200,12 +200,12 @@ test "a number that's too large is refused with a message that gives the limit" 
 // ## Hidden objects
 
 fn Server.set_hidden(edit self, name: Str, value: Str, artist: Str = "ann") {
-  @must(artist, "set", with_properties(name, object().raw("hidden", value)))
+  @must(artist, "set", with_properties(name, writer().raw("hidden", value)))
 }
 
 // `source` names a scene as Bo would.
 fn Server.view_of(edit self, source: Str) -> Text {
-  names(@request("bo", "visible", object(`"camera":"cam"`, source)))
+  names(@request("bo", "visible", writer(`"camera":"cam"`, source)))
 }
 
 test "hiding a wall takes all that's under it out of my view, and out of nothing else" {
@@ -274,7 +274,7 @@ test "hiding an object doesn't conflict with a move onto it, and what was moved 
   expect server.ask("bo", "commit").at("revision").int() == 2
   expect server.ask("ann", "commit").at("revision").int() == 3
 
-  camera = object(`"camera":{"position":[0,0,10],"lens":[90,1,1,100]}`)
+  camera = writer(`"camera":{"position":[0,0,10],"lens":[90,1,1,100]}`)
   expect names(server.request("bo", "visible", camera.put("revision", 2))) == "cup"
   expect server.request("bo", "visible", camera.put("revision", 3)).at("items").json() == "[]"
 }
@@ -282,7 +282,7 @@ test "hiding an object doesn't conflict with a move onto it, and what was moved 
 test "hidden counts toward an object's quota" {
   var server = Server.furnished_unevenly()
   values = Map.of(List.filled_by(64, i => "p{i}"), key => (key, 1))
-  server.must("ann", "set", object(`"name":"table"`).put("properties", values))
+  server.must("ann", "set", writer(`"name":"table"`).put("properties", values))
   expect server.outcome("ann", "set", `"name":"table","properties":{"hidden":true}`) == "full"
 }
 
@@ -292,7 +292,7 @@ test "with scant room, the pages of a deep tree have the same items" {
   server.must("ann", "define", `"name":"box","properties":{"bounds":[-1,-1,-1,1,1,1]}`)
   links = List.filled_by(
     900,
-    i => object()
+    i => writer()
       .put("name", "link{i}")
       .put("parent", if i < 899 { some("link{min(i + 1 + i % 2, 899)}") } else { none })
       .put("prop", "box")
@@ -310,7 +310,7 @@ test "with scant room, the pages of a deep tree have the same items" {
   )
   answers = Room.all.map(room => {
     server.room = room
-    server.pages("ann", op, object(fields, `"limit":1000`))
+    server.pages("ann", op, writer(fields, `"limit":1000`))
       .flat_map(page => page.at("items").items().map(item => item.json()))
   })
 

@@ -3,7 +3,7 @@ import json
 
 // The members of a JSON object. Write fixed ones as a raw string with no braces or outer commas, as
 // in `"name":"cup"`. Give the JSON writer any that are worked out, as in
-// `object().put("name", name)`.
+// `writer().put("name", name)`.
 pub trait Fields { as_json(self) -> Text }
 
 pub Str is Fields {
@@ -20,30 +20,30 @@ pub json.Writer is Fields {
 
 // Returns a writer that begins with these fields, digit for digit. If both have one, the first
 // wins.
-pub fn object(first: any Fields = "", second: any Fields = "") -> json.Writer {
-  var writer = json.object()
+pub fn writer(first: any Fields = "", second: any Fields = "") -> json.Writer {
+  var written = json.object()
   for text in [first.as_json(), second.as_json()] {
-    add_members(edit writer, text) catch _ { panic("a test's fields have to be JSON") }
+    add_members(edit written, text) catch _ { panic("a test's fields have to be JSON") }
   }
 
-  writer
+  written
 }
 
-fn add_members(edit writer: json.Writer, text: Str) {
+fn add_members(edit written: json.Writer, text: Str) {
   parsed = json.parse(text)
-  for it in parsed.root().entries() { writer = writer.raw(it.name, it.value.json()) }
+  for it in parsed.root().entries() { written = written.raw(it.name, it.value.json()) }
 }
 
-expect object(`"a":[-0,-0.0,1.50,1e999],"b":null`, `"b":2,"c":3`).finish()
+expect writer(`"a":[-0,-0.0,1.50,1e999],"b":null`, `"b":2,"c":3`).finish()
   == `{"a":[-0,-0.0,1.50,1e999],"b":null,"c":3}`
 
 // ## Requests
 
 pub fn request(op: Str, fields: any Fields = "") -> Text {
-  object(json.object().put("op", op), fields).finish()
+  writer(json.object().put("op", op), fields).finish()
 }
 
-pub fn in_session(op: Str, fields: any Fields = "") -> Text { request(op, object(mine, fields)) }
+pub fn in_session(op: Str, fields: any Fields = "") -> Text { request(op, writer(mine, fields)) }
 
 // The fields that name a scene.
 pub const latest = ""
@@ -67,7 +67,7 @@ pub fn between(from: any Fields, to: any Fields) -> json.Writer {
 
 // The fields that ask for the page after this one.
 pub fn next_page(page: json.Doc, fields: any Fields = "") -> json.Writer {
-  object(json.object().raw("cursor", page.at("next").json()), fields)
+  writer(json.object().raw("cursor", page.at("next").json()), fields)
 }
 
 // ## Replies

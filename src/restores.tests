@@ -1,7 +1,7 @@
 import json
 import ./helpers { Server }
 import ./requests {
-  adding, Fields, latest, mine, next_page, object, outcome_of, summary, take_a, with_properties,
+  adding, Fields, latest, mine, next_page, outcome_of, summary, take_a, with_properties, writer,
 }
 
 const from_a = `"from":{"take":"A"}`
@@ -93,7 +93,7 @@ test "a restore conflicts as the same edits by hand would" {
 
 fn Server.restore(edit self, from: Str, names: List<Text>) -> Text {
   before = @layer()
-  outcome = @outcome("bo", "restore", object().object("from", object(from)).put("names", names))
+  outcome = @outcome("bo", "restore", writer().object("from", writer(from)).put("names", names))
   if outcome != "ok" { expect @layer() == before }
   outcome
 }
@@ -174,7 +174,7 @@ fn Server.set_on_shelf(edit self, properties: any Fields) -> Text {
 }
 
 fn numbered(prefix: Str, count: Int, value: Str) -> json.Writer {
-  var properties = object()
+  var properties = writer()
   for i in 0..count { properties = properties.raw("{prefix}{i}", value) }
   properties
 }
@@ -227,7 +227,7 @@ test "a restore's override can be over 4,096 bytes, and only an edit that adds t
   var server = with_swapped_properties(1, longest)
   var edited = copy server
   for (value, outcome) in [(longest, "ok"), (shorter, "ok"), (longest, "full")] {
-    expect edited.set_on_shelf(object().raw("a0", value)) == outcome
+    expect edited.set_on_shelf(writer().raw("a0", value)) == outcome
   }
 
   server.carry_to_the_stage()
@@ -237,7 +237,7 @@ test "a restore can override over 10,000 objects, and only an edit of one more i
   set_time_limit(120s)
   var server = Server.after_a_take()
   for row in 0..2 {
-    trees = List.filled_by(5_001, i => object(`"parent":"vase"`).put("name", "tree{row}.{i}"))
+    trees = List.filled_by(5_001, i => writer(`"parent":"vase"`).put("name", "tree{row}.{i}"))
     server.must("bo", "add", adding(trees))
     server.must("bo", "commit")
   }

@@ -1,7 +1,7 @@
 // Random requests that write. They use few names, so that artists often get in each other's way.
 import json { Json }
 import random
-import ./requests { Fields, latest, mine, object }
+import ./requests { Fields, latest, mine, writer }
 
 pub data Spot { position: [F64; 3], rotation: [F64; 4] }
 pub Spot is Json
@@ -42,8 +42,8 @@ pub Source is Fields {
     match self {
       :latest => latest.as_json()
       :own_session => mine.as_json()
-      :revision(revision) => object().put("revision", revision).finish()
-      :recorded(name) => object().put("take", name).finish()
+      :revision(revision) => writer().put("revision", revision).finish()
+      :recorded(name) => writer().put("take", name).finish()
     }
   }
 }
@@ -136,12 +136,12 @@ pub fn Step.reverted_names(self) -> List<Text> {
 
 // The request, in the session "s".
 pub fn Step.line(self) -> Text {
-  start = json.object().put("op", @op.name).put("session", "s")
+  start = writer().put("op", @op.name).put("session", "s")
   request = match @op {
     :open => if @recorded is some(name) { start.put("take", name) } else { start }
     :close => start
     :add => start.raw_list("objects", [
-      json.object()
+      writer()
         .put("name", @name)
         .put("parent", @other)
         .put("prop", @prop)

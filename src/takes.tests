@@ -3,7 +3,7 @@ import json
 import random
 import sha256
 import ./helpers { Server }
-import ./requests { adding, Fields, mine, object, with_properties }
+import ./requests { adding, Fields, mine, with_properties, writer }
 import ./steps { Step }
 
 const list_take = `{"op":"list","take":"1A"}`
@@ -55,7 +55,7 @@ test "a take can be reopened as a session, whose edits leave the take alone" {
 }
 
 fn Server.cup_color(edit self, take_name: Str) -> Text {
-  reply = @request("bo", "get", object(`"name":"cup"`).put("take", take_name))
+  reply = @request("bo", "get", writer(`"name":"cup"`).put("take", take_name))
   reply.at("error").as_text() else reply.at("item").at("properties").at("color").text()
 }
 
@@ -83,7 +83,7 @@ test "each of a session's takes has what its layer held at that moment" {
 
 // Returns each page's items, one at a time, and the name in its cursor.
 fn Server.one_by_one(edit self, artist: Str, op: Str, scene: any Fields) -> List<Text> {
-  @pages(artist, op, object(scene, `"limit":1`)).map(page => {
+  @pages(artist, op, writer(scene, `"limit":1`)).map(page => {
     last_name = page.at("next").as_text().map(it => it.cut('/').1 else "") else ""
     "{page.at("items").json()} {last_name}"
   })
@@ -101,12 +101,12 @@ test "however much a take shares, it has just its own layer, and even its cursor
         _ = server.send(artist, step.line())
       }
 
-      server.must(artist, "record", object().put("name", "k{i}"))
+      server.must(artist, "record", writer().put("name", "k{i}"))
       layers.push(server.one_by_one(artist, "layer", mine))
     }
 
     for i, layer in layers {
-      its_take = object().put("take", "k{i}")
+      its_take = writer().put("take", "k{i}")
       server.must("cy", "open", its_take)
       expect server.one_by_one("cy", "layer", mine) == layer
       expect server.one_by_one("cy", "list", its_take) == server.one_by_one("cy", "list", mine)
@@ -133,7 +133,7 @@ test "a take doesn't share an override that differs only in a zero's sign, digit
       server.must("ann", "set", with_properties("cup", values))
     }
 
-    server.must("ann", "record", object().put("name", "k{i}"))
+    server.must("ann", "record", writer().put("name", "k{i}"))
     layers.push(server.one_by_one("ann", "layer", mine))
   }
 
@@ -164,7 +164,7 @@ test "a take is resolved to the same digits as in earlier releases" {
 
 fn odd_pose(i: Int) -> json.Writer {
   x = "{i * 37 % 101 - 50}.{i * 7 % 10}e{i % 5 - 3}"
-  object()
+  writer()
     .raw("position", "[{x},{i * 53 % 89 - 44}.1,{i * 71 % 97 - 48}.3]")
     .put("rotation", [i % 7 - 3, i % 11 - 5, i % 13 - 6, i % 4 * 2 - 3])
 }
@@ -175,7 +175,7 @@ fn after_take_of_rig() -> Server {
   var server = Server()
   for i in 0..300 {
     parent: Text? = if i == 0 { none } else { "p{i * 9 / 10}" }
-    piece = object(with_properties("p{i}", `"bounds":[-1,-2,-3,3,2,1]`), odd_pose(i))
+    piece = writer(with_properties("p{i}", `"bounds":[-1,-2,-3,3,2,1]`), odd_pose(i))
     server.must("ann", "add", adding([piece.put("parent", parent)]))
   }
 
@@ -208,7 +208,7 @@ test "an object has the same digits whether it's read alone or on a page" {
   var server = after_take_of_rig()
   page = server.request("bo", "list", `"take":"rig","limit":1000`)
   for item in page.at("items").items() {
-    fields = object(`"take":"rig"`).put("name", item.at("name").text())
+    fields = writer(`"take":"rig"`).put("name", item.at("name").text())
     expect server.request("bo", "get", fields).at("item").json() == item.json()
   }
 }
