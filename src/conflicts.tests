@@ -1,17 +1,18 @@
 import ./helpers { Server }
 import ./requests { adding, latest, mine, summary, with_properties, writer }
 
-type Step = (Str, Str)
+// An op and its fields.
+type Request = (Str, Str)
 
-const paint_red: Step = ("set", `"name":"cup","properties":{"color":"red"}`)
-const paint_blue: Step = ("set", `"name":"cup","properties":{"color":"blue"}`)
-const fill: Step = ("set", `"name":"cup","properties":{"full":true}`)
-const slide_cup: Step = ("place", `"name":"cup","position":[1,1,0]`)
-const shelve_cup: Step = ("move", `"name":"cup","parent":"shelf"`)
-const clear_table: Step = ("remove", `"name":"table"`)
+const paint_red: Request = ("set", `"name":"cup","properties":{"color":"red"}`)
+const paint_blue: Request = ("set", `"name":"cup","properties":{"color":"blue"}`)
+const fill: Request = ("set", `"name":"cup","properties":{"full":true}`)
+const slide_cup: Request = ("place", `"name":"cup","position":[1,1,0]`)
+const shelve_cup: Request = ("move", `"name":"cup","parent":"shelf"`)
+const clear_table: Request = ("remove", `"name":"table"`)
 
-// Ann commits her step while Bo has his in his layer.
-fn after_both(ann: Step, bo: Step) -> Server {
+// Ann commits her request while Bo has his in his layer.
+fn after_both(ann: Request, bo: Request) -> Server {
   var server = Server.furnished()
   server.must("bo", bo.0, bo.1)
   server.must("ann", ann.0, ann.1)
@@ -19,7 +20,7 @@ fn after_both(ann: Step, bo: Step) -> Server {
   server
 }
 
-fn merge(ann: Step, bo: Step) -> Text {
+fn merge(ann: Request, bo: Request) -> Text {
   var server = after_both(ann, bo)
   server.outcome("bo", each("sync", "commit"))
 }
@@ -121,7 +122,7 @@ test "force doesn't bring back a removed object, or leave one without its parent
   server.must("bo", "commit", `"force":true`)
   expect server.see("bo", "cup") == "missing"
 
-  add_jug: Step = ("add", `"objects":[{"name":"jug","parent":"table"}]`)
+  add_jug: Request = ("add", `"objects":[{"name":"jug","parent":"table"}]`)
   server = after_both(clear_table, add_jug)
   expect server.outcome("bo", "commit", `"force":true`) == "missing"
   server = after_both(add_jug, clear_table)
@@ -179,7 +180,7 @@ test "a change to an object that was removed doesn't quietly land on a new one o
   expect server.outcome("bo", each("sync", "commit")) == "conflict"
 }
 
-const slide_table: Step = ("place", `"name":"table","position":[12,0,0]`)
+const slide_table: Request = ("place", `"name":"table","position":[12,0,0]`)
 
 test "a move doesn't conflict because both artists have placed its old parent alike" {
   var server = after_both(slide_table, slide_table)

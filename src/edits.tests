@@ -5,7 +5,7 @@ import ./requests { adding, outcome_of, with_properties, writer }
 import ./steps
 
 // Ann has a mug on a table, in her own layer.
-fn furnished() -> Server {
+fn with_an_uncommitted_cup() -> Server {
   var server = Server()
   server.must("ann", "define", `"name":"mug","properties":{"mesh":"mug.usd","color":"white"}`)
   server.must("ann", "add", `"objects":[{"name":"table","position":[10,0,0]}]`)
@@ -18,7 +18,7 @@ fn furnished() -> Server {
 }
 
 test "an instance has its prop's properties, until it sets its own" {
-  var server = furnished()
+  var server = with_an_uncommitted_cup()
   expect server.see("ann", "cup/world") == `{"position":[10,1,0],"rotation":[0,0,0,1]}`
   expect server.see("ann", "cup/properties") == `{"color":"white","mesh":"mug.usd"}`
 
@@ -31,14 +31,14 @@ test "an instance has its prop's properties, until it sets its own" {
 }
 
 test "a layer is private, even from a session of the same name" {
-  var server = furnished()
+  var server = with_an_uncommitted_cup()
   expect server.see("bo", "cup") == "missing"
   expect server.outcome("bo", "set", `"name":"cup","properties":{}`) == "missing"
   expect server.outcome("cy", "get", `"name":"cup"`) == "missing"
 }
 
 test "objects are added all together or not at all" {
-  var server = furnished()
+  var server = with_an_uncommitted_cup()
   for (second, error) in [
     (`"name":"cup"`, "exists"),
     (`"name":"mug"`, "exists"),
@@ -66,7 +66,7 @@ test "objects are added all together or not at all" {
 fn Server.world(edit self, name: Str) -> Pose { json.decode<Pose>(@see("ann", "{name}/world")) }
 
 test "placing an object carries its children, and leaves what wasn't given" {
-  var server = furnished()
+  var server = with_an_uncommitted_cup()
   server.must("ann", "place", `"name":"table","rotation":[0,0,2,0]`)
   expect server.world("cup") == Pose([10.0, -1.0, 0.0], [0.0, 0.0, 1.0, 0.0])
   server.must("ann", "place", `"name":"table","position":[0,5,0]`)
@@ -75,7 +75,7 @@ test "placing an object carries its children, and leaves what wasn't given" {
 }
 
 test "a moved object and its children stay where they were, and then follow the new parent" {
-  var server = furnished()
+  var server = with_an_uncommitted_cup()
   server.must("ann", "add", `"objects":[{"name":"crane","position":[3,4,5],"rotation":[1,2,3,4]}]`)
   table = server.world("table")
   cup = server.world("cup")
@@ -91,7 +91,7 @@ test "a moved object and its children stay where they were, and then follow the 
 }
 
 test "a move that can't be made changes nothing" {
-  var server = furnished()
+  var server = with_an_uncommitted_cup()
   server.must("ann", "add", `"objects":[{"name":"moon","position":[-1000000,0,0]}]`)
   before = server.see("ann", "table")
   for (fields, error) in [
@@ -133,7 +133,7 @@ test "reverting one of two moves can't make a cycle" {
 }
 
 test "closing a session discards its layer" {
-  var server = furnished()
+  var server = with_an_uncommitted_cup()
   expect server.outcome("ann", "revert", `"names":["cup"],"only":{"placement":true}`) == "invalid"
   server.must("ann", "close")
   expect server.outcome("ann", "commit") == "missing"
@@ -168,7 +168,7 @@ fn Server.overrides_that_count(edit self) -> Int {
 // room for just a few more overrides. The other shows what her layer would become.
 test "an edit is refused as full just when its layer would have over 10,000 that aren't removals" {
   set_time_limit(120s)
-  room = 2
+  spare = 2
   var start = Server()
   start.add_many("n", 6)
   start.must("ann", "add", `"objects":[{"name":"crowd"}]`)
@@ -176,7 +176,7 @@ test "an edit is refused as full just when its layer would have over 10,000 that
   start.must("ann", "commit")
 
   var filled = copy start, outcomes = Set<Text>()
-  filled.add_many("filler", 10_000 - room)
+  filled.add_many("filler", 10_000 - spare)
   filled.must("ann", "remove", `"name":"crowd"`)
   for seed in 0..40 {
     var rng = random.new(u64(seed)), roomy = copy start, tight = copy filled
@@ -187,7 +187,7 @@ test "an edit is refused as full just when its layer would have over 10,000 that
       if outcome_of(after.reply("ann", step.line())) != "ok" { continue }
 
       outcome = outcome_of(tight.reply("ann", step.line()))
-      expect outcome == if after.overrides_that_count() > room { "full" } else { "ok" }
+      expect outcome == if after.overrides_that_count() > spare { "full" } else { "ok" }
       outcomes.add("{step.op.name} {outcome}")
       if outcome == "ok" { roomy = after }
     }

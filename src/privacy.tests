@@ -7,12 +7,12 @@ import ./requests { adding, between, mine, next_page, outcome_of, request, write
 import ./steps { Source, Step }
 
 // Their sessions are stored on either side of Bo's, and have the same name.
-const hidden_artists = ["b", "bob"]
+const secret_artists = ["b", "bob"]
 
 type Twins {
   quiet: Server,
   busy: Server,
-  cursors: List<Text> = [],  // All that anyone has been sent, including the hidden artists.
+  cursors: List<Text> = [],  // All that anyone has been sent, including the secret artists.
 }
 
 fn Twins.new() -> Twins {
@@ -37,12 +37,12 @@ fn Twins.keep_cursor(edit self, reply: Str) -> json.Doc {
 
 fn is_ok(reply: json.Doc) -> Bool { outcome_of(reply) == "ok" }
 
-// Only a hidden artist ever adds "x0" or "x1", which come after every other name.
+// Only a secret artist ever adds "x0" or "x1", which come after every other name.
 fn any_name(edit rng: random.Rng) -> Text {
   if rng.below(4) == 0 { "x{rng.below(2)}" } else { "n{rng.below(6)}" }
 }
 
-fn any_hidden_step(edit rng: random.Rng) -> Step {
+fn any_secret_step(edit rng: random.Rng) -> Step {
   step = Step { ..steps.any_step(edit rng), name: any_name(edit rng) }
   match step.op {
     :commit => Step { ..step, op: :sync }
@@ -92,9 +92,9 @@ test "no reply, cursor or refusal depends on another artist's private work" {
   for seed in 0..40 {
     var rng = random.new(u64(seed)), twins = Twins()
     for _ in 0..150 {
-      for hidden in hidden_artists {
-        if is_ok(twins.secretly(hidden, any_hidden_step(edit rng).line())) { secrets += 1 }
-        _ = twins.secretly(hidden, any_question(edit rng, twins.cursors).line())
+      for other in secret_artists {
+        if is_ok(twins.secretly(other, any_secret_step(edit rng).line())) { secrets += 1 }
+        _ = twins.secretly(other, any_question(edit rng, twins.cursors).line())
       }
 
       artist = if rng.below(3) == 0 { "ann" } else { "bo" }

@@ -2,7 +2,7 @@ import ./nodes { Patch, Placement }
 import ./properties { Changes }
 import ./worlds { Worlds }
 
-const mine = LayerId(1)
+const my_layer = LayerId(1)
 
 fn colored(color: Str, is_set: Bool) -> Properties {
   if is_set { Map.of_pairs([("color", :text(color))]) } else { Map() }
@@ -37,11 +37,11 @@ test "a property comes from the strongest of the four places that can set it" {
       Node { placement: none, prop: none, properties: colored(strongest_first[3], is_set[3]) },
     ),
   ])
-  if is_set[0] { layers.put(mine, "seat", recolor(strongest_first[0])) }
-  if is_set[2] { layers.put(mine, "chair", recolor(strongest_first[2])) }
+  if is_set[0] { layers.put(my_layer, "seat", recolor(strongest_first[0])) }
+  if is_set[2] { layers.put(my_layer, "chair", recolor(strongest_first[2])) }
   layers.put(LayerId(2), "seat", recolor("someone else's"))
 
-  scene = Scene { stage, revision: 1, layers, layer: mine }
+  scene = Scene { stage, revision: 1, layers, layer: my_layer }
   expected = if is_set.find(true) is some(at) { colored(strongest_first[at], true) } else { Map() }
   expect scene.properties(scene.find("seat")) == expected
 }
@@ -54,14 +54,14 @@ test "children and world positions follow the layer's placements" {
     ("tray", object(under("table", 2.0))),
     ("cup", object(under("tray", 0.5))),
   ])
-  layers.put(mine, "tray", :changed(Patch { placement: under("shelf", 3.0) }))
+  layers.put(my_layer, "tray", :changed(Patch { placement: under("shelf", 3.0) }))
 
   shared_scene = Scene { stage, revision: 1, layers, layer: none }
   var shared_worlds = Worlds(shared_scene)
   expect shared_worlds.pose("cup").position == [12.5, 0.0, 0.0]
   expect shared_scene.children("table") == ["tray"] and shared_scene.children("shelf") == []
 
-  my_scene = Scene { stage, revision: 1, layers, layer: mine }
+  my_scene = Scene { stage, revision: 1, layers, layer: my_layer }
   var my_worlds = Worlds(my_scene)
   expect my_worlds.pose("tray").position == [23.0, 0.0, 0.0]
   expect my_worlds.pose("cup").position == [23.5, 0.0, 0.0]
