@@ -105,7 +105,7 @@ fn would_shift_something(server: Server, artist: Str) -> Bool {
 }
 
 // Whatever others committed between `base` and `stage` is still there once a layer has been merged.
-fn expect_no_lost_work(base: Nodes, stage: Nodes, merged: Nodes, apart_from: [Text] = []) {
+fn expect_no_lost_work(base: Nodes, stage: Nodes, merged: Nodes, apart_from: [Text]) {
   for name in Set.of(base.keys() + stage.keys()) {
     if apart_from.has(name) { continue }
     (was, theirs, now) = (base.get(name), stage.get(name), merged.get(name))
@@ -136,78 +136,105 @@ fn normalized(spot: Spot) -> Spot {
   Spot { ..spot, rotation: [x / length, y / length, z / length, w / length] }
 }
 
+// Makes one request, of the server and then of the model.
 fn Run.step(edit self, artist: Str, step: Step) {
-  is_whole_restore = step.op is :restore and step.names is none
-  wanted = if is_whole_restore { @server.listing(artist, step.from) } else { none }
-  reply = @server.send(artist, step.line())
-  outcome = outcome_of(json.parse(reply))
-  if reply.contains("has shifted its old or new parent") {
-    @outcomes.add("jump")
-    expect would_shift_something(@server, artist)
-  }
-
-  @outcomes.add("{step.op.name} {outcome}")
+  reply = @send(artist, step)
+  outcome = outcome_of(reply)
   sees = @server.listing(artist, :own_session)
-  if wanted is not none and sees is not none { expect json.encode(sees) == json.encode(wanted) }
+  @tally(step, reply)
 
-  // The model takes the last digits of a new pose from the server, so they're checked here.
+  // The model takes the last digits of a new pose from the server, which `check_poses` judges.
   local = sees?.get(step.name)?.local else step.spot
-  if outcome == "ok" and step.op is :add | :place {
-    expect is_same_spot(local, normalized(step.spot))
-  }
-
-  if outcome == "ok" and step.op is :move | :set {
-    expect_unshifted(@sees[artist] else Map(), sees else Map())
-  }
-
   var after = copy @plain, allowed: List<Text> = ["ok"], conflicts = List<Text>()
   after.apply(artist, step, local) catch e { (allowed, conflicts) = (e.errors, e.conflicts) }
   expect allowed.has(outcome)
-  if outcome == "conflict" { @check_conflict(artist, step, json.parse(reply), conflicts) }
+
+  if outcome == "conflict" { @check_conflict(artist, step, reply, conflicts) }
   if outcome == "ok" {
-    if step.op is :sync | :commit and not step.force {
-      (stage, merged) = (@plain.nodes(@plain.stage()), after.nodes(after.sessions[artist]))
-      for base in @plain.revisions[@plain.sessions[artist].revision..] {
-        expect_no_lost_work(base, stage, merged)
-      }
-    }
-
-    if step.op is :open and step.recorded is not none { @outcomes.add("open take") }
-    if step.op is :revert and step.only is not none and after != @plain {
-      @outcomes.add("revert part")
-    }
-
-    was = @plain.sessions.get(artist)
-    is_edit = match step.op {
-      :move | :record | :sync | :commit => after.sessions.get(artist) != was
-      :restore => step.names is not some([])
-      else => true
-    }
-
-    if is_edit and edit @readers.get(artist) is some(reader) {
-      reader.is_stale = reader.source == :own_session
-    }
-
-    @plain = after
-    @sees[artist] = sees
-    if step.op is :record { @frozen[:recorded(step.new_take)] = sees else Map() }
+    @check_poses(artist, step, local, sees else Map())
+    if step.op is :sync | :commit and not step.force { @check_merge(artist, after) }
+    @tally_change(step, after)
+    @mark_cursor_stale(artist, step, after)
+    @remember(artist, step, after, sees)
   }
 
   @check_scenes()
 }
 
+// A restore without names has to give the session what its source listed beforehand.
+fn Run.send(edit self, artist: Str, step: Step) -> json.Doc {
+  is_whole_restore = step.op is :restore and step.names is none
+  wanted = if is_whole_restore { @server.listing(artist, step.from) } else { none }
+  reply = @server.reply(artist, step.line())
+  if wanted is not none and @server.listing(artist, :own_session) is some(sees) {
+    expect json.encode(sees) == json.encode(wanted)
+  }
+
+  reply
+}
+
+fn is_jump(reply: json.Doc) -> Bool {
+  (reply.at("message").as_text() else "").contains("has shifted its old or new parent")
+}
+
+fn Run.tally(edit self, step: Step, reply: json.Doc) {
+  @outcomes.add("{step.op.name} {outcome_of(reply)}")
+  if is_jump(reply) { @outcomes.add("jump") }
+  if reply.at("count").as_int() is some(count) and count > 1 { @outcomes.add("several conflicts") }
+}
+
+fn Run.tally_change(edit self, step: Step, after: Model) {
+  if step.op is :open and step.recorded is not none { @outcomes.add("open take") }
+  if step.op is :revert and step.only is not none and after != @plain {
+    @outcomes.add("revert part")
+  }
+}
+
+// If the step edited a session whose pages the artist is reading, the next one has to be refused.
+fn Run.mark_cursor_stale(edit self, artist: Str, step: Step, after: Model) {
+  is_edit = match step.op {
+    :move | :record | :sync | :commit => after.sessions.get(artist) != @plain.sessions.get(artist)
+    :restore => step.names is not some([])
+    else => true
+  }
+
+  if is_edit and edit @readers.get(artist) is some(reader) {
+    reader.is_stale = reader.source == :own_session
+  }
+}
+
+// Keeps what an accepted step left, for later steps to be compared with.
+fn Run.remember(edit self, artist: Str, step: Step, after: Model, sees: Listing?) {
+  @plain = after
+  @sees[artist] = sees
+  if step.op is :record { @frozen[:recorded(step.new_take)] = sees else Map() }
+}
+
+// ## Checking a step
+
+// A new pose is the one that was asked for, and a move or a set shifts nothing.
+fn Run.check_poses(self, artist: Str, step: Step, local: Spot, sees: Listing) {
+  if step.op is :add | :place { expect is_same_spot(local, normalized(step.spot)) }
+  if step.op is :move | :set { expect_unshifted(@sees[artist] else Map(), sees) }
+}
+
+// The artist's session in `after` has all that others have committed since its revision.
+fn Run.check_merge(self, artist: Str, after: Model, apart_from: [Text] = []) {
+  (stage, merged) = (@plain.nodes(@plain.stage()), after.nodes(after.sessions[artist]))
+  for base in @plain.revisions[@plain.sessions[artist].revision..] {
+    expect_no_lost_work(base, stage, merged, apart_from)
+  }
+}
+
 // A conflict names what the model does, and force would undo nobody's work on anything else.
-fn Run.check_conflict(edit self, artist: Str, step: Step, reply: json.Doc, expected: [Text]) {
+fn Run.check_conflict(self, artist: Str, step: Step, reply: json.Doc, expected: [Text]) {
   names = reply.at("names").decode<List<Text>>()
   expect names == expected and reply.at("count").int() == names.size
-  if names.size > 1 { @outcomes.add("several conflicts") }
+  if is_jump(reply) { expect would_shift_something(@server, artist) }
 
   var forced = copy @plain
   forced.apply(artist, Step { ..step, op: :sync, force: true }, step.spot) catch _ { return }
-  (stage, merged) = (@plain.nodes(@plain.stage()), forced.nodes(forced.sessions[artist]))
-  for base in @plain.revisions[@plain.sessions[artist].revision..] {
-    expect_no_lost_work(base, stage, merged, apart_from: names)
-  }
+  @check_merge(artist, forced, apart_from: names)
 }
 
 // So a refused request changes nothing, and nobody's step changes what anyone else sees.
