@@ -7,22 +7,14 @@ the knob's to 1, and adds a rug with [1]. There's a take of each scene.
 
 replies.txt has each request and then that build's reply. Don't update either file to match a change.
 """
-import json
-import pathlib
-import subprocess
-
 from harness import ARTISTS, Client, running_server
+from setups import copy_takes, expect_replies, unpack_old_data
 
-GIVEN = pathlib.Path(__file__).parent / "before_hiding"
-LINES = (GIVEN / "replies.txt").read_bytes().splitlines(keepends=True)
-EXCHANGES = [(json.loads(request), reply) for request, reply in zip(LINES[::2], LINES[1::2])]
-
-subprocess.run(["tar", "--no-same-owner", "-xzf", GIVEN / "data.tar.gz"], check=True)
+EXCHANGES = unpack_old_data("before_hiding")
 
 with running_server():
     ann, bo = Client(ARTISTS[0]), Client(ARTISTS[1])
-    for take in ["of-the-stage", "of-a-session"]:
-        bo.must("record", take=take, name=f"copy-of-{take}")
+    of_copies = copy_takes(bo, EXCHANGES)
 
     # Outside those takes, true hides and no other value does.
     bo.must("open", session="s", take="of-the-stage")
@@ -47,8 +39,6 @@ with running_server():
 with running_server():
     bo = Client(ARTISTS[1])
     assert bo.in_view(take="of-the-stage") == ["clock", "door", "knob", "panel"]
-    for request, reply in EXCHANGES:
-        assert bo.send(**request) == reply, request
-        assert bo.send(**{**request, "take": f"copy-of-{request['take']}"}) == reply, request
+    expect_replies(bo, EXCHANGES + of_copies)
     assert bo.in_view(take="new-of-the-stage") == ["door", "knob"]
     assert bo.in_view(take="new-of-a-session") == ["door", "knob", "rug"]

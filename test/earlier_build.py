@@ -3,23 +3,15 @@
 
 replies.txt has each request and then its reply. Don't update either file to match a change.
 """
-import json
-import pathlib
-import subprocess
-
 from harness import ARTISTS, Client, running_server
+from setups import copy_takes, expect_replies, unpack_old_data
 
-GIVEN = pathlib.Path(__file__).parent / "earlier_build"
-LINES = (GIVEN / "replies.txt").read_bytes().splitlines(keepends=True)
-EXCHANGES = [(json.loads(request), reply) for request, reply in zip(LINES[::2], LINES[1::2])]
+EXCHANGES = unpack_old_data("earlier_build")
 OF_TAKES = [(request, reply) for request, reply in EXCHANGES if "take" in request]
-
-subprocess.run(["tar", "--no-same-owner", "-xzf", GIVEN / "data.tar.gz"], check=True)
 
 with running_server():
     ann = Client(ARTISTS[0])
-    for request, reply in EXCHANGES:
-        assert ann.send(**request) == reply, request
+    expect_replies(ann, EXCHANGES)
 
     # The session that recorded them carries on.
     saw = {}
@@ -29,14 +21,11 @@ with running_server():
         saw[f"new{watts}"] = ann.digest(session="s")
     ann.must("commit", session="s")
     ann.must("close", session="s")
-    for take in {request["take"] for request, _ in OF_TAKES}:
-        ann.must("record", take=take, name=f"copy-of-{take}")
+    of_copies = copy_takes(ann, OF_TAKES)
 
 with running_server():
     bo = Client(ARTISTS[1])
-    for request, reply in OF_TAKES:
-        assert bo.send(**request) == reply, request
-        assert bo.send(**{**request, "take": f"copy-of-{request['take']}"}) == reply, request
+    expect_replies(bo, OF_TAKES + of_copies)
     for take, digest in saw.items():
         assert bo.digest(take=take) == digest
     bo.must("open", session="s", take="first")

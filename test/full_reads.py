@@ -5,6 +5,7 @@ import random
 from concurrent.futures import ThreadPoolExecutor
 
 from harness import ARTISTS, Client, HurriedClient, running_server
+from setups import LARGEST_PROPERTIES
 
 MEMORY = 100_000_000
 BOX = {"bounds": [-1, -1, -1, 1, 1, 1]}
@@ -40,7 +41,7 @@ SHAPES = {
 
 def record_the_shapes(ann):
     ann.must("open", session="s")
-    ann.must("define", session="s", name="heavy", properties={f"p{i:02}": [0] * 27 for i in range(64)})
+    ann.must("define", session="s", name="heavy", properties=LARGEST_PROPERTIES)
     for objects in SHAPES.values():
         for at in range(0, len(objects), 2000):
             ann.add_all(objects[at : at + 2000], per_request=200)

@@ -3,11 +3,12 @@
 from concurrent.futures import ThreadPoolExecutor
 
 from harness import ARTISTS, Client, running_server, timed
+from setups import LARGEST_PROPERTIES
 
 LAYER_SIZE = 10_000
 
 
-def build_forest(ann):
+def plant_rows_of_trees(ann):
     """Plants 100 rows of 999 trees, a meter apart, in front of a camera that sees 90 degrees."""
     ann.must("define", session="s", name="tree", properties={"bounds": [0, 0, 0, 0.25, 1, 0], "mesh": "oak.usd"})
     ann.add_all([{"name": "cam", "properties": {"lens": [90, 1, 0.1, 50.5]}}])
@@ -22,9 +23,9 @@ def build_forest(ann):
             ann.must("commit", session="s")
 
 
-def film_the_forest(ann):
+def film_the_trees(ann):
     with timed("add and commit 100,000 objects"):
-        build_forest(ann)
+        plant_rows_of_trees(ann)
     with timed("page out a camera's view"):
         seen = [item["name"] for item in ann.items("visible", session="s", camera="cam")]
     assert seen == sorted(f"tree{row}.{x}" for row in range(1, 51) for x in range(-row, row))
@@ -51,11 +52,9 @@ def work_all_at_once():
 
 
 def fill_a_layer(ann):
-    """Every object has as many properties, and nearly as many numbers, as it may."""
-    properties = {f"p{i:02}": [0] * 27 for i in range(64)}
     ann.must("sync", session="s")
     ann.must("commit", session="s")
-    objects = [{"name": f"full{i}", "parent": "full0", "properties": properties} for i in range(LAYER_SIZE)]
+    objects = [{"name": f"full{i}", "parent": "full0", "properties": LARGEST_PROPERTIES} for i in range(LAYER_SIZE)]
     objects[0]["parent"] = None
     with timed("fill a layer with the largest objects"):
         ann.add_all(objects, per_request=200)
@@ -102,7 +101,7 @@ def send_the_longest_lines(ann):
 with running_server():
     ann = Client(ARTISTS[0])
     ann.must("open", session="s")
-    recorded = film_the_forest(ann)
+    recorded = film_the_trees(ann)
     work_all_at_once()
     fill_a_layer(ann)
     nest_deeply(ann)

@@ -66,6 +66,9 @@ class Client:
             if (cursor := page["next"]) is None:
                 return
 
+    def names(self, **source):
+        return [item["name"] for item in self.items("list", **source)]
+
     def in_view(self, **source):
         return [item["name"] for item in self.items("visible", camera="cam", **source)]
 
@@ -103,14 +106,13 @@ class Client:
 
 
 class HurriedClient(Client):
+    """Fails if any one reply takes 10 s, to catch a request that stalls or waits for memory."""
+
     def send(self, op, **fields):
         began = time.monotonic()
         reply = super().send(op, **fields)
         assert time.monotonic() - began < 10, op
         return reply
-
-    def names(self, **source):
-        return [item["name"] for item in self.items("list", **source)]
 
 
 def memory_of(server):

@@ -5,15 +5,14 @@ import shutil
 from concurrent.futures import ThreadPoolExecutor
 
 from harness import ARTISTS, Client, HurriedClient, running_server
+from setups import FOREST, LARGEST_PROPERTIES, TREES, plant_the_forest
 
 MEMORY = 400_000_000
-TREES = [f"tree{i}" for i in range(100_000)]
-FOREST = sorted(["forest"] + TREES)
 
 
 def restore_a_forest(ann):
     ann.must("open", session="s")
-    ann.commit_all([{"name": "forest"}] + [{"name": name, "parent": "forest"} for name in TREES])
+    plant_the_forest(ann)
     ann.must("record", name="A")
     ann.must("remove", session="s", name="forest")
     ann.must("commit", session="s")
@@ -25,8 +24,7 @@ def remove_the_forest(artist):
 
 
 def add_the_largest_objects(artist):
-    properties = {f"p{i:02}": [0] * 27 for i in range(64)}
-    artist.add_all([{"name": f"full{i}", "properties": properties} for i in range(2000)], per_request=200)
+    artist.add_all([{"name": f"full{i}", "properties": LARGEST_PROPERTIES} for i in range(2000)], per_request=200)
 
 
 def scatter_objects(artist):

@@ -5,9 +5,7 @@ import threading
 import time
 
 from harness import ARTISTS, Client, HurriedClient, running_server
-
-TREES = [f"tree{i}" for i in range(100_000)]
-FOREST = sorted(["forest"] + TREES)
+from setups import FOREST, plant_the_forest
 
 
 def lose_to_a_colored_tree(ann, bo):
@@ -51,7 +49,7 @@ def kill_during_the_commit(revision, delay):
 with running_server():
     ann = HurriedClient(ARTISTS[0])
     ann.must("open", session="s")
-    ann.commit_all([{"name": "forest"}] + [{"name": name, "parent": "forest"} for name in TREES])
+    plant_the_forest(ann)
     lose_to_a_colored_tree(ann, HurriedClient(ARTISTS[1]))
     revision = remove_the_forest(ann)
 

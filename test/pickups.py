@@ -3,6 +3,7 @@
 import random
 
 from harness import ARTISTS, HurriedClient, running_server, timed
+from setups import plant_the_forest
 
 rng = random.Random(1)
 
@@ -55,10 +56,7 @@ def put_back_every_digit(ann, bo):
 
 def plant_and_remove_a_forest(ann):
     """Returns the last revision that has it."""
-    objects = [{"name": "forest"}] + [{"name": f"tree{i}", "parent": "forest"} for i in range(100_000)]
-    for at in range(0, len(objects), 10_000):
-        ann.add_all(objects[at : at + 10_000])
-        ann.must("commit", session="s")
+    plant_the_forest(ann)
     ann.must("remove", session="s", name="forest")
     return ann.must("commit", session="s")["revision"] - 1
 
