@@ -1,5 +1,5 @@
 #!/usr/bin/env python3
-"""Fills the server's memory, and reads from it before and after a restart."""
+"""Fills a server of 200 MB, and makes each kind of read of a small take, before and after a restart."""
 from harness import ARTISTS, HurriedClient, running_server
 
 CAMERA = {"position": [0, 0, 0], "lens": [90, 1, 1, 100]}

@@ -1,5 +1,5 @@
 #!/usr/bin/env python3
-"""With the least memory that README.md allows, a full server gives every read its earlier answer."""
+"""With the least memory that README.md allows, a full server answers the hardest reads as it did before."""
 import json
 import random
 from concurrent.futures import ThreadPoolExecutor
