@@ -43,7 +43,10 @@ pub data FreeCamera { position: Position, rotation: Rotation = poses.unturned, l
 
 // ## Requests that write
 
-pub type Command =
+// A take can be of any scene. Every other command works on one of its artist's sessions.
+pub type Command = record(Record) | in_session(SessionCommand)
+
+pub type SessionCommand =
   | open(Open)
   | close(Close)
   | add(Add)
@@ -56,9 +59,24 @@ pub type Command =
   | restore(Restore)
   | sync(Merge)
   | commit(Merge)
-  | record(Record)
 
-pub Command is Json { tag = :member("op") }
+pub SessionCommand is Json { tag = :member("op") }
+
+pub fn SessionCommand.session(self) -> Name {
+  match self {
+    :open(it) => it.session
+    :close(it) => it.session
+    :add(it) => it.session
+    :define(it) => it.session
+    :set(it) => it.session
+    :place(it) => it.session
+    :move(it) => it.session
+    :remove(it) => it.session
+    :revert(it) => it.session
+    :restore(it) => it.session
+    :sync(it) | :commit(it) => it.session
+  }
+}
 
 pub data Open { session: Name, recorded: Name? }
 
@@ -94,6 +112,8 @@ data Header is Json { op: Text }
 data Hello { token: Text }
 type Greeting = hello(Hello)
 Greeting is Json { tag = :member("op") }
+type Recording = record(Record)
+Recording is Json { tag = :member("op") }
 
 // Returns the token that a connection's first line has to hold.
 pub fn parse_greeting(line: [u8]) -> Text? {
@@ -113,11 +133,17 @@ pub fn parse(line: [u8]) -> Request {
 }
 
 fn parse_json(line: [u8]) -> Request {
-  if is_query(json.decode<Header>(line).op) {
-    :query(json.decode_strict<Query>(line, accepts_non_finite: false))
-  } else {
-    :command(json.decode_strict<Command>(line, accepts_non_finite: false))
+  op = json.decode<Header>(line).op
+  if is_query(op) {
+    return :query(json.decode_strict<Query>(line, accepts_non_finite: false))
   }
+
+  if op == "record" {
+    :record(it) = json.decode_strict<Recording>(line, accepts_non_finite: false)
+    return :command(:record(it))
+  }
+
+  :command(:in_session(json.decode_strict<SessionCommand>(line, accepts_non_finite: false)))
 }
 
 // ## Replies

@@ -99,12 +99,12 @@ fn reply_line(artist: Str, line: [u8], room: Room) -> Text {
 
 fn write(artist: Str, command: Command) -> Text {
   reply = database.change(rules.no_caller(), (state, tx) => {
-    if command is :close(_) { tx.allow_when_full() }
+    if command is :in_session(:close(_)) { tx.allow_when_full() }
     commands.run(edit state, artist, command, tx.now)
   })
 
   // An artist who closes a session to make room has that room once they get the reply.
-  if command is :close(_) { sweeping.sweep() }
+  if command is :in_session(:close(_)) { sweeping.sweep() }
   reply
 }
 
