@@ -129,12 +129,7 @@ fn move(edit state: State, key: SessionKey, name: Name, parent: Name?) -> Text {
   claim if succeeds { state.follows_from(old state, :session(key)) }
   claim if succeeds { state.has_moved(old state, key, name, parent) }
 
-  scene = state.scene(:session(key))
-
-  // Working out the pose that it already has would round it.
-  if scene.node(name)?.placement is some(it) and it.parent == parent { return accepted().finish() }
-
-  change = edits.move(scene, name, parent)
+  change = edits.move(state.scene(:session(key)), name, parent) else return accepted().finish()
   spec checked = change.override?.placement()
   state.write(key, [change])
   proof if (old state).scene_of(:session(key)) is some(saw)

@@ -79,19 +79,23 @@ pub fn place(scene: Scene, name: Name, position: Position?, rotation: Rotation?)
   amend(scene, name, Patch { placement: Placement { parent, pose } })
 }
 
-// Gives an object a new parent, or none, and the pose there that leaves it where it is.
-pub fn move(scene: Scene, name: Name, parent: Name?) -> Edit {
+// Gives an object a new parent, or none, and the pose there that leaves it where it is. There's no
+// edit if it already has that parent, since working out the pose that it has would round it.
+pub fn move(scene: Scene, name: Name, parent: Name?) -> Edit? {
   claim if succeeds {
-    result.name == name
-      and scene.has_object(name)
-      and result.override is some(override)
+    scene.has_object(name) and (result is none) == (scene.parent_of(name) == parent)
+  }
+
+  claim if succeeds and result is some(change) {
+    change.name == name
+      and change.override is some(override)
       and override.placement() is some(placement)
       and placement.parent == parent
       and scene.would_stay(name, placement)
       and nodes.differs_only_in_placement(override, scene.override_of(name))
   }
 
-  _ = find_placement(scene, name)
+  if find_placement(scene, name).parent == parent { return none }
   if parent is some(given) { _ = find_placement(scene, given) }
 
   var worlds = Worlds(scene)
