@@ -179,9 +179,9 @@ pub fn State.write(edit self, key: SessionKey, changes: [Edit]) {
   for change in changes { change.check_quota(@session_scene(session)) }
 
   // A restore may have left the layer over its limit.
-  room = max(max_overrides_per_layer, @session_layers.size_without_removals(session.layer))
+  max_size = max(max_overrides_per_layer, @session_layers.size_without_removals(session.layer))
   @put_edits(key, changes)
-  if @session_layers.size_without_removals(session.layer) > room {
+  if @session_layers.size_without_removals(session.layer) > max_size {
     fail Refusal(:full, "a layer has room for {max_overrides_per_layer} objects and props")
   }
 

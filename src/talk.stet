@@ -73,6 +73,8 @@ fn refusal_line(refusal: Refusal) -> Text { "{protocol.refused(refusal)}\n" }
 // A full server leaves each request about a hundredth of its memory, and waiting brings no more. So
 // a read that doesn't fit is run again with scant room.
 fn respond(artist: Str, line: [u8]) -> Text {
+  claim before commands.run(_, who, _, _) { who == artist }
+
   if_memory_allows(() => reply_line(artist, line, :ample))
     else if_memory_allows(() => reply_line(artist, line, :scant))
     else fail no_memory
@@ -98,13 +100,22 @@ fn reply_line(artist: Str, line: [u8], room: Room) -> Text {
 }
 
 fn write(artist: Str, command: Command) -> Text {
+  if command is :in_session(:close(_)) { return close(artist, command) }
+  database.change(
+    rules.no_caller(),
+    (state, tx) => commands.run(edit state, artist, command, tx.now),
+  )
+}
+
+// Closing a session is how an artist frees memory, so a full server has to allow it. That's safe,
+// since it only removes a row. Its layer is then freed before the reply.
+fn close(artist: Str, command: Command) -> Text {
   reply = database.change(rules.no_caller(), (state, tx) => {
-    if command is :in_session(:close(_)) { tx.allow_when_full() }
+    tx.allow_when_full()
     commands.run(edit state, artist, command, tx.now)
   })
 
-  // An artist who closes a session to make room has that room once they get the reply.
-  if command is :in_session(:close(_)) { sweeping.sweep() }
+  sweeping.sweep()
   reply
 }
 
