@@ -1,18 +1,41 @@
 # Virtual set
-A scene database for a virtual film set. Each artist works in a private layer of overrides over a
-shared tree of objects, and commits it when it's ready. The server resolves properties and world
-positions, pages out what a camera can see, and freezes the scene of each take. It can compare any
-two scenes, and put the set back as it was.
+This server holds the digital scenery of a virtual film set. Lighting and layout artists adjust the
+same scenery between takes, and each works in private until they're ready to share. The server works
+out where every object is and which properties it has, and lists what a camera can see. It freezes
+the scene of each take, so that the crew can later see what has changed and put the set back.
+
+## How it works
+A **scene** is a tree of **objects**, such as a cup on a table. Each object has a **local pose**,
+which is its position and rotation relative to its parent, and from those the server works out its
+**world pose**. It also has **properties**, such as a color. An object can be an **instance** of a
+**prop**, which is a set of properties that all of its instances share.
+
+The **stage** is the scene that everyone shares. It has a numbered **revision** for each time that
+it has changed, and all of them are kept.
+
+You never edit the stage directly. You open a **session** on its latest revision, and your edits go
+into that session's **layer**, which only you can see. A layer holds one **override** for each
+object or prop that you have added, changed or removed, and the revision shows through everywhere
+else. When you **commit**, what you see becomes the next revision. A session is saved, and lasts
+until you close it.
+
+A **take** is a frozen copy of a scene, including any overrides that weren't committed. The whole
+crew can read it, and it can't be changed, renamed or deleted.
+
+## Starting the server
+Build the server and start it from this folder:
 
     stet build
     TOKENS=ann:change-this-token-1,bo:change-this-token-2 tmp/main --listen 127.0.0.1:9000 --data data
 
-TOKENS lists the crew. Give each a random token. The connection isn't encrypted, so keep it on a
-network that you trust.
+TOKENS lists the crew, and you should give each of them a random token. The server keeps the set in
+the folder `data`. Connections aren't encrypted, so keep them on a network that you trust.
 
 ## A first take
-The protocol is TCP, with one line of JSON for each request and each reply. Paste these into
-`nc 127.0.0.1 9000`:
+The protocol is TCP, with one line of JSON for each request and each reply. Connect with
+`nc 127.0.0.1 9000`, and paste in this page's requests in order, on that one connection.
+
+These sign in as Ann, build a small set with a camera, and commit it as revision 1:
 
     {"op":"hello","token":"change-this-token-1"}
     {"op":"open","session":"layout"}
@@ -21,6 +44,10 @@ The protocol is TCP, with one line of JSON for each request and each reply. Past
     {"op":"add","session":"layout","objects":[{"name":"cup","parent":"table","position":[0,1,0],"prop":"mug"}]}
     {"op":"add","session":"layout","objects":[{"name":"cam","position":[0,1,0],"properties":{"lens":[40,1.78,0.1,100]}}]}
     {"op":"commit","session":"layout"}
+
+These paint the cup red and make it the shelf's child, in Ann's layer alone. They then record the
+take `12A-1`, discard the layer, and ask what the camera sees in that take:
+
     {"op":"set","session":"layout","name":"cup","properties":{"color":"red"}}
     {"op":"move","session":"layout","name":"cup","parent":"shelf"}
     {"op":"record","session":"layout","name":"12A-1"}
@@ -32,7 +59,7 @@ The last reply has the red cup, which is now the shelf's child but hasn't budged
     {"ok":true,"revision":1,"items":[{"name":"cup","kind":"object","parent":"shelf","prop":"mug","local":{"position":[-2,0,1],"rotation":[0,0,0,1]},"world":{"position":[0,1,-3],"rotation":[0,0,0,1]},"properties":{"bounds":[-0.1,0,-0.1,0.1,0.2,0.1],"color":"red"}}],"next":null}
 
 ## A pickup
-Since that take, the set has moved on:
+A pickup is a shot that's filmed again later. Suppose that the set has moved on since that take:
 
     {"op":"open","session":"pickup"}
     {"op":"place","session":"pickup","name":"table","position":[5,0,-3]}
@@ -50,18 +77,48 @@ Look it over, and commit. This second `diff` is empty:
     {"op":"diff","from":{"take":"12A-1"},"to":{"session":"pickup"}}
     {"op":"commit","session":"pickup"}
 
-## Scenes
-- The **stage** is the shared scene. Each commit adds a numbered **revision**, and all are kept.
-- A **session** is one artist's layer over one revision. It's saved, and lasts until it's closed.
-- A **take** is a frozen copy of a scene, which the whole crew can read.
-- An **object** has a parent, or none, and a position and rotation relative to that. Lengths are in
-  meters, and a rotation is a quaternion, `[x, y, z, w]`, which the server normalizes.
-- A **prop** is a set of properties that its instances share. Objects and props share one set of
-  names, each of 1 to 64 letters, digits or `_ - . :`.
-- A **property** is a Boolean, a number, a string or a list of numbers. From strongest to weakest,
-  it comes from the layer's object, the stage's object, the layer's prop or the stage's prop.
+## Flying out a wall
+These put a wall with a clock on it in front of the camera, which then sees the clock, the cup and
+the wall:
 
-The server itself reads four properties. A child's properties never come from its parent.
+    {"op":"open","session":"walls"}
+    {"op":"add","session":"walls","objects":[{"name":"wall","position":[0,0,-5],"properties":{"bounds":[-3,0,0,3,3,0.1]}}]}
+    {"op":"add","session":"walls","objects":[{"name":"clock","parent":"wall","position":[0,2,0.1],"properties":{"bounds":[-0.2,-0.2,0,0.2,0.2,0.1]}}]}
+    {"op":"visible","session":"walls","camera":"cam"}
+
+One property takes the wall out of the view, along with all that hangs on it. The camera then sees
+only the cup:
+
+    {"op":"set","session":"walls","name":"wall","properties":{"hidden":true}}
+    {"op":"visible","session":"walls","camera":"cam"}
+
+To bring the wall back, set `hidden` to false, or clear it with null. A child's own false doesn't
+bring it back, but an instance's does cover its prop's true. A hidden camera still sees, and `get`,
+`list` and `diff` still return hidden objects.
+
+## Working with others
+Your session stays on its revision while others commit. To see their work under your own layer, send
+`sync`. A `commit` syncs first.
+
+Either one is refused as a **conflict** if someone has committed a change that your layer would
+undo. The refusal's `count` is how many objects and props conflict, and `names` has the first 1,000
+of them, in order. You can `revert` those parts, or pass `"force":true` to have your layer win them
+all. Nothing can force a cycle or a missing parent. NOTES.md has the exact rules for what conflicts.
+
+## Objects and properties
+Objects and props share one set of names, each of 1 to 64 letters, digits or `_ - . :`. An object
+has one parent, or none. A prop has no pose, and no objects of its own. Lengths are in meters, and a
+rotation is a quaternion, `[x, y, z, w]`, which the server normalizes.
+
+A property is a Boolean, a number, a string or a list of numbers. It comes from the strongest of
+these places that sets it:
+1. Your layer's override of the object.
+2. The object on the stage.
+3. Your layer's override of its prop.
+4. Its prop on the stage.
+
+A child follows its parent's position and rotation, but gets none of its properties, not even
+`scale`. The server itself reads four properties, and only stores the rest.
 
 | Property | Value |
 |-|-|
@@ -70,20 +127,11 @@ The server itself reads four properties. A child's properties never come from it
 | `lens` | `[fov, aspect, near, far]`, which makes the object a camera. It looks down its -z with y up, and `fov` is vertical, in degrees |
 | `hidden` | `true` or `false`. If it's true, `visible` leaves out the object and everything under it |
 
-**To fly out a wall,** with all that hangs on it, takes one override. Set it to false to bring the
-wall back, or clear it with null:
-
-    {"op":"set","session":"layout","name":"wall","properties":{"hidden":true}}
-
-A child's own false doesn't bring it back, but an instance's does cover its prop's true. A hidden
-camera still sees, and `get`, `list` and `diff` still return hidden objects. A take from a build
-that didn't read `hidden` keeps the views that it had.
-
 ## Requests
-A connection begins with `hello`. Fields in brackets are optional. SCENE is one of `session`, `take`
-and `revision`, or nothing for the latest revision. `from` and `to` each hold a SCENE in braces, as
-in `{"revision":3}` or `{}`. A null for `session`, `take`, `revision`, `names` or `only` is
-`invalid`, so leave out one that you don't need.
+A connection begins with `hello`. In this table, fields in brackets are optional. SCENE is one of
+`session`, `take` and `revision`, or nothing for the latest revision. `from` and `to` each hold a
+SCENE in braces, as in `{"revision":3}` or `{}`. A null for `session`, `take`, `revision`, `names`
+or `only` is `invalid`, so leave out one that you don't need.
 
 | `op` | Fields | What it does |
 |-|-|-|
@@ -103,7 +151,7 @@ in `{"revision":3}` or `{}`. A null for `session`, `take`, `revision`, `names` o
 | `record` | SCENE `name` | Records a take |
 | `get` | SCENE `name` | Returns one resolved object or prop, as `item` |
 | `list` | SCENE | Pages out every object and prop |
-| `visible` | SCENE `camera` | Pages out the objects whose boxes are at least partly in view, apart from those that are hidden. `camera` is an object's name, or has `position` [`rotation`] `lens` |
+| `visible` | SCENE `camera` | Pages out the objects whose boxes are at least partly in view, apart from those that are hidden. One object never blocks the view of another. `camera` is an object's name, or has `position` [`rotation`] `lens` |
 | `diff` | `from` `to` | Pages out the objects and props that differ. Its `revision` is that of `to` |
 | `layer` | `session` | Pages out the layer's overrides |
 | `takes` | | Pages out the takes |
@@ -133,22 +181,13 @@ object without its parent or its prop.
 (src/refusal.stet explains each). If the connection ends with no reply, a write may or may not have
 been saved. It's safe to repeat a `commit` or a `record`.
 
-**A conflict** means that someone has committed a change that your layer would undo. Its `count` is
-how many objects and props conflict, and `names` has the first 1,000 of them, in order. Revert those
-parts, or pass `"force":true` to have your layer win them all. Nothing can force a cycle or a
-missing parent.
-
-**The same move** is no conflict. If your layer and the latest revision give an object the same new
-parent, and local poses within a move's tolerance, the committed digits stay, with or without force.
-All other poses are compared exactly, as they are in a `diff`. That includes objects that two layers
-both add, even if both were then moved.
-
-**Limits.** A request can be 1 MiB. An artist can have 32 sessions, and a layer can override 10,000
-objects and props, each with 64 properties in 4,096 bytes of JSON. Removals don't count toward the
-10,000, but a name that's removed and then added again does. The numbers in a position, a rotation,
-`bounds`, `scale` or `lens` are within 1,000,000 of zero. A restore can take a layer over its
-limits. It can then still be synced, recorded, reopened and committed, and only an edit that takes
-it further over is `full`.
+## Limits
+A request can be 1 MiB. An artist can have 32 sessions, and a layer can override 10,000 objects and
+props, each with 64 properties in 4,096 bytes of JSON. Removals don't count toward the 10,000, but a
+name that's removed and then added again does. The numbers in a position, a rotation, `bounds`,
+`scale` or `lens` are within 1,000,000 of zero. A restore can take a layer over its limits. It can
+then still be synced, recorded, reopened and committed, and only an edit that takes it further over
+is `full`.
 
 The rest is limited by memory, where all history is kept. A set of 100,000 objects takes about
 60 MB, and paging out a camera's view of it takes about half a second. Removing or restoring it all
@@ -162,6 +201,42 @@ can be sooner. A refusal for want of memory says so. With **at least 100 MB**, e
 answered without waiting, also after a restart with the same memory. Its pages may be shorter, and
 those of a deep chain slower. To make room, `close` a session, which works whatever its size.
 
+## Take care
+- A forced removal also deletes a replacement that someone has since given the same name. You can
+  still restore that from the revision that had it.
+- If someone has moved a cup off a table that you removed, a forced commit deletes the cup too, and
+  reverting just the cup is refused. To keep it, force a `sync` and then `revert` the cup.
+- Hiding a wall doesn't conflict with someone's move onto it, so what they moved leaves the view.
+- `hidden` counts toward the quota, so an object that has 64 other properties can't be given it.
+- Small pages of a very deep chain of parents are slow, so use a large `limit`.
+- Swapping the data folder under a running server can lose confirmed work.
+
+## Backups
+A crash alone loses nothing that was confirmed. But **if a bad disk or an unfinished copy shortens
+the server's journal after a crash, the later takes are lost,** along with any other later work. The
+server can mistake that for a write that the crash interrupted, log one line and start with what's
+left. After a clean shutdown, it refuses to start on a short journal. So keep backups.
+
+To back up, stop the server with SIGTERM and wait for it to exit, since a copy of a folder that's in
+use may be incomplete. Copy the whole data folder to a new one, and start the server again. In real
+use, put the copy on another disk.
+
+    cp -a data ../set-monday && sync
+
+To restore, stop the server, put a backup in the data folder's place, and start it again. Don't mix
+the files of two folders. Everything since the backup is lost, so check the list from `takes`.
+
+    mv data data.damaged && cp -a ../set-monday data
+
+## Rounding
+**A move** is checked against its tolerance for the moved object alone. Its children keep their
+local poses, and go with it.
+
+**The same move** is no conflict. If your layer and the latest revision give an object the same new
+parent, and local poses within a move's tolerance, the committed digits stay, with or without force.
+All other poses are compared exactly, as they are in a `diff`. That includes objects that two layers
+both add, even if both were then moved.
+
 **The edge of a view.** Rounding decides whether a box that exactly touches the view's edge is in
 view, and there's no margin. That can happen within **a billionth of the reach**, which is the
 distance from the camera to the furthest corner of the view or of the box, or to the object if
@@ -171,42 +246,37 @@ that, the answer is right for the world poses that the server returns. Two odd c
   edges may be let in from 100 times as far.
 - With a `fov` over 179.999, the distance grows tenfold for each further 9.
 
-A take from an earlier build keeps that build's answers. Those of the first builds could be wrong at
-any distance for a turn or a `fov` under about 1e-150 (NOTES.md).
-
 **A take's digits.** World poses aren't saved, and are worked out on each read. So a take's digits
 depend on that arithmetic never changing, in src/poses.stet or in the libraries that it calls. Run
 the tests, which pin those digits, before you give a new build your data.
 
-## Take care
-- A forced removal also deletes a replacement that someone has since given the same name.
-- If someone has moved a cup off a table that you removed, a forced commit deletes the cup too. To
-  keep it, force a `sync` and then `revert` the cup.
-- Hiding a wall doesn't conflict with someone's move onto it, so what they moved leaves the view.
-- `hidden` counts toward the quota, so an object that has 64 other properties can't be given it.
-- A take from before `hidden` and its exact restore can have different views.
-- Small pages of a very deep chain of parents are slow, so use a large `limit`.
-- Swapping the data folder under a running server can lose confirmed work.
+## Data from earlier builds
+Back up before you upgrade, since an older build won't open data that uses something it lacks.
 
-## Backups
-**A journal that's cut short after a crash loses its later takes,** along with any other later work.
-A crash alone loses nothing that was confirmed. But if a bad disk or an unfinished copy then
-shortens the journal, the server can mistake that for a torn write, log one line and start with
-what's left. After a clean shutdown, it refuses to start on a short journal. So keep backups.
-
-To back up, stop the server with SIGTERM and wait for it to exit, since a copy of a folder that's in
-use may be incomplete. Copy the whole data folder to a new one on another disk, and start it again:
-
-    cp -a data /backups/set-monday && sync
-
-To restore, stop the server, put a backup in the data folder's place, and start it again. Don't mix
-the files of two folders. Everything since the backup is lost, so check the list from `takes`.
-
-    mv data data.damaged && cp -a /backups/set-monday data
-
-Back up before you upgrade, too. An older build won't open data that uses something it lacks.
+A take from an earlier build keeps that build's answers, and so does a take of it. No reply marks
+such a take, but its views can differ from today's in two ways:
+- If the build didn't read `hidden`, the take's views still have its hidden objects. Every revision
+  and session leaves them out, even a session that's opened from that take. So the take and its
+  exact restore can have different views.
+- If the build is from before 2027-01-07, the take can leave out a box that's in view, however far
+  from the edge, when a turn or the `fov` is under about 1e-150 but isn't 0.
 
 ## How sure each rule is
+A rule that's *proved* has been shown by `stet prove` to hold for every input. One that's *only
+tested* has been tried on many inputs by `stet test --scripts`. SPEC.md makes three promises:
+
+1. **A move keeps an object in place, and never makes a cycle.** It's proved that no scene ever has
+   a cycle. The tolerance is checked on every move, which is refused if it fails, and it's proved
+   that the pose that was checked is the one that's saved. The arithmetic of poses is only tested.
+2. **Every property comes from the strongest layer that sets it.** That's proved for each object or
+   prop that's read from a scene. That a read picks the right scene and writes its reply correctly
+   is only tested.
+3. **A take always returns the same objects and values.** It's proved that no request changes a
+   take, and that one build works out the same values from it on every read. That its pages list
+   them all, that it survives a crash, and that a later build gives the same digits are only tested.
+
+The rest of this section gives each rule in full.
+
 **Proved,** for every request, given that the store's tables work as they say:
 - No revision, session or take ever has a cycle, or a parent or a prop that's missing. No query
   panics for want of one.

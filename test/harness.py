@@ -17,8 +17,8 @@ def token_of(artist):
 
 
 @contextlib.contextmanager
-def running_server(memory=None):
-    tokens = ",".join(f"{artist}:{token_of(artist)}" for artist in ARTISTS)
+def running_server(memory=None, tokens=None):
+    tokens = tokens or ",".join(f"{artist}:{token_of(artist)}" for artist in ARTISTS)
     server = subprocess.Popen(
         [os.environ["PROGRAM"], "--listen", f"127.0.0.1:{PORT}"],
         env={**os.environ, "TOKENS": tokens} | ({"STET_MEMORY": str(memory)} if memory else {}),
