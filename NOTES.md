@@ -68,7 +68,8 @@ A *node* is an object or a prop.
   jump. Beside other conflicts, it's counted if it would jump once they were forced, unless it would
   then be in a cycle or under an object that's missing.
 - An object goes with its new parent if such a move is forced. It does so with no conflict if the
-  layer adds it, even if it was then moved, or if others move it onto a parent that the layer places.
+  layer adds it, even if it was then moved, or if others move it onto a parent that the layer
+  places.
 - Force drops a layer's edits of a node that has been removed, or replaced by one of another kind or
   of another prop. But a forced removal or addition applies to whatever now has that name.
 
