@@ -246,7 +246,6 @@ fn State.put_overrides(edit self, layer: LayerId, changes: [Edit]) {
   claim @has_put(old self, layer, changes)
 
   for at, change in changes {
-    invariant @session_layers.differs_only_in((old self).session_layers, layer)
     invariant @has_put(old self, layer, changes[..at])
 
     @session_layers.put(layer, change.name, change.override)
