@@ -1,7 +1,7 @@
 import json
 import random
 import ./helpers { Server }
-import ./requests { adding, outcome_of, with_properties, writer }
+import ./requests { adding, member, outcome_of, with_properties, writer }
 import ./steps
 
 // Ann has a mug on a table, in her own layer.
@@ -144,7 +144,7 @@ test "closing a session discards its layer" {
 test "the properties that a layer clears count toward a quota too" {
   var server = Server.furnished()
   for i in 0..=64 {
-    outcome = server.outcome("ann", "set", with_properties("cup", writer().raw("p{i}", "null")))
+    outcome = server.outcome("ann", "set", with_properties("cup", member("p{i}", "null")))
     expect outcome == if i < 64 { "ok" } else { "full" }
   }
 }
@@ -202,9 +202,9 @@ test "an edit is refused as full just when its layer would have over 10,000 that
 test "hidden can only be given as true or false" {
   var server = Server.with_a_wall()
   value = each(`"yes"`, `"true"`, "1", "0", "[1]", "[]", "null")
-  given = writer().raw("hidden", value)
+  given = member("hidden", value)
   expect server.outcome("ann", "define", with_properties("scrim", given)) == "invalid"
-  expect server.outcome("ann", "add", adding([writer(`"name":"a"`), with_properties("b", given)]))
+  expect server.outcome("ann", "add", adding([`"name":"a"`, with_properties("b", given)]))
     == "invalid"
   if value != "null" {
     expect server.outcome("ann", "set", with_properties("wall", given)) == "invalid"

@@ -160,7 +160,7 @@ pub fn Server.diff(
   to: any Fields,
   fields: any Fields = "",
 ) -> json.Doc {
-  @request(artist, "diff", writer(requests.between(from, to), fields))
+  @request(artist, "diff", requests.both(requests.between(from, to), fields))
 }
 
 // Returns each of a request's pages, up to the last. It begins with the first, or with the one that

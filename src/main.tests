@@ -388,7 +388,7 @@ test "whatever two artists do, a take costs about what has changed since their l
         2 => _ = outcome(client, Step { ..step, op: :set, name: "{artist}{rng.below(20)}" }.line())
         3 => must(client, [
           `{"op":"open","session":"t"}`,
-          request("set", with_properties("x", writer().put("k", i)).put("session", "t")),
+          request("set", writer(`"session":"t"`, with_properties("x", writer().put("k", i)))),
           `{"op":"commit","session":"t"}`,
           `{"op":"close","session":"t"}`,
           `{"op":"sync","session":"s"}`,

@@ -1,6 +1,7 @@
 import ./helpers { Server }
 import ./requests {
-  adding, latest, mine, names, next_page, outcome_of, summary, take_a, with_properties, writer,
+  adding, latest, member, mine, names, next_page, outcome_of, summary, take_a, with_properties,
+  writer,
 }
 
 test "a session lists the stage's names and its own together, in order" {
@@ -165,7 +166,7 @@ test "a camera, bounds or a scale that can't be used is refused" {
   var server = crates()
   expect server.outcome("ann", "visible", `"camera":"nothing"`) == "missing"
   for camera in [`"dolly"`, `{"position":[0,0,0],"lens":[180,1,1,2]}`, `{"lens":[90,1,1,2]}`] {
-    expect server.outcome("ann", "visible", writer().raw("camera", camera)) == "invalid"
+    expect server.outcome("ann", "visible", member("camera", camera)) == "invalid"
   }
 
   for property in [
@@ -200,7 +201,7 @@ test "a number that's too large is refused with a message that gives the limit" 
 // ## Hidden objects
 
 fn Server.set_hidden(edit self, name: Str, value: Str, artist: Str = "ann") {
-  @must(artist, "set", with_properties(name, writer().raw("hidden", value)))
+  @must(artist, "set", with_properties(name, member("hidden", value)))
 }
 
 // `source` names a scene as Bo would.

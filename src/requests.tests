@@ -4,25 +4,37 @@ import json
 // The members of a JSON object. Write fixed ones as a raw string with no braces or outer commas, as
 // in `"name":"cup"`. Give the JSON writer any that are worked out, as in
 // `writer().put("name", name)`.
-pub trait Fields { as_json(self) -> Text }
+pub trait Fields { members(self) -> Text }
 
 pub Str is Fields {
-  fn as_json(self) -> Text { "\{{self}}" }
+  fn members(self) -> Text { self }
 }
 
 pub Text is Fields {
-  fn as_json(self) -> Text { "\{{self}}" }
+  fn members(self) -> Text { self }
 }
 
 pub json.Writer is Fields {
-  fn as_json(self) -> Text { @finish() }
+  fn members(self) -> Text { @finish().trim_prefix(`{`).trim_suffix(`}`) }
 }
+
+// These three don't parse what they're given. So when `stet test --thorough` damages a test's fixed
+// fields, it's the server that has to cope.
+
+pub fn both(first: any Fields, second: any Fields) -> Text {
+  [first.members(), second.members()].filter(it => not it.is_empty()).join(",")
+}
+
+fn braced(fields: any Fields) -> Text { "\{{fields.members()}}" }
+
+// A field whose value is given as JSON.
+pub fn member(name: Str, value: Str) -> Text { "{json.encode(name)}:{value}" }
 
 // Returns a writer that begins with these fields, digit for digit. If both have one, the first
 // wins.
 pub fn writer(first: any Fields = "", second: any Fields = "") -> json.Writer {
   var written = json.object()
-  for text in [first.as_json(), second.as_json()] {
+  for text in [braced(first), braced(second)] {
     add_members(edit written, text) catch _ { panic("a test's fields have to be JSON") }
   }
 
@@ -40,10 +52,10 @@ expect writer(`"a":[-0,-0.0,1.50,1e999],"b":null`, `"b":2,"c":3`).finish()
 // ## Requests
 
 pub fn request(op: Str, fields: any Fields = "") -> Text {
-  writer(json.object().put("op", op), fields).finish()
+  braced(both(json.object().put("op", op), fields))
 }
 
-pub fn in_session(op: Str, fields: any Fields = "") -> Text { request(op, writer(mine, fields)) }
+pub fn in_session(op: Str, fields: any Fields = "") -> Text { request(op, both(mine, fields)) }
 
 // The fields that name a scene.
 pub const latest = ""
@@ -51,18 +63,18 @@ pub const mine = `"session":"s"`
 pub const take_a = `"take":"A"`
 
 // The fields of an `add`.
-pub fn adding(objects: [any Fields]) -> json.Writer {
-  json.object().raw_list("objects", objects.map(it => it.as_json()))
+pub fn adding(objects: [any Fields]) -> Text {
+  member("objects", "[{objects.map(it => braced(it)).join(",")}]")
 }
 
 // The fields of a `set` or a `define`, or of an object to add.
-pub fn with_properties(name: Str, properties: any Fields) -> json.Writer {
-  json.object().put("name", name).raw("properties", properties.as_json())
+pub fn with_properties(name: Str, properties: any Fields) -> Text {
+  both(json.object().put("name", name), member("properties", braced(properties)))
 }
 
 // The fields of a `diff`.
-pub fn between(from: any Fields, to: any Fields) -> json.Writer {
-  json.object().raw("from", from.as_json()).raw("to", to.as_json())
+pub fn between(from: any Fields, to: any Fields) -> Text {
+  both(member("from", braced(from)), member("to", braced(to)))
 }
 
 // The fields that ask for the page after this one.

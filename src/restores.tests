@@ -1,7 +1,8 @@
 import json
 import ./helpers { Server }
 import ./requests {
-  adding, Fields, latest, mine, next_page, outcome_of, summary, take_a, with_properties, writer,
+  adding, Fields, latest, member, mine, next_page, outcome_of, summary, take_a, with_properties,
+  writer,
 }
 
 const from_a = `"from":{"take":"A"}`
@@ -173,10 +174,8 @@ fn Server.set_on_shelf(edit self, properties: any Fields) -> Text {
   @outcome("bo", "set", with_properties("shelf", properties))
 }
 
-fn numbered(prefix: Str, count: Int, value: Str) -> json.Writer {
-  var properties = writer()
-  for i in 0..count { properties = properties.raw("{prefix}{i}", value) }
-  properties
+fn numbered(prefix: Str, count: Int, value: Str) -> Text {
+  List.filled_by(count, i => member("{prefix}{i}", value)).join(",")
 }
 
 // Bo's restore has to set the shelf's a0, a1 and so on to `value`, and clear as many others.
@@ -227,7 +226,7 @@ test "a restore's override can be over 4,096 bytes, and only an edit that adds t
   var server = with_swapped_properties(1, longest)
   var edited = copy server
   for (value, outcome) in [(longest, "ok"), (shorter, "ok"), (longest, "full")] {
-    expect edited.set_on_shelf(writer().raw("a0", value)) == outcome
+    expect edited.set_on_shelf(member("a0", value)) == outcome
   }
 
   server.carry_to_the_stage()

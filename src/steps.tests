@@ -38,12 +38,12 @@ pub fn any_source(edit rng: random.Rng) -> Source {
 }
 
 pub Source is Fields {
-  fn as_json(self) -> Text {
+  fn members(self) -> Text {
     match self {
-      :latest => latest.as_json()
-      :own_session => mine.as_json()
-      :revision(revision) => writer().put("revision", revision).finish()
-      :recorded(name) => writer().put("take", name).finish()
+      :latest => latest
+      :own_session => mine
+      :revision(revision) => writer().put("revision", revision).members()
+      :recorded(name) => writer().put("take", name).members()
     }
   }
 }
@@ -161,7 +161,7 @@ pub fn Step.line(self) -> Text {
       if @only is some(parts) { whole.put("only", parts) } else { whole }
     }
     :restore => {
-      whole = start.raw("from", @from.as_json())
+      whole = start.object("from", writer(@from))
       if @names is some(names) { whole.put("names", names) } else { whole }
     }
     :sync | :commit => start.put("force", @force)
